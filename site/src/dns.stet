@@ -1,0 +1,113 @@
+// What a domain's records say, and where a lookup ends if it follows them.
+import addr { Addr }
+
+// Resolvers give up on a long chain of names, as they do on a loop.
+pub const max_hops = 12
+
+// A record's TTL, in seconds. The limit is from RFC 2181.
+pub type Lifetime = Int where 0 <= it <= 2_147_483_647
+
+// A lookup asks either where a name is (A, AAAA or CNAME), or who takes its mail (MX).
+pub type Kind = host | mail
+
+// Names are kept in lower case, with no final dot, so that == compares them as DNS does.
+pub data Question { kind: Kind, name: Text }
+
+pub fn host(name: Str) -> Question { Question { kind: :host, name } }
+pub fn mail(name: Str) -> Question { Question { kind: :mail, name } }
+
+pub data MailHost { priority: u16, name: Text }
+
+pub type Answer = addresses(List<Addr>) | alias(Text) | mail_hosts(List<MailHost>) | nothing
+
+// All the lines of a zone that answer one question.
+pub data Record { question: Question, answer: Answer, lifetime: Lifetime }
+  where fits(answer, question.kind)
+
+fn fits(answer: Answer, kind: Kind) -> Bool {
+  match answer {
+    :addresses(addresses) => kind == :host and not addresses.is_empty()
+    :alias(_) => kind == :host
+    :mail_hosts(hosts) => kind == :mail and not hosts.is_empty()
+    :nothing => true
+  }
+}
+
+// A lookup goes from name to name, and ends at a server or nowhere.
+pub type Place = name(Question) | server(Addr) | nowhere
+
+// Where a lookup may go next once it has this record.
+pub fn Record.leads_to(self) -> List<Place> {
+  match @answer {
+    :addresses(addresses) => addresses.map(address => Place.server(address))
+    :alias(name) => [:name(host(name))]
+    :mail_hosts(hosts) => hosts.map(mail_host => Place.name(host(mail_host.name)))
+    // With no MX record, mail is delivered to the domain's own address (RFC 5321).
+    :nothing if @question.kind == :mail => [:name(host(@question.name))]
+    :nothing => [:nowhere]
+  }
+}
+
+// The records that are known, including those of names outside the domain. Caches also remember
+// that a record doesn't exist, for `missing_lifetime`.
+pub data Zone { records: List<Record> = [], missing_lifetime: Lifetime = 86_400 }
+
+pub fn Zone.get(self, question: Question) -> Record? {
+  @records.first_where(record => record.question == question)
+}
+
+// What a name server replies. It has a reply even for a name that doesn't exist.
+pub fn Zone.reply(self, question: Question) -> Record {
+  claim result.question == question
+
+  if @get(question) is some(record) and record.answer != :nothing { return record }
+  Record { question, answer: :nothing, lifetime: @missing_lifetime }
+}
+
+pub fn Zone.put(edit self, record: Record) {
+  match @records.find_where(other => other.question == record.question) {
+    some(index) => @records[index] = record
+    none => @records.push(record)
+  }
+}
+
+pub fn Zone.forget(edit self, question: Question) {
+  @records.retain(record => record.question != question)
+}
+
+// Every place that a lookup of `start` visits, in order, and each once. It stops at a name whose
+// record isn't known yet.
+pub fn Zone.trail(self, start: Question) -> List<Place> {
+  var visited: List<Place> = [:name(start)], next = 0
+  while next < visited.size {
+    if visited[next] is :name(question) and @get(question) is some(record) {
+      for place in record.leads_to() {
+        if not visited.has(place) { visited.push(place) }
+      }
+    }
+
+    next += 1
+  }
+
+  visited
+}
+
+// Where a lookup ends for someone who has nothing cached. An end may be listed twice.
+pub fn Zone.ends(self, from: Place, hops: Size = max_hops) -> List<Place> {
+  :name(question) = from else return [from]
+  if hops == 0 { return [:nowhere] }
+  @reply(question).leads_to().flat_map(next => @ends(next, hops: hops - 1))
+}
+
+// The addresses among those ends, each once.
+pub fn Zone.addresses(self, question: Question) -> List<Addr> {
+  var found = List<Addr>()
+  for end in @ends(:name(question)) {
+    if end is :server(address) and not found.has(address) { found.push(address) }
+  }
+
+  found
+}
+
+// Whether a name is the domain or is under it, so that the customer can change its record.
+pub fn is_within(name: Str, domain: Str) -> Bool { name == domain or name.ends_with(".{domain}") }
