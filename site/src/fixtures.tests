@@ -1,6 +1,7 @@
-// Short ways for tests to write records.
+// Short ways for tests to write records and moves.
 import addr { Addr }
-import ./dns { Lifetime, MailHost, Record, host, mail }
+import ./dns { Lifetime, MailHost, Record, Zone, host, mail }
+import ./move { Fate, Move }
 
 pub const old_ip = "192.0.2.10"
 pub const new_ip = "203.0.113.80"
@@ -25,3 +26,30 @@ pub fn mx(name: Str, targets: [Text], lifetime: Lifetime = 3600) -> Record {
 pub fn no_mx(name: Str) -> Record {
   Record { question: mail(name), answer: :nothing, lifetime: 0 }
 }
+
+// A move of a.test with every answer given. The fates are those of the website, www, incoming mail
+// and the mail apps.
+pub fn move_of(fates: [Fate], records: [Record]) -> Move {
+  var move = Move {
+    ..Move("a.test"),
+    zone: Zone { records, missing_lifetime: 1800 },
+    new_addresses: [ip(new_ip)],
+    is_dns_in_old_account: false,
+  }
+
+  for index, fate in fates { move.services[index].fate = fate }
+  move
+}
+
+// What shared hosting usually sets up, with everything hanging from one address record.
+pub fn shared_hosting() -> List<Record> {
+  [
+    a("a.test", old_ip, lifetime: 14_400),
+    cname("www.a.test", "a.test", lifetime: 600),
+    mx("a.test", ["a.test"], lifetime: 7200),
+    cname("mail.a.test", "a.test", lifetime: 3600),
+  ]
+}
+
+pub const only_website: List<Fate> = [:moving, :moving, :staying, :staying]
+pub const everything: List<Fate> = [:moving, :moving, :moving, :moving]

@@ -1,0 +1,162 @@
+// What the interview finds out about one customer's move, and what it still has to ask.
+import addr { Addr }
+import ./caches { Instant }
+import ./dns { Lifetime, Question, Zone }
+
+// A service that's `staying` is in the old account, and one that's `elsewhere` stays with some
+// other provider.
+pub type Fate = moving | staying | elsewhere | unused
+
+pub type Role = website | www | mail | mail_apps | other
+
+// Something that people reach by looking up `name`.
+pub data Service { role: Role, name: Text, fate: Fate }
+
+pub fn Service.question(self) -> Question {
+  if @role == :mail { dns.mail(@name) } else { dns.host(@name) }
+}
+
+pub fn Service.is_moving(self) -> Bool { @fate == :moving }
+pub fn Service.is_staying(self) -> Bool { @fate == :staying or @fate == :elsewhere }
+
+// A patient move waits for shortened lifetimes to take effect, so that the two servers overlap
+// briefly. The soonest switches as soon as the staying services are safe.
+pub type Pace = patient | soonest
+
+pub data Move {
+  domain: Text,
+  customer: Text = "",
+  services: List<Service>,
+  zone: Zone = Zone {},
+  new_addresses: List<Addr> = [],
+  is_dns_in_old_account: Bool? = none,
+  pace: Pace = :patient,
+  short_lifetime: Lifetime = 300,
+  // If mail needs a name of its own, this goes before the domain.
+  spare_label: Text = "mx",
+  switch_not_before: Instant? = none,
+  // When each step of the checklist was ticked. They're ticked in order.
+  ticks: List<Instant> = [],
+}
+
+// It starts from the usual call, in which the website moves and the mail stays.
+pub fn Move.new(domain: Str) -> Move {
+  Move {
+    domain,
+    services: [
+      Service { role: :website, name: domain, fate: :moving },
+      Service { role: :www, name: "www.{domain}", fate: :moving },
+      Service { role: :mail, name: domain, fate: :staying },
+      Service { role: :mail_apps, name: "mail.{domain}", fate: :staying },
+    ],
+  }
+}
+
+pub fn Move.in_use(self) -> List<Service> { @services.filter(service => service.fate != :unused) }
+pub fn Move.moving(self) -> List<Service> { @services.filter(service => service.is_moving()) }
+pub fn Move.staying(self) -> List<Service> { @services.filter(service => service.is_staying()) }
+
+pub fn Move.owns(self, name: Str) -> Bool { dns.is_within(name, @domain) }
+
+// Every record that some service depends on, as far as the answers so far show.
+pub fn Move.questions(self) -> List<Question> {
+  var found = List<Question>()
+  for service in @in_use() {
+    for place in @zone.trail(service.question()) {
+      if place is :name(question) and not found.has(question) { found.push(question) }
+    }
+  }
+
+  found
+}
+
+pub fn Move.next_question(self) -> Question? {
+  @questions().first_where(question => @zone.get(question) is none)
+}
+
+pub fn Move.users_of(self, question: Question) -> List<Service> {
+  @in_use().filter(service => @zone.trail(service.question()).has(:name(question)))
+}
+
+// The names by which people reach whatever is moving. A plan changes no other name's address.
+pub fn Move.moving_names(self) -> List<Question> {
+  @moving().map(service => service.question()).filter(question => question.kind == :host)
+}
+
+// The staying services that would be dragged along if the moving names were simply changed.
+pub fn Move.entangled(self) -> List<Service> {
+  @staying().filter(service => @moving_names().any(name => @users_of(name).has(service)))
+}
+
+// The old server is wherever the moving services lead today.
+pub fn Move.old_addresses(self) -> List<Addr> {
+  var found = List<Addr>()
+  for service in @moving() {
+    for address in @zone.addresses(service.question()) {
+      if not found.has(address) { found.push(address) }
+    }
+  }
+
+  found
+}
+
+// The services that would be lost with the old account. The customer may believe that one is
+// elsewhere when its records lead to the old server.
+pub fn Move.left_in_old_account(self) -> List<Service> {
+  old_addresses = @old_addresses()
+  @staying().filter(service => {
+    service.fate == :staying or @zone.addresses(service.question()).any(it => old_addresses.has(it))
+  })
+}
+
+pub fn Move.can_close_old_account(self) -> Bool {
+  @left_in_old_account().is_empty() and @is_dns_in_old_account == false
+}
+
+// The domain's other names that are known to lead to the old server, which no plan looks after.
+pub fn Move.unlisted_names(self) -> List<Text> {
+  (old_addresses, questions) = (@old_addresses(), @questions())
+  @zone.records
+    .map(record => record.question)
+    .filter(
+      question => question.kind == :host and @owns(question.name) and not questions.has(question)
+    )
+    .filter(question => @zone.addresses(question).any(address => old_addresses.has(address)))
+    .map(question => question.name)
+}
+
+// Why there can't be a plan yet.
+pub type Obstacle =
+  | nothing_moves
+  | shared_name(staying: Service, moving: Service)
+  | unanswered(Question)
+  | dead_end(Service)
+  | not_her_name(Service)
+  | no_new_address
+  | already_there(Service)
+  | dns_host_unknown
+  | failed_check
+
+// Fails with the first gap or contradiction in the answers, in the order of the interview.
+pub fn Move.check_answers(self) {
+  if @moving().is_empty() { fail Obstacle.nothing_moves }
+  for staying in @staying() {
+    if @moving().first_where(it => it.question() == staying.question()) is some(moving) {
+      fail Obstacle.shared_name(staying, moving)
+    }
+  }
+
+  if @next_question() is some(question) { fail Obstacle.unanswered(question) }
+  for service in @in_use() {
+    if @zone.ends(:name(service.question())).has(:nowhere) { fail Obstacle.dead_end(service) }
+  }
+
+  if @new_addresses.is_empty() { fail Obstacle.no_new_address }
+  for service in @moving() {
+    if @zone.addresses(service.question()).any(address => @new_addresses.has(address)) {
+      fail Obstacle.already_there(service)
+    }
+  }
+
+  if @is_dns_in_old_account is none { fail Obstacle.dns_host_unknown }
+}

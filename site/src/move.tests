@@ -1,0 +1,66 @@
+import ./dns { host, mail }
+import ./fixtures {
+  a, cname, everything, ip, move_of, mx, old_ip, only_website, other_ip, shared_hosting,
+}
+
+test "the interview follows each name that an answer mentions, and asks about it once" {
+  var move = Move("a.test")
+  expect move.next_question() == host("a.test")
+  move.zone.put(a("a.test", old_ip))
+  expect move.next_question() == host("www.a.test")
+  move.zone.put(cname("www.a.test", "edge.b.test"))
+  expect move.next_question() == host("edge.b.test")
+  move.zone.put(cname("edge.b.test", "a.test"))
+  expect move.next_question() == mail("a.test")
+  move.zone.put(mx("a.test", ["mail.a.test"]))
+  move.zone.put(a("mail.a.test", old_ip))
+  expect move.next_question() is none
+}
+
+test "mail is entangled if it shares a record, and not if it only shares an address" {
+  var move = move_of(only_website, shared_hosting())
+  expect move.entangled().map(it => it.role) == [:mail, :mail_apps]
+  move.zone.put(mx("a.test", ["mail.a.test"]))
+  move.zone.put(a("mail.a.test", old_ip))
+  expect move.entangled().is_empty()
+}
+
+test "the account can close only if nothing is left in it" {
+  var move = move_of(everything, shared_hosting())
+  expect move.can_close_old_account()
+  move.is_dns_in_old_account = true
+  expect not move.can_close_old_account()
+}
+
+test "the records outweigh a belief that the mail is hosted elsewhere" {
+  var move = move_of([:moving, :moving, :elsewhere, :unused], shared_hosting())
+  expect not move.can_close_old_account()
+  move.zone.put(mx("a.test", ["in.b.test"]))
+  move.zone.put(a("in.b.test", other_ip))
+  expect move.can_close_old_account()
+  move.services[2].fate = :staying
+  expect not move.can_close_old_account()
+}
+
+test "other names that lead to the old server are noticed" {
+  records = shared_hosting() + [cname("ftp.a.test", "a.test"), a("shop.a.test", other_ip)]
+  expect move_of(everything, records).unlisted_names() == ["ftp.a.test"]
+}
+
+test "gaps and contradictions are obstacles" {
+  good = move_of(only_website, shared_hosting())
+  good.check_answers()
+  expect move_of([:staying, :staying], shared_hosting()).check_answers() fails :nothing_moves
+  expect move_of(only_website, []).check_answers() fails :unanswered(_)
+  expect Move { ..good, new_addresses: [] }.check_answers() fails :no_new_address
+  expect Move { ..good, new_addresses: [ip(old_ip)] }.check_answers() fails :already_there(_)
+  expect Move { ..good, is_dns_in_old_account: none }.check_answers() fails :dns_host_unknown
+
+  var looped = copy good
+  looped.zone.put(cname("www.a.test", "www.a.test"))
+  expect looped.check_answers() fails :dead_end(Service { role: :www, .. })
+
+  var shared = copy good
+  shared.services[3].name = "a.test"
+  expect shared.check_answers() fails :shared_name(Service { role: :mail_apps, .. }, _)
+}
