@@ -34,6 +34,7 @@ pub data Move {
   short_lifetime: Lifetime = 300,
   // If mail needs a name of its own, this goes before the domain.
   spare_label: Text = "mx",
+  // A patient move can also wait for a quiet hour.
   switch_not_before: Instant? = none,
   // When each step of the checklist was ticked. They're ticked in order.
   ticks: List<Instant> = [],

@@ -1,0 +1,76 @@
+import ./fixtures {
+  a, cname, everything, move_of, mx, new_ip, no_mx, old_ip, only_website, other_ip, shared_hosting,
+}
+
+fn edits(move: Move) -> List<(Purpose, Record)> {
+  steps_for(move).filter_map(step => step.edit.map(it => (step.purpose, it.after)))
+}
+
+fn protections(move: Move) -> List<(Purpose, Record)> {
+  edits(move).filter(((purpose, _)) => purpose is :create | :pin | :reroute)
+}
+
+test "mail that hangs from the website's record is cut loose before the switch" {
+  move = move_of(only_website, shared_hosting())
+  expect edits(move) == [
+    (:shorten, a("a.test", old_ip, lifetime: 300)),
+    (:pin, a("mail.a.test", old_ip, lifetime: 3600)),
+    (:reroute, mx("a.test", ["mail.a.test"], lifetime: 7200)),
+    (:switch, a("a.test", new_ip, lifetime: 300)),
+    (:restore, a("a.test", new_ip, lifetime: 14_400)),
+  ]
+  expect steps_for(move).last()?.purpose == :retire
+}
+
+test "when everything moves, one record is switched and the account is closed" {
+  steps = steps_for(move_of(everything, shared_hosting()))
+  expect steps.map(it => it.purpose)
+    == [:shorten, :ready, :switch, :collect, :restore, :close_account]
+}
+
+test "a domain with no MX record gets one, which points to a new name" {
+  records = [a("a.test", old_ip), no_mx("a.test"), a("mx.a.test", other_ip)]
+  expect protections(move_of([:moving, :unused, :staying, :unused], records))
+    == [(:create, a("mx2.a.test", old_ip)), (:reroute, mx("a.test", ["mx2.a.test"]))]
+}
+
+test "a backup mail host is kept, and an alias in the MX is pinned where it is" {
+  records = [
+    a("a.test", old_ip),
+    mx("a.test", ["in.a.test", "backup.b.test"]),
+    cname("in.a.test", "a.test"),
+    a("backup.b.test", other_ip),
+  ]
+  expect protections(move_of([:moving, :unused, :staying, :unused], records))
+    == [(:pin, a("in.a.test", old_ip))]
+}
+
+test "a moving name that follows a pinned alias is switched by itself" {
+  var move = move_of(only_website, shared_hosting())
+  move.zone.put(cname("www.a.test", "mail.a.test"))
+  expect edits(move).has((:switch, a("www.a.test", new_ip, lifetime: 300)))
+}
+
+test "mail can move while the website stays" {
+  move = move_of([:staying, :staying, :moving, :moving], shared_hosting())
+  expect edits(move).filter(((purpose, _)) => purpose is :create | :switch) == [
+    (:create, a("mx.a.test", new_ip)),
+    (:switch, mx("a.test", ["mx.a.test"], lifetime: 300)),
+    (:switch, a("mail.a.test", new_ip, lifetime: 300)),
+  ]
+}
+
+test "a lifetime that's short already is left alone" {
+  move = move_of([:moving, :unused, :unused, :unused], [a("a.test", old_ip, lifetime: 60)])
+  expect edits(move) == [(:switch, a("a.test", new_ip, lifetime: 60))]
+}
+
+test "somebody else's name is never edited" {
+  var move = move_of(everything, shared_hosting() + [a("imap.b.test", old_ip)])
+  move.services[3].name = "imap.b.test"
+  expect steps_for(move) fails Obstacle.not_her_name(_)
+
+  move.services[3].fate = :staying
+  move.zone.put(cname("imap.b.test", "a.test"))
+  expect steps_for(move) fails Obstacle.not_her_name(_)
+}
