@@ -2,6 +2,7 @@
 //
 // The spec functions at the top define what can happen, one lookup at a time. The code under them
 // works out whole periods at once, and is proved to agree with them exactly.
+import addr { Addr }
 import ./dns { Place, Question, Record, Zone, max_hops }
 
 // Time is in seconds since 1970. `forever` is some 35,000 years away, and ends any open period.
@@ -215,4 +216,34 @@ fn add_within(edit found: List<Arrival>, arrivals: [Arrival], period: Period) {
     during = arrival.during.overlap(period)
     if during.from < during.until { found.push(Arrival { end: arrival.end, during }) }
   }
+}
+
+// Whether a lookup of `question` at `now` can end at one of these addresses.
+pub spec fn may_visit(history: History, question: Question, addresses: [Addr], now: Int) -> Bool {
+  any address in addresses {
+    may_reach(history, :name(question), :server(address), now, max_hops)
+  }
+}
+
+// The first moment from which no lookup of `question` can end at one of these addresses.
+pub fn History.last_arrival(self, question: Question, addresses: [Addr]) -> Instant {
+  claim every now in result..forever { not may_visit(self, question, addresses, now) }
+  claim result == 0 or may_visit(self, question, addresses, result - 1)
+
+  var last: Instant = 0
+  arrivals = @arrivals(:name(question))
+  for index, arrival in arrivals {
+    invariant last == 0 or may_visit(self, question, addresses, last - 1)
+    invariant every seen in arrivals[..index] {
+      every address in addresses {
+        if seen.end == :server(address) { seen.during.until <= last }
+      }
+    }
+
+    if arrival.end is :server(address) and addresses.has(address) {
+      last = max(last, arrival.during.until)
+    }
+  }
+
+  last
 }

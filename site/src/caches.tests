@@ -1,12 +1,8 @@
 import ./dns { host, mail }
 import ./fixtures { a, cname, ip, mx, new_ip, old_ip }
 
-// The first moment from which no lookup can end at the old server.
-fn last_visit(history: History, question: Question) -> Int? {
-  history.arrivals(:name(question))
-    .filter(arrival => arrival.end == :server(ip(old_ip)))
-    .map(arrival => Int(arrival.during.until))
-    .max()
+fn last_visit(history: History, question: Question) -> Instant {
+  history.last_arrival(question, [ip(old_ip)])
 }
 
 fn shortened_then_switched(switched_at: Instant) -> History {

@@ -83,7 +83,7 @@ fn Draft.create_name(edit self, move: Move, addresses: [Addr]) -> Text {
 fn Draft.lasting_name(edit self, move: Move, addresses: [Addr]) -> Text {
   for service in move.staying() {
     is_suitable = service.role == :mail_apps and move.owns(service.name)
-    if is_suitable and @zone.reply(service.question()).answer == :addresses(addresses) {
+    if is_suitable and @zone.reply(service.question()).answer == :addresses(copy addresses) {
       return service.name
     }
   }
