@@ -247,3 +247,44 @@ pub fn History.last_arrival(self, question: Question, addresses: [Addr]) -> Inst
 
   last
 }
+
+// The first moment at which a lookup of `question` can end at one of these addresses.
+pub fn History.first_arrival(self, question: Question, addresses: [Addr]) -> Instant {
+  claim every now in 0..result { not may_visit(self, question, addresses, now) }
+
+  var first: Instant = forever
+  arrivals = @arrivals(:name(question))
+  for index, arrival in arrivals {
+    invariant every seen in arrivals[..index] {
+      every address in addresses {
+        if seen.end == :server(address) { first <= seen.during.from }
+      }
+    }
+
+    if arrival.end is :server(address) and addresses.has(address) {
+      first = min(first, arrival.during.from)
+    }
+  }
+
+  first
+}
+
+// Whether every lookup of `question`, at any time, ends at one of these addresses.
+pub fn History.only_visits(self, question: Question, addresses: [Addr]) -> Bool {
+  claim every end: Place {
+    every now in 0..forever {
+      if result and may_reach(self, :name(question), end, now, max_hops) {
+        end is :server(address) and addresses.has(address)
+      }
+    }
+  }
+
+  @arrivals(:name(question)).all(it => it.end is :server(address) and addresses.has(address))
+}
+
+// The zone as the name servers have it once the first `count` changes have been made.
+pub fn History.zone_after(self, count: Size) -> Zone {
+  var zone = copy @zone
+  for change in @changes[..min(count, @changes.size)] { zone.put(change.record) }
+  zone
+}

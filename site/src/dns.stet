@@ -1,5 +1,6 @@
 // What a domain's records say, and where a lookup ends if it follows them.
 import addr { Addr }
+import ./lists { without_repeats }
 
 // Resolvers give up on a long chain of names, as they do on a loop.
 pub const max_hops = 12
@@ -36,6 +37,14 @@ fn fits(answer: Answer, kind: Kind) -> Bool {
 // A lookup goes from name to name, and ends at a server or nowhere.
 pub type Place = name(Question) | server(Addr) | nowhere
 
+pub fn Place.question(self) -> Question? {
+  if self is :name(question) { question } else { none }
+}
+
+pub fn Place.address(self) -> Addr? {
+  if self is :server(address) { address } else { none }
+}
+
 // Where a lookup may go next once it has this record.
 pub fn Record.leads_to(self) -> List<Place> {
   match @answer {
@@ -65,6 +74,11 @@ pub fn Zone.reply(self, question: Question) -> Record {
 }
 
 pub fn Zone.put(edit self, record: Record) {
+  claim @get(record.question) == record
+  claim every other: Question {
+    other == record.question or @get(other) == (old self).get(other)
+  }
+
   match @records.find_where(other => other.question == record.question) {
     some(index) => @records[index] = record
     none => @records.push(record)
@@ -92,8 +106,22 @@ pub fn Zone.trail(self, start: Question) -> List<Place> {
   visited
 }
 
-// Where a lookup ends for someone who has nothing cached. An end may be listed twice.
+// The names among those places.
+pub fn Zone.chain(self, start: Question) -> List<Question> {
+  @trail(start).filter_map(place => place.question())
+}
+
+// Whether a lookup can get from one place to `end`, for someone who has nothing cached.
+pub spec fn resolves(zone: Zone, from: Place, end: Place, hops: Int) -> Bool {
+  :name(question) = from else return from == end
+  if hops <= 0 { return end == :nowhere }
+  any next in zone.reply(question).leads_to() { resolves(zone, next, end, hops - 1) }
+}
+
+// All such ends. One may be listed twice.
 pub fn Zone.ends(self, from: Place, hops: Size = max_hops) -> List<Place> {
+  claim every end: Place { result.has(end) == resolves(self, from, end, hops) }
+
   :name(question) = from else return [from]
   if hops == 0 { return [:nowhere] }
   @reply(question).leads_to().flat_map(next => @ends(next, hops: hops - 1))
@@ -101,12 +129,11 @@ pub fn Zone.ends(self, from: Place, hops: Size = max_hops) -> List<Place> {
 
 // The addresses among those ends, each once.
 pub fn Zone.addresses(self, question: Question) -> List<Addr> {
-  var found = List<Addr>()
-  for end in @ends(:name(question)) {
-    if end is :server(address) and not found.has(address) { found.push(address) }
+  claim every address: Addr {
+    result.has(address) == resolves(self, :name(question), :server(address), max_hops)
   }
 
-  found
+  without_repeats(@ends(:name(question)).filter_map(end => end.address()))
 }
 
 // Whether a name is the domain or is under it, so that the customer can change its record.

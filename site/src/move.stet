@@ -1,7 +1,8 @@
 // What the interview finds out about one customer's move, and what it still has to ask.
 import addr { Addr }
 import ./caches { Instant }
-import ./dns { Lifetime, Question, Zone }
+import ./dns { Lifetime, Question, Zone, max_hops, resolves }
+import ./lists { without_repeats }
 
 // A service that's `staying` is in the old account, and one that's `elsewhere` stays with some
 // other provider.
@@ -61,14 +62,7 @@ pub fn Move.owns(self, name: Str) -> Bool { dns.is_within(name, @domain) }
 
 // Every record that some service depends on, as far as the answers so far show.
 pub fn Move.questions(self) -> List<Question> {
-  var found = List<Question>()
-  for service in @in_use() {
-    for place in @zone.trail(service.question()) {
-      if place is :name(question) and not found.has(question) { found.push(question) }
-    }
-  }
-
-  found
+  without_repeats(@in_use().flat_map(service => @zone.chain(service.question())))
 }
 
 pub fn Move.next_question(self) -> Question? {
@@ -76,7 +70,7 @@ pub fn Move.next_question(self) -> Question? {
 }
 
 pub fn Move.users_of(self, question: Question) -> List<Service> {
-  @in_use().filter(service => @zone.trail(service.question()).has(:name(question)))
+  @in_use().filter(service => @zone.chain(service.question()).has(question))
 }
 
 // The names by which people reach whatever is moving. A plan changes no other name's address.
@@ -89,16 +83,19 @@ pub fn Move.entangled(self) -> List<Service> {
   @staying().filter(service => @moving_names().any(name => @users_of(name).has(service)))
 }
 
+// Whether a service leads to this address before anything has been changed.
+pub spec fn is_original(move: Move, service: Service, address: Addr) -> Bool {
+  resolves(move.zone, :name(service.question()), :server(address), max_hops)
+}
+
 // The old server is wherever the moving services lead today.
 pub fn Move.old_addresses(self) -> List<Addr> {
-  var found = List<Addr>()
-  for service in @moving() {
-    for address in @zone.addresses(service.question()) {
-      if not found.has(address) { found.push(address) }
-    }
+  claim every address: Addr {
+    result.has(address)
+      == any service in @services { service.is_moving() and is_original(self, service, address) }
   }
 
-  found
+  without_repeats(@moving().flat_map(service => @zone.addresses(service.question())))
 }
 
 // The services that would be lost with the old account. The customer may believe that one is

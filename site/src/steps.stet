@@ -44,11 +44,6 @@ fn Draft.lifetime_of(self, question: Question) -> Lifetime {
   if record.answer == :nothing { usual_lifetime } else { record.lifetime }
 }
 
-// The names that a lookup passes through, starting with its own.
-fn Draft.chain(self, question: Question) -> List<Question> {
-  @zone.trail(question).filter_map(place => if place is :name(name) { some(name) } else { none })
-}
-
 fn Draft.mail_hosts(self, question: Question) -> List<MailHost> {
   match @zone.reply(question).answer {
     :mail_hosts(hosts) => hosts.sorted_by(it => it.priority)
@@ -59,7 +54,7 @@ fn Draft.mail_hosts(self, question: Question) -> List<MailHost> {
 // Cuts a name loose from the moving names, if it's an alias of one, by pinning the last alias on
 // the way that the customer can change. Returns false if there's none.
 fn Draft.detach(edit self, move: Move, question: Question) -> Bool {
-  chain = @chain(question)
+  chain = @zone.chain(question)
   first_moving = chain.find_where(name => move.moving_names().has(name)) else return true
   alias = chain[..first_moving].last_where(it => move.owns(it.name)) else return false
   @publish(:pin, alias, :addresses(@zone.addresses(alias)), @lifetime_of(alias))
@@ -122,13 +117,13 @@ fn Draft.protect(edit self, move: Move) {
 fn Draft.new_answer(edit self, move: Move, service: Service) -> Answer? {
   (question, moving_names) = (service.question(), move.moving_names())
   if service.role == :mail {
-    follows =
-      @mail_hosts(question).all(it => @chain(host(it.name)).any(name => moving_names.has(name)))
+    follows = @mail_hosts(question)
+      .all(it => @zone.chain(host(it.name)).any(name => moving_names.has(name)))
     if follows { return none }
     return :mail_hosts([MailHost { priority: 10, name: @create_name(move, move.new_addresses) }])
   }
 
-  if @chain(question)[1..].any(name => moving_names.has(name)) { return none }
+  if @zone.chain(question)[1..].any(name => moving_names.has(name)) { return none }
   if not move.owns(service.name) { fail Obstacle.not_her_name(service) }
   :addresses(move.new_addresses)
 }

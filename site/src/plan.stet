@@ -1,0 +1,227 @@
+// The rules of a safe move. The page can only show a Plan, and `check` is the only way to get one.
+import addr { Addr }
+import ./caches { History, Instant, forever, may_reach, may_visit }
+import ./dns { Place, Zone, max_hops, resolves }
+import ./move { Move, Obstacle, Service, is_original }
+import ./schedule { Slot, history_of, schedule }
+import ./steps { steps_for }
+
+// Both servers have to run from `overlap_from` until `drained_at`.
+pub type Plan {
+  pub readonly move: Move,
+  pub readonly slots: List<Slot>,
+  pub readonly history: History,
+  pub readonly old_addresses: List<Addr>,
+  pub readonly overlap_from: Instant,
+  pub readonly drained_at: Instant,
+  pub readonly closes_account: Bool,
+}
+  // The claims below are about this checklist, and about the server that the answers lead to.
+  claim @history == history_of(@move, @slots)
+  claim every address: Addr {
+    @old_addresses.has(address) == any service in @move.services {
+      service.is_moving() and is_original(@move, service, address)
+    }
+  }
+  // A service that's staying still resolves to its original addresses after every step. And no
+  // mix of old and new answers, at any moment, sends anyone who uses it anywhere else.
+  claim every service in @move.services {
+    if service.is_staying() {
+      resolves_as_before(@history, service) and never_strays(@move, @history, service, [])
+    }
+  }
+  // A service that's moving always leads to its original server or to the new one.
+  claim every service in @move.services {
+    if service.is_moving() { never_strays(@move, @history, service, @move.new_addresses) }
+  }
+  // From `drained_at` on, no cached record can lead a moving service to the old server. One second
+  // sooner, one can.
+  claim @drained_at < forever
+  claim every service in @move.services {
+    every now in @drained_at..forever {
+      if service.is_moving() {
+        not may_visit(@history, service.question(), @old_addresses, now)
+      }
+    }
+  }
+  claim @drained_at == 0 or any service in @move.services {
+    service.is_moving() and may_visit(@history, service.question(), @old_addresses, @drained_at - 1)
+  }
+  // Nobody needs the new server before the overlap begins.
+  claim every service in @move.services {
+    every now in 0..@overlap_from {
+      if service.is_moving() {
+        not may_visit(@history, service.question(), @move.new_addresses, now)
+      }
+    }
+  }
+  // The old server stays on until then, and the account stays open if anything is left in it.
+  claim every slot in @slots {
+    if slot.step.purpose is :retire | :close_account { slot.at >= @drained_at }
+  }
+  claim every slot in @slots {
+    if slot.step.purpose == :close_account { @closes_account }
+  }
+  claim if @closes_account { is_account_empty(@move, @old_addresses) }
+
+spec fn resolves_as_before(history: History, service: Service) -> Bool {
+  every count in 0..=history.changes.size {
+    has_same_ends(history.zone_after(count), history.zone, service)
+  }
+}
+
+spec fn has_same_ends(a: Zone, b: Zone, service: Service) -> Bool {
+  start = Place.name(service.question())
+  every end: Place {
+    resolves(a, start, end, max_hops) == resolves(b, start, end, max_hops)
+  }
+}
+
+// Whether every lookup of a service ends at one of its original addresses, or at one of `others`.
+spec fn never_strays(move: Move, history: History, service: Service, others: [Addr]) -> Bool {
+  every end: Place {
+    every now in 0..forever {
+      if may_reach(history, :name(service.question()), end, now, max_hops) {
+        end is :server(address) and (is_original(move, service, address) or others.has(address))
+      }
+    }
+  }
+}
+
+spec fn is_account_empty(move: Move, old_addresses: [Addr]) -> Bool {
+  move.is_dns_in_old_account == false and every service in move.services {
+    service.fate != :staying and every address in old_addresses {
+      not (service.is_staying() and is_original(move, service, address))
+    }
+  }
+}
+
+// The harm that must never happen: the checklist closes the account, and then a visitor or a
+// message is sent to the server that has gone.
+pub proof fn nobody_is_sent_to_a_closed_server(plan: Plan, slot: Slot, service: Service, now: Int) {
+  require plan.slots.has(slot) and slot.step.purpose == :close_account
+  require plan.move.services.has(service) and service.fate != :unused
+  require slot.at <= now < forever
+  claim not may_visit(plan.history, service.question(), plan.old_addresses, now)
+}
+
+// The plan for a move, as it stands at `now`.
+pub fn plan_for(move: Move, now: Instant) -> Plan {
+  claim if succeeds { result.move == move }
+
+  check(move, schedule(move, steps_for(move), now)) else fail Obstacle.failed_check
+}
+
+// Accepts a checklist only if it keeps every rule, however it was arrived at.
+fn check(move: Move, slots: List<Slot>) -> Plan? {
+  claim if result is some(plan) { plan.move == move and plan.slots == slots }
+
+  (history, old_addresses) = (history_of(move, slots), move.old_addresses())
+  if not move.services.all(service => is_kept_working(move, history, service)) { return none }
+
+  (overlap_from, drained_at) = overlap(move, history, old_addresses)
+  ends_too_soon =
+    slots.any(it => it.step.purpose is :retire | :close_account and it.at < drained_at)
+  if drained_at == forever or ends_too_soon { return none }
+
+  closes_account = slots.any(slot => slot.step.purpose == :close_account)
+  if closes_account and not is_nothing_left(move, old_addresses) { return none }
+  Plan { move, slots, history, old_addresses, overlap_from, drained_at, closes_account }
+}
+
+fn is_kept_working(move: Move, history: History, service: Service) -> Bool {
+  claim if result and service.is_moving() {
+    never_strays(move, history, service, move.new_addresses)
+  }
+
+  claim if result and service.is_staying() {
+    resolves_as_before(history, service) and never_strays(move, history, service, [])
+  }
+
+  original = move.zone.addresses(service.question())
+  match service.fate {
+    :unused => true
+    :moving => history.only_visits(service.question(), original + move.new_addresses)
+    :staying | :elsewhere => history.only_visits(service.question(), original)
+      and is_unchanged_by_each_step(history, service)
+  }
+}
+
+fn is_unchanged_by_each_step(history: History, service: Service) -> Bool {
+  claim if result { resolves_as_before(history, service) }
+
+  start = Place.name(service.question())
+  original = history.zone.ends(start)
+  for count in 0..history.changes.size + 1 {
+    invariant every done in 0..count {
+      has_same_ends(history.zone_after(done), history.zone, service)
+    }
+
+    ends = history.zone_after(count).ends(start)
+    if ends.any(end => not original.has(end)) or original.any(end => not ends.has(end)) {
+      return false
+    }
+  }
+
+  true
+}
+
+// When the first lookup can reach the new server, and when the last can reach the old one.
+fn overlap(move: Move, history: History, old_addresses: [Addr]) -> (Instant, Instant) {
+  claim spans_the_overlap(
+    history, move.services, old_addresses, move.new_addresses, result.0, result.1,
+  )
+
+  var from: Instant = forever, until: Instant = 0
+  for index, service in move.services {
+    invariant spans_the_overlap(
+      history,
+      move.services[..index],
+      old_addresses,
+      move.new_addresses,
+      from,
+      until,
+    )
+
+    if not service.is_moving() { continue }
+    from = min(from, history.first_arrival(service.question(), move.new_addresses))
+    until = max(until, history.last_arrival(service.question(), old_addresses))
+  }
+
+  (from, until)
+}
+
+spec fn spans_the_overlap(
+  history: History,
+  services: [Service],
+  old_addresses: [Addr],
+  new_addresses: [Addr],
+  from: Int,
+  until: Int,
+) -> Bool {
+  (every service in services {
+    if service.is_moving() {
+      (every now in 0..from {
+        not may_visit(history, service.question(), new_addresses, now)
+      })
+        and every now in until..forever {
+          not may_visit(history, service.question(), old_addresses, now)
+        }
+    }
+  })
+    and (until == 0 or any service in services {
+      service.is_moving() and may_visit(history, service.question(), old_addresses, until - 1)
+    })
+}
+
+fn is_nothing_left(move: Move, old_addresses: [Addr]) -> Bool {
+  claim if result { is_account_empty(move, old_addresses) }
+
+  for service in move.services {
+    if service.fate == :staying { return false }
+    addresses = move.zone.addresses(service.question())
+    if service.is_staying() and old_addresses.any(it => addresses.has(it)) { return false }
+  }
+
+  move.is_dns_in_old_account == false
+}

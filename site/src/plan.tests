@@ -1,0 +1,50 @@
+import ./fixtures { a, everything, move_of, new_ip, only_website, shared_hosting }
+import ./steps { Edit, Purpose, Step }
+
+const start = 600_000
+
+fn slots_of(move: Move) -> List<Slot> { plan_for(move, start - 1).slots }
+
+// The same checklist, with one kind of step taken at another time.
+fn retimed(slots: [Slot], purpose: Purpose, at: Instant) -> List<Slot> {
+  slots.map(slot => if slot.step.purpose == purpose { Slot { ..slot, at } } else { slot })
+}
+
+test "a plan says when both servers have to run, and whether the account can close" {
+  plan = plan_for(move_of(everything, shared_hosting()), start - 1)
+  expect (plan.overlap_from, plan.drained_at) == (start + 14_400, start + 14_700)
+  expect plan.closes_account
+  expect not plan_for(move_of(only_website, shared_hosting()), start).closes_account
+}
+
+test "closing a second early is refused" {
+  move = move_of(everything, shared_hosting())
+  expect check(move, retimed(slots_of(move), :close_account, start + 14_700)) is not none
+  expect check(move, retimed(slots_of(move), :close_account, start + 14_699)) is none
+}
+
+test "switching while the old MX record may be cached is refused" {
+  move = move_of(only_website, shared_hosting())
+  expect check(move, retimed(slots_of(move), :switch, start + 7200)) is not none
+  expect check(move, retimed(slots_of(move), :switch, start + 7199)) is none
+}
+
+test "leaving out a protection, or the switch itself, is refused" {
+  purpose = each(Purpose.pin, Purpose.reroute, Purpose.switch)
+  move = move_of(only_website, shared_hosting())
+  slots = slots_of(move).filter(it => it.step.purpose != purpose and it.step.purpose != :restore)
+  expect check(move, slots) is none
+}
+
+test "closing an account that holds the mail is refused" {
+  move = move_of(only_website, shared_hosting())
+  closing = Slot { step: Step { purpose: :close_account }, allowed_at: 0, at: start + 90_000 }
+  expect check(move, slots_of(move) + [closing]) is none
+}
+
+test "a step that breaks mail is refused, even if the next one mends it in the same second" {
+  move = move_of(only_website, shared_hosting())
+  before = move.zone.reply(dns.host("mail.a.test"))
+  step = Step { purpose: :pin, edit: Edit { before, after: a("mail.a.test", new_ip) } }
+  expect check(move, [Slot { step, allowed_at: 0, at: start }] + slots_of(move)) is none
+}
