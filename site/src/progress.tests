@@ -1,0 +1,127 @@
+import ./dns { Answer, MailHost, Place, Question, Record, host, mail }
+import ./fixtures { everything, ip, move_of, old_ip, other_ip, shared_hosting }
+import ./move { Fate, Obstacle, Pace }
+
+const start = 600_000
+
+test "steps are ticked in order, once each, and not before they're due" {
+  var move = move_of(everything, shared_hosting())
+  expect not tick(edit move, 1, start)
+  expect tick(edit move, 0, start)
+  expect not tick(edit move, 0, start)
+  expect not tick(edit move, 1, start - 1)
+  expect tick(edit move, 1, start)
+  expect not tick(edit move, 2, start + 14_399)
+  expect tick(edit move, 2, start + 14_400)
+
+  untick(edit move, 1)
+  untick(edit move, 2)
+  untick(edit move, 2)
+  expect move.ticks == [start, start]
+}
+
+// The rest of this file carries out generated moves, with generated delays. Every time in them is
+// a whole number of minutes, so that a slow model can try each one.
+type Minutes = Int where 0 <= it <= 9
+
+table Label | name_text: Str {
+  apex      | "a.test"
+  www       | "www.a.test"
+  imap      | "mail.a.test"
+  web       | "web.a.test"
+  outside   | "edge.b.test"
+}
+
+type Target = old_server | other_server | both | alias(Label)
+data Line { target: Target, lifetime: Minutes }
+
+data Case {
+  lines: [Line; 5],
+  mail_hosts: [Label?; 2],
+  mail_lifetime: Minutes,
+  fates: [Fate; 4],
+  pace: Pace,
+  delays: List<Minutes>,
+}
+
+fn Case.move(self) -> Move {
+  var records = List<Record>()
+  for index, label in Label.all {
+    answer: Answer = match @lines[index].target {
+      :alias(other) if label != :apex => :alias(other.name_text)
+      :other_server => :addresses([ip(other_ip)])
+      :both => :addresses([ip(old_ip), ip(other_ip)])
+      else => :addresses([ip(old_ip)])
+    }
+
+    records.push(Record {
+      question: host(label.name_text),
+      answer,
+      lifetime: @lines[index].lifetime * 60,
+    })
+  }
+
+  hosts =
+    @mail_hosts.filter_map(label => label.map(it => MailHost { priority: 10, name: it.name_text }))
+  answer: Answer = if hosts.is_empty() { :nothing } else { :mail_hosts(hosts) }
+  records.push(Record { question: mail("a.test"), answer, lifetime: @mail_lifetime * 60 })
+
+  var move = Move { ..move_of(@fates, records), pace: @pace, short_lifetime: 120 }
+  move.zone.missing_lifetime = 240
+  move
+}
+
+// Every record that a cache could hold at `now`, found by asking the name servers at each minute,
+// and at the last second of each. An answer is used until its lifetime has passed.
+fn cached(plan: Plan, question: Question, now: Int) -> List<Record> {
+  var found = List<Record>()
+  for minute in now / 60 - 10..=now / 60 {
+    for asked in [minute * 60, minute * 60 + 59] {
+      var record = plan.move.zone.reply(question)
+      for slot in plan.slots {
+        if slot.step.edit is some(change)
+            and change.after.question == question
+            and slot.at <= asked {
+          record = change.after
+        }
+      }
+
+      if asked <= now <= asked + record.lifetime and not found.has(record) { found.push(record) }
+    }
+  }
+
+  found
+}
+
+fn ends(plan: Plan, from: Place, now: Int) -> List<Place> {
+  :name(question) = from else return [from]
+  cached(plan, question, now).flat_map(it => it.leads_to()).flat_map(next => ends(plan, next, now))
+}
+
+test "a move that has a plan can be carried out safely, however late its steps are" (case: Case) {
+  var move = case.move(), now: Instant = start
+  var plan = plan_for(move, now) catch obstacle {
+    expect obstacle is :nothing_moves | :dead_end(_)
+    return
+  }
+
+  while next_slot(plan) is some(slot) {
+    index = move.ticks.size
+    now = max(now, slot.allowed_at) + (case.delays.get(index) else 0) * 60
+    expect tick(edit move, index, now)
+    plan = plan_for(move, now)
+  }
+
+  var last_visit = 0
+  for second in start - 1..now + 660 by 60 {
+    for service in move.in_use() {
+      original = ends(plan, :name(service.question()), start - 1)
+      found = ends(plan, :name(service.question()), second)
+      if service.is_staying() { expect Set.of(found) == Set.of(original) }
+      if service.is_moving() and found.any(end => original.has(end)) { last_visit = second }
+    }
+  }
+
+  expect plan.drained_at == last_visit + 1
+  expect now >= plan.drained_at
+}
