@@ -58,6 +58,30 @@ pub fn Move.in_use(self) -> List<Service> { @services.filter(service => service.
 pub fn Move.moving(self) -> List<Service> { @services.filter(service => service.is_moving()) }
 pub fn Move.staying(self) -> List<Service> { @services.filter(service => service.is_staying()) }
 
+// The website takes www along with it, and the mail its apps, unless they've been told apart.
+pub fn Move.set_fate(edit self, service: Service, fate: Fate) {
+  for edit other in @services {
+    is_partner = (service.role, other.role) is (:website, :www) | (:mail, :mail_apps)
+    if other == service or (is_partner and other.fate == service.fate) { other.fate = fate }
+  }
+}
+
+pub fn Move.add_service(edit self, name: Str) {
+  if not @has_host(name) {
+    @services.push(Service { role: :other, name, fate: :staying })
+  }
+}
+
+pub fn Move.has_host(self, name: Str) -> Bool {
+  @services.any(service => service.question() == dns.host(name))
+}
+
+pub fn Move.rename_mail_apps(edit self, name: Str) {
+  for edit service in @services {
+    if service.role == :mail_apps { service.name = name }
+  }
+}
+
 pub fn Move.owns(self, name: Str) -> Bool { dns.is_within(name, @domain) }
 
 // Every record that some service depends on, as far as the answers so far show.

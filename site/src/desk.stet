@@ -1,0 +1,37 @@
+// The moves that this browser has saved. Other files change them only through the functions here.
+import json { Json }
+import storage
+import ./move { Move }
+
+pub data Case { key id: Int, move: Move }
+
+data Saved { cases: List<Case> = [], next_id: Int = 1 }
+Saved is Json
+
+live store = storage.slot("moves", Saved {})
+
+pub live cases = @store.value.cases
+pub live is_unreadable = @store.is_unreadable
+
+// Returns the new case's id.
+pub fn add(move: Move) -> Int {
+  @store.change(saved => {
+    saved.cases.insert(0, Case { id: saved.next_id, move })
+    saved.next_id += 1
+    saved.next_id - 1
+  })
+}
+
+// Another tab may have deleted the case, and then nothing happens.
+fn change(id: Int, make_change: pure fn(edit Move)) {
+  @store.change(saved => {
+    if saved.cases.find_where(it => it.id == id) is some(index) {
+      make_change(edit saved.cases[index].move)
+    }
+  })
+}
+
+// Once a step has been ticked the answers are fixed, since other answers would give other steps.
+pub fn answer(id: Int, make_change: pure fn(edit Move)) {
+  change(id, (edit move) => if move.ticks.is_empty() { make_change(edit move) })
+}

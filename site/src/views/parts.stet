@@ -1,0 +1,27 @@
+// Small pieces that several screens share.
+import icons { Icon }
+import ../move { Role }
+
+pub table Stage | label: Str {
+  services      | "What's moving"
+}
+
+pub fn link_to(id: Int, stage: Stage) -> Href { "/?move={id}&stage={stage.name}" }
+
+// Words for support staff to say to the customer.
+pub view Say(children: view()) {
+  <blockquote class="say"><small>"Ask the customer"</small><p>children()</p></blockquote>
+}
+
+pub view MistakeNote(message: Text?) {
+  if message is some(text) { <p class="mistake" role="alert">{text}</p> }
+}
+
+pub view RoleIcon(role: Role) {
+  match role {
+    :website | :www => <Icon name={icons.globe}/>
+    :mail => <Icon name={icons.mail}/>
+    :mail_apps => <Icon name={icons.smartphone}/>
+    :other => <Icon name={icons.box}/>
+  }
+}

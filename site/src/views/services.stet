@@ -1,0 +1,114 @@
+// The interview's first question: what is moving, and what is staying?
+import icons { Icon }
+import ../desk
+import ../entries
+import ../move { Fate, Move, Service }
+import ../words
+import ./parts { MistakeNote, RoleIcon, Say }
+
+pub view Services(id: Int, move: Move) {
+  <h2>"What's moving?"</h2>
+  <Say>"“What would you like to move, and what should carry on just as it is?”"</Say>
+  <ul class="services">
+    for index, service in move.services key index {
+      <ServiceRow id={id} domain={move.domain} service={service}/>
+    }
+  </ul>
+  <p class="hint">
+    <b>"Staying"</b> " is in the old account. " <b>"Elsewhere"</b>
+    " stays too, but with another provider, as mail at Google does."
+  </p>
+  <AddService id={id} move={move}/>
+}
+
+view ServiceRow(id: Int, domain: Str, service: Service) {
+  <li>
+    <div class="service-name">
+      <RoleIcon role={service.role}/>
+      <b>{words.title(service)}</b>
+      match service.role {
+        :website | :www => <code>{service.name}</code>
+        :mail => <code>"anyone@{service.name}"</code>
+        :mail_apps => <MailAppsName id={id} domain={domain} name={service.name}/>
+        :other => <button
+          class="ghost icon small"
+          aria-label="Remove {service.name}"
+          on.click={desk.answer(id, (edit move) => move.services.retain(other => other != service))}
+        >
+          <Icon name={icons.x}/>
+        </button>
+      }
+    </div>
+    <div class="segmented" role="group" aria-label={words.title(service)}>
+      for fate in Fate.all {
+        <button
+          aria-label="{words.title(service)}: {words.fate_label(fate)}"
+          aria-pressed={service.fate == fate}
+          data-fate={fate.name}
+          on.click={desk.answer(id, (edit move) => move.set_fate(service, fate))}
+        >
+          {words.fate_label(fate)}
+        </button>
+      }
+    </div>
+  </li>
+}
+
+view MailAppsName(id: Int, domain: Str, name: Str) {
+  var mistake: Text? = none
+
+  fn rename(typed: Str) {
+    @mistake = none
+    new_name = entries.read_name(typed, domain) catch found {
+      @mistake = found.message
+      return
+    }
+
+    desk.answer(id, (edit move) => move.rename_mail_apps(new_name))
+  }
+
+  <label class="inline-field">
+    "connect to"
+    <input
+      aria-label="Server name in the mail apps"
+      spellcheck="false"
+      value={name}
+      on.change={rename(value)}
+    />
+  </label>
+  <MistakeNote message={@mistake}/>
+}
+
+view AddService(id: Int, move: Move) {
+  var typed = ""
+  var mistake: Text? = none
+
+  fn add() {
+    name = entries.read_name(@typed, move.domain) catch found {
+      @mistake = found.message
+      return
+    }
+
+    if move.has_host(name) {
+      @mistake = "{name} is on the list already."
+      return
+    }
+
+    desk.answer(id, (edit it) => it.add_service(name))
+    (@typed, @mistake) = ("", none)
+  }
+
+  <form class="one-line" on.submit={add()}>
+    <label>
+      "Any other name in use?"
+      <input
+        value={edit @typed}
+        placeholder="shop, webmail, ftp…"
+        autocapitalize="none"
+        spellcheck="false"
+      />
+    </label>
+    <button>"Add name"</button>
+    <MistakeNote message={@mistake}/>
+  </form>
+}
