@@ -64,6 +64,15 @@ main { display: grid; grid-template-columns: minmax(0, 1fr); gap: 1.5rem; paddin
   p { font: italic 1.1rem/1.4 var(--font-heading); overflow-wrap: anywhere }
 }
 
+.finding {
+  display: flex; gap: 0.6rem; padding: 0.75rem 0.9rem; border-radius: 8px; overflow-wrap: anywhere;
+
+  svg { flex: none; margin-top: 0.2em }
+  &.good { background: var(--good-wash); svg { color: var(--good) } }
+  &.caution { background: var(--old-wash); svg { color: var(--old) } }
+  &.harm { background: var(--harm-wash); svg { color: var(--harm) } }
+}
+
 /* The first screen */
 
 .hero {
@@ -133,6 +142,26 @@ main { display: grid; grid-template-columns: minmax(0, 1fr); gap: 1.5rem; paddin
 
   input { flex: 1; min-width: 9rem; min-height: 1.9rem; padding-block: 0; font: 0.8rem var(--mono) }
 }
+
+.onward { justify-self: start }
+.evidence { display: grid; grid-template-columns: minmax(0, 1fr); gap: 1rem }
+
+.record-form {
+  display: grid; grid-template-columns: minmax(0, 1fr); gap: 1rem; max-width: none;
+
+  .reason { margin-top: -0.75rem }
+  .segmented { display: grid; grid-auto-flow: column; grid-auto-columns: 1fr; width: 100% }
+  input, textarea { font-family: var(--mono) }
+}
+
+.lifetime {
+  display: grid; grid-template-columns: 10rem 1fr; gap: 0.35rem 0.75rem; align-items: end;
+
+  output { padding-bottom: 0.45rem; color: var(--new); font-weight: 600 }
+  .hint { grid-column: 1 / -1 }
+}
+
+.records { background: var(--sheet); border-radius: 12px }
 
 @media (max-width: 60rem) {
   .hero, .desk { grid-template-columns: minmax(0, 1fr); gap: 1.5rem }

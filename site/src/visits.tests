@@ -7,3 +7,23 @@ pub fn begin(domain: Str = "a.test") -> BrowserTab {
   tab.click("Start the interview")
   tab
 }
+
+pub const address_field = "IP addresses (A and AAAA)"
+pub const alias_field = "The name it points to (CNAME)"
+pub const mail_field = "Priority and name, one to a line (MX)"
+
+pub fn give(tab: BrowserTab, field: Str, value: Str, lifetime: Str) {
+  if field == alias_field { tab.click("Another name") }
+  tab.type(field, value)
+  tab.type("Lifetime (TTL)", lifetime)
+  tab.click("Save record")
+}
+
+// The same records as fixtures.shared_hosting.
+pub fn give_shared_hosting(tab: BrowserTab) {
+  tab.click("Next: Records")
+  give(tab, address_field, "192.0.2.10", "4h")
+  give(tab, alias_field, "@", "600")
+  give(tab, mail_field, "10 a.test.", "7200")
+  give(tab, alias_field, "a.test", "1 hour")
+}

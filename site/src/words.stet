@@ -1,5 +1,5 @@
 // What the page calls things.
-import ./move { Fate, Service }
+import ./move { Fate, Obstacle, Service }
 
 pub fn title(service: Service) -> Text {
   match service.role {
@@ -17,3 +17,38 @@ pub table fate_label(fate: Fate) -> Str {
   :elsewhere => "Elsewhere"
   :unused    => "Not used"
 }
+
+// A service as the middle of a sentence has it.
+pub fn mention(service: Service) -> Text {
+  match service.role {
+    :website => "the website"
+    :mail => "incoming mail"
+    :mail_apps => "the mail apps"
+    :www | :other => service.name
+  }
+}
+
+// As in "a, b and c".
+pub fn series(items: [Text]) -> Text {
+  last = items.last() else return ""
+  if items.size == 1 { last } else { "{items[..items.size - 1].join(", ")} and {last}" }
+}
+
+pub fn mention_all(services: [Service]) -> Text { series(services.map(mention)) }
+
+// What stands in the way of a plan, and what to do about it.
+pub fn explain(obstacle: Obstacle, domain: Str) -> Text {
+  match obstacle {
+    :nothing_moves => "Nothing is marked as moving yet."
+    :shared_name(staying, moving) => "{staying.name} is the name for both {mention(moving)} and {mention(staying)}, so no DNS change can move one without the other. First have the customer set her mail apps to another name, such as mail.{domain}, and enter that."
+    :unanswered(question) => "The record for {question.name} is still needed."
+    :dead_end(service) => "A lookup for {mention(service)} leads nowhere, through a missing record or a loop of names. Check the records, or mark it as not used."
+    :not_her_name(service) => "{service.name} is outside {domain}, so the customer can't change where it leads. First have her use a name under {domain} for {mention(service)}, and enter that."
+    :no_new_address => "The new server's address is still needed."
+    :already_there(service) => "That address is where lookups for {mention(service)} end already. Check the new address, or if that part has moved, mark it as elsewhere."
+    :dns_host_unknown => "It's not known yet whether the DNS goes with the old account."
+    :failed_check => "These steps didn't pass the safety check, so they aren't shown."
+  }
+}
+
+expect series(["a", "b", "c"]) == "a, b and c" and series(["a"]) == "a"

@@ -1,6 +1,10 @@
 // The frame around one move: its stages, and the screen for the current one.
-import ../move { Move }
-import ./parts { Stage, link_to }
+import icons { Icon }
+import ../dns { Question }
+import ../move { Move, Obstacle }
+import ../words
+import ./parts { Stage, link_to, stage_of }
+import ./records { RecordTable, Records }
 import ./services { Services }
 
 pub view Interview(id: Int, move: Move, stage: Stage) {
@@ -19,8 +23,58 @@ pub view Interview(id: Int, move: Move, stage: Stage) {
         }
       </nav>
     </header>
-    <div class="desk">
-      <section class="sheet"><Services id={id} move={move}/></section>
-    </div>
+    <Questions key={stage} id={id} move={move} stage={stage} obstacle={obstacle_in(move)}/>
   </main>
+}
+
+fn obstacle_in(move: Move) -> Obstacle? {
+  move.check_answers() catch obstacle { return obstacle }
+  none
+}
+
+view Questions(id: Int, move: Move, stage: Stage, obstacle: Obstacle?) {
+  var editing: Question? = none
+
+  <div class="desk">
+    <section class="sheet">
+      match stage {
+        :services => <Services id={id} move={move}/>
+        :records => <Records id={id} move={move} editing={edit @editing}/>
+      }
+      if @editing is none {
+        <Onward id={id} move={move} stage={stage} obstacle={obstacle}/>
+      }
+    </section>
+    <div class="evidence">
+      if stage == :records {
+        <RecordTable id={id} move={move} editing={edit @editing}/>
+      }
+    </div>
+  </div>
+}
+
+// The way to the next stage, or else what stands in that way.
+view Onward(id: Int, move: Move, stage: Stage, obstacle: Obstacle?) {
+  if obstacle is some(found) and Int(stage_of(found)) <= Int(stage) {
+    is_asking = found is :unanswered(_) and stage == :records
+    if not is_asking {
+      <Blocked id={id} move={move} stage={stage} obstacle={found}/>
+    }
+  } else if Stage.all.get(Int(stage) + 1) is some(next) {
+    <a class="button primary onward" href={link_to(id, next)}>
+      "Next: {next.label}" <Icon name={icons.arrow_right}/>
+    </a>
+  }
+}
+
+view Blocked(id: Int, move: Move, stage: Stage, obstacle: Obstacle) {
+  <div class="finding caution blocked" role="status">
+    <Icon name={icons.info}/>
+    <p>
+      {words.explain(obstacle, move.domain)}
+      if stage_of(obstacle) != stage {
+        " " <a href={link_to(id, stage_of(obstacle))}>"Go to “{stage_of(obstacle).label}”"</a>
+      }
+    </p>
+  </div>
 }

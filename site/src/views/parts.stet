@@ -1,9 +1,18 @@
 // Small pieces that several screens share.
 import icons { Icon }
-import ../move { Role }
+import ../move { Obstacle, Role }
 
 pub table Stage | label: Str {
   services      | "What's moving"
+  records       | "Records"
+}
+
+// The stage at which an obstacle can be dealt with.
+pub fn stage_of(obstacle: Obstacle) -> Stage {
+  match obstacle {
+    :nothing_moves | :shared_name(_, _) | :not_her_name(_) => :services
+    else => :records
+  }
 }
 
 pub fn link_to(id: Int, stage: Stage) -> Href { "/?move={id}&stage={stage.name}" }

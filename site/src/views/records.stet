@@ -1,0 +1,116 @@
+// The stage that follows each service's names, one record at a time.
+import fields
+import icons { Icon }
+import extra/data_table
+import ../desk
+import ../dns { Question, Record }
+import ../entries { spell_seconds }
+import ../move { Move }
+import ../words
+import ../zone_text
+import ./record_form { RecordForm }
+
+// `editing` is a record that's being corrected, which goes before the next one to ask about.
+pub view Records(id: Int, move: Move, edit editing: Question?) {
+  fn save(record: Record) {
+    desk.answer(id, (edit it) => it.zone.put(record))
+    @editing = none
+  }
+
+  if (if @editing is none { move.next_question() } else { @editing }) is some(question) {
+    <RecordForm
+      key={question}
+      move={move}
+      question={question}
+      known={move.zone.get(question)}
+      on.save={save(value)}
+      on.cancel={@editing = none}
+    />
+  } else {
+    <Findings move={move}/>
+  }
+}
+
+view Findings(move: Move) {
+  entangled = move.entangled()
+
+  <h2>"Every name has been followed"</h2>
+  if not entangled.is_empty() {
+    <p class="finding harm">
+      <Icon name={icons.triangle_alert}/>
+      "A record that's about to change is also the way to {words.mention_all(entangled)}, which should stay. The plan will separate them before anything is switched."
+    </p>
+  } else if not move.staying().is_empty() {
+    <p class="finding good">
+      <Icon name={icons.circle_check}/>
+      "Nothing that's staying depends on a name that's moving."
+    </p>
+  }
+  <p class="hint">"Read the records back to the customer, and correct any that are wrong."</p>
+}
+
+data Row { name: Text, kind: Text, value: Text, lifetime: Text, is_mail: Bool }
+Row is fields.Fields
+
+fn row_for(record: Record) -> Row {
+  Row {
+    name: record.question.name,
+    kind: zone_text.kinds(record),
+    value: zone_text.lines(record).map(line => line.value).join(", "),
+    lifetime: if record.answer == :nothing { "" } else { spell_seconds(record.lifetime) },
+    is_mail: record.question.kind == :mail,
+  }
+}
+
+fn Row.question(self) -> Question {
+  if @is_mail { dns.mail(@name) } else { dns.host(@name) }
+}
+
+fn Row.label(self) -> Text {
+  if @is_mail { "MX of {@name}" } else { @name }
+}
+
+pub view RecordTable(id: Int, move: Move, edit editing: Question?) {
+  live columns = [
+    data_table.column("name", "Name", sortable: false),
+    data_table.column("kind", "Type", sortable: false),
+    data_table.column("value", "Value", sortable: false),
+    data_table.column("lifetime", "Lifetime", sortable: false),
+    data_table.actions_column("Change", width: 88),
+  ]
+  live table =
+    data_table.table(move.zone.records.map(row_for), row => row.label(), @columns, is_paged: false)
+
+  fn forget(question: Question) {
+    desk.answer(id, (edit it) => it.zone.forget(question))
+    if @editing == question { @editing = none }
+  }
+
+  <data_table.Table
+    table={@table}
+    label="Records"
+    empty="The records will be listed here."
+    class="records"
+  >
+    view cell(row, field) {
+      if field == "actions" {
+        <button
+          class="ghost icon small"
+          aria-label="Correct {row.label()}"
+          on.click={@editing = row.question()}
+        >
+          <Icon name={icons.pencil}/>
+        </button>
+        <button
+          class="ghost icon small"
+          aria-label="Forget {row.label()}"
+          on.click={forget(row.question())}
+        >
+          <Icon name={icons.x}/>
+        </button>
+      } else {
+        {@table.cell_text(row, field)}
+      }
+    }
+  </data_table.Table>
+}

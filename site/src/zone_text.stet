@@ -1,0 +1,35 @@
+// Records as a zone file or a DNS panel has them, with a line for each value.
+import addr { Addr }
+import ./dns { Lifetime, Record }
+import ./lists { without_repeats }
+
+pub data Line { name: Text, lifetime: Lifetime, kind: Text, value: Text }
+
+fn kind_of(address: Addr) -> Str {
+  if address is :v4(_) { "A" } else { "AAAA" }
+}
+
+pub fn lines(record: Record) -> List<Line> {
+  values: List<(Text, Text)> = match record.answer {
+    :addresses(addresses) => addresses.map(address => ("{kind_of(address)}", "{address}"))
+    :alias(name) => [("CNAME", name)]
+    :mail_hosts(hosts) => hosts.map(it => ("MX", "{it.priority} {it.name}"))
+    :nothing => []
+  }
+
+  values.map(((kind, value)) => Line {
+    name: record.question.name,
+    lifetime: record.lifetime,
+    kind,
+    value,
+  })
+}
+
+// A record's types, as in "A + AAAA".
+pub fn kinds(record: Record) -> Text {
+  if record.answer == :nothing {
+    return if record.question.kind == :mail { "No MX" } else { "No record" }
+  }
+
+  without_repeats(lines(record).map(line => line.kind)).join(" + ")
+}
