@@ -23,7 +23,7 @@
   );
 }
 
-body { background: var(--paper) }
+html { background: var(--paper) }
 h1, h2 { font-family: var(--font-heading); font-weight: 600; letter-spacing: -0.01em }
 code { font-family: var(--mono); background: none; padding: 0; overflow-wrap: anywhere }
 
@@ -50,12 +50,12 @@ main { display: grid; grid-template-columns: minmax(0, 1fr); gap: 1.5rem; paddin
   padding: clamp(1rem, 2.5vw, 1.5rem);
   background: var(--sheet); border: 1px solid var(--line); border-radius: 12px;
 
-  h2 { font-size: 1.45rem; overflow-wrap: anywhere }
+  h2 { margin: 0; font-size: 1.45rem; overflow-wrap: anywhere }
 }
 
 .hint { color: var(--muted-foreground); font-size: 0.85rem }
 .mistake { grid-column: 1 / -1; flex-basis: 100%; color: var(--harm); font-size: 0.875rem }
-.one-line { display: grid; grid-template-columns: 1fr auto; gap: 0.5rem; align-items: end }
+.one-line { display: grid; grid-template-columns: 1fr auto; gap: 0.5rem; > button { align-self: end } }
 
 .say {
   margin: 0; padding: 0.1rem 0 0.1rem 0.9rem; border-left: 3px solid var(--new); color: var(--foreground);
@@ -161,7 +161,18 @@ main { display: grid; grid-template-columns: minmax(0, 1fr); gap: 1.5rem; paddin
   .hint { grid-column: 1 / -1 }
 }
 
-.records { background: var(--sheet); border-radius: 12px }
+.board {
+  display: grid; grid-template-columns: minmax(0, 1fr); gap: 0.75rem; padding: 1rem;
+  border: 1px solid var(--line); border-radius: 12px;
+  background: radial-gradient(var(--line) 1px, transparent 1px) 0 0 / 16px 16px;
+}
+
+.eyebrow {
+  margin: 0; color: var(--muted-foreground);
+  font: 700 0.72rem var(--font-sans); letter-spacing: 0.08em; text-transform: uppercase;
+}
+
+.records { margin: 0; background: var(--sheet); border: 1px solid var(--line); border-radius: 12px }
 
 @media (max-width: 60rem) {
   .hero, .desk { grid-template-columns: minmax(0, 1fr); gap: 1.5rem }

@@ -1,5 +1,5 @@
 // What the page calls things.
-import ./move { Fate, Obstacle, Service }
+import ./move { Fate, Obstacle, Role, Service }
 
 pub fn title(service: Service) -> Text {
   match service.role {
@@ -9,6 +9,14 @@ pub fn title(service: Service) -> Text {
     :mail_apps => "Mail apps"
     :other => service.name
   }
+}
+
+// For where the service's name is shown too.
+pub table short_title(role: Role) -> Str {
+  :website or :www => "Website"
+  :mail            => "Mail"
+  :mail_apps       => "Mail apps"
+  :other           => "Other"
 }
 
 pub table fate_label(fate: Fate) -> Str {

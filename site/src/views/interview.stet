@@ -1,10 +1,12 @@
 // The frame around one move: its stages, and the screen for the current one.
 import icons { Icon }
+import ../diagram { diagram_today }
 import ../dns { Question }
 import ../move { Move, Obstacle }
 import ../words
 import ./parts { Stage, link_to, stage_of }
 import ./records { RecordTable, Records }
+import ./route_map { RouteMap }
 import ./services { Services }
 
 pub view Interview(id: Int, move: Move, stage: Stage) {
@@ -34,18 +36,27 @@ fn obstacle_in(move: Move) -> Obstacle? {
 
 view Questions(id: Int, move: Move, stage: Stage, obstacle: Obstacle?) {
   var editing: Question? = none
+  live asking = if @editing is none { move.next_question() } else { @editing }
 
   <div class="desk">
     <section class="sheet">
       match stage {
         :services => <Services id={id} move={move}/>
-        :records => <Records id={id} move={move} editing={edit @editing}/>
+        :records => <Records id={id} move={move} asking={@asking} on.finish={@editing = none}/>
       }
       if @editing is none {
         <Onward id={id} move={move} stage={stage} obstacle={obstacle}/>
       }
     </section>
     <div class="evidence">
+      <section class="board">
+        <h3 class="eyebrow">"Where each name leads today"</h3>
+        <RouteMap
+          move={move}
+          drawn={diagram_today(move)}
+          asking={if stage == :records { @asking } else { none }}
+        />
+      </section>
       if stage == :records {
         <RecordTable id={id} move={move} editing={edit @editing}/>
       }

@@ -10,21 +10,20 @@ import ../words
 import ../zone_text
 import ./record_form { RecordForm }
 
-// `editing` is a record that's being corrected, which goes before the next one to ask about.
-pub view Records(id: Int, move: Move, edit editing: Question?) {
+pub view Records(id: Int, move: Move, asking: Question?, on.finish) {
   fn save(record: Record) {
     desk.answer(id, (edit it) => it.zone.put(record))
-    @editing = none
+    on.finish()
   }
 
-  if (if @editing is none { move.next_question() } else { @editing }) is some(question) {
+  if asking is some(question) {
     <RecordForm
       key={question}
       move={move}
       question={question}
       known={move.zone.get(question)}
       on.save={save(value)}
-      on.cancel={@editing = none}
+      on.cancel={on.finish()}
     />
   } else {
     <Findings move={move}/>

@@ -20,6 +20,19 @@ test "the records are listed, and the mail is found to depend on the website's" 
   )
 }
 
+test "the map draws a link for each record" {
+  tab = begin()
+  give_shared_hosting(tab)
+  expect tab.texts(css(".route")) == [
+    "a.test leads to Old server",
+    "www.a.test leads to a.test",
+    "@a.test leads to a.test",
+    "mail.a.test leads to a.test",
+  ]
+  expect tab.count(css(".map > svg path")) == 4
+  expect tab.count(css(".node.old .arrivals [role=img]")) == 4
+}
+
 test "a name that points to another is followed, and the page says why it asks" {
   tab = begin()
   tab.click("Next: Records")
@@ -28,6 +41,7 @@ test "a name that points to another is followed, and the page says why it asks" 
   expect tab.value(address_field) == "" and tab.is_focused(address_field)
   give(tab, alias_field, "edge.b.test", "60")
   expect tab.texts(css("h2")) == ["Where is edge.b.test?"]
+  expect tab.texts(css(".asking code")) == ["edge.b.test"]
   expect tab.is_visible("Needed for www.a.test, because www.a.test points here.")
   give(tab, address_field, "198.51.100.1", "60")
   give(tab, mail_field, "5 in", "60")

@@ -1,0 +1,34 @@
+import ./caches { Change }
+import ./fixtures { a, cname, move_of, new_ip, only_website, shared_hosting }
+
+fn described(drawn: Diagram) -> List<Text> {
+  drawn.links.map(link => {
+    marks = "{if link.is_lingering { " lingering" } else { "" }}{if link.is_harmful { " harmful" } else { "" }}"
+    "{link.from.spot.label()} > {link.to.spot.label()}{marks}"
+  })
+}
+
+test "a name is to the right of those that point to it" {
+  drawn = diagram_today(move_of(only_website, shared_hosting()))
+  expect drawn.nodes.map(it => (it.spot.label(), it.column)) == [
+    ("a.test", 1), ("www.a.test", 0), ("@a.test", 0), ("mail.a.test", 0), ("Old server", 2),
+    ("New server", 2),
+  ]
+}
+
+test "a replaced record lingers for its lifetime, and mail that goes astray is marked" {
+  move = move_of([:moving, :moving, :staying, :unused], shared_hosting())
+  history = History { zone: move.zone, changes: [Change { at: 100, record: a("a.test", new_ip) }] }
+  expect described(diagram(move, history, 14_499)) == [
+    "a.test > Old server lingering",
+    "a.test > New server harmful",
+    "www.a.test > a.test",
+    "@a.test > a.test harmful",
+  ]
+  expect described(diagram(move, history, 14_500))[0] == "a.test > New server harmful"
+}
+
+test "a loop and a name that hasn't been asked about can be drawn" {
+  move = move_of(only_website, [cname("www.a.test", "x.a.test"), cname("x.a.test", "www.a.test")])
+  expect described(diagram_today(move)) == ["www.a.test > x.a.test", "x.a.test > www.a.test"]
+}

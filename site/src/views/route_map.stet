@@ -1,0 +1,122 @@
+// Draws a Diagram. The boxes are HTML, so that their text keeps its size, over an SVG of the links
+// that stretches with them.
+import icons { Icon }
+import ../diagram { Diagram, Link, Node, Spot }
+import ../dns { Question }
+import ../entries { spell_seconds }
+import ../move { Move, Service }
+import ../words
+import ../zone_text
+import ./parts { RoleIcon }
+
+// The share of a column that its boxes take up. Links bend in the rest.
+const box_width = 0.78
+
+fn width_of(drawn: Diagram) -> F64 { F64(drawn.columns - 1) + box_width }
+
+// A link runs along its own row, and bends just before the column that it's going to.
+fn path_of(link: Link) -> Text {
+  (x1, y1) = (F64(link.from.column) + box_width, link.from.row + 0.5)
+  (x2, y2) = (F64(link.to.column), link.to.row + 0.5)
+  bend = x2 - (1.0 - box_width)
+  middle = (bend + x2) / 2.0
+  "M{x1} {y1} H{bend} C{middle} {y1} {middle} {y2} {x2} {y2}"
+}
+
+fn tone_of(spot: Spot) -> Literal {
+  match spot {
+    :name(_) => "name"
+    :old_server => "old"
+    :new_server => "new"
+    :other_server(_) => "other"
+    :nowhere => "nowhere"
+  }
+}
+
+// `asking` is the name that the interview has come to.
+pub view RouteMap(move: Move, drawn: Diagram, asking: Question? = none) {
+  width = width_of(drawn)
+
+  <div class="map-scroller" tabindex="0" role="group" aria-label="Where each name leads">
+    <div class="map" style.--columns="{drawn.columns}" style.--rows="{drawn.rows}">
+      <svg viewBox="0 0 {width} {drawn.rows}" preserveAspectRatio="none" aria-hidden="true">
+        for link in drawn.links key (link.from.spot, link.to.spot) {
+          <path
+            d={path_of(link)}
+            class={tone_of(link.to.spot)}
+            class.lingering={link.is_lingering}
+            class.harmful={link.is_harmful}
+          />
+        }
+      </svg>
+      for node in drawn.nodes {
+        <div
+          class="node {tone_of(node.spot)}"
+          class.asking={asking is some(question) and node.spot == :name(question)}
+          class.unknown={node.spot is :name(_) and node.record is none}
+          class.astray={not node.strays.is_empty()}
+          class.reached={drawn.links.any(link => link.to.spot == node.spot)}
+          style.left="{100.0 * F64(node.column) / width}%"
+          style.top="{100.0 * (node.row + 0.5) / drawn.rows}%"
+          style.width="{100.0 * box_width / width}%"
+        >
+          if node.spot is :name(_) {
+            <NameBox node={node}/>
+          } else {
+            <ServerBox move={move} node={node}/>
+          }
+          for link in drawn.links if link.from.spot == node.spot key link.to.spot {
+            <span class="sr-only route">
+              "{node.spot.label()} {if link.is_lingering { "may still lead" } else { "leads" }} to {link.to.spot.label()}"
+            </span>
+          }
+        </div>
+      }
+    </div>
+  </div>
+}
+
+view NameBox(node: Node) {
+  if node.services.first() is some(service) {
+    <small class="service" data-fate={service.fate.name}>
+      <RoleIcon role={service.role}/>
+      <span>
+        "{words.short_title(service.role)} · {if service.is_moving() { "moving" } else { "staying" }}"
+      </span>
+    </small>
+  }
+  <code title={node.spot.label()}>{node.spot.label()}</code>
+  <small>
+    match node.record {
+      none => "No record yet"
+      some(record) if record.answer == :nothing => "{zone_text.kinds(record)}"
+      some(record) => "{zone_text.kinds(record)} · {spell_seconds(record.lifetime)}"
+    }
+  </small>
+}
+
+view ServerBox(move: Move, node: Node) {
+  addresses = match node.spot {
+    :old_server => move.old_addresses()
+    :new_server => move.new_addresses
+    else => []
+  }
+
+  listed = addresses.map(address => "{address}").join(", ")
+
+  <b><Icon name={icons.server}/><span>{node.spot.label()}</span></b>
+  if not addresses.is_empty() { <code title={listed}>{listed}</code> }
+  <div class="arrivals">
+    for index, service in node.services key index {
+      <Arrival service={service} is_astray={node.strays.has(service)}/>
+    }
+  </div>
+}
+
+view Arrival(service: Service, is_astray: Bool) {
+  label = "{words.title(service)} {if is_astray { "goes astray" } else { "arrives" }} here"
+
+  <span role="img" aria-label={label} title={label} class.astray={is_astray}>
+    <RoleIcon role={service.role}/>
+  </span>
+}
