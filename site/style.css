@@ -54,6 +54,7 @@ main { display: grid; grid-template-columns: minmax(0, 1fr); gap: 1.5rem; paddin
 }
 
 .hint { color: var(--muted-foreground); font-size: 0.85rem }
+.field { display: grid; gap: 0.3rem }
 .mistake { grid-column: 1 / -1; flex-basis: 100%; color: var(--harm); font-size: 0.875rem }
 .one-line { display: grid; grid-template-columns: 1fr auto; gap: 0.5rem; > button { align-self: end } }
 
@@ -159,6 +160,17 @@ main { display: grid; grid-template-columns: minmax(0, 1fr); gap: 1.5rem; paddin
 
   output { padding-bottom: 0.45rem; color: var(--new); font-weight: 600 }
   .hint { grid-column: 1 / -1 }
+}
+
+.mono { font-family: var(--mono) }
+.halves { display: grid; grid-template-columns: 1fr 1fr; width: 100% }
+
+.paces {
+  display: grid; gap: 0.5rem;
+
+  button { display: grid; justify-content: start; gap: 0.1rem; padding: 0.6rem 0.8rem; border: 1.5px solid var(--line); border-radius: 8px; text-align: start }
+  button[aria-pressed="true"] { border-color: var(--new); background: var(--new-wash) }
+  small { color: var(--muted-foreground) }
 }
 
 .board {

@@ -5,8 +5,8 @@
 import addr { Addr }
 import ./dns { Place, Question, Record, Zone, max_hops }
 
-// Time is in seconds since 1970. `forever` is some 35,000 years away, and ends any open period.
-pub const forever = 1 << 40
+// Time is in seconds since 1970. `forever` is the end of the year 9999, and ends any open period.
+pub const forever = 253_402_300_799
 
 pub type Instant = Int where 0 <= it <= forever
 

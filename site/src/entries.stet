@@ -9,7 +9,7 @@ pub data Mistake { message: Text }
 
 const name_letters = ascii_set("abcdefghijklmnopqrstuvwxyz0123456789-_")
 
-fn is_label(label: Str) -> Bool {
+pub fn is_label(label: Str) -> Bool {
   1 <= label.size <= 63 and label.bytes.all(letter => name_letters.has(letter))
 }
 

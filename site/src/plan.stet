@@ -112,6 +112,16 @@ pub fn plan_for(move: Move, now: Instant) -> Plan {
   check(move, schedule(move, steps_for(move), now)) else fail Obstacle.failed_check
 }
 
+pub type Outcome = ready(Plan) | blocked(Obstacle)
+
+pub fn outcome_for(move: Move, now: Instant) -> Outcome {
+  :ready(plan_for(move, now) catch obstacle { return :blocked(obstacle) })
+}
+
+pub fn Outcome.plan(self) -> Plan? {
+  if self is :ready(plan) { plan } else { none }
+}
+
 // Accepts a checklist only if it keeps every rule, however it was arrived at.
 fn check(move: Move, slots: List<Slot>) -> Plan? {
   claim if result is some(plan) { plan.move == move and plan.slots == slots }

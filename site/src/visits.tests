@@ -27,3 +27,11 @@ pub fn give_shared_hosting(tab: BrowserTab) {
   give(tab, mail_field, "10 a.test.", "7200")
   give(tab, alias_field, "a.test", "1 hour")
 }
+
+pub const new_server_field = "The new server's IP addresses"
+
+pub fn give_destination(tab: BrowserTab) {
+  tab.click("Next: New server")
+  tab.type(new_server_field, "203.0.113.80")
+  tab.click("No, somewhere else")
+}

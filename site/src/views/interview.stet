@@ -1,15 +1,20 @@
 // The frame around one move: its stages, and the screen for the current one.
 import icons { Icon }
+import ../clock
 import ../diagram { diagram_today }
 import ../dns { Question }
 import ../move { Move, Obstacle }
+import ../plan { Outcome, outcome_for }
 import ../words
+import ./destination { Destination }
 import ./parts { Stage, link_to, stage_of }
 import ./records { RecordTable, Records }
 import ./route_map { RouteMap }
 import ./services { Services }
 
 pub view Interview(id: Int, move: Move, stage: Stage) {
+  live outcome = outcome_for(move, clock.now)
+
   <title>"{move.domain} · {stage.label}"</title>
   <main class="interview">
     <header>
@@ -25,16 +30,11 @@ pub view Interview(id: Int, move: Move, stage: Stage) {
         }
       </nav>
     </header>
-    <Questions key={stage} id={id} move={move} stage={stage} obstacle={obstacle_in(move)}/>
+    <Questions key={stage} id={id} move={move} stage={stage} outcome={@outcome}/>
   </main>
 }
 
-fn obstacle_in(move: Move) -> Obstacle? {
-  move.check_answers() catch obstacle { return obstacle }
-  none
-}
-
-view Questions(id: Int, move: Move, stage: Stage, obstacle: Obstacle?) {
+view Questions(id: Int, move: Move, stage: Stage, outcome: Outcome) {
   var editing: Question? = none
   live asking = if @editing is none { move.next_question() } else { @editing }
 
@@ -43,9 +43,10 @@ view Questions(id: Int, move: Move, stage: Stage, obstacle: Obstacle?) {
       match stage {
         :services => <Services id={id} move={move}/>
         :records => <Records id={id} move={move} asking={@asking} on.finish={@editing = none}/>
+        :destination => <Destination id={id} move={move} plan={outcome.plan()}/>
       }
       if @editing is none {
-        <Onward id={id} move={move} stage={stage} obstacle={obstacle}/>
+        <Onward id={id} move={move} stage={stage} outcome={outcome}/>
       }
     </section>
     <div class="evidence">
@@ -65,8 +66,8 @@ view Questions(id: Int, move: Move, stage: Stage, obstacle: Obstacle?) {
 }
 
 // The way to the next stage, or else what stands in that way.
-view Onward(id: Int, move: Move, stage: Stage, obstacle: Obstacle?) {
-  if obstacle is some(found) and Int(stage_of(found)) <= Int(stage) {
+view Onward(id: Int, move: Move, stage: Stage, outcome: Outcome) {
+  if outcome is :blocked(found) and Int(stage_of(found)) <= Int(stage) {
     is_asking = found is :unanswered(_) and stage == :records
     if not is_asking {
       <Blocked id={id} move={move} stage={stage} obstacle={found}/>

@@ -5,13 +5,15 @@ import ../move { Obstacle, Role }
 pub table Stage | label: Str {
   services      | "What's moving"
   records       | "Records"
+  destination   | "New server"
 }
 
 // The stage at which an obstacle can be dealt with.
 pub fn stage_of(obstacle: Obstacle) -> Stage {
   match obstacle {
     :nothing_moves | :shared_name(_, _) | :not_her_name(_) => :services
-    else => :records
+    :unanswered(_) | :dead_end(_) => :records
+    :no_new_address | :already_there(_) | :dns_host_unknown | :failed_check => :destination
   }
 }
 
@@ -20,6 +22,10 @@ pub fn link_to(id: Int, stage: Stage) -> Href { "/?move={id}&stage={stage.name}"
 // Words for support staff to say to the customer.
 pub view Say(children: view()) {
   <blockquote class="say"><small>"Ask the customer"</small><p>children()</p></blockquote>
+}
+
+pub view Field(label: Str, hint: Str, children: view()) {
+  <div class="field"><label>{label} children()</label><p class="hint">{hint}</p></div>
 }
 
 pub view MistakeNote(message: Text?) {

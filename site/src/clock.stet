@@ -1,0 +1,32 @@
+// The time now, and how times are shown.
+import locale
+import ./caches { Instant, forever }
+
+pub fn instant_of(moment: Moment) -> Instant { moment.seconds().clamp(0, forever) }
+pub fn moment_of(at: Instant) -> Moment { Moment.from_seconds(at) }
+
+pub var now = instant_of(Clock.now())
+
+// Every wait ends on a whole minute, so that's as often as the page has to look.
+task keep_time {
+  loop {
+    await sleep(Duration.from_ms(60_000 - Clock.now().ms() % 60_000))
+    _ = read()
+  }
+}
+
+// The time to the second, for a handler that acts on it.
+pub fn read() -> Instant {
+  @now = instant_of(Clock.now())
+  @now
+}
+
+pub fn time(at: Instant) -> Text { locale.moment_time(moment_of(at)) }
+
+pub fn day(at: Instant) -> Text {
+  "{locale.moment_date(moment_of(at), style: :short_weekday)}, {locale.moment_date(moment_of(at))}"
+}
+
+pub fn day_and_time(at: Instant) -> Text { "{day(at)} at {time(at)}" }
+
+pub fn zone() -> Text { locale.zone_name() else "this device's time zone" }

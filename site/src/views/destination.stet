@@ -1,0 +1,139 @@
+// The stage that asks about the new server, the old account and the pace of the move.
+import ../clock
+import ../desk
+import ../dns { Lifetime }
+import ../entries { spell_seconds }
+import ../move { Move, Pace }
+import ../plan { Plan, plan_for }
+import ../schedule { whole_minute }
+import ./parts { Field, MistakeNote, Say }
+
+const short_lifetimes: List<Lifetime> = [60, 300, 900, 3600]
+
+pub view Destination(id: Int, move: Move, plan: Plan?) {
+  <h2>"Where is it going?"</h2>
+  <NewAddresses id={id} move={move}/>
+  <Say>"“Did you find those DNS settings inside your old hosting account?”"</Say>
+  <div class="segmented halves" role="group" aria-label="Where the DNS is">
+    for is_inside in [true, false] key is_inside {
+      <button
+        aria-pressed={move.is_dns_in_old_account == is_inside}
+        on.click={desk.answer(id, (edit it) => it.is_dns_in_old_account = is_inside)}
+      >
+        if is_inside { "Yes, in the old account" } else { "No, somewhere else" }
+      </button>
+    }
+  </div>
+  if plan is some(ready) {
+    <Paces id={id} move={move}/>
+    if ready.slots.any(slot => slot.step.edit?.before.answer == :nothing) {
+      <NewRecords
+        id={id}
+        move={move}
+        creates_name={ready.slots.any(slot => slot.step.purpose == :create)}
+      />
+    }
+  }
+}
+
+// What's saved always follows the field, so a half-typed address never leaves an older one in
+// force.
+view NewAddresses(id: Int, move: Move) {
+  var typed = move.new_addresses.map(address => "{address}").join(", ")
+  var mistake: Text? = none
+
+  fn save() {
+    addresses = entries.read_addresses(@typed) catch _ { [] }
+    desk.answer(id, (edit it) => it.new_addresses = copy addresses)
+    @mistake = none
+  }
+
+  <Field label="The new server's IP addresses" hint="Give its IPv6 address too, if it has one.">
+    <input
+      class="mono"
+      spellcheck="false"
+      value={edit @typed}
+      on.input={save()}
+      on.change={_ = entries.read_addresses(@typed) catch found { @mistake = found.message }}
+    />
+  </Field>
+  <MistakeNote message={@mistake}/>
+}
+
+table pace_label(pace: Pace) -> Str {
+  :patient => "Keep the overlap short"
+  :soonest => "Finish as early as possible"
+}
+
+fn forecast(move: Move, pace: Pace) -> Text {
+  plan = plan_for(Move { ..move, pace }, clock.now) catch _ { return "" }
+  end = whole_minute(plan.drained_at)
+  "Both servers run for {spell_seconds(end - plan.overlap_from)}, until {clock.day_and_time(end)}."
+}
+
+view Paces(id: Int, move: Move) {
+  <div class="paces" role="group" aria-label="Pace">
+    for pace in Pace.all {
+      <button
+        class="plain"
+        aria-pressed={move.pace == pace}
+        on.click={desk.answer(id, (edit it) => it.pace = pace)}
+      >
+        <b>{pace_label(pace)}</b>
+        <small>{forecast(move, pace)}</small>
+      </button>
+    }
+  </div>
+  <Field label="Shortened lifetime" hint="Choose one that the DNS provider allows.">
+    <select
+      value={move.short_lifetime}
+      on.change={desk.answer(id, (edit it) => it.short_lifetime = value)}
+    >
+      for seconds in short_lifetimes {
+        <option value="{seconds}">{spell_seconds(seconds)}</option>
+      }
+    </select>
+  </Field>
+}
+
+// These matter only if the plan adds a record where there was none.
+view NewRecords(id: Int, move: Move, creates_name: Bool) {
+  var mistake: Text? = none
+
+  fn set_label(typed: Str) {
+    label = typed.trim().lower_ascii()
+    @mistake = if entries.is_label(label) {
+      none
+    } else {
+      "The spare name has to be one word, such as mx."
+    }
+
+    if @mistake is none { desk.answer(id, (edit it) => it.spare_label = copy label) }
+  }
+
+  fn set_lifetime(typed: Str) {
+    @mistake = none
+    seconds = entries.read_lifetime(typed) catch found {
+      @mistake = found.message
+      return
+    }
+
+    desk.answer(id, (edit it) => it.zone.missing_lifetime = seconds)
+  }
+
+  if creates_name {
+    <Field
+      label="A spare name for the mail server"
+      hint="It goes before .{move.domain}, and mustn't be in use."
+    >
+      <input class="mono" value={move.spare_label} on.change={set_label(value)}/>
+    </Field>
+  }
+  <Field
+    label="How long “no such record” is remembered"
+    hint="It's the last number of the SOA record, or a wildcard's lifetime if that's longer. If in doubt, keep 1 day."
+  >
+    <input value={spell_seconds(move.zone.missing_lifetime)} on.change={set_lifetime(value)}/>
+  </Field>
+  <MistakeNote message={@mistake}/>
+}
