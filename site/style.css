@@ -119,7 +119,7 @@ main { display: grid; grid-template-columns: minmax(0, 1fr); gap: 1.5rem; paddin
   a[aria-current]::before { background: var(--new); color: var(--sheet) }
 }
 
-.desk { display: grid; grid-template-columns: minmax(0, 28rem) minmax(0, 1fr); gap: 1.5rem; align-items: start }
+.desk { margin: 0; padding: 0; border: 0; min-width: 0; display: grid; grid-template-columns: minmax(0, 28rem) minmax(0, 1fr); gap: 1.5rem; align-items: start }
 
 .services {
   display: grid; gap: 0.9rem; margin: 0; padding: 0; list-style: none;
@@ -185,6 +185,10 @@ main { display: grid; grid-template-columns: minmax(0, 1fr); gap: 1.5rem; paddin
 }
 
 .records { margin: 0; background: var(--sheet); border: 1px solid var(--line); border-radius: 12px }
+
+/* The plan */
+
+.plan { display: grid; grid-template-columns: minmax(0, 1fr); gap: 1.5rem }
 
 @media (max-width: 60rem) {
   .hero, .desk { grid-template-columns: minmax(0, 1fr); gap: 1.5rem }

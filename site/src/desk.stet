@@ -1,7 +1,10 @@
 // The moves that this browser has saved. Other files change them only through the functions here.
 import json { Json }
 import storage
+import ./caches { Instant }
+import ./clock
 import ./move { Move }
+import ./progress
 
 pub data Case { key id: Int, move: Move }
 
@@ -34,4 +37,20 @@ fn change(id: Int, make_change: pure fn(edit Move)) {
 // Once a step has been ticked the answers are fixed, since other answers would give other steps.
 pub fn answer(id: Int, make_change: pure fn(edit Move)) {
   change(id, (edit move) => if move.ticks.is_empty() { make_change(edit move) })
+}
+
+pub fn set_ticked(id: Int, index: Size, is_ticked: Bool) {
+  now = clock.read()
+  change(id, (edit move) => {
+    if is_ticked {
+      _ = progress.tick(edit move, index, now)
+    } else {
+      progress.untick(edit move, index)
+    }
+  })
+}
+
+// This changes no step, so it's allowed once the move is under way.
+pub fn put_off_switch(id: Int, until: Instant?) {
+  change(id, (edit move) => move.switch_not_before = until)
 }

@@ -1,5 +1,6 @@
 // What the interview finds out about one customer's move, and what it still has to ask.
 import addr { Addr }
+import json { Json }
 import ./caches { Instant }
 import ./dns { Lifetime, Question, Zone, max_hops, resolves }
 import ./lists { without_repeats }
@@ -40,6 +41,8 @@ pub data Move {
   // When each step of the checklist was ticked. They're ticked in order.
   ticks: List<Instant> = [],
 }
+
+pub Move is Json
 
 // It starts from the usual call, in which the website moves and the mail stays.
 pub fn Move.new(domain: Str) -> Move {

@@ -3,7 +3,7 @@ import addr { Addr }
 import ./caches { History, Instant, forever, may_reach, may_visit }
 import ./dns { Place, Zone, max_hops, resolves }
 import ./move { Move, Obstacle, Service, is_original }
-import ./schedule { Slot, history_of, schedule }
+import ./schedule { Slot, history_of, schedule, whole_minute }
 import ./steps { steps_for }
 
 // Both servers have to run from `overlap_from` until `drained_at`.
@@ -104,6 +104,17 @@ pub proof fn nobody_is_sent_to_a_closed_server(plan: Plan, slot: Slot, service: 
   require slot.at <= now < forever
   claim not may_visit(plan.history, service.question(), plan.old_addresses, now)
 }
+
+// The ends of the overlap as the page shows them, in whole minutes.
+pub fn Plan.switch_time(self) -> Instant { @overlap_from - @overlap_from % 60 }
+
+pub fn Plan.safe_time(self) -> Instant {
+  claim @drained_at <= result < @drained_at + 60
+
+  whole_minute(@drained_at)
+}
+
+pub fn Plan.overlap_seconds(self) -> Int { @safe_time() - @switch_time() }
 
 // The plan for a move, as it stands at `now`.
 pub fn plan_for(move: Move, now: Instant) -> Plan {

@@ -6,6 +6,13 @@ import ./schedule { Slot }
 
 pub fn next_slot(plan: Plan) -> Slot? { plan.slots.get(plan.move.ticks.size) }
 
+pub fn has_begun_switch(plan: Plan) -> Bool {
+  plan.slots[..min(plan.move.ticks.size, plan.slots.size)].any(slot => slot.step.purpose == :switch)
+}
+
+// Once every switch has been ticked, the end of the overlap can't get any later.
+pub fn has_switched(plan: Plan) -> Bool { next_slot(plan)?.step.purpose.ends_move() else true }
+
 // Whether the next step may be taken now. A clock that has been set back counts as too soon.
 pub fn is_due(plan: Plan, now: Instant) -> Bool {
   slot = next_slot(plan) else return false

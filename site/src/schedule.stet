@@ -9,7 +9,7 @@ pub data Slot { step: Step, allowed_at: Instant, at: Instant }
 
 // Times are shown in minutes, so they're rounded up, and never down.
 pub fn whole_minute(at: Instant) -> Instant {
-  claim result >= at
+  claim at <= result < at + 60
 
   min(at.ceil_div(60) * 60, forever)
 }
@@ -39,23 +39,20 @@ fn drained_at(move: Move, history: History) -> Instant {
     else 0
 }
 
+// Of the earlier steps that one has to wait for, the last to take effect.
+pub fn awaited(move: Move, purpose: Purpose, earlier: [Slot]) -> Slot? {
+  earlier
+    .filter(slot => waits_for(purpose, slot.step.purpose, move.pace == :patient))
+    .max_by(slot => slot.takes_effect_at())
+}
+
 fn allowed_at(move: Move, purpose: Purpose, earlier: [Slot]) -> Instant {
-  if purpose is :collect | :restore | :retire | :close_account {
+  if purpose.ends_move() {
     return whole_minute(drained_at(move, history_of(move, earlier)))
   }
 
-  is_patient = move.pace == :patient
-  var at: Instant = if purpose == :switch and is_patient {
-    move.switch_not_before else 0
-  } else {
-    0
-  }
-
-  for slot in earlier {
-    if waits_for(purpose, slot.step.purpose, is_patient) { at = max(at, slot.takes_effect_at()) }
-  }
-
-  whole_minute(at)
+  chosen = if purpose == :switch and move.pace == :patient { move.switch_not_before } else { none }
+  whole_minute(max(chosen else 0, awaited(move, purpose, earlier)?.takes_effect_at() else 0))
 }
 
 // A step that hasn't been ticked is always in the future, so one that's late pushes back the rest.

@@ -19,6 +19,9 @@ pub type Purpose =
   | retire   // What has moved is turned off at the old host, whose account stays open.
   | close_account
 
+// Whether a step comes after the overlap.
+pub fn Purpose.ends_move(self) -> Bool { self is :collect | :restore | :retire | :close_account }
+
 pub data Edit { before: Record, after: Record }
 
 // A step with no edit is done at a hosting company, and not in the DNS.

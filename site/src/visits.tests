@@ -1,5 +1,7 @@
 // Things that page tests do again and again.
-import test_tabs { BrowserTab, open_tab }
+import json
+import test_tabs { BrowserTab, open_blank_tab, open_tab }
+import ./move { Move }
 
 pub fn begin(domain: Str = "a.test") -> BrowserTab {
   tab = open_tab("/")
@@ -34,4 +36,17 @@ pub fn give_destination(tab: BrowserTab) {
   tab.click("Next: New server")
   tab.type(new_server_field, "203.0.113.80")
   tab.click("No, somewhere else")
+}
+
+// Opens the plan of a move that's saved already. A test's clock starts at 9:00 on March 1, 2027.
+pub fn open_plan(move: Move) -> BrowserTab {
+  tab = open_blank_tab()
+  tab.set_time_zone("UTC")
+  tab.store(
+    :local,
+    "moves",
+    `{"next_id": 2, "cases": [{"id": 1, "move": ` + json.encode(move) + "}]}",
+  )
+  tab.visit("/?move=1&stage=plan")
+  tab
 }

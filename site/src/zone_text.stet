@@ -33,3 +33,12 @@ pub fn kinds(record: Record) -> Text {
 
   without_repeats(lines(record).map(line => line.kind)).join(" + ")
 }
+
+// The lines to remove and the lines to add, to turn one record into another.
+pub fn difference(before: Record, after: Record) -> (List<Line>, List<Line>) {
+  (old_lines, new_lines) = (lines(before), lines(after))
+  (
+    old_lines.filter(line => not new_lines.has(line)),
+    new_lines.filter(line => not old_lines.has(line)),
+  )
+}

@@ -5,7 +5,6 @@ import ../dns { Lifetime }
 import ../entries { spell_seconds }
 import ../move { Move, Pace }
 import ../plan { Plan, plan_for }
-import ../schedule { whole_minute }
 import ./parts { Field, MistakeNote, Say }
 
 const short_lifetimes: List<Lifetime> = [60, 300, 900, 3600]
@@ -67,8 +66,7 @@ table pace_label(pace: Pace) -> Str {
 
 fn forecast(move: Move, pace: Pace) -> Text {
   plan = plan_for(Move { ..move, pace }, clock.now) catch _ { return "" }
-  end = whole_minute(plan.drained_at)
-  "Both servers run for {spell_seconds(end - plan.overlap_from)}, until {clock.day_and_time(end)}."
+  "Both servers run for {spell_seconds(plan.overlap_seconds())}, until {clock.day_and_time(plan.safe_time())}."
 }
 
 view Paces(id: Int, move: Move) {

@@ -8,6 +8,7 @@ import ../plan { Outcome, outcome_for }
 import ../words
 import ./destination { Destination }
 import ./parts { Stage, link_to, stage_of }
+import ./plan_screen { PlanScreen }
 import ./records { RecordTable, Records }
 import ./route_map { RouteMap }
 import ./services { Services }
@@ -30,7 +31,16 @@ pub view Interview(id: Int, move: Move, stage: Stage) {
         }
       </nav>
     </header>
-    <Questions key={stage} id={id} move={move} stage={stage} outcome={@outcome}/>
+    match (stage, @outcome) {
+      (:plan, :ready(plan)) => <PlanScreen id={id} plan={plan}/>
+      (:plan, :blocked(obstacle)) => <Blocked
+        id={id}
+        move={move}
+        stage={stage}
+        obstacle={obstacle}
+      />
+      else => <Questions key={stage} id={id} move={move} stage={stage} outcome={@outcome}/>
+    }
   </main>
 }
 
@@ -38,12 +48,18 @@ view Questions(id: Int, move: Move, stage: Stage, outcome: Outcome) {
   var editing: Question? = none
   live asking = if @editing is none { move.next_question() } else { @editing }
 
-  <div class="desk">
+  if not move.ticks.is_empty() {
+    <p class="finding caution">
+      <Icon name={icons.lock}/>
+      "This move is under way, so its answers are fixed. To change one, untick the plan's steps."
+    </p>
+  }
+  <fieldset class="desk" disabled={not move.ticks.is_empty()}>
     <section class="sheet">
       match stage {
         :services => <Services id={id} move={move}/>
         :records => <Records id={id} move={move} asking={@asking} on.finish={@editing = none}/>
-        :destination => <Destination id={id} move={move} plan={outcome.plan()}/>
+        :destination | :plan => <Destination id={id} move={move} plan={outcome.plan()}/>
       }
       if @editing is none {
         <Onward id={id} move={move} stage={stage} outcome={outcome}/>
@@ -62,7 +78,7 @@ view Questions(id: Int, move: Move, stage: Stage, outcome: Outcome) {
         <RecordTable id={id} move={move} editing={edit @editing}/>
       }
     </div>
-  </div>
+  </fieldset>
 }
 
 // The way to the next stage, or else what stands in that way.

@@ -6,6 +6,7 @@ pub table Stage | label: Str {
   services      | "What's moving"
   records       | "Records"
   destination   | "New server"
+  plan          | "Plan"
 }
 
 // The stage at which an obstacle can be dealt with.

@@ -1,0 +1,40 @@
+header { display: grid; gap: 0.25rem }
+ol { display: grid; gap: 0.15rem; margin: 0; padding: 0; list-style: none }
+li { margin: 0 }
+
+.step {
+  display: grid; grid-template-columns: 7.5rem minmax(0, 1fr); gap: 0.15rem 0.75rem; align-content: start;
+  padding: 0.6rem 0.75rem; border-radius: 8px; break-inside: avoid;
+}
+
+.due .step { background: var(--new-wash) }
+.done .headline, .done .when { color: var(--muted-foreground) }
+.done .headline { text-decoration: line-through }
+
+.when { display: grid; grid-row: span 2; align-content: start; font-variant-numeric: tabular-nums }
+.when small { color: var(--muted-foreground); font-size: 0.75rem }
+
+label { display: flex; align-items: start; gap: 0.6rem; opacity: 1; color: var(--foreground); font-weight: 600; overflow-wrap: anywhere }
+input { flex: none; width: 1.15rem; height: 1.15rem; margin: 0.15rem 0 0 }
+.how { display: grid; gap: 0.4rem; padding-left: 1.75rem }
+
+.lines { display: grid; overflow: hidden; border-radius: 6px; font-size: 0.8rem }
+.lines :is(del, ins) { display: flex; gap: 0.5rem; padding: 0.2rem 0.6rem; color: var(--foreground); text-decoration: none }
+.lines code { font-size: inherit; word-spacing: 0.5ch }
+.lines i { font-style: normal; font-weight: 700 }
+del { background: var(--harm-wash) }
+ins { background: var(--good-wash) }
+del::before { content: "−" / ""; color: var(--harm); font-family: var(--mono) }
+ins::before { content: "+" / ""; color: var(--good); font-family: var(--mono) }
+
+.wait {
+  display: flex; gap: 0.6rem; margin-block: 0.5rem; padding: 0.6rem 0.75rem;
+  border-block: 1px dashed var(--old); color: var(--old); overflow-wrap: anywhere;
+}
+
+.wait :global(svg) { flex: none; margin-top: 0.2em }
+
+@media screen and (max-width: 36rem) {
+  .step { grid-template-columns: minmax(0, 1fr); padding-inline: 0.5rem }
+  .when { display: block; grid-row: auto }
+}

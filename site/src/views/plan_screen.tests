@@ -1,0 +1,139 @@
+import test_tabs { BrowserTab, css, open_tab, wait }
+import ../fixtures { a, everything, move_of, mx, old_ip, only_website, shared_hosting }
+import ../move { Move }
+import ../visits { begin, give_destination, give_shared_hosting, open_plan }
+
+with test_tabs
+
+const shorten = "Shorten the lifetime of a.test"
+const ready = "Get the new server ready"
+const switch = "Point a.test at the new server"
+const collect = "Copy across whatever reached the old server late"
+
+fn answer(tab: BrowserTab) -> Text { tab.texts(css(".verdict h2")).join("") }
+
+test "the interview ends in a checklist that protects the mail, and keeps its account open" {
+  tab = begin()
+  give_shared_hosting(tab)
+  give_destination(tab)
+  tab.click("Next: Plan")
+  expect answer(tab) == "Keep it open: it holds incoming mail and the mail apps"
+  expect tab.texts(css(".headline")) == [
+    shorten,
+    "Give mail.a.test an address of its own",
+    "Point the MX record at a name that's staying",
+    ready,
+    switch,
+    collect,
+    "Restore the lifetime of a.test",
+    "Turn off the website and www.a.test at the old host",
+  ]
+  expect tab.texts(css("del code")) == [
+    "a.test 14400 A 192.0.2.10", "mail.a.test 3600 CNAME a.test", "a.test 7200 MX 10 a.test",
+    "a.test 300 A 192.0.2.10", "a.test 300 A 203.0.113.80",
+  ]
+  expect tab.texts(css("ins code")) == [
+    "a.test 300 A 192.0.2.10", "mail.a.test 3600 A 192.0.2.10", "a.test 7200 MX 10 mail.a.test",
+    "a.test 300 A 203.0.113.80", "a.test 14400 A 203.0.113.80",
+  ]
+}
+
+test "the times and waits are those worked out by hand" {
+  tab = open_plan(move_of(everything, shared_hosting()))
+  expect answer(tab) == "Mon, Mar 1, 2027 at 1:06 PM"
+  expect tab.texts(css(".switch, .overlap"))
+    == ["Mon, Mar 1, 2027 at 1:01 PM", "for 5 minutes from then"]
+  expect tab.texts(css(".when b")) == ["Now", "9:01 AM", "1:01 PM", "1:06 PM", "1:06 PM", "1:06 PM"]
+  expect tab.texts(css(".wait")) == [
+    "Wait 4 hours for the shorter lifetime of a.test to take effect.",
+    "Wait 5 minutes for the last answers that lead to the old server to expire.",
+  ]
+}
+
+test "a wait names the record that takes longest" {
+  var move = move_of(only_website, shared_hosting())
+  move.zone.put(mx("a.test", ["a.test"], lifetime: 86_400))
+  tab = open_plan(move)
+  expect tab.texts(css(".wait"))[0] == "Wait 1 day for the old answer for the MX record to expire."
+  expect tab.texts(css(".retire b")) == ["Tue, Mar 2, 2027 at 9:06 AM"]
+}
+
+test "an account that holds the DNS stays open" {
+  tab = open_plan(Move { ..move_of(everything, shared_hosting()), is_dns_in_old_account: true })
+  expect answer(tab) == "Keep it open: it holds the domain's DNS"
+  expect not tab.is_visible("Close the old account")
+}
+
+test "no step can be ticked early, and a late one moves the closing time" {
+  tab = open_plan(move_of(everything, shared_hosting()))
+  expect tab.is_disabled(ready)
+  wait(30m + 10s)
+  tab.click(shorten)
+  tab.click(ready)
+  expect answer(tab) == "Mon, Mar 1, 2027 at 1:36 PM"
+  wait(4h)
+  expect tab.is_disabled(switch)
+  wait(1h)
+  expect answer(tab) == "Mon, Mar 1, 2027 at 2:36 PM"
+  tab.click(switch)
+  tab.reload()
+  expect tab.texts(css(".standing")) == ["The switch is made, with 6 minutes to go."]
+  wait(5m)
+  expect tab.is_disabled(collect)
+  wait(1m)
+  for step in [collect, "Restore the lifetime of a.test", "Close the old account"] {
+    tab.click(step)
+  }
+
+  expect answer(tab) == "Mon, Mar 1, 2027 at 2:36 PM"
+  expect tab.texts(css(".standing")) == ["Every step is done."]
+}
+
+test "the answers are fixed while a step is ticked, and only the latest tick can be undone" {
+  tab = open_plan(move_of(everything, shared_hosting()))
+  tab.click(shorten)
+  tab.click(ready)
+  expect tab.is_disabled(shorten)
+  tab.click("What's moving")
+  expect tab.is_disabled("Website: Staying")
+  tab.back()
+  tab.click(ready)
+  tab.click(shorten)
+  tab.click("What's moving")
+  expect not tab.is_disabled("Website: Staying")
+}
+
+test "two tabs work through one checklist" {
+  first = open_plan(move_of(everything, shared_hosting()))
+  second = open_tab("/?move=1&stage=plan")
+  first.click(shorten)
+  second.click(ready)
+  expect first.is_checked(ready) and second.is_checked(shorten)
+  expect first.count(css(".done")) == 2
+}
+
+test "the switch can be put off to a quiet hour, even once the move has begun" {
+  tab = open_plan(move_of(everything, shared_hosting()))
+  tab.click(shorten)
+  tab.type("Not before", "2027-03-06T23:00")
+  tab.press("enter")
+  expect answer(tab) == "Sat, Mar 6, 2027 at 11:05 PM"
+  expect tab.has_text(css("ol"), "for the time that was chosen for the switch")
+  tab.type("Not before", "9999-12-31T23:59")
+  tab.press("enter")
+  expect tab.is_visible("Choose a time within a year.")
+  tab.type("Not before", "")
+  tab.press("enter")
+  expect answer(tab) == "Mon, Mar 1, 2027 at 1:05 PM"
+}
+
+test "a name that the plan doesn't look after gets a warning" {
+  tab = open_plan(move_of(everything, shared_hosting() + [a("ftp.a.test", old_ip)]))
+  expect tab.has_text(css(".unlisted"), "doesn't look after ftp.a.test")
+}
+
+test "with answers missing, the plan says which and leads there" {
+  tab = open_plan(Move { ..move_of(everything, shared_hosting()), new_addresses: [] })
+  tab.click("Go to “New server”")
+  expect tab.is_visible("Where is it going?")
+}
