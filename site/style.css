@@ -25,9 +25,10 @@
 
 html { background: var(--paper) }
 h1, h2 { font-family: var(--font-heading); font-weight: 600; letter-spacing: -0.01em }
+p { margin: 0 }
 code { font-family: var(--mono); background: none; padding: 0; overflow-wrap: anywhere }
 
-.masthead, main { max-width: 78rem; margin-inline: auto; padding-inline: clamp(1rem, 3vw, 2rem) }
+.masthead, main { max-width: 86rem; margin-inline: auto; padding-inline: clamp(1rem, 3vw, 2rem) }
 main { display: grid; grid-template-columns: minmax(0, 1fr); gap: 1.5rem; padding-bottom: 4rem }
 
 .masthead {
@@ -188,7 +189,11 @@ main { display: grid; grid-template-columns: minmax(0, 1fr); gap: 1.5rem; paddin
 
 /* The plan */
 
-.plan { display: grid; grid-template-columns: minmax(0, 1fr); gap: 1.5rem }
+.plan { display: grid; grid-template-columns: minmax(0, 2fr) minmax(0, 3fr); gap: 1.5rem; align-items: start }
+
+@media (max-width: 72rem) {
+  .plan { grid-template-columns: minmax(0, 1fr) }
+}
 
 @media (max-width: 60rem) {
   .hero, .desk { grid-template-columns: minmax(0, 1fr); gap: 1.5rem }

@@ -51,7 +51,7 @@ fn preparations(move: Move) -> Text {
 
 // What the old account is still needed for.
 pub fn left_behind(move: Move) -> Text {
-  var things = move.left_in_old_account().map(words.mention)
+  var things = words.mentions(move.left_in_old_account())
   if move.is_dns_in_old_account == true { things.push("the domain's DNS") }
   words.series(things)
 }

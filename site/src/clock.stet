@@ -23,10 +23,12 @@ pub fn read() -> Instant {
 
 pub fn time(at: Instant) -> Text { locale.moment_time(moment_of(at)) }
 
-pub fn day(at: Instant) -> Text {
-  "{locale.moment_date(moment_of(at), style: :short_weekday)}, {locale.moment_date(moment_of(at))}"
-}
+pub fn weekday(at: Instant) -> Text { locale.moment_date(moment_of(at), style: :short_weekday) }
+pub fn day(at: Instant) -> Text { "{weekday(at)}, {locale.moment_date(moment_of(at))}" }
 
 pub fn day_and_time(at: Instant) -> Text { "{day(at)} at {time(at)}" }
 
 pub fn zone() -> Text { locale.zone_name() else "this device's time zone" }
+
+// A length of time for where there's little room, as in "2h 5m".
+pub fn length(seconds: Int) -> Text { locale.duration(1s * seconds) }

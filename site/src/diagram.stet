@@ -113,7 +113,7 @@ fn Scene.nodes(self) -> List<Node> {
   var servers = columns.keys()
     .filter(spot => spot is not :name(_))
     .map(spot => @server_node(spot, last_column, names))
-  servers.sort_with((a, b) => a.row < b.row or (a.row == b.row and a.spot == :old_server))
+  servers.sort_with((a, b) => a.row < b.row or (a.row == b.row and a.spot == :new_server))
   for index in 1..servers.size {
     servers[index].row = max(servers[index].row, servers[index - 1].row + 1.25)
   }

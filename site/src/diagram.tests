@@ -20,12 +20,12 @@ test "a replaced record lingers for its lifetime, and mail that goes astray is m
   move = move_of([:moving, :moving, :staying, :unused], shared_hosting())
   history = History { zone: move.zone, changes: [Change { at: 100, record: a("a.test", new_ip) }] }
   expect described(diagram(move, history, 14_499)) == [
-    "a.test > Old server lingering",
     "a.test > New server harmful",
+    "a.test > Old server lingering",
     "www.a.test > a.test",
     "@a.test > a.test harmful",
   ]
-  expect described(diagram(move, history, 14_500))[0] == "a.test > New server harmful"
+  expect not described(diagram(move, history, 14_500)).has("a.test > Old server lingering")
 }
 
 test "a loop and a name that hasn't been asked about can be drawn" {

@@ -42,7 +42,13 @@ pub fn series(items: [Text]) -> Text {
   if items.size == 1 { last } else { "{items[..items.size - 1].join(", ")} and {last}" }
 }
 
-pub fn mention_all(services: [Service]) -> Text { series(services.map(mention)) }
+// Beside the website, www goes without saying.
+pub fn mentions(services: [Service]) -> List<Text> {
+  has_website = services.any(service => service.role == :website)
+  services.filter(service => not (has_website and service.role == :www)).map(mention)
+}
+
+pub fn mention_all(services: [Service]) -> Text { series(mentions(services)) }
 
 // What stands in the way of a plan, and what to do about it.
 pub fn explain(obstacle: Obstacle, domain: Str) -> Text {

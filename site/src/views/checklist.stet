@@ -23,6 +23,15 @@ pub view Checklist(id: Int, plan: Plan) {
   </section>
 }
 
+// Steps that can be taken one after another share a heading.
+fn time_for(plan: Plan, index: Size) -> Text {
+  (slot, ticked) = (plan.slots[index], plan.move.ticks.size)
+  if index < ticked { return "Done {clock.day_and_time(slot.at)}" }
+  is_open = plan.slots[ticked..index + 1].all(it => it.allowed_at <= clock.now)
+    and slot.at <= clock.now + 60
+  if is_open { "Now" } else { clock.day_and_time(slot.at) }
+}
+
 view Item(id: Int, plan: Plan, index: Size) {
   (slot, ticked) = (plan.slots[index], plan.move.ticks.size)
   is_due = index == ticked and progress.is_due(plan, clock.now)
@@ -35,14 +44,10 @@ view Item(id: Int, plan: Plan, index: Size) {
         <span><b>"Wait {spell_seconds(wait.seconds)}"</b> " {wait.reason}."</span>
       </p>
     }
+    if index == 0 or time_for(plan, index) != time_for(plan, index - 1) {
+      <h3 class="when">{time_for(plan, index)}</h3>
+    }
     <div class="step">
-      <p class="when">
-        <b>
-          if is_due { "Now" } else { {clock.time(slot.at)} }
-        </b>
-        " "
-        <small>{clock.day(slot.at)}</small>
-      </p>
       <label>
         <input
           type="checkbox"

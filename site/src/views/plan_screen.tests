@@ -26,7 +26,7 @@ test "the interview ends in a checklist that protects the mail, and keeps its ac
     switch,
     collect,
     "Restore the lifetime of a.test",
-    "Turn off the website and www.a.test at the old host",
+    "Turn off the website at the old host",
   ]
   expect tab.texts(css("del code")) == [
     "a.test 14400 A 192.0.2.10", "mail.a.test 3600 CNAME a.test", "a.test 7200 MX 10 a.test",
@@ -43,7 +43,8 @@ test "the times and waits are those worked out by hand" {
   expect answer(tab) == "Mon, Mar 1, 2027 at 1:06 PM"
   expect tab.texts(css(".switch, .overlap"))
     == ["Mon, Mar 1, 2027 at 1:01 PM", "for 5 minutes from then"]
-  expect tab.texts(css(".when b")) == ["Now", "9:01 AM", "1:01 PM", "1:06 PM", "1:06 PM", "1:06 PM"]
+  expect tab.texts(css(".when"))
+    == ["Now", "Mon, Mar 1, 2027 at 1:01 PM", "Mon, Mar 1, 2027 at 1:06 PM"]
   expect tab.texts(css(".wait")) == [
     "Wait 4 hours for the shorter lifetime of a.test to take effect.",
     "Wait 5 minutes for the last answers that lead to the old server to expire.",
@@ -71,6 +72,8 @@ test "no step can be ticked early, and a late one moves the closing time" {
   tab.click(shorten)
   tab.click(ready)
   expect answer(tab) == "Mon, Mar 1, 2027 at 1:36 PM"
+  expect tab.texts(css(".when"))[..2]
+    == ["Done Mon, Mar 1, 2027 at 9:30 AM", "Mon, Mar 1, 2027 at 1:31 PM"]
   wait(4h)
   expect tab.is_disabled(switch)
   wait(1h)

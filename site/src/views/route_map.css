@@ -2,7 +2,7 @@
 
 .map {
   position: relative; height: calc(var(--rows) * 4.9rem); margin-inline: auto;
-  min-width: calc(var(--columns) * 10.5rem); max-width: calc(var(--columns) * 17rem);
+  min-width: calc(var(--columns) * 9.5rem); max-width: calc(var(--columns) * 17rem);
 }
 
 .map > svg { position: absolute; inset: 0; width: 100%; height: 100%; overflow: visible }

@@ -81,7 +81,7 @@ view NameBox(node: Node) {
     <small class="service" data-fate={service.fate.name}>
       <RoleIcon role={service.role}/>
       <span>
-        "{words.short_title(service.role)} · {if service.is_moving() { "moving" } else { "staying" }}"
+        "{words.short_title(service.role)} · {if service.is_moving() { "moves" } else { "stays" }}"
       </span>
     </small>
   }

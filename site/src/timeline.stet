@@ -1,0 +1,188 @@
+// A move as a chart. Its columns are phases, between which something changes, since on a true
+// scale a five-minute overlap would vanish beside a day's wait.
+import ./advice
+import ./caches { History, Instant, Period, forever }
+import ./dns
+import ./lists { without_repeats }
+import ./move { Move, Service }
+import ./plan { Plan }
+import ./schedule { Slot, history_of, whole_minute }
+import ./steps { Edit, Step }
+import ./words
+
+pub table Tone | label: Str {
+  old_server   | "Old server"
+  unchanged    | "Where it is today"
+  either       | "Either"
+  new_server   | "New server"
+  astray       | "Goes astray"
+  long_copies  | "Old lifetime"
+  stale_copies | "Old answer"
+  old_on       | "Must stay on"
+  closable     | "Can close"
+  new_on       | "Must be on"
+}
+
+// It covers the phases from `first`, for `count` of them.
+pub data Bar { key first: Int, count: Int, tone: Tone }
+pub data Lane { label: Text, bars: List<Bar> }
+
+pub data Timeline {
+  history: History,
+  phases: List<Period>,
+  services: List<Lane>,
+  records: List<Lane>,
+  servers: List<Lane> = [],
+}
+
+fn overlaps(a: Period, b: Period) -> Bool { max(a.from, b.from) < min(a.until, b.until) }
+
+fn minute_of(at: Instant) -> Instant { at - at % 60 }
+
+// A phase ends when a record is changed or its last old copy expires, until the move is over.
+fn phases_of(slots: [Slot], end: Instant) -> List<Period> {
+  edges = slots.flat_map(slot => [minute_of(slot.at), whole_minute(slot.takes_effect_at())])
+  sorted: List<Instant> =
+    without_repeats(edges.filter(edge => edge < end) + [0, end, forever]).sorted()
+  List.filled_by(sorted.size - 1, i => Period { from: sorted[i], until: sorted[i + 1] })
+}
+
+// Joins neighboring phases that have the same tone.
+fn bars_of(tones: [Tone?]) -> List<Bar> {
+  var bars = List<Bar>()
+  for index, found in tones {
+    tone = found else continue
+    if index > 0 and tones[index - 1] == tone {
+      bars[bars.size - 1].count += 1
+    } else {
+      bars.push(Bar { first: index, count: 1, tone })
+    }
+  }
+
+  bars
+}
+
+// Where lookups for a service can end, at any time in a phase.
+pub fn tone_of(move: Move, history: History, service: Service, phase: Period) -> Tone {
+  original = move.zone.ends(:name(service.question()))
+  ends = history.arrivals(:name(service.question()))
+    .filter(it => overlaps(it.during, phase))
+    .map(it => it.end)
+  (is_old, is_new) = (ends.any(end => original.has(end)), ends.any(end => not original.has(end)))
+  if service.is_moving() {
+    return if not is_new { :old_server } else if is_old { :either } else { :new_server }
+  }
+
+  if is_new { return :astray }
+  if move.left_in_old_account().has(service) { :old_server } else { :unchanged }
+}
+
+// When the copies that a record's changes leave behind may still be in use.
+fn record_lane(subject: Str, slots: [Slot], phases: [Period]) -> Lane {
+  own = slots.filter(slot => slot.step.edit.map(advice.subject) == subject)
+  tones: List<Tone?> = phases.map(phase => {
+    is_lingering =
+      own.any(it => overlaps(Period { from: it.at, until: it.takes_effect_at() }, phase))
+    is_replaced = own.any(it => it.step.purpose != :shorten and it.at < phase.until)
+    if not is_lingering { return none }
+    if is_replaced { Tone.stale_copies } else { Tone.long_copies }
+  })
+
+  Lane { label: subject.replace("the MX", "MX"), bars: bars_of(tones) }
+}
+
+fn timeline_of(move: Move, slots: [Slot], end: Instant) -> Timeline {
+  (history, phases) = (history_of(move, slots), phases_of(slots, end))
+  subjects = without_repeats(slots.filter_map(slot => slot.step.edit.map(advice.subject)))
+  services = move.in_use().map(service => Lane {
+    label: words.title(service),
+    bars: bars_of(phases.map(phase => some(tone_of(move, history, service, phase)))),
+  })
+
+  Timeline {
+    history,
+    phases,
+    services,
+    records: subjects.map(it => record_lane(it, slots, phases)),
+  }
+}
+
+pub fn planned(plan: Plan) -> Timeline {
+  slots =
+    plan.slots.filter(slot => slot.step.edit is not none and not slot.step.purpose.ends_move())
+  chart = timeline_of(plan.move, slots, plan.safe_time())
+  old_tones: List<Tone?> = chart.phases.map(phase => {
+    some(
+      if plan.closes_account and phase.from >= plan.safe_time() {
+        Tone.closable
+      } else {
+        Tone.old_on
+      }
+    )
+  })
+
+  new_tones: List<Tone?> = chart.phases.map(phase => if phase.until > plan.overlap_from {
+    some(Tone.new_on)
+  } else {
+    none
+  })
+
+  Timeline {
+    ..chart,
+    servers: [
+      Lane { label: "Old server", bars: bars_of(old_tones) },
+      Lane { label: "New server", bars: bars_of(new_tones) },
+    ],
+  }
+}
+
+// What the customer would do by herself: make the switch at once, and nothing else.
+pub fn shortcut(plan: Plan) -> Timeline {
+  at = plan.slots.first()?.at else 0
+  slots = plan.slots.filter_map(slot => {
+    change = try slot.step.edit
+    if slot.step.purpose != :switch
+        and not (slot.step.purpose == :create
+          and change.after.answer == :addresses(copy plan.move.new_addresses)) {
+      return none
+    }
+
+    before = plan.move.zone.reply(change.after.question)
+    after = dns.Record { ..change.after, lifetime: before.lifetime }
+    Slot { step: Step { purpose: :switch, edit: Edit { before, after } }, allowed_at: at, at }
+  })
+
+  timeline_of(
+    plan.move,
+    slots,
+    whole_minute(slots.map(slot => slot.takes_effect_at()).max() else at),
+  )
+}
+
+// The moment that stands for a phase on the map, which is just after the changes that begin it.
+pub fn Timeline.moment_in(self, phase: Period) -> Instant {
+  @history.changes.map(change => change.at).filter(at => phase.has(at)).max() else phase.from
+}
+
+// What a phase is like for the people who use the domain.
+pub fn Timeline.story(self, move: Move, phase: Period) -> Text {
+  strays = move.staying().filter(it => tone_of(move, @history, it, phase) == :astray)
+  if not strays.is_empty() {
+    return "Lookups for {words.mention_all(strays)} end up at the new server, which isn't set up for them."
+  }
+
+  tones = move.moving().map(service => tone_of(move, @history, service, phase))
+  if phase.from == 0 {
+    return "This is how things stand before anything is changed."
+  }
+
+  if tones.all(tone => tone == :old_server) {
+    return "Nobody notices a thing. Every lookup ends where it did, while old answers expire."
+  }
+
+  if tones.all(tone => tone == :new_server) {
+    return "Every lookup for what has moved ends at the new server."
+  }
+
+  "Some computers have the new answer and some still have the old, so both servers have to run."
+}

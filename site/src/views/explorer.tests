@@ -1,0 +1,84 @@
+import test_tabs { BrowserTab, css, wait }
+import ../fixtures { everything, move_of, only_website, shared_hosting }
+import ../visits { open_plan }
+
+with test_tabs
+
+// Each bar of a lane, with the columns that it covers. The first phase is column 2.
+fn bars(tab: BrowserTab, lane: Int) -> List<Text> {
+  row = ".chart > div:nth-of-type({lane + 1})"
+  List.filled_by(tab.count(css("{row} .bar")), index => {
+    bar = css("{row} > :nth-child({index + 2})")
+    columns = (tab.attribute(bar, "style") else "").replace("grid-column:", "").replace(";", "")
+    "{tab.texts(bar).join("")} {columns.trim()}"
+  })
+}
+
+test "the chart's phases and bars are those worked out by hand" {
+  tab = open_plan(move_of(only_website, shared_hosting()))
+  expect tab.texts(css(".phases b"))
+    == ["Before", "9:01 AM", "10:01 AM", "11:01 AM", "1:01 PM", "1:06 PM"]
+  expect tab.texts(css(".lane .name")) == [
+    "Website", "Website with www", "Incoming mail", "Mail apps", "a.test", "mail.a.test",
+    "MX record", "Old server", "New server",
+  ]
+  expect bars(tab, 1) == ["Old server 2 / span 4", "Either 6 / span 1", "New server 7 / span 1"]
+  expect bars(tab, 3) == ["Old server 2 / span 6"]
+  expect bars(tab, 5) == ["Old lifetime 3 / span 3", "Old answer 6 / span 1"]
+  expect bars(tab, 6) == ["Old answer 3 / span 1"]
+  expect bars(tab, 7) == ["Old answer 3 / span 2"]
+  expect bars(tab, 8) == ["Must stay on 2 / span 6"]
+  expect bars(tab, 9) == ["Must be on 6 / span 2"]
+}
+
+test "the old server can close only in the last phase, and with nothing at risk there's no shortcut to show" {
+  tab = open_plan(move_of(everything, shared_hosting()))
+  expect bars(tab, 6) == ["Must stay on 2 / span 3", "Can close 5 / span 1"]
+  expect not tab.is_visible("Without it")
+}
+
+test "the map shows the old answers that linger in the chosen phase" {
+  tab = open_plan(move_of(only_website, shared_hosting()))
+  expect tab.has_text(css(".story"), "both servers have to run")
+  expect tab.texts(css(".route", text: "a.test may still lead to Old server")).size == 1
+  tab.click("From Mon, Mar 1, 2027 at 10:01 AM, for 1 hour")
+  expect tab.texts(css(".route")).sorted() == [
+    "@a.test leads to mail.a.test",
+    "@a.test may still lead to a.test",
+    "a.test leads to Old server",
+    "mail.a.test leads to Old server",
+    "www.a.test leads to a.test",
+  ]
+  expect tab.count(css("path.lingering")) == 1 and tab.count(css("path.harmful")) == 0
+}
+
+test "without the plan, the mail follows the website" {
+  tab = open_plan(move_of(only_website, shared_hosting()))
+  tab.click("Without it")
+  expect tab.has_text(
+    css(".story"),
+    "Lookups for incoming mail and the mail apps end up at the new server",
+  )
+  expect bars(tab, 3) == ["Old server 2 / span 1", "Goes astray 3 / span 2"]
+  expect tab.count(css(".node.new .astray")) == 2
+  tab.click("With this plan")
+  expect tab.count(css(".astray")) == 0
+}
+
+test "Play goes through the phases, until one is chosen" {
+  tab = open_plan(move_of(only_website, shared_hosting()))
+  tab.click("Play")
+  wait(3s)
+  expect tab.texts(css(".phases [aria-pressed=true] b")) == ["9:01 AM"]
+  tab.click("Before Mon, Mar 1, 2027 at 9:01 AM")
+  wait(10s)
+  expect tab.texts(css(".phases [aria-pressed=true] b")) == ["Before"]
+  expect tab.is_visible("Play")
+}
+
+test "a move that's under way opens at the present" {
+  tab = open_plan(move_of(only_website, shared_hosting()))
+  for step in tab.texts(css(".headline"))[..3] { tab.click(step) }
+  wait(90m)
+  expect tab.texts(css(".period"))[0].starts_with("From Mon, Mar 1, 2027 at 10:00 AM")
+}
