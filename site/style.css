@@ -186,10 +186,21 @@ main { display: grid; grid-template-columns: minmax(0, 1fr); gap: 1.5rem; paddin
 }
 
 .records { margin: 0; background: var(--sheet); border: 1px solid var(--line); border-radius: 12px }
+.paste { width: 44rem; max-width: calc(100vw - 2rem); form { max-width: none } }
 
 /* The plan */
 
 .plan { display: grid; grid-template-columns: minmax(0, 2fr) minmax(0, 3fr); gap: 1.5rem; align-items: start }
+
+.papers { display: flex; align-items: center; gap: 0.5rem; [role="tablist"] { flex: 1; min-width: 0 } }
+.plan [role="tabpanel"] { margin: 0; padding: 0 }
+
+@media print {
+  html { background: none }
+  .masthead, .papers, .explorer, .verdict label { display: none !important }
+  .plan { display: block }
+  .plan .sheet { padding: 0; border: 0; background: none }
+}
 
 @media (max-width: 72rem) {
   .plan { grid-template-columns: minmax(0, 1fr) }

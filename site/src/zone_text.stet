@@ -5,6 +5,8 @@ import ./lists { without_repeats }
 
 pub data Line { name: Text, lifetime: Lifetime, kind: Text, value: Text }
 
+pub fn Line.spelled(self) -> Text { "{@name} {@lifetime} {@kind} {@value}" }
+
 fn kind_of(address: Addr) -> Str {
   if address is :v4(_) { "A" } else { "AAAA" }
 }

@@ -1,4 +1,3 @@
-header { display: grid; gap: 0.25rem }
 ol { display: grid; gap: 0.15rem; margin: 0; padding: 0; list-style: none }
 li { margin: 0 }
 

@@ -10,17 +10,12 @@ import ../steps { Edit }
 import ../zone_text { Line }
 
 pub view Checklist(id: Int, plan: Plan) {
-  <section class="sheet">
-    <header>
-      <h2>"Checklist"</h2>
-      <p class="hint">
-        "Tick a step once the name servers give the new answer, since each wait counts from the tick. Times are for {clock.zone()}."
-      </p>
-    </header>
-    <ol>
-      for index in 0..plan.slots.size { <Item id={id} plan={plan} index={index}/> }
-    </ol>
-  </section>
+  <p class="hint">
+    "Tick a step once the name servers give the new answer, since each wait counts from the tick. Times are for {clock.zone()}."
+  </p>
+  <ol>
+    for index in 0..plan.slots.size { <Item id={id} plan={plan} index={index}/> }
+  </ol>
 }
 
 // Steps that can be taken one after another share a heading.

@@ -140,3 +140,38 @@ test "with answers missing, the plan says which and leads there" {
   tab.click("Go to “New server”")
   expect tab.is_visible("Where is it going?")
 }
+
+fn copy_of(tab: BrowserTab, paper: Str) -> Text {
+  tab.click(paper)
+  tab.click("Copy code")
+  tab.copied() else ""
+}
+
+test "the ticket note has the times, the ticks and the lines to change" {
+  tab = open_plan(move_of(everything, shared_hosting()))
+  tab.click(shorten)
+  note = copy_of(tab, "Ticket note")
+  lines = note.lines()
+  expect lines[2..4] == [
+    "Both servers must run from Mon, Mar 1, 2027 at 1:00 PM until Mon, Mar 1, 2027 at 1:05 PM.",
+    "Earliest safe moment to close the old account: Mon, Mar 1, 2027 at 1:05 PM.",
+  ]
+  expect lines.has("[x] Mon, Mar 1, 2027 at 9:00 AM: {shorten}")
+  expect lines.has("[ ] Mon, Mar 1, 2027 at 1:00 PM: {switch}")
+  expect lines.filter(line => line.starts_with("    + ")) == [
+    "    + a.test 300 A 192.0.2.10",
+    "    + a.test 300 A 203.0.113.80",
+    "    + a.test 14400 A 203.0.113.80",
+  ]
+}
+
+test "the customer is told when she can cancel, or that she mustn't" {
+  tab = open_plan(Move { ..move_of(everything, shared_hosting()), customer: "Rosa" })
+  message = copy_of(tab, "For the customer")
+  expect message.starts_with("Hello Rosa,")
+  expect message.contains("don't cancel your old account before Mon, Mar 1, 2027 at 1:06 PM")
+
+  other = open_plan(move_of(only_website, shared_hosting()))
+  expect copy_of(other, "For the customer")
+    .ends_with("It still holds incoming mail and the mail apps.")
+}

@@ -8,6 +8,7 @@ import ../entries { spell_seconds }
 import ../move { Move }
 import ../words
 import ../zone_text
+import ./paste { PasteDialog }
 import ./record_form { RecordForm }
 
 pub view Records(id: Int, move: Move, asking: Question?, on.finish) {
@@ -70,6 +71,8 @@ fn Row.label(self) -> Text {
 }
 
 pub view RecordTable(id: Int, move: Move, edit editing: Question?) {
+  var is_pasting = false
+
   live columns = [
     data_table.column("name", "Name", sortable: false),
     data_table.column("kind", "Type", sortable: false),
@@ -85,6 +88,20 @@ pub view RecordTable(id: Int, move: Move, edit editing: Question?) {
     if @editing == question { @editing = none }
   }
 
+  <div class="row">
+    <h3 class="eyebrow">"Records so far"</h3>
+    <button class="small end" on.click={@is_pasting = true}>
+      <Icon name={icons.clipboard_paste}/>"Paste a zone file"
+    </button>
+  </div>
+  if @is_pasting {
+    <PasteDialog
+      id={id}
+      domain={move.domain}
+      on.close={@is_pasting = false}
+      on.add={@editing = none}
+    />
+  }
   <data_table.Table
     table={@table}
     label="Records"

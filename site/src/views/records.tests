@@ -94,3 +94,16 @@ test "mail apps that use the website's own name can't stay behind" {
   expect tab.has_text(css(".blocked"), "a.test is the name for both the website and the mail apps")
   expect not tab.is_visible("Next: Records")
 }
+
+test "a pasted zone answers what it can, and the interview asks for the rest" {
+  tab = begin()
+  tab.click("Next: Records")
+  tab.click("Paste a zone file")
+  tab.type("Zone file", "@ 60 A 192.0.2.10\nwww CNAME @")
+  tab.click("Add records")
+  expect tab.has_text(role(:alert), "Line 2: It has no lifetime")
+  tab.type("Zone file", "$TTL 1h\n@ 60 A 192.0.2.10\nwww CNAME @")
+  tab.click("Add records")
+  expect rows(tab) == ["a.test A 192.0.2.10 1 minute", "www.a.test CNAME a.test 1 hour"]
+  expect tab.texts(css("h2")) == ["Who takes mail for a.test?"]
+}

@@ -1,0 +1,65 @@
+// The plan as plain text: a note for the ticket, and a message for the customer.
+import ./advice
+import ./caches { Instant }
+import ./entries { spell_seconds }
+import ./plan { Plan }
+import ./words { mention_all }
+import ./zone_text
+
+// `when` writes a time as the reader's device does, and `zone` names that device's time zone.
+pub fn ticket_note(plan: Plan, zone: Str, when: fn(Instant) -> Text) -> Text {
+  move = plan.move
+  var lines: List<Text> = [
+    "Move of {move.domain}. Times are for {zone}.",
+    "",
+    "Both servers must run from {when(plan.switch_time())} until {when(plan.safe_time())}.",
+    if plan.closes_account {
+      "Earliest safe moment to close the old account: {when(plan.safe_time())}."
+    } else {
+      "DO NOT close the old account. It holds {advice.left_behind(move)}."
+    },
+    "If a step is late, put off every later one by as much.",
+  ]
+  for index, slot in plan.slots {
+    lines.push("")
+    if advice.wait_before(plan, index) is some(wait) {
+      lines.extend(["Wait {spell_seconds(wait.seconds)} {wait.reason}.", ""])
+    }
+
+    mark = if index < move.ticks.size { "x" } else { " " }
+    lines.push("[{mark}] {when(slot.at)}: {advice.headline(move, slot.step)}")
+    lines.push("    {advice.detail(move, slot.step)}")
+    if slot.step.edit is some(change) {
+      (removed, added) = zone_text.difference(change.before, change.after)
+      lines.extend(removed.map(line => "    - {line.spelled()}"))
+      lines.extend(added.map(line => "    + {line.spelled()}"))
+    }
+  }
+
+  lines.join("\n")
+}
+
+pub fn customer_message(plan: Plan, zone: Str, when: fn(Instant) -> Text) -> Text {
+  move = plan.move
+  var paragraphs: List<Text> = [
+    if move.customer.is_empty() { "Hello," } else { "Hello {move.customer}," },
+    "We plan to move {mention_all(move.moving())} for {move.domain} to the new server on {when(plan.switch_time())} ({zone}).",
+  ]
+  if not move.entangled().is_empty() {
+    paragraphs.push(
+      "At the moment, the same setting also points the way to {mention_all(move.entangled())}. We'll separate them first, so that only what you asked for moves. Please don't change your DNS settings meanwhile."
+    )
+  }
+
+  paragraphs.push(
+    "Other computers remember the old address for a while, so for {spell_seconds(plan.overlap_seconds())} after the switch some people will still reach the old server. That's normal, and it's why both have to stay on."
+  )
+  paragraphs.push(
+    if plan.closes_account {
+      "Please don't cancel your old account before {when(plan.safe_time())}. That may get later, so wait until we confirm that it's safe."
+    } else {
+      "Please keep your old account, even after the move. It still holds {advice.left_behind(move)}."
+    }
+  )
+  paragraphs.join("\n\n")
+}

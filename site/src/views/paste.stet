@@ -1,0 +1,42 @@
+// Takes many records at once, from a zone file or from dig.
+import extra/code_view
+import widgets/dialog
+import ../desk
+import ../zone_file
+import ./parts { MistakeNote }
+
+pub view PasteDialog(id: Int, domain: Str, on.add, on.close) {
+  var text = ""
+  var mistake: Text? = none
+
+  fn add() {
+    pasted = zone_file.read(@text, domain) catch found {
+      @mistake = found.message
+      return
+    }
+
+    desk.answer(id, (edit move) => pasted.add_to(edit move.zone))
+    on.add()
+    on.close()
+  }
+
+  <dialog.AlertDialog aria-label="Paste a zone file" class="paste" on.close={on.close()}>
+    <form on.submit={add()}>
+      <h2>"Paste a zone file"</h2>
+      <p class="hint">
+        "What dig prints will do too, if you asked the domain's own name server. These lines replace what's known about their names, and the interview then asks for whatever is missing."
+      </p>
+      <code_view.CodeField
+        aria-label="Zone file"
+        autofocus
+        placeholder="{domain}. 14400 IN A 192.0.2.10"
+        value={edit @text}
+      />
+      <MistakeNote message={@mistake}/>
+      <footer>
+        <button type="button" on.click={on.close()}>"Cancel"</button>
+        <button class="primary">"Add records"</button>
+      </footer>
+    </form>
+  </dialog.AlertDialog>
+}

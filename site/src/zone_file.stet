@@ -1,0 +1,160 @@
+// Reads a zone file (RFC 1035), or what dig prints. It skips the types that a move doesn't follow.
+import ./dns { Answer, Lifetime, MailHost, Record, Zone }
+import ./entries { Mistake }
+import ./lists { without_repeats }
+
+const followed_kinds: List<Text> = ["a", "aaaa", "cname", "mx"]
+
+// Any other word is refused, so that a line in some other layout isn't lost unnoticed.
+const skipped_kinds: List<Text> = [
+  "soa", "ns", "txt", "spf", "srv", "caa", "ptr", "naptr", "sshfp", "tlsa", "hinfo", "loc",
+  "ds", "cds", "dnskey", "cdnskey", "rrsig", "nsec", "nsec3", "nsec3param",
+]
+
+// One entry, which parentheses may spread over several lines.
+data Statement { line_number: Int, is_indented: Bool, words: List<Text> }
+
+// A line without its comment, and without quoted text, which may hold a semicolon or a parenthesis.
+fn bare(line: Str) -> Text {
+  var kept = "", is_quoted = false, is_escaped = false
+  for letter in line.chars {
+    if letter == '"' and not is_escaped {
+      is_quoted = not is_quoted
+    } else if not is_quoted {
+      if letter == ';' { break }
+      kept.push_char(letter)
+    }
+
+    is_escaped = letter == '\\' and not is_escaped
+  }
+
+  kept
+}
+
+fn statements(text: Str) -> List<Statement> {
+  var found = List<Statement>(), is_open = false
+  for index, whole in text.lines() {
+    line = bare(whole)
+    words = line.replace("(", " ").replace(")", " ").words().list().map(word => word.lower_ascii())
+    if is_open and not found.is_empty() {
+      found[found.size - 1].words.extend(words)
+    } else if not words.is_empty() {
+      found.push(Statement { line_number: index + 1, is_indented: line[0].is_space(), words })
+    }
+
+    is_open = (is_open or line.has('(')) and not line.has(')')
+  }
+
+  if is_open { fail Mistake { message: "A parenthesis is never closed." } }
+  found
+}
+
+type Reader {
+  domain: Text,
+  origin: Text,
+  // The name of the entry before, which an indented one shares.
+  owner: Text,
+  default_lifetime: Lifetime? = none,
+  missing_lifetime: Lifetime? = none,
+  wildcard_lifetime: Lifetime = 0,
+  zone: Zone = Zone {},
+}
+
+// Panels often leave off the final dot, so a name that ends in the domain is taken to be whole.
+fn Reader.whole_name(self, word: Str) -> Text {
+  if word == "@" { return @origin }
+  if word.strip_suffix(".") is some(name) { return name }
+  if dns.is_within(word, @domain) { word } else { "{word}.{@origin}" }
+}
+
+fn Reader.read(edit self, statement: Statement) {
+  match statement.words {
+    ["$ttl", value] => @default_lifetime = entries.read_lifetime(value)
+    ["$origin", name] => @origin = @whole_name(name)
+    [first, ..] if not statement.is_indented or first.has('.') or first == "@" => {
+      @owner = @whole_name(first)
+      @read_entry(statement.words[1..])
+    }
+    else => @read_entry(statement.words)
+  }
+}
+
+// `words` has the lifetime and the class if there are any, and then the type and its values.
+fn Reader.read_entry(edit self, words: [Text]) {
+  at = words.find_where(word => word != "in" and not word[0].is_digit()) else fail not_a_record()
+  (kind, values) = (words[at], words[at + 1..])
+  if kind == "soa" {
+    @missing_lifetime = entries.read_lifetime(values.last() else "")
+  }
+
+  if skipped_kinds.has(kind) { return }
+  if not followed_kinds.has(kind) { fail not_a_record() }
+
+  lifetime = match words[..at].first_where(word => word != "in") {
+    some(word) => entries.read_lifetime(word)
+    none => @default_lifetime
+      else fail Mistake { message: "It has no lifetime, and there's no $TTL line above it." }
+  }
+
+  if @owner.starts_with("*.") {
+    @wildcard_lifetime = max(@wildcard_lifetime, lifetime)
+  } else {
+    @add(entries.read_name(@owner, @domain), @answer(kind, values.join(" ")), lifetime)
+  }
+}
+
+fn not_a_record() -> Mistake {
+  Mistake { message: "It should have a name, a lifetime, a type and a value, in that order." }
+}
+
+fn Reader.answer(self, kind: Str, value: Str) -> Answer {
+  match kind {
+    "cname" => :alias(entries.read_name(value, @origin))
+    "mx" => :mail_hosts(entries.read_mail_hosts(value, @origin))
+    else => :addresses(entries.read_addresses(value))
+  }
+}
+
+// Lines for the same name become one record, which has the longest of their lifetimes.
+fn Reader.add(edit self, name: Str, answer: Answer, lifetime: Lifetime) {
+  if answer is :alias(_) and name == @domain {
+    fail Mistake {
+      message: "A domain's own name can't be a CNAME. Give the addresses that it leads to.",
+    }
+  }
+
+  question = if answer is :mail_hosts(_) { dns.mail(name) } else { dns.host(name) }
+  earlier = @zone.get(question) else Record { question, answer, lifetime }
+  merged: Answer = match (earlier.answer, answer) {
+    (:addresses(a), :addresses(b)) => :addresses(without_repeats(a + b))
+    (:mail_hosts(a), :mail_hosts(b)) => :mail_hosts(without_repeats(a + b))
+    _ if earlier.answer == answer => answer
+    else => fail Mistake { message: "{name} can't have a CNAME and another record too." }
+  }
+
+  @zone.put(Record { question, answer: merged, lifetime: max(earlier.lifetime, lifetime) })
+}
+
+// `missing_lifetime` is known only if the text has an SOA record.
+pub data Pasted { records: List<Record>, missing_lifetime: Lifetime? }
+
+pub fn read(text: Str, domain: Str) -> Pasted {
+  var reader = Reader { domain, origin: domain, owner: domain }
+  for statement in statements(text) {
+    reader.read(statement) catch mistake {
+      fail Mistake { message: "Line {statement.line_number}: {mistake.message}" }
+    }
+  }
+
+  if reader.zone.records.is_empty() {
+    fail Mistake { message: "There's no A, AAAA, CNAME or MX record in that." }
+  }
+
+  missing_lifetime = reader.missing_lifetime.map(it => max(it, reader.wildcard_lifetime))
+  Pasted { records: reader.zone.records, missing_lifetime }
+}
+
+pub fn Pasted.add_to(self, edit zone: Zone) {
+  for record in @records { zone.put(record) }
+  if @missing_lifetime is some(lifetime) { zone.missing_lifetime = lifetime }
+}

@@ -1,0 +1,58 @@
+import ./fixtures { a, cname, ip, mx, old_ip, other_ip }
+
+test "a zone file is read, with its defaults, comments and continued lines" {
+  text = [
+    "$TTL 4h",
+    "@ IN SOA ns.b.test. root.b.test. (",
+    "    2027030101 ; serial",
+    "    3600 900 604800 1800 )",
+    "  IN NS ns.b.test.",
+    "  IN A 192.0.2.10 ; the web server",
+    `  TXT "v=spf1 a; (mx \" ~all"`,
+    "  IN 600 MX 10 mx",
+    "  MX 20 Backup.b.test.",
+    "mx 60 A 198.51.100.25",
+    "www.a.test CNAME @",
+    "$ORIGIN shop.a.test.",
+    "cart 1d IN CNAME www",
+  ].join("\r\n")
+  expect read(text, "a.test") == Pasted {
+    records: [
+      a("a.test", old_ip, lifetime: 14_400),
+      mx("a.test", ["mx.a.test", "backup.b.test"], lifetime: 14_400),
+      a("mx.a.test", other_ip, lifetime: 60),
+      cname("www.a.test", "a.test", lifetime: 14_400),
+      cname("cart.shop.a.test", "www.shop.a.test", lifetime: 86_400),
+    ],
+    missing_lifetime: 1800,
+  }
+}
+
+test "A and AAAA lines become one record with the longer lifetime, and repeats are dropped" {
+  text = ";; ANSWER SECTION:\na.test.\t900\tIN\tAAAA\t2001:db8::1\n a.test. 60 IN A 192.0.2.10\na.test. 60 IN A 192.0.2.10"
+  answer = Answer.addresses([ip("2001:db8::1"), ip(old_ip)])
+  expect read(text, "a.test").records
+    == [Record { question: dns.host("a.test"), answer, lifetime: 900 }]
+}
+
+test "a wildcard's answer for an unused name is remembered as long as it says" {
+  text = "@ 60 SOA a. b. 1 2 3 4 300\n* 7200 A 192.0.2.10\n@ 60 A 192.0.2.10"
+  expect read(text, "a.test").missing_lifetime == 7200
+}
+
+test "a line that can't be trusted stops the whole paste" {
+  line = each(
+    "www A 192.0.2.1",
+    "www 60 A 192.0.2",
+    "@ 60 CNAME b.test.",
+    "x 60 CNAME y",
+    "A www 192.0.2.1 60",
+    "www 60 ALIAS b.test.",
+    "hello",
+  )
+  expect read("x 60 A 192.0.2.1\n{line}", "a.test") fails Mistake { .. }
+}
+
+test "no text causes a panic" (text: Text) {
+  _ = read(text, "a.test") catch _ { return }
+}
