@@ -93,6 +93,28 @@ main { display: grid; grid-template-columns: minmax(0, 1fr); gap: 1.5rem; paddin
   input { background: var(--sheet) }
 }
 
+.demo {
+  margin: 0;
+
+  .segmented { justify-self: center }
+  figcaption { color: var(--foreground); font: italic 1.05rem/1.4 var(--font-heading); text-align: center }
+}
+
+.shelf { display: grid; grid-template-columns: minmax(0, 1fr); gap: 0.75rem; h2 { margin: 0; font-size: 1.45rem } }
+
+.examples {
+  display: grid; grid-template-columns: repeat(auto-fit, minmax(min(16rem, 100%), 1fr)); gap: 1rem;
+
+  button {
+    display: grid; align-content: start; justify-content: start; gap: 0.3rem; padding: 1rem 1.1rem;
+    background: var(--sheet); border: 1px solid var(--line); border-radius: 12px; text-align: start;
+  }
+
+  button:hover { border-color: var(--new) }
+  b { color: var(--new); font: 600 1.12rem var(--font-heading) }
+  span { color: var(--muted-foreground); font-size: 0.9rem }
+}
+
 /* The interview */
 
 .interview > header {

@@ -16,9 +16,10 @@ live store = storage.slot("moves", Saved {})
 pub live cases = @store.value.cases
 pub live is_unreadable = @store.is_unreadable
 
-// Returns the new case's id.
+// Returns the case's id. Opening the same move twice doesn't make a second case.
 pub fn add(move: Move) -> Int {
   @store.change(saved => {
+    if saved.cases.first_where(it => it.move == move) is some(same) { return same.id }
     saved.cases.insert(0, Case { id: saved.next_id, move })
     saved.next_id += 1
     saved.next_id - 1

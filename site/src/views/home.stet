@@ -3,7 +3,9 @@ import icons { Icon }
 import router
 import ../desk
 import ../entries
+import ../examples { Example }
 import ../move { Move }
+import ./demo { Demo }
 import ./parts { MistakeNote, link_to }
 
 pub view Home() {
@@ -17,13 +19,33 @@ pub view Home() {
         </p>
         <StartForm/>
       </div>
+      <Demo/>
     </section>
     if desk.is_unreadable {
       <p class="alert warning" role="alert">
         "The moves that this browser had saved couldn't be read."
       </p>
     }
+    <Examples/>
   </main>
+}
+
+view Examples() {
+  <section class="shelf">
+    <h2>"Or see a finished plan"</h2>
+    <div class="examples">
+      for example in Example.all {
+        <button
+          class="plain"
+          aria-label={example.title}
+          on.click={router.push(link_to(desk.add(example.move()), :plan))}
+        >
+          <b>{example.title}</b>
+          <span>{example.summary}</span>
+        </button>
+      }
+    </div>
+  </section>
 }
 
 view StartForm() {
