@@ -32,7 +32,7 @@ code { font-family: var(--mono); background: none; padding: 0; overflow-wrap: an
 main { display: grid; grid-template-columns: minmax(0, 1fr); gap: 1.5rem; padding-bottom: 4rem }
 
 .masthead {
-  padding-block: 1.5rem 1rem;
+  display: flex; justify-content: space-between; gap: 1rem; padding-block: 1.5rem 1rem;
 
   &::before { content: ""; position: absolute; inset: 0 0 auto; height: 8px; background: var(--airmail) }
 
@@ -40,6 +40,8 @@ main { display: grid; grid-template-columns: minmax(0, 1fr); gap: 1.5rem; paddin
     display: inline-flex; align-items: center; gap: 0.5rem;
     color: var(--foreground); font-weight: 600; text-decoration: none;
   }
+
+  .all { color: var(--new); font-weight: 500; white-space: nowrap }
 }
 
 .missing { justify-items: start; gap: 1rem; padding-top: 3rem }
@@ -207,7 +209,7 @@ main { display: grid; grid-template-columns: minmax(0, 1fr); gap: 1.5rem; paddin
   font: 700 0.72rem var(--font-sans); letter-spacing: 0.08em; text-transform: uppercase;
 }
 
-.records { margin: 0; background: var(--sheet); border: 1px solid var(--line); border-radius: 12px }
+.listing { margin: 0; background: var(--sheet); border: 1px solid var(--line); border-radius: 12px }
 .paste { width: 44rem; max-width: calc(100vw - 2rem); form { max-width: none } }
 
 /* The plan */

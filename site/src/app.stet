@@ -2,6 +2,7 @@
 //
 // Every screen is at "/", and is told apart by the query, so any static host can serve the page.
 import icons { Icon }
+import widgets/toasts
 import ./desk
 import ./views/home { Home }
 import ./views/interview { Interview }
@@ -10,6 +11,7 @@ import ./views/parts { Stage }
 view Page(move: Int? = none, stage: Stage = :services) at "/" {
   <header class="masthead">
     <a href="/"><Icon name={icons.mail_check}/>"Moving Without Losing Mail"</a>
+    if move is not none { <a class="all" href="/">"All moves"</a> }
   </header>
   if move is none {
     <Home/>
@@ -24,4 +26,5 @@ view Page(move: Int? = none, stage: Stage = :services) at "/" {
       <a class="button primary" href="/">"Start a move"</a>
     </main>
   }
+  <toasts.ToastList/>
 }

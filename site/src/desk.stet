@@ -1,6 +1,7 @@
 // The moves that this browser has saved. Other files change them only through the functions here.
 import json { Json }
 import storage
+import widgets/toasts
 import ./caches { Instant }
 import ./clock
 import ./move { Move }
@@ -54,4 +55,16 @@ pub fn set_ticked(id: Int, index: Size, is_ticked: Bool) {
 // This changes no step, so it's allowed once the move is under way.
 pub fn put_off_switch(id: Int, until: Instant?) {
   change(id, (edit move) => move.switch_not_before = until)
+}
+
+pub action delete(id: Int) {
+  overlap if running
+
+  case = @cases.first_where(it => it.id == id) else return
+  @store.change(saved => saved.cases.retain(it => it.id != id))
+  if not await toasts.show_with_button("Deleted the move of {case.move.domain}.", "Undo") { return }
+  @store.change(saved => {
+    if saved.cases.all(it => it.id != id) { saved.cases.push(case) }
+    saved.cases.sort_by(it => -it.id)
+  })
 }

@@ -5,6 +5,7 @@ import ../desk
 import ../entries
 import ../examples { Example }
 import ../move { Move }
+import ./case_list { CaseList }
 import ./demo { Demo }
 import ./parts { MistakeNote, link_to }
 
@@ -26,6 +27,7 @@ pub view Home() {
         "The moves that this browser had saved couldn't be read."
       </p>
     }
+    if not desk.cases.is_empty() { <CaseList/> }
     <Examples/>
   </main>
 }

@@ -106,7 +106,7 @@ pub view RecordTable(id: Int, move: Move, edit editing: Question?) {
     table={@table}
     label="Records"
     empty="The records will be listed here."
-    class="records"
+    class="listing"
   >
     view cell(row, field) {
       if field == "actions" {

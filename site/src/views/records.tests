@@ -3,7 +3,7 @@ import ../visits { address_field, alias_field, begin, give, give_shared_hosting,
 
 with test_tabs
 
-fn rows(tab: BrowserTab) -> List<Text> { tab.texts(css(".records tbody tr")) }
+fn rows(tab: BrowserTab) -> List<Text> { tab.texts(css(".listing tbody tr")) }
 
 test "the records are listed, and the mail is found to depend on the website's" {
   tab = begin()
