@@ -216,7 +216,7 @@ main { display: grid; grid-template-columns: minmax(0, 1fr); gap: 1.5rem; paddin
 
 .plan { display: grid; grid-template-columns: minmax(0, 2fr) minmax(0, 3fr); gap: 1.5rem; align-items: start }
 
-.papers { display: flex; align-items: center; gap: 0.5rem; [role="tablist"] { flex: 1; min-width: 0 } }
+.papers { display: flex; align-items: center; gap: 0.15rem; [role="tablist"] { flex: 1; min-width: 0 } }
 .plan [role="tabpanel"] { margin: 0; padding: 0 }
 
 @media print {

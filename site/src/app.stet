@@ -2,11 +2,25 @@
 //
 // Every screen is at "/", and is told apart by the query, so any static host can serve the page.
 import icons { Icon }
+import router
 import widgets/toasts
+import widgets/tooltips
 import ./desk
+import ./handover
 import ./views/home { Home }
 import ./views/interview { Interview }
-import ./views/parts { Stage }
+import ./views/parts { Stage, link_to }
+
+task open_handed_over_move {
+  restart on router.fragment()
+
+  if router.fragment().is_empty() { return }
+  if handover.unpack(router.fragment()) is some(move) {
+    router.replace(link_to(desk.add(move), :plan))
+  } else {
+    toasts.show("That link can't be read. Part of it may be missing.", kind: :error, duration: 0s)
+  }
+}
 
 view Page(move: Int? = none, stage: Stage = :services) at "/" {
   <header class="masthead">
@@ -27,4 +41,5 @@ view Page(move: Int? = none, stage: Stage = :services) at "/" {
     </main>
   }
   <toasts.ToastList/>
+  <tooltips.Tooltips/>
 }

@@ -1,5 +1,6 @@
 import test_tabs { BrowserTab, css, open_tab, role }
-import ./visits { begin }
+import ./fixtures { everything, move_of, shared_hosting }
+import ./visits { begin, open_plan }
 
 with test_tabs
 
@@ -54,4 +55,26 @@ test "the mail apps keep their server name if the new one isn't a name" {
 
   expect tab.value("Server name in the mail apps") == "imap.a.test"
   expect tab.texts(role(:alert)) == ["192.0.2.1 is an address, and a name is needed here."]
+}
+
+test "a link hands a move to a colleague, with its ticks" {
+  tab = open_plan(move_of(everything, shared_hosting()))
+  tab.click("Shorten the lifetime of a.test")
+  tab.click("Copy a link for a colleague")
+  link = tab.copied() else ""
+  (site, packed) = link.cut('#')
+  expect site.starts_with("http")
+
+  colleague = open_tab("/", browser: "colleague")
+  for _ in 0..2 {
+    colleague.visit("/#{packed else ""}")
+    expect colleague.address() == "/?move=1&stage=plan"
+  }
+
+  expect colleague.is_checked("Shorten the lifetime of a.test")
+}
+
+test "a link that has been cut short says so" {
+  expect open_tab("/#eyJkb21haW4i")
+    .is_visible("That link can't be read. Part of it may be missing.")
 }

@@ -1,8 +1,11 @@
 // The finished plan, and the ways to pass it on.
+import browser
 import icons { Icon }
 import extra/code_view
 import widgets/tabs
+import widgets/toasts
 import ../clock
+import ../handover
 import ../letters
 import ../plan { Plan }
 import ./checklist { Checklist }
@@ -18,6 +21,16 @@ table Paper | label: Str {
 pub view PlanScreen(id: Int, plan: Plan) {
   var paper = Paper.checklist
 
+  action copy_link() {
+    skip if running
+
+    if await Clipboard.write("{window.location.origin}/#{handover.pack(plan.move)}") {
+      toasts.show("Link copied. It holds the move as it is now, and later ticks aren't shared.")
+    } else {
+      toasts.show("This browser wouldn't copy the link.", kind: :error)
+    }
+  }
+
   <Verdict id={id} plan={plan}/>
   <div class="plan">
     <section class="sheet">
@@ -31,7 +44,15 @@ pub view PlanScreen(id: Int, plan: Plan) {
         >
           view label(tab) { {tab.label} }
         </tabs.Tabs>
-        <button class="ghost icon" aria-label="Print" title="Print" on.click={Window.print()}>
+        <button
+          class="ghost icon"
+          aria-label="Copy a link for a colleague"
+          data-tip="Copy a link for a colleague"
+          on.click={copy_link()}
+        >
+          <Icon name={icons.link}/>
+        </button>
+        <button class="ghost icon" aria-label="Print" data-tip="Print" on.click={Window.print()}>
           <Icon name={icons.printer}/>
         </button>
       </div>

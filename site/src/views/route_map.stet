@@ -116,7 +116,7 @@ view ServerBox(move: Move, node: Node) {
 view Arrival(service: Service, is_astray: Bool) {
   label = "{words.title(service)} {if is_astray { "goes astray" } else { "arrives" }} here"
 
-  <span role="img" aria-label={label} title={label} class.astray={is_astray}>
+  <span role="img" aria-label={label} data-tip={label} class.astray={is_astray}>
     <RoleIcon role={service.role}/>
   </span>
 }
