@@ -49,6 +49,7 @@ main { display: grid; grid-template-columns: minmax(0, 1fr); gap: 1.5rem; paddin
 /* Pieces that several screens share */
 
 .sheet {
+  outline: none;
   display: grid; grid-template-columns: minmax(0, 1fr); gap: 1rem; align-content: start;
   padding: clamp(1rem, 2.5vw, 1.5rem);
   background: var(--sheet); border: 1px solid var(--line); border-radius: 12px;
@@ -209,7 +210,8 @@ main { display: grid; grid-template-columns: minmax(0, 1fr); gap: 1.5rem; paddin
   font: 700 0.72rem var(--font-sans); letter-spacing: 0.08em; text-transform: uppercase;
 }
 
-.listing { margin: 0; background: var(--sheet); border: 1px solid var(--line); border-radius: 12px }
+.listing { --background: var(--sheet); margin: 0; background: var(--sheet); border: 1px solid var(--line); border-radius: 12px }
+.row-buttons { display: flex; justify-content: end; button { margin: 0 } }
 .paste { width: 44rem; max-width: calc(100vw - 2rem); form { max-width: none } }
 
 /* The plan */
@@ -232,4 +234,12 @@ main { display: grid; grid-template-columns: minmax(0, 1fr); gap: 1.5rem; paddin
 
 @media (max-width: 60rem) {
   .hero, .desk { grid-template-columns: minmax(0, 1fr); gap: 1.5rem }
+}
+
+@media (max-width: 36rem) {
+  .stages { width: 100%; justify-content: space-between; gap: 0 }
+  .stages a { flex-direction: column; gap: 0.15rem; padding: 0.4rem 0.55rem; border-radius: 10px; font-size: 0.8rem; white-space: nowrap }
+  .board { padding-inline: 0.4rem }
+  .board > .eyebrow { padding-left: 0.4rem }
+  .papers { flex-wrap: wrap; justify-content: end; [role="tablist"] { flex-basis: 100% } }
 }

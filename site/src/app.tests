@@ -1,5 +1,5 @@
 import test_tabs { BrowserTab, css, open_tab, role }
-import ./fixtures { everything, move_of, shared_hosting }
+import ./fixtures { everything, move_of, only_website, shared_hosting }
 import ./visits { begin, open_plan }
 
 with test_tabs
@@ -54,7 +54,17 @@ test "the mail apps keep their server name if the new one isn't a name" {
   }
 
   expect tab.value("Server name in the mail apps") == "imap.a.test"
-  expect tab.texts(role(:alert)) == ["192.0.2.1 is an address, and a name is needed here."]
+  expect tab.is_visible("192.0.2.1 is an address, and a name is needed here.")
+}
+
+test "a mistake that's found on leaving a field doesn't make the click miss" {
+  tab = begin()
+  tab.resize(1280, 900)
+  before = tab.bounding_box("Next: Records")
+  tab.type("Server name in the mail apps", "ann@example.com")
+  tab.click("Mail apps: Elsewhere")
+  expect tab.bounding_box("Next: Records") == before
+  expect fates(tab)[3] == "Elsewhere"
 }
 
 test "a link hands a move to a colleague, with its ticks" {
@@ -77,4 +87,23 @@ test "a link hands a move to a colleague, with its ticks" {
 test "a link that has been cut short says so" {
   expect open_tab("/#eyJkb21haW4i")
     .is_visible("That link can't be read. Part of it may be missing.")
+}
+
+test "every screen fits a phone" {
+  tab = open_tab("/")
+  tab.resize(360, 740)
+  tab.click("Everything moves")
+  for screen in ["Ticket note", "What's moving", "Records", "New server", "All moves"] {
+    expect not tab.overflows_horizontally(css("html"))
+    tab.click(screen)
+  }
+
+  expect not tab.overflows_horizontally(css("html"))
+}
+
+test "clicking and typing at random breaks nothing" {
+  set_time_limit(120s)
+  tab = open_plan(move_of(only_website, shared_hosting()))
+  tab.click(each("What's moving", "Records", "New server", "Plan"))
+  tab.run_random_steps(40)
 }

@@ -1,4 +1,4 @@
-ol { display: grid; gap: 0.15rem; margin: 0; padding: 0; list-style: none }
+ol { display: grid; gap: 0.15rem; margin: 0.75rem 0 0; padding: 0; list-style: none }
 li { margin: 0 }
 
 .step {
@@ -30,4 +30,5 @@ ins::before { content: "+" / ""; color: var(--good); font-family: var(--mono) }
   border-block: 1px dashed var(--old); color: var(--old); overflow-wrap: anywhere;
 }
 
+.done .wait { border-color: var(--line); color: var(--muted-foreground) }
 .wait :global(svg) { flex: none; margin-top: 0.2em }

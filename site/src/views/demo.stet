@@ -19,7 +19,11 @@ pub view Demo() {
   live drawn = match @scene {
     :today => diagram_today(@plan.move)
     :shortcut => diagram(@plan.move, timeline.shortcut(@plan).history, forever - 1)
-    :planned => diagram(@plan.move, @plan.history, forever - 1)
+    :planned => diagram(
+      @plan.move,
+      History { zone: @plan.history.zone_after(@plan.history.changes.size), changes: [] },
+      0,
+    )
   }
 
   <figure class="board demo">

@@ -4,8 +4,8 @@ import ../desk
 import ../dns { Lifetime }
 import ../entries { spell_seconds }
 import ../move { Move, Pace }
-import ../plan { Plan, plan_for }
-import ./parts { Field, MistakeNote, Say }
+import ../plan { Plan, outcome_for }
+import ./parts { Field, Say, report }
 
 const short_lifetimes: List<Lifetime> = [60, 300, 900, 3600]
 
@@ -39,12 +39,10 @@ pub view Destination(id: Int, move: Move, plan: Plan?) {
 // force.
 view NewAddresses(id: Int, move: Move) {
   var typed = move.new_addresses.map(address => "{address}").join(", ")
-  var mistake: Text? = none
 
   fn save() {
     addresses = entries.read_addresses(@typed) catch _ { [] }
     desk.answer(id, (edit it) => it.new_addresses = copy addresses)
-    @mistake = none
   }
 
   <Field label="The new server's IP addresses" hint="Give its IPv6 address too, if it has one.">
@@ -53,10 +51,9 @@ view NewAddresses(id: Int, move: Move) {
       spellcheck="false"
       value={edit @typed}
       on.input={save()}
-      on.change={_ = entries.read_addresses(@typed) catch found { @mistake = found.message }}
+      on.change={_ = entries.read_addresses(@typed) catch found { report(found.message) }}
     />
   </Field>
-  <MistakeNote message={@mistake}/>
 }
 
 table pace_label(pace: Pace) -> Str {
@@ -64,9 +61,11 @@ table pace_label(pace: Pace) -> Str {
   :soonest => "Finish as early as possible"
 }
 
-fn forecast(move: Move, pace: Pace) -> Text {
-  plan = plan_for(Move { ..move, pace }, clock.now) catch _ { return "" }
-  "Both servers run for {spell_seconds(plan.overlap_seconds())}, until {clock.day_and_time(plan.safe_time())}."
+view Forecast(move: Move) {
+  if outcome_for(move, clock.now) is :ready(plan) {
+    <small class="overlap">"Both servers run for {spell_seconds(plan.overlap_seconds())}"</small>
+    <small class="until">"until {clock.day_and_time(plan.safe_time())}"</small>
+  }
 }
 
 view Paces(id: Int, move: Move) {
@@ -78,7 +77,7 @@ view Paces(id: Int, move: Move) {
         on.click={desk.answer(id, (edit it) => it.pace = pace)}
       >
         <b>{pace_label(pace)}</b>
-        <small>{forecast(move, pace)}</small>
+        <Forecast move={Move { ..move, pace }}/>
       </button>
     }
   </div>
@@ -96,26 +95,17 @@ view Paces(id: Int, move: Move) {
 
 // These matter only if the plan adds a record where there was none.
 view NewRecords(id: Int, move: Move, creates_name: Bool) {
-  var mistake: Text? = none
-
   fn set_label(typed: Str) {
     label = typed.trim().lower_ascii()
-    @mistake = if entries.is_label(label) {
-      none
-    } else {
-      "The spare name has to be one word, such as mx."
+    if not entries.is_label(label) {
+      return report("The spare name has to be one word, such as mx.")
     }
 
-    if @mistake is none { desk.answer(id, (edit it) => it.spare_label = copy label) }
+    desk.answer(id, (edit it) => it.spare_label = copy label)
   }
 
   fn set_lifetime(typed: Str) {
-    @mistake = none
-    seconds = entries.read_lifetime(typed) catch found {
-      @mistake = found.message
-      return
-    }
-
+    seconds = entries.read_lifetime(typed) catch found { return report(found.message) }
     desk.answer(id, (edit it) => it.zone.missing_lifetime = seconds)
   }
 
@@ -133,5 +123,4 @@ view NewRecords(id: Int, move: Move, creates_name: Bool) {
   >
     <input value={spell_seconds(move.zone.missing_lifetime)} on.change={set_lifetime(value)}/>
   </Field>
-  <MistakeNote message={@mistake}/>
 }

@@ -9,8 +9,8 @@ test "each pace says how long both servers would run" {
   tab = begin()
   give_shared_hosting(tab)
   give_destination(tab)
-  forecasts = tab.texts(css(".paces small")).map(text => Text(text.cut(',').0))
-  expect forecasts == ["Both servers run for 5 minutes", "Both servers run for 2 hours"]
+  expect tab.texts(css(".paces .overlap"))
+    == ["Both servers run for 5 minutes", "Both servers run for 2 hours"]
   tab.type("Shortened lifetime", "15 minutes")
   expect tab.has_text(css(".paces [aria-pressed=true]"), "run for 15 minutes")
 }
@@ -21,7 +21,7 @@ test "the new address can't be half typed, or be the old one" {
   give_destination(tab)
   tab.type(new_server_field, "203.0.113.")
   tab.press("enter")
-  expect tab.texts(role(:alert)) == ["“203.0.113.” isn't an IP address."]
+  expect tab.is_visible("“203.0.113.” isn't an IP address.")
   expect tab.texts(css(".blocked")) == ["The new server's address is still needed."]
   tab.type(new_server_field, "192.0.2.10")
   expect tab.has_text(css(".blocked"), "where lookups for the website end already")

@@ -55,7 +55,7 @@ view Questions(id: Int, move: Move, stage: Stage, outcome: Outcome) {
     </p>
   }
   <fieldset class="desk" disabled={not move.ticks.is_empty()}>
-    <section class="sheet">
+    <section class="sheet" tabindex="-1">
       match stage {
         :services => <Services id={id} move={move}/>
         :records => <Records id={id} move={move} asking={@asking} on.finish={@editing = none}/>

@@ -1,5 +1,6 @@
 // Small pieces that several screens share.
 import icons { Icon }
+import widgets/toasts
 import ../move { Obstacle, Role }
 
 pub table Stage | label: Str {
@@ -32,6 +33,10 @@ pub view Field(label: Str, hint: Str, children: view()) {
 pub view MistakeNote(message: Text?) {
   if message is some(text) { <p class="mistake" role="alert">{text}</p> }
 }
+
+// For a field that's read when it loses the focus. A note under it would shift the page just then,
+// and the click that took the focus would miss its button.
+pub fn report(message: Str) { toasts.show(message, kind: :error, duration: 10s) }
 
 pub view RoleIcon(role: Role) {
   match role {

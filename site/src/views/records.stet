@@ -110,20 +110,22 @@ pub view RecordTable(id: Int, move: Move, edit editing: Question?) {
   >
     view cell(row, field) {
       if field == "actions" {
-        <button
-          class="ghost icon small"
-          aria-label="Correct {row.label()}"
-          on.click={@editing = row.question()}
-        >
-          <Icon name={icons.pencil}/>
-        </button>
-        <button
-          class="ghost icon small"
-          aria-label="Forget {row.label()}"
-          on.click={forget(row.question())}
-        >
-          <Icon name={icons.x}/>
-        </button>
+        <div class="row-buttons">
+          <button
+            class="ghost icon small"
+            aria-label="Correct {row.label()}"
+            on.click={@editing = row.question()}
+          >
+            <Icon name={icons.pencil}/>
+          </button>
+          <button
+            class="ghost icon small"
+            aria-label="Forget {row.label()}"
+            on.click={forget(row.question())}
+          >
+            <Icon name={icons.x}/>
+          </button>
+        </div>
       } else {
         {@table.cell_text(row, field)}
       }

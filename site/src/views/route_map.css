@@ -20,7 +20,7 @@ path.lingering { stroke-dasharray: 5 5 }
 }
 
 .node code, .node small, .node b span, .service span { overflow: hidden; text-overflow: ellipsis; white-space: nowrap }
-.node code { font-size: 0.78rem }
+.node code { font: 0.82rem/1.35 var(--font-sans) }
 .node small { color: var(--muted-foreground); font-size: 0.72rem }
 .node b, .service { display: flex; align-items: center; gap: 0.3rem }
 .node b { font-size: 0.85rem }
@@ -48,6 +48,16 @@ path.lingering { stroke-dasharray: 5 5 }
 .arrivals:empty { display: none }
 .arrivals span { display: grid; padding: 0.2rem; border-radius: 5px; background: var(--sheet) }
 .arrivals .astray { background: var(--harm); color: var(--sheet) }
+
+@media (max-width: 36rem) {
+  .map { min-width: calc(var(--columns) * 7rem) }
+  .node { padding-inline: 0.3rem }
+  .node code, .node b { font-size: 0.7rem }
+  .node small { font-size: 0.62rem }
+  .node :is(.service, b) :global(svg) { display: none }
+  .arrivals { gap: 1px }
+  .arrivals span { padding: 0.1rem }
+}
 
 @media (prefers-reduced-motion: no-preference) {
   path.lingering { animation: drift 1.2s linear infinite }

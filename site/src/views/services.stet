@@ -4,7 +4,7 @@ import ../desk
 import ../entries
 import ../move { Fate, Move, Service }
 import ../words
-import ./parts { MistakeNote, RoleIcon, Say }
+import ./parts { MistakeNote, RoleIcon, Say, report }
 
 pub view Services(id: Int, move: Move) {
   <h2>"What's moving?"</h2>
@@ -55,14 +55,8 @@ view ServiceRow(id: Int, domain: Str, service: Service) {
 }
 
 view MailAppsName(id: Int, domain: Str, name: Str) {
-  var mistake: Text? = none
-
   fn rename(typed: Str) {
-    @mistake = none
-    new_name = entries.read_name(typed, domain) catch found {
-      @mistake = found.message
-      return
-    }
+    new_name = entries.read_name(typed, domain) catch found { return report(found.message) }
 
     desk.answer(id, (edit move) => move.rename_mail_apps(new_name))
   }
@@ -76,7 +70,6 @@ view MailAppsName(id: Int, domain: Str, name: Str) {
       on.change={rename(value)}
     />
   </label>
-  <MistakeNote message={@mistake}/>
 }
 
 view AddService(id: Int, move: Move) {
