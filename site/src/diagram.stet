@@ -17,6 +17,8 @@ pub data Node {
   column: Int,
   row: F64,
   record: Record? = none,
+  // No service passes through this name at the moment.
+  is_idle: Bool = false,
   services: List<Service> = [],
   strays: List<Service> = [],
 }
@@ -77,6 +79,7 @@ fn Scene.name_node(self, question: Question, column: Int, row: Int) -> Node {
     column,
     row: F64(row),
     record: @versions(:name(question)).first_where(it => it.served.has(@now))?.record,
+    is_idle: @move.in_use().all(it => not @reach(:name(it.question())).has(:name(question))),
     services: @move.in_use().filter(service => service.question() == question),
   }
 }

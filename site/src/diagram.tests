@@ -1,5 +1,5 @@
 import ./caches { Change }
-import ./fixtures { a, cname, move_of, new_ip, only_website, shared_hosting }
+import ./fixtures { a, cname, move_of, new_ip, old_ip, only_website, shared_hosting }
 
 fn described(drawn: Diagram) -> List<Text> {
   drawn.links.map(link => {
@@ -26,6 +26,15 @@ test "a replaced record lingers for its lifetime, and mail that goes astray is m
     "@a.test > a.test harmful",
   ]
   expect not described(diagram(move, history, 14_500)).has("a.test > Old server lingering")
+}
+
+test "a name is idle once the last copy of the alias that led to it has expired" {
+  records = [cname("a.test", "x.b.test", lifetime: 60), a("x.b.test", old_ip)]
+  move = move_of([:moving, :unused, :unused, :unused], records)
+  history = History { zone: move.zone, changes: [Change { at: 100, record: a("a.test", new_ip) }] }
+  expect diagram(move, history, 159).nodes.count(it => it.is_idle) == 0
+  expect diagram(move, history, 160).nodes.filter(it => it.is_idle).map(it => it.spot.label())
+    == ["x.b.test"]
 }
 
 test "a loop and a name that hasn't been asked about can be drawn" {

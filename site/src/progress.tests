@@ -1,6 +1,8 @@
+import ./diagram { diagram }
 import ./dns { Answer, MailHost, Place, Question, Record, host, mail }
 import ./fixtures { everything, ip, move_of, old_ip, other_ip, shared_hosting }
 import ./move { Fate, Obstacle, Pace }
+import ./timeline
 
 const start = 600_000
 
@@ -124,4 +126,21 @@ test "a move that has a plan can be carried out safely, however late its steps a
 
   expect plan.drained_at == last_visit + 1
   expect now >= plan.drained_at
+}
+
+test "a plan's chart and map never show anyone astray, and end with the old server unused" (
+  case: Case,
+) {
+  plan = plan_for(case.move(), start) catch _ { return }
+  chart = timeline.planned(plan)
+  for phase in chart.phases {
+    drawn = diagram(plan.move, chart.history, chart.moment_in(phase))
+    expect drawn.nodes.all(node => node.strays.is_empty())
+    visitors = drawn.nodes.first_where(node => node.spot == :old_server)?.services else []
+    expect visitors.any(it => it.is_moving()) == (phase.from < plan.safe_time())
+  }
+
+  shortcut = timeline.shortcut(plan)
+  goes_astray = shortcut.services.any(lane => lane.bars.any(bar => bar.tone == :astray))
+  expect goes_astray == not plan.move.entangled().is_empty()
 }

@@ -129,6 +129,7 @@ pub fn planned(plan: Plan) -> Timeline {
 
   Timeline {
     ..chart,
+    history: plan.history,
     servers: [
       Lane { label: "Old server", bars: bars_of(old_tones) },
       Lane { label: "New server", bars: bars_of(new_tones) },

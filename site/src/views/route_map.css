@@ -36,6 +36,7 @@ path.lingering { stroke-dasharray: 5 5 }
   border: 5px solid transparent; border-left: 8px solid var(--tip, var(--muted-foreground)); border-right: 0;
 }
 
+.idle { opacity: 0.45 }
 .node.unknown { border-style: dashed; background: var(--paper) }
 .node.asking { border-color: var(--new); box-shadow: 0 0 0 4px var(--new-wash) }
 .node.old { --tip: var(--old); border-color: var(--old); background: var(--old-wash) }

@@ -45,6 +45,7 @@ pub view RouteMap(move: Move, drawn: Diagram, asking: Question? = none) {
             d={path_of(link)}
             class={tone_of(link.to.spot)}
             class.lingering={link.is_lingering}
+            class.idle={link.from.is_idle}
             class.harmful={link.is_harmful}
           />
         }
@@ -54,6 +55,7 @@ pub view RouteMap(move: Move, drawn: Diagram, asking: Question? = none) {
           class="node {tone_of(node.spot)}"
           class.asking={asking is some(question) and node.spot == :name(question)}
           class.unknown={node.spot is :name(_) and node.record is none}
+          class.idle={node.is_idle}
           class.astray={not node.strays.is_empty()}
           class.reached={drawn.links.any(link => link.to.spot == node.spot)}
           style.left="{100.0 * F64(node.column) / width}%"
