@@ -1,6 +1,7 @@
 import test_tabs { css, role }
+import ../fixtures { move_of, only_website, shared_hosting }
 import ../visits {
-  address_field, begin, give, give_destination, give_shared_hosting, new_server_field,
+  open_plan, address_field, begin, give, give_destination, give_shared_hosting, new_server_field,
 }
 
 with test_tabs
@@ -46,4 +47,16 @@ test "a plan that adds records asks about a spare name, and about missing ones" 
   tab.press("enter")
   tab.reload()
   expect tab.value("How long “no such record” is remembered") == "30 minutes"
+}
+
+test "the chosen pace is the plan's" {
+  tab = open_plan(move_of(only_website, shared_hosting()))
+  tab.click("New server")
+  expect tab.texts(css(".paces .until"))
+    == ["until Mon, Mar 1, 2027 at 1:06 PM", "until Mon, Mar 1, 2027 at 1:01 PM"]
+  tab.click(css(".paces button:last-child"))
+  tab.click("Next: Plan")
+  expect tab.texts(css(".switch, .overlap"))
+    == ["Mon, Mar 1, 2027 at 11:01 AM", "for 2 hours from then"]
+  expect not tab.is_visible("Not before")
 }

@@ -172,6 +172,8 @@ test "the customer is told when she can cancel, or that she mustn't" {
   expect message.contains("don't cancel your old account before Mon, Mar 1, 2027 at 1:06 PM")
 
   other = open_plan(move_of(only_website, shared_hosting()))
+  expect copy_of(other, "Ticket note")
+    .contains("DO NOT close the old account. It holds incoming mail")
   expect copy_of(other, "For the customer")
     .ends_with("It still holds incoming mail and the mail apps.")
 }

@@ -30,6 +30,10 @@ test "the map draws a link for each record" {
     "mail.a.test leads to a.test",
   ]
   expect tab.count(css(".map > svg path")) == 4
+
+  // The MX record is in the third row and first column, and a.test in the first row and second.
+  expect tab.attribute(css(".map > svg path:nth-of-type(3)"), "d")
+    == "M0.78 2.5 H0.78 C0.89 2.5 0.89 0.5 1 0.5"
   expect tab.count(css(".node.old .arrivals [role=img]")) == 4
 }
 
