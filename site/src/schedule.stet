@@ -14,7 +14,13 @@ pub fn whole_minute(at: Instant) -> Instant {
   min(at.ceil_div(60) * 60, forever)
 }
 
+// What the name servers do if the checklist is followed.
 pub fn history_of(move: Move, slots: [Slot]) -> History {
+  claim result.zone == move.zone
+  claim every slot in slots {
+    if slot.step.edit is some(change) { result.changes.has(Change { at: slot.at, record: change.after }) }
+  }
+
   changes =
     slots.filter_map(slot => slot.step.edit.map(it => Change { at: slot.at, record: it.after }))
   History { zone: move.zone, changes }

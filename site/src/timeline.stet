@@ -2,7 +2,7 @@
 // scale a five-minute overlap would vanish beside a day's wait.
 import ./advice
 import ./caches { History, Instant, Period, forever }
-import ./dns
+import ./dns { Record }
 import ./lists { without_repeats }
 import ./move { Move, Service }
 import ./plan { Plan }
@@ -137,27 +137,22 @@ pub fn planned(plan: Plan) -> Timeline {
   }
 }
 
-// What the customer would do by herself: make the switch at once, and nothing else.
+// What the customer would do by herself: point things at the new server at once, and nothing else.
 pub fn shortcut(plan: Plan) -> Timeline {
   at = plan.slots.first()?.at else 0
-  slots = plan.slots.filter_map(slot => {
-    change = try slot.step.edit
-    if slot.step.purpose != :switch
-        and not (slot.step.purpose == :create
-          and change.after.answer == :addresses(copy plan.move.new_addresses)) {
-      return none
-    }
-
-    before = plan.move.zone.reply(change.after.question)
-    after = dns.Record { ..change.after, lifetime: before.lifetime }
-    Slot { step: Step { purpose: :switch, edit: Edit { before, after } }, allowed_at: at, at }
+  slots = plan.slots.filter(slot => leads_to_new_server(plan.move, slot.step)).filter_map(slot => {
+    planned_record = (try slot.step.edit).after
+    before = plan.move.zone.reply(planned_record.question)
+    change = Edit { before, after: Record { ..planned_record, lifetime: before.lifetime } }
+    Slot { step: Step { purpose: :switch, edit: change }, allowed_at: at, at }
   })
+  end = slots.map(slot => slot.takes_effect_at()).max() else at
+  timeline_of(plan.move, slots, whole_minute(end))
+}
 
-  timeline_of(
-    plan.move,
-    slots,
-    whole_minute(slots.map(slot => slot.takes_effect_at()).max() else at),
-  )
+fn leads_to_new_server(move: Move, step: Step) -> Bool {
+  is_new = step.edit?.after.answer == :addresses(copy move.new_addresses)
+  step.purpose == :switch or (step.purpose == :create and is_new)
 }
 
 // The moment that stands for a phase on the map, which is just after the changes that begin it.
