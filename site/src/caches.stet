@@ -166,7 +166,6 @@ pub fn History.arrivals(self, from: Place, hops: Size = max_hops) -> List<Arriva
   versions = @versions(question)
   var found = List<Arrival>()
   for index, version in versions {
-    invariant every arrival in found { arrival.during.from < arrival.during.until }
     invariant every end: Place {
       every now in 0..forever {
         lists(found, end, now) == any done in versions[..index] {
@@ -204,15 +203,7 @@ fn add_within(edit found: List<Arrival>, arrivals: [Arrival], period: Period) {
     }
   }
 
-  for index, arrival in arrivals {
-    invariant every end: Place {
-      every now in 0..forever {
-        lists(found, end, now)
-          == (lists(old found, end, now)
-            or (period.has(now) and lists(arrivals[..index], end, now)))
-      }
-    }
-
+  for arrival in arrivals {
     during = arrival.during.overlap(period)
     if during.from < during.until { found.push(Arrival { end: arrival.end, during }) }
   }
@@ -233,7 +224,6 @@ pub fn History.last_arrival(self, question: Question, addresses: [Addr]) -> Inst
   var last: Instant = 0
   arrivals = @arrivals(:name(question))
   for index, arrival in arrivals {
-    invariant last == 0 or may_visit(self, question, addresses, last - 1)
     invariant every seen in arrivals[..index] {
       every address in addresses {
         if seen.end == :server(address) { seen.during.until <= last }

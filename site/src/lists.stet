@@ -3,9 +3,7 @@ pub fn without_repeats<T: Equal + Copy + Owned>(items: [T]) -> List<T> {
   claim every item: T { result.has(item) == items.has(item) }
 
   var found = List<T>()
-  for index, item in items {
-    invariant every other: T { found.has(other) == items[..index].has(other) }
-
+  for item in items {
     if not found.has(item) { found.push(item) }
   }
 

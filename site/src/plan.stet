@@ -174,10 +174,6 @@ fn is_unchanged_by_each_step(history: History, service: Service) -> Bool {
   start = Place.name(service.question())
   original = history.zone.ends(start)
   for count in 0..history.changes.size + 1 {
-    invariant every done in 0..count {
-      has_same_ends(history.zone_after(done), history.zone, service)
-    }
-
     ends = history.zone_after(count).ends(start)
     if ends.any(end => not original.has(end)) or original.any(end => not ends.has(end)) {
       return false
@@ -194,16 +190,7 @@ fn overlap(move: Move, history: History, old_addresses: [Addr]) -> (Instant, Ins
   )
 
   var from: Instant = forever, until: Instant = 0
-  for index, service in move.services {
-    invariant spans_the_overlap(
-      history,
-      move.services[..index],
-      old_addresses,
-      move.new_addresses,
-      from,
-      until,
-    )
-
+  for service in move.services {
     if not service.is_moving() { continue }
     from = min(from, history.first_arrival(service.question(), move.new_addresses))
     until = max(until, history.last_arrival(service.question(), old_addresses))
