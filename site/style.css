@@ -210,7 +210,7 @@ main { display: grid; grid-template-columns: minmax(0, 1fr); gap: 1.5rem; paddin
   font: 700 0.72rem var(--font-sans); letter-spacing: 0.08em; text-transform: uppercase;
 }
 
-.listing { --background: var(--sheet); margin: 0; background: var(--sheet); border: 1px solid var(--line); border-radius: 12px }
+.listing { margin: 0; background: var(--background); border: 1px solid var(--line); border-radius: 12px }
 .row-buttons { display: flex; justify-content: end; button { margin: 0 } }
 .paste { width: 44rem; max-width: calc(100vw - 2rem); form { max-width: none } }
 

@@ -18,7 +18,9 @@ pub fn whole_minute(at: Instant) -> Instant {
 pub fn history_of(move: Move, slots: [Slot]) -> History {
   claim result.zone == move.zone
   claim every slot in slots {
-    if slot.step.edit is some(change) { result.changes.has(Change { at: slot.at, record: change.after }) }
+    if slot.step.edit is some(change) {
+      result.changes.has(Change { at: slot.at, record: change.after })
+    }
   }
 
   changes =

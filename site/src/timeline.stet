@@ -146,6 +146,7 @@ pub fn shortcut(plan: Plan) -> Timeline {
     change = Edit { before, after: Record { ..planned_record, lifetime: before.lifetime } }
     Slot { step: Step { purpose: :switch, edit: change }, allowed_at: at, at }
   })
+
   end = slots.map(slot => slot.takes_effect_at()).max() else at
   timeline_of(plan.move, slots, whole_minute(end))
 }

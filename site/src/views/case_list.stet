@@ -26,10 +26,10 @@ fn row_for(case: Case) -> Row {
 
 pub view CaseList() {
   live columns = [
-    data_table.column("domain", "Domain"),
-    data_table.column("customer", "Customer"),
+    data_table.column("domain", "Domain", width: 220),
+    data_table.column("customer", "Customer", width: 150),
     data_table.column("next", "Next step", sortable: false),
-    data_table.column("due", "Due", sortable: false),
+    data_table.column("due", "Due", sortable: false, width: 230),
     data_table.actions_column("Delete"),
   ]
   live table =
