@@ -39,7 +39,7 @@ They're stated against one model, at the top of `caches.stet`. Any computer may 
 **Only tested:**
 
 - That sound answers get a plan at all, and that it still passes however late its steps are. Generated moves are carried out against a slow model of caches.
-- What one record means, such as that mail falls back on the domain's address when there's no MX. The proofs take `Zone.reply`, `Record.leads_to` and `History.zone_after` as given.
+- What one record means, such as that mail falls back on the domain's address when there's no MX. The proofs take `Zone.reply`, `Record.leads_to`, `History.zone_after` and the one-line methods of `Service` as given.
 - That a step can't be ticked early, and that the waits are no longer than they need be.
 - Reading what's typed or pasted, saving, and all that the page shows: the wording, the lines to change, the times, the chart and the map.
 
