@@ -53,3 +53,7 @@ pub fn shared_hosting() -> List<Record> {
 
 pub const only_website: List<Fate> = [:moving, :moving, :staying, :staying]
 pub const everything: List<Fate> = [:moving, :moving, :moving, :moving]
+
+// Zones for rosa.test as a hosting panel exports them. The first has just the four usual names.
+pub const usual_lines = "$TTL 14400\n@ A 192.0.2.10\n@ MX 0 @\nwww CNAME @\nmail CNAME @\n"
+pub const panel_zone = "{usual_lines}smtp CNAME @\nwebmail 86400 A 192.0.2.10\n"

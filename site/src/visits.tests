@@ -38,6 +38,25 @@ pub fn give_destination(tab: BrowserTab) {
   tab.click("No, somewhere else")
 }
 
+// Goes through the interview for rosa.test, and stops once this zone has been pasted. The website
+// moves, and the mail may too.
+pub fn paste_zone(zone: Str, moves_mail: Bool = true) -> BrowserTab {
+  tab = open_blank_tab()
+  tab.set_time_zone("UTC")
+  tab.visit("/")
+  tab.type("Domain", "rosa.test")
+  tab.click("Start the interview")
+  if moves_mail { tab.click("Incoming mail: Moving") }
+  tab.click("New server")
+  tab.type(new_server_field, "203.0.113.80")
+  tab.click("No, somewhere else")
+  tab.click("Records")
+  tab.click("Paste a zone file")
+  tab.type("Zone file", zone)
+  tab.click("Add records")
+  tab
+}
+
 // Opens the plan of a move that's saved already. A test's clock starts at 9:00 on March 1, 2027.
 pub fn open_plan(move: Move) -> BrowserTab {
   tab = open_blank_tab()

@@ -1,7 +1,7 @@
 import test_tabs { BrowserTab, css, open_tab, wait }
-import ../fixtures { a, everything, move_of, mx, old_ip, only_website, shared_hosting }
+import ../fixtures { a, everything, move_of, mx, old_ip, only_website, panel_zone, shared_hosting }
 import ../move { Move }
-import ../visits { begin, give_destination, give_shared_hosting, open_plan }
+import ../visits { begin, give_destination, give_shared_hosting, open_plan, paste_zone }
 
 with test_tabs
 
@@ -139,6 +139,13 @@ test "with answers missing, the plan says which and leads there" {
   tab = open_plan(Move { ..move_of(everything, shared_hosting()), new_addresses: [] })
   tab.click("Go to “New server”")
   expect tab.is_visible("Where is it going?")
+}
+
+test "there's no plan while pasted names lead to the old server and nobody has been asked" {
+  tab = paste_zone(panel_zone, moves_mail: each(true, false))
+  tab.click("Plan")
+  expect tab.count(css(".verdict, .plan")) == 0
+  expect tab.has_text(css(".blocked"), "smtp.rosa.test and webmail.rosa.test")
 }
 
 fn copy_of(tab: BrowserTab, paper: Str) -> Text {
