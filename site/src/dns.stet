@@ -89,6 +89,14 @@ pub fn Zone.forget(edit self, question: Question) {
   @records.retain(record => record.question != question)
 }
 
+// Whether a lookup of `start` comes to `place` by way of exactly `hops` records.
+pub spec fn comes_to(zone: Zone, start: Question, place: Place, hops: Int) -> Bool {
+  if hops <= 0 { return place == :name(start) }
+  any previous: Question {
+    comes_to(zone, start, :name(previous), hops - 1) and zone.reply(previous).leads_to().has(place)
+  }
+}
+
 // Every place that a lookup of `start` visits, in order, and each once. It stops at a name whose
 // record isn't known yet.
 pub fn Zone.trail(self, start: Question) -> List<Place> {

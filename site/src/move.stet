@@ -2,7 +2,7 @@
 import addr { Addr }
 import json { Json }
 import ./caches { Instant }
-import ./dns { Lifetime, Question, Zone, max_hops, resolves }
+import ./dns { Lifetime, Question, Zone, comes_to, max_hops, resolves }
 import ./lists { without_repeats }
 
 // A service that's `staying` is in the old account, and one that's `elsewhere` stays with some
@@ -136,6 +136,29 @@ pub fn Move.left_in_old_account(self) -> List<Service> {
 
 pub fn Move.can_close_old_account(self) -> Bool {
   @left_in_old_account().is_empty() and @is_dns_in_old_account == false
+}
+
+// Whether somebody has said what becomes of a name, or of a service in use that passes through it.
+spec fn is_spoken_for(move: Move, question: Question) -> Bool {
+  any service in move.services {
+    service.question() == question
+      or (service.fate != :unused and any hops: Int {
+        comes_to(move.zone, service.question(), :name(question), hops)
+      })
+  }
+}
+
+// Whether that's so for each of the domain's records that leads to the old server.
+pub spec fn is_settled(move: Move) -> Bool {
+  every record in move.zone.records {
+    every address in move.old_addresses() {
+      if record.answer != :nothing
+          and move.owns(record.question.name)
+          and resolves(move.zone, :name(record.question), :server(address), max_hops) {
+        is_spoken_for(move, record.question)
+      }
+    }
+  }
 }
 
 // The domain's other names that are known to lead to the old server, which no plan looks after.

@@ -2,7 +2,7 @@
 import addr { Addr }
 import ./caches { History, Instant, forever, may_reach, may_visit }
 import ./dns { Place, Zone, max_hops, resolves }
-import ./move { Move, Obstacle, Service, is_original }
+import ./move { Move, Obstacle, Service, is_original, is_settled }
 import ./schedule { Slot, history_of, schedule, whole_minute }
 import ./steps { steps_for }
 
@@ -23,6 +23,9 @@ pub type Plan {
       service.is_moving() and is_original(@move, service, address)
     }
   }
+  // There's no plan to begin while a name leads to the old server, and nobody has said what becomes
+  // of it. A move that's under way keeps its plan.
+  claim if @move.ticks.is_empty() { is_settled(@move) }
   // A service that's staying still resolves to its original addresses after every step. And no
   // mix of old and new answers, at any moment, sends anyone who uses it anywhere else.
   claim every service in @move.services {

@@ -1,6 +1,6 @@
 // Ticking off a plan's steps. Each tick is a fact that the rest of the plan is timed from.
 import ./caches { Instant }
-import ./move { Move }
+import ./move { Move, is_settled }
 import ./plan { Plan, plan_for }
 import ./schedule { Slot }
 
@@ -27,6 +27,7 @@ pub fn tick(edit move: Move, index: Size, now: Instant) -> Bool {
   }
 
   claim if not result { move == old move }
+  claim if result and index == 0 { is_settled(old move) }
 
   plan = plan_for(move, now) catch _ { return false }
   if index != move.ticks.size or not is_due(plan, now) { return false }
