@@ -6,18 +6,19 @@ import ./schedule { awaited, whole_minute }
 import ./steps { Edit, Step }
 import ./words { mention_all }
 
-pub fn subject(change: Edit) -> Text {
+pub fn subject(move: Move, change: Edit) -> Text {
   question = change.after.question
-  if question.kind == :mail { "the MX record" } else { question.name }
+  if question.kind == :host { return question.name }
+  if question.name == move.domain { "the MX record" } else { "the MX record of {question.name}" }
 }
 
 pub fn headline(move: Move, step: Step) -> Text {
-  name = step.edit.map(subject) else ""
+  name = step.edit.map(change => subject(move, change)) else ""
   match step.purpose {
     :shorten => "Shorten the lifetime of {name}"
     :create => "Create {name}"
     :pin => "Give {name} an address of its own"
-    :reroute => "Point the MX record at a name that's staying"
+    :reroute => "Point {name} at a name that's staying"
     :ready => "Get the new server ready"
     :switch => "Point {name} at the new server"
     :collect => "Copy across whatever reached the old server late"
@@ -45,8 +46,9 @@ pub fn detail(move: Move, step: Step) -> Text {
 
 fn preparations(move: Move) -> Text {
   first = "Set up {mention_all(move.moving())} there, with certificates, and test before going on."
-  if move.staying().all(service => service.role != :mail) { return first }
-  "{first} Tell it that mail for {move.domain} is handled elsewhere, or it may keep the mail that it sends there."
+  names = move.staying().filter(service => service.is_mail()).map(service => service.name)
+  if names.is_empty() { return first }
+  "{first} Tell it that mail for {words.series(names)} is handled elsewhere, or it may keep the mail that it sends there."
 }
 
 // What the old account is still needed for.
@@ -78,9 +80,9 @@ fn reason_to_wait(plan: Plan, index: Size) -> Text {
       and cause.step.edit is some(change)
       and whole_minute(cause.takes_effect_at()) == slot.allowed_at {
     return match cause.step.purpose {
-      :shorten => "for the shorter lifetime of {subject(change)} to take effect"
-      :create => "for caches to forget that {subject(change)} didn't exist"
-      else => "for the old answer for {subject(change)} to expire"
+      :shorten => "for the shorter lifetime of {subject(plan.move, change)} to take effect"
+      :create => "for caches to forget that {subject(plan.move, change)} didn't exist"
+      else => "for the old answer for {subject(plan.move, change)} to expire"
     }
   }
 

@@ -9,15 +9,17 @@ import ./lists { without_repeats }
 // other provider.
 pub type Fate = moving | staying | elsewhere | unused
 
-pub type Role = website | www | mail | mail_apps | other
+// `other_mail` is the incoming mail of a name under the domain, which has MX records of its own.
+pub type Role = website | www | mail | mail_apps | other | other_mail
 
 // Something that people reach by looking up `name`.
 pub data Service { role: Role, name: Text, fate: Fate }
 
 pub fn Service.question(self) -> Question {
-  if @role == :mail { dns.mail(@name) } else { dns.host(@name) }
+  if @is_mail() { dns.mail(@name) } else { dns.host(@name) }
 }
 
+pub fn Service.is_mail(self) -> Bool { @role is :mail | :other_mail }
 pub fn Service.is_moving(self) -> Bool { @fate == :moving }
 pub fn Service.is_staying(self) -> Bool { @fate == :staying or @fate == :elsewhere }
 
@@ -69,14 +71,14 @@ pub fn Move.set_fate(edit self, service: Service, fate: Fate) {
   }
 }
 
-pub fn Move.add_service(edit self, name: Str) {
-  if not @has_host(name) {
-    @services.push(Service { role: :other, name, fate: :staying })
-  }
+// Puts a name on the list, unless it's there already.
+pub fn Move.add_service(edit self, question: Question, fate: Fate) {
+  role: Role = if question.kind == :mail { :other_mail } else { :other }
+  if @service_for(question) is none { @services.push(Service { role, name: question.name, fate }) }
 }
 
-pub fn Move.has_host(self, name: Str) -> Bool {
-  @services.any(service => service.question() == dns.host(name))
+pub fn Move.service_for(self, question: Question) -> Service? {
+  @services.first_where(service => service.question() == question)
 }
 
 pub fn Move.rename_mail_apps(edit self, name: Str) {

@@ -106,20 +106,20 @@ fn Draft.protect_mail(edit self, move: Move, question: Question) {
 // Makes every staying service independent of the moving names.
 fn Draft.protect(edit self, move: Move) {
   for service in move.entangled() {
-    if service.role != :mail and not @detach(move, service.question()) {
+    if not service.is_mail() and not @detach(move, service.question()) {
       fail Obstacle.not_her_name(service)
     }
   }
 
   for service in move.entangled() {
-    if service.role == :mail { @protect_mail(move, service.question()) }
+    if service.is_mail() { @protect_mail(move, service.question()) }
   }
 }
 
 // What a moving service's own record has to say, or none if the service follows another name.
 fn Draft.new_answer(edit self, move: Move, service: Service) -> Answer? {
   (question, moving_names) = (service.question(), move.moving_names())
-  if service.role == :mail {
+  if service.is_mail() {
     follows = @mail_hosts(question)
       .all(it => @zone.chain(host(it.name)).any(name => moving_names.has(name)))
     if follows { return none }

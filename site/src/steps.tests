@@ -1,6 +1,7 @@
 import ./fixtures {
   a, cname, everything, move_of, mx, new_ip, no_mx, old_ip, only_website, other_ip, shared_hosting,
 }
+import ./move { Fate }
 
 fn edits(move: Move) -> List<(Purpose, Record)> {
   steps_for(move).filter_map(step => step.edit.map(it => (step.purpose, it.after)))
@@ -73,4 +74,15 @@ test "somebody else's name is never edited" {
   move.services[3].fate = :staying
   move.zone.put(cname("imap.b.test", "a.test"))
   expect steps_for(move) fails Obstacle.not_her_name(_)
+}
+
+test "mail for a name under the domain is protected or moved like the domain's own" {
+  (fate, step) = each(
+    (Fate.staying, (Purpose.reroute, mx("lists.a.test", ["mail.a.test"]))),
+    (Fate.moving, (Purpose.switch, mx("lists.a.test", ["mx.a.test"], lifetime: 300))),
+  )
+  target: Text = if fate == :staying { "a.test" } else { "mail.a.test" }
+  var move = move_of(only_website, shared_hosting() + [mx("lists.a.test", [target])])
+  move.add_service(dns.mail("lists.a.test"), fate)
+  expect edits(move).has(step)
 }

@@ -78,8 +78,8 @@ pub fn tone_of(move: Move, history: History, service: Service, phase: Period) ->
 }
 
 // When the copies that a record's changes leave behind may still be in use.
-fn record_lane(subject: Str, slots: [Slot], phases: [Period]) -> Lane {
-  own = slots.filter(slot => slot.step.edit.map(advice.subject) == subject)
+fn record_lane(move: Move, subject: Str, slots: [Slot], phases: [Period]) -> Lane {
+  own = slots.filter(slot => slot.step.edit.map(it => advice.subject(move, it)) == subject)
   tones: List<Tone?> = phases.map(phase => {
     is_lingering =
       own.any(it => overlaps(Period { from: it.at, until: it.takes_effect_at() }, phase))
@@ -93,7 +93,8 @@ fn record_lane(subject: Str, slots: [Slot], phases: [Period]) -> Lane {
 
 fn timeline_of(move: Move, slots: [Slot], end: Instant) -> Timeline {
   (history, phases) = (history_of(move, slots), phases_of(slots, end))
-  subjects = without_repeats(slots.filter_map(slot => slot.step.edit.map(advice.subject)))
+  subjects =
+    without_repeats(slots.filter_map(slot => slot.step.edit.map(it => advice.subject(move, it))))
   services = move.in_use().map(service => Lane {
     label: words.title(service),
     bars: bars_of(phases.map(phase => some(tone_of(move, history, service, phase)))),
@@ -103,7 +104,7 @@ fn timeline_of(move: Move, slots: [Slot], end: Instant) -> Timeline {
     history,
     phases,
     services,
-    records: subjects.map(it => record_lane(it, slots, phases)),
+    records: subjects.map(it => record_lane(move, it, slots, phases)),
   }
 }
 

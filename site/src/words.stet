@@ -1,4 +1,5 @@
 // What the page calls things.
+import ./dns { Question }
 import ./move { Fate, Obstacle, Role, Service }
 
 pub fn title(service: Service) -> Text {
@@ -8,15 +9,16 @@ pub fn title(service: Service) -> Text {
     :mail => "Incoming mail"
     :mail_apps => "Mail apps"
     :other => service.name
+    :other_mail => "Mail for {service.name}"
   }
 }
 
 // For where the service's name is shown too.
 pub table short_title(role: Role) -> Str {
-  :website or :www => "Website"
-  :mail            => "Mail"
-  :mail_apps       => "Mail apps"
-  :other           => "Other"
+  :website or :www     => "Website"
+  :mail or :other_mail => "Mail"
+  :mail_apps           => "Mail apps"
+  :other               => "Other"
 }
 
 pub table fate_label(fate: Fate) -> Str {
@@ -32,8 +34,12 @@ pub fn mention(service: Service) -> Text {
     :website => "the website"
     :mail => "incoming mail"
     :mail_apps => "the mail apps"
-    :www | :other => service.name
+    :www | :other | :other_mail => name_of(service.question())
   }
+}
+
+pub fn name_of(question: Question) -> Text {
+  if question.kind == :mail { "mail for {question.name}" } else { question.name }
 }
 
 // As in "a, b and c".

@@ -41,7 +41,7 @@ pub fn report(message: Str) { toasts.show(message, kind: :error, duration: 10s) 
 pub view RoleIcon(role: Role) {
   match role {
     :website | :www => <Icon name={icons.globe}/>
-    :mail => <Icon name={icons.mail}/>
+    :mail | :other_mail => <Icon name={icons.mail}/>
     :mail_apps => <Icon name={icons.smartphone}/>
     :other => <Icon name={icons.box}/>
   }

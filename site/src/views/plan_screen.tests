@@ -1,4 +1,5 @@
 import test_tabs { BrowserTab, css, open_tab, wait }
+import ../dns
 import ../fixtures { a, everything, move_of, mx, old_ip, only_website, panel_zone, shared_hosting }
 import ../move { Move }
 import ../visits { begin, give_destination, give_shared_hosting, open_plan, paste_zone }
@@ -57,6 +58,20 @@ test "a wait names the record that takes longest" {
   tab = open_plan(move)
   expect tab.texts(css(".wait"))[0] == "Wait 1 day for the old answer for the MX record to expire."
   expect tab.texts(css(".retire b")) == ["Tue, Mar 2, 2027 at 9:06 AM"]
+}
+
+test "a step says whose MX record it changes, unless that's the domain's own" {
+  var move = move_of(only_website, shared_hosting() + [mx("lists.a.test", ["a.test"])])
+  move.add_service(dns.mail("lists.a.test"), :staying)
+  tab = open_plan(move)
+  expect tab.texts(css(".headline"))[2..4] == [
+    "Point the MX record at a name that's staying",
+    "Point the MX record of lists.a.test at a name that's staying",
+  ]
+  expect tab.has_text(
+    css("ol"),
+    "Tell it that mail for a.test and lists.a.test is handled elsewhere",
+  )
 }
 
 test "an account that holds the DNS stays open" {

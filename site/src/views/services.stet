@@ -1,6 +1,7 @@
 // The interview's first question: what is moving, and what is staying?
 import icons { Icon }
 import ../desk
+import ../dns { host }
 import ../entries
 import ../move { Fate, Move, Service }
 import ../words
@@ -30,9 +31,9 @@ view ServiceRow(id: Int, domain: Str, service: Service) {
         :website | :www => <code>{service.name}</code>
         :mail => <code>"anyone@{service.name}"</code>
         :mail_apps => <MailAppsName id={id} domain={domain} name={service.name}/>
-        :other => <button
+        :other | :other_mail => <button
           class="ghost icon small"
-          aria-label="Remove {service.name}"
+          aria-label="Remove {words.mention(service)}"
           on.click={desk.answer(id, (edit move) => move.services.retain(other => other != service))}
         >
           <Icon name={icons.x}/>
@@ -82,12 +83,12 @@ view AddService(id: Int, move: Move) {
       return
     }
 
-    if move.has_host(name) {
+    if move.service_for(host(name)) is not none {
       @mistake = "{name} is on the list already."
       return
     }
 
-    desk.answer(id, (edit it) => it.add_service(name))
+    desk.answer(id, (edit it) => it.add_service(host(name), :staying))
     (@typed, @mistake) = ("", none)
   }
 
