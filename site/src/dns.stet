@@ -65,6 +65,11 @@ pub fn Zone.get(self, question: Question) -> Record? {
   @records.first_where(record => record.question == question)
 }
 
+// The questions that have a record, as against being known to have none.
+pub fn Zone.given(self) -> List<Question> {
+  @records.filter(record => record.answer != :nothing).map(record => record.question)
+}
+
 // What a name server replies. It has a reply even for a name that doesn't exist.
 pub fn Zone.reply(self, question: Question) -> Record {
   claim result.question == question
@@ -89,21 +94,50 @@ pub fn Zone.forget(edit self, question: Question) {
   @records.retain(record => record.question != question)
 }
 
-// Whether a lookup of `start` comes to `place` by way of exactly `hops` records.
-pub spec fn comes_to(zone: Zone, start: Question, place: Place, hops: Int) -> Bool {
-  if hops <= 0 { return place == :name(start) }
+// A number of records on a lookup's way, which has no limit here.
+spec data Hops { count: Int }
+
+// Whether `place` is on the way of a lookup of `start`.
+pub spec fn comes_to(zone: Zone, start: Question, place: Place) -> Bool {
+  any hops: Hops { comes_after(zone, start, place, hops) }
+}
+
+spec fn comes_after(zone: Zone, start: Question, place: Place, hops: Hops) -> Bool {
+  decreases max(hops.count, 0)
+
+  if hops.count <= 0 { return place == :name(start) }
   any previous: Question {
-    comes_to(zone, start, :name(previous), hops - 1) and zone.reply(previous).leads_to().has(place)
+    comes_after(zone, start, :name(previous), Hops { count: hops.count - 1 })
+      and zone.reply(previous).leads_to().has(place)
+  }
+}
+
+proof fn goes_on(zone: Zone, start: Question, from: Question, to: Place) {
+  require comes_to(zone, start, :name(from)) and zone.reply(from).leads_to().has(to)
+  claim comes_to(zone, start, to)
+
+  prove every hops: Hops {
+    if comes_after(zone, start, :name(from), hops) {
+      comes_after(zone, start, to, Hops { count: max(hops.count, 0) + 1 })
+    }
   }
 }
 
 // Every place that a lookup of `start` visits, in order, and each once. It stops at a name whose
 // record isn't known yet.
 pub fn Zone.trail(self, start: Question) -> List<Place> {
+  claim every place in result { comes_to(self, start, place) }
+
+  prove comes_after(self, start, :name(start), Hops { count: 0 })
   var visited: List<Place> = [:name(start)], next = 0
   while next < visited.size {
-    if visited[next] is :name(question) and @get(question) is some(record) {
+    invariant every place in visited { comes_to(self, start, place) }
+
+    if visited[next].question() is some(question) and @get(question) is some(record) {
       for place in record.leads_to() {
+        invariant every seen in visited { comes_to(self, start, seen) }
+
+        proof goes_on(self, start, question, place)
         if not visited.has(place) { visited.push(place) }
       }
     }
@@ -116,6 +150,8 @@ pub fn Zone.trail(self, start: Question) -> List<Place> {
 
 // The names among those places.
 pub fn Zone.chain(self, start: Question) -> List<Question> {
+  claim every question in result { comes_to(self, start, :name(question)) }
+
   @trail(start).filter_map(place => place.question())
 }
 

@@ -91,6 +91,8 @@ pub fn Move.owns(self, name: Str) -> Bool { dns.is_within(name, @domain) }
 
 // Every record that some service depends on, as far as the answers so far show.
 pub fn Move.questions(self) -> List<Question> {
+  claim every question in result { is_spoken_for(self, question) }
+
   without_repeats(@in_use().flat_map(service => @zone.chain(service.question())))
 }
 
@@ -144,9 +146,7 @@ pub fn Move.can_close_old_account(self) -> Bool {
 spec fn is_spoken_for(move: Move, question: Question) -> Bool {
   any service in move.services {
     service.question() == question
-      or (service.fate != :unused and any hops: Int {
-        comes_to(move.zone, service.question(), :name(question), hops)
-      })
+      or (service.fate != :unused and comes_to(move.zone, service.question(), :name(question)))
   }
 }
 
@@ -163,17 +163,27 @@ pub spec fn is_settled(move: Move) -> Bool {
   }
 }
 
-// The domain's other names that are known to lead to the old server, which no plan looks after.
-pub fn Move.unlisted_names(self) -> List<Text> {
-  (old_addresses, questions) = (@old_addresses(), @questions())
-  @zone.records
-    .map(record => record.question)
-    .filter(
-      question => question.kind == :host and @owns(question.name) and not questions.has(question)
-    )
-    .filter(question => @zone.addresses(question).any(address => old_addresses.has(address)))
-    .map(question => question.name)
+// The domain's names that lead to the old server, and that no service in use passes through. No
+// step looks after them.
+pub fn Move.untended(self) -> List<Question> {
+  (old_addresses, in_use) = (@old_addresses(), @questions())
+  @zone.given().filter(question => {
+    @owns(question.name)
+      and not in_use.has(question)
+      and @zone.addresses(question).any(address => old_addresses.has(address))
+  })
 }
+
+// Those of them that aren't marked as not used either, so that nobody has said what becomes of
+// them.
+pub fn Move.unmarked(self) -> List<Question> {
+  claim if result.is_empty() { is_settled(self) }
+
+  @untended().filter(question => @service_for(question) is none)
+}
+
+// Unmarked names stop a move from beginning. One that was saved with ticks keeps its steps.
+pub fn Move.is_held_up(self) -> Bool { @ticks.is_empty() and not @unmarked().is_empty() }
 
 // Why there can't be a plan yet.
 pub type Obstacle =
@@ -181,6 +191,7 @@ pub type Obstacle =
   | shared_name(staying: Service, moving: Service)
   | unanswered(Question)
   | dead_end(Service)
+  | unmarked(List<Question>)
   | not_her_name(Service)
   | no_new_address
   | already_there(Service)
@@ -201,6 +212,7 @@ pub fn Move.check_answers(self) {
     if @zone.ends(:name(service.question())).has(:nowhere) { fail Obstacle.dead_end(service) }
   }
 
+  if @is_held_up() { fail Obstacle.unmarked(@unmarked()) }
   if @new_addresses.is_empty() { fail Obstacle.no_new_address }
   for service in @moving() {
     if @zone.addresses(service.question()).any(address => @new_addresses.has(address)) {

@@ -1,6 +1,6 @@
 import ./dns { host, mail }
 import ./fixtures {
-  a, cname, everything, ip, move_of, mx, old_ip, only_website, other_ip, shared_hosting,
+  a, cname, everything, ip, move_of, mx, no_mx, old_ip, only_website, other_ip, shared_hosting,
 }
 
 test "the interview follows each name that an answer mentions, and asks about it once" {
@@ -44,7 +44,44 @@ test "the records outweigh a belief that the mail is hosted elsewhere" {
 
 test "other names that lead to the old server are noticed" {
   records = shared_hosting() + [cname("ftp.a.test", "a.test"), a("shop.a.test", other_ip)]
-  expect move_of(everything, records).unlisted_names() == ["ftp.a.test"]
+  expect move_of(everything, records).unmarked() == [host("ftp.a.test")]
+}
+
+test "a name isn't unmarked if it's on the list, is passed through, or is somebody else's" {
+  var move = move_of([:moving, :unused, :moving, :moving], shared_hosting())
+  for record in [
+    mx("a.test", ["in.a.test"]),
+    a("in.a.test", old_ip),
+    a("edge.b.test", old_ip),
+    cname("gone.a.test", "nothing.a.test"),
+    no_mx("lists.a.test"),
+  ] {
+    move.zone.put(record)
+  }
+
+  expect move.unmarked().is_empty()
+  expect move.untended() == [host("www.a.test")]
+}
+
+test "a name is unmarked however it leads to the old server" {
+  records = [
+    a("edge.b.test", old_ip),
+    cname("blog.a.test", "edge.b.test"),
+    mx("www.a.test", ["backup.b.test", "mail.a.test"]),
+  ]
+  expect move_of(everything, shared_hosting() + records).unmarked()
+    == [host("blog.a.test"), mail("www.a.test")]
+}
+
+test "a later answer can make a name unmarked" {
+  var move = move_of(everything, shared_hosting() + [a("shop.a.test", other_ip)])
+  move.check_answers()
+  move.rename_mail_apps("a.test")
+  expect move.check_answers() fails :unmarked(_)
+  move.add_service(host("mail.a.test"), :unused)
+  move.check_answers()
+  move.zone.put(a("www.a.test", other_ip))
+  expect move.unmarked() == [host("shop.a.test")]
 }
 
 test "gaps and contradictions are obstacles" {

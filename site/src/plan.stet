@@ -140,6 +140,8 @@ pub fn Outcome.plan(self) -> Plan? {
 fn check(move: Move, slots: List<Slot>) -> Plan? {
   claim if result is some(plan) { plan.move == move and plan.slots == slots }
 
+  if move.is_held_up() { return none }
+
   (history, old_addresses) = (history_of(move, slots), move.old_addresses())
   if not move.services.all(service => is_kept_working(move, history, service)) { return none }
 

@@ -1,4 +1,4 @@
-import ./fixtures { a, everything, move_of, new_ip, only_website, shared_hosting }
+import ./fixtures { a, everything, move_of, new_ip, old_ip, only_website, shared_hosting }
 import ./steps { Edit, Purpose, Step }
 
 const start = 600_000
@@ -47,4 +47,11 @@ test "a step that breaks mail is refused, even if the next one mends it in the s
   before = move.zone.reply(dns.host("mail.a.test"))
   step = Step { purpose: :pin, edit: Edit { before, after: a("mail.a.test", new_ip) } }
   expect check(move, [Slot { step, allowed_at: 0, at: start }] + slots_of(move)) is none
+}
+
+test "a checklist is refused while a name is unmarked, unless it has been begun" {
+  slots = slots_of(move_of(everything, shared_hosting()))
+  move = move_of(everything, shared_hosting() + [a("ftp.a.test", old_ip)])
+  expect check(move, slots) is none
+  expect plan_for(Move { ..move, ticks: [start] }, start - 1).slots == slots
 }

@@ -1,6 +1,6 @@
 import ./diagram { diagram }
 import ./dns { Answer, MailHost, Place, Question, Record, host, mail }
-import ./fixtures { everything, ip, move_of, old_ip, other_ip, shared_hosting }
+import ./fixtures { everything, ip, move_of, mx, old_ip, other_ip, shared_hosting }
 import ./move { Fate, Obstacle, Pace }
 import ./timeline
 
@@ -31,6 +31,7 @@ table Label | name_text: Str {
   www       | "www.a.test"
   imap      | "mail.a.test"
   web       | "web.a.test"
+  ftp       | "ftp.a.test"
   outside   | "edge.b.test"
 }
 
@@ -38,10 +39,14 @@ type Target = old_server | other_server | both | alias(Label)
 data Line { target: Target, lifetime: Minutes }
 
 data Case {
-  lines: [Line; 5],
+  lines: [Line; 6],
   mail_hosts: [Label?; 2],
+  // The mail host of lists.a.test, if it has one.
+  list_host: Label?,
   mail_lifetime: Minutes,
   fates: [Fate; 4],
+  // What's said of the names that turn out to be unmarked.
+  marks: [Fate; 3],
   pace: Pace,
   delays: List<Minutes>,
 }
@@ -68,8 +73,16 @@ fn Case.move(self) -> Move {
   answer: Answer = if hosts.is_empty() { :nothing } else { :mail_hosts(hosts) }
   records.push(Record { question: mail("a.test"), answer, lifetime: @mail_lifetime * 60 })
 
+  if @list_host is some(label) {
+    records.push(mx("lists.a.test", [label.name_text], lifetime: 180))
+  }
+
   var move = Move { ..move_of(@fates, records), pace: @pace, short_lifetime: 120 }
   move.zone.missing_lifetime = 240
+  while move.unmarked().first() is some(question) {
+    move.add_service(question, @marks[move.services.size % 3])
+  }
+
   move
 }
 

@@ -69,6 +69,7 @@ test "a lifetime that's short already is left alone" {
 test "somebody else's name is never edited" {
   var move = move_of(everything, shared_hosting() + [a("imap.b.test", old_ip)])
   move.services[3].name = "imap.b.test"
+  move.add_service(host("mail.a.test"), :unused)
   expect steps_for(move) fails Obstacle.not_her_name(_)
 
   move.services[3].fate = :staying

@@ -56,6 +56,8 @@ pub fn mentions(services: [Service]) -> List<Text> {
 
 pub fn mention_all(services: [Service]) -> Text { series(mentions(services)) }
 
+pub fn list_names(questions: [Question]) -> Text { series(questions.map(name_of)) }
+
 // What stands in the way of a plan, and what to do about it.
 pub fn explain(obstacle: Obstacle, domain: Str) -> Text {
   match obstacle {
@@ -63,6 +65,7 @@ pub fn explain(obstacle: Obstacle, domain: Str) -> Text {
     :shared_name(staying, moving) => "{staying.name} is the name for both {mention(moving)} and {mention(staying)}, so no DNS change can move one without the other. First have the customer set her mail apps to another name, such as mail.{domain}, and enter that."
     :unanswered(question) => "The record for {question.name} is still needed."
     :dead_end(service) => "A lookup for {mention(service)} leads nowhere, through a missing record or a loop of names. Check the records, or mark it as not used."
+    :unmarked(names) => "Nobody has said what becomes of {list_names(names)}, which the records send to the old server."
     :not_her_name(service) => "{service.name} is outside {domain}, so the customer can't change where it leads. First have her use a name under {domain} for {mention(service)}, and enter that."
     :no_new_address => "The new server's address is still needed."
     :already_there(service) => "That address is where lookups for {mention(service)} end already. Check the new address, or if that part has moved, mark it as elsewhere."

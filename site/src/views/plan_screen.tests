@@ -146,7 +146,9 @@ test "the switch can be put off to a quiet hour, even once the move has begun" {
 }
 
 test "a name that the plan doesn't look after gets a warning" {
-  tab = open_plan(move_of(everything, shared_hosting() + [a("ftp.a.test", old_ip)]))
+  var move = move_of(everything, shared_hosting() + [a("ftp.a.test", old_ip)])
+  move.add_service(dns.host("ftp.a.test"), :unused)
+  tab = open_plan(move)
   expect tab.has_text(css(".unlisted"), "doesn't look after ftp.a.test")
 }
 

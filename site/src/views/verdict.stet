@@ -42,10 +42,10 @@ pub view Verdict(id: Int, plan: Plan) {
       </div>
     </dl>
   </section>
-  if not plan.move.unlisted_names().is_empty() {
+  if not plan.move.untended().is_empty() {
     <p class="finding caution unlisted">
       <Icon name={icons.triangle_alert}/>
-      "This plan doesn't look after {words.series(plan.move.unlisted_names())}, which the records also send to the old server. Add any that's in use to the list of what's moving or staying."
+      "This plan doesn't look after {words.list_names(plan.move.untended())}, which the records also send to the old server. Add any that's in use to the list of what's moving or staying."
     </p>
   }
 }
