@@ -157,6 +157,11 @@ main { display: grid; grid-template-columns: minmax(0, 1fr); gap: 1.5rem; paddin
   [aria-pressed="true"][data-fate="staying"] { background: var(--old-wash); color: var(--old) }
 }
 
+.other-names {
+  .follows { color: var(--harm) }
+  .remaining { padding-top: 0.9rem; border-top: 1px dashed var(--line) }
+}
+
 .service-name {
   display: flex; flex-wrap: wrap; align-items: center; gap: 0.25rem 0.5rem; overflow-wrap: anywhere;
 

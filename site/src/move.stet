@@ -77,6 +77,14 @@ pub fn Move.add_service(edit self, question: Question, fate: Fate) {
   if @service_for(question) is none { @services.push(Service { role, name: question.name, fate }) }
 }
 
+// Says what becomes of a name, whether or not it's on the list yet.
+pub fn Move.mark(edit self, question: Question, fate: Fate) {
+  match @service_for(question) {
+    some(service) => @set_fate(service, fate)
+    none => @add_service(question, fate)
+  }
+}
+
 pub fn Move.service_for(self, question: Question) -> Service? {
   @services.first_where(service => service.question() == question)
 }

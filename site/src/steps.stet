@@ -116,6 +116,17 @@ fn Draft.protect(edit self, move: Move) {
   }
 }
 
+// Those of these names that would follow a moving name to the new server if nothing were done for
+// them. One that leads there by way of a staying service is cut loose along with that service.
+pub fn followers(move: Move, names: [Question]) -> List<Question> {
+  var draft = Draft { zone: move.zone }
+
+  // If a service can't be cut loose, names do follow through it. `steps_for` reports that.
+  draft.protect(move) catch _ {}
+  moving_names = move.moving_names()
+  names.filter(name => draft.zone.chain(name).any(it => moving_names.has(it)))
+}
+
 // What a moving service's own record has to say, or none if the service follows another name.
 fn Draft.new_answer(edit self, move: Move, service: Service) -> Answer? {
   (question, moving_names) = (service.question(), move.moving_names())

@@ -61,6 +61,12 @@ test "mail can move while the website stays" {
   ]
 }
 
+test "a name that leads through a staying service doesn't follow the website" {
+  records = [cname("ftp.a.test", "www.a.test"), cname("pop.a.test", "mail.a.test")]
+  move = move_of(only_website, shared_hosting() + records)
+  expect followers(move, move.unmarked()) == [host("ftp.a.test")]
+}
+
 test "a lifetime that's short already is left alone" {
   move = move_of([:moving, :unused, :unused, :unused], [a("a.test", old_ip, lifetime: 60)])
   expect edits(move) == [(:switch, a("a.test", new_ip, lifetime: 60))]

@@ -1,6 +1,6 @@
 // Things that page tests do again and again.
 import json
-import test_tabs { BrowserTab, open_blank_tab, open_tab }
+import test_tabs { BrowserTab, css, open_blank_tab, open_tab }
 import ./move { Move }
 
 pub fn begin(domain: Str = "a.test") -> BrowserTab {
@@ -68,4 +68,10 @@ pub fn open_plan(move: Move) -> BrowserTab {
   )
   tab.visit("/?move=1&stage=plan")
   tab
+}
+
+// Goes to the plan, and reads each time in the checklist with the steps under it.
+pub fn schedule_shown(tab: BrowserTab) -> List<Text> {
+  tab.click("Plan")
+  tab.texts(css(".when, .headline"))
 }

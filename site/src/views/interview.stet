@@ -58,7 +58,7 @@ view Questions(id: Int, move: Move, stage: Stage, outcome: Outcome) {
     <section class="sheet" tabindex="-1">
       match stage {
         :services => <Services id={id} move={move}/>
-        :records => <Records id={id} move={move} asking={@asking} on.finish={@editing = none}/>
+        :records => <Records id={id} move={move} asking={@asking} outcome={outcome} on.finish={@editing = none}/>
         :destination | :plan => <Destination id={id} move={move} plan={outcome.plan()}/>
       }
       if @editing is none {
@@ -84,7 +84,7 @@ view Questions(id: Int, move: Move, stage: Stage, outcome: Outcome) {
 // The way to the next stage, or else what stands in that way.
 view Onward(id: Int, move: Move, stage: Stage, outcome: Outcome) {
   if outcome is :blocked(found) and Int(stage_of(found)) <= Int(stage) {
-    is_asking = found is :unanswered(_) and stage == :records
+    is_asking = found is :unanswered(_) | :unmarked(_) and stage == :records
     if not is_asking {
       <Blocked id={id} move={move} stage={stage} obstacle={found}/>
     }

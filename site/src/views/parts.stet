@@ -1,7 +1,8 @@
 // Small pieces that several screens share.
 import icons { Icon }
 import widgets/toasts
-import ../move { Obstacle, Role }
+import ../move { Fate, Obstacle, Role }
+import ../words
 
 pub table Stage | label: Str {
   services      | "What's moving"
@@ -45,4 +46,26 @@ pub view RoleIcon(role: Role) {
     :mail_apps => <Icon name={icons.smartphone}/>
     :other => <Icon name={icons.box}/>
   }
+}
+
+pub view FateChoice(title: Str, chosen: Fate?, on.choose: Fate) {
+  <div class="segmented" role="group" aria-label={title}>
+    for fate in Fate.all {
+      <button
+        aria-label="{title}: {words.fate_label(fate)}"
+        aria-pressed={chosen == fate}
+        data-fate={fate.name}
+        on.click={on.choose(fate)}
+      >
+        {words.fate_label(fate)}
+      </button>
+    }
+  </div>
+}
+
+pub view FateHint() {
+  <p class="hint">
+    <b>"Staying"</b> " is in the old account. " <b>"Elsewhere"</b>
+    " stays too, but with another provider, as mail at Google does."
+  </p>
 }

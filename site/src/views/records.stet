@@ -6,12 +6,14 @@ import ../desk
 import ../dns { Question, Record }
 import ../entries { spell_seconds }
 import ../move { Move }
+import ../plan { Outcome }
 import ../words
 import ../zone_text
+import ./other_names { OtherNames }
 import ./paste { PasteDialog }
 import ./record_form { RecordForm }
 
-pub view Records(id: Int, move: Move, asking: Question?, on.finish) {
+pub view Records(id: Int, move: Move, asking: Question?, outcome: Outcome, on.finish) {
   fn save(record: Record) {
     desk.answer(id, (edit it) => it.zone.put(record))
     on.finish()
@@ -26,6 +28,8 @@ pub view Records(id: Int, move: Move, asking: Question?, on.finish) {
       on.save={save(value)}
       on.cancel={on.finish()}
     />
+  } else if outcome is :blocked(:unmarked(names)) {
+    <OtherNames id={id} move={move} unmarked={names}/>
   } else {
     <Findings move={move}/>
   }

@@ -3,9 +3,9 @@ import icons { Icon }
 import ../desk
 import ../dns { host }
 import ../entries
-import ../move { Fate, Move, Service }
+import ../move { Move, Service }
 import ../words
-import ./parts { MistakeNote, RoleIcon, Say, report }
+import ./parts { FateChoice, FateHint, MistakeNote, RoleIcon, Say, report }
 
 pub view Services(id: Int, move: Move) {
   <h2>"What's moving?"</h2>
@@ -15,10 +15,7 @@ pub view Services(id: Int, move: Move) {
       <ServiceRow id={id} domain={move.domain} service={service}/>
     }
   </ul>
-  <p class="hint">
-    <b>"Staying"</b> " is in the old account. " <b>"Elsewhere"</b>
-    " stays too, but with another provider, as mail at Google does."
-  </p>
+  <FateHint/>
   <AddService id={id} move={move}/>
 }
 
@@ -40,18 +37,11 @@ view ServiceRow(id: Int, domain: Str, service: Service) {
         </button>
       }
     </div>
-    <div class="segmented" role="group" aria-label={words.title(service)}>
-      for fate in Fate.all {
-        <button
-          aria-label="{words.title(service)}: {words.fate_label(fate)}"
-          aria-pressed={service.fate == fate}
-          data-fate={fate.name}
-          on.click={desk.answer(id, (edit move) => move.set_fate(service, fate))}
-        >
-          {words.fate_label(fate)}
-        </button>
-      }
-    </div>
+    <FateChoice
+      title={words.title(service)}
+      chosen={service.fate}
+      on.choose={desk.answer(id, (edit move) => move.set_fate(service, value))}
+    />
   </li>
 }
 

@@ -1,0 +1,105 @@
+import test_tabs { BrowserTab, css, open_tab }
+import ../fixtures { panel_zone }
+import ../visits { alias_field, give, paste_zone, schedule_shown }
+
+with test_tabs
+
+fn asked(tab: BrowserTab) -> List<Text> { tab.texts(css(".other-names li:not(.remaining) b")) }
+fn hints(tab: BrowserTab) -> List<Text> { tab.texts(css(".other-names p")) }
+
+const follows = "Would follow a moving name to the new server."
+const is_left = "Would be left at the old server."
+
+test "the interview asks about the names that lead to the old server, with nothing chosen" {
+  tab = paste_zone(panel_zone + each("", "shop A 198.51.100.25"))
+  tab.click("New server")
+  expect tab.count(css(".paces")) == 0
+  tab.click("Plan")
+  tab.click("Go to “Records”")
+  expect asked(tab) == ["smtp.rosa.test", "webmail.rosa.test"]
+  expect hints(tab) == [follows, is_left]
+  expect tab.count(css(".other-names [aria-pressed=true]")) == 0
+  expect not tab.is_visible("Next: New server")
+}
+
+test "one press marks them all as moving, and only a name with its own address is switched" {
+  tab = paste_zone(panel_zone)
+  tab.click("All that remain: Moving")
+  expect tab.is_visible("Next: New server")
+  expect schedule_shown(tab) == [
+    "Now",
+    "Shorten the lifetime of rosa.test",
+    "Shorten the lifetime of webmail.rosa.test",
+    "Get the new server ready",
+    "Tue, Mar 2, 2027 at 9:01 AM",
+    "Point rosa.test at the new server",
+    "Point webmail.rosa.test at the new server",
+    "Tue, Mar 2, 2027 at 9:06 AM",
+    "Copy across whatever reached the old server late",
+    "Restore the lifetime of rosa.test",
+    "Restore the lifetime of webmail.rosa.test",
+    "Close the old account",
+  ]
+  expect tab.texts(css(".verdict h2")) == ["Tue, Mar 2, 2027 at 9:06 AM"]
+  expect tab.count(css(".finding")) == 0
+}
+
+test "an answer can be changed, and one press leaves it alone" {
+  tab = paste_zone(panel_zone)
+  tab.click("smtp.rosa.test: Not used")
+  tab.click("smtp.rosa.test: Moving")
+  expect hints(tab) == ["Marked as moving.", is_left]
+  tab.click("All that remain: Staying")
+  tab.click("Plan")
+  expect tab.texts(css(".verdict h2")) == ["Keep it open: it holds webmail.rosa.test"]
+  expect tab.texts(css(".retire b")) == ["Mon, Mar 1, 2027 at 1:06 PM"]
+}
+
+test "a staying alias is cut loose before the website is switched" {
+  tab = paste_zone(panel_zone, moves_mail: false)
+  tab.click("All that remain: Staying")
+  expect schedule_shown(tab)[..8] == [
+    "Now",
+    "Shorten the lifetime of rosa.test",
+    "Give mail.rosa.test an address of its own",
+    "Give smtp.rosa.test an address of its own",
+    "Point the MX record at a name that's staying",
+    "Get the new server ready",
+    "Mon, Mar 1, 2027 at 1:01 PM",
+    "Point rosa.test at the new server",
+  ]
+  expect tab.texts(css("del code"))[2] == "smtp.rosa.test 14400 CNAME rosa.test"
+  expect tab.texts(css("ins code"))[2] == "smtp.rosa.test 14400 A 192.0.2.10"
+}
+
+test "a typed record or a later answer brings the question back" {
+  tab = paste_zone(panel_zone + "shop A 198.51.100.25")
+  tab.click("All that remain: Moving")
+  tab.click("Correct shop.rosa.test")
+  give(tab, alias_field, "webmail", "60")
+  expect (asked(tab), hints(tab)) == (["shop.rosa.test"], [follows])
+  tab.click("shop.rosa.test: Not used")
+  tab.click("What's moving")
+  tab.click("Remove smtp.rosa.test")
+  tab.click("Plan")
+  expect tab.has_text(css(".blocked"), "what becomes of smtp.rosa.test, which")
+}
+
+test "the mail of another name is asked about apart from its address" {
+  tab = paste_zone(panel_zone + "webmail MX 10 @")
+  expect asked(tab) == ["smtp.rosa.test", "webmail.rosa.test", "mail for webmail.rosa.test"]
+  tab.click("mail for webmail.rosa.test: Staying")
+  tab.click("All that remain: Moving")
+  expect schedule_shown(tab)
+    .has("Point the MX record of webmail.rosa.test at a name that's staying")
+  expect tab.texts(css(".verdict h2")) == ["Keep it open: it holds mail for webmail.rosa.test"]
+}
+
+test "two tabs answer for different names" {
+  first = paste_zone(panel_zone)
+  second = open_tab("/?move=1&stage=records")
+  first.click("webmail.rosa.test: Staying")
+  second.click("All that remain: Moving")
+  first.click("What's moving")
+  expect first.texts(css(".services [aria-pressed=true]"))[4..] == ["Staying", "Moving"]
+}
