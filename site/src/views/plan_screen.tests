@@ -201,3 +201,25 @@ test "the customer is told when she can cancel, or that she mustn't" {
   expect copy_of(other, "For the customer")
     .ends_with("It still holds incoming mail and the mail apps.")
 }
+
+const all_clear = "No cached record can send anyone there any more"
+
+fn last_step(tab: BrowserTab) -> Text { tab.texts(css(".how")).last() else "" }
+
+test "a name that isn't used is said to be left behind, on the screen and in the note" {
+  tab = paste_zone(panel_zone)
+  tab.click("smtp.rosa.test: Moving")
+  tab.click("webmail.rosa.test: Not used")
+  tab.click("Plan")
+  expect answer(tab) == "Mon, Mar 1, 2027 at 1:06 PM"
+  expect not tab.screen().contains(all_clear)
+  expect last_step(tab).contains("webmail.rosa.test is left leading to the old server")
+
+  warning = "Not looked after: webmail.rosa.test is marked as not used, and is left leading to the old server."
+  expect tab.texts(css(".finding")) == [warning]
+  note = copy_of(tab, "Ticket note")
+  expect note.lines().has(warning) and not note.contains(all_clear)
+  expect (note.lines().last() else "").contains(
+    "webmail.rosa.test is left leading to the old server"
+  )
+}
