@@ -1,6 +1,7 @@
 import ./diagram { diagram }
 import ./dns { Answer, MailHost, Place, Question, Record, host, mail }
 import ./fixtures { everything, ip, move_of, mx, old_ip, other_ip, shared_hosting }
+import ./letters
 import ./move { Fate, Obstacle, Pace }
 import ./timeline
 
@@ -86,6 +87,19 @@ fn Case.move(self) -> Move {
   move
 }
 
+fn Case.without_staying(self) -> Case {
+  var case = copy self
+  for edit fate in case.fates {
+    if fate is :staying | :elsewhere { fate = :moving }
+  }
+
+  for edit fate in case.marks {
+    if fate is :staying | :elsewhere { fate = :unused }
+  }
+
+  case
+}
+
 // Every record that a cache could hold at `now`, found by asking the name servers at each minute,
 // and at the last second of each. An answer is used until its lifetime has passed.
 fn cached(plan: Plan, question: Question, now: Int) -> List<Record> {
@@ -156,4 +170,23 @@ test "a plan's chart and map never show anyone astray, and end with the old serv
   shortcut = timeline.shortcut(plan)
   goes_astray = shortcut.services.any(lane => lane.bars.any(bar => bar.tone == :astray))
   expect goes_astray == not plan.move.entangled().is_empty()
+}
+
+test "the closing step names just the records that still lead to the old server" (case: Case) {
+  // With nothing staying, most of these moves close the account.
+  plan = plan_for(case.without_staying().move(), start) catch _ { return }
+  if not plan.closes_account { return }
+
+  left = plan.move.zone.records
+    .filter(record => record.answer != :nothing)
+    .map(record => record.question)
+    .filter(question => {
+      ends(plan, :name(question), plan.safe_time())
+        .any(end => end is :server(address) and plan.old_addresses.has(address))
+    })
+
+  closing = letters.ticket_note(plan, "UTC", at => "{at}").lines().last() else ""
+  expect closing.contains("No cached record") == left.is_empty()
+  named = closing.replace(",", "").words().list().filter(word => word.ends_with(".test"))
+  expect named.join(" ") == left.map(question => question.name).join(" ")
 }

@@ -1,7 +1,9 @@
 import test_tabs { BrowserTab, css, open_tab, wait }
 import ../dns
-import ../fixtures { a, everything, move_of, mx, old_ip, only_website, panel_zone, shared_hosting }
-import ../move { Move }
+import ../fixtures {
+  a, cname, everything, move_of, mx, old_ip, only_website, panel_zone, shared_hosting,
+}
+import ../move { Fate, Move }
 import ../visits { begin, give_destination, give_shared_hosting, open_plan, paste_zone }
 
 with test_tabs
@@ -222,4 +224,22 @@ test "a name that isn't used is said to be left behind, on the screen and in the
   expect (note.lines().last() else "").contains(
     "webmail.rosa.test is left leading to the old server"
   )
+}
+
+test "the ticket note has every warning that the screen shows" {
+  records = [a("ftp.a.test", old_ip), cname("smtp.a.test", "a.test")]
+  var move = move_of(each(everything, only_website), shared_hosting() + records)
+  (fate, is_begun) = each((Fate.unused, false), (Fate.staying, false), (Fate.unused, true))
+  move.add_service(dns.host("smtp.a.test"), fate)
+  if is_begun {
+    move.ticks = [1_803_891_600]
+  } else {
+    move.add_service(dns.host("ftp.a.test"), :unused)
+  }
+
+  tab = open_plan(move)
+  warnings = tab.texts(css(".finding"))
+  note = copy_of(tab, "Ticket note")
+  expect not warnings.is_empty()
+  for warning in warnings { expect note.lines().has(warning) }
 }
