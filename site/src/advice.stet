@@ -1,10 +1,11 @@
 // What the checklist says about each step, and about each wait before one.
+import ./dns { Question }
 import ./entries { spell_seconds }
 import ./move { Move }
 import ./plan { Plan }
 import ./schedule { awaited, whole_minute }
 import ./steps { Edit, Step }
-import ./words { mention_all }
+import ./words { list_names, mention_all }
 
 pub fn subject(move: Move, change: Edit) -> Text {
   question = change.after.question
@@ -28,7 +29,8 @@ pub fn headline(move: Move, step: Step) -> Text {
   }
 }
 
-pub fn detail(move: Move, step: Step) -> Text {
+pub fn detail(plan: Plan, step: Step) -> Text {
+  move = plan.move
   previous = spell_seconds(step.edit?.before.lifetime else 0)
   match step.purpose {
     :shorten => "Copies that are out there already keep the old lifetime of {previous}."
@@ -39,9 +41,62 @@ pub fn detail(move: Move, step: Step) -> Text {
     :switch => "Add and remove exactly these lines. A line that's left over would still lead to the old server."
     :collect => "Look for orders, uploads, form entries and mail that arrived since the first copy."
     :restore => "Once the new server has proved itself, there's no more need to undo in a hurry."
-    :retire => "Keep the account itself open, since it still holds {left_behind(move)}."
-    :close_account => "Take a last backup first. No cached record can send anyone there any more."
+    :retire => retiring(plan)
+    :close_account => closing(plan)
   }
+}
+
+fn is_or_are(names: [Question]) -> Str {
+  if names.size == 1 { "is" } else { "are" }
+}
+
+fn are_left(names: [Question]) -> Text {
+  "{list_names(names)} {is_or_are(names)} left leading to the old server"
+}
+
+fn retiring(plan: Plan) -> Text {
+  first = "Keep the account itself open, since it still holds {left_behind(plan.move)}."
+  untended = plan.move.untended()
+  left = plan.left_leading_to_old_server().filter(name => untended.has(name))
+  if left.is_empty() { first } else { "{first} Note that {are_left(left)}." }
+}
+
+fn closing(plan: Plan) -> Text {
+  left = plan.left_leading_to_old_server()
+  if left.is_empty() {
+    return "Take a last backup first. No cached record can send anyone there any more."
+  }
+
+  "Take a last backup first. Note that {are_left(left)}, where nothing will answer for the customer."
+}
+
+// What becomes of the names that no step looks after. The plan screen and the ticket note both
+// show all of these.
+pub fn warnings(plan: Plan) -> List<Text> {
+  (move, left) = (plan.move, plan.left_leading_to_old_server())
+  var groups = Map<(Bool, Bool), List<Question>>()
+  for name in move.untended() {
+    groups.get_or_insert((move.service_for(name) is not none, left.has(name)), []).push(name)
+  }
+
+  groups.map((key, names) => warning(names, key.0, key.1))
+}
+
+fn warning(names: [Question], is_marked: Bool, is_left: Bool) -> Text {
+  (is_one, verb) = (names.size == 1, is_or_are(names))
+  reason = if is_marked {
+    "{verb} marked as not used"
+  } else {
+    "{if is_one { "was" } else { "were" }} never asked about"
+  }
+
+  end = if is_left {
+    "{verb} left leading to the old server"
+  } else {
+    "{if is_one { "follows" } else { "follow" }} a moving name to the new server"
+  }
+
+  "Not looked after: {list_names(names)} {reason}, and {end}."
 }
 
 fn preparations(move: Move) -> Text {
@@ -72,6 +127,8 @@ pub fn wait_before(plan: Plan, index: Size) -> Wait? {
 fn reason_to_wait(plan: Plan, index: Size) -> Text {
   slot = plan.slots[index]
   if slot.step.purpose.ends_move() {
+    is_any_left = not plan.left_leading_to_old_server().is_empty()
+    if is_any_left { return "for the old answers for what has moved to expire" }
     return "for the last answers that lead to the old server to expire"
   }
 

@@ -20,6 +20,7 @@ pub fn ticket_note(plan: Plan, zone: Str, when: fn(Instant) -> Text) -> Text {
     },
     "If a step is late, put off every later one by as much.",
   ]
+  for warning in advice.warnings(plan) { lines.extend(["", warning]) }
   for index, slot in plan.slots {
     lines.push("")
     if advice.wait_before(plan, index) is some(wait) {
@@ -28,7 +29,7 @@ pub fn ticket_note(plan: Plan, zone: Str, when: fn(Instant) -> Text) -> Text {
 
     mark = if index < move.ticks.size { "x" } else { " " }
     lines.push("[{mark}] {when(slot.at)}: {advice.headline(move, slot.step)}")
-    lines.push("    {advice.detail(move, slot.step)}")
+    lines.push("    {advice.detail(plan, slot.step)}")
     if slot.step.edit is some(change) {
       (removed, added) = zone_text.difference(change.before, change.after)
       lines.extend(removed.map(line => "    - {line.spelled()}"))

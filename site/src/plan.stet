@@ -1,7 +1,7 @@
 // The rules of a safe move. The page can only show a Plan, and `check` is the only way to get one.
 import addr { Addr }
 import ./caches { History, Instant, forever, may_reach, may_visit }
-import ./dns { Place, Zone, max_hops, resolves }
+import ./dns { Place, Question, Zone, max_hops, resolves }
 import ./move { Move, Obstacle, Service, is_original, is_settled }
 import ./schedule { Slot, history_of, schedule, whole_minute }
 import ./steps { steps_for }
@@ -106,6 +106,24 @@ pub proof fn nobody_is_sent_to_a_closed_server(plan: Plan, slot: Slot, service: 
   require plan.move.services.has(service) and service.fate != :unused
   require slot.at <= now < forever
   claim not may_visit(plan.history, service.question(), plan.old_addresses, now)
+}
+
+// Which of the records that were given can still lead to the old server once the overlap is over.
+// Besides those that stay or aren't used, there may be one that a moving name used to point to.
+pub fn Plan.left_leading_to_old_server(self) -> List<Question> {
+  claim every record in @move.zone.records {
+    every now in @drained_at..forever {
+      if record.answer != :nothing and may_visit(@history, record.question, @old_addresses, now) {
+        result.has(record.question)
+      }
+    }
+  }
+
+  claim every question in result {
+    any now in @drained_at..forever { may_visit(@history, question, @old_addresses, now) }
+  }
+
+  @move.zone.given().filter(it => @history.last_arrival(it, @old_addresses) > @drained_at)
 }
 
 // The ends of the overlap as the page shows them, in whole minutes.

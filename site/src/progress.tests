@@ -122,9 +122,13 @@ fn cached(plan: Plan, question: Question, now: Int) -> List<Record> {
   found
 }
 
-fn ends(plan: Plan, from: Place, now: Int) -> List<Place> {
+// A name that no service uses may be in a loop, which a resolver gives up on.
+fn ends(plan: Plan, from: Place, now: Int, hops: Int = 12) -> List<Place> {
   :name(question) = from else return [from]
-  cached(plan, question, now).flat_map(it => it.leads_to()).flat_map(next => ends(plan, next, now))
+  if hops == 0 { return [:nowhere] }
+  cached(plan, question, now)
+    .flat_map(it => it.leads_to())
+    .flat_map(next => ends(plan, next, now, hops: hops - 1))
 }
 
 test "a move that has a plan can be carried out safely, however late its steps are" (case: Case) {

@@ -53,7 +53,7 @@ view Item(id: Int, plan: Plan, index: Size) {
         <span class="headline">{headline}</span>
       </label>
       <div class="how">
-        <p class="hint">{advice.detail(plan.move, slot.step)}</p>
+        <p class="hint">{advice.detail(plan, slot.step)}</p>
         if slot.step.edit is some(change) { <Lines change={change}/> }
       </div>
     </div>

@@ -58,7 +58,13 @@ view Questions(id: Int, move: Move, stage: Stage, outcome: Outcome) {
     <section class="sheet" tabindex="-1">
       match stage {
         :services => <Services id={id} move={move}/>
-        :records => <Records id={id} move={move} asking={@asking} outcome={outcome} on.finish={@editing = none}/>
+        :records => <Records
+          id={id}
+          move={move}
+          asking={@asking}
+          outcome={outcome}
+          on.finish={@editing = none}
+        />
         :destination | :plan => <Destination id={id} move={move} plan={outcome.plan()}/>
       }
       if @editing is none {

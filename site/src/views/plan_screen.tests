@@ -1,4 +1,5 @@
-import test_tabs { BrowserTab, css, open_tab, wait }
+import codec
+import test_tabs { BrowserTab, css, open_blank_tab, open_tab, wait }
 import ../dns
 import ../fixtures {
   a, cname, everything, move_of, mx, old_ip, only_website, panel_zone, shared_hosting,
@@ -148,10 +149,20 @@ test "the switch can be put off to a quiet hour, even once the move has begun" {
 }
 
 test "a name that the plan doesn't look after gets a warning" {
-  var move = move_of(everything, shared_hosting() + [a("ftp.a.test", old_ip)])
-  move.add_service(dns.host("ftp.a.test"), :unused)
+  records = [
+    a("ftp.a.test", old_ip),
+    cname("pop.a.test", "mail.a.test"),
+    cname("cp.a.test", "a.test"),
+  ]
+  var move = move_of([:moving, :unused, :staying, :staying], shared_hosting() + records)
+  for name in move.unmarked() { move.mark(name, :unused) }
   tab = open_plan(move)
-  expect tab.has_text(css(".unlisted"), "doesn't look after ftp.a.test")
+  expect tab.texts(css(".finding")) == [
+    "Not looked after: www.a.test and cp.a.test are marked as not used, and follow a moving name to the new server.",
+    "Not looked after: ftp.a.test and pop.a.test are marked as not used, and are left leading to the old server.",
+  ]
+  expect last_step(tab)
+    .ends_with("Note that ftp.a.test and pop.a.test are left leading to the old server.")
 }
 
 test "with answers missing, the plan says which and leads there" {
@@ -215,6 +226,8 @@ test "a name that isn't used is said to be left behind, on the screen and in the
   tab.click("Plan")
   expect answer(tab) == "Mon, Mar 1, 2027 at 1:06 PM"
   expect not tab.screen().contains(all_clear)
+  expect tab.texts(css(".wait"))[1]
+    == "Wait 5 minutes for the old answers for what has moved to expire."
   expect last_step(tab).contains("webmail.rosa.test is left leading to the old server")
 
   warning = "Not looked after: webmail.rosa.test is marked as not used, and is left leading to the old server."
@@ -242,4 +255,67 @@ test "the ticket note has every warning that the screen shows" {
   note = copy_of(tab, "Ticket note")
   expect not warnings.is_empty()
   for warning in warnings { expect note.lines().has(warning) }
+}
+
+test "the all clear is given unless a record is left, such as one that www used to point to" {
+  expect last_step(open_plan(move_of(everything, shared_hosting()))).contains(all_clear)
+
+  var move = move_of(everything, shared_hosting() + [a("web.a.test", old_ip)])
+  move.zone.put(cname("www.a.test", "web.a.test"))
+  expect last_step(open_plan(move))
+    == "Take a last backup first. Note that web.a.test is left leading to the old server, where nothing will answer for the customer."
+}
+
+// As the page saved it before it asked about other names, with a step ticked at 9:00.
+const begun_move = `{"domain":"rosa.test","customer":"","services":[`
+  + `{"role":"website","name":"rosa.test","fate":"moving"},`
+  + `{"role":"www","name":"www.rosa.test","fate":"moving"},`
+  + `{"role":"mail","name":"rosa.test","fate":"moving"},`
+  + `{"role":"mail_apps","name":"mail.rosa.test","fate":"moving"}],"zone":{"records":[`
+  + `{"question":{"kind":"host","name":"rosa.test"},"answer":{"addresses":["192.0.2.10"]},"lifetime":14400},`
+  + `{"question":{"kind":"mail","name":"rosa.test"},"answer":{"mail_hosts":[{"priority":0,"name":"rosa.test"}]},"lifetime":14400},`
+  + `{"question":{"kind":"host","name":"www.rosa.test"},"answer":{"alias":"rosa.test"},"lifetime":14400},`
+  + `{"question":{"kind":"host","name":"mail.rosa.test"},"answer":{"alias":"rosa.test"},"lifetime":14400},`
+  + `{"question":{"kind":"host","name":"smtp.rosa.test"},"answer":{"alias":"rosa.test"},"lifetime":14400},`
+  + `{"question":{"kind":"host","name":"webmail.rosa.test"},"answer":{"addresses":["192.0.2.10"]},"lifetime":86400}],`
+  + `"missing_lifetime":86400},"new_addresses":["203.0.113.80"],"is_dns_in_old_account":false,`
+  + `"pace":"patient","short_lifetime":300,"spare_label":"mx","ticks":[1803891600]}`
+
+test "a move that was begun with unmarked names keeps its plan, and says that nobody asked" {
+  tab = open_blank_tab()
+  tab.set_time_zone("UTC")
+  if each("saved", "handed over") == "saved" {
+    tab.store(:local, "moves", `{"cases":[{"id":1,"move":` + begun_move + `}],"next_id":2}`)
+    tab.visit("/?move=1&stage=plan")
+  } else {
+    tab.visit("/#{codec.base64_url(begun_move)}")
+  }
+
+  expect tab.texts(css(".when, .headline")) == [
+    "Done Mon, Mar 1, 2027 at 9:00 AM",
+    "Shorten the lifetime of rosa.test",
+    "Now",
+    ready,
+    "Mon, Mar 1, 2027 at 1:00 PM",
+    "Point rosa.test at the new server",
+    "Mon, Mar 1, 2027 at 1:05 PM",
+    collect,
+    "Restore the lifetime of rosa.test",
+    "Close the old account",
+  ]
+  warnings: List<Text> = [
+    "Not looked after: smtp.rosa.test was never asked about, and follows a moving name to the new server.",
+    "Not looked after: webmail.rosa.test was never asked about, and is left leading to the old server.",
+  ]
+  expect tab.texts(css(".finding")) == warnings
+  expect last_step(tab).contains("webmail.rosa.test is left leading to the old server")
+  expect copy_of(tab, "Ticket note").contains(warnings.join("\n\n"))
+
+  // It can go on, but with every tick taken back it's a move that hasn't begun.
+  tab.click("Checklist")
+  tab.click(ready)
+  expect tab.count(css(".done")) == 2
+  tab.click(ready)
+  tab.click("Shorten the lifetime of rosa.test")
+  expect tab.has_text(css(".blocked"), "smtp.rosa.test and webmail.rosa.test")
 }

@@ -42,11 +42,8 @@ pub view Verdict(id: Int, plan: Plan) {
       </div>
     </dl>
   </section>
-  if not plan.move.untended().is_empty() {
-    <p class="finding caution unlisted">
-      <Icon name={icons.triangle_alert}/>
-      "This plan doesn't look after {words.list_names(plan.move.untended())}, which the records also send to the old server. Add any that's in use to the list of what's moving or staying."
-    </p>
+  for warning in advice.warnings(plan) {
+    <p class="finding caution"><Icon name={icons.triangle_alert}/>{warning}</p>
   }
 }
 
