@@ -1,5 +1,5 @@
 import test_tabs { BrowserTab, css, open_tab }
-import ../fixtures { panel_zone }
+import ../fixtures { panel_zone, usual_lines }
 import ../visits { alias_field, give, paste_zone, schedule_shown }
 
 with test_tabs
@@ -102,4 +102,28 @@ test "two tabs answer for different names" {
   second.click("All that remain: Moving")
   first.click("What's moving")
   expect first.texts(css(".services [aria-pressed=true]"))[4..] == ["Staying", "Moving"]
+}
+
+test "a wildcard is listed among the records, asked about, and moved as one name" {
+  tab = paste_zone(usual_lines + "* 86400 A 192.0.2.10")
+  expect tab.texts(css(".listing tbody tr")).last() == "*.rosa.test A 192.0.2.10 1 day"
+  expect asked(tab) == ["*.rosa.test"]
+  tab.click("*.rosa.test: Moving")
+  expect schedule_shown(tab)[..8] == [
+    "Now",
+    "Shorten the lifetime of rosa.test",
+    "Shorten the lifetime of *.rosa.test",
+    "Get the new server ready",
+    "Tue, Mar 2, 2027 at 9:01 AM",
+    "Point rosa.test at the new server",
+    "Point *.rosa.test at the new server",
+    "Tue, Mar 2, 2027 at 9:06 AM",
+  ]
+  expect tab.texts(css("ins code"))[3] == "*.rosa.test 300 A 203.0.113.80"
+  expect tab.texts(css(".verdict h2")) == ["Tue, Mar 2, 2027 at 9:06 AM"]
+
+  tab.click("What's moving")
+  tab.click("*.rosa.test: Staying")
+  tab.click("Plan")
+  expect tab.texts(css(".verdict h2")) == ["Keep it open: it holds *.rosa.test"]
 }
