@@ -1,4 +1,5 @@
 import ./fixtures { a, cname, ip, mx, old_ip, other_ip }
+import ./zone_text
 
 test "a zone file is read, with its defaults, comments and continued lines" {
   text = [
@@ -38,6 +39,38 @@ test "A and AAAA lines become one record with the longer lifetime, and repeats a
 test "a wildcard's answer for an unused name is remembered as long as it says" {
   text = "@ 60 SOA a. b. 1 2 3 4 300\n* 7200 A 192.0.2.10\n@ 60 A 192.0.2.10"
   expect read(text, "a.test").missing_lifetime == 7200
+}
+
+table Owner    | written: Str      | whole: Str {
+  apex         | "@"               | "a.test"
+  short        | "ftp"             | "ftp.a.test"
+  full         | "_x.shop.a.test." | "_x.shop.a.test"
+  outside      | "edge.b.test."    | "edge.b.test"
+  wild         | "*"               | "*.a.test"
+  wild_full    | "*.A.test"        | "*.a.test"
+  wild_under   | "*.shop"          | "*.shop.a.test"
+  wild_outside | "*.b.test."       | "*.b.test"
+}
+
+table Value | written: Str {
+  v4        | "A 192.0.2.10"
+  v6        | "AAAA 2001:db8::1"
+  alias     | "CNAME a.test"
+  mail_host | "MX 10 a.test"
+}
+
+test "a paste keeps every address, alias and MX line, or else is refused for a clash" (
+  given: List<(Owner, Value)>,
+) {
+  lines = given[..min(given.size, 4)]
+  text = lines.map(((owner, value)) => "{owner.written} 60 {value.written}").join("\n")
+  pasted = read(text, "a.test") catch mistake {
+    expect lines.is_empty() or mistake.message.contains("a CNAME")
+    return
+  }
+
+  kept = pasted.records.flat_map(zone_text.lines).map(line => line.spelled())
+  expect Set.of(kept) == Set.of(lines.map(((owner, value)) => "{owner.whole} 60 {value.written}"))
 }
 
 test "a line that can't be trusted stops the whole paste" {
