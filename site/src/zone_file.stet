@@ -96,11 +96,14 @@ fn Reader.read_entry(edit self, words: [Text]) {
       else fail Mistake { message: "It has no lifetime, and there's no $TTL line above it." }
   }
 
-  if @owner.starts_with("*.") {
-    @wildcard_lifetime = max(@wildcard_lifetime, lifetime)
-  } else {
-    @add(entries.read_name(@owner, @domain), @answer(kind, values.join(" ")), lifetime)
-  }
+  if @owner.starts_with("*.") { @wildcard_lifetime = max(@wildcard_lifetime, lifetime) }
+  @add(@owner_name(), @answer(kind, values.join(" ")), lifetime)
+}
+
+// A wildcard is kept as one name, and doesn't answer for any other.
+fn Reader.owner_name(self) -> Text {
+  parent = @owner.strip_prefix("*.") else return entries.read_name(@owner, @domain)
+  "*.{entries.full_name(parent) else fail not_a_record()}"
 }
 
 fn not_a_record() -> Mistake {

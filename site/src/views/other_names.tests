@@ -127,3 +127,23 @@ test "a wildcard is listed among the records, asked about, and moved as one name
   tab.click("Plan")
   expect tab.texts(css(".verdict h2")) == ["Keep it open: it holds *.rosa.test"]
 }
+
+test "a wildcard that's a staying alias gets an address of its own" {
+  tab = paste_zone(usual_lines + "* CNAME @", moves_mail: false)
+  expect hints(tab) == [follows]
+  tab.click("*.rosa.test: Staying")
+  expect schedule_shown(tab)[3..8] == [
+    "Give *.rosa.test an address of its own",
+    "Point the MX record at a name that's staying",
+    "Get the new server ready",
+    "Mon, Mar 1, 2027 at 1:01 PM",
+    "Point rosa.test at the new server",
+  ]
+  expect tab.texts(css("del code"))[2] == "*.rosa.test 14400 CNAME rosa.test"
+  expect tab.texts(css("ins code"))[2] == "*.rosa.test 14400 A 192.0.2.10"
+}
+
+test "a wildcard doesn't stand in for a name that the interview asks for" {
+  tab = paste_zone("$TTL 60\n@ A 192.0.2.10\n* A 192.0.2.10")
+  expect tab.texts(css("h2")) == ["Where is www.rosa.test?"]
+}
