@@ -107,10 +107,19 @@ fn preparations(move: Move) -> Text {
 }
 
 // What the old account is still needed for.
-pub fn left_behind(move: Move) -> Text {
+fn things_left(move: Move) -> List<Text> {
   var things = words.mentions(move.left_in_old_account())
   if move.is_dns_in_old_account == true { things.push("the domain's DNS") }
-  words.series(things)
+  things
+}
+
+pub fn left_behind(move: Move) -> Text { words.series(things_left(move)) }
+
+// For a heading, it names two things at most. It's none if the whole list is as short as that.
+pub fn left_behind_in_brief(move: Move) -> Text? {
+  things = things_left(move)
+  if things.size <= 2 { return none }
+  "{things[0]}, {things[1]} and {things.size - 2} more"
 }
 
 pub data Wait { seconds: Int, reason: Text }

@@ -83,6 +83,25 @@ test "an account that holds the DNS stays open" {
   expect not tab.is_visible("Close the old account")
 }
 
+test "the heading names two things that stay, and all are listed below it and in the note" {
+  tab = paste_zone(panel_zone, moves_mail: false)
+  tab.click("All that remain: Staying")
+  tab.click("Plan")
+  whole = "holds incoming mail, the mail apps, smtp.rosa.test and webmail.rosa.test."
+  expect answer(tab) == "Keep it open: it holds incoming mail, the mail apps and 2 more"
+  expect tab.texts(css(".held")) == ["In all, it {whole}"]
+  expect copy_of(tab, "Ticket note").contains("DO NOT close the old account. It {whole}")
+}
+
+test "the DNS counts as a thing that stays" {
+  move = move_of(only_website, shared_hosting())
+  expect open_plan(move).count(css(".held")) == 0
+  tab = open_plan(Move { ..move, is_dns_in_old_account: true })
+  expect answer(tab) == "Keep it open: it holds incoming mail, the mail apps and 1 more"
+  expect tab.texts(css(".held"))
+    == ["In all, it holds incoming mail, the mail apps and the domain's DNS."]
+}
+
 test "no step can be ticked early, and a late one moves the closing time" {
   tab = open_plan(move_of(everything, shared_hosting()))
   expect tab.is_disabled(ready)

@@ -19,8 +19,10 @@ pub view Verdict(id: Int, plan: Plan) {
         <p class="eyebrow">"Earliest safe moment to close the old account"</p>
         <h2>{clock.day_and_time(end)}</h2>
       } else {
+        (whole, brief) = (advice.left_behind(plan.move), advice.left_behind_in_brief(plan.move))
         <p class="eyebrow">"There's no safe moment to close the old account"</p>
-        <h2>"Keep it open: it holds {advice.left_behind(plan.move)}"</h2>
+        <h2>"Keep it open: it holds {brief else whole}"</h2>
+        if brief is not none { <p class="held">"In all, it holds {whole}."</p> }
         <p class="retire">
           "You can turn off {mention_all(plan.move.moving())} there from "
           <b>{clock.day_and_time(end)}</b> "."
