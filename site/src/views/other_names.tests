@@ -147,3 +147,12 @@ test "a wildcard doesn't stand in for a name that the interview asks for" {
   tab = paste_zone("$TTL 60\n@ A 192.0.2.10\n* A 192.0.2.10")
   expect tab.texts(css("h2")) == ["Where is www.rosa.test?"]
 }
+
+test "the question and the warnings fit a phone, even with a long name" {
+  tab = paste_zone(panel_zone + "{"x".repeat(63)} A 192.0.2.10")
+  tab.resize(360, 740)
+  expect not tab.overflows_horizontally(css("html"))
+  tab.click("All that remain: Not used")
+  tab.click("Plan")
+  expect tab.count(css(".finding")) == 2 and not tab.overflows_horizontally(css("html"))
+}
