@@ -128,15 +128,12 @@ proof fn goes_on(zone: Zone, start: Question, from: Question, to: Place) {
 pub fn Zone.trail(self, start: Question) -> List<Place> {
   claim every place in result { comes_to(self, start, place) }
 
-  prove comes_after(self, start, :name(start), Hops { count: 0 })
   var visited: List<Place> = [:name(start)], next = 0
   while next < visited.size {
     invariant every place in visited { comes_to(self, start, place) }
 
     if visited[next].question() is some(question) and @get(question) is some(record) {
       for place in record.leads_to() {
-        invariant every seen in visited { comes_to(self, start, seen) }
-
         proof goes_on(self, start, question, place)
         if not visited.has(place) { visited.push(place) }
       }
