@@ -241,6 +241,7 @@ pub fn History.last_arrival(self, question: Question, addresses: [Addr]) -> Inst
 // The first moment at which a lookup of `question` can end at one of these addresses.
 pub fn History.first_arrival(self, question: Question, addresses: [Addr]) -> Instant {
   claim every now in 0..result { not may_visit(self, question, addresses, now) }
+  claim result == forever or may_visit(self, question, addresses, result)
 
   var first: Instant = forever
   arrivals = @arrivals(:name(question))
@@ -274,6 +275,12 @@ pub fn History.only_visits(self, question: Question, addresses: [Addr]) -> Bool 
 
 // The zone as the name servers have it once the first `count` changes have been made.
 pub fn History.zone_after(self, count: Size) -> Zone {
+  spec made = @changes[..min(count, @changes.size)]
+
+  claim every question: Question {
+    result.reply(question).answer == served(@zone, made, question, forever).answer
+  }
+
   var zone = copy @zone
   for change in @changes[..min(count, @changes.size)] { zone.put(change.record) }
   zone

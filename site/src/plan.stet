@@ -50,7 +50,7 @@ pub type Plan {
   claim @drained_at == 0 or any service in @move.services {
     service.is_moving() and may_visit(@history, service.question(), @old_addresses, @drained_at - 1)
   }
-  // Nobody needs the new server before the overlap begins.
+  // Nobody needs the new server before the overlap begins, and from that second somebody may.
   claim every service in @move.services {
     every now in 0..@overlap_from {
       if service.is_moving() {
@@ -58,7 +58,13 @@ pub type Plan {
       }
     }
   }
-  // The old server stays on until then, and the account stays open if anything is left in it.
+  claim @overlap_from <= @drained_at
+  claim any service in @move.services {
+    service.is_moving()
+      and may_visit(@history, service.question(), @move.new_addresses, @overlap_from)
+  }
+  // The old server stays on until the overlap ends, and the account stays open if anything is left
+  // in it.
   claim every slot in @slots {
     if slot.step.purpose is :retire | :close_account { slot.at >= @drained_at }
   }
@@ -127,15 +133,36 @@ pub fn Plan.left_leading_to_old_server(self) -> List<Question> {
 }
 
 // The ends of the overlap as the page shows them, in whole minutes.
-pub fn Plan.switch_time(self) -> Instant { @overlap_from - @overlap_from % 60 }
+pub fn Plan.switch_time(self) -> Instant {
+  claim result <= @overlap_from < result + 60 and result % 60 == 0
+
+  @overlap_from - @overlap_from % 60
+}
 
 pub fn Plan.safe_time(self) -> Instant {
   claim @drained_at <= result < @drained_at + 60
+  claim result % 60 == 0 or result == forever
 
   whole_minute(@drained_at)
 }
 
-pub fn Plan.overlap_seconds(self) -> Int { @safe_time() - @switch_time() }
+pub fn Plan.overlap_seconds(self) -> Int {
+  claim result >= 0 and @switch_time() + result == @safe_time()
+
+  @safe_time() - @switch_time()
+}
+
+// Outside the times that "Both servers must run" gives, what's moving needs only one of them.
+pub proof fn one_server_will_do_outside_the_overlap(plan: Plan, service: Service, now: Int) {
+  require plan.move.services.has(service) and service.is_moving() and 0 <= now < forever
+  claim if now < plan.switch_time() {
+    not may_visit(plan.history, service.question(), plan.move.new_addresses, now)
+  }
+
+  claim if now >= plan.safe_time() {
+    not may_visit(plan.history, service.question(), plan.old_addresses, now)
+  }
+}
 
 // The plan for a move, as it stands at `now`.
 pub fn plan_for(move: Move, now: Instant) -> Plan {
@@ -166,7 +193,7 @@ fn check(move: Move, slots: List<Slot>) -> Plan? {
   (overlap_from, drained_at) = overlap(move, history, old_addresses)
   ends_too_soon =
     slots.any(it => it.step.purpose is :retire | :close_account and it.at < drained_at)
-  if drained_at == forever or ends_too_soon { return none }
+  if drained_at == forever or overlap_from > drained_at or ends_too_soon { return none }
 
   closes_account = slots.any(slot => slot.step.purpose == :close_account)
   if closes_account and not is_nothing_left(move, old_addresses) { return none }
@@ -240,6 +267,9 @@ spec fn spans_the_overlap(
         }
     }
   })
+    and (from == forever or any service in services {
+      service.is_moving() and may_visit(history, service.question(), new_addresses, from)
+    })
     and (until == 0 or any service in services {
       service.is_moving() and may_visit(history, service.question(), old_addresses, until - 1)
     })

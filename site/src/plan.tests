@@ -17,6 +17,13 @@ test "a plan says when both servers have to run, and whether the account can clo
   expect not plan_for(move_of(only_website, shared_hosting()), start).closes_account
 }
 
+test "the overlap is shown from the minute in which it begins, to the minute after it ends" {
+  move = Move { ..move_of(everything, shared_hosting()), ticks: [start, start, start + 14_459] }
+  plan = plan_for(move, start + 14_459)
+  expect (plan.switch_time(), plan.safe_time()) == (start + 14_400, start + 14_760)
+  expect plan.overlap_seconds() == 360
+}
+
 test "closing a second early is refused" {
   move = move_of(everything, shared_hosting())
   expect check(move, retimed(slots_of(move), :close_account, start + 14_700)) is not none

@@ -10,13 +10,22 @@ pub data Slot { step: Step, allowed_at: Instant, at: Instant }
 // Times are shown in minutes, so they're rounded up, and never down.
 pub fn whole_minute(at: Instant) -> Instant {
   claim at <= result < at + 60
+  claim result % 60 == 0 or result == forever
 
   min(at.ceil_div(60) * 60, forever)
 }
 
+// One change for each step that has an edit, in the order of the steps, and no others.
+pub spec fn changes_of(slots: [Slot]) -> [Change] {
+  slots.flat_map(slot => match slot.step.edit {
+    some(change) => [Change { at: slot.at, record: change.after }]
+    none => []
+  })
+}
+
 // What the name servers do if the checklist is followed.
 pub fn history_of(move: Move, slots: [Slot]) -> History {
-  claim result.zone == move.zone
+  claim result.zone == move.zone and result.changes == changes_of(slots)
   claim every slot in slots {
     if slot.step.edit is some(change) {
       result.changes.has(Change { at: slot.at, record: change.after })
