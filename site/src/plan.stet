@@ -1,10 +1,11 @@
 // The rules of a safe move. The page can only show a Plan, and `check` is the only way to get one.
 import addr { Addr }
-import ./caches { History, Instant, forever, may_reach, may_visit }
-import ./dns { Place, Question, Zone, max_hops, resolves }
+import ./caches { History, Instant, forever, may_reach, may_visit, served }
+import ./dns { Place, Question, Record, Zone, max_hops, resolves }
 import ./move { Move, Obstacle, Service, is_original, is_settled }
-import ./schedule { Slot, history_of, schedule, whole_minute }
-import ./steps { steps_for }
+import ./schedule { Slot, changes_of, history_of, schedule, whole_minute }
+import ./steps { Edit, steps_for }
+import ./zone_text { Line, difference, lines }
 
 // Both servers have to run from `overlap_from` until `drained_at`.
 pub type Plan {
@@ -23,6 +24,10 @@ pub type Plan {
       service.is_moving() and is_original(@move, service, address)
     }
   }
+  // The steps are listed in the order of their times. Each edit replaces the record that the name
+  // servers are giving out at that moment, and it's one that the customer can change.
+  claim is_in_order(@slots)
+  claim every index in 0..@slots.size { replaces_what_is_served(@move, @slots, index) }
   // There's no plan to begin while a name leads to the old server, and nobody has said what becomes
   // of it. A move that's under way keeps its plan.
   claim if @move.ticks.is_empty() { is_settled(@move) }
@@ -73,6 +78,27 @@ pub type Plan {
   }
   claim if @closes_account { is_account_empty(@move, @old_addresses) }
 
+spec fn is_in_order(slots: [Slot]) -> Bool {
+  every later in 0..slots.size {
+    every earlier in 0..later { slots[earlier].at <= slots[later].at }
+  }
+}
+
+// The record that the name servers give out as the step at `index` is about to be taken.
+spec fn served_before(move: Move, slots: [Slot], index: Int, question: Question) -> Record {
+  require 0 <= index < slots.size
+
+  served(move.zone, changes_of(slots[..index]), question, slots[index].at)
+}
+
+spec fn replaces_what_is_served(move: Move, slots: [Slot], index: Int) -> Bool {
+  require 0 <= index < slots.size
+
+  change = slots[index].step.edit else return true
+  change.before == served_before(move, slots, index, change.after.question)
+    and move.owns(change.after.question.name)
+}
+
 spec fn resolves_as_before(history: History, service: Service) -> Bool {
   every count in 0..=history.changes.size {
     has_same_ends(history.zone_after(count), history.zone, service)
@@ -112,6 +138,20 @@ pub proof fn nobody_is_sent_to_a_closed_server(plan: Plan, slot: Slot, service: 
   require plan.move.services.has(service) and service.fate != :unused
   require slot.at <= now < forever
   claim not may_visit(plan.history, service.question(), plan.old_addresses, now)
+}
+
+// Staff work from a step's lines. Each one that they're told to remove is being served, and when
+// they've added the others, the name has just the record that the rules above were checked with.
+pub proof fn the_lines_fit_what_is_served(plan: Plan, index: Size, change: Edit, line: Line) {
+  require index < plan.slots.size and plan.slots[index].step.edit == change
+
+  spec current = served_before(plan.move, plan.slots, index, change.after.question)
+  spec is_served = lines(current).has(line)
+  spec is_removed = difference(change.before, change.after).0.has(line)
+  spec is_added = difference(change.before, change.after).1.has(line)
+
+  claim if is_removed { is_served }
+  claim lines(change.after).has(line) == (is_added or (is_served and not is_removed))
 }
 
 // Which of the records that were given can still lead to the old server once the overlap is over.
@@ -185,7 +225,7 @@ pub fn Outcome.plan(self) -> Plan? {
 fn check(move: Move, slots: List<Slot>) -> Plan? {
   claim if result is some(plan) { plan.move == move and plan.slots == slots }
 
-  if move.is_held_up() { return none }
+  if move.is_held_up() or not can_be_followed(move, slots) { return none }
 
   (history, old_addresses) = (history_of(move, slots), move.old_addresses())
   if not move.services.all(service => is_kept_working(move, history, service)) { return none }
@@ -198,6 +238,37 @@ fn check(move: Move, slots: List<Slot>) -> Plan? {
   closes_account = slots.any(slot => slot.step.purpose == :close_account)
   if closes_account and not is_nothing_left(move, old_addresses) { return none }
   Plan { move, slots, history, old_addresses, overlap_from, drained_at, closes_account }
+}
+
+// Whether someone who takes these steps in turn finds each record as its step says.
+fn can_be_followed(move: Move, slots: [Slot]) -> Bool {
+  claim if result { is_in_order(slots) }
+  claim if result {
+    every index in 0..slots.size { replaces_what_is_served(move, slots, index) }
+  }
+
+  var published = Map<Question, Record>(), latest: Instant = 0
+  for index, slot in slots {
+    invariant every done in slots[..index] { done.at <= latest }
+    invariant is_in_order(slots[..index])
+    invariant every done in 0..index { replaces_what_is_served(move, slots, done) }
+    invariant every question: Question {
+      every now in latest..=forever {
+        served(move.zone, changes_of(slots[..index]), question, now)
+          == (published.get(question) else move.zone.reply(question))
+      }
+    }
+
+    if slot.at < latest { return false }
+    latest = slot.at
+    change = slot.step.edit else continue
+    question = change.after.question
+    current = published.get(question) else move.zone.reply(question)
+    if change.before != current or not move.owns(question.name) { return false }
+    published[question] = change.after
+  }
+
+  true
 }
 
 fn is_kept_working(move: Move, history: History, service: Service) -> Bool {

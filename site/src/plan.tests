@@ -1,13 +1,20 @@
-import ./fixtures { a, everything, move_of, new_ip, old_ip, only_website, shared_hosting }
-import ./steps { Edit, Purpose, Step }
+import ./fixtures { a, everything, move_of, new_ip, old_ip, only_website, other_ip, shared_hosting }
+import ./steps { Purpose, Step }
 
 const start = 600_000
 
 fn slots_of(move: Move) -> List<Slot> { plan_for(move, start - 1).slots }
 
-// The same checklist, with one kind of step taken at another time.
+// The same checklist, with one kind of step taken at another time. Any step that's then out of
+// order is brought forward with it.
 fn retimed(slots: [Slot], purpose: Purpose, at: Instant) -> List<Slot> {
-  slots.map(slot => if slot.step.purpose == purpose { Slot { ..slot, at } } else { slot })
+  slots.map(slot => {
+    if Int(slot.step.purpose) <= Int(purpose) {
+      Slot { ..slot, at: min(slot.at, at) }
+    } else {
+      slot
+    }
+  })
 }
 
 test "a plan says when both servers have to run, and whether the account can close" {
@@ -52,8 +59,43 @@ test "closing an account that holds the mail is refused" {
 test "a step that breaks mail is refused, even if the next one mends it in the same second" {
   move = move_of(only_website, shared_hosting())
   before = move.zone.reply(dns.host("mail.a.test"))
-  step = Step { purpose: :pin, edit: Edit { before, after: a("mail.a.test", new_ip) } }
-  expect check(move, [Slot { step, allowed_at: 0, at: start }] + slots_of(move)) is none
+  (address, is_harmless) = each((new_ip, false), (old_ip, true))
+  after = a("mail.a.test", address)
+  detour = [Edit { before, after }, Edit { before: after, after: before }].map(it => Slot {
+    step: Step { purpose: :pin, edit: it },
+    allowed_at: 0,
+    at: start,
+  })
+
+  expect (check(move, detour + slots_of(move)) is not none) == is_harmless
+}
+
+test "a step is refused if the lines that it removes aren't the ones being served" {
+  move = move_of(everything, shared_hosting())
+  var slots = slots_of(move)
+  after = a("a.test", new_ip, lifetime: 300)
+  (before, is_served) = each(
+    (a("a.test", old_ip, lifetime: 300), true),
+    (a("a.test", old_ip, lifetime: 14_400), false),
+    (a("a.test", other_ip, lifetime: 300), false),
+    (a("www.a.test", old_ip, lifetime: 300), false),
+  )
+  slots[2].step = Step { purpose: :switch, edit: Edit { before, after } }
+  expect (check(move, slots) is not none) == is_served
+}
+
+test "a step that changes somebody else's record is refused" {
+  (name, is_hers) = each(("shop.a.test", true), ("shop.b.test", false))
+  move = move_of(everything, shared_hosting() + [a(name, other_ip)])
+  change = Edit { before: a(name, other_ip), after: a(name, other_ip, lifetime: 300) }
+  slot = Slot { step: Step { purpose: :shorten, edit: change }, allowed_at: 0, at: start }
+  expect (check(move, [slot] + slots_of(move)) is not none) == is_hers
+}
+
+test "a link whose ticks are out of order gets no plan" {
+  move = move_of(everything, shared_hosting())
+  expect plan_for(Move { ..move, ticks: [start, start] }, start) succeeds
+  expect plan_for(Move { ..move, ticks: [start, start - 1] }, start) fails :failed_check
 }
 
 test "a checklist is refused while a name is unmarked, unless it has been begun" {

@@ -38,6 +38,14 @@ pub fn kinds(record: Record) -> Text {
 
 // The lines to remove and the lines to add, to turn one record into another.
 pub fn difference(before: Record, after: Record) -> (List<Line>, List<Line>) {
+  // Only lines that are there are removed, only new ones are added, and that gives just `after`.
+  claim every line in result.0 { lines(before).has(line) }
+  claim every line in result.1 { not lines(before).has(line) }
+  claim every line: Line {
+    lines(after).has(line)
+      == (result.1.has(line) or (lines(before).has(line) and not result.0.has(line)))
+  }
+
   (old_lines, new_lines) = (lines(before), lines(after))
   (
     old_lines.filter(line => not new_lines.has(line)),
