@@ -4,7 +4,7 @@ import ./caches { History, Instant, forever, may_reach, may_visit, served }
 import ./dns { Place, Question, Record, Zone, max_hops, resolves }
 import ./move { Move, Obstacle, Service, is_original, is_settled }
 import ./schedule { Slot, changes_of, history_of, schedule, whole_minute }
-import ./steps { Edit, steps_for }
+import ./steps { Edit, Purpose, steps_for }
 import ./zone_text { Line, difference, lines }
 
 // Both servers have to run from `overlap_from` until `drained_at`.
@@ -68,15 +68,25 @@ pub type Plan {
     service.is_moving()
       and may_visit(@history, service.question(), @move.new_addresses, @overlap_from)
   }
-  // The old server stays on until the overlap ends, and the account stays open if anything is left
-  // in it.
-  claim every slot in @slots {
-    if slot.step.purpose is :retire | :close_account { slot.at >= @drained_at }
+  // The new server is made ready before the first switch, and before anyone can be sent there.
+  claim any index, slot in @slots {
+    slot.step.purpose == :ready
+      and slot.at <= @overlap_from
+      and every earlier in @slots[..index] { earlier.step.purpose != :switch }
   }
+  // The old server stays on until the overlap ends, and what reached it is copied only after that.
   claim every slot in @slots {
-    if slot.step.purpose == :close_account { @closes_account }
+    if slot.step.purpose is :collect | :retire | :close_account { slot.at >= @drained_at }
   }
-  claim if @closes_account { is_account_empty(@move, @old_addresses) }
+  claim any slot in @slots { slot.step.purpose == :collect }
+  // The last step closes the account or turns off what has moved, and no other step does either.
+  claim @slots.last() is some(slot)
+    and slot.step.purpose == if @closes_account { :close_account } else { :retire }
+  claim every index in 0..@slots.size - 1 {
+    @slots[index].step.purpose is not :retire | :close_account
+  }
+  // The account is closed if nothing is left in it, and otherwise it stays open.
+  claim @closes_account == is_account_empty(@move, @old_addresses)
 
 spec fn is_in_order(slots: [Slot]) -> Bool {
   every later in 0..slots.size {
@@ -231,12 +241,13 @@ fn check(move: Move, slots: List<Slot>) -> Plan? {
   if not move.services.all(service => is_kept_working(move, history, service)) { return none }
 
   (overlap_from, drained_at) = overlap(move, history, old_addresses)
-  ends_too_soon =
-    slots.any(it => it.step.purpose is :retire | :close_account and it.at < drained_at)
-  if drained_at == forever or overlap_from > drained_at or ends_too_soon { return none }
+  if drained_at == forever or overlap_from > drained_at { return none }
 
-  closes_account = slots.any(slot => slot.step.purpose == :close_account)
-  if closes_account and not is_nothing_left(move, old_addresses) { return none }
+  closes_account = is_nothing_left(move, old_addresses)
+  if not is_ready_by(slots, overlap_from) or not ends_well(slots, drained_at, closes_account) {
+    return none
+  }
+
   Plan { move, slots, history, old_addresses, overlap_from, drained_at, closes_account }
 }
 
@@ -269,6 +280,20 @@ fn can_be_followed(move: Move, slots: [Slot]) -> Bool {
   }
 
   true
+}
+
+fn is_ready_by(slots: [Slot], overlap_from: Instant) -> Bool {
+  index = slots.find_where(slot => slot.step.purpose is :ready | :switch) else return false
+  slots[index].step.purpose == :ready and slots[index].at <= overlap_from
+}
+
+fn ends_well(slots: [Slot], drained_at: Instant, closes_account: Bool) -> Bool {
+  last = slots.last() else return false
+  ending: Purpose = if closes_account { :close_account } else { :retire }
+  last.step.purpose == ending
+    and slots[..slots.size - 1].all(slot => slot.step.purpose is not :retire | :close_account)
+    and slots.any(slot => slot.step.purpose == :collect)
+    and slots.all(slot => not slot.step.purpose.ends_move() or slot.at >= drained_at)
 }
 
 fn is_kept_working(move: Move, history: History, service: Service) -> Bool {
@@ -347,7 +372,7 @@ spec fn spans_the_overlap(
 }
 
 fn is_nothing_left(move: Move, old_addresses: [Addr]) -> Bool {
-  claim if result { is_account_empty(move, old_addresses) }
+  claim result == is_account_empty(move, old_addresses)
 
   for service in move.services {
     if service.fate == :staying { return false }

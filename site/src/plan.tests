@@ -1,5 +1,5 @@
 import ./fixtures { a, everything, move_of, new_ip, old_ip, only_website, other_ip, shared_hosting }
-import ./steps { Purpose, Step }
+import ./steps { Step }
 
 const start = 600_000
 
@@ -15,6 +15,10 @@ fn retimed(slots: [Slot], purpose: Purpose, at: Instant) -> List<Slot> {
       slot
     }
   })
+}
+
+fn without(slots: [Slot], purpose: Purpose) -> List<Slot> {
+  slots.filter(slot => slot.step.purpose != purpose)
 }
 
 test "a plan says when both servers have to run, and whether the account can close" {
@@ -54,6 +58,32 @@ test "closing an account that holds the mail is refused" {
   move = move_of(only_website, shared_hosting())
   closing = Slot { step: Step { purpose: :close_account }, allowed_at: 0, at: start + 90_000 }
   expect check(move, slots_of(move) + [closing]) is none
+  expect check(move, without(slots_of(move), :retire) + [closing]) is none
+}
+
+test "a checklist is refused if it lacks a step at a hosting company" {
+  (fates, ending) = each((everything, Purpose.close_account), (only_website, Purpose.retire))
+  move = move_of(fates, shared_hosting())
+  expect check(move, without(slots_of(move), each(Purpose.ready, Purpose.collect, ending))) is none
+}
+
+test "two steps that are taken in the same second still have to be in the right order" {
+  move = move_of(everything, shared_hosting())
+  var slots = slots_of(move)
+  expect slots.map(slot => slot.step.purpose)
+    == [:shorten, :ready, :switch, :collect, :restore, :close_account]
+  slots[1].at = slots[2].at
+  expect check(move, slots) is not none
+
+  (first, second) = each((1, 2), (3, 5))
+  slots.swap(first, second)
+  expect check(move, slots) is none
+}
+
+test "an account that's empty isn't kept open" {
+  move = move_of(everything, shared_hosting())
+  retiring = Slot { step: Step { purpose: :retire }, allowed_at: 0, at: start + 90_000 }
+  expect check(move, without(slots_of(move), :close_account) + [retiring]) is none
 }
 
 test "a step that breaks mail is refused, even if the next one mends it in the same second" {
