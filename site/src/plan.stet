@@ -3,7 +3,7 @@ import addr { Addr }
 import ./caches { History, Instant, forever, may_reach, may_visit, served }
 import ./dns { Place, Question, Record, Zone, max_hops, resolves }
 import ./move { Move, Obstacle, Service, is_original, is_settled }
-import ./schedule { Slot, changes_of, history_of, schedule, whole_minute }
+import ./schedule { Slot, changes_of, history_of, is_well_timed, schedule, whole_minute }
 import ./steps { Edit, Purpose, steps_for }
 import ./zone_text { Line, difference, lines }
 
@@ -217,6 +217,9 @@ pub proof fn one_server_will_do_outside_the_overlap(plan: Plan, service: Service
 // The plan for a move, as it stands at `now`.
 pub fn plan_for(move: Move, now: Instant) -> Plan {
   claim if succeeds { result.move == move }
+  claim if succeeds {
+    every index in 0..result.slots.size { is_well_timed(move, result.slots, index, now) }
+  }
 
   check(move, schedule(move, steps_for(move), now)) else fail Obstacle.failed_check
 }

@@ -1,8 +1,8 @@
 // Ticking off a plan's steps. Each tick is a fact that the rest of the plan is timed from.
-import ./caches { Instant }
+import ./caches { Instant, forever }
 import ./move { Move, is_settled }
 import ./plan { Plan, plan_for }
-import ./schedule { Slot }
+import ./schedule { Slot, has_waited, is_well_timed }
 
 pub fn next_slot(plan: Plan) -> Slot? { plan.slots.get(plan.move.ticks.size) }
 
@@ -19,6 +19,26 @@ pub fn is_due(plan: Plan, now: Instant) -> Bool {
   slot.allowed_at <= now and (plan.move.ticks.last() else 0) <= now
 }
 
+// Whether the step after the ticked ones has waited long enough at `now`.
+spec fn has_next_waited(plan: Plan, now: Int) -> Bool {
+  opaque
+
+  index = plan.move.ticks.size
+  index < plan.slots.size
+    and has_waited(plan.move, plan.slots[..index], plan.slots[index].step.purpose, now)
+}
+
+proof fn is_due_once_it_has_waited(plan: Plan, now: Instant) {
+  spec index = plan.move.ticks.size
+
+  require index >= plan.slots.size or is_well_timed(plan.move, plan.slots, index, now)
+
+  claim if is_due(plan, now) and now < forever { has_next_waited(plan, now) }
+  claim if (plan.move.ticks.last() else 0) <= now and has_next_waited(plan, now - now % 60) {
+    is_due(plan, now)
+  }
+}
+
 // Records that the step at `index` was taken at `now`, if it's the next one and is due. Naming the
 // step keeps a second click, or a click in a second tab, from ticking the one after it.
 pub fn tick(edit move: Move, index: Size, now: Instant) -> Bool {
@@ -28,14 +48,40 @@ pub fn tick(edit move: Move, index: Size, now: Instant) -> Bool {
 
   claim if not result { move == old move }
   claim if result and index == 0 { is_settled(old move) }
+  claim move == Move { ..old move, ticks: move.ticks }
+
+  // No step can be ticked early, or without a plan.
+  claim if result {
+    plan_for(old move, now) returns _ and (old move.ticks.last() else 0) <= now
+  }
+
+  claim if plan_for(old move, now) returns plan {
+    if result and now < forever { has_next_waited(plan, now) }
+  }
+
+  // The next step can be ticked from the first whole minute that isn't early.
+  claim if plan_for(old move, now) returns plan {
+    if index == old move.ticks.size
+        and (old move.ticks.last() else 0) <= now
+        and has_next_waited(plan, now - now % 60) {
+      result
+    }
+  }
 
   plan = plan_for(move, now) catch _ { return false }
-  if index != move.ticks.size or not is_due(plan, now) { return false }
+  if index != move.ticks.size { return false }
+  proof is_due_once_it_has_waited(plan, now)
+  if not is_due(plan, now) { return false }
   move.ticks.push(now)
   true
 }
 
 // Takes back the tick at `index`, if it's the latest.
 pub fn untick(edit move: Move, index: Size) {
+  spec was = old move.ticks
+
+  claim move == Move { ..old move, ticks: move.ticks }
+  claim move.ticks == if index + 1 == was.size { was[..index] } else { was }
+
   if index + 1 == move.ticks.size { move.ticks.truncate(index) }
 }

@@ -23,6 +23,14 @@ test "steps are ticked in order, once each, and not before they're due" {
   expect move.ticks == [start, start]
 }
 
+test "a wait that ends in the middle of a minute lasts until the next whole one" {
+  var move = Move { ..move_of(everything, shared_hosting()), ticks: [start + 1, start + 1] }
+  expect not tick(edit move, 2, start + each(14_400, 14_459))
+  expect tick(edit move, 2, start + 14_461)
+  expect not tick(edit move, 3, start + each(14_760, 14_819))
+  expect tick(edit move, 3, start + 14_820)
+}
+
 // The rest of this file carries out generated moves, with generated delays. Every time in them is
 // a whole number of minutes, so that a slow model can try each one.
 type Minutes = Int where 0 <= it <= 9

@@ -1,5 +1,5 @@
 // Gives each step a time. Like steps.stet, this only proposes, and plan.stet checks the result.
-import ./caches { Change, History, Instant, forever }
+import ./caches { Change, History, Instant, forever, may_visit }
 import ./move { Move }
 import ./steps { Purpose, Step }
 
@@ -37,6 +37,70 @@ pub fn history_of(move: Move, slots: [Slot]) -> History {
   History { zone: move.zone, changes }
 }
 
+// Whether a step has waited long enough at `now`, given when the `earlier` ones were taken. This is
+// the rule, and it shares nothing with the code below that works out the waits.
+pub spec fn has_waited(move: Move, earlier: [Slot], purpose: Purpose, now: Int) -> Bool {
+  match purpose {
+    :shorten | :create | :pin | :ready => true
+    :reroute => has_taken_effect(earlier, :create, now)
+    :switch => has_taken_effect(earlier, :create, now)
+      and has_taken_effect(earlier, :pin, now)
+      and has_taken_effect(earlier, :reroute, now)
+      and if move.pace == :patient {
+        has_taken_effect(earlier, :shorten, now) and (move.switch_not_before else 0) <= now
+      }
+    :collect | :restore | :retire | :close_account =>
+      has_drained(move, history_of(move, earlier), now)
+  }
+}
+
+// Whether the previous lifetime has passed, of each record that such a step replaced.
+spec fn has_taken_effect(slots: [Slot], purpose: Purpose, now: Int) -> Bool {
+  every slot in slots {
+    if slot.step.purpose == purpose { slot.at + (slot.step.edit?.before.lifetime else 0) <= now }
+  }
+}
+
+// Whether no cached record can lead a moving service to the old server, at `now` or ever after.
+spec fn has_drained(move: Move, history: History, now: Int) -> Bool {
+  every service in move.services {
+    every later in now..forever {
+      if service.is_moving() {
+        not may_visit(history, service.question(), move.old_addresses(), later)
+      }
+    }
+  }
+}
+
+// Whether `at` is the first whole minute at which a step has waited long enough.
+spec fn is_first_chance(move: Move, earlier: [Slot], purpose: Purpose, at: Int) -> Bool {
+  every now in 0..forever {
+    if now >= at {
+      has_waited(move, earlier, purpose, now)
+    } else {
+      now % 60 != 0 or not has_waited(move, earlier, purpose, now)
+    }
+  }
+}
+
+// Whether the step at `index` is allowed at its first chance, and is either at its tick, or at the
+// first minute after `now` that's allowed and isn't before the step above it.
+pub spec fn is_well_timed(move: Move, slots: [Slot], index: Int, now: Int) -> Bool {
+  require 0 <= index < slots.size
+
+  slot = slots[index]
+  soonest = max(
+    max(slot.allowed_at, min(now + 1, forever)),
+    if index > 0 { slots[index - 1].at } else { 0 },
+  )
+  is_first_chance(move, slots[..index], slot.step.purpose, slot.allowed_at)
+    and if index < move.ticks.size {
+      slot.at == move.ticks[index]
+    } else {
+      soonest <= slot.at < soonest + 60 and (slot.at % 60 == 0 or slot.at == forever)
+    }
+}
+
 // Whether a step has to wait until the record that an earlier step replaced has left every cache.
 table waits_for(later: Purpose, earlier: Purpose, is_patient: Bool) -> Bool {
   :reroute | :create                     | _    => true
@@ -52,6 +116,8 @@ pub fn Slot.takes_effect_at(self) -> Instant {
 
 // The first moment from which no moving service can lead to the old server.
 fn drained_at(move: Move, history: History) -> Instant {
+  claim every now in 0..forever { has_drained(move, history, now) == (now >= result) }
+
   move.moving().map(service => history.last_arrival(service.question(), move.old_addresses())).max()
     else 0
 }
@@ -64,6 +130,8 @@ pub fn awaited(move: Move, purpose: Purpose, earlier: [Slot]) -> Slot? {
 }
 
 fn allowed_at(move: Move, purpose: Purpose, earlier: [Slot]) -> Instant {
+  claim is_first_chance(move, earlier, purpose, result)
+
   if purpose.ends_move() {
     return whole_minute(drained_at(move, history_of(move, earlier)))
   }
@@ -74,6 +142,9 @@ fn allowed_at(move: Move, purpose: Purpose, earlier: [Slot]) -> Instant {
 
 // A step that hasn't been ticked is always in the future, so one that's late pushes back the rest.
 pub fn schedule(move: Move, steps: [Step], now: Instant) -> List<Slot> {
+  claim result.map(slot => slot.step) == steps
+  claim every index in 0..result.size { is_well_timed(move, result, index, now) }
+
   var slots = List<Slot>()
   for index, step in steps {
     allowed = allowed_at(move, step.purpose, slots)
