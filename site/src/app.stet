@@ -11,6 +11,9 @@ import ./views/home { Home }
 import ./views/interview { Interview }
 import ./views/parts { Stage, link_to }
 
+// No screen can get around the rules in `desk.change` by saving a move itself.
+claim never uses Storage.set except [desk.add, desk.change, desk.delete]
+
 task open_handed_over_move {
   restart on router.fragment()
 

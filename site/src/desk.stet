@@ -5,7 +5,7 @@ import widgets/toasts
 import ./caches { Instant }
 import ./clock
 import ./move { Move }
-import ./progress
+import ./progress { has_no_early_tick, keeps_its_answers }
 
 pub data Case { key id: Int, move: Move }
 
@@ -28,17 +28,25 @@ pub fn add(move: Move) -> Int {
 }
 
 // Another tab may have deleted the case, and then nothing happens.
-fn change(id: Int, make_change: pure fn(edit Move)) {
-  @store.change(saved => {
-    if saved.cases.find_where(it => it.id == id) is some(index) {
-      make_change(edit saved.cases[index].move)
-    }
-  })
+fn Saved.change(edit self, id: Int, make_change: pure fn(edit Move)) {
+  // This is proved of every change that the page makes, including one that's added later.
+  claim @cases.size == old @cases.size
+  claim every index, case in old @cases {
+    if case.id != id { @cases[index] == case }
+  }
+
+  claim every index, case in old @cases { keeps_its_answers(case.move, @cases[index].move) }
+  claim every index, case in old @cases { has_no_early_tick(case.move, @cases[index].move) }
+
+  if @cases.find_where(it => it.id == id) is some(index) { make_change(edit @cases[index].move) }
 }
 
-// Once a step has been ticked the answers are fixed, since other answers would give other steps.
+fn change(id: Int, make_change: pure fn(edit Move)) {
+  @store.change(saved => saved.change(id, make_change))
+}
+
 pub fn answer(id: Int, make_change: pure fn(edit Move)) {
-  change(id, (edit move) => if move.ticks.is_empty() { make_change(edit move) })
+  change(id, (edit move) => progress.answer(edit move, make_change))
 }
 
 pub fn set_ticked(id: Int, index: Size, is_ticked: Bool) {
@@ -52,9 +60,8 @@ pub fn set_ticked(id: Int, index: Size, is_ticked: Bool) {
   })
 }
 
-// This changes no step, so it's allowed once the move is under way.
 pub fn put_off_switch(id: Int, until: Instant?) {
-  change(id, (edit move) => move.switch_not_before = until)
+  change(id, (edit move) => progress.put_off_switch(edit move, until))
 }
 
 pub action delete(id: Int) {

@@ -28,6 +28,29 @@ spec fn has_next_waited(plan: Plan, now: Int) -> Bool {
     and has_waited(plan.move, plan.slots[..index], plan.slots[index].step.purpose, now)
 }
 
+// A tick needs a plan, and can't be early or come before the tick above it.
+spec fn may_tick(move: Move, now: Instant) -> Bool {
+  opaque
+
+  plan_for(move, now) returns plan
+    and (move.ticks.last() else 0) <= now
+    and (now == forever or has_next_waited(plan, now))
+}
+
+// A change to a move may take ticks back, or add one that isn't early.
+pub spec fn has_no_early_tick(was: Move, changed: Move) -> Bool {
+  changed.ticks.is_prefix_of(was.ticks)
+    or (changed.ticks.last() is some(now)
+      and changed.ticks == was.ticks + [now]
+      and may_tick(was, now))
+}
+
+// Once a move is under way, only its ticks can change, and the hour for a patient switch.
+pub spec fn keeps_its_answers(was: Move, changed: Move) -> Bool {
+  hour = if was.pace == :patient { changed.switch_not_before } else { was.switch_not_before }
+  was.ticks.is_empty() or changed == Move { ..was, ticks: changed.ticks, switch_not_before: hour }
+}
+
 proof fn is_due_once_it_has_waited(plan: Plan, now: Instant) {
   spec index = plan.move.ticks.size
 
@@ -50,14 +73,7 @@ pub fn tick(edit move: Move, index: Size, now: Instant) -> Bool {
   claim if result and index == 0 { is_settled(old move) }
   claim move == Move { ..old move, ticks: move.ticks }
 
-  // No step can be ticked early, or without a plan.
-  claim if result {
-    plan_for(old move, now) returns _ and (old move.ticks.last() else 0) <= now
-  }
-
-  claim if plan_for(old move, now) returns plan {
-    if result and now < forever { has_next_waited(plan, now) }
-  }
+  claim if result { may_tick(old move, now) }
 
   // The next step can be ticked from the first whole minute that isn't early.
   claim if plan_for(old move, now) returns plan {
@@ -84,4 +100,24 @@ pub fn untick(edit move: Move, index: Size) {
   claim move.ticks == if index + 1 == was.size { was[..index] } else { was }
 
   if index + 1 == move.ticks.size { move.ticks.truncate(index) }
+}
+
+// Once a step has been ticked the answers are fixed, since other answers would give other steps.
+// Nor is an answer a way to tick one.
+pub fn answer(edit move: Move, make_change: pure fn(edit Move)) {
+  claim if not old move.ticks.is_empty() { identical(move, old move) }
+  claim move.ticks == old move.ticks
+
+  if move.ticks.is_empty() { make_change(edit move) }
+}
+
+// A patient move has the same steps whatever hour is chosen, so that's allowed once it's under way.
+// The soonest may not.
+pub fn put_off_switch(edit move: Move, until: Instant?) {
+  claim move == Move {
+    ..old move,
+    switch_not_before: if move.pace == :patient { until } else { old move.switch_not_before },
+  }
+
+  if move.pace == :patient { move.switch_not_before = until }
 }

@@ -57,15 +57,16 @@ pub fn paste_zone(zone: Str, moves_mail: Bool = true) -> BrowserTab {
   tab
 }
 
+// What the browser holds if this is its only move.
+pub fn saved_as(move: Move) -> Text {
+  `{"cases":[{"id":1,"move":` + json.encode(move) + `}],"next_id":2}`
+}
+
 // Opens the plan of a move that's saved already. A test's clock starts at 9:00 on March 1, 2027.
 pub fn open_plan(move: Move) -> BrowserTab {
   tab = open_blank_tab()
   tab.set_time_zone("UTC")
-  tab.store(
-    :local,
-    "moves",
-    `{"next_id": 2, "cases": [{"id": 1, "move": ` + json.encode(move) + "}]}",
-  )
+  tab.store(:local, "moves", saved_as(move))
   tab.visit("/?move=1&stage=plan")
   tab
 }

@@ -5,7 +5,7 @@ import ../fixtures {
   a, cname, everything, move_of, mx, old_ip, only_website, panel_zone, shared_hosting,
 }
 import ../move { Fate, Move }
-import ../visits { begin, give_destination, give_shared_hosting, open_plan, paste_zone }
+import ../visits { begin, give_destination, give_shared_hosting, open_plan, paste_zone, saved_as }
 
 with test_tabs
 
@@ -141,6 +141,44 @@ test "the answers are fixed while a step is ticked, and only the latest tick can
   tab.click(shorten)
   tab.click("What's moving")
   expect not tab.is_disabled("Website: Staying")
+}
+
+test "a tab that hasn't heard of another's tick still can't change an answer" {
+  (stage, control) = each(
+    ("What's moving", "Incoming mail: Staying"),
+    ("Records", "Forget www.a.test"),
+    ("New server", "Yes, in the old account"),
+  )
+  move = move_of(everything, shared_hosting())
+  tab = open_plan(move)
+  tab.click(stage)
+
+  is_ticked = each(true, false)
+  saved = saved_as(Move { ..move, ticks: if is_ticked { [1_803_891_600] } else { [] } })
+  tab.store(:local, "moves", saved, is_heard: false)
+  tab.click(control)
+  expect (tab.stored(:local, "moves") == saved) == is_ticked
+}
+
+test "a tab that hasn't heard of a change of pace can't give a begun move other steps" {
+  move = move_of(everything, shared_hosting())
+  tab = open_plan(move)
+  saved = saved_as(Move { ..move, pace: :soonest, ticks: [1_803_891_600] })
+  tab.store(:local, "moves", saved, is_heard: false)
+  tab.type("Not before", "2027-03-06T23:00")
+  tab.press("enter")
+  tab.reload()
+  expect tab.texts(css(".done .headline")) == [ready]
+  expect tab.stored(:local, "moves") == saved
+}
+
+test "a tab that hasn't heard that a tick was taken back can't tick the step after it" {
+  move = move_of(everything, shared_hosting())
+  tab = open_plan(move)
+  tab.click(shorten)
+  tab.store(:local, "moves", saved_as(move), is_heard: false)
+  tab.click(ready)
+  expect tab.stored(:local, "moves") == saved_as(move)
 }
 
 test "two tabs work through one checklist" {
