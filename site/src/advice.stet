@@ -144,7 +144,7 @@ fn reason_to_wait(plan: Plan, index: Size) -> Text {
   earlier = awaited(plan.move, slot.step.purpose, plan.slots[..index])
   if earlier is some(cause)
       and cause.step.edit is some(change)
-      and whole_minute(cause.takes_effect_at()) == slot.allowed_at {
+      and whole_minute(cause.takes_effect_at(plan.move)) == slot.allowed_at {
     return match cause.step.purpose {
       :shorten => "for the shorter lifetime of {subject(plan.move, change)} to take effect"
       :create => "for caches to forget that {subject(plan.move, change)} didn't exist"

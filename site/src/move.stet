@@ -97,6 +97,16 @@ pub fn Move.rename_mail_apps(edit self, name: Str) {
 
 pub fn Move.owns(self, name: Str) -> Bool { dns.is_within(name, @domain) }
 
+// How long a cache may keep what the domain's wildcard said of a name that didn't exist.
+pub fn Move.wildcard_lifetime(self) -> Lifetime {
+  for record in @zone.records {
+    is_wildcard = record.question.name.strip_prefix("*.") == @domain
+    if is_wildcard and record.question.kind == :host { return record.lifetime }
+  }
+
+  0
+}
+
 // Every record that some service depends on, as far as the answers so far show.
 pub fn Move.questions(self) -> List<Question> {
   claim every question in result { is_spoken_for(self, question) }

@@ -1,11 +1,9 @@
 import ./diagram { diagram }
-import ./dns { Answer, MailHost, Place, Question, Record, host, mail }
-import ./fixtures { everything, ip, move_of, mx, old_ip, other_ip, shared_hosting }
+import ./dns { Place, Question, Record }
+import ./drawn { Case, start }
+import ./fixtures { everything, move_of, shared_hosting }
 import ./letters
-import ./move { Fate, Obstacle, Pace }
 import ./timeline
-
-const start = 600_000
 
 test "steps are ticked in order, once each, and not before they're due" {
   var move = move_of(everything, shared_hosting())
@@ -33,80 +31,6 @@ test "a wait that ends in the middle of a minute lasts until the next whole one"
 
 // The rest of this file carries out generated moves, with generated delays. Every time in them is
 // a whole number of minutes, so that a slow model can try each one.
-type Minutes = Int where 0 <= it <= 9
-
-table Label | name_text: Str {
-  apex      | "a.test"
-  www       | "www.a.test"
-  imap      | "mail.a.test"
-  web       | "web.a.test"
-  ftp       | "ftp.a.test"
-  outside   | "edge.b.test"
-}
-
-type Target = old_server | other_server | both | alias(Label)
-data Line { target: Target, lifetime: Minutes }
-
-data Case {
-  lines: [Line; 6],
-  mail_hosts: [Label?; 2],
-  // The mail host of lists.a.test, if it has one.
-  list_host: Label?,
-  mail_lifetime: Minutes,
-  fates: [Fate; 4],
-  // What's said of the names that turn out to be unmarked.
-  marks: [Fate; 3],
-  pace: Pace,
-  delays: List<Minutes>,
-}
-
-fn Case.move(self) -> Move {
-  var records = List<Record>()
-  for index, label in Label.all {
-    answer: Answer = match @lines[index].target {
-      :alias(other) if label != :apex => :alias(other.name_text)
-      :other_server => :addresses([ip(other_ip)])
-      :both => :addresses([ip(old_ip), ip(other_ip)])
-      else => :addresses([ip(old_ip)])
-    }
-
-    records.push(Record {
-      question: host(label.name_text),
-      answer,
-      lifetime: @lines[index].lifetime * 60,
-    })
-  }
-
-  hosts =
-    @mail_hosts.filter_map(label => label.map(it => MailHost { priority: 10, name: it.name_text }))
-  answer: Answer = if hosts.is_empty() { :nothing } else { :mail_hosts(hosts) }
-  records.push(Record { question: mail("a.test"), answer, lifetime: @mail_lifetime * 60 })
-
-  if @list_host is some(label) {
-    records.push(mx("lists.a.test", [label.name_text], lifetime: 180))
-  }
-
-  var move = Move { ..move_of(@fates, records), pace: @pace, short_lifetime: 120 }
-  move.zone.missing_lifetime = 240
-  while move.unmarked().first() is some(question) {
-    move.add_service(question, @marks[move.services.size % 3])
-  }
-
-  move
-}
-
-fn Case.without_staying(self) -> Case {
-  var case = copy self
-  for edit fate in case.fates {
-    if fate is :staying | :elsewhere { fate = :moving }
-  }
-
-  for edit fate in case.marks {
-    if fate is :staying | :elsewhere { fate = :unused }
-  }
-
-  case
-}
 
 // Every record that a cache could hold at `now`, found by asking the name servers at each minute,
 // and at the last second of each. An answer is used until its lifetime has passed.

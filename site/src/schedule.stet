@@ -40,10 +40,12 @@ pub fn history_of(move: Move, slots: [Slot]) -> History {
 // Whether a step has waited long enough at `now`, given when the `earlier` ones were taken. This is
 // the rule, and it shares nothing with the code below that works out the waits.
 pub spec fn has_waited(move: Move, earlier: [Slot], purpose: Purpose, now: Int) -> Bool {
+  opaque
+
   match purpose {
     :shorten | :create | :pin | :ready => true
-    :reroute => has_taken_effect(earlier, :create, now)
-    :switch => has_taken_effect(earlier, :create, now)
+    :reroute => are_new_names_known(move, earlier, now)
+    :switch => are_new_names_known(move, earlier, now)
       and has_taken_effect(earlier, :pin, now)
       and has_taken_effect(earlier, :reroute, now)
       and if move.pace == :patient {
@@ -58,6 +60,13 @@ pub spec fn has_waited(move: Move, earlier: [Slot], purpose: Purpose, now: Int) 
 spec fn has_taken_effect(slots: [Slot], purpose: Purpose, now: Int) -> Bool {
   every slot in slots {
     if slot.step.purpose == purpose { slot.at + (slot.step.edit?.before.lifetime else 0) <= now }
+  }
+}
+
+// Whether no cache can still say that a created name doesn't exist, or give the wildcard's answer.
+spec fn are_new_names_known(move: Move, slots: [Slot], now: Int) -> Bool {
+  has_taken_effect(slots, :create, now) and every slot in slots {
+    if slot.step.purpose == :create { slot.at + move.wildcard_lifetime() <= now }
   }
 }
 
@@ -109,9 +118,11 @@ table waits_for(later: Purpose, earlier: Purpose, is_patient: Bool) -> Bool {
   _        | _                           | _    => false
 }
 
-// The moment from which no copy is left of the record that a step replaced.
-pub fn Slot.takes_effect_at(self) -> Instant {
-  min(@at + (@step.edit?.before.lifetime else 0), forever)
+// The moment from which no copy is left of the record that a step replaced. Until a name is
+// created, a wildcard answers for it, and those answers have to expire too.
+pub fn Slot.takes_effect_at(self, move: Move) -> Instant {
+  wildcard = if @step.purpose == :create { move.wildcard_lifetime() } else { 0 }
+  min(@at + max(@step.edit?.before.lifetime else 0, wildcard), forever)
 }
 
 // The first moment from which no moving service can lead to the old server.
@@ -126,7 +137,7 @@ fn drained_at(move: Move, history: History) -> Instant {
 pub fn awaited(move: Move, purpose: Purpose, earlier: [Slot]) -> Slot? {
   earlier
     .filter(slot => waits_for(purpose, slot.step.purpose, move.pace == :patient))
-    .max_by(slot => slot.takes_effect_at())
+    .max_by(slot => slot.takes_effect_at(move))
 }
 
 fn allowed_at(move: Move, purpose: Purpose, earlier: [Slot]) -> Instant {
@@ -137,7 +148,7 @@ fn allowed_at(move: Move, purpose: Purpose, earlier: [Slot]) -> Instant {
   }
 
   chosen = if purpose == :switch and move.pace == :patient { move.switch_not_before } else { none }
-  whole_minute(max(chosen else 0, awaited(move, purpose, earlier)?.takes_effect_at() else 0))
+  whole_minute(max(chosen else 0, awaited(move, purpose, earlier)?.takes_effect_at(move) else 0))
 }
 
 // A step that hasn't been ticked is always in the future, so one that's late pushes back the rest.

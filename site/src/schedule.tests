@@ -1,4 +1,6 @@
-import ./fixtures { a, everything, move_of, mx, no_mx, old_ip, only_website, shared_hosting }
+import ./fixtures {
+  a, everything, move_of, mx, no_mx, old_ip, only_website, other_ip, shared_hosting,
+}
 import ./steps { steps_for }
 
 // A whole minute, which is the first that can be planned a second before it.
@@ -37,6 +39,19 @@ test "a new name isn't used until caches have forgotten that it didn't exist" {
     [a("a.test", old_ip, lifetime: 60), no_mx("a.test")],
   )
   expect times(move)[..4] == [(:create, 0), (:reroute, 1800), (:ready, 1800), (:switch, 3600)]
+}
+
+test "nor is it used while a wildcard's answer for it may be cached" {
+  (lifetime, wait) = each((604_800, 604_800), (60, 1800))
+  move = move_of(
+    [:moving, :unused, :staying, :unused],
+    [
+      a("a.test", old_ip, lifetime: 60),
+      no_mx("a.test"),
+      a("*.a.test", other_ip, lifetime: lifetime),
+    ],
+  )
+  expect times(move)[..2] == [(:create, 0), (:reroute, wait)]
 }
 
 test "a chosen hour can put the switch off, but can't bring it forward" {

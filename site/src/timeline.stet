@@ -40,8 +40,8 @@ fn overlaps(a: Period, b: Period) -> Bool { max(a.from, b.from) < min(a.until, b
 fn minute_of(at: Instant) -> Instant { at - at % 60 }
 
 // A phase ends when a record is changed or its last old copy expires, until the move is over.
-fn phases_of(slots: [Slot], end: Instant) -> List<Period> {
-  edges = slots.flat_map(slot => [minute_of(slot.at), whole_minute(slot.takes_effect_at())])
+fn phases_of(move: Move, slots: [Slot], end: Instant) -> List<Period> {
+  edges = slots.flat_map(slot => [minute_of(slot.at), whole_minute(slot.takes_effect_at(move))])
   sorted: List<Instant> =
     without_repeats(edges.filter(edge => edge < end) + [0, end, forever]).sorted()
   List.filled_by(sorted.size - 1, i => Period { from: sorted[i], until: sorted[i + 1] })
@@ -82,7 +82,7 @@ fn record_lane(move: Move, subject: Str, slots: [Slot], phases: [Period]) -> Lan
   own = slots.filter(slot => slot.step.edit.map(it => advice.subject(move, it)) == subject)
   tones: List<Tone?> = phases.map(phase => {
     is_lingering =
-      own.any(it => overlaps(Period { from: it.at, until: it.takes_effect_at() }, phase))
+      own.any(it => overlaps(Period { from: it.at, until: it.takes_effect_at(move) }, phase))
     is_replaced = own.any(it => it.step.purpose != :shorten and it.at < phase.until)
     if not is_lingering { return none }
     if is_replaced { Tone.stale_copies } else { Tone.long_copies }
@@ -92,7 +92,7 @@ fn record_lane(move: Move, subject: Str, slots: [Slot], phases: [Period]) -> Lan
 }
 
 fn timeline_of(move: Move, slots: [Slot], end: Instant) -> Timeline {
-  (history, phases) = (history_of(move, slots), phases_of(slots, end))
+  (history, phases) = (history_of(move, slots), phases_of(move, slots, end))
   subjects =
     without_repeats(slots.filter_map(slot => slot.step.edit.map(it => advice.subject(move, it))))
   services = move.in_use().map(service => Lane {
@@ -148,7 +148,7 @@ pub fn shortcut(plan: Plan) -> Timeline {
     Slot { step: Step { purpose: :switch, edit: change }, allowed_at: at, at }
   })
 
-  end = slots.map(slot => slot.takes_effect_at()).max() else at
+  end = slots.map(slot => slot.takes_effect_at(plan.move)).max() else at
   timeline_of(plan.move, slots, whole_minute(end))
 }
 

@@ -19,7 +19,8 @@ pub fn lines(record: Record) -> List<Line> {
     :nothing => []
   }
 
-  values.map(((kind, value)) => Line {
+  // A link may hold a value twice, but a name server never does.
+  without_repeats(values).map(((kind, value)) => Line {
     name: record.question.name,
     lifetime: record.lifetime,
     kind,

@@ -1,0 +1,223 @@
+// Rehearses drawn moves a second at a time. Staff work from the words of the ticket note, on a name
+// server and a cache that are written here, and that share no code with the rules.
+import ./drawn { OddCase, Seconds, start }
+import ./dns
+import ./fixtures { a, cname, everything, move_of, mx, new_ip, no_mx, old_ip, only_website }
+import ./letters
+import ./move { Fate, Move, Pace, Service }
+import ./plan { Plan, plan_for }
+import ./progress { has_begun_switch, next_slot, put_off_switch, tick }
+import ./zone_text
+
+data Query { name: Text, is_mail: Bool }
+
+// Each value is a name to go on to, an address, or "nowhere".
+data Reply { values: List<Text>, lifetime: Int }
+
+// Its lines are as in "a.test 300 A 192.0.2.10".
+data NameServer { lines: List<Text>, missing_lifetime: Int }
+
+fn NameServer.fields_for(self, name: Str) -> List<List<Text>> {
+  @lines
+    .filter(line => line.starts_with("{name} "))
+    .map(line => line.words().list().map(word => "{word}"))
+}
+
+// As on a real server, the wildcard answers for any name that has no lines of its own.
+fn NameServer.reply(self, query: Query) -> Reply {
+  own = @fields_for(query.name)
+  found = (if own.is_empty() { @fields_for("*.a.test") } else { own }).filter(
+    fields => (fields[2] == "MX") == query.is_mail
+  )
+  if found.is_empty() {
+    values: List<Text> = [if query.is_mail { query.name } else { "nowhere" }]
+    return Reply { values, lifetime: @missing_lifetime }
+  }
+
+  Reply {
+    values: found.map(fields => fields[fields.size - 1]),
+    lifetime: found[0][1].to_int() else panic("not a lifetime"),
+  }
+}
+
+// Makes the changes that the note lists under its first step with no tick.
+fn NameServer.follow(edit self, note: Str) {
+  lines = note.lines()
+  first = lines.find_where(line => line.starts_with("[ ]")) else panic("no step is left")
+  for line in lines[first..] {
+    if line.is_empty() { break }
+    if line.strip_prefix("    - ") is some(removed) {
+      expect @lines.has(removed)
+      @lines.retain(it => it != removed)
+    } else if line.strip_prefix("    + ") is some(added) {
+      expect not @lines.has(added)
+      @lines.push(added)
+    }
+  }
+}
+
+// The replies to one query that somebody may hold, each with the last second at which they may.
+data Held { query: Query, current: Reply, replaced: List<(Reply, Int)> = [] }
+
+// Every query is asked every second, and every reply is kept for as long as it may be.
+data World { server: NameServer, cache: List<Held> }
+
+fn world_for(plan: Plan) -> World {
+  zone = plan.move.zone
+  lines = zone.records.flat_map(record => zone_text.lines(record).map(line => line.spelled()))
+  server = NameServer { lines, missing_lifetime: zone.missing_lifetime }
+  questions = zone.records.map(record => record.question)
+    + plan.slots.filter_map(slot => slot.step.edit?.after.question)
+  queries = Set.of(questions.map(it => query_for(it.name, it.kind == :mail)))
+  World { server, cache: queries.map(query => Held { query, current: server.reply(query) }) }
+}
+
+// Nobody asks for a wildcard by name.
+fn query_for(name: Str, is_mail: Bool) -> Query {
+  Query { name: name.replace("*", "anything"), is_mail }
+}
+
+// A reply that the server no longer gives was last asked for a second ago.
+fn World.ask_again(edit self, now: Int) {
+  for edit held in @cache {
+    reply = @server.reply(held.query)
+    if reply != held.current {
+      held.replaced.push((held.current, now - 1 + held.current.lifetime))
+      held.current = reply
+    }
+  }
+}
+
+fn World.has_expiry(self, now: Int) -> Bool {
+  @cache.any(held => held.replaced.any(it => it.1 == now - 1))
+}
+
+// Where a lookup can end at `now`, or with nothing cached if that's none.
+fn World.ends(self, query: Query, now: Int?, hops: Int = 12) -> List<Text> {
+  if hops == 0 { return ["nowhere"] }
+  held = @cache.first_where(it => it.query == query) else panic("an unknown name")
+  replies: List<Reply> = match now {
+    some(at) => held.replaced.filter(it => at <= it.1).map(it => it.0) + [held.current]
+    none => [@server.reply(query)]
+  }
+
+  replies.flat_map(reply => reply.values).flat_map(value => {
+    if value.ends_with(".test") {
+      @ends(query_for(value, false), now, hops: hops - 1)
+    } else {
+      [value]
+    }
+  })
+}
+
+fn World.servers_for(self, service: Service, now: Int?) -> Set<Text> {
+  Set.of(@ends(query_for(service.name, service.is_mail()), now))
+}
+
+// Ticks each step this long after it's allowed. Once the first is ticked, the hour for the switch
+// may be chosen again.
+fn rehearse(first_plan: Plan, delays: [Seconds], new_hour: Seconds?) {
+  var plan = copy first_plan, move = copy first_plan.move, world = world_for(first_plan)
+  untouched = world_for(first_plan)
+  var first_new: Int? = none, last_old = start - 1
+  var is_ready = false, is_off = false, sees_old = true
+
+  // It goes on after the last step, until any copy would have expired.
+  var now = start
+  while next_slot(plan) is not none or now <= (move.ticks.last() else start) + 3600 {
+    var has_changed = false
+    while next_slot(plan) is some(slot) {
+      index = move.ticks.size
+      if now == slot.allowed_at - 1 { expect not tick(edit move, index, now) }
+      if now < max(slot.allowed_at, move.ticks.last() else start) + (delays.get(index) else 0) {
+        break
+      }
+
+      world.server.follow(letters.ticket_note(plan_for(move, now), "UTC", at => "{at}"))
+      for service in move.staying() {
+        expect world.servers_for(service, none) == untouched.servers_for(service, none)
+      }
+
+      if slot.step.purpose == :switch and move.pace == :patient {
+        expect now >= (move.switch_not_before else 0)
+      }
+
+      expect tick(edit move, index, now)
+      if index == 0 and new_hour is some(seconds) { put_off_switch(edit move, now + seconds) }
+      plan = plan_for(move, now)
+      expect plan.slots.map(it => it.step) == first_plan.slots.map(it => it.step)
+
+      is_ready = is_ready or slot.step.purpose == :ready
+      is_off = is_off or slot.step.purpose is :collect | :retire | :close_account
+      has_changed = true
+    }
+
+    if has_changed { world.ask_again(now) }
+    if has_changed or world.has_expiry(now) {
+      sees_old = false
+      for service in move.in_use() {
+        (found, original) = (world.servers_for(service, now), untouched.servers_for(service, none))
+        if service.is_staying() {
+          expect found == original
+          continue
+        }
+
+        expect found.all(server => server == new_ip or original.has(server))
+        sees_old = sees_old or found.any(server => original.has(server))
+        if found.has(new_ip) and first_new is none { first_new = now }
+      }
+    }
+
+    if first_new is not none { expect is_ready }
+    if sees_old {
+      expect not is_off
+      last_old = now
+    }
+
+    now += 1
+  }
+
+  expect is_off
+  expect (plan.overlap_from, plan.drained_at) == (first_new else 0, last_old + 1)
+}
+
+test "a move can be carried out from its note, however late its steps are" (
+  case: OddCase,
+  delays: [Seconds; 12],
+  new_hour: Seconds?,
+) {
+  plan = plan_for(case.move(), start) catch obstacle {
+    expect obstacle is :nothing_moves | :dead_end(_)
+    return
+  }
+
+  rehearse(plan, delays, new_hour)
+}
+
+// Drawn moves seldom have all that's needed to create a name under a wildcard.
+test "so can the usual moves, with a wildcard and whichever record lasts longest" {
+  mail_record = each(mx("a.test", ["a.test"]), no_mx("a.test"))
+  records = [
+    a("a.test", old_ip),
+    cname("www.a.test", "a.test"),
+    mail_record,
+    cname("*.a.test", "a.test"),
+    cname("mail.a.test", "a.test"),
+  ]
+  fates: List<Fate> = each(
+    everything,
+    only_website,
+    [:moving, :moving, :staying, :unused],
+    [:staying, :staying, :moving, :moving],
+  )
+  var move = Move { ..move_of(fates, records), pace: each(Pace.patient, Pace.soonest) }
+  move.add_service(dns.host("*.a.test"), each(Fate.moving, Fate.staying))
+  (move.short_lifetime, move.zone.missing_lifetime) = (7, 31)
+
+  longest = each(0..records.size)
+  for index in 0..records.size {
+    move.zone.records[index].lifetime = if index == longest { 601 } else { 59 }
+  }
+
+  rehearse(plan_for(move, start), List.filled(20, each(0, 61)), 200)
+}
