@@ -2,10 +2,14 @@
 import ./dns { Question }
 import ./entries { spell_seconds }
 import ./move { Move }
-import ./plan { Plan }
+import ./plan { Plan, is_old_server_unused }
 import ./schedule { awaited, whole_minute }
 import ./steps { Edit, Step }
 import ./words { list_names, mention_all }
+
+// The only words that say that nothing can lead to the old server.
+const all_clear = "No cached record can send anyone there any more."
+const until_all_clear = "for the last answers that lead to the old server to expire"
 
 pub fn subject(move: Move, change: Edit) -> Text {
   question = change.after.question
@@ -30,6 +34,16 @@ pub fn headline(move: Move, step: Step) -> Text {
 }
 
 pub fn detail(plan: Plan, step: Step) -> Text {
+  // The step that closes the account gives the all clear only if that's true, and otherwise names
+  // each record that's left.
+  claim if step.purpose == :close_account and plan.closes_account {
+    result.ends_with(all_clear) == is_old_server_unused(plan)
+  }
+
+  claim if step.purpose == :close_account {
+    every left in plan.left_leading_to_old_server() { result.contains(left.name) }
+  }
+
   move = plan.move
   previous = spell_seconds(step.edit?.before.lifetime else 0)
   match step.purpose {
@@ -62,10 +76,10 @@ fn retiring(plan: Plan) -> Text {
 }
 
 fn closing(plan: Plan) -> Text {
+  claim if plan.closes_account { result.ends_with(all_clear) == is_old_server_unused(plan) }
+
   left = plan.left_leading_to_old_server()
-  if left.is_empty() {
-    return "Take a last backup first. No cached record can send anyone there any more."
-  }
+  if left.is_empty() { return "Take a last backup first. {all_clear}" }
 
   "Take a last backup first. Note that {are_left(left)}, where nothing will answer for the customer."
 }
@@ -126,6 +140,10 @@ pub data Wait { seconds: Int, reason: Text }
 
 // The wait between a step and the one before it, if there is one.
 pub fn wait_before(plan: Plan, index: Size) -> Wait? {
+  claim if result is some(wait) and plan.slots[index].step.purpose.ends_move() {
+    (wait.reason == until_all_clear) == is_old_server_unused(plan)
+  }
+
   if index == 0 { return none }
   slot = plan.slots[index]
   seconds = slot.allowed_at - whole_minute(plan.slots[index - 1].at)
@@ -136,9 +154,8 @@ pub fn wait_before(plan: Plan, index: Size) -> Wait? {
 fn reason_to_wait(plan: Plan, index: Size) -> Text {
   slot = plan.slots[index]
   if slot.step.purpose.ends_move() {
-    is_any_left = not plan.left_leading_to_old_server().is_empty()
-    if is_any_left { return "for the old answers for what has moved to expire" }
-    return "for the last answers that lead to the old server to expire"
+    if plan.is_all_clear() { return until_all_clear }
+    return "for the old answers for what has moved to expire"
   }
 
   earlier = awaited(plan.move, slot.step.purpose, plan.slots[..index])

@@ -79,6 +79,12 @@ pub type Plan {
     if slot.step.purpose is :collect | :retire | :close_account { slot.at >= @drained_at }
   }
   claim any slot in @slots { slot.step.purpose == :collect }
+  // No switch is left to make after such a step.
+  claim every later, slot in @slots {
+    if slot.step.purpose == :switch {
+      every earlier in @slots[..later] { not earlier.step.purpose.ends_move() }
+    }
+  }
   // The last step closes the account or turns off what has moved, and no other step does either.
   claim @slots.last() is some(slot)
     and slot.step.purpose == if @closes_account { :close_account } else { :retire }
@@ -179,7 +185,34 @@ pub fn Plan.left_leading_to_old_server(self) -> List<Question> {
     any now in @drained_at..forever { may_visit(@history, question, @old_addresses, now) }
   }
 
+  claim if @closes_account { result.is_empty() == is_old_server_unused(self) }
+
   @move.zone.given().filter(it => @history.last_arrival(it, @old_addresses) > @drained_at)
+}
+
+// Whether no record that was given, and no service in use, can lead to the old server once the
+// overlap is over. Mail may do so with no record of its own, or by a name that the plan creates.
+pub spec fn is_old_server_unused(plan: Plan) -> Bool {
+  opaque
+
+  every now in plan.drained_at..forever {
+    (every record in plan.move.zone.records {
+      record.answer == :nothing
+        or not may_visit(plan.history, record.question, plan.old_addresses, now)
+    })
+      and every service in plan.move.services {
+        service.fate == :unused
+          or not may_visit(plan.history, service.question(), plan.old_addresses, now)
+      }
+  }
+}
+
+pub fn Plan.is_all_clear(self) -> Bool {
+  claim result == is_old_server_unused(self)
+
+  @left_leading_to_old_server().is_empty()
+    and @move.staying()
+      .all(it => @history.last_arrival(it.question(), @old_addresses) <= @drained_at)
 }
 
 // The ends of the overlap as the page shows them, in whole minutes.
@@ -293,10 +326,11 @@ fn is_ready_by(slots: [Slot], overlap_from: Instant) -> Bool {
 fn ends_well(slots: [Slot], drained_at: Instant, closes_account: Bool) -> Bool {
   last = slots.last() else return false
   ending: Purpose = if closes_account { :close_account } else { :retire }
+  first = slots.find_where(slot => slot.step.purpose.ends_move()) else return false
   last.step.purpose == ending
     and slots[..slots.size - 1].all(slot => slot.step.purpose is not :retire | :close_account)
     and slots.any(slot => slot.step.purpose == :collect)
-    and slots.all(slot => not slot.step.purpose.ends_move() or slot.at >= drained_at)
+    and slots[first..].all(slot => slot.step.purpose.ends_move() and slot.at >= drained_at)
 }
 
 fn is_kept_working(move: Move, history: History, service: Service) -> Bool {

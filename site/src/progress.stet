@@ -11,7 +11,13 @@ pub fn has_begun_switch(plan: Plan) -> Bool {
 }
 
 // Once every switch has been ticked, the end of the overlap can't get any later.
-pub fn has_switched(plan: Plan) -> Bool { next_slot(plan)?.step.purpose.ends_move() else true }
+pub fn has_switched(plan: Plan) -> Bool {
+  claim every index, slot in plan.slots {
+    if result and slot.step.purpose == :switch { index < plan.move.ticks.size }
+  }
+
+  next_slot(plan)?.step.purpose.ends_move() else true
+}
 
 // Whether the next step may be taken now. A clock that has been set back counts as too soon.
 pub fn is_due(plan: Plan, now: Instant) -> Bool {

@@ -44,6 +44,8 @@ pub fn name_of(question: Question) -> Text {
 
 // As in "a, b and c".
 pub fn series(items: [Text]) -> Text {
+  claim every item in items { result.contains(item) }
+
   last = items.last() else return ""
   if items.size == 1 { last } else { "{items[..items.size - 1].join(", ")} and {last}" }
 }
@@ -56,7 +58,11 @@ pub fn mentions(services: [Service]) -> List<Text> {
 
 pub fn mention_all(services: [Service]) -> Text { series(mentions(services)) }
 
-pub fn list_names(questions: [Question]) -> Text { series(questions.map(name_of)) }
+pub fn list_names(questions: [Question]) -> Text {
+  claim every question in questions { result.contains(question.name) }
+
+  series(questions.map(name_of))
+}
 
 // What stands in the way of a plan, and what to do about it.
 pub fn explain(obstacle: Obstacle, domain: Str) -> Text {

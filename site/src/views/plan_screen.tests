@@ -2,7 +2,7 @@ import codec
 import test_tabs { BrowserTab, css, open_blank_tab, open_tab, wait }
 import ../dns
 import ../fixtures {
-  a, cname, everything, move_of, mx, old_ip, only_website, panel_zone, shared_hosting,
+  a, cname, everything, move_of, mx, no_mx, old_ip, only_website, panel_zone, shared_hosting,
 }
 import ../move { Fate, Move }
 import ../visits { begin, give_destination, give_shared_hosting, open_plan, paste_zone, saved_as }
@@ -321,6 +321,16 @@ test "the all clear is given unless a record is left, such as one that www used 
   move.zone.put(cname("www.a.test", "web.a.test"))
   expect last_step(open_plan(move))
     == "Take a last backup first. Note that web.a.test is left leading to the old server, where nothing will answer for the customer."
+}
+
+test "the last wait doesn't give the all clear while mail with no MX record stays behind" {
+  records = [a("a.test", old_ip), no_mx("a.test")]
+  (fate, reason) = each(
+    (Fate.moving, "for the last answers that lead to the old server to expire."),
+    (Fate.staying, "for the old answers for what has moved to expire."),
+  )
+  tab = open_plan(move_of([:moving, :unused, fate, :unused], records))
+  expect tab.texts(css(".wait")).last() == "Wait 5 minutes {reason}"
 }
 
 // As the page saved it before it asked about other names, with a step ticked at 9:00.
