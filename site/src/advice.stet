@@ -87,9 +87,18 @@ fn closing(plan: Plan) -> Text {
 // What becomes of the names that no step looks after. The plan screen and the ticket note both
 // show all of these.
 pub fn warnings(plan: Plan) -> List<Text> {
+  claim every name in plan.move.untended() {
+    any text in result { text.contains(name.name) }
+  }
+
   (move, left) = (plan.move, plan.left_leading_to_old_server())
   var groups = Map<(Bool, Bool), List<Question>>()
-  for name in move.untended() {
+  untended = move.untended()
+  for index, name in untended {
+    invariant every done in untended[..index] {
+      any _, names in groups { names.has(done) }
+    }
+
     groups.get_or_insert((move.service_for(name) is not none, left.has(name)), []).push(name)
   }
 
@@ -97,6 +106,8 @@ pub fn warnings(plan: Plan) -> List<Text> {
 }
 
 fn warning(names: [Question], is_marked: Bool, is_left: Bool) -> Text {
+  claim every name in names { result.contains(name.name) }
+
   (is_one, verb) = (names.size == 1, is_or_are(names))
   reason = if is_marked {
     "{verb} marked as not used"

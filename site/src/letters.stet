@@ -8,6 +8,11 @@ import ./zone_text
 
 // `when` writes a time as the reader's device does, and `zone` names that device's time zone.
 pub fn ticket_note(plan: Plan, zone: Str, when: fn(Instant) -> Text) -> Text {
+  // It has every warning that the plan screen shows: those at the top, and those in the steps.
+  claim if not plan.closes_account { result.contains("DO NOT close the old account.") }
+  claim every warning in advice.warnings(plan) { result.contains(warning) }
+  claim every slot in plan.slots { result.contains(advice.detail(plan, slot.step)) }
+
   move = plan.move
   var lines: List<Text> = [
     "Move of {move.domain}. Times are for {zone}.",
@@ -20,8 +25,19 @@ pub fn ticket_note(plan: Plan, zone: Str, when: fn(Instant) -> Text) -> Text {
     },
     "If a step is late, put off every later one by as much.",
   ]
-  for warning in advice.warnings(plan) { lines.extend(["", warning]) }
+  warnings = advice.warnings(plan)
+  for index, warning in warnings {
+    invariant every done in warnings[..index] { lines.has(done) }
+
+    lines.extend(["", warning])
+  }
+
   for index, slot in plan.slots {
+    invariant every warning in warnings { lines.has(warning) }
+    invariant every done in plan.slots[..index] {
+      any line in lines { line.contains(advice.detail(plan, done.step)) }
+    }
+
     lines.push("")
     if advice.wait_before(plan, index) is some(wait) {
       lines.extend(["Wait {spell_seconds(wait.seconds)} {wait.reason}.", ""])
@@ -37,10 +53,18 @@ pub fn ticket_note(plan: Plan, zone: Str, when: fn(Instant) -> Text) -> Text {
     }
   }
 
+  joined(lines)
+}
+
+fn joined(lines: [Text]) -> Text {
+  claim every line in lines { result.contains(line) }
+
   lines.join("\n")
 }
 
 pub fn customer_message(plan: Plan, zone: Str, when: fn(Instant) -> Text) -> Text {
+  claim if not plan.closes_account { result.contains("Please keep your old account") }
+
   move = plan.move
   var paragraphs: List<Text> = [
     if move.customer.is_empty() { "Hello," } else { "Hello {move.customer}," },
