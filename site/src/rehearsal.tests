@@ -7,6 +7,7 @@ import ./letters
 import ./move { Fate, Move, Pace, Service }
 import ./plan { Plan, plan_for }
 import ./progress { has_begun_switch, next_slot, put_off_switch, tick }
+import ./words
 import ./zone_text
 
 data Query { name: Text, is_mail: Bool }
@@ -179,6 +180,50 @@ fn rehearse(first_plan: Plan, delays: [Seconds], new_hour: Seconds?) {
 
   expect is_off
   expect (plan.overlap_from, plan.drained_at) == (first_new else 0, last_old + 1)
+  expect_true_words(first_plan, world, untouched)
+}
+
+// Compares what the note said at the start with where each name leads once the move is over.
+fn expect_true_words(plan: Plan, world: World, untouched: World) {
+  move = plan.move
+  note = letters.ticket_note(plan, "UTC", at => "{at}")
+  old_server = move.moving().flat_map(it => untouched.ends(query_for(it.name, it.is_mail()), none))
+
+  var is_any_left = move.staying().any(service => {
+    world.servers_for(service, none).any(server => old_server.has(server))
+  })
+
+  for record in move.zone.records {
+    if record.answer == :nothing { continue }
+    servers = world.ends(query_for(record.question.name, record.question.kind == :mail), none)
+    is_left = servers.any(server => old_server.has(server))
+    is_any_left = is_any_left or is_left
+
+    name = words.name_of(record.question)
+    if plan.closes_account {
+      expect names_in(note.lines().last() else "").has(name) == is_left
+    }
+
+    for line in note.lines() {
+      if not line.starts_with("Not looked after") or not names_in(line).has(name) { continue }
+      expect line.ends_with("left leading to the old server.") == is_left
+      expect is_left or servers.has(new_ip)
+    }
+  }
+
+  expect note.contains("No cached record") == (plan.closes_account and not is_any_left)
+  expect not (is_any_left and note.contains("the last answers that lead to the old server"))
+}
+
+// Each is as in "www.a.test" or "mail for a.test".
+fn names_in(sentence: Str) -> List<Text> {
+  sentence
+    .replace(",", "")
+    .replace("mail for ", "mail_for_")
+    .words()
+    .list()
+    .filter(word => word.ends_with(".test"))
+    .map(word => word.replace("_", " "))
 }
 
 test "a move can be carried out from its note, however late its steps are" (

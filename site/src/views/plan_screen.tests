@@ -1,10 +1,13 @@
 import codec
 import test_tabs { BrowserTab, css, open_blank_tab, open_tab, wait }
 import ../dns
+import ../drawn { OddCase }
 import ../fixtures {
   a, cname, everything, move_of, mx, no_mx, old_ip, only_website, panel_zone, shared_hosting,
 }
+import ../letters
 import ../move { Fate, Move }
+import ../plan { plan_for }
 import ../visits { begin, give_destination, give_shared_hosting, open_plan, paste_zone, saved_as }
 
 with test_tabs
@@ -312,6 +315,31 @@ test "the ticket note has every warning that the screen shows" {
   note = copy_of(tab, "Ticket note")
   expect not warnings.is_empty()
   for warning in warnings { expect note.lines().has(warning) }
+}
+
+test "the screen and the note say the same of a drawn move" (case: OddCase, is_begun: Bool) {
+  var move = case.move()
+  if is_begun {
+    move.services.retain(service => service.fate != :unused)
+    move.ticks = [1_803_891_600]
+  }
+
+  plan = plan_for(move, 1_803_891_600) catch _ { return }
+  note = letters.ticket_note(plan, "UTC", at => "{at}").lines()
+  tab = open_plan(move)
+  expect answer(tab).starts_with("Keep it open") == note[3].starts_with("DO NOT close")
+  for (selector, opening) in [(".finding", "Not looked after"), (".wait", "Wait ")] {
+    expect tab.texts(css(selector)).join("\n")
+      == note.filter(it => it.starts_with(opening)).join("\n")
+  }
+
+  for (selector, opening) in [("del code", "    - "), ("ins code", "    + ")] {
+    expect tab.texts(css(selector)).join("\n")
+      == note.filter_map(it => it.strip_prefix(opening)).join("\n")
+  }
+
+  details = tab.texts(css(".how .hint"))
+  expect details.size == plan.slots.size and details.all(detail => note.has("    {detail}"))
 }
 
 test "the all clear is given unless a record is left, such as one that www used to point to" {
