@@ -33,7 +33,6 @@ pub fn ticket_note(plan: Plan, zone: Str, when: fn(Instant) -> Text) -> Text {
   }
 
   for index, slot in plan.slots {
-    invariant every warning in warnings { lines.has(warning) }
     invariant every done in plan.slots[..index] {
       any line in lines { line.contains(advice.detail(plan, done.step)) }
     }

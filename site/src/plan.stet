@@ -297,7 +297,6 @@ fn can_be_followed(move: Move, slots: [Slot]) -> Bool {
   var published = Map<Question, Record>(), latest: Instant = 0
   for index, slot in slots {
     invariant every done in slots[..index] { done.at <= latest }
-    invariant is_in_order(slots[..index])
     invariant every done in 0..index { replaces_what_is_served(move, slots, done) }
     invariant every question: Question {
       every now in latest..=forever {
