@@ -132,6 +132,29 @@ test "no step can be ticked early, and a late one moves the closing time" {
   expect tab.texts(css(".standing")) == ["Every step is done."]
 }
 
+test "the safe moment is said to have passed only after the switch, and after its wait" {
+  tab = open_plan(move_of(everything, shared_hosting()))
+  tab.click(shorten)
+  tab.click(ready)
+  wait(5h)
+  expect tab.texts(css(".standing"))
+    == ["That's if each step is taken on time. It gets later if one is late."]
+  tab.click(switch)
+  wait(299s)
+  expect tab.texts(css(".standing")) == ["The switch is made, with 1 minute to go."]
+  wait(1s)
+  expect tab.texts(css(".standing"))
+    == ["That moment has passed. No cached record can lead there for what has moved."]
+}
+
+test "a move whose ticks break a rule shows no checklist and no safe moment" {
+  // The switch is ticked before the mail's old answers can have expired.
+  move = Move { ..move_of(only_website, shared_hosting()), ticks: List.filled(5, 1_803_891_600) }
+  tab = open_plan(move)
+  expect tab.count(css(".verdict, .plan")) == 0
+  expect tab.has_text(css(".blocked"), "These steps didn't pass the safety check")
+}
+
 test "the answers are fixed while a step is ticked, and only the latest tick can be undone" {
   tab = open_plan(move_of(everything, shared_hosting()))
   tab.click(shorten)
@@ -266,6 +289,8 @@ test "the customer is told when she can cancel, or that she mustn't" {
   tab = open_plan(Move { ..move_of(everything, shared_hosting()), customer: "Rosa" })
   message = copy_of(tab, "For the customer")
   expect message.starts_with("Hello Rosa,")
+  expect message.contains("to the new server on Mon, Mar 1, 2027 at 1:01 PM")
+  expect message.contains("so for 5 minutes after the switch")
   expect message.contains("don't cancel your old account before Mon, Mar 1, 2027 at 1:06 PM")
 
   other = open_plan(move_of(only_website, shared_hosting()))
