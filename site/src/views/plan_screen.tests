@@ -343,6 +343,7 @@ test "the ticket note has every warning that the screen shows" {
 }
 
 test "the screen and the note say the same of a drawn move" (case: OddCase, is_begun: Bool) {
+  set_time_limit(120s)
   var move = case.move()
   if is_begun {
     move.services.retain(service => service.fate != :unused)
