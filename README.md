@@ -24,7 +24,7 @@ A name is *unmarked* if it's under the domain, its records lead to the old serve
 
 - The Records stage asks about all of them on one screen, and says which would follow a moving name. Until each is marked there's no plan, and a later answer can bring the question back. A marked name joins the list, like one added by hand.
 - A name's MX records are marked apart from its address, as "mail for lists.example.com", just as the domain's own mail is marked apart from its website.
-- A pasted wildcard is kept as a record, and is marked and planned as one name, such as `*.example.com`. **It doesn't stand in for the record of any other name.** The interview still asks for a name that only the wildcard answers for, and an unlisted alias of such a name isn't asked about.
+- A pasted wildcard is kept as a record, and is marked and planned as one name, such as `*.example.com`. **It doesn't stand in for the record of any other name.** The interview still asks for a name that only the wildcard answers for, and an unlisted alias of such a name isn't asked about. If the plan creates a name, it waits out the wildcard's lifetime before using it, since caches may hold the wildcard's answer for that name.
 - "Not used" settles a name. If it leads to the old server and no service in use passes through it, the plan screen and the ticket note list it as not looked after, and say whether it's left there or follows to the new server.
 - A saved or handed-over move that has ticks keeps its steps and times, and its unmarked names are listed in the same way, as never asked about. If every tick is taken back, they're asked about.
 - The step that closes the account names every given record that's left leading to the old server. That includes one that a moving name used to point to, and one outside the domain, though neither is asked about.
@@ -42,24 +42,51 @@ The first three are stated against one model, at the top of `caches.stet`. Any c
 
 `steps.stet` and `schedule.stet` propose a checklist, and `plan.stet` checks it. So the first four rules are checked on every call, including after each tick, and a checklist that fails isn't shown.
 
-**Proved,** of every checklist that passes, with its steps taken at its times:
+### Proved
 
-- A staying service resolves to exactly its original addresses after each step. At no moment can any mix of old and new answers send it to another address, or nowhere.
-- A moving service always leads to its original addresses or to the new ones, and not to the new ones before the overlap begins.
-- From the end of the overlap, no lookup of a moving service can reach the old server. One second sooner, one can. The safe moment is that end, rounded up to the minute.
-- No step turns off the old server or closes the account before then. The account is closed only if neither the DNS nor a staying service is in it, and after that no lookup of any service in use can reach the old server.
-- The periods that those checks use are exactly the model's, in which a replaced record can be in use for the whole of its own lifetime, whatever replaced it. That's rule 2.
+**Of every checklist that passes,** with its steps taken at its times:
+
+- A staying service resolves to exactly its original addresses after each step. At no moment can any mix of old and new answers send it to another address, or nowhere. That's rule 3.
+- A moving service always leads to its original addresses or to the new ones.
+- The overlap begins at the first second at which a lookup of a moving service can reach the new server, and ends at the first from which none can reach the old one. "Both servers must run" is from its beginning, rounded down to the minute, until the safe moment, which is its end rounded up.
+- The periods that those checks use are exactly the model's, in which a replaced record can be in use for the whole of its own lifetime, whatever replaced it. That's rule 2. The model is given each of the checklist's edits, in order, and no others.
+- The steps are in the order of their times, and change only the domain's own names. The lines that a step removes are being served at that moment, and with the lines that it adds they give just the record that was checked.
+- "Get the new server ready" comes before the first switch, and no later than the overlap begins.
+- There's a step that copies what reached the old server late. The last step, and no other, closes the account or turns off what has moved. Neither the copying nor the last step comes before the overlap ends. That's rule 1.
+- The account is closed if, and only if, neither the DNS nor a staying service is in it. After that, no lookup of any service in use can reach the old server.
 - If no step is ticked, each of the domain's records that leads to the old server is on the list, or has a service in use passing through it. The first step can't be ticked otherwise. That's rule 4.
-- The records that are found to be left leading to the old server are exactly those given that can still lead there after the overlap, by any mix of old and new answers. Putting them into the closing step's words, for rule 5, is only tested.
 
-**Only tested:**
+**Of ticks and answers:**
 
-- That sound answers get a plan at all, and that it still passes however late its steps are. Generated moves are carried out against a slow model of caches.
-- What one record means, such as that mail falls back on the domain's address when there's no MX. The proofs take `Zone.reply`, `Record.leads_to`, `History.zone_after`, `Move.owns` and the one-line methods of `Service` as given.
-- That only unmarked names are asked about, and which of them are said to follow a moving name.
-- Rule 6. The screen and the note both list `advice.warnings`.
-- That a step can't be ticked early, and that the waits are no longer than they need be.
-- Reading what's typed or pasted, saving, and all that the page shows: the wording, the lines to change, the times, the chart and the map.
+- A step can be ticked only if the move has a plan, the step is the next one, and its waits are over. Such a step can be ticked from the first whole minute at which they're over, unless the clock has been set back to before the last tick. Counting from the ticks, the waits are these:
+  - An MX record is pointed away from a moving name only once caches have forgotten that a created name didn't exist, and any wildcard's answer for it.
+  - A switch waits for that too, and for the old answers of the names that were cut loose. In a move with a short overlap, it also waits for each shortened record's previous lifetime, and for the chosen hour.
+  - The steps after the switches wait until no moving service can lead to the old server.
+- No change that the page makes to a saved move adds a tick in any other way. Nor does one alter the answers of a move that has a tick, apart from the hour for the switch in a move with a short overlap. No screen saves anything except by such a change, or by adding, deleting or restoring a whole move.
+
+**Of the words,** for rules 5 and 6:
+
+- The step that closes the account says "No cached record can send anyone there any more" if, and only if, no given record and no service in use can lead to the old server after the overlap. The same goes for the last wait's "the last answers that lead to the old server".
+- That step's text has the name of each given record that still can.
+- The warnings have each name that's found not to be looked after. Finding those is only tested.
+- The ticket note has each of those warnings, and each step's details. If the account has to stay open, both the note and the customer's message say so.
+
+### Where the proofs stop
+
+- They're about calls that return, and don't say that any move gets a plan.
+- They take as given what one record means, such as that mail falls back on the domain's address when there's no MX, and how it's written as lines. That's `Zone.reply`, `Record.leads_to`, `zone_text.lines`, `Move.owns`, `Move.wildcard_lifetime`, `Purpose.ends_move` and the one-line methods of `Service`.
+- The model of caches has no wildcards. The wait for one is proved, but that it's enough is only tested.
+- A link's ticks are taken as they come. Its checklist has to pass like any other, but its ticks aren't held to the waits.
+- No claim says what a view draws, which time a sentence gives, or that the time of a tick comes from the clock.
+
+### Only tested
+
+- That sound answers get a plan at all, and that it keeps its steps and still passes however late they are. `rehearsal.tests` carries out drawn moves a second at a time, from the lines in the ticket note, on a name server and a cache of its own. They have odd lifetimes, wildcards, late steps and a chosen hour.
+- That the plan screen shows the same warnings, waits, details and lines as the note, which is the rest of rule 6. It's tried on drawn moves.
+- That the closing step names only what's left, and that no other words give an all clear, which is the rest of rule 5.
+- Which names no step looks after, that only unmarked names are asked about, and which of them are said to follow a moving name.
+- That an answer is saved while no step is ticked.
+- Reading what's typed or pasted, saving, and the rest of what the page shows: the wording, the times, the chart and the map.
 
 ## What it takes for granted
 
@@ -72,7 +99,7 @@ The brief doesn't say what happens if the mail stays on the old server. The page
 
 ## The code
 
-It's all in site/src. The rules are in `dns`, `caches`, `move`, `steps`, `schedule`, `plan` and `progress`, in that order, and have no vars or views. `desk` and `clock` hold the state, and views/ has the screens.
+It's all in site/src. The rules are in `dns`, `caches`, `move`, `steps`, `schedule`, `plan` and `progress`, in that order, and have no vars or views. Nor do `zone_text`, `advice` and `letters`, which have the words. `desk` and `clock` hold the state, and views/ has the screens.
 
 It uses Stet's look, icons, data_table, code_view, dialog, tabs, toasts and tooltips. It leaves out three parts that might have fitted:
 
