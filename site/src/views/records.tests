@@ -1,5 +1,8 @@
 import test_tabs { BrowserTab, css, role }
-import ../visits { address_field, alias_field, begin, give, give_shared_hosting, mail_field }
+import ../fixtures { usual_lines }
+import ../visits {
+  address_field, alias_field, begin, give, give_shared_hosting, mail_field, paste_zone,
+}
 
 with test_tabs
 
@@ -110,4 +113,26 @@ test "a pasted zone answers what it can, and the interview asks for the rest" {
   tab.click("Add records")
   expect rows(tab) == ["a.test A 192.0.2.10 1 minute", "www.a.test CNAME a.test 1 hour"]
   expect tab.texts(css("h2")) == ["Who takes mail for a.test?"]
+}
+
+fn paste_more(tab: BrowserTab, text: Str) {
+  tab.click("Paste a zone file")
+  tab.type("Zone file", text)
+  tab.click("Add records")
+}
+
+test "pasting what dig says of AAAA keeps the A line, so that the switch removes both" {
+  tab = paste_zone(usual_lines)
+  paste_more(tab, "rosa.test. 14400 IN AAAA 2001:db8::1")
+  expect rows(tab)[0] == "rosa.test A + AAAA 192.0.2.10, 2001:db8::1 4 hours"
+  tab.click("Plan")
+  expect tab.texts(css("del code"))[2..4]
+    == ["rosa.test 300 A 192.0.2.10", "rosa.test 300 AAAA 2001:db8::1"]
+}
+
+test "pasting a zone again after a lifetime was lowered doesn't bring the safe moment forward" {
+  tab = paste_zone(usual_lines)
+  paste_more(tab, usual_lines.replace("14400", "300"))
+  tab.click("Plan")
+  expect tab.texts(css(".verdict h2")) == ["Mon, Mar 1, 2027 at 1:06 PM"]
 }
