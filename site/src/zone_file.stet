@@ -1,5 +1,6 @@
 // Reads a zone file (RFC 1035), or what dig prints. It skips the types that a move doesn't follow.
-import ./dns { Answer, Lifetime, MailHost, Record, Zone }
+import addr { Addr }
+import ./dns { Answer, Lifetime, MailHost, Question, Record, Zone }
 import ./entries { Mistake }
 import ./lists { without_repeats }
 
@@ -157,7 +158,35 @@ pub fn read(text: Str, domain: Str) -> Pasted {
   Pasted { records: reader.zone.records, missing_lifetime }
 }
 
+spec fn known_lifetime(zone: Zone, question: Question) -> Int {
+  zone.get(question)?.lifetime else 0
+}
+
+spec fn has_address(zone: Zone, question: Question, address: Addr) -> Bool {
+  zone.get(question)?.answer is some(:addresses(addresses)) and addresses.has(address)
+}
+
+// A lines say nothing about a name's AAAA lines, and the other way round.
+spec fn is_silent_on(answer: Answer, address: Addr) -> Bool {
+  answer is :addresses(given) and every other in given { (other is :v4(_)) != (address is :v4(_)) }
+}
+
 pub fn Pasted.add_to(self, edit zone: Zone) {
+  // No paste makes the plan forget how long a copy may last, or an address that it's silent on.
+  claim every question: Question {
+    known_lifetime(old zone, question) <= known_lifetime(zone, question)
+  }
+
+  claim every question: Question {
+    every address: Addr {
+      if has_address(old zone, question, address) and not has_address(zone, question, address) {
+        any record in @records {
+          record.question == question and not is_silent_on(record.answer, address)
+        }
+      }
+    }
+  }
+
   for record in @records { zone.put(record) }
   if @missing_lifetime is some(lifetime) { zone.missing_lifetime = lifetime }
 }
