@@ -18,6 +18,11 @@ Enter the customer's domain, or open one of the four examples.
 
 Tick each step as you take it. Waits count from the ticks, so a late step moves the rest, and a step can't be ticked early. While any step is ticked, the answers are fixed. The plan can be printed, or copied as a ticket note, a message to the customer or a link for a colleague. Moves are saved only in the browser, and a link holds a copy of one.
 
+## Pasting
+
+- Pasted lines replace the known ones of their name and type. dig prints one type at a time, so AAAA lines leave a name's A lines alone, and the other way round.
+- A paste never shortens a lifetime that's known, since caches may still hold the longer one. To shorten one, or to drop an address, correct the record.
+
 ## Other names
 
 A name is *unmarked* if it's under the domain, its records lead to the old server, it isn't on the list of what's moving or staying, and no service in use passes through it. Typed and pasted records count alike.
@@ -70,6 +75,8 @@ The first three are stated against one model, at the top of `caches.stet`. Any c
 - That step's text has the name of each given record that still can.
 - The warnings have each name that's found not to be looked after. Finding those is only tested.
 - The ticket note has each of those warnings, and each step's details. If the account has to stay open, both the note and the customer's message say so.
+
+**Of pasting:** once a paste has been read, adding it shortens no known lifetime, and drops no address unless it has an alias or a line of the same type for that name.
 
 ### Where the proofs stop
 

@@ -3,6 +3,7 @@ import addr { Addr }
 import ./dns { Answer, Lifetime, MailHost, Question, Record, Zone }
 import ./entries { Mistake }
 import ./lists { without_repeats }
+import ./zone_text { kind_of }
 
 const followed_kinds: List<Text> = ["a", "aaaa", "cname", "mx"]
 
@@ -158,6 +159,18 @@ pub fn read(text: Str, domain: Str) -> Pasted {
   Pasted { records: reader.zone.records, missing_lifetime }
 }
 
+// dig prints one type at a time, so addresses of the other type are kept. So is a longer lifetime,
+// since copies that were given out with it may still be in caches.
+fn updated(known: Record, pasted: Record) -> Record {
+  answer: Answer = match (known.answer, pasted.answer) {
+    (:addresses(earlier), :addresses(given)) =>
+      :addresses(earlier.filter(it => given.all(other => kind_of(other) != kind_of(it))) + given)
+    else => pasted.answer
+  }
+
+  Record { ..pasted, answer, lifetime: max(known.lifetime, pasted.lifetime) }
+}
+
 spec fn known_lifetime(zone: Zone, question: Question) -> Int {
   zone.get(question)?.lifetime else 0
 }
@@ -187,6 +200,9 @@ pub fn Pasted.add_to(self, edit zone: Zone) {
     }
   }
 
-  for record in @records { zone.put(record) }
+  for record in @records {
+    zone.put(updated(zone.get(record.question) else record, record))
+  }
+
   if @missing_lifetime is some(lifetime) { zone.missing_lifetime = lifetime }
 }

@@ -73,6 +73,20 @@ test "a paste keeps every address, alias and MX line, or else is refused for a c
   expect Set.of(kept) == Set.of(lines.map(((owner, value)) => "{owner.whole} 60 {value.written}"))
 }
 
+test "a second paste replaces the lines of its own type, and an alias replaces them all" {
+  (again, kept) = each(
+    ("www 60 A 198.51.100.25", "www.a.test 600 AAAA 2001:db8::1, www.a.test 600 A 198.51.100.25"),
+    ("www 900 AAAA 2001:db8::2", "www.a.test 900 A 192.0.2.10, www.a.test 900 AAAA 2001:db8::2"),
+    ("www 60 CNAME @", "www.a.test 600 CNAME a.test"),
+  )
+  var zone = Zone {}
+  for text in ["www 600 A 192.0.2.10\nwww 600 AAAA 2001:db8::1", again] {
+    read(text, "a.test").add_to(edit zone)
+  }
+
+  expect zone.records.flat_map(zone_text.lines).map(line => line.spelled()).join(", ") == kept
+}
+
 test "a line that can't be trusted stops the whole paste" {
   line = each(
     "www A 192.0.2.1",

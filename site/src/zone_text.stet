@@ -7,7 +7,7 @@ pub data Line { name: Text, lifetime: Lifetime, kind: Text, value: Text }
 
 pub fn Line.spelled(self) -> Text { "{@name} {@lifetime} {@kind} {@value}" }
 
-fn kind_of(address: Addr) -> Str {
+pub fn kind_of(address: Addr) -> Str {
   if address is :v4(_) { "A" } else { "AAAA" }
 }
 

@@ -24,7 +24,10 @@ pub view PasteDialog(id: Int, domain: Str, on.add, on.close) {
     <form on.submit={add()}>
       <h2>"Paste a zone file"</h2>
       <p class="hint">
-        "What dig prints will do too, if you asked the domain's own name server. These lines replace what's known about their names, and the interview then asks for whatever is missing."
+        "What dig prints will do too, if you asked the domain's own name server. These lines replace the known ones of their name and type, and the interview then asks for whatever is missing."
+      </p>
+      <p class="hint">
+        "A longer lifetime that's known already is kept. If one was lowered lately, correct its record to the longer one afterwards."
       </p>
       <code_view.CodeField
         aria-label="Zone file"
