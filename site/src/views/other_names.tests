@@ -95,6 +95,11 @@ test "the mail of another name is asked about apart from its address" {
   expect tab.texts(css(".verdict h2")) == ["Keep it open: it holds mail for webmail.rosa.test"]
 }
 
+test "a name is asked about if it points to a pasted name by a short name with a dot" {
+  tab = paste_zone(usual_lines + "cart CNAME eu.shop\neu.shop A 192.0.2.10\nlists MX 10 eu.shop")
+  expect asked(tab) == ["cart.rosa.test", "eu.shop.rosa.test", "mail for lists.rosa.test"]
+}
+
 test "two tabs answer for different names" {
   first = paste_zone(panel_zone)
   second = open_tab("/?move=1&stage=records")
