@@ -44,6 +44,8 @@ test "a wildcard's answer for an unused name is remembered as long as it says" {
 table Owner    | written: Str      | whole: Str {
   apex         | "@"               | "a.test"
   short        | "ftp"             | "ftp.a.test"
+  deep         | "eu.shop"         | "eu.shop.a.test"
+  no_dot       | "www.a.test"      | "www.a.test"
   full         | "_x.shop.a.test." | "_x.shop.a.test"
   outside      | "edge.b.test."    | "edge.b.test"
   wild         | "*"               | "*.a.test"
@@ -71,6 +73,15 @@ test "a paste keeps every address, alias and MX line, or else is refused for a c
 
   kept = pasted.records.flat_map(zone_text.lines).map(line => line.spelled())
   expect Set.of(kept) == Set.of(lines.map(((owner, value)) => "{owner.whole} 60 {value.written}"))
+}
+
+test "a name means the same where it's pointed to as where it has its own line" {
+  target = each(Owner.all.filter(owner => not owner.written.starts_with("*")))
+  kind = each("CNAME", "MX 10")
+  (own, pointer) = ("{target.written} 60 A 192.0.2.10", "from 60 {kind} {target.written}")
+  records = read(each("{own}\n{pointer}", "{pointer}\n{own}"), "a.test").records
+  expect records.flat_map(zone_text.lines)
+    .any(line => { line.spelled() == "from.a.test 60 {kind} {target.whole}" })
 }
 
 test "a second paste replaces the lines of its own type, and an alias replaces them all" {
