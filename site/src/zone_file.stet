@@ -56,6 +56,8 @@ type Reader {
   origin: Text,
   // The name of the entry before, which an indented one shares.
   owner: Text,
+  // The names that have a record anywhere in the text.
+  names: List<Text>,
   default_lifetime: Lifetime? = none,
   missing_lifetime: Lifetime? = none,
   wildcard_lifetime: Lifetime = 0,
@@ -67,6 +69,13 @@ fn Reader.whole_name(self, word: Str) -> Text {
   if word == "@" { return @origin }
   if word.strip_suffix(".") is some(name) { return name }
   if dns.is_within(word, @domain) { word } else { "{word}.{@origin}" }
+}
+
+// A name that's pointed to, and has a dot but no final one, may be short or whole: a zone file
+// means the first, and a panel the second. It's short if that gives a name which has a record here.
+fn Reader.target(self, word: Str) -> Text {
+  name = @whole_name(word)
+  if @names.has(name) { name } else { word }
 }
 
 fn Reader.read(edit self, statement: Statement) {
@@ -99,7 +108,7 @@ fn Reader.read_entry(edit self, words: [Text]) {
   }
 
   if @owner.starts_with("*.") { @wildcard_lifetime = max(@wildcard_lifetime, lifetime) }
-  @add(@owner_name(), @answer(kind, values.join(" ")), lifetime)
+  @add(@owner_name(), @answer(kind, values), lifetime)
 }
 
 // A wildcard is kept as one name, and doesn't answer for any other.
@@ -112,11 +121,14 @@ fn not_a_record() -> Mistake {
   Mistake { message: "It should have a name, a lifetime, a type and a value, in that order." }
 }
 
-fn Reader.answer(self, kind: Str, value: Str) -> Answer {
-  match kind {
-    "cname" => :alias(entries.read_name(value, @origin))
-    "mx" => :mail_hosts(entries.read_mail_hosts(value, @origin))
-    else => :addresses(entries.read_addresses(value))
+fn Reader.answer(self, kind: Str, values: [Text]) -> Answer {
+  match (kind, values) {
+    ("a" | "aaaa", _) => :addresses(entries.read_addresses(values.join(" ")))
+    ("cname", [name]) => :alias(entries.read_name(@target(name), @origin))
+    ("mx", [name]) => :mail_hosts(entries.read_mail_hosts(@target(name), @origin))
+    ("mx", [priority, name]) =>
+      :mail_hosts(entries.read_mail_hosts("{priority} {@target(name)}", @origin))
+    else => fail not_a_record()
   }
 }
 
@@ -143,14 +155,21 @@ fn Reader.add(edit self, name: Str, answer: Answer, lifetime: Lifetime) {
 // `missing_lifetime` is known only if the text has an SOA record.
 pub data Pasted { records: List<Record>, missing_lifetime: Lifetime? }
 
-pub fn read(text: Str, domain: Str) -> Pasted {
-  var reader = Reader { domain, origin: domain, owner: domain }
+fn read_through(text: Str, domain: Str, names: List<Text>) -> Reader {
+  var reader = Reader { domain, origin: domain, owner: domain, names }
   for statement in statements(text) {
     reader.read(statement) catch mistake {
       fail Mistake { message: "Line {statement.line_number}: {mistake.message}" }
     }
   }
 
+  reader
+}
+
+pub fn read(text: Str, domain: Str) -> Pasted {
+  // A line may point to a name that's further down, so a first reading finds the names.
+  names = read_through(text, domain, []).zone.records.map(record => record.question.name)
+  reader = read_through(text, domain, names)
   if reader.zone.records.is_empty() {
     fail Mistake { message: "There's no A, AAAA, CNAME or MX record in that." }
   }
