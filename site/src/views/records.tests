@@ -136,3 +136,15 @@ test "pasting a zone again after a lifetime was lowered doesn't bring the safe m
   tab.click("Plan")
   expect tab.texts(css(".verdict h2")) == ["Mon, Mar 1, 2027 at 1:06 PM"]
 }
+
+test "what dig says of somebody else's zone doesn't shorten the wait for a new name" {
+  tab = paste_zone("$TTL 4h\n@ SOA ns root 1 2 3 4 3h\n@ A 192.0.2.10\n@ MX 0 @\nwww CNAME @")
+  tab.click("What's moving")
+  tab.click("Mail apps: Not used")
+  tab.click("Incoming mail: Staying")
+  tab.click("Records")
+  paste_more(tab, "www.rosa.test. 4h IN CNAME rosa.test.\nb.test. 60 IN SOA ns root 1 2 3 4 60")
+  tab.click("Plan")
+  expect tab.texts(css(".wait"))[0]
+    == "Wait 3 hours for caches to forget that mx.rosa.test didn't exist."
+}
