@@ -84,6 +84,14 @@ test "a name means the same where it's pointed to as where it has its own line" 
     .any(line => { line.spelled() == "from.a.test 60 {kind} {target.whole}" })
 }
 
+test "only the domain's own SOA records say how long a missing name is remembered" (
+  given: List<(Owner, Lifetime)>,
+) {
+  lines = given.map(((owner, seconds)) => "{owner.written} 60 SOA a. b. 1 2 3 4 {seconds}\n")
+  expect read(lines.join("") + "@ 60 A 192.0.2.10", "a.test").missing_lifetime
+    == given.filter(it => it.0 == :apex).map(it => it.1).max()
+}
+
 test "a second paste replaces the lines of its own type, and an alias replaces them all" {
   (again, kept) = each(
     ("www 60 A 198.51.100.25", "www.a.test 600 AAAA 2001:db8::1, www.a.test 600 A 198.51.100.25"),
