@@ -94,8 +94,10 @@ fn Reader.read(edit self, statement: Statement) {
 fn Reader.read_entry(edit self, words: [Text]) {
   at = words.find_where(word => word != "in" and not word[0].is_digit()) else fail not_a_record()
   (kind, values) = (words[at], words[at + 1..])
-  if kind == "soa" {
-    @missing_lifetime = entries.read_lifetime(values.last() else "")
+
+  // dig may print the SOA record of another zone, which says nothing about the customer's names.
+  if kind == "soa" and @owner == @domain {
+    @missing_lifetime = max(@missing_lifetime else 0, entries.read_lifetime(values.last() else ""))
   }
 
   if skipped_kinds.has(kind) { return }
@@ -152,7 +154,7 @@ fn Reader.add(edit self, name: Str, answer: Answer, lifetime: Lifetime) {
   @zone.put(Record { question, answer: merged, lifetime: max(earlier.lifetime, lifetime) })
 }
 
-// `missing_lifetime` is known only if the text has an SOA record.
+// `missing_lifetime` is known only if the text has the domain's own SOA record.
 pub data Pasted { records: List<Record>, missing_lifetime: Lifetime? }
 
 fn read_through(text: Str, domain: Str, names: List<Text>) -> Reader {
