@@ -119,6 +119,19 @@ test "a line that can't be trusted stops the whole paste" {
   expect read("x 60 A 192.0.2.1\n{line}", "a.test") fails Mistake { .. }
 }
 
+test "an indented name that's spelled like a type isn't skipped as one" {
+  expect read("@ 60 A 192.0.2.10\n  srv 60 A 192.0.2.10", "a.test") fails Mistake { .. }
+}
+
+test "a parenthesis that's left open doesn't swallow the lines before the next pair" {
+  text = "@ 60 A 192.0.2.10\nx TXT ( v=1; k=2 )\nshop 60 A 192.0.2.10\ny TXT ( b )"
+  expect read(text, "a.test") fails Mistake { .. }
+}
+
+test "of two numbers before the type, neither is guessed to be the lifetime" {
+  expect read("@ 10 14400 MX mail", "a.test") fails Mistake { .. }
+}
+
 test "no text causes a panic" (text: Text) {
   _ = read(text, "a.test") catch _ { return }
 }
