@@ -75,6 +75,44 @@ test "a paste keeps every address, alias and MX line, or else is refused for a c
   expect Set.of(kept) == Set.of(lines.map(((owner, value)) => "{owner.whole} 60 {value.written}"))
 }
 
+table Neighbor | written: Str {
+  text         | `x 60 TXT "a (b" ; (c`
+  spread       | "x 60 TXT ( a\n  b )"
+  signature    | "  RRSIG A 13 2 60 20270401 20270301 1 a.test. c2ln"
+  signed_alias | "  RRSIG CNAME 13 2 60 20270401 20270301 1 a.test. c2ln"
+  signed_mail  | "  RRSIG MX 13 2 60 20270401 20270301 1 a.test. c2ln"
+  next_name    | "  NSEC a A RRSIG NSEC"
+  name_server  | "  NS a"
+  left_open    | "x 60 TXT ( a; b )"
+}
+
+type Layout = tidy | indented | numbered
+
+test "whatever a line's name, layout and neighbors, it's kept as it is or the paste is refused" (
+  word: u8,
+  value: Value,
+  layout: Layout,
+  before: Neighbor,
+  after: Neighbor,
+) {
+  names = skipped_kinds + followed_kinds + ["shop"]
+  name = names[word % names.size]
+  line = match layout {
+    :tidy => "{name} 600 {value.written}"
+    :indented => "  {name} 600 {value.written}"
+    :numbered => "{name} 10 600 {value.written}"
+  }
+
+  text = ["@ 60 A 192.0.2.10", before.written, line, after.written].join("\n")
+  pasted = read(text, "a.test") catch _ {
+    expect layout != :tidy or before == :left_open or after == :left_open
+    return
+  }
+
+  expect pasted.records.flat_map(zone_text.lines).map(it => it.spelled())
+    == ["a.test 60 A 192.0.2.10", "{name}.a.test 600 {value.written}"]
+}
+
 test "a name means the same where it's pointed to as where it has its own line" {
   target = each(Owner.all.filter(owner => not owner.written.starts_with("*")))
   kind = each("CNAME", "MX 10")
