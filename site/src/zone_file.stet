@@ -37,6 +37,9 @@ fn statements(text: Str) -> List<Statement> {
   var found = List<Statement>(), is_open = false
   for index, whole in text.lines() {
     line = bare(whole)
+
+    // Parentheses don't nest, so the one that's open was never closed.
+    if is_open and line.has('(') { break }
     words = line.replace("(", " ").replace(")", " ").words().list().map(word => word.lower_ascii())
     if is_open and not found.is_empty() {
       found[found.size - 1].words.extend(words)
@@ -90,9 +93,21 @@ fn Reader.read(edit self, statement: Statement) {
   }
 }
 
-// `words` has the lifetime and the class if there are any, and then the type and its values.
+// Where the type is, after the lifetime and the class if there are any.
+fn find_kind(words: [Text]) -> Size? {
+  words.find_where(word => word != "in" and not word[0].is_digit())
+}
+
+// Whether these words would make a record that a move follows, if they came after a name.
+fn Reader.is_record(self, words: [Text]) -> Bool {
+  at = find_kind(words) else return false
+  _ = @answer(words[at], words[at + 1..]) catch _ { return false }
+  true
+}
+
+// `words` is all that comes after the name.
 fn Reader.read_entry(edit self, words: [Text]) {
-  at = words.find_where(word => word != "in" and not word[0].is_digit()) else fail not_a_record()
+  at = find_kind(words) else fail not_a_record()
   (kind, values) = (words[at], words[at + 1..])
 
   // dig may print the SOA record of another zone, which says nothing about the customer's names.
@@ -100,13 +115,15 @@ fn Reader.read_entry(edit self, words: [Text]) {
     @missing_lifetime = max(@missing_lifetime else 0, entries.read_lifetime(values.last() else ""))
   }
 
-  if skipped_kinds.has(kind) { return }
+  // What looks like a type may be an indented name, such as "srv".
+  if skipped_kinds.has(kind) and not @is_record(values) { return }
   if not followed_kinds.has(kind) { fail not_a_record() }
 
-  lifetime = match words[..at].first_where(word => word != "in") {
-    some(word) => entries.read_lifetime(word)
-    none => @default_lifetime
+  lifetime = match words[..at].filter(word => word != "in") {
+    [word] => entries.read_lifetime(word)
+    [] => @default_lifetime
       else fail Mistake { message: "It has no lifetime, and there's no $TTL line above it." }
+    else => fail not_a_record()
   }
 
   if @owner.starts_with("*.") { @wildcard_lifetime = max(@wildcard_lifetime, lifetime) }
