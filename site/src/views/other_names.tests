@@ -153,6 +153,21 @@ test "a wildcard doesn't stand in for a name that the interview asks for" {
   expect tab.texts(css("h2")) == ["Where is www.rosa.test?"]
 }
 
+test "an alias of a name that only the wildcard answers for is asked about, and warned of" {
+  (fate, end) = each(
+    ("Moving", "follows a moving name to the new server."),
+    ("Staying", "is left leading to the old server."),
+  )
+  tab = paste_zone(usual_lines + "* A 192.0.2.10\nsmtp CNAME relay")
+  expect asked(tab) == ["*.rosa.test", "smtp.rosa.test"]
+  tab.click("*.rosa.test: {fate}")
+  expect hints(tab)[1] == if fate == "Moving" { follows } else { is_left }
+  tab.click("smtp.rosa.test: Not used")
+  tab.click("Plan")
+  expect tab.texts(css(".finding"))
+    == ["Not looked after: smtp.rosa.test is marked as not used, and {end}"]
+}
+
 test "the question and the warnings fit a phone, even with a long name" {
   tab = paste_zone(panel_zone + "{"x".repeat(63)} A 192.0.2.10")
   tab.resize(360, 740)
