@@ -1,6 +1,6 @@
 // Moves for tests to draw at random. They use a few names, so that those often point to each other.
 import ./dns { Answer, MailHost, Record, host, mail }
-import ./fixtures { ip, move_of, mx, old_ip, other_ip }
+import ./fixtures { cname, ip, move_of, mx, old_ip, other_ip }
 import ./move { Fate, Move, Pace }
 
 // Every time in a Case is a whole number of minutes.
@@ -61,7 +61,8 @@ pub fn Case.move(self, extra: [Record] = []) -> Move {
     records.push(mx("lists.a.test", [label.name_text], lifetime: 180))
   }
 
-  var move = Move { ..move_of(@fates, records + extra), pace: @pace, short_lifetime: 120 }
+  var move = Move { ..move_of(@fates, records), pace: @pace, short_lifetime: 120 }
+  for record in extra { move.zone.put(record) }
   move.zone.missing_lifetime = 240
   while move.unmarked().first() is some(question) {
     move.add_service(question, @marks[move.services.size % 3])
@@ -90,6 +91,8 @@ pub type Seconds = Int where 0 <= it <= 200
 pub data OddCase {
   case: Case,
   wildcard: Target?,
+  // If so, and there's a wildcard, ftp.a.test has no record and web.a.test is an alias of it.
+  relies_on_wildcard: Bool,
   lifetimes: [Seconds; 9],
   missing_lifetime: Seconds,
   short_lifetime: Seconds,
@@ -102,6 +105,10 @@ pub fn OddCase.move(self) -> Move {
   var extra = List<Record>()
   if @wildcard is some(target) {
     extra.push(Record { question: host("*.a.test"), answer: answer_for(target), lifetime: 0 })
+    if @relies_on_wildcard {
+      extra.push(Record { question: host("ftp.a.test"), answer: :nothing, lifetime: 0 })
+      extra.push(cname("web.a.test", "ftp.a.test"))
+    }
   }
 
   var move = Move {

@@ -195,11 +195,19 @@ fn expect_true_words(plan: Plan, world: World, untouched: World) {
 
   for record in move.zone.records {
     if record.answer == :nothing { continue }
-    servers = world.ends(query_for(record.question.name, record.question.kind == :mail), none)
+    query = query_for(record.question.name, record.question.kind == :mail)
+    servers = world.ends(query, none)
     is_left = servers.any(server => old_server.has(server))
     is_any_left = is_any_left or is_left
 
     name = words.name_of(record.question)
+    is_at_risk = name.ends_with("a.test")
+      and untouched.ends(query, none).any(server => old_server.has(server))
+      and move.users_of(record.question).is_empty()
+    expect is_at_risk
+      == note.lines().any(line => line.starts_with("Not looked after") and names_in(line).has(name))
+    expect not is_at_risk or move.service_for(record.question) is not none
+
     if plan.closes_account {
       expect names_in(note.lines().last() else "").has(name) == is_left
     }
