@@ -67,6 +67,8 @@ pub fn Zone.get(self, question: Question) -> Record? {
 
 // The questions that have a record, as against being known to have none.
 pub fn Zone.given(self) -> List<Question> {
+  claim every record in @records { record.answer == :nothing or result.has(record.question) }
+
   @records.filter(record => record.answer != :nothing).map(record => record.question)
 }
 
@@ -92,6 +94,34 @@ pub fn Zone.put(edit self, record: Record) {
 
 pub fn Zone.forget(edit self, question: Question) {
   @records.retain(record => record.question != question)
+}
+
+// A name exists if it has a record of any type, or a name under it has one (RFC 4592).
+fn Zone.has_name(self, name: Str) -> Bool {
+  @records.any(record => record.answer != :nothing and is_within(record.question.name, name))
+}
+
+// The wildcard that a real name server would answer with, for an address that has no record. It's
+// the one under the nearest name that exists.
+pub fn Zone.wildcard_for(self, question: Question) -> Record? {
+  if question.kind != :host or @has_name(question.name) { return none }
+  var parent = try question.name.cut('.').1
+  while not @has_name(parent) { parent = try parent.cut('.').1 }
+  wildcard = try @get(host("*.{parent}"))
+  if wildcard.answer == :nothing { none } else { wildcard }
+}
+
+// The zone in which each name that's pointed to, and that only a wildcard answers for, is an alias
+// of that wildcard. It shows where names lead, but no step can be planned from such a record.
+pub fn Zone.through_wildcards(self) -> Zone {
+  var zone = copy self
+  for place in @records.flat_map(record => record.leads_to()) {
+    if place is :name(question) and @wildcard_for(question) is some(wildcard) {
+      zone.put(Record { ..wildcard, question, answer: :alias(wildcard.question.name) })
+    }
+  }
+
+  zone
 }
 
 // A number of records on a lookup's way, which has no limit here.

@@ -38,3 +38,25 @@ test "a new answer replaces the old one, and leaves the name's mail alone" {
 
 expect is_within("a.test", "a.test") and is_within("www.a.test", "a.test")
 expect not is_within("banana.test", "a.test")
+
+test "a wildcard answers for the names under it that don't exist, unless a nearer name does" {
+  zone = Zone {
+    records: [
+      a("*.a.test", old_ip),
+      a("*.shop.a.test", other_ip),
+      a("x.blog.a.test", old_ip),
+      mx("lists.a.test", ["a.test"]),
+    ],
+  }
+
+  (name, wildcard) = each(
+    ("ftp.a.test", "*.a.test"),
+    ("x.ftp.a.test", "*.a.test"),
+    ("x.shop.a.test", "*.shop.a.test"),
+    ("y.blog.a.test", ""),
+    ("blog.a.test", ""),
+    ("lists.a.test", ""),
+    ("ftp.b.test", ""),
+  )
+  expect (zone.wildcard_for(host(name))?.question.name else "") == wildcard
+}

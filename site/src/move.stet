@@ -181,15 +181,26 @@ pub spec fn is_settled(move: Move) -> Bool {
   }
 }
 
-// The domain's names that lead to the old server, and that no service in use passes through. No
-// step looks after them.
-pub fn Move.untended(self) -> List<Question> {
-  (old_addresses, in_use) = (@old_addresses(), @questions())
+// The names that lead to the old server today, by their records or by way of a wildcard.
+fn Move.leading_to_old_server(self) -> List<Question> {
+  claim every question in @zone.given() {
+    every address in @old_addresses() {
+      if resolves(@zone, :name(question), :server(address), max_hops) { result.has(question) }
+    }
+  }
+
+  (old_addresses, with_wildcards) = (@old_addresses(), @zone.through_wildcards())
   @zone.given().filter(question => {
-    @owns(question.name)
-      and not in_use.has(question)
-      and @zone.addresses(question).any(address => old_addresses.has(address))
+    @zone.addresses(question).any(address => old_addresses.has(address))
+      or with_wildcards.addresses(question).any(address => old_addresses.has(address))
   })
+}
+
+// Those of them that are the domain's, and that no service in use passes through. No step looks
+// after them.
+pub fn Move.untended(self) -> List<Question> {
+  in_use = @questions()
+  @leading_to_old_server().filter(question => @owns(question.name) and not in_use.has(question))
 }
 
 // Those of them that aren't marked as not used either, so that nobody has said what becomes of

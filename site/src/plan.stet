@@ -1,7 +1,7 @@
 // The rules of a safe move. The page can only show a Plan, and `check` is the only way to get one.
 import addr { Addr }
 import ./caches { History, Instant, forever, may_reach, may_visit, served }
-import ./dns { Place, Question, Record, Zone, max_hops, resolves }
+import ./dns { Place, Question, Record, Zone, comes_to, max_hops, resolves }
 import ./move { Move, Obstacle, Service, is_original, is_settled }
 import ./schedule { Slot, changes_of, history_of, is_well_timed, schedule, whole_minute }
 import ./steps { Edit, Purpose, steps_for }
@@ -181,13 +181,25 @@ pub fn Plan.left_leading_to_old_server(self) -> List<Question> {
     }
   }
 
+  // The model of caches has no wildcards, so a name may be there for one that it comes to.
   claim every question in result {
-    any now in @drained_at..forever { may_visit(@history, question, @old_addresses, now) }
+    any name in @move.zone.given() {
+      (name == question or comes_to(@final_zone(), question, :name(name)))
+        and any now in @drained_at..forever { may_visit(@history, name, @old_addresses, now) }
+    }
   }
 
   claim if @closes_account { result.is_empty() == is_old_server_unused(self) }
 
-  @move.zone.given().filter(it => @history.last_arrival(it, @old_addresses) > @drained_at)
+  (given, zone) = (@move.zone.given(), @final_zone())
+  left = given.filter(it => @history.last_arrival(it, @old_addresses) > @drained_at)
+  prove if @closes_account { left.is_empty() == is_old_server_unused(self) }
+  given.filter(it => left.has(it) or zone.chain(it).any(name => left.has(name)))
+}
+
+// Where names lead once every step has been taken.
+fn Plan.final_zone(self) -> Zone {
+  @history.zone_after(@history.changes.size).through_wildcards()
 }
 
 // Whether no record that was given, and no service in use, can lead to the old server once the

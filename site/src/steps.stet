@@ -123,8 +123,8 @@ pub fn followers(move: Move, names: [Question]) -> List<Question> {
 
   // If a service can't be cut loose, names do follow through it. `steps_for` reports that.
   draft.protect(move) catch _ {}
-  moving_names = move.moving_names()
-  names.filter(name => draft.zone.chain(name).any(it => moving_names.has(it)))
+  (moving_names, zone) = (move.moving_names(), draft.zone.through_wildcards())
+  names.filter(name => zone.chain(name).any(it => moving_names.has(it)))
 }
 
 // What a moving service's own record has to say, or none if the service follows another name.
