@@ -153,6 +153,20 @@ test "a wildcard doesn't stand in for a name that the interview asks for" {
   expect tab.texts(css("h2")) == ["Where is www.rosa.test?"]
 }
 
+test "mail that only the wildcard answers for is said to need a record, and not to be unused" {
+  zone = "$TTL 4h\n@ A 192.0.2.10\n@ MX 10 mail\nwww CNAME @\n* 1d A 192.0.2.10"
+  tab = paste_zone(zone, moves_mail: false)
+  expect tab.texts(css("h2")) == ["Where is mail.rosa.test?"]
+  expect tab.texts(css(".record-form .finding")) == [
+    "If it has no line of its own, choose “There's none”. A lookup would show the answer of *.rosa.test, which may be about to change.",
+  ]
+  tab.click("There's none")
+  tab.click("Save record")
+  expect tab.texts(css(".blocked")) == [
+    "Only the wildcard *.rosa.test answers for mail.rosa.test, which is needed for incoming mail. First have the customer give that name a record that says the same, wait 1 day for the wildcard's answers to expire, and enter it.",
+  ]
+}
+
 test "an alias of a name that only the wildcard answers for is asked about, and warned of" {
   (fate, end) = each(
     ("Moving", "follows a moving name to the new server."),
