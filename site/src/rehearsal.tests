@@ -1,12 +1,13 @@
 // Rehearses drawn moves a second at a time. Staff work from the words of the ticket note, on a name
 // server and a cache that are written here, and that share no code with the rules.
 import ./drawn { OddCase, Seconds, start }
-import ./dns
+import ./dns { Zone }
 import ./fixtures { a, cname, everything, move_of, mx, new_ip, no_mx, old_ip, only_website }
 import ./letters
 import ./move { Fate, Move, Pace, Service }
 import ./plan { Plan, plan_for }
 import ./progress { has_begun_switch, next_slot, put_off_switch, tick }
+import ./schedule { Slot }
 import ./words
 import ./zone_text
 
@@ -63,12 +64,11 @@ data Held { query: Query, current: Reply, replaced: List<(Reply, Int)> = [] }
 // Every query is asked every second, and every reply is kept for as long as it may be.
 data World { server: NameServer, cache: List<Held> }
 
-fn world_for(plan: Plan) -> World {
-  zone = plan.move.zone
+fn world_for(zone: Zone, slots: [Slot]) -> World {
   lines = zone.records.flat_map(record => zone_text.lines(record).map(line => line.spelled()))
   server = NameServer { lines, missing_lifetime: zone.missing_lifetime }
   questions = zone.records.map(record => record.question)
-    + plan.slots.filter_map(slot => slot.step.edit?.after.question)
+    + slots.filter_map(slot => slot.step.edit?.after.question)
   queries = Set.of(questions.map(it => query_for(it.name, it.kind == :mail)))
   World { server, cache: queries.map(query => Held { query, current: server.reply(query) }) }
 }
@@ -118,8 +118,9 @@ fn World.servers_for(self, service: Service, now: Int?) -> Set<Text> {
 // Ticks each step this long after it's allowed. Once the first is ticked, the hour for the switch
 // may be chosen again.
 fn rehearse(first_plan: Plan, delays: [Seconds], new_hour: Seconds?) {
-  var plan = copy first_plan, move = copy first_plan.move, world = world_for(first_plan)
-  untouched = world_for(first_plan)
+  var plan = copy first_plan, move = copy first_plan.move
+  untouched = world_for(move.zone, plan.slots)
+  var world = copy untouched
   var first_new: Int? = none, last_old = start - 1
   var is_ready = false, is_off = false, sees_old = true
 
@@ -245,6 +246,16 @@ test "a move can be carried out from its note, however late its steps are" (
   }
 
   rehearse(plan, delays, new_hour)
+}
+
+test "staff are told that a lookup leads nowhere only if it does" (case: OddCase) {
+  move = case.move()
+  move.check_answers() catch obstacle {
+    :dead_end(service) = obstacle else return
+    if world_for(move.zone, []).servers_for(service, none).has("nowhere") { return }
+    explanation = words.explain(obstacle, move.domain)
+    expect explanation.starts_with("Only the wildcard *.a.test answers for ftp.a.test")
+  }
 }
 
 // Drawn moves seldom have all that's needed to create a name under a wildcard.
