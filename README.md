@@ -32,7 +32,7 @@ A name is *unmarked* if it's under the domain, its records lead to the old serve
 
 - The Records stage asks about all of them on one screen, and says which would follow a moving name. Until each is marked there's no plan, and a later answer can bring the question back. A marked name joins the list, like one added by hand.
 - A name's MX records are marked apart from its address, as "mail for lists.example.com", just as the domain's own mail is marked apart from its website.
-- A pasted wildcard is kept as a record, and is marked and planned as one name, such as `*.example.com`. **It doesn't stand in for the record of any other name.** The interview still asks for a name that only the wildcard answers for. An unlisted name that points to such a name counts as leading wherever the wildcard does. If the plan creates a name, it waits out the wildcard's lifetime before using it, since caches may hold the wildcard's answer for that name.
+- A pasted wildcard is kept as a record, and is marked and planned as one name, such as `*.example.com`. **It doesn't stand in for the record of any other name.** The interview still asks for a name that only the wildcard answers for, and if there's none, it says to give that name a record first. An unlisted name that points to such a name counts as leading wherever the wildcard does. If the plan creates a name, it waits out the wildcard's lifetime before using it, since caches may hold the wildcard's answer for that name.
 - "Not used" settles a name. If it leads to the old server and no service in use passes through it, the plan screen and the ticket note list it as not looked after, and say whether it's left there or follows to the new server.
 - A saved or handed-over move that has ticks keeps its steps and times, and its unmarked names are listed in the same way, as never asked about. If every tick is taken back, they're asked about.
 - The step that closes the account names every given record that's left leading to the old server. That includes one that a moving name used to point to, and one outside the domain, though neither is asked about.

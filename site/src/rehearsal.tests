@@ -253,7 +253,7 @@ test "staff are told that a lookup leads nowhere only if it does" (case: OddCase
   move.check_answers() catch obstacle {
     :dead_end(service) = obstacle else return
     if world_for(move.zone, []).servers_for(service, none).has("nowhere") { return }
-    explanation = words.explain(obstacle, move.domain)
+    explanation = words.explain(obstacle, move)
     expect explanation.starts_with("Only the wildcard *.a.test answers for ftp.a.test")
   }
 }

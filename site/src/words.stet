@@ -1,6 +1,7 @@
 // What the page calls things.
 import ./dns { Question }
-import ./move { Fate, Obstacle, Role, Service }
+import ./entries { spell_seconds }
+import ./move { Fate, Move, Obstacle, Role, Service }
 
 pub fn title(service: Service) -> Text {
   match service.role {
@@ -64,13 +65,25 @@ pub fn list_names(questions: [Question]) -> Text {
   series(questions.map(name_of))
 }
 
+// A name that only a wildcard answers for does work, but no step could keep it from following.
+fn explain_dead_end(service: Service, move: Move) -> Text {
+  for question in move.zone.chain(service.question()) {
+    if move.owns(question.name) and move.zone.wildcard_for(question) is some(wildcard) {
+      return "Only the wildcard {wildcard.question.name} answers for {question.name}, which is needed for {mention(service)}. First have the customer give that name a record that says the same, wait {spell_seconds(wildcard.lifetime)} for the wildcard's answers to expire, and enter it."
+    }
+  }
+
+  "A lookup for {mention(service)} leads nowhere, through a missing record or a loop of names. Check the records, or mark it as not used."
+}
+
 // What stands in the way of a plan, and what to do about it.
-pub fn explain(obstacle: Obstacle, domain: Str) -> Text {
+pub fn explain(obstacle: Obstacle, move: Move) -> Text {
+  domain = move.domain
   match obstacle {
     :nothing_moves => "Nothing is marked as moving yet."
     :shared_name(staying, moving) => "{staying.name} is the name for both {mention(moving)} and {mention(staying)}, so no DNS change can move one without the other. First have the customer set her mail apps to another name, such as mail.{domain}, and enter that."
     :unanswered(question) => "The record for {question.name} is still needed."
-    :dead_end(service) => "A lookup for {mention(service)} leads nowhere, through a missing record or a loop of names. Check the records, or mark it as not used."
+    :dead_end(service) => explain_dead_end(service, move)
     :unmarked(names) => "Nobody has said what becomes of {list_names(names)}, which the records send to the old server."
     :not_her_name(service) => "{service.name} is outside {domain}, so the customer can't change where it leads. First have her use a name under {domain} for {mention(service)}, and enter that."
     :no_new_address => "The new server's address is still needed."

@@ -105,7 +105,7 @@ view Blocked(id: Int, move: Move, stage: Stage, obstacle: Obstacle) {
   <div class="finding caution blocked" role="status">
     <Icon name={icons.info}/>
     <p>
-      {words.explain(obstacle, move.domain)}
+      {words.explain(obstacle, move)}
       if stage_of(obstacle) != stage {
         " " <a href={link_to(id, stage_of(obstacle))}>"Go to “{stage_of(obstacle).label}”"</a>
       }

@@ -1,4 +1,5 @@
 // Asks what one record says.
+import icons { Icon }
 import ../dns { Answer, Question, Record }
 import ../entries { spell_seconds }
 import ../move { Move }
@@ -101,6 +102,12 @@ pub view RecordForm(move: Move, question: Question, known: Record?, on.save: Rec
       <Say>
         "“In your DNS settings, what do the A, AAAA or CNAME lines for {question.name} say?”"
       </Say>
+      if move.zone.wildcard_for(question) is some(wildcard) {
+        <p class="finding caution">
+          <Icon name={icons.info}/>
+          "If it has no line of its own, choose “There's none”. A lookup would show the answer of {wildcard.question.name}, which may be about to change."
+        </p>
+      }
     }
     <div class="segmented" role="group" aria-label="What the record gives">
       for choice in shapes_for(question, move.domain) {
