@@ -63,9 +63,9 @@ pub fn saved_as(move: Move) -> Text {
 }
 
 // Opens the plan of a move that's saved already. A test's clock starts at 9:00 on March 1, 2027.
-pub fn open_plan(move: Move) -> BrowserTab {
+pub fn open_plan(move: Move, time_zone: Str = "UTC") -> BrowserTab {
   tab = open_blank_tab()
-  tab.set_time_zone("UTC")
+  tab.set_time_zone(time_zone)
   tab.store(:local, "moves", saved_as(move))
   tab.visit("/?move=1&stage=plan")
   tab

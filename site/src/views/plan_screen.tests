@@ -1,5 +1,8 @@
 import codec
 import test_tabs { BrowserTab, css, open_blank_tab, open_tab, wait }
+import time
+import ../caches { Instant }
+import ../clock
 import ../dns
 import ../drawn { OddCase }
 import ../fixtures {
@@ -229,6 +232,21 @@ test "the switch can be put off to a quiet hour, even once the move has begun" {
   tab.type("Not before", "")
   tab.press("enter")
   expect answer(tab) == "Mon, Mar 1, 2027 at 1:05 PM"
+}
+
+fn instant(text: Str) -> Instant { clock.instant_of(time.parse(text) else panic("not a time")) }
+
+test "on the night that the clocks go back, the safe moment says which 1:30 it is" {
+  move = Move {
+    ..move_of(everything, shared_hosting()),
+    short_lifetime: 3600,
+    switch_not_before: instant("2027-11-07T05:30:00Z"),
+  }
+
+  tab = open_plan(move, time_zone: "America/New_York")
+  expect tab.texts(css(".switch")) == ["Sun, Nov 7, 2027 at 1:30:00 AM EDT"]
+  expect answer(tab) == "Sun, Nov 7, 2027 at 1:30:00 AM EST"
+  expect copy_of(tab, "For the customer").contains("before Sun, Nov 7, 2027 at 1:30:00 AM EST.")
 }
 
 test "a name that the plan doesn't look after gets a warning" {
