@@ -249,6 +249,26 @@ test "on the night that the clocks go back, the safe moment says which 1:30 it i
   expect copy_of(tab, "For the customer").contains("before Sun, Nov 7, 2027 at 1:30:00 AM EST.")
 }
 
+test "no two safe moments are written alike, wherever and however far the clocks go back" {
+  (time_zone, change) = each(
+    ("America/New_York", "2027-11-07T06:00:00Z"),
+    ("Europe/Berlin", "2027-10-31T01:00:00Z"),
+    ("America/Santiago", "2027-04-04T03:00:00Z"),
+    ("Australia/Lord_Howe", "2027-04-03T15:00:00Z"),
+    ("Antarctica/Troll", "2027-10-31T01:00:00Z"),
+  )
+  move = move_of(everything, shared_hosting())
+  tab = open_plan(move, time_zone: time_zone)
+  var written = Set<Text>()
+  for half_hours in -5..=5 {
+    switch_at = instant(change) + half_hours * 1800 - move.short_lifetime
+    tab.store(:local, "moves", saved_as(Move { ..move, switch_not_before: switch_at }))
+    written.add(answer(tab))
+  }
+
+  expect written.size == 11
+}
+
 test "a name that the plan doesn't look after gets a warning" {
   records = [
     a("ftp.a.test", old_ip),
