@@ -16,7 +16,7 @@ Enter the customer's domain, or open one of the four examples.
 3. **New server.** Give its addresses, and choose between a short overlap and an early finish.
 4. **Plan.** You get the earliest safe moment to close the old account, or the reason why it has to stay open, and a timed checklist with the lines to change. A chart steps through what caches may hold, with the plan and without it.
 
-Tick each step as you take it. Waits count from the ticks, so a late step moves the rest, and a step can't be ticked early. While any step is ticked, the answers are fixed. The plan can be printed, or copied as a ticket note, a message to the customer or a link for a colleague. Moves are saved only in the browser, and a link holds a copy of one.
+Tick each step as you take it. Waits count from the ticks, so a late step moves the rest, and a step can't be ticked early. While any step is ticked, the answers are fixed. A time within two hours of a change of the clocks names its zone, as in 1:30:00 AM EST. The plan can be printed, or copied as a ticket note, a message to the customer or a link for a colleague. Moves are saved only in the browser, and a link holds a copy of one.
 
 ## Pasting
 

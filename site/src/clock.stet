@@ -21,7 +21,12 @@ pub fn read() -> Instant {
   @now
 }
 
-pub fn time(at: Instant) -> Text { locale.moment_time(moment_of(at)) }
+// When the clocks go back, up to two hours happen twice. So near a change, a time names its zone.
+pub fn time(at: Instant) -> Text {
+  moment = moment_of(at)
+  is_near_change = locale.utc_offset(moment - 2h) != locale.utc_offset(moment + 2h)
+  locale.moment_time(moment, style: if is_near_change { :long } else { :short })
+}
 
 pub fn weekday(at: Instant) -> Text { locale.moment_date(moment_of(at), style: :short_weekday) }
 pub fn day(at: Instant) -> Text { "{weekday(at)}, {locale.moment_date(moment_of(at))}" }
