@@ -210,6 +210,15 @@ test "a tab that hasn't heard that a tick was taken back can't tick the step aft
   expect tab.stored(:local, "moves") == saved_as(move)
 }
 
+test "a tab that hasn't heard of another answer can't tick a step that it doesn't show" {
+  move = move_of(everything, shared_hosting())
+  tab = open_plan(Move { ..move, pace: :soonest })
+  tab.store(:local, "moves", saved_as(move), is_heard: false)
+  tab.click(ready)
+  expect tab.stored(:local, "moves") == saved_as(move)
+  expect not tab.is_checked(ready) and not tab.is_checked(shorten)
+}
+
 test "two tabs work through one checklist" {
   first = open_plan(move_of(everything, shared_hosting()))
   second = open_tab("/?move=1&stage=plan")
