@@ -219,6 +219,24 @@ test "a tab that hasn't heard of another answer can't tick a step that it doesn'
   expect not tab.is_checked(ready) and not tab.is_checked(shorten)
 }
 
+test "whatever another tab has saved unheard, a tick is only ever for the step that was clicked" (
+  shown: OddCase,
+  other: OddCase?,
+) {
+  set_time_limit(120s)
+  (move, latest) = (shown.move(), (other else shown).move())
+  clicked = (plan_for(move, 1_803_891_600) catch _ { return }).slots[0].step
+  tab = open_plan(move)
+  tab.store(:local, "moves", saved_as(latest), is_heard: false)
+  tab.click(css(".due input"))
+
+  is_ticked = tab.stored(:local, "moves") != saved_as(latest)
+  if latest == move { expect is_ticked }
+  if is_ticked {
+    expect plan_for(latest, 1_803_891_600).slots[0].step == clicked
+  }
+}
+
 test "two tabs work through one checklist" {
   first = open_plan(move_of(everything, shared_hosting()))
   second = open_tab("/?move=1&stage=plan")
