@@ -95,7 +95,7 @@ The first three are stated against one model, at the top of `caches.stet`. Any c
 - That the plan screen shows the same warnings, waits, details and lines as the note, which is the rest of rule 6. It's tried on drawn moves.
 - That the closing step names only what's left, and that no other words give an all clear, which is the rest of rule 5.
 - Which names no step looks after, that only unmarked names are asked about, and which of them are said to follow a moving name.
-- That an answer is saved while no step is ticked.
+- That an answer is saved while no step is ticked, and that a tick is for the step that was clicked, even in a tab that hasn't heard of another's change.
 - Reading what's typed or pasted, saving, and the rest of what the page shows: the wording, the times, the chart and the map.
 
 ## What it takes for granted

@@ -49,9 +49,12 @@ pub fn answer(id: Int, make_change: pure fn(edit Move)) {
   change(id, (edit move) => progress.answer(edit move, make_change))
 }
 
-pub fn set_ticked(id: Int, index: Size, is_ticked: Bool) {
+// `index` is a step of the move that's `shown`. If another tab has changed that, it may be another
+// step by now, so nothing happens.
+pub fn set_ticked(id: Int, shown: Move, index: Size, is_ticked: Bool) {
   now = clock.read()
   change(id, (edit move) => {
+    if move != shown { return }
     if is_ticked {
       _ = progress.tick(edit move, index, now)
     } else {

@@ -48,7 +48,7 @@ view Item(id: Int, plan: Plan, index: Size) {
           type="checkbox"
           checked={index < ticked}
           disabled={not is_due and index + 1 != ticked}
-          on.change={desk.set_ticked(id, index, checked)}
+          on.change={desk.set_ticked(id, plan.move, index, checked)}
         />
         <span class="headline">{headline}</span>
       </label>
