@@ -158,6 +158,15 @@ test "a move whose ticks break a rule shows no checklist and no safe moment" {
   expect tab.has_text(css(".blocked"), "These steps didn't pass the safety check")
 }
 
+const take_back = "Take back the last tick"
+
+test "a tick that breaks a rule can be taken back, and the ones before it are kept" {
+  move = Move { ..move_of(only_website, shared_hosting()), ticks: List.filled(5, 1_803_891_600) }
+  tab = open_plan(move)
+  tab.click(take_back)
+  expect tab.count(css(".done")) == 4 and not tab.is_visible(take_back)
+}
+
 test "the answers are fixed while a step is ticked, and only the latest tick can be undone" {
   tab = open_plan(move_of(everything, shared_hosting()))
   tab.click(shorten)
