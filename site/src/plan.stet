@@ -28,6 +28,8 @@ pub type Plan {
   // servers are giving out at that moment, and it's one that the customer can change.
   claim is_in_order(@slots)
   claim every index in 0..@slots.size { replaces_what_is_served(@move, @slots, index) }
+  // Each tick has a step, by which it can be taken back.
+  claim @move.ticks.size <= @slots.size
   // There's no plan to begin while a name leads to the old server, and nobody has said what becomes
   // of it. A move that's under way keeps its plan.
   claim if @move.ticks.is_empty() { is_settled(@move) }

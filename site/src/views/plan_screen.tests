@@ -167,6 +167,31 @@ test "a tick that breaks a rule can be taken back, and the ones before it are ke
   expect tab.count(css(".done")) == 4 and not tab.is_visible(take_back)
 }
 
+type TickCount = Int where 0 <= it <= 8
+
+test "whatever ticks a link has, they can all be taken back" (
+  count: TickCount,
+  hours: [u8; 8],
+  is_sorted: Bool,
+  is_answered: Bool,
+) {
+  set_time_limit(120s)
+  var move = move_of(everything, if is_answered { shared_hosting() } else { [] })
+  move.ticks = hours[..count].map(hour => 1_800_000_000 + 3600 * Int(hour))
+  if is_sorted { move.ticks.sort() }
+  tab = open_plan(move)
+  for _ in 0..count {
+    if tab.is_visible(take_back) {
+      tab.click(take_back)
+    } else {
+      tab.click(tab.texts(css(".done .headline")).last() else "")
+    }
+  }
+
+  expect tab.stored(:local, "moves") == saved_as(Move { ..move, ticks: [] })
+  expect not tab.is_visible(take_back)
+}
+
 test "the answers are fixed while a step is ticked, and only the latest tick can be undone" {
   tab = open_plan(move_of(everything, shared_hosting()))
   tab.click(shorten)
