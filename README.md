@@ -86,7 +86,7 @@ The first three are stated against one model, at the top of `caches.stet`. Any c
 - They're about calls that return, and don't say that any move gets a plan.
 - They take as given what one record means, such as that mail falls back on the domain's address when there's no MX, and how it's written as lines. That's `Zone.reply`, `Record.leads_to`, `zone_text.lines`, `Move.owns`, `Move.wildcard_lifetime`, `Purpose.ends_move` and the one-line methods of `Service`.
 - The model of caches has no wildcards. The wait for one is proved, but that it's enough is only tested. So are rules 4 and 5 for a name that leads to the old server only by way of a wildcard.
-- A link's ticks are taken as they come. Its checklist has to pass like any other, but its ticks aren't held to the waits.
+- A link's ticks are taken as they come. Its checklist has to pass like any other, but its ticks aren't held to the waits. If it doesn't pass, they can be taken back one at a time.
 - No claim says what a view draws, which time a sentence gives, or that the time of a tick comes from the clock.
 
 ### Only tested

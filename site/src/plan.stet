@@ -285,7 +285,8 @@ pub fn Outcome.plan(self) -> Plan? {
 fn check(move: Move, slots: List<Slot>) -> Plan? {
   claim if result is some(plan) { plan.move == move and plan.slots == slots }
 
-  if move.is_held_up() or not can_be_followed(move, slots) { return none }
+  if move.is_held_up() or move.ticks.size > slots.size { return none }
+  if not can_be_followed(move, slots) { return none }
 
   (history, old_addresses) = (history_of(move, slots), move.old_addresses())
   if not move.services.all(service => is_kept_working(move, history, service)) { return none }

@@ -7,7 +7,7 @@ import ./schedule { Slot, has_waited, is_well_timed }
 pub fn next_slot(plan: Plan) -> Slot? { plan.slots.get(plan.move.ticks.size) }
 
 pub fn has_begun_switch(plan: Plan) -> Bool {
-  plan.slots[..min(plan.move.ticks.size, plan.slots.size)].any(slot => slot.step.purpose == :switch)
+  plan.slots[..plan.move.ticks.size].any(slot => slot.step.purpose == :switch)
 }
 
 // Once every switch has been ticked, the end of the overlap can't get any later.

@@ -1,6 +1,7 @@
 // The frame around one move: its stages, and the screen for the current one.
 import icons { Icon }
 import ../clock
+import ../desk
 import ../diagram { diagram_today }
 import ../dns { Question }
 import ../move { Move, Obstacle }
@@ -33,15 +34,22 @@ pub view Interview(id: Int, move: Move, stage: Stage) {
     </header>
     match (stage, @outcome) {
       (:plan, :ready(plan)) => <PlanScreen id={id} plan={plan}/>
-      (:plan, :blocked(obstacle)) => <Blocked
-        id={id}
-        move={move}
-        stage={stage}
-        obstacle={obstacle}
-      />
+      (:plan, :blocked(obstacle)) => <NoPlan id={id} move={move} obstacle={obstacle}/>
       else => <Questions key={stage} id={id} move={move} stage={stage} outcome={@outcome}/>
     }
   </main>
+}
+
+// A link may have ticks but no plan, and then there's no checklist in which to untick them.
+view NoPlan(id: Int, move: Move, obstacle: Obstacle) {
+  <Blocked id={id} move={move} stage={:plan} obstacle={obstacle}/>
+  if not move.ticks.is_empty() {
+    <div class="row">
+      <button on.click={desk.set_ticked(id, move, move.ticks.size - 1, false)}>
+        "Take back the last tick"
+      </button>
+    </div>
+  }
 }
 
 view Questions(id: Int, move: Move, stage: Stage, outcome: Outcome) {
