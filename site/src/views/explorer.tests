@@ -1,5 +1,6 @@
 import test_tabs { BrowserTab, css, wait }
-import ../fixtures { everything, move_of, only_website, shared_hosting }
+import ../dns
+import ../fixtures { a, everything, move_of, old_ip, only_website, shared_hosting }
 import ../visits { open_plan }
 
 with test_tabs
@@ -81,4 +82,18 @@ test "a move that's under way opens at the present" {
   for step in tab.texts(css(".headline"))[..3] { tab.click(step) }
   wait(90m)
   expect tab.texts(css(".period"))[0].starts_with("From Mon, Mar 1, 2027 at 10:00 AM")
+}
+
+test "a long name can be read on the chart and the map without a mouse" {
+  name = "cpcalendars.{"x".repeat(each(20, 63))}.a.test"
+  var move = move_of(only_website, shared_hosting() + [a(name, old_ip)])
+  move.add_service(dns.host(name), :staying)
+  tab = open_plan(move)
+  tab.resize(each(360, 1280), 900)
+  expect not tab.overflows_horizontally(css(".lane .name"))
+
+  tab.focus("Play")
+  tab.press("tab")
+  expect tab.is_focused(css(".map-scroller"))
+  expect not tab.overflows_horizontally(css(".node code"))
 }
