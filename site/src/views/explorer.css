@@ -18,8 +18,7 @@ header { display: flex; flex-wrap: wrap; gap: 0.5rem 1rem; align-items: center; 
 
 .eyebrow { margin-top: 0.45rem; font-size: 0.65rem }
 .lane { display: grid; grid-template-columns: var(--names) repeat(var(--phases), minmax(0, 1fr)); align-items: center }
-.name, .bar { overflow: hidden; text-overflow: ellipsis }
-.name { white-space: nowrap; padding-right: 0.5rem; font-size: 0.8rem }
+.name { overflow-wrap: anywhere; line-height: 1.2; padding-right: 0.5rem; font-size: 0.8rem }
 
 .phases { align-items: stretch }
 .phases button { display: grid; align-content: start; justify-content: start; gap: 0; padding: 0.35rem 0.1rem 0.2rem 0.4rem; border-radius: 8px; background: none; font-size: 0.8rem; text-align: start; outline-offset: -2px }
@@ -28,7 +27,7 @@ header { display: flex; flex-wrap: wrap; gap: 0.5rem 1rem; align-items: center; 
 .phases .length::before { content: "for " }
 .phases small { line-height: 1.3; color: var(--muted-foreground); font-size: 0.72rem }
 
-.bar { margin-inline: 3px; align-self: stretch; align-content: center; padding: 0.25rem 0.35rem; line-height: 1.1; border-radius: 5px; background: var(--neutral-wash); font-size: 0.72rem; font-weight: 600 }
+.bar { overflow: hidden; text-overflow: ellipsis; margin-inline: 3px; align-self: stretch; align-content: center; padding: 0.25rem 0.35rem; line-height: 1.1; border-radius: 5px; background: var(--neutral-wash); font-size: 0.72rem; font-weight: 600 }
 .bar:is([data-tone="old_server"], [data-tone="old_on"]) { background: var(--old-wash); color: var(--old) }
 .bar:is([data-tone="new_server"], [data-tone="new_on"]) { background: var(--new-wash); color: var(--new) }
 .bar[data-tone="either"] { background: repeating-linear-gradient(-45deg, var(--old-wash) 0 7px, var(--new-wash) 7px 14px) }

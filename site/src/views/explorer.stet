@@ -129,7 +129,7 @@ view Lanes(title: Str, lanes: [Lane]) {
   if not lanes.is_empty() { <h3 class="eyebrow">{title}</h3> }
   for index, lane in lanes key index {
     <div class="lane">
-      <span class="name" title={lane.label}>{lane.label}</span>
+      <span class="name">{lane.label}</span>
       for bar in lane.bars {
         <span
           class="bar"

@@ -26,6 +26,10 @@ path.lingering { stroke-dasharray: 5 5 }
 .node b { font-size: 0.85rem }
 .node :global(svg) { flex: none; width: 0.9rem; height: 0.9rem }
 
+/* A pointer gets a long name from its title. For the keyboard, the map widens to show them all. */
+.map-scroller:focus-visible .map { min-width: calc(var(--columns) * 17rem) }
+.map-scroller:focus-visible .node code { white-space: normal; overflow-wrap: anywhere }
+
 .node .service { color: var(--foreground); font-weight: 600 }
 .node .service[data-fate="moving"] { color: var(--new) }
 .node .service[data-fate="staying"] { color: var(--old) }
