@@ -1,3 +1,4 @@
+import ./drawn { OddCase }
 import ./fixtures { a, everything, move_of, new_ip, old_ip, only_website, other_ip, shared_hosting }
 import ./steps { Step }
 
@@ -133,4 +134,13 @@ test "a checklist is refused while a name is unmarked, unless it has been begun"
   move = move_of(everything, shared_hosting() + [a("ftp.a.test", old_ip)])
   expect check(move, slots) is none
   expect plan_for(Move { ..move, ticks: [start] }, start - 1).slots == slots
+}
+
+test "a checklist that's to finish early has the same times, whatever hour was once chosen" (
+  case: OddCase,
+) {
+  move = Move { ..case.move(), pace: :soonest }
+  plan = plan_for(move, start) catch _ { return }
+  plain = plan_for(Move { ..move, switch_not_before: none }, start)
+  expect (plan.overlap_from, plan.drained_at) == (plain.overlap_from, plain.drained_at)
 }

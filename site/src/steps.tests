@@ -46,6 +46,16 @@ test "a backup mail host is kept, and an alias in the MX is pinned where it is" 
     == [(:pin, a("in.a.test", old_ip))]
 }
 
+test "staying mail keeps the order of its hosts when its MX record is changed" {
+  (given, kept) = each(
+    (["a.test", "backup.b.test"], ["mail.a.test", "backup.b.test"]),
+    (["backup.b.test", "a.test"], ["backup.b.test", "mail.a.test"]),
+  )
+  var move = move_of(only_website, shared_hosting() + [a("backup.b.test", other_ip)])
+  move.zone.put(mx("a.test", given.map(name => "{name}")))
+  expect edits(move).has((:reroute, mx("a.test", kept.map(name => "{name}"))))
+}
+
 test "a moving name that follows a pinned alias is switched by itself" {
   var move = move_of(only_website, shared_hosting())
   move.zone.put(cname("www.a.test", "mail.a.test"))
