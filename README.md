@@ -7,6 +7,19 @@ A hosting support interview that plans a domain's move around cached DNS records
     stet prove
     stet release        # writes the site to site/dist, to be served at the top of a site
 
+## Questions for the owner
+
+Each says what the page does today, and then what it could do.
+
+1. **Should a wildcard stand in for a name that a service needs?** The page says to give the name a record first, and wait. If staff enter the wildcard's answer as if it were the name's own, the plan passes, and the service follows the wildcard. Creating that record could be a step of the plan.
+2. **Should moving mail keep a backup host or a spam filter?** Unless every MX host follows a moving name, all are replaced by the new server, and the other provider counts as part of "the old server". Only the step's lines show it. The interview could ask about each host.
+3. **Should an unlisted alias of an outside name be followed?** `blog CNAME x.oldhost.example` isn't asked about unless the outside record is given too, and the all clear can be given. The interview could ask for every such record.
+4. **Should a name be asked about if a moving service only passes through it?** With `@ MX 0 smtp`, moving mail gets a new name, and smtp is left at the old server, though mail apps may send through it. Only the closing step says so.
+5. **Is a lifetime of 1 a second?** It's taken to be. Cloudflare's export writes 1 for "Auto", which is 5 minutes, so the safe moment would be that much too early. The page could refuse a pasted 1.
+6. **Should "Finish as early as possible" forget an hour that was chosen for the switch?** It ignores the hour but keeps it, which can add a needless shortening step and changes no time. Forgetting it would lose it for someone who's only comparing the paces.
+7. **Should unticking, forgetting a record and removing a name have an Undo?** Only deleting a move has. A step that's unticked by mistake has to start its wait again.
+8. **How large can a zone be?** The plan screen takes about a second for 100 moving names, 5 to 10 seconds for 200, and over 30 for 400.
+
 ## Using it
 
 Enter the customer's domain, or open one of the four examples.
@@ -58,7 +71,7 @@ The first three are stated against one model, at the top of `caches.stet`. Any c
 - A moving service always leads to its original addresses or to the new ones.
 - The overlap begins at the first second at which a lookup of a moving service can reach the new server, and ends at the first from which none can reach the old one. "Both servers must run" is from its beginning, rounded down to the minute, until the safe moment, which is its end rounded up.
 - The periods that those checks use are exactly the model's, in which a replaced record can be in use for the whole of its own lifetime, whatever replaced it. That's rule 2. The model is given each of the checklist's edits, in order, and no others.
-- The steps are in the order of their times, and change only the domain's own names. The lines that a step removes are being served at that moment, and with the lines that it adds they give just the record that was checked.
+- There are no more ticks than steps. The steps are in the order of their times, and change only the domain's own names. The lines that a step removes are being served at that moment, and with the lines that it adds they give just the record that was checked.
 - "Get the new server ready" comes before the first switch, and no later than the overlap begins.
 - There's a step that copies what reached the old server late. The last step, and no other, closes the account or turns off what has moved. Neither the copying nor the last step comes before the overlap ends. That's rule 1.
 - The account is closed if, and only if, neither the DNS nor a staying service is in it. After that, no lookup of any service in use can reach the old server.
@@ -84,8 +97,9 @@ The first three are stated against one model, at the top of `caches.stet`. Any c
 ### Where the proofs stop
 
 - They're about calls that return, and don't say that any move gets a plan.
-- They take as given what one record means, such as that mail falls back on the domain's address when there's no MX, and how it's written as lines. That's `Zone.reply`, `Record.leads_to`, `zone_text.lines`, `Move.owns`, `Move.wildcard_lifetime`, `Purpose.ends_move` and the one-line methods of `Service`.
+- They take as given what one record means, such as that mail falls back on the domain's address when there's no MX, and how it's written as lines. That's `Zone.reply`, `Record.leads_to`, `zone_text.lines`, `Move.owns`, `Move.wildcard_lifetime`, `Zone.through_wildcards`, `Purpose.ends_move` and the one-line methods of `Service`.
 - The model of caches has no wildcards. The wait for one is proved, but that it's enough is only tested. So are rules 4 and 5 for a name that leads to the old server only by way of a wildcard.
+- They don't cover which mail host is tried first, or that a step leaves alone a name that's not on the list and that no service passes through.
 - A link's ticks are taken as they come. Its checklist has to pass like any other, but its ticks aren't held to the waits. If it doesn't pass, they can be taken back one at a time.
 - No claim says what a view draws, which time a sentence gives, or that the time of a tick comes from the clock.
 
@@ -96,6 +110,7 @@ The first three are stated against one model, at the top of `caches.stet`. Any c
 - That the closing step names only what's left, and that no other words give an all clear, which is the rest of rule 5.
 - Which names no step looks after, that only unmarked names are asked about, and which of them are said to follow a moving name.
 - That an answer is saved while no step is ticked, and that a tick is for the step that was clicked, even in a tab that hasn't heard of another's change.
+- That staying mail keeps the order of its hosts.
 - Reading what's typed or pasted, saving, and the rest of what the page shows: the wording, the times, the chart and the map.
 
 ## What it takes for granted
