@@ -191,11 +191,13 @@ pub fn Plan.left_leading_to_old_server(self) -> List<Question> {
     }
   }
 
-  claim if @closes_account { result.is_empty() == is_old_server_unused(self) }
+  claim if is_old_server_unused(self) { result.is_empty() }
+  claim if @closes_account and result.is_empty() { is_old_server_unused(self) }
 
   (given, zone) = (@move.zone.given(), @final_zone())
   left = given.filter(it => @history.last_arrival(it, @old_addresses) > @drained_at)
-  prove if @closes_account { left.is_empty() == is_old_server_unused(self) }
+  prove if is_old_server_unused(self) { left.is_empty() }
+  prove if @closes_account and left.is_empty() { is_old_server_unused(self) }
   given.filter(it => left.has(it) or zone.chain(it).any(name => left.has(name)))
 }
 
