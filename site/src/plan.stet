@@ -194,10 +194,13 @@ pub fn Plan.left_leading_to_old_server(self) -> List<Question> {
   claim if is_old_server_unused(self) { result.is_empty() }
   claim if @closes_account and result.is_empty() { is_old_server_unused(self) }
 
-  (given, zone) = (@move.zone.given(), @final_zone())
+  given = @move.zone.given()
   left = given.filter(it => @history.last_arrival(it, @old_addresses) > @drained_at)
   prove if is_old_server_unused(self) { left.is_empty() }
   prove if @closes_account and left.is_empty() { is_old_server_unused(self) }
+  if left.is_empty() { return [] }
+
+  zone = @final_zone()
   given.filter(it => left.has(it) or zone.chain(it).any(name => left.has(name)))
 }
 
