@@ -37,7 +37,7 @@ Tick each step as you take it. Waits count from the ticks, so a late step moves 
 - A paste never shortens a lifetime that's known, since caches may still hold the longer one. To shorten one, or to drop an address, correct the record.
 - A name that's pointed to, with a dot but no final one, is under the domain if the same paste has a record for it there. So `eu.shop` can be eu.shop.example.com, while `mail.example.net` is somebody else's.
 - Only the domain's own SOA record says how long "no such record" is remembered. Without one that's a day, and the New server stage can change it.
-- A line that could be read in two ways stops the whole paste, such as one with two numbers before its type, or an indented name that's spelled like a type.
+- The whole paste is refused if a line has two numbers before its type, an indented name is spelled like a type, or a parenthesis is left open.
 
 ## Other names
 

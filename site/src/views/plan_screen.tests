@@ -167,18 +167,16 @@ test "a tick that breaks a rule can be taken back, and the ones before it are ke
   expect tab.count(css(".done")) == 4 and not tab.is_visible(take_back)
 }
 
-type TickCount = Int where 0 <= it <= 8
-
-test "whatever ticks a link has, they can all be taken back" (
-  count: TickCount,
-  hours: [u8; 8],
-  is_sorted: Bool,
-  is_answered: Bool,
-) {
+test "whatever ticks a link has, they can all be taken back" {
   set_time_limit(120s)
-  var move = move_of(everything, if is_answered { shared_hosting() } else { [] })
-  move.ticks = hours[..count].map(hour => 1_800_000_000 + 3600 * Int(hour))
-  if is_sorted { move.ticks.sort() }
+
+  // The move has six steps, and its ticks are in good time, too early or out of order.
+  (count, hours_apart) = (each(0..=8), each(5, 1, 0, -1))
+  move = Move {
+    ..move_of(everything, each(shared_hosting(), [])),
+    ticks: List.filled_by(count, index => 1_800_000_000 + 3600 * hours_apart * index),
+  }
+
   tab = open_plan(move)
   for _ in 0..count {
     if tab.is_visible(take_back) {
