@@ -57,3 +57,6 @@ pub const everything: List<Fate> = [:moving, :moving, :moving, :moving]
 // Zones for rosa.test as a hosting panel exports them. The first has just the four usual names.
 pub const usual_lines = "$TTL 14400\n@ A 192.0.2.10\n@ MX 0 @\nwww CNAME @\nmail CNAME @\n"
 pub const panel_zone = "{usual_lines}smtp CNAME @\nwebmail 86400 A 192.0.2.10\n"
+
+// Here the mail apps have an address of their own, and the MX lines are left to be added.
+pub const bare_lines = "$TTL 3600\n@ A 192.0.2.10\nwww CNAME @\nmail A 192.0.2.10\n"
