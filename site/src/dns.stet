@@ -57,6 +57,14 @@ pub fn Record.leads_to(self) -> List<Place> {
   }
 }
 
+// The hosts that a reply about mail gives, which is the name itself if it has no MX record.
+pub fn Record.mail_hosts(self) -> List<MailHost> {
+  match @answer {
+    :mail_hosts(hosts) => hosts
+    else => [MailHost { priority: 10, name: @question.name }]
+  }
+}
+
 // The records that are known, including those of names outside the domain. Caches also remember
 // that a record doesn't exist, for `missing_lifetime`.
 pub data Zone { records: List<Record> = [], missing_lifetime: Lifetime = 86_400 }

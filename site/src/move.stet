@@ -32,6 +32,8 @@ pub data Move {
   customer: Text = "",
   services: List<Service>,
   zone: Zone = Zone {},
+  // Whether to keep each mail host that has been asked about, by its name.
+  keeps_host: Map<Text, Bool> = Map(),
   new_addresses: List<Addr> = [],
   is_dns_in_old_account: Bool? = none,
   pace: Pace = :patient,
@@ -135,6 +137,21 @@ pub fn Move.entangled(self) -> List<Service> {
 // Whether a service leads to this address before anything has been changed.
 pub spec fn is_original(move: Move, service: Service, address: Addr) -> Bool {
   resolves(move.zone, :name(service.question()), :server(address), max_hops)
+}
+
+// Whether moving mail goes to this host, and it shares no address with a moving name. It may be
+// another provider's, such as a spam filter or a backup.
+pub spec fn is_separate_host(move: Move, name: Str) -> Bool {
+  (any service in move.services {
+    service.is_moving()
+      and service.is_mail()
+      and any line in move.zone.reply(service.question()).mail_hosts() { line.name == name }
+  })
+    and every service in move.services {
+      every address in move.zone.addresses(dns.host(name)) {
+        not (service.is_moving() and not service.is_mail() and is_original(move, service, address))
+      }
+    }
 }
 
 // The old server is wherever the moving services lead today.

@@ -1,8 +1,8 @@
 // The rules of a safe move. The page can only show a Plan, and `check` is the only way to get one.
 import addr { Addr }
 import ./caches { History, Instant, forever, may_reach, may_visit, served }
-import ./dns { Place, Question, Record, Zone, comes_to, max_hops, resolves }
-import ./move { Move, Obstacle, Service, is_original, is_settled }
+import ./dns { MailHost, Place, Question, Record, Zone, comes_to, max_hops, resolves }
+import ./move { Move, Obstacle, Service, is_original, is_separate_host, is_settled }
 import ./schedule { Slot, changes_of, history_of, is_well_timed, schedule, whole_minute }
 import ./steps { Edit, Purpose, steps_for }
 import ./zone_text { Line, difference, lines }
@@ -33,6 +33,18 @@ pub type Plan {
   // There's no plan to begin while a name leads to the old server, and nobody has said what becomes
   // of it. A move that's under way keeps its plan.
   claim if @move.ticks.is_empty() { is_settled(@move) }
+  // No step takes moving mail away from a separate host, or changes that host's priority, unless
+  // somebody has said not to keep it. A move that's under way may never have been asked.
+  claim every service in @move.services {
+    every line in @move.zone.reply(service.question()).mail_hosts() {
+      if service.is_moving()
+          and service.is_mail()
+          and is_separate_host(@move, line.name)
+          and (@move.keeps_host.get(line.name) else @move.ticks.is_empty()) {
+        always_has_line(@history, service, line)
+      }
+    }
+  }
   // A service that's staying still resolves to its original addresses after every step. And no
   // mix of old and new answers, at any moment, sends anyone who uses it anywhere else.
   claim every service in @move.services {
@@ -115,6 +127,12 @@ spec fn replaces_what_is_served(move: Move, slots: [Slot], index: Int) -> Bool {
   change = slots[index].step.edit else return true
   change.before == served_before(move, slots, index, change.after.question)
     and move.owns(change.after.question.name)
+}
+
+spec fn always_has_line(history: History, service: Service, line: MailHost) -> Bool {
+  every change in history.changes {
+    change.record.question != service.question() or change.record.mail_hosts().has(line)
+  }
 }
 
 spec fn resolves_as_before(history: History, service: Service) -> Bool {

@@ -48,10 +48,7 @@ fn Draft.lifetime_of(self, question: Question) -> Lifetime {
 }
 
 fn Draft.mail_hosts(self, question: Question) -> List<MailHost> {
-  match @zone.reply(question).answer {
-    :mail_hosts(hosts) => hosts.sorted_by(it => it.priority)
-    else => [MailHost { priority: 10, name: question.name }]
-  }
+  @zone.reply(question).mail_hosts().sorted_by(it => it.priority)
 }
 
 // Cuts a name loose from the moving names, if it's an alias of one, by pinning the last alias on
