@@ -157,6 +157,8 @@ main { display: grid; grid-template-columns: minmax(0, 1fr); gap: 1.5rem; paddin
   [aria-pressed="true"][data-fate="staying"] { background: var(--old-wash); color: var(--old) }
 }
 
+.mail-hosts .segmented { grid-template-columns: 1fr 1fr }
+
 .other-names {
   .follows { color: var(--harm) }
   .remaining { padding-top: 0.9rem; border-top: 1px dashed var(--line) }

@@ -25,6 +25,7 @@ pub fn headline(move: Move, step: Step) -> Text {
     :pin => "Give {name} an address of its own"
     :reroute => "Point {name} at a name that's staying"
     :ready => "Get the new server ready"
+    :switch if step.kept_host is some(kept) => "Tell {kept} to deliver to the new server"
     :switch => "Point {name} at the new server"
     :collect => "Copy across whatever reached the old server late"
     :restore => "Restore the lifetime of {name}"
@@ -52,12 +53,23 @@ pub fn detail(plan: Plan, step: Step) -> Text {
     :pin => "As an alias, it would follow a moving name to the new server."
     :reroute => "Otherwise mail would follow a moving name to the new server."
     :ready => preparations(move)
+    :switch if step.kept_host is some(kept) => redirecting(move, kept)
     :switch => "Add and remove exactly these lines. A line that's left over would still lead to the old server."
     :collect => "Look for orders, uploads, form entries and mail that arrived since the first copy."
     :restore => "Once the new server has proved itself, there's no more need to undo in a hurry."
     :retire => retiring(plan)
     :close_account => closing(plan)
   }
+}
+
+// The host may take other mail too, which isn't moving.
+fn redirecting(move: Move, kept_host: Str) -> Text {
+  moving_mail = move.moving()
+    .filter(service => service.is_mail())
+    .map(service => service.question())
+    .filter(it => move.zone.reply(it).mail_hosts().any(line => line.name == kept_host))
+  addresses = words.series(move.new_addresses.map(address => "{address}"))
+  "In that provider's settings, send {list_names(moving_mail)} to {addresses}. Until then it goes to the old server."
 }
 
 fn is_or_are(names: [Question]) -> Str {

@@ -27,6 +27,8 @@ pub data Case {
   fates: [Fate; 4],
   // What's said of the names that turn out to be unmarked.
   marks: [Fate; 3],
+  // What's said of the mail hosts that turn out to be asked about.
+  keeps: [Bool; 3],
   pace: Pace,
   delays: List<Minutes>,
 }
@@ -52,8 +54,11 @@ pub fn Case.move(self, extra: [Record] = []) -> Move {
     })
   }
 
-  hosts =
-    @mail_hosts.filter_map(label => label.map(it => MailHost { priority: 10, name: it.name_text }))
+  hosts = @mail_hosts.filter_map(label => label.map(it => MailHost {
+    priority: u16(Int(it) % 3 * 10),
+    name: it.name_text,
+  }))
+
   answer: Answer = if hosts.is_empty() { :nothing } else { :mail_hosts(hosts) }
   records.push(Record { question: mail("a.test"), answer, lifetime: @mail_lifetime * 60 })
 
@@ -64,8 +69,11 @@ pub fn Case.move(self, extra: [Record] = []) -> Move {
   var move = Move { ..move_of(@fates, records), pace: @pace, short_lifetime: 120 }
   for record in extra { move.zone.put(record) }
   move.zone.missing_lifetime = 240
-  while move.unmarked().first() is some(question) {
-    move.add_service(question, @marks[move.services.size % 3])
+  while move.is_held_up() {
+    match move.unasked_hosts().first() {
+      some(name) => move.keeps_host[name] = @keeps[move.keeps_host.size % 3]
+      none => move.add_service(move.unmarked()[0], @marks[move.services.size % 3])
+    }
   }
 
   move

@@ -154,14 +154,56 @@ pub spec fn is_separate_host(move: Move, name: Str) -> Bool {
     }
 }
 
-// The old server is wherever the moving services lead today.
-pub fn Move.old_addresses(self) -> List<Addr> {
-  claim every address: Addr {
-    result.has(address)
-      == any service in @services { service.is_moving() and is_original(self, service, address) }
-  }
+fn Move.hosts_of_moving_mail(self) -> List<Text> {
+  questions = @moving().filter(service => service.is_mail()).map(service => service.question())
+  without_repeats(questions.flat_map(it => @zone.reply(it).mail_hosts()).map(line => line.name))
+}
 
+fn Move.shares_a_moving_address(self, name: Str) -> Bool {
+  addresses = @zone.addresses(dns.host(name))
+  @moving_names().any(it => @zone.addresses(it).any(address => addresses.has(address)))
+}
+
+pub fn Move.separate_hosts(self) -> List<Text> {
+  claim every name: Text { result.has(name) == is_separate_host(self, name) }
+
+  @hosts_of_moving_mail().filter(name => not @shares_a_moving_address(name))
+}
+
+pub fn Move.unasked_hosts(self) -> List<Text> {
+  @separate_hosts().filter(name => not @keeps_host.has(name))
+}
+
+// An answer counts only for as long as its host is a separate one.
+pub fn Move.kept_hosts(self) -> List<Text> {
+  claim every name: Text { result.has(name) == is_kept_host(self, name) }
+
+  if @keeps_host.is_empty() { return [] }
+  @separate_hosts().filter(name => @keeps_host.get(name) == true)
+}
+
+pub spec fn is_kept_host(move: Move, name: Str) -> Bool {
+  is_separate_host(move, name) and move.keeps_host.get(name) == true
+}
+
+pub fn Move.kept_addresses(self) -> List<Addr> {
+  @kept_hosts().flat_map(name => @zone.addresses(dns.host(name)))
+}
+
+// The old server is wherever the moving services lead today, apart from the hosts that are kept.
+pub spec fn is_old_address(move: Move, address: Addr) -> Bool {
+  (any service in move.services { service.is_moving() and is_original(move, service, address) })
+    and every name: Text {
+      not (is_kept_host(move, name) and move.zone.addresses(dns.host(name)).has(address))
+    }
+}
+
+pub fn Move.old_addresses(self) -> List<Addr> {
+  claim every address: Addr { result.has(address) == is_old_address(self, address) }
+
+  kept = @kept_addresses()
   without_repeats(@moving().flat_map(service => @zone.addresses(service.question())))
+    .filter(address => not kept.has(address))
 }
 
 // The services that would be lost with the old account. The customer may believe that one is
@@ -228,8 +270,10 @@ pub fn Move.unmarked(self) -> List<Question> {
   @untended().filter(question => @service_for(question) is none)
 }
 
-// Unmarked names stop a move from beginning. One that was saved with ticks keeps its steps.
-pub fn Move.is_held_up(self) -> Bool { @ticks.is_empty() and not @unmarked().is_empty() }
+// These questions stop a move from beginning. One that was saved with ticks keeps its steps.
+pub fn Move.is_held_up(self) -> Bool {
+  @ticks.is_empty() and not (@unasked_hosts().is_empty() and @unmarked().is_empty())
+}
 
 // Why there can't be a plan yet.
 pub type Obstacle =
@@ -237,6 +281,7 @@ pub type Obstacle =
   | shared_name(staying: Service, moving: Service)
   | unanswered(Question)
   | dead_end(Service)
+  | unasked_hosts(List<Text>)
   | unmarked(List<Question>)
   | not_her_name(Service)
   | no_new_address
@@ -258,7 +303,16 @@ pub fn Move.check_answers(self) {
     if @zone.ends(:name(service.question())).has(:nowhere) { fail Obstacle.dead_end(service) }
   }
 
-  if @is_held_up() { fail Obstacle.unmarked(@unmarked()) }
+  if @is_held_up() {
+    // The hosts come first, since they decide what counts as the old server.
+    hosts = @unasked_hosts()
+    fail if hosts.is_empty() {
+      Obstacle.unmarked(@unmarked())
+    } else {
+      Obstacle.unasked_hosts(hosts)
+    }
+  }
+
   if @new_addresses.is_empty() { fail Obstacle.no_new_address }
   for service in @moving() {
     if @zone.addresses(service.question()).any(address => @new_addresses.has(address)) {

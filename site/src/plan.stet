@@ -2,8 +2,10 @@
 import addr { Addr }
 import ./caches { History, Instant, forever, may_reach, may_visit, served }
 import ./dns { MailHost, Place, Question, Record, Zone, comes_to, max_hops, resolves }
-import ./move { Move, Obstacle, Service, is_original, is_separate_host, is_settled }
-import ./schedule { Slot, changes_of, history_of, is_well_timed, schedule, whole_minute }
+import ./move {
+  Move, Obstacle, Service, is_kept_host, is_old_address, is_original, is_separate_host, is_settled,
+}
+import ./schedule { Slot, changes_of, history_of, is_well_timed, schedule, told_at, whole_minute }
 import ./steps { Edit, Purpose, steps_for }
 import ./zone_text { Line, difference, lines }
 
@@ -20,9 +22,7 @@ pub type Plan {
   // The claims below are about this checklist, and about the server that the answers lead to.
   claim @history == history_of(@move, @slots)
   claim every address: Addr {
-    @old_addresses.has(address) == any service in @move.services {
-      service.is_moving() and is_original(@move, service, address)
-    }
+    @old_addresses.has(address) == is_old_address(@move, address)
   }
   // The steps are listed in the order of their times. Each edit replaces the record that the name
   // servers are giving out at that moment, and it's one that the customer can change.
@@ -45,6 +45,15 @@ pub type Plan {
       }
     }
   }
+  // Each host that's kept is told of the new server, by a switch that's within the overlap.
+  claim every name: Text {
+    if is_kept_host(@move, name) {
+      any slot in @slots { slot.step.purpose == :switch and slot.step.kept_host == name }
+    }
+  }
+  claim every slot in @slots {
+    slot.step.kept_host is none or @overlap_from <= slot.at <= @drained_at
+  }
   // A service that's staying still resolves to its original addresses after every step. And no
   // mix of old and new answers, at any moment, sends anyone who uses it anywhere else.
   claim every service in @move.services {
@@ -57,7 +66,7 @@ pub type Plan {
     if service.is_moving() { never_strays(@move, @history, service, @move.new_addresses) }
   }
   // From `drained_at` on, no cached record can lead a moving service to the old server. One second
-  // sooner, one can.
+  // sooner, one can, or else a kept host hasn't been told yet.
   claim @drained_at < forever
   claim every service in @move.services {
     every now in @drained_at..forever {
@@ -66,7 +75,7 @@ pub type Plan {
       }
     }
   }
-  claim @drained_at == 0 or any service in @move.services {
+  claim @drained_at == 0 or tells_a_host(@slots, @drained_at) or any service in @move.services {
     service.is_moving() and may_visit(@history, service.question(), @old_addresses, @drained_at - 1)
   }
   // Nobody needs the new server before the overlap begins, and from that second somebody may.
@@ -78,7 +87,7 @@ pub type Plan {
     }
   }
   claim @overlap_from <= @drained_at
-  claim any service in @move.services {
+  claim tells_a_host(@slots, @overlap_from) or any service in @move.services {
     service.is_moving()
       and may_visit(@history, service.question(), @move.new_addresses, @overlap_from)
   }
@@ -127,6 +136,10 @@ spec fn replaces_what_is_served(move: Move, slots: [Slot], index: Int) -> Bool {
   change = slots[index].step.edit else return true
   change.before == served_before(move, slots, index, change.after.question)
     and move.owns(change.after.question.name)
+}
+
+spec fn tells_a_host(slots: [Slot], at: Int) -> Bool {
+  any slot in slots { slot.step.kept_host is not none and slot.at == at }
 }
 
 spec fn always_has_line(history: History, service: Service, line: MailHost) -> Bool {
@@ -313,8 +326,11 @@ fn check(move: Move, slots: List<Slot>) -> Plan? {
 
   (history, old_addresses) = (history_of(move, slots), move.old_addresses())
   if not move.services.all(service => is_kept_working(move, history, service)) { return none }
+  if not keeps_its_hosts(move, slots, history) { return none }
 
-  (overlap_from, drained_at) = overlap(move, history, old_addresses)
+  (first_new, last_old) = overlap(move, history, old_addresses)
+  overlap_from = min(first_new, told_at(slots).min() else forever)
+  drained_at = max(last_old, told_at(slots).max() else 0)
   if drained_at == forever or overlap_from > drained_at { return none }
 
   closes_account = is_nothing_left(move, old_addresses)
@@ -386,6 +402,18 @@ fn is_kept_working(move: Move, history: History, service: Service) -> Bool {
     :staying | :elsewhere => history.only_visits(service.question(), original)
       and is_unchanged_by_each_step(history, service)
   }
+}
+
+// Whether each kept host is told of the new server, and stays in the MX records of moving mail.
+fn keeps_its_hosts(move: Move, slots: [Slot], history: History) -> Bool {
+  kept = move.kept_hosts()
+  kept.all(name => slots.any(it => it.step.purpose == :switch and it.step.kept_host == name))
+    and move.moving().filter(service => service.is_mail()).all(service => {
+      changes = history.changes.filter(change => change.record.question == service.question())
+      move.zone.reply(service.question()).mail_hosts().all(line => {
+        not kept.has(line.name) or changes.all(change => change.record.mail_hosts().has(line))
+      })
+    })
 }
 
 fn is_unchanged_by_each_step(history: History, service: Service) -> Bool {

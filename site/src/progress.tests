@@ -77,14 +77,22 @@ test "a move that has a plan can be carried out safely, however late its steps a
     plan = plan_for(move, now)
   }
 
+  kept = move.kept_addresses().map(address => Place.server(address))
   var last_visit = 0
   for second in start - 1..now + 660 by 60 {
     for service in move.in_use() {
       original = ends(plan, :name(service.question()), start - 1)
       found = ends(plan, :name(service.question()), second)
       if service.is_staying() { expect Set.of(found) == Set.of(original) }
-      if service.is_moving() and found.any(end => original.has(end)) { last_visit = second }
+      if service.is_moving() and found.any(end => original.has(end) and not kept.has(end)) {
+        last_visit = second
+      }
     }
+  }
+
+  // A kept host delivers to the old server until it's told not to.
+  for slot in plan.slots {
+    if slot.step.kept_host is not none { last_visit = max(last_visit, slot.at - 1) }
   }
 
   expect plan.drained_at == last_visit + 1
@@ -100,7 +108,10 @@ test "a plan's chart and map never show anyone astray, and end with the old serv
     drawn = diagram(plan.move, chart.history, chart.moment_in(phase))
     expect drawn.nodes.all(node => node.strays.is_empty())
     visitors = drawn.nodes.first_where(node => node.spot == :old_server)?.services else []
-    expect visitors.any(it => it.is_moving()) == (phase.from < plan.safe_time())
+
+    // If all that moves is mail behind kept hosts, no record shows the old server.
+    expect visitors.any(it => it.is_moving())
+      == (phase.from < plan.safe_time() and not plan.old_addresses.is_empty())
   }
 
   shortcut = timeline.shortcut(plan)

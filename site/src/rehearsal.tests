@@ -115,6 +115,32 @@ fn World.servers_for(self, service: Service, now: Int?) -> Set<Text> {
   Set.of(@ends(query_for(service.name, service.is_mail()), now))
 }
 
+// The hosts of moving mail that share no address with a moving name, and that staff said to keep.
+fn World.kept_hosts(self, move: Move) -> List<Text> {
+  (mail, names) = (move.moving().filter(it => it.is_mail()), move.moving_names())
+  shared = names.flat_map(it => @ends(query_for(it.name, false), none))
+  mail.flat_map(it => @server.reply(query_for(it.name, true)).values).filter(name => {
+    is_separate = @ends(query_for(name, false), none).all(server => not shared.has(server))
+    is_separate and (move.keeps_host.get(name) else panic("nobody was asked"))
+  })
+}
+
+// The MX lines of moving mail that name one of these hosts, without their lifetimes.
+fn World.lines_naming(self, move: Move, hosts: [Text]) -> Set<Text> {
+  lines = move.moving().filter(it => it.is_mail()).flat_map(it => @server.fields_for(it.name))
+  Set.of(
+    lines.filter(it => it[2] == "MX" and hosts.has(it[4])).map(it => "{it[0]} {it[3]} {it[4]}")
+  )
+}
+
+// Where what's moving leads, apart from those hosts.
+fn World.old_server(self, move: Move) -> List<Text> {
+  kept = @kept_hosts(move).flat_map(name => @ends(query_for(name, false), none))
+  move.moving()
+    .flat_map(it => @ends(query_for(it.name, it.is_mail()), none))
+    .filter(server => not kept.has(server))
+}
+
 // Ticks each step this long after it's allowed. Once the first is ticked, the hour for the switch
 // may be chosen again.
 fn rehearse(first_plan: Plan, delays: [Seconds], new_hour: Seconds?) {
@@ -123,6 +149,10 @@ fn rehearse(first_plan: Plan, delays: [Seconds], new_hour: Seconds?) {
   var world = copy untouched
   var first_new: Int? = none, last_old = start - 1
   var is_ready = false, is_off = false, sees_old = true
+
+  // A kept host delivers to the old server until the note has staff tell it otherwise.
+  (kept_hosts, old_server) = (untouched.kept_hosts(move), untouched.old_server(move))
+  var untold = copy kept_hosts
 
   // It goes on after the last step, until any copy would have expired.
   var now = start
@@ -135,7 +165,11 @@ fn rehearse(first_plan: Plan, delays: [Seconds], new_hour: Seconds?) {
         break
       }
 
-      world.server.follow(letters.ticket_note(plan_for(move, now), "UTC", at => "{at}"))
+      note = letters.ticket_note(plan_for(move, now), "UTC", at => "{at}")
+      world.server.follow(note)
+      headline = note.lines().first_where(line => line.starts_with("[ ]")) else ""
+      untold.retain(name => not headline.ends_with(": Tell {name} to deliver to the new server"))
+      expect world.lines_naming(move, kept_hosts) == untouched.lines_naming(move, kept_hosts)
       for service in move.staying() {
         expect world.servers_for(service, none) == untouched.servers_for(service, none)
       }
@@ -156,7 +190,8 @@ fn rehearse(first_plan: Plan, delays: [Seconds], new_hour: Seconds?) {
 
     if has_changed { world.ask_again(now) }
     if has_changed or world.has_expiry(now) {
-      sees_old = false
+      sees_old = not untold.is_empty()
+      if untold != kept_hosts and first_new is none { first_new = now }
       for service in move.in_use() {
         (found, original) = (world.servers_for(service, now), untouched.servers_for(service, none))
         if service.is_staying() {
@@ -165,7 +200,7 @@ fn rehearse(first_plan: Plan, delays: [Seconds], new_hour: Seconds?) {
         }
 
         expect found.all(server => server == new_ip or original.has(server))
-        sees_old = sees_old or found.any(server => original.has(server))
+        sees_old = sees_old or found.any(server => old_server.has(server))
         if found.has(new_ip) and first_new is none { first_new = now }
       }
     }
@@ -188,7 +223,7 @@ fn rehearse(first_plan: Plan, delays: [Seconds], new_hour: Seconds?) {
 fn expect_true_words(plan: Plan, world: World, untouched: World) {
   move = plan.move
   note = letters.ticket_note(plan, "UTC", at => "{at}")
-  old_server = move.moving().flat_map(it => untouched.ends(query_for(it.name, it.is_mail()), none))
+  old_server = untouched.old_server(move)
 
   var is_any_left = move.staying().any(service => {
     world.servers_for(service, none).any(server => old_server.has(server))

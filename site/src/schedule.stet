@@ -51,8 +51,11 @@ pub spec fn has_waited(move: Move, earlier: [Slot], purpose: Purpose, now: Int) 
       and if move.pace == :patient {
         has_taken_effect(earlier, :shorten, now) and (move.switch_not_before else 0) <= now
       }
-    :collect | :restore | :retire | :close_account =>
-      has_drained(move, history_of(move, earlier), now)
+    :collect | :restore | :retire | :close_account => has_drained(
+      move,
+      history_of(move, earlier),
+      now,
+    ) and every slot in earlier { slot.step.kept_host is none or slot.at <= now }
   }
 }
 
@@ -133,6 +136,11 @@ fn drained_at(move: Move, history: History) -> Instant {
     else 0
 }
 
+// When each kept mail host is told to deliver to the new server. Until then it uses the old one.
+pub fn told_at(slots: [Slot]) -> List<Instant> {
+  slots.filter(slot => slot.step.kept_host is not none).map(slot => slot.at)
+}
+
 // Of the earlier steps that one has to wait for, the last to take effect.
 pub fn awaited(move: Move, purpose: Purpose, earlier: [Slot]) -> Slot? {
   earlier
@@ -144,7 +152,9 @@ fn allowed_at(move: Move, purpose: Purpose, earlier: [Slot]) -> Instant {
   claim is_first_chance(move, earlier, purpose, result)
 
   if purpose.ends_move() {
-    return whole_minute(drained_at(move, history_of(move, earlier)))
+    return whole_minute(
+      max(drained_at(move, history_of(move, earlier)), told_at(earlier).max() else 0)
+    )
   }
 
   chosen = if purpose == :switch and move.pace == :patient { move.switch_not_before } else { none }

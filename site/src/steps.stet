@@ -24,8 +24,9 @@ pub fn Purpose.ends_move(self) -> Bool { self is :collect | :restore | :retire |
 
 pub data Edit { before: Record, after: Record }
 
-// A step with no edit is done at a hosting company, and not in the DNS.
-pub data Step { purpose: Purpose, edit: Edit? = none }
+// A step with no edit is done at a hosting company, and not in the DNS. A switch with a `kept_host`
+// tells that mail host to deliver to the new server.
+pub data Step { purpose: Purpose, edit: Edit? = none, kept_host: Text? = none }
 
 // The steps so far, and the zone that they lead to.
 type Draft { zone: Zone, steps: List<Step> = [] }
@@ -124,16 +125,26 @@ pub fn followers(move: Move, names: [Question]) -> List<Question> {
   names.filter(name => zone.chain(name).any(it => moving_names.has(it)))
 }
 
+// The new server replaces every host of moving mail that isn't kept, unless they all get there by
+// themselves.
+fn Draft.new_mail_hosts(edit self, move: Move, question: Question) -> Answer? {
+  (lines, kept_hosts, moving_names) =
+    (@mail_hosts(question), move.kept_hosts(), move.moving_names())
+  kept = lines.filter(it => kept_hosts.has(it.name))
+  replaced = lines.filter(it => not kept_hosts.has(it.name))
+  if replaced.all(it => @zone.chain(host(it.name)).any(name => moving_names.has(name))) {
+    return none
+  }
+
+  priority = if kept.is_empty() { 10 } else { replaced[0].priority }
+  new_server = MailHost { priority, name: @create_name(move, move.new_addresses) }
+  :mail_hosts(([new_server] + kept).sorted_by(it => it.priority))
+}
+
 // What a moving service's own record has to say, or none if the service follows another name.
 fn Draft.new_answer(edit self, move: Move, service: Service) -> Answer? {
   (question, moving_names) = (service.question(), move.moving_names())
-  if service.is_mail() {
-    follows = @mail_hosts(question)
-      .all(it => @zone.chain(host(it.name)).any(name => moving_names.has(name)))
-    if follows { return none }
-    return :mail_hosts([MailHost { priority: 10, name: @create_name(move, move.new_addresses) }])
-  }
-
+  if service.is_mail() { return @new_mail_hosts(move, question) }
   if @zone.chain(question)[1..].any(name => moving_names.has(name)) { return none }
   if not move.owns(service.name) { fail Obstacle.not_her_name(service) }
   :addresses(move.new_addresses)
@@ -168,6 +179,7 @@ pub fn steps_for(move: Move) -> List<Step> {
   shortens_first =
     move.pace == :patient or move.switch_not_before is not none or not draft.steps.is_empty()
   for question, answer in switches { draft.switch(move, question, answer, shortens_first) }
+  for name in move.kept_hosts() { draft.steps.push(Step { purpose: :switch, kept_host: name }) }
 
   ending: Purpose = if move.can_close_old_account() { :close_account } else { :retire }
   for purpose in [Purpose.ready, :collect, ending] { draft.steps.push(Step { purpose }) }

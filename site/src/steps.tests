@@ -1,7 +1,9 @@
+import ./entries
 import ./fixtures {
   a, cname, everything, move_of, mx, new_ip, no_mx, old_ip, only_website, other_ip, shared_hosting,
 }
 import ./move { Fate }
+import ./zone_text
 
 fn edits(move: Move) -> List<(Purpose, Record)> {
   steps_for(move).filter_map(step => step.edit.map(it => (step.purpose, it.after)))
@@ -102,4 +104,44 @@ test "mail for a name under the domain is protected or moved like the domain's o
   var move = move_of(only_website, shared_hosting() + [mx("lists.a.test", [target])])
   move.add_service(dns.mail("lists.a.test"), fate)
   expect edits(move).has(step)
+}
+
+// Each line is as in "10 mail.a.test".
+fn move_with_mx(lines: Str, kept: [Text]) -> Move {
+  hosts = entries.read_mail_hosts(lines, "a.test")
+  var move = move_of(
+    everything,
+    shared_hosting()
+      + [a("old.b.test", old_ip), a("one.b.test", other_ip), a("two.b.test", "198.51.100.26")],
+  )
+  move.zone.put(Record { question: dns.mail("a.test"), answer: :mail_hosts(hosts), lifetime: 300 })
+  for name in move.unasked_hosts() { move.keeps_host[name] = kept.has(name) }
+  move
+}
+
+test "a kept host keeps its lines, and the new server takes the best priority of the others" {
+  (given, switched) = each(
+    ("30 old.b.test, 20 one.b.test, 40 two.b.test", "20 one.b.test, 30 mx.a.test"),
+    ("7 mail, 20 one.b.test, 40 two.b.test", "7 mx.a.test, 20 one.b.test"),
+    ("0 one.b.test, 9 one.b.test, 5 two.b.test", "0 one.b.test, 5 mx.a.test, 9 one.b.test"),
+    ("0 mail, 40 two.b.test", "10 mx.a.test"),
+    ("10 mail, 20 one.b.test, 30 @", ""),
+  )
+  records = edits(move_with_mx(given, ["one.b.test"])).map(it => it.1)
+  lines = records.filter(it => it.question.kind == :mail).flat_map(zone_text.lines)
+  expect lines.map(line => line.value).join(", ") == switched
+}
+
+test "an answer stops counting once its host shares an address with a moving name" {
+  var move = move_with_mx("10 one.b.test", ["one.b.test"])
+  move.zone.put(a("one.b.test", old_ip))
+  expect steps_for(move).all(step => step.kept_host is none)
+  expect edits(move).has((:switch, mx("a.test", ["mx.a.test"], lifetime: 300)))
+}
+
+test "mail with no MX record isn't taken from the website's other provider unasked" {
+  records = [a("a.test", other_ip), no_mx("a.test"), a("mail.a.test", old_ip)]
+  expect steps_for(
+    move_of([:elsewhere, :unused, :moving, :moving], records)
+  ) fails Obstacle.unasked_hosts(["a.test"])
 }

@@ -71,6 +71,16 @@ pub fn open_plan(move: Move, time_zone: Str = "UTC") -> BrowserTab {
   tab
 }
 
+pub fn copy_of(tab: BrowserTab, paper: Str) -> Text {
+  tab.click(paper)
+  tab.click("Copy code")
+  tab.copied() else ""
+}
+
+pub const all_clear = "No cached record can send anyone there any more"
+
+pub fn last_step(tab: BrowserTab) -> Text { tab.texts(css(".how")).last() else "" }
+
 // Goes to the plan, and reads each time in the checklist with the steps under it.
 pub fn schedule_shown(tab: BrowserTab) -> List<Text> {
   tab.click("Plan")

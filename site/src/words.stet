@@ -84,6 +84,8 @@ pub fn explain(obstacle: Obstacle, move: Move) -> Text {
     :shared_name(staying, moving) => "{staying.name} is the name for both {mention(moving)} and {mention(staying)}, so no DNS change can move one without the other. First have the customer set her mail apps to another name, such as mail.{domain}, and enter that."
     :unanswered(question) => "The record for {question.name} is still needed."
     :dead_end(service) => explain_dead_end(service, move)
+    :unasked_hosts(names) =>
+      "Nobody has said whether to keep {series(names)}, where the mail that's moving goes today."
     :unmarked(names) => "Nobody has said what becomes of {list_names(names)}, which the records send to the old server."
     :not_her_name(service) => "{service.name} is outside {domain}, so the customer can't change where it leads. First have her use a name under {domain} for {mention(service)}, and enter that."
     :no_new_address => "The new server's address is still needed."

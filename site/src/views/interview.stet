@@ -98,7 +98,7 @@ view Questions(id: Int, move: Move, stage: Stage, outcome: Outcome) {
 // The way to the next stage, or else what stands in that way.
 view Onward(id: Int, move: Move, stage: Stage, outcome: Outcome) {
   if outcome is :blocked(found) and Int(stage_of(found)) <= Int(stage) {
-    is_asking = found is :unanswered(_) | :unmarked(_) and stage == :records
+    is_asking = found is :unanswered(_) | :unasked_hosts(_) | :unmarked(_) and stage == :records
     if not is_asking {
       <Blocked id={id} move={move} stage={stage} obstacle={found}/>
     }

@@ -15,7 +15,7 @@ pub table Stage | label: Str {
 pub fn stage_of(obstacle: Obstacle) -> Stage {
   match obstacle {
     :nothing_moves | :shared_name(_, _) | :not_her_name(_) => :services
-    :unanswered(_) | :dead_end(_) | :unmarked(_) => :records
+    :unanswered(_) | :dead_end(_) | :unasked_hosts(_) | :unmarked(_) => :records
     :no_new_address | :already_there(_) | :dns_host_unknown | :failed_check => :destination
   }
 }

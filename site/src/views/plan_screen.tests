@@ -11,7 +11,10 @@ import ../fixtures {
 import ../letters
 import ../move { Fate, Move }
 import ../plan { plan_for }
-import ../visits { begin, give_destination, give_shared_hosting, open_plan, paste_zone, saved_as }
+import ../visits {
+  all_clear, begin, copy_of, give_destination, give_shared_hosting, last_step, open_plan,
+  paste_zone, saved_as,
+}
 
 with test_tabs
 
@@ -358,12 +361,6 @@ test "there's no plan while pasted names lead to the old server and nobody has b
   expect tab.has_text(css(".blocked"), "smtp.rosa.test and webmail.rosa.test")
 }
 
-fn copy_of(tab: BrowserTab, paper: Str) -> Text {
-  tab.click(paper)
-  tab.click("Copy code")
-  tab.copied() else ""
-}
-
 test "the ticket note has the times, the ticks and the lines to change" {
   tab = open_plan(move_of(everything, shared_hosting()))
   tab.click(shorten)
@@ -396,10 +393,6 @@ test "the customer is told when she can cancel, or that she mustn't" {
   expect copy_of(other, "For the customer")
     .ends_with("It still holds incoming mail and the mail apps.")
 }
-
-const all_clear = "No cached record can send anyone there any more"
-
-fn last_step(tab: BrowserTab) -> Text { tab.texts(css(".how")).last() else "" }
 
 test "a name that isn't used is said to be left behind, on the screen and in the note" {
   tab = paste_zone(panel_zone)

@@ -9,6 +9,7 @@ import ../move { Move }
 import ../plan { Outcome }
 import ../words
 import ../zone_text
+import ./mail_hosts { MailHosts }
 import ./other_names { OtherNames }
 import ./paste { PasteDialog }
 import ./record_form { RecordForm }
@@ -28,10 +29,14 @@ pub view Records(id: Int, move: Move, asking: Question?, outcome: Outcome, on.fi
       on.save={save(value)}
       on.cancel={on.finish()}
     />
-  } else if outcome is :blocked(:unmarked(names)) {
-    <OtherNames id={id} move={move} unmarked={names}/>
   } else {
-    <Findings move={move}/>
+    // The hosts stay on the screen, so that their answers can be changed.
+    if outcome is not :blocked(:dead_end(_)) { <MailHosts id={id} move={move}/> }
+    if outcome is :blocked(:unmarked(names)) {
+      <OtherNames id={id} move={move} unmarked={names}/>
+    } else if outcome is not :blocked(:unasked_hosts(_)) {
+      <Findings move={move}/>
+    }
   }
 }
 
