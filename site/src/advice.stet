@@ -64,10 +64,8 @@ pub fn detail(plan: Plan, step: Step) -> Text {
 
 // The host may take other mail too, which isn't moving.
 fn redirecting(move: Move, kept_host: Str) -> Text {
-  moving_mail = move.moving()
-    .filter(service => service.is_mail())
-    .map(service => service.question())
-    .filter(it => move.zone.reply(it).mail_hosts().any(line => line.name == kept_host))
+  moving_mail =
+    move.moving().filter(it => move.sends_mail_to(it, kept_host)).map(it => it.question())
   addresses = words.series(move.new_addresses.map(address => "{address}"))
   "In that provider's settings, send {list_names(moving_mail)} to {addresses}. Until then it goes to the old server."
 }

@@ -150,6 +150,17 @@ pub fn diagram(move: Move, history: History, now: Instant) -> Diagram {
   }
 }
 
+// The move as the interview draws it, in which a mail host isn't called the old server before
+// staff have been asked about it.
+pub fn with_unasked_hosts_apart(move: Move) -> Move {
+  var drawn = copy move
+  if move.ticks.is_empty() {
+    for name in move.unasked_hosts() { drawn.keeps_host[name] = true }
+  }
+
+  drawn
+}
+
 // The map of the records as they are before the move.
 pub fn diagram_today(move: Move) -> Diagram {
   diagram(move, History { zone: move.zone, changes: [] }, 0)

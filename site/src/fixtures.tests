@@ -51,6 +51,14 @@ pub fn shared_hosting() -> List<Record> {
   ]
 }
 
+// The same hosting, with the mail behind a spam filter that's kept.
+pub fn filtered_move(fates: [Fate]) -> Move {
+  var move = move_of(fates, shared_hosting() + [a("in.b.test", other_ip)])
+  move.zone.put(mx("a.test", ["in.b.test"]))
+  move.keeps_host["in.b.test"] = true
+  move
+}
+
 pub const only_website: List<Fate> = [:moving, :moving, :staying, :staying]
 pub const everything: List<Fate> = [:moving, :moving, :moving, :moving]
 

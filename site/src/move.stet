@@ -154,6 +154,10 @@ pub spec fn is_separate_host(move: Move, name: Str) -> Bool {
     }
 }
 
+pub fn Move.sends_mail_to(self, service: Service, name: Str) -> Bool {
+  service.is_mail() and @zone.reply(service.question()).mail_hosts().any(line => line.name == name)
+}
+
 fn Move.hosts_of_moving_mail(self) -> List<Text> {
   questions = @moving().filter(service => service.is_mail()).map(service => service.question())
   without_repeats(questions.flat_map(it => @zone.reply(it).mail_hosts()).map(line => line.name))

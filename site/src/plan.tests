@@ -1,8 +1,7 @@
 import ./drawn { OddCase }
 import ./fixtures {
-  a, everything, move_of, mx, new_ip, old_ip, only_website, other_ip, shared_hosting,
+  a, everything, filtered_move, move_of, mx, new_ip, old_ip, only_website, other_ip, shared_hosting,
 }
-import ./move { Fate }
 import ./steps { Step }
 
 const start = 600_000
@@ -148,15 +147,8 @@ test "a checklist that's to finish early has the same times, whatever hour was o
   expect (plan.overlap_from, plan.drained_at) == (plain.overlap_from, plain.drained_at)
 }
 
-fn filtered(fates: [Fate]) -> Move {
-  var move = move_of(fates, shared_hosting() + [a("in.b.test", other_ip)])
-  move.zone.put(mx("a.test", ["in.b.test"]))
-  move.keeps_host["in.b.test"] = true
-  move
-}
-
 test "a checklist is refused if a kept host isn't told, or loses its line, or was never asked about" {
-  move = filtered(everything)
+  move = filtered_move(everything)
   slots = slots_of(move)
   expect check(move, slots) is not none
   expect check(move, slots.filter(it => it.step.kept_host is none)) is none
@@ -171,7 +163,7 @@ test "a checklist is refused if a kept host isn't told, or loses its line, or wa
 }
 
 test "if only mail moves, and its one host is kept, telling that host is the whole switch" {
-  plan = plan_for(filtered([:staying, :staying, :moving, :staying]), start - 1)
+  plan = plan_for(filtered_move([:staying, :staying, :moving, :staying]), start - 1)
   expect plan.slots.map(it => (it.step.purpose, it.step.kept_host))
     == [(:ready, none), (:switch, "in.b.test"), (:collect, none), (:retire, none)]
   expect (plan.overlap_from, plan.drained_at) == (start, start)

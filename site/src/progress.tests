@@ -114,6 +114,13 @@ test "a plan's chart and map never show anyone astray, and end with the old serv
       == (phase.from < plan.safe_time() and not plan.old_addresses.is_empty())
   }
 
+  for index, service in plan.move.in_use() {
+    tones = chart.services[index].bars.map(bar => bar.tone)
+    if service.is_moving() {
+      expect tones.first() == :old_server and tones.last() == :new_server
+    }
+  }
+
   shortcut = timeline.shortcut(plan)
   goes_astray = shortcut.services.any(lane => lane.bars.any(bar => bar.tone == :astray))
   expect goes_astray == not plan.move.entangled().is_empty()

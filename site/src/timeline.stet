@@ -2,11 +2,11 @@
 // scale a five-minute overlap would vanish beside a day's wait.
 import ./advice
 import ./caches { History, Instant, Period, forever }
-import ./dns { Record }
+import ./dns { Place, Record }
 import ./lists { without_repeats }
 import ./move { Move, Service }
 import ./plan { Plan }
-import ./schedule { Slot, history_of, whole_minute }
+import ./schedule { Slot, history_of, told_at, whole_minute }
 import ./steps { Edit, Step }
 import ./words
 
@@ -29,6 +29,7 @@ pub data Lane { label: Text, bars: List<Bar> }
 
 pub data Timeline {
   history: History,
+  slots: List<Slot>,
   phases: List<Period>,
   services: List<Lane>,
   records: List<Lane>,
@@ -62,18 +63,31 @@ fn bars_of(tones: [Tone?]) -> List<Bar> {
   bars
 }
 
-// Where lookups for a service can end, at any time in a phase.
-pub fn tone_of(move: Move, history: History, service: Service, phase: Period) -> Tone {
+// Where lookups for a service can end, at any time in a phase. Mail that ends at a kept host goes
+// on to the old server until that host is told of the new one.
+fn tone_of(move: Move, slots: [Slot], history: History, service: Service, phase: Period) -> Tone {
   original = move.zone.ends(:name(service.question()))
   ends = history.arrivals(:name(service.question()))
     .filter(it => overlaps(it.during, phase))
     .map(it => it.end)
-  (is_old, is_new) = (ends.any(end => original.has(end)), ends.any(end => not original.has(end)))
+  is_changed = ends.any(end => not original.has(end))
   if service.is_moving() {
+    told = told_at(
+      slots.filter(it => it.step.kept_host is some(name) and move.sends_mail_to(service, name))
+    )
+    kept = if told.is_empty() {
+      []
+    } else {
+      move.kept_addresses().map(address => Place.server(address))
+    }
+
+    is_old =
+      ends.any(end => original.has(end) and not kept.has(end)) or told.any(at => phase.from < at)
+    is_new = is_changed or told.any(at => at < phase.until)
     return if not is_new { :old_server } else if is_old { :either } else { :new_server }
   }
 
-  if is_new { return :astray }
+  if is_changed { return :astray }
   if move.left_in_old_account().has(service) { :old_server } else { :unchanged }
 }
 
@@ -97,11 +111,12 @@ fn timeline_of(move: Move, slots: [Slot], end: Instant) -> Timeline {
     without_repeats(slots.filter_map(slot => slot.step.edit.map(it => advice.subject(move, it))))
   services = move.in_use().map(service => Lane {
     label: words.title(service),
-    bars: bars_of(phases.map(phase => some(tone_of(move, history, service, phase)))),
+    bars: bars_of(phases.map(phase => some(tone_of(move, slots, history, service, phase)))),
   })
 
   Timeline {
     history,
+    slots,
     phases,
     services,
     records: subjects.map(it => record_lane(move, it, slots, phases)),
@@ -110,7 +125,7 @@ fn timeline_of(move: Move, slots: [Slot], end: Instant) -> Timeline {
 
 pub fn planned(plan: Plan) -> Timeline {
   slots =
-    plan.slots.filter(slot => slot.step.edit is not none and not slot.step.purpose.ends_move())
+    plan.slots.filter(slot => slot.step.purpose != :ready and not slot.step.purpose.ends_move())
   chart = timeline_of(plan.move, slots, plan.safe_time())
   old_tones: List<Tone?> = chart.phases.map(phase => {
     some(
@@ -141,8 +156,8 @@ pub fn planned(plan: Plan) -> Timeline {
 // What the customer would do by herself: point things at the new server at once, and nothing else.
 pub fn shortcut(plan: Plan) -> Timeline {
   at = plan.slots.first()?.at else 0
-  slots = plan.slots.filter(slot => leads_to_new_server(plan.move, slot.step)).filter_map(slot => {
-    planned_record = (try slot.step.edit).after
+  slots = plan.slots.filter(slot => leads_to_new_server(plan.move, slot.step)).map(slot => {
+    planned_record = slot.step.edit?.after else return Slot { ..slot, allowed_at: at, at }
     before = plan.move.zone.reply(planned_record.question)
     change = Edit { before, after: Record { ..planned_record, lifetime: before.lifetime } }
     Slot { step: Step { purpose: :switch, edit: change }, allowed_at: at, at }
@@ -164,12 +179,12 @@ pub fn Timeline.moment_in(self, phase: Period) -> Instant {
 
 // What a phase is like for the people who use the domain.
 pub fn Timeline.story(self, move: Move, phase: Period) -> Text {
-  strays = move.staying().filter(it => tone_of(move, @history, it, phase) == :astray)
+  strays = move.staying().filter(it => tone_of(move, @slots, @history, it, phase) == :astray)
   if not strays.is_empty() {
     return "Lookups for {words.mention_all(strays)} end up at the new server, which isn't set up for them."
   }
 
-  tones = move.moving().map(service => tone_of(move, @history, service, phase))
+  tones = move.moving().map(service => tone_of(move, @slots, @history, service, phase))
   if phase.from == 0 {
     return "This is how things stand before anything is changed."
   }

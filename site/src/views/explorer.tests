@@ -1,6 +1,6 @@
 import test_tabs { BrowserTab, css, wait }
 import ../dns
-import ../fixtures { a, everything, move_of, old_ip, only_website, shared_hosting }
+import ../fixtures { a, everything, filtered_move, move_of, old_ip, only_website, shared_hosting }
 import ../visits { open_plan }
 
 with test_tabs
@@ -96,4 +96,10 @@ test "a long name can be read on the chart and the map without a mouse" {
   tab.press("tab")
   expect tab.is_focused(css(".map-scroller"))
   expect not tab.overflows_horizontally(css(".node code"))
+}
+
+test "mail behind a kept filter reaches the new server from when the filter is told" {
+  tab = open_plan(filtered_move(everything))
+  expect tab.texts(css(".phases b")) == ["Before", "9:01 AM", "1:01 PM", "1:06 PM"]
+  expect bars(tab, 3) == ["Old server 2 / span 2", "New server 4 / span 2"]
 }

@@ -2,7 +2,7 @@
 import icons { Icon }
 import ../clock
 import ../desk
-import ../diagram { diagram_today }
+import ../diagram { diagram_today, with_unasked_hosts_apart }
 import ../dns { Question }
 import ../move { Move, Obstacle }
 import ../plan { Outcome, outcome_for }
@@ -54,6 +54,7 @@ view NoPlan(id: Int, move: Move, obstacle: Obstacle) {
 
 view Questions(id: Int, move: Move, stage: Stage, outcome: Outcome) {
   var editing: Question? = none
+  live mapped = with_unasked_hosts_apart(move)
   live asking = if @editing is none { move.next_question() } else { @editing }
 
   if not move.ticks.is_empty() {
@@ -83,8 +84,8 @@ view Questions(id: Int, move: Move, stage: Stage, outcome: Outcome) {
       <section class="board">
         <h3 class="eyebrow">"Where each name leads today"</h3>
         <RouteMap
-          move={move}
-          drawn={diagram_today(move)}
+          move={@mapped}
+          drawn={diagram_today(@mapped)}
           asking={if stage == :records { @asking } else { none }}
         />
       </section>

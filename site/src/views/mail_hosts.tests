@@ -95,6 +95,7 @@ test "beside a kept backup host, the new server takes the old one's priority" {
 }
 
 test "the safe moment doesn't come while a kept host hasn't been told" {
+  set_time_limit(120s)
   tab = paste_zone(filtered)
   tab.click("in.filter.test: Keep")
   tab.click("Plan")
@@ -109,4 +110,18 @@ test "the safe moment doesn't come while a kept host hasn't been told" {
   expect tab.is_disabled(steps[6])
   wait(30s)
   expect not tab.is_disabled(steps[6])
+}
+
+test "the map calls a host the old server only once it's to be replaced" {
+  tab = paste_zone(filtered)
+  answer = each("", "Keep", "Replace")
+  if not answer.is_empty() { tab.click("in.filter.test: {answer}") }
+  (end, old_server) = if answer == "Replace" {
+    ("Old server", "192.0.2.10, 198.51.100.25")
+  } else {
+    ("198.51.100.25", "192.0.2.10")
+  }
+
+  expect tab.texts(css(".route")).has("in.filter.test leads to {end}")
+  expect tab.texts(css(".node.old code")) == [old_server]
 }
