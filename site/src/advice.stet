@@ -94,11 +94,15 @@ fn closing(plan: Plan) -> Text {
   "Take a last backup first. Note that {are_left(left)}, where nothing will answer for the customer."
 }
 
-// What becomes of the names that no step looks after. The plan screen and the ticket note both
-// show all of these.
+// What becomes of the names and mail hosts that no step looks after. The plan screen and the ticket
+// note both show all of these.
 pub fn warnings(plan: Plan) -> List<Text> {
   claim every name in plan.move.untended() {
     any text in result { text.contains(name.name) }
+  }
+
+  claim every name in plan.move.unasked_hosts() {
+    any text in result { text.contains(name) }
   }
 
   (move, left) = (plan.move, plan.left_leading_to_old_server())
@@ -112,7 +116,14 @@ pub fn warnings(plan: Plan) -> List<Text> {
     groups.get_or_insert((move.service_for(name) is not none, left.has(name)), []).push(name)
   }
 
-  groups.map((key, names) => warning(names, key.0, key.1))
+  groups.map((key, names) => warning(names, key.0, key.1)) + unasked_hosts_warnings(move)
+}
+
+// Only a move that was begun before the page asked has such hosts.
+fn unasked_hosts_warnings(move: Move) -> List<Text> {
+  move.unasked_hosts().map(name => {
+    "Not looked after: the mail host {name} was never asked about, and is replaced by the new server."
+  })
 }
 
 fn warning(names: [Question], is_marked: Bool, is_left: Bool) -> Text {

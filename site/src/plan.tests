@@ -1,4 +1,4 @@
-import ./drawn { OddCase }
+import ./drawn { Case, OddCase }
 import ./fixtures {
   a, everything, filtered_move, move_of, mx, new_ip, old_ip, only_website, other_ip, shared_hosting,
 }
@@ -167,4 +167,13 @@ test "if only mail moves, and its one host is kept, telling that host is the who
   expect plan.slots.map(it => (it.step.purpose, it.step.kept_host))
     == [(:ready, none), (:switch, "in.b.test"), (:collect, none), (:retire, none)]
   expect (plan.overlap_from, plan.drained_at) == (start, start)
+}
+
+test "a begun move that was never asked about its hosts is planned as if each were replaced" (
+  case: OddCase,
+) {
+  move = OddCase { ..case, case: Case { ..case.case, keeps: [false; 3] } }.move()
+  begun = Move { ..move, ticks: [start] }
+  plan = plan_for(begun, start) catch _ { return }
+  expect plan_for(Move { ..begun, keeps_host: Map() }, start).slots == plan.slots
 }

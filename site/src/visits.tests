@@ -1,4 +1,5 @@
 // Things that page tests do again and again.
+import codec
 import json
 import test_tabs { BrowserTab, css, open_blank_tab, open_tab }
 import ./move { Move }
@@ -60,6 +61,20 @@ pub fn paste_zone(zone: Str, moves_mail: Bool = true) -> BrowserTab {
 // What the browser holds if this is its only move.
 pub fn saved_as(move: Move) -> Text {
   `{"cases":[{"id":1,"move":` + json.encode(move) + `}],"next_id":2}`
+}
+
+// Opens the plan of a move that an earlier version of the page wrote, from storage or from a link.
+pub fn open_written_plan(written: Str, is_handed_over: Bool) -> BrowserTab {
+  tab = open_blank_tab()
+  tab.set_time_zone("UTC")
+  if is_handed_over {
+    tab.visit("/#{codec.base64_url(written)}")
+  } else {
+    tab.store(:local, "moves", `{"cases":[{"id":1,"move":` + written + `}],"next_id":2}`)
+    tab.visit("/?move=1&stage=plan")
+  }
+
+  tab
 }
 
 // Opens the plan of a move that's saved already. A test's clock starts at 9:00 on March 1, 2027.

@@ -1,6 +1,6 @@
 import test_tabs { BrowserTab, css, wait }
-import ../fixtures { bare_lines }
-import ../visits { all_clear, last_step, paste_zone, schedule_shown }
+import ../fixtures { bare_lines, begun_schedule, begun_with_mail_host, other_ip }
+import ../visits { all_clear, copy_of, last_step, open_written_plan, paste_zone, schedule_shown }
 
 with test_tabs
 
@@ -124,4 +124,16 @@ test "the map calls a host the old server only once it's to be replaced" {
 
   expect tab.texts(css(".route")).has("in.filter.test leads to {end}")
   expect tab.texts(css(".node.old code")) == [old_server]
+}
+
+test "a move that was begun without the question keeps its plan, and says that nobody asked" {
+  tab = open_written_plan(begun_with_mail_host(10, "in.filter.test", other_ip), each(false, true))
+  expect schedule_shown(tab) == begun_schedule
+  warning = "Not looked after: the mail host in.filter.test was never asked about, and is replaced by the new server."
+  expect tab.texts(css(".finding")) == [warning]
+  expect copy_of(tab, "Ticket note").lines().has(warning)
+
+  tab.click("Checklist")
+  tab.click("Shorten the lifetime of rosa.test")
+  expect tab.has_text(css(".blocked"), "whether to keep in.filter.test")
 }

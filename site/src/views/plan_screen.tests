@@ -1,5 +1,4 @@
-import codec
-import test_tabs { BrowserTab, css, open_blank_tab, open_tab, wait }
+import test_tabs { BrowserTab, css, open_tab, wait }
 import time
 import ../caches { Instant }
 import ../clock
@@ -13,7 +12,7 @@ import ../move { Fate, Move }
 import ../plan { plan_for }
 import ../visits {
   all_clear, begin, copy_of, give_destination, give_shared_hosting, last_step, open_plan,
-  paste_zone, saved_as,
+  open_written_plan, paste_zone, saved_as,
 }
 
 with test_tabs
@@ -437,7 +436,7 @@ test "the screen and the note say the same of a drawn move" (case: OddCase, is_b
   var move = case.move()
   if is_begun {
     move.services.retain(service => service.fate != :unused)
-    move.ticks = [1_803_891_600]
+    (move.keeps_host, move.ticks) = (Map(), [1_803_891_600])
   }
 
   plan = plan_for(move, 1_803_891_600) catch _ { return }
@@ -493,15 +492,7 @@ const begun_move = `{"domain":"rosa.test","customer":"","services":[`
   + `"pace":"patient","short_lifetime":300,"spare_label":"mx","ticks":[1803891600]}`
 
 test "a move that was begun with unmarked names keeps its plan, and says that nobody asked" {
-  tab = open_blank_tab()
-  tab.set_time_zone("UTC")
-  if each("saved", "handed over") == "saved" {
-    tab.store(:local, "moves", `{"cases":[{"id":1,"move":` + begun_move + `}],"next_id":2}`)
-    tab.visit("/?move=1&stage=plan")
-  } else {
-    tab.visit("/#{codec.base64_url(begun_move)}")
-  }
-
+  tab = open_written_plan(begun_move, each(false, true))
   expect tab.texts(css(".when, .headline")) == [
     "Done Mon, Mar 1, 2027 at 9:00 AM",
     "Shorten the lifetime of rosa.test",
