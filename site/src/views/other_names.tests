@@ -1,5 +1,5 @@
 import test_tabs { BrowserTab, css, open_tab }
-import ../fixtures { panel_zone, usual_lines }
+import ../fixtures { bare_lines, panel_zone, usual_lines }
 import ../visits { alias_field, give, paste_zone, schedule_shown }
 
 with test_tabs
@@ -189,4 +189,13 @@ test "the question and the warnings fit a phone, even with a long name" {
   tab.click("All that remain: Not used")
   tab.click("Plan")
   expect tab.count(css(".finding")) == 2 and not tab.overflows_horizontally(css("html"))
+}
+
+const through_smtp = "{bare_lines}@ MX 0 smtp\nsmtp A 192.0.2.10\n"
+
+test "a name that only moving mail passes through is asked about" {
+  tab = paste_zone(through_smtp)
+  expect (asked(tab), hints(tab)) == (["smtp.rosa.test"], [is_left])
+  tab.click("Plan")
+  expect tab.count(css(".verdict, .plan")) == 0
 }
