@@ -33,6 +33,18 @@ pub type Plan {
   // There's no plan to begin while a name leads to the old server, and nobody has said what becomes
   // of it. A move that's under way keeps its plan.
   claim if @move.ticks.is_empty() { is_settled(@move) }
+  // Nor does its checklist leave one of the domain's names there, unless somebody has said so.
+  claim every record in @move.zone.records {
+    every now in @drained_at..forever {
+      if @move.ticks.is_empty()
+          and record.answer != :nothing
+          and @move.owns(record.question.name)
+          and @move.zone.addresses(record.question).any(address => @old_addresses.has(address))
+          and may_visit(@history, record.question, @old_addresses, now) {
+        is_left_knowingly(@move, @history, record.question)
+      }
+    }
+  }
   // No step takes moving mail away from a separate host, or changes that host's priority, unless
   // somebody has said not to keep it. A move that's under way may never have been asked.
   claim every service in @move.services {
@@ -136,6 +148,15 @@ spec fn replaces_what_is_served(move: Move, slots: [Slot], index: Int) -> Bool {
   change = slots[index].step.edit else return true
   change.before == served_before(move, slots, index, change.after.question)
     and move.owns(change.after.question.name)
+}
+
+// Whether a name is on the list, or a staying service passes through it once the move is over.
+spec fn is_left_knowingly(move: Move, history: History, question: Question) -> Bool {
+  any service in move.services {
+    service.question() == question
+      or (service.is_staying()
+        and comes_to(history.zone_after(history.changes.size), service.question(), :name(question)))
+  }
 }
 
 spec fn tells_a_host(slots: [Slot], at: Int) -> Bool {

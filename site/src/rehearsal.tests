@@ -111,6 +111,14 @@ fn World.ends(self, query: Query, now: Int?, hops: Int = 12) -> List<Text> {
   })
 }
 
+// Whether a lookup with nothing cached comes to `other` on its way.
+fn World.passes(self, query: Query, other: Query, hops: Int = 12) -> Bool {
+  if query == other { return true }
+  hops > 0 and @server.reply(query).values.any(value => {
+    value.ends_with(".test") and @passes(query_for(value, false), other, hops: hops - 1)
+  })
+}
+
 fn World.servers_for(self, service: Service, now: Int?) -> Set<Text> {
   Set.of(@ends(query_for(service.name, service.is_mail()), now))
 }
@@ -243,6 +251,11 @@ fn expect_true_words(plan: Plan, world: World, untouched: World) {
     expect is_at_risk
       == note.lines().any(line => line.starts_with("Not looked after") and names_in(line).has(name))
     expect not is_at_risk or move.service_for(record.question) is not none
+
+    // Nothing of the domain's is left behind unless it's on the list, or what stays still uses it.
+    if is_left and name.ends_with("a.test") and move.service_for(record.question) is none {
+      expect move.staying().any(it => world.passes(query_for(it.name, it.is_mail()), query))
+    }
 
     if plan.closes_account {
       expect names_in(note.lines().last() else "").has(name) == is_left
