@@ -259,11 +259,32 @@ fn Move.leading_to_old_server(self) -> List<Question> {
   })
 }
 
-// Those of them that are the domain's, and that no service in use passes through. No step looks
-// after them.
+// Those of `questions` that are a service's own, or that a staying service goes on using, or that
+// follow a moving name. The plan leads services around the others.
+fn Move.tended(self) -> List<Question> {
+  claim every question in result { is_spoken_for(self, question) }
+
+  // No lookup goes on past a moving name as it does today.
+  moving_names = @moving_names()
+  zone = Zone { records: @zone.records.filter(record => not moving_names.has(record.question)) }
+  staying = @staying()
+    .flat_map(service => zone.chain(service.question()))
+    .filter(name => @owns(name.name) and not moving_names.has(name))
+
+  listed = @in_use().map(service => service.question())
+  @questions().filter(question => {
+    if listed.has(question) or staying.has(question) { return true }
+
+    // A name that leads through a staying one is cut loose along with it.
+    chain = zone.chain(question)
+    chain.any(name => moving_names.has(name)) and not chain.any(name => staying.has(name))
+  })
+}
+
+// The domain's other names that lead to the old server. No step looks after them.
 pub fn Move.untended(self) -> List<Question> {
-  in_use = @questions()
-  @leading_to_old_server().filter(question => @owns(question.name) and not in_use.has(question))
+  tended = @tended()
+  @leading_to_old_server().filter(question => @owns(question.name) and not tended.has(question))
 }
 
 // Those of them that aren't marked as not used either, so that nobody has said what becomes of

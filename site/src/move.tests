@@ -47,8 +47,8 @@ test "other names that lead to the old server are noticed" {
   expect move_of(everything, records).unmarked() == [host("ftp.a.test")]
 }
 
-test "a name isn't unmarked if it's on the list, is passed through, or is somebody else's" {
-  var move = move_of([:moving, :unused, :moving, :moving], shared_hosting())
+test "a name isn't unmarked if it's on the list, is on the way of what stays, or is somebody else's" {
+  var move = move_of([:moving, :unused, :staying, :moving], shared_hosting())
   for record in [
     mx("a.test", ["in.a.test"]),
     a("in.a.test", old_ip),
@@ -61,6 +61,26 @@ test "a name isn't unmarked if it's on the list, is passed through, or is somebo
 
   expect move.unmarked().is_empty()
   expect move.untended() == [host("www.a.test")]
+}
+
+test "a name that a moving service passes through is unmarked unless it will follow a moving name" {
+  (web, is_unmarked) = each(
+    (a("web.a.test", old_ip), true),
+    (cname("web.a.test", "a.test"), false),
+    (cname("web.a.test", "edge.b.test"), false),
+    // The mail apps are cut loose, and take this name with them.
+    (cname("web.a.test", "mail.a.test"), true),
+  )
+  var move = move_of(only_website, shared_hosting() + [web, cname("edge.b.test", "a.test")])
+  move.zone.put(cname("www.a.test", "web.a.test"))
+  expect move.unmarked() == if is_unmarked { [host("web.a.test")] } else { [] }
+}
+
+test "so is one that a staying service reaches only by way of a moving name" {
+  var move = move_of(only_website, shared_hosting() + [a("web.a.test", old_ip)])
+  move.zone.put(cname("www.a.test", "web.a.test"))
+  move.zone.put(cname("mail.a.test", "www.a.test"))
+  expect move.unmarked() == [host("web.a.test")]
 }
 
 test "a name is unmarked however it leads to the old server" {

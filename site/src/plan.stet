@@ -34,16 +34,8 @@ pub type Plan {
   // of it. A move that's under way keeps its plan.
   claim if @move.ticks.is_empty() { is_settled(@move) }
   // Nor does its checklist leave one of the domain's names there, unless somebody has said so.
-  claim every record in @move.zone.records {
-    every now in @drained_at..forever {
-      if @move.ticks.is_empty()
-          and record.answer != :nothing
-          and @move.owns(record.question.name)
-          and @move.zone.addresses(record.question).any(address => @old_addresses.has(address))
-          and may_visit(@history, record.question, @old_addresses, now) {
-        is_left_knowingly(@move, @history, record.question)
-      }
-    }
+  claim if @move.ticks.is_empty() {
+    leaves_names_knowingly(@move, @history, @old_addresses, @drained_at)
   }
   // No step takes moving mail away from a separate host, or changes that host's priority, unless
   // somebody has said not to keep it. A move that's under way may never have been asked.
@@ -148,6 +140,24 @@ spec fn replaces_what_is_served(move: Move, slots: [Slot], index: Int) -> Bool {
   change = slots[index].step.edit else return true
   change.before == served_before(move, slots, index, change.after.question)
     and move.owns(change.after.question.name)
+}
+
+spec fn leaves_names_knowingly(
+  move: Move,
+  history: History,
+  old_addresses: [Addr],
+  drained_at: Int,
+) -> Bool {
+  every record in move.zone.records {
+    every now in drained_at..forever {
+      if record.answer != :nothing
+          and move.owns(record.question.name)
+          and move.zone.addresses(record.question).any(address => old_addresses.has(address))
+          and may_visit(history, record.question, old_addresses, now) {
+        is_left_knowingly(move, history, record.question)
+      }
+    }
+  }
 }
 
 // Whether a name is on the list, or a staying service passes through it once the move is over.
@@ -354,6 +364,11 @@ fn check(move: Move, slots: List<Slot>) -> Plan? {
   drained_at = max(last_old, told_at(slots).max() else 0)
   if drained_at == forever or overlap_from > drained_at { return none }
 
+  if move.ticks.is_empty()
+      and not leaves_no_name_unasked(move, history, old_addresses, drained_at) {
+    return none
+  }
+
   closes_account = is_nothing_left(move, old_addresses)
   if not is_ready_by(slots, overlap_from) or not ends_well(slots, drained_at, closes_account) {
     return none
@@ -435,6 +450,27 @@ fn keeps_its_hosts(move: Move, slots: [Slot], history: History) -> Bool {
         not kept.has(line.name) or changes.all(change => change.record.mail_hosts().has(line))
       })
     })
+}
+
+fn leaves_no_name_unasked(
+  move: Move,
+  history: History,
+  old_addresses: [Addr],
+  drained_at: Instant,
+) -> Bool {
+  claim if result {
+    leaves_names_knowingly(move, history, old_addresses, drained_at)
+  }
+
+  final_zone = history.zone_after(history.changes.size)
+  still_used = move.staying().flat_map(service => final_zone.chain(service.question()))
+  move.zone.given().all(question => {
+    move.service_for(question) is not none
+      or still_used.has(question)
+      or not move.owns(question.name)
+      or not move.zone.addresses(question).any(address => old_addresses.has(address))
+      or history.last_arrival(question, old_addresses) <= drained_at
+  })
 }
 
 fn is_unchanged_by_each_step(history: History, service: Service) -> Bool {

@@ -1,6 +1,7 @@
 import ./drawn { Case, OddCase }
 import ./fixtures {
-  a, everything, filtered_move, move_of, mx, new_ip, old_ip, only_website, other_ip, shared_hosting,
+  a, cname, everything, filtered_move, ip, move_of, mx, new_ip, old_ip, only_website, other_ip,
+  shared_hosting,
 }
 import ./steps { Step }
 
@@ -136,6 +137,22 @@ test "a checklist is refused while a name is unmarked, unless it has been begun"
   move = move_of(everything, shared_hosting() + [a("ftp.a.test", old_ip)])
   expect check(move, slots) is none
   expect plan_for(Move { ..move, ticks: [start] }, start - 1).slots == slots
+}
+
+test "a checklist is refused if it leaves behind a name that was expected to follow" {
+  var move = move_of(everything, shared_hosting() + [cname("web.a.test", "a.test")])
+  move.zone.put(cname("www.a.test", "web.a.test"))
+  changes = [
+    a("www.a.test", new_ip, lifetime: 0),
+    a("web.a.test", each(old_ip, new_ip), lifetime: 0),
+  ]
+  var slots = slots_of(move)
+  for after in changes {
+    step = Step { purpose: :switch, edit: Edit { before: move.zone.reply(after.question), after } }
+    slots.insert(2, Slot { step, allowed_at: 0, at: start })
+  }
+
+  expect (check(move, slots) is none) == (changes[1].answer == :addresses([ip(old_ip)]))
 }
 
 test "a checklist that's to finish early has the same times, whatever hour was once chosen" (

@@ -245,16 +245,17 @@ fn expect_true_words(plan: Plan, world: World, untouched: World) {
     is_any_left = is_any_left or is_left
 
     name = words.name_of(record.question)
+    is_still_used = move.staying().any(it => world.passes(query_for(it.name, it.is_mail()), query))
     is_at_risk = name.ends_with("a.test")
       and untouched.ends(query, none).any(server => old_server.has(server))
-      and move.users_of(record.question).is_empty()
+      and (move.users_of(record.question).is_empty() or (is_left and not is_still_used))
     expect is_at_risk
       == note.lines().any(line => line.starts_with("Not looked after") and names_in(line).has(name))
     expect not is_at_risk or move.service_for(record.question) is not none
 
     // Nothing of the domain's is left behind unless it's on the list, or what stays still uses it.
     if is_left and name.ends_with("a.test") and move.service_for(record.question) is none {
-      expect move.staying().any(it => world.passes(query_for(it.name, it.is_mail()), query))
+      expect is_still_used
     }
 
     if plan.closes_account {

@@ -1,6 +1,10 @@
 import test_tabs { BrowserTab, css, open_tab }
-import ../fixtures { bare_lines, panel_zone, usual_lines }
-import ../visits { alias_field, give, paste_zone, schedule_shown }
+import ../fixtures {
+  bare_lines, begun_schedule, begun_with_mail_host, old_ip, panel_zone, usual_lines,
+}
+import ../visits {
+  alias_field, all_clear, copy_of, give, last_step, open_written_plan, paste_zone, schedule_shown,
+}
 
 with test_tabs
 
@@ -198,4 +202,76 @@ test "a name that only moving mail passes through is asked about" {
   expect (asked(tab), hints(tab)) == (["smtp.rosa.test"], [is_left])
   tab.click("Plan")
   expect tab.count(css(".verdict, .plan")) == 0
+}
+
+fn switches(tab: BrowserTab) -> List<Text> {
+  shown = schedule_shown(tab)
+  first = shown.find("Point rosa.test at the new server") else panic("there's no switch")
+  [shown[first - 1]]
+    + shown.filter(line => line.starts_with("Point ") or line.starts_with("Create "))
+}
+
+test "if it's moving, it's switched with the others, and the MX record is left alone" {
+  tab = paste_zone(through_smtp)
+  tab.click("smtp.rosa.test: Moving")
+  expect switches(tab) == [
+    "Mon, Mar 1, 2027 at 10:01 AM",
+    "Point rosa.test at the new server",
+    "Point mail.rosa.test at the new server",
+    "Point smtp.rosa.test at the new server",
+  ]
+  expect tab.texts(css("ins code")).all(line => not line.contains(" MX "))
+  expect tab.texts(css(".verdict h2")) == ["Mon, Mar 1, 2027 at 10:06 AM"]
+  expect last_step(tab).contains(all_clear)
+}
+
+test "if it's staying, the mail gets a new name and the account stays open" {
+  tab = paste_zone(through_smtp)
+  tab.click("smtp.rosa.test: Staying")
+  expect switches(tab)[0] == "Tue, Mar 2, 2027 at 9:01 AM"
+  expect tab.texts(css("ins code")).has("rosa.test 300 MX 10 mx.rosa.test")
+  expect tab.texts(css(".verdict h2")) == ["Keep it open: it holds smtp.rosa.test"]
+}
+
+test "if it's not used, the screen and the note say that it's not looked after" {
+  tab = paste_zone(through_smtp)
+  tab.click("smtp.rosa.test: Not used")
+  tab.click("Plan")
+  expect tab.texts(css(".verdict h2")) == ["Tue, Mar 2, 2027 at 9:06 AM"]
+  warning =
+    "Not looked after: smtp.rosa.test is marked as not used, and is left leading to the old server."
+  expect tab.texts(css(".finding")) == [warning]
+  expect copy_of(tab, "Ticket note").lines().has(warning)
+}
+
+test "a move that was begun without that question keeps its plan, and says that nobody asked" {
+  tab = open_written_plan(begun_with_mail_host(0, "smtp.rosa.test", old_ip), each(false, true))
+  expect schedule_shown(tab) == begun_schedule
+  warning =
+    "Not looked after: smtp.rosa.test was never asked about, and is left leading to the old server."
+  expect tab.texts(css(".finding")) == [warning]
+  expect copy_of(tab, "Ticket note").lines().has(warning)
+}
+
+const through_web = "{bare_lines.replace("www CNAME @", "www CNAME web")}@ MX 10 mail\n"
+
+test "the name that www points to is asked about, and is switched in its place" {
+  tab = paste_zone(through_web + "web A 192.0.2.10")
+  expect asked(tab) == ["web.rosa.test"]
+  tab.click("web.rosa.test: Moving")
+  expect switches(tab) == [
+    "Mon, Mar 1, 2027 at 10:01 AM",
+    "Point rosa.test at the new server",
+    "Point mail.rosa.test at the new server",
+    "Point web.rosa.test at the new server",
+  ]
+  expect tab.texts(css("ins code")).all(line => not line.starts_with("www."))
+}
+
+test "it isn't asked about if it follows a moving name" {
+  tab = paste_zone(through_web + "web CNAME @")
+  expect asked(tab).is_empty()
+  tab.click("Plan")
+  expect tab.texts(css(".verdict h2")) == ["Mon, Mar 1, 2027 at 10:06 AM"]
+  expect last_step(tab).contains(all_clear)
 }

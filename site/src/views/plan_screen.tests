@@ -462,6 +462,7 @@ test "the all clear is given unless a record is left, such as one that www used 
 
   var move = move_of(everything, shared_hosting() + [a("web.a.test", old_ip)])
   move.zone.put(cname("www.a.test", "web.a.test"))
+  move.mark(dns.host("web.a.test"), :unused)
   expect last_step(open_plan(move))
     == "Take a last backup first. Note that web.a.test is left leading to the old server, where nothing will answer for the customer."
 }
