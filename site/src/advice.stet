@@ -2,7 +2,7 @@
 import ./dns { Question }
 import ./entries { spell_seconds }
 import ./move { Move }
-import ./plan { Plan, is_old_server_unused }
+import ./plan { Plan, deserves_all_clear }
 import ./schedule { awaited, whole_minute }
 import ./steps { Edit, Step }
 import ./words { list_names, mention_all }
@@ -38,7 +38,7 @@ pub fn detail(plan: Plan, step: Step) -> Text {
   // The step that closes the account gives the all clear only if that's true, and otherwise names
   // each record that's left.
   claim if step.purpose == :close_account and plan.closes_account {
-    result.ends_with(all_clear) == is_old_server_unused(plan)
+    result.ends_with(all_clear) == deserves_all_clear(plan)
   }
 
   claim if step.purpose == :close_account {
@@ -86,7 +86,7 @@ fn retiring(plan: Plan) -> Text {
 }
 
 fn closing(plan: Plan) -> Text {
-  claim if plan.closes_account { result.ends_with(all_clear) == is_old_server_unused(plan) }
+  claim if plan.closes_account { result.ends_with(all_clear) == deserves_all_clear(plan) }
 
   left = plan.left_leading_to_old_server()
   if left.is_empty() { return "Take a last backup first. {all_clear}" }
@@ -173,7 +173,7 @@ pub data Wait { seconds: Int, reason: Text }
 // The wait between a step and the one before it, if there is one.
 pub fn wait_before(plan: Plan, index: Size) -> Wait? {
   claim if result is some(wait) and plan.slots[index].step.purpose.ends_move() {
-    (wait.reason == until_all_clear) == is_old_server_unused(plan)
+    (wait.reason == until_all_clear) == deserves_all_clear(plan)
   }
 
   if index == 0 { return none }

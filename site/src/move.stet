@@ -295,6 +295,23 @@ pub fn Move.unmarked(self) -> List<Question> {
   @untended().filter(question => @service_for(question) is none)
 }
 
+// Names such as s1._domainkey hold settings, and nobody connects to them.
+fn has_underscore_label(name: Str) -> Bool { name.starts_with("_") or name.contains("._") }
+
+// Whether one of the domain's unlisted names leads to an outside name whose record wasn't given.
+// That could be a name of the old server.
+pub spec fn is_not_followed(move: Move, question: Question) -> Bool {
+  move.zone.given().has(question)
+    and move.owns(question.name)
+    and move.service_for(question) is none
+    and not has_underscore_label(question.name)
+    and any outside: Question {
+      comes_to(move.zone.through_wildcards(), question, :name(outside))
+        and not move.owns(outside.name)
+        and move.zone.get(outside) is none
+    }
+}
+
 // These questions stop a move from beginning. One that was saved with ticks keeps its steps.
 pub fn Move.is_held_up(self) -> Bool {
   @ticks.is_empty() and not (@unasked_hosts().is_empty() and @unmarked().is_empty())

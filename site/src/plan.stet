@@ -3,7 +3,8 @@ import addr { Addr }
 import ./caches { History, Instant, forever, may_reach, may_visit, served }
 import ./dns { MailHost, Place, Question, Record, Zone, comes_to, max_hops, resolves }
 import ./move {
-  Move, Obstacle, Service, is_kept_host, is_old_address, is_original, is_separate_host, is_settled,
+  Move, Obstacle, Service, is_kept_host, is_not_followed, is_old_address, is_original,
+  is_separate_host, is_settled,
 }
 import ./schedule { Slot, changes_of, history_of, is_well_timed, schedule, told_at, whole_minute }
 import ./steps { Edit, Purpose, steps_for }
@@ -288,8 +289,14 @@ pub spec fn is_old_server_unused(plan: Plan) -> Bool {
   }
 }
 
+// Nobody can say that nothing leads to the old server while a name isn't followed.
+pub spec fn deserves_all_clear(plan: Plan) -> Bool {
+  is_old_server_unused(plan)
+    and every question: Question { not is_not_followed(plan.move, question) }
+}
+
 pub fn Plan.is_all_clear(self) -> Bool {
-  claim result == is_old_server_unused(self)
+  claim result == deserves_all_clear(self)
 
   @left_leading_to_old_server().is_empty()
     and @move.staying()
