@@ -78,6 +78,8 @@ main { display: grid; grid-template-columns: minmax(0, 1fr); gap: 1.5rem; paddin
   &.harm { background: var(--harm-wash); svg { color: var(--harm) } }
 }
 
+.not-followed div { display: grid; gap: 0.3rem; justify-items: start }
+
 /* The first screen */
 
 .hero {
@@ -230,7 +232,7 @@ main { display: grid; grid-template-columns: minmax(0, 1fr); gap: 1.5rem; paddin
 
 @media print {
   html { background: none }
-  .masthead, .papers, .explorer, .verdict label { display: none !important }
+  .masthead, .papers, .explorer, .verdict label, .not-followed a { display: none !important }
   .plan { display: block }
   .plan .sheet { padding: 0; border: 0; background: none }
 }

@@ -36,13 +36,17 @@ pub fn headline(move: Move, step: Step) -> Text {
 
 pub fn detail(plan: Plan, step: Step) -> Text {
   // The step that closes the account gives the all clear only if that's true, and otherwise names
-  // each record that's left.
+  // each record that's left. Either last step names what isn't followed.
   claim if step.purpose == :close_account and plan.closes_account {
     result.ends_with(all_clear) == deserves_all_clear(plan)
   }
 
   claim if step.purpose == :close_account {
     every left in plan.left_leading_to_old_server() { result.contains(left.name) }
+  }
+
+  claim if step.purpose is :close_account | :retire {
+    every name in plan.move.not_followed() { result.contains(name.name) }
   }
 
   move = plan.move
@@ -82,16 +86,37 @@ fn retiring(plan: Plan) -> Text {
   first = "Keep the account itself open, since it still holds {left_behind(plan.move)}."
   untended = plan.move.untended()
   left = plan.left_leading_to_old_server().filter(name => untended.has(name))
-  if left.is_empty() { first } else { "{first} Note that {are_left(left)}." }
+  text = if left.is_empty() { first } else { "{first} Note that {are_left(left)}." }
+  with_not_followed(text, plan.move)
 }
 
 fn closing(plan: Plan) -> Text {
   claim if plan.closes_account { result.ends_with(all_clear) == deserves_all_clear(plan) }
 
   left = plan.left_leading_to_old_server()
-  if left.is_empty() { return "Take a last backup first. {all_clear}" }
+  first = "Take a last backup first."
+  if left.is_empty() and plan.move.not_followed().is_empty() { return "{first} {all_clear}" }
 
-  "Take a last backup first. Note that {are_left(left)}, where nothing will answer for the customer."
+  text = if left.is_empty() {
+    first
+  } else {
+    "{first} Note that {are_left(left)}, where nothing will answer for the customer."
+  }
+
+  with_not_followed(text, plan.move)
+}
+
+fn with_not_followed(text: Str, move: Move) -> Text {
+  if not_followed_warning(move) is some(warning) { "{text} {warning}" } else { text }
+}
+
+// The page can't know where these names lead. The plan screen and the ticket note both show this.
+pub fn not_followed_warning(move: Move) -> Text? {
+  claim every name in move.not_followed() { result is some(text) and text.contains(name.name) }
+
+  names = move.not_followed()
+  if names.is_empty() { return none }
+  "Not followed: {list_names(names)} may lead to the old server, by way of {list_names(move.missing_records())}, for which no record was given."
 }
 
 // What becomes of the names and mail hosts that no step looks after. The plan screen and the ticket

@@ -25,7 +25,7 @@ task open_handed_over_move {
   }
 }
 
-view Page(move: Int? = none, stage: Stage = :services) at "/" {
+view Page(move: Int? = none, stage: Stage = :services, record: Text? = none) at "/" {
   <header class="masthead">
     <a href="/"><Icon name={icons.mail_check}/>"Moving Without Losing Mail"</a>
     if move is not none { <a class="all" href="/">"All moves"</a> }
@@ -33,7 +33,7 @@ view Page(move: Int? = none, stage: Stage = :services) at "/" {
   if move is none {
     <Home/>
   } else if desk.cases.first_where(it => it.id == move) is some(found) {
-    <Interview key={found.id} id={found.id} move={found.move} stage={stage}/>
+    <Interview key={found.id} id={found.id} move={found.move} stage={stage} record={record}/>
   } else {
     <main class="missing">
       <h1>"That move isn't here"</h1>

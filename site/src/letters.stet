@@ -11,6 +11,7 @@ pub fn ticket_note(plan: Plan, zone: Str, when: fn(Instant) -> Text) -> Text {
   // It has every warning that the plan screen shows: those at the top, and those in the steps.
   claim if not plan.closes_account { result.contains("DO NOT close the old account.") }
   claim every warning in advice.warnings(plan) { result.contains(warning) }
+  claim if advice.not_followed_warning(plan.move) is some(warning) { result.contains(warning) }
   claim every slot in plan.slots { result.contains(advice.detail(plan, slot.step)) }
 
   move = plan.move
@@ -25,6 +26,7 @@ pub fn ticket_note(plan: Plan, zone: Str, when: fn(Instant) -> Text) -> Text {
     },
     "If a step is late, put off every later one by as much.",
   ]
+  if advice.not_followed_warning(move) is some(warning) { lines.extend(["", warning]) }
   warnings = advice.warnings(plan)
   for index, warning in warnings {
     invariant every done in warnings[..index] { lines.has(done) }

@@ -312,6 +312,29 @@ pub spec fn is_not_followed(move: Move, question: Question) -> Bool {
     }
 }
 
+// The outside names on a lookup's way whose records weren't given.
+fn Move.missing_from(self, with_wildcards: Zone, question: Question) -> List<Question> {
+  with_wildcards.chain(question).filter(name => not @owns(name.name) and @zone.get(name) is none)
+}
+
+pub fn Move.not_followed(self) -> List<Question> {
+  claim every question: Question { result.has(question) == is_not_followed(self, question) }
+
+  with_wildcards = @zone.through_wildcards()
+  @zone.given().filter(question => {
+    @owns(question.name)
+      and @service_for(question) is none
+      and not has_underscore_label(question.name)
+      and not @missing_from(with_wildcards, question).is_empty()
+  })
+}
+
+// The records that it would take to follow those names further.
+pub fn Move.missing_records(self) -> List<Question> {
+  with_wildcards = @zone.through_wildcards()
+  without_repeats(@not_followed().flat_map(question => @missing_from(with_wildcards, question)))
+}
+
 // These questions stop a move from beginning. One that was saved with ticks keeps its steps.
 pub fn Move.is_held_up(self) -> Bool {
   @ticks.is_empty() and not (@unasked_hosts().is_empty() and @unmarked().is_empty())

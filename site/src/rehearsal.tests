@@ -1,6 +1,6 @@
 // Rehearses drawn moves a second at a time. Staff work from the words of the ticket note, on a name
 // server and a cache that are written here, and that share no code with the rules.
-import ./drawn { OddCase, Seconds, start }
+import ./drawn { Label, OddCase, Seconds, start }
 import ./dns { Zone }
 import ./fixtures { a, cname, everything, move_of, mx, new_ip, no_mx, old_ip, only_website }
 import ./letters
@@ -295,6 +295,35 @@ test "a move can be carried out from its note, however late its steps are" (
   }
 
   rehearse(plan, delays, new_hour)
+}
+
+test "whatever an outside record that wasn't given says, the note names what it leaves behind" (
+  case: OddCase,
+  pointers: [Label; 2],
+) {
+  // With nothing staying, most of these moves close the account.
+  var move = OddCase { ..case, case: case.case.without_staying() }.move()
+  move.zone.put(cname("blog.a.test", pointers[0].name_text))
+  move.zone.put(mx("news.a.test", [pointers[1].name_text, "blog.a.test"]))
+  if move.questions().has(dns.host("edge.b.test")) { return }
+  move.zone.forget(dns.host("edge.b.test"))
+  for name in move.unmarked() { move.mark(name, :unused) }
+  plan = plan_for(move, start) catch _ { return }
+
+  // In truth, that name is at an address that no given record shows.
+  var real_zone = plan.history.zone_after(plan.history.changes.size)
+  real_zone.put(a("edge.b.test", "192.0.2.99"))
+  world = world_for(real_zone, [])
+  note = letters.ticket_note(plan, "UTC", at => "{at}")
+  warned = names_in(note.lines().first_where(line => line.starts_with("Not followed")) else "")
+  for question in move.zone.given() {
+    is_unknown =
+      world.ends(query_for(question.name, question.kind == :mail), none).has("192.0.2.99")
+    is_at_risk = is_unknown and move.service_for(question) is none
+    expect warned.has(words.name_of(question)) == is_at_risk
+    expect not (is_at_risk
+      and (note.contains("No cached record") or note.contains("the last answers")))
+  }
 }
 
 test "staff are told that a lookup leads nowhere only if it does" (case: OddCase) {

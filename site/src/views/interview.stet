@@ -1,5 +1,6 @@
 // The frame around one move: its stages, and the screen for the current one.
 import icons { Icon }
+import router
 import ../clock
 import ../desk
 import ../diagram { diagram_today, with_unasked_hosts_apart }
@@ -14,7 +15,8 @@ import ./records { RecordTable, Records }
 import ./route_map { RouteMap }
 import ./services { Services }
 
-pub view Interview(id: Int, move: Move, stage: Stage) {
+// `record` is the name of a missing record, if a link to its form has been followed.
+pub view Interview(id: Int, move: Move, stage: Stage, record: Text?) {
   live outcome = outcome_for(move, clock.now)
 
   <title>"{move.domain} · {stage.label}"</title>
@@ -35,7 +37,14 @@ pub view Interview(id: Int, move: Move, stage: Stage) {
     match (stage, @outcome) {
       (:plan, :ready(plan)) => <PlanScreen id={id} plan={plan}/>
       (:plan, :blocked(obstacle)) => <NoPlan id={id} move={move} obstacle={obstacle}/>
-      else => <Questions key={stage} id={id} move={move} stage={stage} outcome={@outcome}/>
+      else => <Questions
+        key={stage}
+        id={id}
+        move={move}
+        stage={stage}
+        record={record}
+        outcome={@outcome}
+      />
     }
   </main>
 }
@@ -52,10 +61,22 @@ view NoPlan(id: Int, move: Move, obstacle: Obstacle) {
   }
 }
 
-view Questions(id: Int, move: Move, stage: Stage, outcome: Outcome) {
+view Questions(id: Int, move: Move, stage: Stage, record: Text?, outcome: Outcome) {
   var editing: Question? = none
   live mapped = with_unasked_hosts_apart(move)
-  live asking = if @editing is none { move.next_question() } else { @editing }
+  live linked = if record is some(name) {
+    move.missing_records().first_where(it => it.name == name)
+  } else {
+    none
+  }
+
+  live chosen = if @editing is none { @linked } else { @editing }
+  live asking = if @chosen is none { move.next_question() } else { @chosen }
+
+  fn finish() {
+    @editing = none
+    if record is not none { router.replace(link_to(id, stage)) }
+  }
 
   if not move.ticks.is_empty() {
     <p class="finding caution">
@@ -72,11 +93,11 @@ view Questions(id: Int, move: Move, stage: Stage, outcome: Outcome) {
           move={move}
           asking={@asking}
           outcome={outcome}
-          on.finish={@editing = none}
+          on.finish={finish()}
         />
         :destination | :plan => <Destination id={id} move={move} plan={outcome.plan()}/>
       }
-      if @editing is none {
+      if @chosen is none {
         <Onward id={id} move={move} stage={stage} outcome={outcome}/>
       }
     </section>

@@ -22,6 +22,8 @@ pub fn stage_of(obstacle: Obstacle) -> Stage {
 
 pub fn link_to(id: Int, stage: Stage) -> Href { "/?move={id}&stage={stage.name}" }
 
+pub fn link_to_record(id: Int, name: Str) -> Href { "/?move={id}&stage=records&record={name}" }
+
 // Words for support staff to say to the customer.
 pub view Say(children: view()) {
   <blockquote class="say"><small>"Ask the customer"</small><p>children()</p></blockquote>

@@ -143,7 +143,7 @@ pub view RecordForm(move: Move, question: Question, known: Record?, on.save: Rec
     <MistakeNote message={@mistake}/>
     <div class="row">
       <button class="primary">"Save record"</button>
-      if known is not none {
+      if move.next_question() != question {
         <button type="button" on.click={on.cancel()}>"Cancel"</button>
       }
     </div>

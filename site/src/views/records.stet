@@ -10,6 +10,7 @@ import ../plan { Outcome }
 import ../words
 import ../zone_text
 import ./mail_hosts { MailHosts }
+import ./not_followed { NotFollowed }
 import ./other_names { OtherNames }
 import ./paste { PasteDialog }
 import ./record_form { RecordForm }
@@ -35,15 +36,20 @@ pub view Records(id: Int, move: Move, asking: Question?, outcome: Outcome, on.fi
     if outcome is :blocked(:unmarked(names)) {
       <OtherNames id={id} move={move} unmarked={names}/>
     } else if outcome is not :blocked(:unasked_hosts(_)) {
-      <Findings move={move}/>
+      <Findings id={id} move={move}/>
     }
   }
 }
 
-view Findings(move: Move) {
+view Findings(id: Int, move: Move) {
   entangled = move.entangled()
 
-  <h2>"Every name has been followed"</h2>
+  if move.not_followed().is_empty() {
+    <h2>"Every name has been followed"</h2>
+  } else {
+    <h2>"Not every name has been followed"</h2>
+    <NotFollowed id={id} move={move}/>
+  }
   if not entangled.is_empty() {
     <p class="finding harm">
       <Icon name={icons.triangle_alert}/>

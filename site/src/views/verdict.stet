@@ -8,6 +8,7 @@ import ../plan { Plan }
 import ../progress
 import ../schedule { whole_minute }
 import ../words { mention_all }
+import ./not_followed { NotFollowed }
 import ./parts { MistakeNote }
 
 pub view Verdict(id: Int, plan: Plan) {
@@ -44,6 +45,7 @@ pub view Verdict(id: Int, plan: Plan) {
       </div>
     </dl>
   </section>
+  <NotFollowed id={id} move={plan.move}/>
   for warning in advice.warnings(plan) {
     <p class="finding caution"><Icon name={icons.triangle_alert}/>{warning}</p>
   }
