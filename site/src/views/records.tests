@@ -1,7 +1,8 @@
 import test_tabs { BrowserTab, css, role }
-import ../fixtures { usual_lines }
+import ../fixtures { bare_lines, usual_lines }
 import ../visits {
   address_field, alias_field, begin, give, give_shared_hosting, mail_field, paste_zone,
+  schedule_shown,
 }
 
 with test_tabs
@@ -147,4 +148,21 @@ test "what dig says of somebody else's zone doesn't shorten the wait for a new n
   tab.click("Plan")
   expect tab.texts(css(".wait"))[0]
     == "Wait 3 hours for caches to forget that mx.rosa.test didn't exist."
+}
+
+const automatic = "{bare_lines.replace("3600", "1")}@ MX 10 mail"
+
+test "a pasted lifetime of 1 is waited out as 5 minutes" {
+  tab = paste_zone(automatic)
+  expect rows(tab).size == 4 and rows(tab).all(row => row.ends_with(" 5 minutes"))
+  expect schedule_shown(tab) == [
+    "Now",
+    "Get the new server ready",
+    "Point rosa.test at the new server",
+    "Point mail.rosa.test at the new server",
+    "Mon, Mar 1, 2027 at 9:06 AM",
+    "Copy across whatever reached the old server late",
+    "Close the old account",
+  ]
+  expect tab.texts(css(".switch")) == ["Mon, Mar 1, 2027 at 9:01 AM"]
 }
