@@ -130,6 +130,40 @@ test "only the domain's own SOA records say how long a missing name is remembere
     == given.filter(it => it.0 == :apex).map(it => it.1).max()
 }
 
+// 1 is among these, and so are lifetimes on both sides of 5 minutes.
+table Written | text: Str | seconds: Int {
+  zero        | "0"       | 0
+  automatic   | "1"       | 300
+  padded      | "01"      | 300
+  two         | "2"       | 2
+  minute      | "1m"      | 60
+  hour        | "1h"      | 3600
+}
+
+test "a record lasts as long as its longest line may mean, wherever that lifetime is written" (
+  default: Written,
+  given: [(Value, Written?); 2],
+  is_wildcard: Bool,
+) {
+  name = if is_wildcard { "*" } else { "x" }
+  lines = given.map(((value, own)) => "{name} {own?.text else ""} {value.written}")
+  text = "$TTL {default.text}\n@ SOA a. b. 1 2 3 4 1\n{lines.join("\n")}"
+  pasted = read(text, "a.test") catch mistake {
+    expect mistake.message.contains("a CNAME")
+    return
+  }
+
+  for record in pasted.records {
+    own = given.filter(it => (it.0 == :mail_host) == (record.question.kind == :mail))
+    expect record.lifetime == own.map(it => (it.1 else default).seconds).max()
+  }
+
+  // A wildcard's answer is remembered for a missing name, and the SOA's own number isn't a
+  // lifetime.
+  longest = pasted.records.map(record => record.lifetime).max() else 0
+  expect pasted.missing_lifetime == if is_wildcard { max(longest, 1) } else { 1 }
+}
+
 test "a second paste replaces the lines of its own type, and an alias replaces them all" {
   (again, kept) = each(
     ("www 60 A 198.51.100.25", "www.a.test 600 AAAA 2001:db8::1, www.a.test 600 A 198.51.100.25"),
