@@ -13,6 +13,9 @@ const skipped_kinds: List<Text> = [
   "ds", "cds", "dnskey", "cdnskey", "rrsig", "nsec", "nsec3", "nsec3param",
 ]
 
+// A panel's export may write a lifetime of 1 for "Auto", which is 5 minutes.
+const automatic_lifetime = 300
+
 // One entry, which parentheses may spread over several lines.
 data Statement { line_number: Int, is_indented: Bool, words: List<Text> }
 
@@ -64,6 +67,7 @@ type Reader {
   default_lifetime: Lifetime? = none,
   missing_lifetime: Lifetime? = none,
   wildcard_lifetime: Lifetime = 0,
+  has_automatic_lifetime: Bool = false,
   zone: Zone = Zone {},
 }
 
@@ -119,13 +123,15 @@ fn Reader.read_entry(edit self, words: [Text]) {
   if skipped_kinds.has(kind) and not @is_record(values) { return }
   if not followed_kinds.has(kind) { fail not_a_record() }
 
-  lifetime = match words[..at].filter(word => word != "in") {
+  written = match words[..at].filter(word => word != "in") {
     [word] => entries.read_lifetime(word)
     [] => @default_lifetime
       else fail Mistake { message: "It has no lifetime, and there's no $TTL line above it." }
     else => fail not_a_record()
   }
 
+  if written == 1 { @has_automatic_lifetime = true }
+  lifetime: Lifetime = if written == 1 { automatic_lifetime } else { written }
   if @owner.starts_with("*.") { @wildcard_lifetime = max(@wildcard_lifetime, lifetime) }
   @add(@owner_name(), @answer(kind, values), lifetime)
 }
@@ -172,7 +178,11 @@ fn Reader.add(edit self, name: Str, answer: Answer, lifetime: Lifetime) {
 }
 
 // `missing_lifetime` is known only if the text has the domain's own SOA record.
-pub data Pasted { records: List<Record>, missing_lifetime: Lifetime? }
+pub data Pasted {
+  records: List<Record>,
+  missing_lifetime: Lifetime?,
+  has_automatic_lifetime: Bool = false,
+}
 
 fn read_through(text: Str, domain: Str, names: List<Text>) -> Reader {
   var reader = Reader { domain, origin: domain, owner: domain, names }
@@ -194,7 +204,11 @@ pub fn read(text: Str, domain: Str) -> Pasted {
   }
 
   missing_lifetime = reader.missing_lifetime.map(it => max(it, reader.wildcard_lifetime))
-  Pasted { records: reader.zone.records, missing_lifetime }
+  Pasted {
+    records: reader.zone.records,
+    missing_lifetime,
+    has_automatic_lifetime: reader.has_automatic_lifetime,
+  }
 }
 
 // dig prints one type at a time, so addresses of the other type are kept. So is a longer lifetime,

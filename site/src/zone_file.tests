@@ -158,6 +158,8 @@ test "a record lasts as long as its longest line may mean, wherever that lifetim
     expect record.lifetime == own.map(it => (it.1 else default).seconds).max()
   }
 
+  expect pasted.has_automatic_lifetime == given.any(it => (it.1 else default).seconds == 300)
+
   // A wildcard's answer is remembered for a missing name, and the SOA's own number isn't a
   // lifetime.
   longest = pasted.records.map(record => record.lifetime).max() else 0

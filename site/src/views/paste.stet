@@ -5,7 +5,8 @@ import ../desk
 import ../zone_file
 import ./parts { MistakeNote }
 
-pub view PasteDialog(id: Int, domain: Str, on.add, on.close) {
+// `on.add` is told whether a lifetime of 1 was read as 5 minutes.
+pub view PasteDialog(id: Int, domain: Str, on.add: Bool, on.close) {
   var text = ""
   var mistake: Text? = none
 
@@ -16,7 +17,7 @@ pub view PasteDialog(id: Int, domain: Str, on.add, on.close) {
     }
 
     desk.answer(id, (edit move) => pasted.add_to(edit move.zone))
-    on.add()
+    on.add(pasted.has_automatic_lifetime)
     on.close()
   }
 

@@ -87,6 +87,7 @@ fn Row.label(self) -> Text {
 
 pub view RecordTable(id: Int, move: Move, edit editing: Question?) {
   var is_pasting = false
+  var has_read_automatic = false
 
   live columns = [
     data_table.column("name", "Name", sortable: false),
@@ -114,8 +115,14 @@ pub view RecordTable(id: Int, move: Move, edit editing: Question?) {
       id={id}
       domain={move.domain}
       on.close={@is_pasting = false}
-      on.add={@editing = none}
+      on.add={(@editing, @has_read_automatic) = (none, value)}
     />
+  }
+  if @has_read_automatic {
+    <p class="finding caution" role="status">
+      <Icon name={icons.info}/>
+      "A pasted lifetime of 1 was read as 5 minutes, since a panel may write 1 for “Auto”. If it's really a second, correct the record."
+    </p>
   }
   <data_table.Table
     table={@table}

@@ -166,3 +166,23 @@ test "a pasted lifetime of 1 is waited out as 5 minutes" {
   ]
   expect tab.texts(css(".switch")) == ["Mon, Mar 1, 2027 at 9:01 AM"]
 }
+
+test "the page says so after such a paste, and not after another" {
+  tab = paste_zone(automatic)
+  expect tab.has_text(role(:status), "lifetime of 1 was read as 5 minutes")
+  paste_more(tab, "shop 60 A 198.51.100.25\nshop 1 TXT x")
+  expect not tab.screen().contains("was read as 5 minutes")
+}
+
+test "a typed 1 stays a second" {
+  tab = paste_zone(automatic)
+  for label in ["rosa.test", "www.rosa.test", "mail.rosa.test", "MX of rosa.test"] {
+    tab.click("Correct {label}")
+    tab.type("Lifetime (TTL)", "1")
+    tab.click("Save record")
+  }
+
+  expect rows(tab).all(row => row.ends_with(" 1 second"))
+  tab.click("Plan")
+  expect tab.texts(css(".verdict h2")) == ["Mon, Mar 1, 2027 at 9:02 AM"]
+}
