@@ -1,6 +1,7 @@
 import test_tabs { BrowserTab, css }
-import ../fixtures { bare_lines }
-import ../visits { paste_zone }
+import ../dns { host }
+import ../fixtures { a, bare_lines, cname, everything, move_of, old_ip, shared_hosting }
+import ../visits { open_plan, paste_zone }
 
 with test_tabs
 
@@ -24,4 +25,29 @@ test "ten services are shown as whole icons and a count of the rest" {
   expect services_in(tab, ".node.old") == 10
   tab.click("Plan")
   expect services_in(tab, ".node.old") == 10
+}
+
+test "each server's box accounts for all of its services, however many and however wide it is" {
+  set_time_limit(120s)
+
+  // A long chain of names gives the map many columns, and so narrow boxes.
+  (count, chain) = each((4, 6), (5, 0), (5, 6), (7, 0), (8, 0), (104, 0), (104, 6))
+  var move = move_of(everything, shared_hosting())
+  for link in 0..chain {
+    move.zone.put(
+      cname(if link == 0 { "www.a.test" } else { "c{link}.b.test" }, "c{link + 1}.b.test")
+    )
+    move.zone.put(cname("c{link + 1}.b.test", "a.test"))
+  }
+
+  for index in 4..count {
+    move.zone.put(a("n{index}.a.test", old_ip))
+    move.add_service(host("n{index}.a.test"), :moving)
+  }
+
+  tab = open_plan(move)
+  for width in [320, 390, 576, 577, 700, 800, 1000, 1280, 1920] {
+    tab.resize(width, 900)
+    expect services_in(tab, ".node.old") == count and services_in(tab, ".node.new") == count
+  }
 }
