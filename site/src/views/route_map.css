@@ -49,10 +49,15 @@ path.lingering { stroke-dasharray: 5 5 }
 .node.astray { --tip: var(--harm); border-color: var(--harm) }
 .node.nowhere { background: var(--harm-wash) }
 
-.arrivals { display: flex; gap: 0.2rem; margin-top: 0.2rem; overflow: hidden }
+.arrivals { display: flex; gap: 0.2rem; margin-top: 0.2rem; container-type: inline-size }
 .arrivals:empty { display: none }
 .arrivals span { display: grid; padding: 0.2rem; border-radius: 5px; background: var(--sheet) }
+.arrivals .rest { align-items: center; padding: 0; background: none; font-size: 0.7rem; font-weight: 600; line-height: 1 }
 .arrivals .astray { background: var(--harm); color: var(--sheet) }
+
+/* That's room for seven icons. */
+@container (width < 10.5rem) { .arrivals .if-wide { display: none } }
+@container (width >= 10.5rem) { .arrivals .if-narrow { display: none } }
 
 @media (max-width: 36rem) {
   .map { min-width: calc(var(--columns) * 7rem) }
@@ -62,6 +67,7 @@ path.lingering { stroke-dasharray: 5 5 }
   .node :is(.service, b) :global(svg) { display: none }
   .arrivals { gap: 1px }
   .arrivals span { padding: 0.1rem }
+  .arrivals .rest { font-size: 0.62rem }
 }
 
 @media (prefers-reduced-motion: no-preference) {

@@ -108,17 +108,52 @@ view ServerBox(move: Move, node: Node) {
 
   <b><Icon name={icons.server}/><span>{node.spot.label()}</span></b>
   if not addresses.is_empty() { <code title={listed}>{listed}</code> }
+  <Arrivals node={node}/>
+}
+
+// How many icons a box shows if it has this many places. The count of the rest takes one of them,
+// or two if it's more than one digit.
+fn icons_shown(node: Node, places: Int) -> Int {
+  count = node.services.size
+  if count <= places { count } else if count - (places - 1) < 10 { places - 1 } else { places - 2 }
+}
+
+// The narrowest box has four places, and a wide one seven. The style sheet says which a box is.
+view Arrivals(node: Node) {
+  (if_narrow, if_wide) = (icons_shown(node, 4), icons_shown(node, 7))
+
   <div class="arrivals">
-    for index, service in node.services key index {
-      <Arrival service={service} is_astray={node.strays.has(service)}/>
+    for index, service in node.services[..if_wide] key index {
+      label = arrival(node, service)
+      <span
+        role="img"
+        aria-label={label}
+        data-tip={label}
+        class.astray={node.strays.has(service)}
+        class.if-wide={index >= if_narrow}
+      >
+        <RoleIcon role={service.role}/>
+      </span>
     }
+    <Rest node={node} rest={node.services[if_narrow..]} size_class="if-narrow"/>
+    <Rest node={node} rest={node.services[if_wide..]} size_class="if-wide"/>
   </div>
 }
 
-view Arrival(service: Service, is_astray: Bool) {
-  label = "{words.title(service)} {if is_astray { "goes astray" } else { "arrives" }} here"
+view Rest(node: Node, rest: [Service], size_class: Literal) {
+  if rest.is_empty() { return }
 
-  <span role="img" aria-label={label} data-tip={label} class.astray={is_astray}>
-    <RoleIcon role={service.role}/>
+  <span
+    role="img"
+    aria-label="{rest.size} more. {rest.map(service => arrival(node, service)).join(". ")}"
+    data-tip="{rest.size} more"
+    class="rest {size_class}"
+    class.astray={rest.any(service => node.strays.has(service))}
+  >
+    "+{rest.size}"
   </span>
+}
+
+fn arrival(node: Node, service: Service) -> Text {
+  "{words.title(service)} {if node.strays.has(service) { "goes astray" } else { "arrives" }} here"
 }

@@ -18,6 +18,7 @@ fn services_in(tab: BrowserTab, server: Str) -> Int {
 }
 
 test "ten services are shown as whole icons and a count of the rest" {
+  set_time_limit(120s)
   names = ["ftp", "smtp", "imap", "webmail", "cpanel", "autodiscover"]
   tab = paste_zone("{bare_lines}@ MX 10 mail\n" + names.map(it => "{it} A 192.0.2.10\n").join(""))
   tab.click("All that remain: Moving")
@@ -28,10 +29,10 @@ test "ten services are shown as whole icons and a count of the rest" {
 }
 
 test "each server's box accounts for all of its services, however many and however wide it is" {
-  set_time_limit(120s)
+  set_time_limit(240s)
 
   // A long chain of names gives the map many columns, and so narrow boxes.
-  (count, chain) = each((4, 6), (5, 0), (5, 6), (7, 0), (8, 0), (104, 0), (104, 6))
+  (count, chain) = each((4, 6), (5, 0), (5, 6), (7, 0), (8, 0), (12, 6), (104, 0), (104, 6))
   var move = move_of(everything, shared_hosting())
   for link in 0..chain {
     move.zone.put(
