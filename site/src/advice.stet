@@ -141,14 +141,15 @@ pub fn warnings(plan: Plan) -> List<Text> {
     groups.get_or_insert((move.service_for(name) is not none, left.has(name)), []).push(name)
   }
 
-  groups.map((key, names) => warning(names, key.0, key.1)) + unasked_hosts_warnings(move)
+  groups.map((key, names) => warning(names, key.0, key.1))
+    + move.unasked_hosts().map(name => unasked_host_warning(name))
 }
 
-// Only a move that was begun before the page asked has such hosts.
-fn unasked_hosts_warnings(move: Move) -> List<Text> {
-  move.unasked_hosts().map(name => {
-    "Not looked after: the mail host {name} was never asked about, and is replaced by the new server."
-  })
+// Only a move that was begun before the page asked has such a host.
+fn unasked_host_warning(name: Str) -> Text {
+  claim result.contains(name)
+
+  "Not looked after: the mail host {name} was never asked about, and is replaced by the new server."
 }
 
 fn warning(names: [Question], is_marked: Bool, is_left: Bool) -> Text {

@@ -76,6 +76,7 @@ pub fn Zone.get(self, question: Question) -> Record? {
 // The questions that have a record, as against being known to have none.
 pub fn Zone.given(self) -> List<Question> {
   claim every record in @records { record.answer == :nothing or result.has(record.question) }
+  claim every question in result { @get(question) is not none }
 
   @records.filter(record => record.answer != :nothing).map(record => record.question)
 }
@@ -122,6 +123,8 @@ pub fn Zone.wildcard_for(self, question: Question) -> Record? {
 // The zone in which each name that's pointed to, and that only a wildcard answers for, is an alias
 // of that wildcard. It shows where names lead, but no step can be planned from such a record.
 pub fn Zone.through_wildcards(self) -> Zone {
+  claim every question: Question { @get(question) is none or result.get(question) is not none }
+
   var zone = copy self
   for place in @records.flat_map(record => record.leads_to()) {
     if place is :name(question) and @wildcard_for(question) is some(wildcard) {
@@ -161,17 +164,56 @@ proof fn goes_on(zone: Zone, start: Question, from: Question, to: Place) {
   }
 }
 
+// Whether these places include each one that a known record of theirs leads to.
+spec fn is_closed(zone: Zone, places: [Place], count: Int) -> Bool {
+  require 0 <= count <= places.size
+
+  every index in 0..count {
+    if places[index] is :name(question) and zone.get(question) is some(record) {
+      every next in record.leads_to() { places.has(next) }
+    }
+  }
+}
+
+proof fn stays_within(zone: Zone, start: Question, places: [Place], name: Question, hops: Hops) {
+  decreases max(hops.count, 0)
+  require places.has(:name(start)) and is_closed(zone, places, places.size)
+  require zone.get(start) is not none
+  claim if comes_after(zone, start, :name(name), hops) {
+    places.has(:name(name)) and (name == start or name.kind == :host)
+  }
+
+  if hops.count > 0 {
+    spec fewer = Hops { count: hops.count - 1 }
+    prove every previous: Question {
+      if comes_after(zone, start, :name(previous), fewer) {
+        places.has(:name(previous)) and (previous == start or previous.kind == :host)
+      }
+    } by {
+      stays_within(zone, start, places, previous, fewer)
+    }
+  }
+}
+
 // Every place that a lookup of `start` visits, in order, and each once. It stops at a name whose
 // record isn't known yet.
 pub fn Zone.trail(self, start: Question) -> List<Place> {
   claim every place in result { comes_to(self, start, place) }
+  claim result.has(:name(start)) and is_closed(self, result, result.size)
 
   var visited: List<Place> = [:name(start)], next = 0
   while next < visited.size {
     invariant every place in visited { comes_to(self, start, place) }
+    invariant visited.has(:name(start))
+      and 0 <= next <= visited.size
+      and is_closed(self, visited, next)
 
     if visited[next].question() is some(question) and @get(question) is some(record) {
-      for place in record.leads_to() {
+      spec earlier = visited
+      for index, place in record.leads_to() {
+        invariant earlier.is_prefix_of(visited)
+        invariant every done in record.leads_to()[..index] { visited.has(done) }
+
         proof goes_on(self, start, question, place)
         if not visited.has(place) { visited.push(place) }
       }
@@ -187,7 +229,22 @@ pub fn Zone.trail(self, start: Question) -> List<Place> {
 pub fn Zone.chain(self, start: Question) -> List<Question> {
   claim every question in result { comes_to(self, start, :name(question)) }
 
-  @trail(start).filter_map(place => place.question())
+  claim every question: Question {
+    if @get(start) is not none and comes_to(self, start, :name(question)) { result.has(question) }
+  }
+
+  places = @trail(start)
+  prove every question: Question {
+    every hops: Hops {
+      if @get(start) is not none and comes_after(self, start, :name(question), hops) {
+        places.has(:name(question))
+      }
+    }
+  } by {
+    if @get(start) is not none { stays_within(self, start, places, question, hops) }
+  }
+
+  places.filter_map(place => place.question())
 }
 
 // Whether a lookup can get from one place to `end`, for someone who has nothing cached.

@@ -142,16 +142,19 @@ pub spec fn is_original(move: Move, service: Service, address: Addr) -> Bool {
 // Whether moving mail goes to this host, and it shares no address with a moving name. It may be
 // another provider's, such as a spam filter or a backup.
 pub spec fn is_separate_host(move: Move, name: Str) -> Bool {
-  (any service in move.services {
-    service.is_moving()
-      and service.is_mail()
-      and any line in move.zone.reply(service.question()).mail_hosts() { line.name == name }
-  })
-    and every service in move.services {
-      every address in move.zone.addresses(dns.host(name)) {
-        not (service.is_moving() and not service.is_mail() and is_original(move, service, address))
-      }
+  takes_moving_mail(move, name) and not has_moving_address(move, name)
+}
+
+spec fn takes_moving_mail(move: Move, name: Str) -> Bool {
+  any service in move.services { service.is_moving() and move.sends_mail_to(service, name) }
+}
+
+spec fn has_moving_address(move: Move, name: Str) -> Bool {
+  any service in move.services {
+    any address in move.zone.addresses(dns.host(name)) {
+      service.is_moving() and not service.is_mail() and is_original(move, service, address)
     }
+  }
 }
 
 pub fn Move.sends_mail_to(self, service: Service, name: Str) -> Bool {
@@ -159,13 +162,34 @@ pub fn Move.sends_mail_to(self, service: Service, name: Str) -> Bool {
 }
 
 fn Move.hosts_of_moving_mail(self) -> List<Text> {
-  questions = @moving().filter(service => service.is_mail()).map(service => service.question())
-  without_repeats(questions.flat_map(it => @zone.reply(it).mail_hosts()).map(line => line.name))
+  claim every name: Text { result.has(name) == takes_moving_mail(self, name) }
+
+  var names = List<Text>()
+  for index, service in @services {
+    invariant every name: Text {
+      names.has(name)
+        == any done in @services[..index] { done.is_moving() and @sends_mail_to(done, name) }
+    }
+
+    if service.is_moving() and service.is_mail() {
+      names.extend(@zone.reply(service.question()).mail_hosts().map(line => line.name))
+    }
+  }
+
+  without_repeats(names)
 }
 
 fn Move.shares_a_moving_address(self, name: Str) -> Bool {
+  claim result == has_moving_address(self, name)
+
   addresses = @zone.addresses(dns.host(name))
-  @moving_names().any(it => @zone.addresses(it).any(address => addresses.has(address)))
+  for service in @services {
+    if not service.is_moving() or service.is_mail() { continue }
+    own = @zone.addresses(service.question())
+    if addresses.any(address => own.has(address)) { return true }
+  }
+
+  false
 }
 
 pub fn Move.separate_hosts(self) -> List<Text> {
@@ -175,6 +199,10 @@ pub fn Move.separate_hosts(self) -> List<Text> {
 }
 
 pub fn Move.unasked_hosts(self) -> List<Text> {
+  claim every name: Text {
+    result.has(name) == (is_separate_host(self, name) and not @keeps_host.has(name))
+  }
+
   @separate_hosts().filter(name => not @keeps_host.has(name))
 }
 
@@ -190,24 +218,35 @@ pub spec fn is_kept_host(move: Move, name: Str) -> Bool {
   is_separate_host(move, name) and move.keeps_host.get(name) == true
 }
 
+spec fn is_kept_address(move: Move, address: Addr) -> Bool {
+  any name: Text {
+    is_kept_host(move, name) and move.zone.addresses(dns.host(name)).has(address)
+  }
+}
+
 pub fn Move.kept_addresses(self) -> List<Addr> {
+  claim every address: Addr { result.has(address) == is_kept_address(self, address) }
+
   @kept_hosts().flat_map(name => @zone.addresses(dns.host(name)))
 }
 
 // The old server is wherever the moving services lead today, apart from the hosts that are kept.
 pub spec fn is_old_address(move: Move, address: Addr) -> Bool {
   (any service in move.services { service.is_moving() and is_original(move, service, address) })
-    and every name: Text {
-      not (is_kept_host(move, name) and move.zone.addresses(dns.host(name)).has(address))
-    }
+    and not is_kept_address(move, address)
 }
 
 pub fn Move.old_addresses(self) -> List<Addr> {
   claim every address: Addr { result.has(address) == is_old_address(self, address) }
 
+  reached = without_repeats(@moving().flat_map(service => @zone.addresses(service.question())))
+  prove every address: Addr {
+    reached.has(address)
+      == any service in @services { service.is_moving() and is_original(self, service, address) }
+  }
+
   kept = @kept_addresses()
-  without_repeats(@moving().flat_map(service => @zone.addresses(service.question())))
-    .filter(address => not kept.has(address))
+  reached.filter(address => not kept.has(address))
 }
 
 // The services that would be lost with the old account. The customer may believe that one is
@@ -305,15 +344,23 @@ pub spec fn is_not_followed(move: Move, question: Question) -> Bool {
     and move.owns(question.name)
     and move.service_for(question) is none
     and not has_underscore_label(question.name)
-    and any outside: Question {
-      comes_to(move.zone.through_wildcards(), question, :name(outside))
-        and not move.owns(outside.name)
-        and move.zone.get(outside) is none
-    }
+    and comes_to_missing_record(move, move.zone.through_wildcards(), question)
+}
+
+spec fn comes_to_missing_record(move: Move, with_wildcards: Zone, question: Question) -> Bool {
+  any outside: Question {
+    comes_to(with_wildcards, question, :name(outside))
+      and not move.owns(outside.name)
+      and move.zone.get(outside) is none
+  }
 }
 
 // The outside names on a lookup's way whose records weren't given.
 fn Move.missing_from(self, with_wildcards: Zone, question: Question) -> List<Question> {
+  claim if with_wildcards.get(question) is not none {
+    result.is_empty() != comes_to_missing_record(self, with_wildcards, question)
+  }
+
   with_wildcards.chain(question).filter(name => not @owns(name.name) and @zone.get(name) is none)
 }
 

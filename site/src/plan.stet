@@ -450,14 +450,31 @@ fn is_kept_working(move: Move, history: History, service: Service) -> Bool {
 
 // Whether each kept host is told of the new server, and stays in the MX records of moving mail.
 fn keeps_its_hosts(move: Move, slots: [Slot], history: History) -> Bool {
+  claim every service in move.services {
+    every line in move.zone.reply(service.question()).mail_hosts() {
+      if result and service.is_moving() and service.is_mail() and is_kept_host(move, line.name) {
+        always_has_line(history, service, line)
+      }
+    }
+  }
+
   kept = move.kept_hosts()
+  for service in move.services {
+    if not (service.is_moving() and service.is_mail()) { continue }
+    for line in move.zone.reply(service.question()).mail_hosts() {
+      if kept.has(line.name) and takes_line_away(history, service, line) { return false }
+    }
+  }
+
   kept.all(name => slots.any(it => it.step.purpose == :switch and it.step.kept_host == name))
-    and move.moving().filter(service => service.is_mail()).all(service => {
-      changes = history.changes.filter(change => change.record.question == service.question())
-      move.zone.reply(service.question()).mail_hosts().all(line => {
-        not kept.has(line.name) or changes.all(change => change.record.mail_hosts().has(line))
-      })
-    })
+}
+
+fn takes_line_away(history: History, service: Service, line: MailHost) -> Bool {
+  claim result != always_has_line(history, service, line)
+
+  history.changes.any(change => {
+    change.record.question == service.question() and not change.record.mail_hosts().has(line)
+  })
 }
 
 fn leaves_no_name_unasked(
