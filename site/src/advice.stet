@@ -95,7 +95,9 @@ fn closing(plan: Plan) -> Text {
 
   left = plan.left_leading_to_old_server()
   first = "Take a last backup first."
-  if left.is_empty() and plan.move.not_followed().is_empty() { return "{first} {all_clear}" }
+  is_clear = left.is_empty() and plan.move.not_followed().is_empty()
+  prove if plan.closes_account { is_clear == deserves_all_clear(plan) }
+  if is_clear { return "{first} {all_clear}" }
 
   text = if left.is_empty() {
     first
@@ -107,6 +109,12 @@ fn closing(plan: Plan) -> Text {
 }
 
 fn with_not_followed(text: Str, move: Move) -> Text {
+  claim if move.not_followed().is_empty() {
+    result == text
+  } else {
+    not result.ends_with(all_clear)
+  }
+
   if not_followed_warning(move) is some(warning) { "{text} {warning}" } else { text }
 }
 

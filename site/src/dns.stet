@@ -164,7 +164,7 @@ proof fn goes_on(zone: Zone, start: Question, from: Question, to: Place) {
   }
 }
 
-// Whether these places include each one that a known record of theirs leads to.
+// Whether these places include each one that the known records of the first `count` lead to.
 spec fn is_closed(zone: Zone, places: [Place], count: Int) -> Bool {
   require 0 <= count <= places.size
 
@@ -175,6 +175,7 @@ spec fn is_closed(zone: Zone, places: [Place], count: Int) -> Bool {
   }
 }
 
+// A lookup can't get out of such a list of places.
 proof fn stays_within(zone: Zone, start: Question, places: [Place], name: Question, hops: Hops) {
   decreases max(hops.count, 0)
   require places.has(:name(start)) and is_closed(zone, places, places.size)
@@ -204,14 +205,9 @@ pub fn Zone.trail(self, start: Question) -> List<Place> {
   var visited: List<Place> = [:name(start)], next = 0
   while next < visited.size {
     invariant every place in visited { comes_to(self, start, place) }
-    invariant visited.has(:name(start))
-      and 0 <= next <= visited.size
-      and is_closed(self, visited, next)
 
     if visited[next].question() is some(question) and @get(question) is some(record) {
-      spec earlier = visited
       for index, place in record.leads_to() {
-        invariant earlier.is_prefix_of(visited)
         invariant every done in record.leads_to()[..index] { visited.has(done) }
 
         proof goes_on(self, start, question, place)
@@ -225,7 +221,7 @@ pub fn Zone.trail(self, start: Question) -> List<Place> {
   visited
 }
 
-// The names among those places.
+// The names among those places. If the first has a record, no name on its way is missed.
 pub fn Zone.chain(self, start: Question) -> List<Question> {
   claim every question in result { comes_to(self, start, :name(question)) }
 

@@ -51,11 +51,7 @@ pub type Plan {
     }
   }
   // Each host that's kept is told of the new server, by a switch that's within the overlap.
-  claim every name: Text {
-    if is_kept_host(@move, name) {
-      any slot in @slots { slot.step.purpose == :switch and slot.step.kept_host == name }
-    }
-  }
+  claim tells_each_kept_host(@move, @slots)
   claim every slot in @slots {
     slot.step.kept_host is none or @overlap_from <= slot.at <= @drained_at
   }
@@ -167,6 +163,14 @@ spec fn is_left_knowingly(move: Move, history: History, question: Question) -> B
     service.question() == question
       or (service.is_staying()
         and comes_to(history.zone_after(history.changes.size), service.question(), :name(question)))
+  }
+}
+
+spec fn tells_each_kept_host(move: Move, slots: [Slot]) -> Bool {
+  every name: Text {
+    if is_kept_host(move, name) {
+      any slot in slots { slot.step.purpose == :switch and slot.step.kept_host == name }
+    }
   }
 }
 
@@ -457,6 +461,8 @@ fn keeps_its_hosts(move: Move, slots: [Slot], history: History) -> Bool {
       }
     }
   }
+
+  claim if result { tells_each_kept_host(move, slots) }
 
   kept = move.kept_hosts()
   for service in move.services {

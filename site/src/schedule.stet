@@ -51,11 +51,8 @@ pub spec fn has_waited(move: Move, earlier: [Slot], purpose: Purpose, now: Int) 
       and if move.pace == :patient {
         has_taken_effect(earlier, :shorten, now) and (move.switch_not_before else 0) <= now
       }
-    :collect | :restore | :retire | :close_account => has_drained(
-      move,
-      history_of(move, earlier),
-      now,
-    ) and every slot in earlier { slot.step.kept_host is none or slot.at <= now }
+    :collect | :restore | :retire | :close_account =>
+      has_drained(move, history_of(move, earlier), now) and are_hosts_told(earlier, now)
   }
 }
 
@@ -71,6 +68,10 @@ spec fn are_new_names_known(move: Move, slots: [Slot], now: Int) -> Bool {
   has_taken_effect(slots, :create, now) and every slot in slots {
     if slot.step.purpose == :create { slot.at + move.wildcard_lifetime() <= now }
   }
+}
+
+spec fn are_hosts_told(slots: [Slot], now: Int) -> Bool {
+  every slot in slots { slot.step.kept_host is none or slot.at <= now }
 }
 
 // Whether no cached record can lead a moving service to the old server, at `now` or ever after.
