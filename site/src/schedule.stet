@@ -133,8 +133,8 @@ pub fn Slot.takes_effect_at(self, move: Move) -> Instant {
 fn drained_at(move: Move, history: History) -> Instant {
   claim every now in 0..forever { has_drained(move, history, now) == (now >= result) }
 
-  move.moving().map(service => history.last_arrival(service.question(), move.old_addresses())).max()
-    else 0
+  old_addresses = move.old_addresses()
+  move.moving().map(service => history.last_arrival(service.question(), old_addresses)).max() else 0
 }
 
 // When each kept mail host is told to deliver to the new server. Until then it uses the old one.
