@@ -7,25 +7,12 @@ A hosting support interview that plans a domain's move around cached DNS records
     stet prove
     stet release        # writes the site to site/dist, to be served at the top of a site
 
-## Questions for the owner
-
-Each says what the page does today, and then what it could do.
-
-1. **Should a wildcard stand in for a name that a service needs?** The page says to give the name a record first, and wait. If staff enter the wildcard's answer as if it were the name's own, the plan passes, and the service follows the wildcard. Creating that record could be a step of the plan.
-2. **Should moving mail keep a backup host or a spam filter?** Unless every MX host follows a moving name, all are replaced by the new server, and the other provider counts as part of "the old server". Only the step's lines show it. The interview could ask about each host.
-3. **Should an unlisted alias of an outside name be followed?** `blog CNAME x.oldhost.example` isn't asked about unless the outside record is given too, and the all clear can be given. The interview could ask for every such record.
-4. **Should a name be asked about if a moving service only passes through it?** With `@ MX 0 smtp`, moving mail gets a new name, and smtp is left at the old server, though mail apps may send through it. Only the closing step says so.
-5. **Is a lifetime of 1 a second?** It's taken to be. Cloudflare's export writes 1 for "Auto", which is 5 minutes, so the safe moment would be that much too early. The page could refuse a pasted 1.
-6. **Should "Finish as early as possible" forget an hour that was chosen for the switch?** It ignores the hour but keeps it, which can add a needless shortening step and changes no time. Forgetting it would lose it for someone who's only comparing the paces.
-7. **Should unticking, forgetting a record and removing a name have an Undo?** Only deleting a move has. A step that's unticked by mistake has to start its wait again.
-8. **How large can a zone be?** The plan screen takes about a second for 100 moving names, 5 to 10 seconds for 200, and over 30 for 400.
-
 ## Using it
 
 Enter the customer's domain, or open one of the four examples.
 
 1. **What's moving.** Mark the website, the mail, the mail apps and any other name as moving, staying in the old account, hosted elsewhere or not used.
-2. **Records.** The page asks what each record says, and follows names that point to other names. You can paste a zone file instead. A map shows where each name leads. Once the records are in, it asks what becomes of any other name that leads to the old server.
+2. **Records.** The page asks what each record says, and follows names that point to other names. You can paste a zone file instead. A map shows where each name leads. Once the records are in, it asks whether to keep any mail host that may be another provider's, and what becomes of any other name that leads to the old server.
 3. **New server.** Give its addresses, and choose between a short overlap and an early finish.
 4. **Plan.** You get the earliest safe moment to close the old account, or the reason why it has to stay open, and a timed checklist with the lines to change. A chart steps through what caches may hold, with the plan and without it.
 
@@ -35,33 +22,50 @@ Tick each step as you take it. Waits count from the ticks, so a late step moves 
 
 - Pasted lines replace the known ones of their name and type. dig prints one type at a time, so AAAA lines leave a name's A lines alone, and the other way round.
 - A paste never shortens a lifetime that's known, since caches may still hold the longer one. To shorten one, or to drop an address, correct the record.
+- A record's pasted lifetime of 1 is read as 5 minutes, and the page says so. A typed 1 is a second.
 - A name that's pointed to, with a dot but no final one, is under the domain if the same paste has a record for it there. So `eu.shop` can be eu.shop.example.com, while `mail.example.net` is somebody else's.
 - Only the domain's own SOA record says how long "no such record" is remembered. Without one that's a day, and the New server stage can change it.
 - The whole paste is refused if a line has two numbers before its type, an indented name is spelled like a type, or a parenthesis is left open.
 
+## Mail hosts
+
+An MX host of moving mail is *separate* if it shares no address with a moving name, like a spam filter or a backup host. If there's no MX record, the domain itself is the host.
+
+- The Records stage asks whether to keep each one, and there's no plan until it's told. The answer can be changed there. It holds for all the moving mail that uses the host, and stops counting if the host comes to share an address with a moving name.
+- A host that isn't kept is replaced, and counts as part of the old server. If none is kept, the MX record becomes one line for the new server, with a priority of 10.
+- A kept host keeps its lines and their priorities, and its addresses aren't the old server's. Beside it, the new server takes the best priority of the lines that it replaces. If every other host is or follows a moving name, the MX record isn't changed.
+- After the other switches, a step has staff tell each kept host to deliver to the new server. The safe moment is never before that step.
+- A saved or handed-over move that has ticks keeps its steps and times. The plan screen and the ticket note list each host that it was never asked about.
+
 ## Other names
 
-A name is *unmarked* if it's under the domain, its records lead to the old server, it isn't on the list of what's moving or staying, and no service in use passes through it. Typed and pasted records count alike.
+A name is *unmarked* if it's under the domain, its records lead to the old server, it isn't on the list of what's moving or staying, and no step looks after it. It's looked after if a staying service passes through it before any moving name, or if some service passes through it and it will follow a moving name. So with `@ MX 0 smtp` and moving mail, smtp is unmarked if it has an address of its own. Typed and pasted records count alike.
 
 - The Records stage asks about all of them on one screen, and says which would follow a moving name. Until each is marked there's no plan, and a later answer can bring the question back. A marked name joins the list, like one added by hand.
 - A name's MX records are marked apart from its address, as "mail for lists.example.com", just as the domain's own mail is marked apart from its website.
 - A pasted wildcard is kept as a record, and is marked and planned as one name, such as `*.example.com`. **It doesn't stand in for the record of any other name.** The interview still asks for a name that only the wildcard answers for, and if there's none, it says to give that name a record first. An unlisted name that points to such a name counts as leading wherever the wildcard does. If the plan creates a name, it waits out the wildcard's lifetime before using it, since caches may hold the wildcard's answer for that name.
-- "Not used" settles a name. If it leads to the old server and no service in use passes through it, the plan screen and the ticket note list it as not looked after, and say whether it's left there or follows to the new server.
+- "Not used" settles a name. If it leads to the old server and no step looks after it, the plan screen and the ticket note list it as not looked after, and say whether it's left there or follows to the new server.
 - A saved or handed-over move that has ticks keeps its steps and times, and its unmarked names are listed in the same way, as never asked about. If every tick is taken back, they're asked about.
-- The step that closes the account names every given record that's left leading to the old server. That includes one that a moving name used to point to, and one outside the domain, though neither is asked about.
+- The step that closes the account names every given record that's left leading to the old server. That includes one outside the domain, though it isn't asked about.
+
+An unlisted name of the domain is *not followed* if its alias or MX record leads to an outside name whose record wasn't given, since that could be a name of the old server. Names with a label that begins with an underscore are left out.
+
+- It doesn't hold up the plan. The Records stage, the plan screen, the ticket note and the last step name it, and there's no all clear.
+- The warning has a link to each missing record's form. "There's none" counts as an answer. Like any other, it can't be given while a step is ticked.
 
 ## The rules
 
 1. **The old server stays on until every cached record leading to it could have expired.**
 2. **Shortening a record's lifetime takes effect only after the previous lifetime has passed.**
 3. **A service that's staying still resolves to its original address after every step.**
-4. **No move can be begun while a name that was given leads to the old server, and nobody has said what becomes of it.**
-5. **The page never says that nothing can lead to the old server when a record that was given still does.**
+4. **No move can be begun while a name that was given leads to the old server, and nobody has said what becomes of it.** Nor can one that leaves a name of the domain there without anyone saying so.
+5. **The page never says that nothing can lead to the old server when a record that was given still does, or while a name isn't followed.**
 6. **The ticket note carries every warning that the plan screen shows.**
+7. **No move can be begun that takes mail away from another provider's host without anyone saying so.**
 
 The first three are stated against one model, at the top of `caches.stet`. Any computer may have asked at any earlier moment, it keeps each answer for the lifetime that came with it, and the records on one lookup's way may all be of different ages.
 
-`steps.stet` and `schedule.stet` propose a checklist, and `plan.stet` checks it. So the first four rules are checked on every call, including after each tick, and a checklist that fails isn't shown.
+`steps.stet` and `schedule.stet` propose a checklist, and `plan.stet` checks it. So rules 1 to 4 and 7 are checked on every call, including after each tick, and a checklist that fails isn't shown.
 
 ### Proved
 
@@ -69,27 +73,29 @@ The first three are stated against one model, at the top of `caches.stet`. Any c
 
 - A staying service resolves to exactly its original addresses after each step. At no moment can any mix of old and new answers send it to another address, or nowhere. That's rule 3.
 - A moving service always leads to its original addresses or to the new ones.
-- The overlap begins at the first second at which a lookup of a moving service can reach the new server, and ends at the first from which none can reach the old one. "Both servers must run" is from its beginning, rounded down to the minute, until the safe moment, which is its end rounded up.
+- The overlap begins at the first second at which a lookup of a moving service can reach the new server, and ends at the first from which none can reach the old one. If a kept host is told sooner or later than that, it begins or ends then. "Both servers must run" is from its beginning, rounded down to the minute, until the safe moment, which is its end rounded up.
 - The periods that those checks use are exactly the model's, in which a replaced record can be in use for the whole of its own lifetime, whatever replaced it. That's rule 2. The model is given each of the checklist's edits, in order, and no others.
 - There are no more ticks than steps. The steps are in the order of their times, and change only the domain's own names. The lines that a step removes are being served at that moment, and with the lines that it adds they give just the record that was checked.
 - "Get the new server ready" comes before the first switch, and no later than the overlap begins.
 - There's a step that copies what reached the old server late. The last step, and no other, closes the account or turns off what has moved. Neither the copying nor the last step comes before the overlap ends. That's rule 1.
 - The account is closed if, and only if, neither the DNS nor a staying service is in it. After that, no lookup of any service in use can reach the old server.
-- If no step is ticked, each of the domain's records that leads to the old server is on the list, or has a service in use passing through it. The first step can't be ticked otherwise. That's rule 4.
+- If no step is ticked, each of the domain's records that leads to the old server is on the list, or has a service in use passing through it. If it can still lead there after the overlap, it's on the list or a staying service still passes through it. The first step can't be ticked otherwise. That's rule 4.
+- If no step is ticked, no step takes a separate host's line from the MX record of moving mail, or changes its priority, unless somebody has said not to keep that host. That's rule 7. A kept host's lines are safe in a move with ticks too, and there's a switch for telling it of the new server.
 
 **Of ticks and answers:**
 
 - A step can be ticked only if the move has a plan, the step is the next one, and its waits are over. Such a step can be ticked from the first whole minute at which they're over, unless the clock has been set back to before the last tick. Counting from the ticks, the waits are these:
   - An MX record is pointed away from a moving name only once caches have forgotten that a created name didn't exist, and any wildcard's answer for it.
   - A switch waits for that too, and for the old answers of the names that were cut loose. In a move with a short overlap, it also waits for each shortened record's previous lifetime, and for the chosen hour.
-  - The steps after the switches wait until no moving service can lead to the old server.
+  - The steps after the switches wait until no moving service can lead to the old server, and each kept host has been told.
 - No change that the page makes to a saved move adds a tick in any other way. Nor does one alter the answers of a move that has a tick, apart from the hour for the switch in a move with a short overlap. No screen saves anything except by such a change, or by adding, deleting or restoring a whole move.
 
 **Of the words,** for rules 5 and 6:
 
-- The step that closes the account says "No cached record can send anyone there any more" if, and only if, no given record and no service in use can lead to the old server after the overlap. The same goes for the last wait's "the last answers that lead to the old server".
+- The step that closes the account says "No cached record can send anyone there any more" if, and only if, no given record and no service in use can lead to the old server after the overlap, and there's no name that isn't followed. The same goes for the last wait's "the last answers that lead to the old server".
 - That step's text has the name of each given record that still can.
-- The warnings have each name that's found not to be looked after. Finding those is only tested.
+- Every name that isn't followed is found, and is named in a warning and in the last step.
+- The warnings have each separate host that was never asked about, and each name that's found not to be looked after. Finding those names is only tested.
 - The ticket note has each of those warnings, and each step's details. If the account has to stay open, both the note and the customer's message say so.
 
 **Of pasting:** once a paste has been read, adding it shortens no known lifetime, and drops no address unless it has an alias or a line of the same type for that name.
@@ -97,27 +103,39 @@ The first three are stated against one model, at the top of `caches.stet`. Any c
 ### Where the proofs stop
 
 - They're about calls that return, and don't say that any move gets a plan.
-- They take as given what one record means, such as that mail falls back on the domain's address when there's no MX, and how it's written as lines. That's `Zone.reply`, `Record.leads_to`, `zone_text.lines`, `Move.owns`, `Move.wildcard_lifetime`, `Zone.through_wildcards`, `Purpose.ends_move` and the one-line methods of `Service`.
+- They take as given what one record means, such as that mail falls back on the domain's address when there's no MX, and how it's written as lines. That's `Zone.reply`, `Record.leads_to`, `Record.mail_hosts`, `zone_text.lines`, `Move.owns`, `Move.service_for`, `Move.sends_mail_to`, `has_underscore_label`, `Move.wildcard_lifetime`, `Zone.through_wildcards`, `Purpose.ends_move` and the one-line methods of `Service`.
 - The model of caches has no wildcards. The wait for one is proved, but that it's enough is only tested. So are rules 4 and 5 for a name that leads to the old server only by way of a wildcard.
-- They don't cover which mail host is tried first, or that a step leaves alone a name that's not on the list and that no service passes through.
+- They don't cover which priority the new server gets, which host of staying mail is tried first, or that a step leaves alone a name that's not on the list and that no service passes through.
 - A link's ticks are taken as they come. Its checklist has to pass like any other, but its ticks aren't held to the waits. If it doesn't pass, they can be taken back one at a time.
 - No claim says what a view draws, which time a sentence gives, or that the time of a tick comes from the clock.
 
 ### Only tested
 
-- That sound answers get a plan at all, and that it keeps its steps and still passes however late they are. `rehearsal.tests` carries out drawn moves a second at a time, from the lines in the ticket note, on a name server and a cache of its own. They have odd lifetimes, wildcards, late steps and a chosen hour.
-- That the plan screen shows the same warnings, waits, details and lines as the note, which is the rest of rule 6. It's tried on drawn moves.
+- That sound answers get a plan at all, and that it keeps its steps and still passes however late they are. `rehearsal.tests` carries out drawn moves a second at a time, from the lines in the ticket note, on a name server and a cache of its own. They have odd lifetimes, wildcards, kept hosts, late steps and a chosen hour.
+- That the plan screen shows the same warnings, waits, details and lines as the note, which is the rest of rule 6. It's tried on drawn moves, and the warning of names that aren't followed on examples.
 - That the closing step names only what's left, and that no other words give an all clear, which is the rest of rule 5.
 - Which names no step looks after, that only unmarked names are asked about, and which of them are said to follow a moving name.
 - That an answer is saved while no step is ticked, and that a tick is for the step that was clicked, even in a tab that hasn't heard of another's change.
-- That staying mail keeps the order of its hosts.
+- That staying mail keeps the order of its hosts, and which priority the new server gets.
+- That a move with ticks has the steps and times that it had before the page asked about mail hosts.
 - Reading what's typed or pasted, saving, and the rest of what the page shows: the wording, the times, the chart and the map.
+
+## Limits
+
+- A wildcard stands in for no name that a service needs. If staff enter the wildcard's answer as that name's own record, the plan passes, and the service follows the wildcard.
+- The page can't know where a name that isn't followed leads, so it only warns. It says nothing of one that has an underscore label, or that's marked as not used.
+- Nor can it know what a pasted lifetime of 1 means. One that's really a second has to be corrected by hand, and a 1 that was saved earlier stays a second.
+- An hour that was chosen for the switch is remembered under "Finish as early as possible". That can add a needless shortening step, and changes no time.
+- Only deleting a move has an Undo. A step that's unticked by mistake has to start its wait again.
+- It's meant for up to 100 moving names, whose plan screen takes about a second.
+- A server's box on the map has room for four icons, or seven if it's wide, and counts the rest.
 
 ## What it takes for granted
 
 - The answers are right and complete. The page makes no lookups, so it knows only the records that it's given.
 - Caches keep to lifetimes, and a step is ticked only once the name servers give the new answer. The device's clock is right.
 - What moves goes to one new server, and the name servers stay the same. SRV records aren't followed, and nor are SPF, DKIM and other TXT records.
+- A kept host delivers to the new server from the moment that its step is ticked. The records don't show where it delivered before, so that server is known as the old one only if something else that's moving leads there.
 - A name's A and AAAA lines count as one record, with the longer lifetime.
 
 The brief doesn't say what happens if the mail stays on the old server. The page then says that there's no safe moment to close the account, and gives the moment at which the old website can be turned off. That heading names two things at most, and a longer list goes below it. If mail apps connect to the website's own name, no DNS change can separate them, so it asks for the apps to be changed first.
