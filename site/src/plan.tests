@@ -194,3 +194,13 @@ test "a begun move that was never asked about its hosts is planned as if each we
   plan = plan_for(begun, start) catch _ { return }
   expect plan_for(Move { ..begun, keeps_host: Map() }, start).slots == plan.slots
 }
+
+test "a replaced host is waited out, even at the address of one that's kept" {
+  var move = filtered_move(everything)
+  move.zone.put(mx("a.test", ["in.b.test", "spare.b.test"], lifetime: 86_400))
+  move.zone.put(a("spare.b.test", other_ip))
+  (move.keeps_host["spare.b.test"], move.pace) = (false, :soonest)
+  plan = plan_for(move, start - 1)
+  expect plan.drained_at == start + 86_400 and plan.slots.last()?.at == start + 86_400
+  expect check(move, retimed(plan.slots, :close_account, start + 86_399)) is none
+}
