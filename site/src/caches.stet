@@ -238,6 +238,16 @@ pub fn History.last_arrival(self, question: Question, addresses: [Addr]) -> Inst
   last
 }
 
+// Whether some computer may hold an answer to `question` at `now` that names one of these mail
+// hosts.
+pub spec fn may_name(history: History, question: Question, hosts: [Text], now: Int) -> Bool {
+  any record: Record {
+    record.question == question
+      and may_hold(history, record, now)
+      and record.mail_hosts().any(line => hosts.has(line.name))
+  }
+}
+
 // The first moment at which a lookup of `question` can end at one of these addresses.
 pub fn History.first_arrival(self, question: Question, addresses: [Addr]) -> Instant {
   claim every now in 0..result { not may_visit(self, question, addresses, now) }

@@ -218,6 +218,16 @@ pub spec fn is_kept_host(move: Move, name: Str) -> Bool {
   is_separate_host(move, name) and move.keeps_host.get(name) == true
 }
 
+pub fn Move.replaced_hosts(self) -> List<Text> {
+  claim every name: Text { result.has(name) == is_replaced_host(self, name) }
+
+  @separate_hosts().filter(name => @keeps_host.get(name) != true)
+}
+
+pub spec fn is_replaced_host(move: Move, name: Str) -> Bool {
+  is_separate_host(move, name) and not is_kept_host(move, name)
+}
+
 spec fn is_kept_address(move: Move, address: Addr) -> Bool {
   any name: Text {
     is_kept_host(move, name) and move.zone.addresses(dns.host(name)).has(address)

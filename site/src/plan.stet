@@ -6,7 +6,10 @@ import ./move {
   Move, Obstacle, Service, is_kept_host, is_not_followed, is_old_address, is_original,
   is_separate_host, is_settled,
 }
-import ./schedule { Slot, changes_of, history_of, is_well_timed, schedule, told_at, whole_minute }
+import ./schedule {
+  Slot, changes_of, history_of, is_well_timed, may_use_replaced_host, schedule, told_at,
+  whole_minute,
+}
 import ./steps { Edit, Purpose, steps_for }
 import ./zone_text { Line, difference, lines }
 
@@ -79,6 +82,8 @@ pub type Plan {
   claim @drained_at == 0 or tells_a_host(@slots, @drained_at) or any service in @move.services {
     service.is_moving() and may_visit(@history, service.question(), @old_addresses, @drained_at - 1)
   }
+  // A mail host that's replaced delivers to the old server to the last, wherever its address is.
+  claim every now in @drained_at..forever { not may_use_replaced_host(@move, @history, now) }
   // Nobody needs the new server before the overlap begins, and from that second somebody may.
   claim every service in @move.services {
     every now in 0..@overlap_from {

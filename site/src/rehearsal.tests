@@ -93,16 +93,19 @@ fn World.has_expiry(self, now: Int) -> Bool {
   @cache.any(held => held.replaced.any(it => it.1 == now - 1))
 }
 
-// Where a lookup can end at `now`, or with nothing cached if that's none.
-fn World.ends(self, query: Query, now: Int?, hops: Int = 12) -> List<Text> {
-  if hops == 0 { return ["nowhere"] }
+// The replies that may be in use at `now`, or with nothing cached if that's none.
+fn World.replies(self, query: Query, now: Int?) -> List<Reply> {
   held = @cache.first_where(it => it.query == query) else panic("an unknown name")
-  replies: List<Reply> = match now {
+  match now {
     some(at) => held.replaced.filter(it => at <= it.1).map(it => it.0) + [held.current]
     none => [@server.reply(query)]
   }
+}
 
-  replies.flat_map(reply => reply.values).flat_map(value => {
+// Where a lookup can end with those.
+fn World.ends(self, query: Query, now: Int?, hops: Int = 12) -> List<Text> {
+  if hops == 0 { return ["nowhere"] }
+  @replies(query, now).flat_map(reply => reply.values).flat_map(value => {
     if value.ends_with(".test") {
       @ends(query_for(value, false), now, hops: hops - 1)
     } else {
@@ -123,13 +126,13 @@ fn World.servers_for(self, service: Service, now: Int?) -> Set<Text> {
   Set.of(@ends(query_for(service.name, service.is_mail()), now))
 }
 
-// The hosts of moving mail that share no address with a moving name, and that staff said to keep.
-fn World.kept_hosts(self, move: Move) -> List<Text> {
+// The hosts of moving mail that share no address with a moving name, and that got this answer.
+fn World.asked_hosts(self, move: Move, is_kept: Bool) -> List<Text> {
   (mail, names) = (move.moving().filter(it => it.is_mail()), move.moving_names())
   shared = names.flat_map(it => @ends(query_for(it.name, false), none))
   mail.flat_map(it => @server.reply(query_for(it.name, true)).values).filter(name => {
     is_separate = @ends(query_for(name, false), none).all(server => not shared.has(server))
-    is_separate and (move.keeps_host.get(name) else panic("nobody was asked"))
+    is_separate and (move.keeps_host.get(name) else panic("nobody was asked")) == is_kept
   })
 }
 
@@ -141,9 +144,15 @@ fn World.lines_naming(self, move: Move, hosts: [Text]) -> Set<Text> {
   )
 }
 
-// Where what's moving leads, apart from those hosts.
+// Whether somebody may hold a reply at `now` that sends a service to one of these names.
+fn World.may_name(self, service: Service, names: [Text], now: Int) -> Bool {
+  @replies(query_for(service.name, service.is_mail()), now)
+    .any(reply => reply.values.any(it => names.has(it)))
+}
+
+// Where what's moving leads, apart from the hosts that are kept.
 fn World.old_server(self, move: Move) -> List<Text> {
-  kept = @kept_hosts(move).flat_map(name => @ends(query_for(name, false), none))
+  kept = @asked_hosts(move, true).flat_map(name => @ends(query_for(name, false), none))
   move.moving()
     .flat_map(it => @ends(query_for(it.name, it.is_mail()), none))
     .filter(server => not kept.has(server))
@@ -158,8 +167,10 @@ fn rehearse(first_plan: Plan, delays: [Seconds], new_hour: Seconds?) {
   var first_new: Int? = none, last_old = start - 1
   var is_ready = false, is_off = false, sees_old = true
 
-  // A kept host delivers to the old server until the note has staff tell it otherwise.
-  (kept_hosts, old_server) = (untouched.kept_hosts(move), untouched.old_server(move))
+  // Each host delivers to the old server, unless the note has had staff tell it otherwise.
+  (kept_hosts, replaced_hosts) =
+    (untouched.asked_hosts(move, true), untouched.asked_hosts(move, false))
+  old_server = untouched.old_server(move)
   var untold = copy kept_hosts
 
   // It goes on after the last step, until any copy would have expired.
@@ -208,7 +219,9 @@ fn rehearse(first_plan: Plan, delays: [Seconds], new_hour: Seconds?) {
         }
 
         expect found.all(server => server == new_ip or original.has(server))
-        sees_old = sees_old or found.any(server => old_server.has(server))
+        sees_old = sees_old
+          or found.any(server => old_server.has(server))
+          or (service.is_mail() and world.may_name(service, replaced_hosts, now))
         if found.has(new_ip) and first_new is none { first_new = now }
       }
     }

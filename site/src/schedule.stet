@@ -1,5 +1,5 @@
 // Gives each step a time. Like steps.stet, this only proposes, and plan.stet checks the result.
-import ./caches { Change, History, Instant, forever, may_visit }
+import ./caches { Change, History, Instant, forever, may_name, may_visit }
 import ./move { Move }
 import ./steps { Purpose, Step }
 
@@ -82,6 +82,15 @@ spec fn has_drained(move: Move, history: History, now: Int) -> Bool {
         not may_visit(history, service.question(), move.old_addresses(), later)
       }
     }
+  }
+}
+
+// Whether a cached record may still send moving mail to a host that's replaced.
+pub spec fn may_use_replaced_host(move: Move, history: History, now: Int) -> Bool {
+  any service in move.services {
+    service.is_moving()
+      and service.is_mail()
+      and may_name(history, service.question(), move.replaced_hosts(), now)
   }
 }
 
