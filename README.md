@@ -73,7 +73,7 @@ The first three are stated against one model, at the top of `caches.stet`. Any c
 
 - A staying service resolves to exactly its original addresses after each step. At no moment can any mix of old and new answers send it to another address, or nowhere. That's rule 3.
 - A moving service always leads to its original addresses or to the new ones.
-- The overlap begins at the first second at which a lookup of a moving service can reach the new server, and ends at the first from which none can reach the old one. If a kept host is told sooner or later than that, it begins or ends then. "Both servers must run" is from its beginning, rounded down to the minute, until the safe moment, which is its end rounded up.
+- The overlap begins at the first second at which a lookup of a moving service can reach the new server, and ends at the first from which none can reach the old one. If a kept host is told sooner or later than that, it begins or ends then. It also lasts until no cached record can send moving mail to a replaced host, even one at a kept host's address. "Both servers must run" is from its beginning, rounded down to the minute, until the safe moment, which is its end rounded up.
 - The periods that those checks use are exactly the model's, in which a replaced record can be in use for the whole of its own lifetime, whatever replaced it. That's rule 2. The model is given each of the checklist's edits, in order, and no others.
 - There are no more ticks than steps. The steps are in the order of their times, and change only the domain's own names. The lines that a step removes are being served at that moment, and with the lines that it adds they give just the record that was checked.
 - "Get the new server ready" comes before the first switch, and no later than the overlap begins.
@@ -87,7 +87,7 @@ The first three are stated against one model, at the top of `caches.stet`. Any c
 - A step can be ticked only if the move has a plan, the step is the next one, and its waits are over. Such a step can be ticked from the first whole minute at which they're over, unless the clock has been set back to before the last tick. Counting from the ticks, the waits are these:
   - An MX record is pointed away from a moving name only once caches have forgotten that a created name didn't exist, and any wildcard's answer for it.
   - A switch waits for that too, and for the old answers of the names that were cut loose. In a move with a short overlap, it also waits for each shortened record's previous lifetime, and for the chosen hour.
-  - The steps after the switches wait until no moving service can lead to the old server, and each kept host has been told.
+  - The steps after the switches wait until no moving service can lead to the old server or to a replaced mail host, and each kept host has been told.
 - No change that the page makes to a saved move adds a tick in any other way. Nor does one alter the answers of a move that has a tick, apart from the hour for the switch in a move with a short overlap. No screen saves anything except by such a change, or by adding, deleting or restoring a whole move.
 
 **Of the words,** for rules 5 and 6:
@@ -103,7 +103,7 @@ The first three are stated against one model, at the top of `caches.stet`. Any c
 ### Where the proofs stop
 
 - They're about calls that return, and don't say that any move gets a plan.
-- They take as given what one record means, such as that mail falls back on the domain's address when there's no MX, and how it's written as lines. That's `Zone.reply`, `Record.leads_to`, `Record.mail_hosts`, `zone_text.lines`, `Move.owns`, `Move.service_for`, `Move.sends_mail_to`, `has_underscore_label`, `Move.wildcard_lifetime`, `Zone.through_wildcards`, `Purpose.ends_move` and the one-line methods of `Service`.
+- They take as given what one record means, such as that mail falls back on the domain's address when there's no MX, and how it's written as lines. That's `Zone.reply`, `Record.leads_to`, `Record.mail_hosts`, `zone_text.lines`, `Move.owns`, `Move.service_for`, `Move.sends_mail_to`, `names_any`, `has_underscore_label`, `Move.wildcard_lifetime`, `Zone.through_wildcards`, `Purpose.ends_move` and the one-line methods of `Service`.
 - The model of caches has no wildcards. The wait for one is proved, but that it's enough is only tested. So are rules 4 and 5 for a name that leads to the old server only by way of a wildcard.
 - They don't cover which priority the new server gets, which host of staying mail is tried first, or that a step leaves alone a name that's not on the list and that no service passes through.
 - A link's ticks are taken as they come. Its checklist has to pass like any other, but its ticks aren't held to the waits. If it doesn't pass, they can be taken back one at a time.

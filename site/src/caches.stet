@@ -242,10 +242,31 @@ pub fn History.last_arrival(self, question: Question, addresses: [Addr]) -> Inst
 // hosts.
 pub spec fn may_name(history: History, question: Question, hosts: [Text], now: Int) -> Bool {
   any record: Record {
-    record.question == question
-      and may_hold(history, record, now)
-      and record.mail_hosts().any(line => hosts.has(line.name))
+    record.question == question and may_hold(history, record, now) and names_any(record, hosts)
   }
+}
+
+fn names_any(record: Record, hosts: [Text]) -> Bool {
+  record.mail_hosts().any(line => hosts.has(line.name))
+}
+
+// The first moment from which no computer can.
+pub fn History.last_naming(self, question: Question, hosts: [Text]) -> Instant {
+  claim every now in result..forever { not may_name(self, question, hosts, now) }
+  claim result == 0 or may_name(self, question, hosts, result - 1)
+
+  var last: Instant = 0
+  versions = @versions(question)
+  for index, version in versions {
+    invariant every seen in versions[..index] {
+      every now in last..forever { not (seen.held().has(now) and names_any(seen.record, hosts)) }
+    }
+
+    held = version.held()
+    if held.from < held.until and names_any(version.record, hosts) { last = max(last, held.until) }
+  }
+
+  last
 }
 
 // The first moment at which a lookup of `question` can end at one of these addresses.

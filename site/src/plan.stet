@@ -7,8 +7,8 @@ import ./move {
   is_separate_host, is_settled,
 }
 import ./schedule {
-  Slot, changes_of, history_of, is_well_timed, may_use_replaced_host, schedule, told_at,
-  whole_minute,
+  Slot, changes_of, history_of, is_well_timed, may_use_replaced_host, replaced_hosts_unused_at,
+  schedule, told_at, whole_minute,
 }
 import ./steps { Edit, Purpose, steps_for }
 import ./zone_text { Line, difference, lines }
@@ -70,7 +70,7 @@ pub type Plan {
     if service.is_moving() { never_strays(@move, @history, service, @move.new_addresses) }
   }
   // From `drained_at` on, no cached record can lead a moving service to the old server. One second
-  // sooner, one can, or else a kept host hasn't been told yet.
+  // sooner, one can, or else a kept host hasn't been told yet, or a replaced one may be in use.
   claim @drained_at < forever
   claim every service in @move.services {
     every now in @drained_at..forever {
@@ -79,9 +79,13 @@ pub type Plan {
       }
     }
   }
-  claim @drained_at == 0 or tells_a_host(@slots, @drained_at) or any service in @move.services {
-    service.is_moving() and may_visit(@history, service.question(), @old_addresses, @drained_at - 1)
-  }
+  claim @drained_at == 0
+    or tells_a_host(@slots, @drained_at)
+    or may_use_replaced_host(@move, @history, @drained_at - 1)
+    or any service in @move.services {
+      service.is_moving()
+        and may_visit(@history, service.question(), @old_addresses, @drained_at - 1)
+    }
   // A mail host that's replaced delivers to the old server to the last, wherever its address is.
   claim every now in @drained_at..forever { not may_use_replaced_host(@move, @history, now) }
   // Nobody needs the new server before the overlap begins, and from that second somebody may.
@@ -378,7 +382,8 @@ fn check(move: Move, slots: List<Slot>) -> Plan? {
 
   (first_new, last_old) = overlap(move, history, old_addresses)
   overlap_from = min(first_new, told_at(slots).min() else forever)
-  drained_at = max(last_old, told_at(slots).max() else 0)
+  drained_at =
+    max(max(last_old, replaced_hosts_unused_at(move, history)), told_at(slots).max() else 0)
   if drained_at == forever or overlap_from > drained_at { return none }
 
   if move.ticks.is_empty()

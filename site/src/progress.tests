@@ -1,5 +1,5 @@
 import ./diagram { diagram }
-import ./dns { Place, Question, Record }
+import ./dns { Place, Question, Record, host }
 import ./drawn { Case, start }
 import ./fixtures { everything, move_of, shared_hosting }
 import ./letters
@@ -78,15 +78,18 @@ test "a move that has a plan can be carried out safely, however late its steps a
   }
 
   kept = move.kept_addresses().map(address => Place.server(address))
+  replaced = move.replaced_hosts()
   var last_visit = 0
   for second in start - 1..now + 660 by 60 {
     for service in move.in_use() {
       original = ends(plan, :name(service.question()), start - 1)
       found = ends(plan, :name(service.question()), second)
       if service.is_staying() { expect Set.of(found) == Set.of(original) }
-      if service.is_moving() and found.any(end => original.has(end) and not kept.has(end)) {
-        last_visit = second
-      }
+      is_old = found.any(end => original.has(end) and not kept.has(end))
+      is_replaced = service.is_mail() and cached(plan, service.question(), second)
+        .any(record => { record.mail_hosts().any(line => replaced.has(line.name)) })
+
+      if service.is_moving() and (is_old or is_replaced) { last_visit = second }
     }
   }
 
@@ -104,14 +107,18 @@ test "a plan's chart and map never show anyone astray, and end with the old serv
 ) {
   plan = plan_for(case.move(), start) catch _ { return }
   chart = timeline.planned(plan)
+
+  // The map doesn't show mail going on to the old server from a kept host's address.
+  kept = plan.move.kept_addresses()
+  is_out_of_sight = plan.old_addresses.is_empty()
+    or plan.move.replaced_hosts()
+      .any(name => plan.move.zone.addresses(host(name)).any(it => kept.has(it)))
   for phase in chart.phases {
     drawn = diagram(plan.move, chart.history, chart.moment_in(phase))
     expect drawn.nodes.all(node => node.strays.is_empty())
     visitors = drawn.nodes.first_where(node => node.spot == :old_server)?.services else []
-
-    // If all that moves is mail behind kept hosts, no record shows the old server.
-    expect visitors.any(it => it.is_moving())
-      == (phase.from < plan.safe_time() and not plan.old_addresses.is_empty())
+    (is_visited, is_needed) = (visitors.any(it => it.is_moving()), phase.from < plan.safe_time())
+    expect is_visited == is_needed or (is_needed and is_out_of_sight)
   }
 
   for index, service in plan.move.in_use() {

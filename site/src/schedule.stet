@@ -52,7 +52,7 @@ pub spec fn has_waited(move: Move, earlier: [Slot], purpose: Purpose, now: Int) 
         has_taken_effect(earlier, :shorten, now) and (move.switch_not_before else 0) <= now
       }
     :collect | :restore | :retire | :close_account =>
-      has_drained(move, history_of(move, earlier), now) and are_hosts_told(earlier, now)
+      has_drained(move, history_of(move, earlier), now) and are_hosts_done(move, earlier, now)
   }
 }
 
@@ -70,8 +70,12 @@ spec fn are_new_names_known(move: Move, slots: [Slot], now: Int) -> Bool {
   }
 }
 
-spec fn are_hosts_told(slots: [Slot], now: Int) -> Bool {
-  every slot in slots { slot.step.kept_host is none or slot.at <= now }
+// Whether each kept mail host has been told, and no replaced one can be used any more.
+spec fn are_hosts_done(move: Move, slots: [Slot], now: Int) -> Bool {
+  (every slot in slots { slot.step.kept_host is none or slot.at <= now })
+    and every later in now..forever {
+      not may_use_replaced_host(move, history_of(move, slots), later)
+    }
 }
 
 // Whether no cached record can lead a moving service to the old server, at `now` or ever after.
@@ -146,6 +150,23 @@ fn drained_at(move: Move, history: History) -> Instant {
   move.moving().map(service => history.last_arrival(service.question(), old_addresses)).max() else 0
 }
 
+// The first moment from which no moving mail can be sent to a host that's replaced. Its address may
+// be a kept host's too, and then waiting for the old server's addresses isn't enough.
+pub fn replaced_hosts_unused_at(move: Move, history: History) -> Instant {
+  claim every now in result..forever { not may_use_replaced_host(move, history, now) }
+  claim result == 0 or may_use_replaced_host(move, history, result - 1)
+
+  hosts = move.replaced_hosts()
+  var last: Instant = 0
+  for service in move.services {
+    if service.is_moving() and service.is_mail() {
+      last = max(last, history.last_naming(service.question(), hosts))
+    }
+  }
+
+  last
+}
+
 // When each kept mail host is told to deliver to the new server. Until then it uses the old one.
 pub fn told_at(slots: [Slot]) -> List<Instant> {
   slots.filter(slot => slot.step.kept_host is not none).map(slot => slot.at)
@@ -162,9 +183,9 @@ fn allowed_at(move: Move, purpose: Purpose, earlier: [Slot]) -> Instant {
   claim is_first_chance(move, earlier, purpose, result)
 
   if purpose.ends_move() {
-    return whole_minute(
-      max(drained_at(move, history_of(move, earlier)), told_at(earlier).max() else 0)
-    )
+    history = history_of(move, earlier)
+    drained = max(drained_at(move, history), replaced_hosts_unused_at(move, history))
+    return whole_minute(max(drained, told_at(earlier).max() else 0))
   }
 
   chosen = if purpose == :switch and move.pace == :patient { move.switch_not_before } else { none }

@@ -81,8 +81,10 @@ fn tone_of(move: Move, slots: [Slot], history: History, service: Service, phase:
       move.kept_addresses().map(address => Place.server(address))
     }
 
-    is_old =
-      ends.any(end => original.has(end) and not kept.has(end)) or told.any(at => phase.from < at)
+    is_old = ends.any(end => original.has(end) and not kept.has(end))
+      or told.any(at => phase.from < at)
+      or (not told.is_empty()
+        and phase.from < history.last_naming(service.question(), move.replaced_hosts()))
     is_new = is_changed or told.any(at => at < phase.until)
     return if not is_new { :old_server } else if is_old { :either } else { :new_server }
   }
