@@ -13,7 +13,7 @@ Enter the customer's domain, or open one of the four examples.
 
 1. **What's moving.** Mark the website, the mail, the mail apps and any other name as moving, staying in the old account, hosted elsewhere or not used.
 2. **Records.** The page asks what each record says, and follows names that point to other names. You can paste a zone file instead. A map shows where each name leads. Once the records are in, it asks whether to keep any mail host that may be another provider's, and what becomes of any other name that leads to the old server.
-3. **New server.** Give its addresses, and choose between a short overlap and an early finish.
+3. **New server.** Give its addresses, say where the DNS is and whether it moves too, and choose between a short overlap and an early finish.
 4. **Plan.** You get the earliest safe moment to close the old account, or the reason why it has to stay open, and a timed checklist with the lines to change. A chart steps through what caches may hold, with the plan and without it.
 
 Tick each step as you take it. Waits count from the ticks, so a late step moves the rest, and a step can't be ticked early. While any step is ticked, the answers are fixed. A time within two hours of a change of the clocks names its zone, as in 1:30:00 AM EST. The plan can be printed, or copied as a ticket note, a message to the customer or a link for a colleague. Moves are saved only in the browser, and a link holds a copy of one.
@@ -21,11 +21,13 @@ Tick each step as you take it. Waits count from the ticks, so a late step moves 
 ## Pasting
 
 - Pasted lines replace the known ones of their name and type. dig prints one type at a time, so AAAA lines leave a name's A lines alone, and the other way round.
-- A paste never shortens a lifetime that's known, since caches may still hold the longer one. To shorten one, or to drop an address, correct the record.
-- A record's pasted lifetime of 1 is read as 5 minutes, and the page says so. A typed 1 is a second.
+- A paste never shortens a known lifetime of an A, AAAA, CNAME or MX record, or of the domain's NS lines, since caches may still hold the longer one. To shorten one, or to drop an address, correct the record.
+- The domain's other lines are kept for the copy of the zone, even if the paste has nothing else. Those are TXT, SPF, SRV, CAA, PTR, NAPTR, SSHFP, TLSA, HINFO, LOC and a subdomain's NS. Each keeps its own lifetime and its text as written, and a name that it points to is made whole. One with no lifetime and no `$TTL` takes the last that was written above it, as in RFC 1035. The Records stage lists them, and each can be removed.
+- The domain's own NS lines fill in the old name servers and their lifetime. SOA, DNSSEC's lines and such other lines of outside names aren't kept.
+- A pasted lifetime of 1 is read as 5 minutes, on any line that's kept, and the page says so. A typed 1 is a second.
 - A name that's pointed to, with a dot but no final one, is under the domain if the same paste has a record for it there. So `eu.shop` can be eu.shop.example.com, while `mail.example.net` is somebody else's.
 - Only the domain's own SOA record says how long "no such record" is remembered. Without one that's a day, and the New server stage can change it.
-- The whole paste is refused if a line has two numbers before its type, an indented name is spelled like a type, or a parenthesis is left open.
+- The whole paste is refused if a line has two numbers before its type, an indented name is spelled like a type, or a parenthesis or a quote is left open. So it is if a line to be kept lacks a field, or has a semicolon right after text that isn't quoted, as in `TXT v=DMARC1; p=none`, which would lose the rest as a comment.
 
 ## Mail hosts
 
@@ -53,6 +55,17 @@ An unlisted name of the domain is *not followed* if its alias or MX record leads
 - It doesn't hold up the plan. The Records stage, the plan screen, the ticket note and the last step name it, and there's no all clear.
 - The warning has a link to each missing record's form. "There's none" counts as an answer. Like any other, it can't be given while a step is ticked.
 
+## Moving the DNS
+
+If the DNS is in the old account, staff can say that it moves too. Until they do, it keeps the account open. Something besides the DNS still has to move.
+
+- The New server stage then asks for the old and new name servers, the lifetime of the zone's NS lines (1 day unless given), the registry's lifetime for them (2 days), and whether the registrar has a DS record, with its lifetime (1 day). There's no plan while an answer is missing, a name server is both old and new, or an old or new one is under the domain.
+- The other steps keep their order and waits. If there's a DS record, the first step removes it, and the last says to sign the domain again.
+- After the steps that shorten, create or give an alias its own address, one copies the zone. The next changes the name servers, once the DS record's lifetime has passed, and later steps wait with it. Each record change after the copy is made at both the old and the new DNS.
+- The copy is a zone file, in that step and in the ticket note. It has each of the domain's given or created records, used or not, as the earlier steps left it, and the other lines that were pasted. If none is a TXT line, the plan screen and the note warn that SPF and DKIM may be missing.
+- The last step also waits for the longer of the two name server lifetimes, from the change of name servers, whether it closes the account or turns things off. No other step waits for that, and no wait before it gives an all clear.
+- "Both servers must run" covers only the overlap. The *safe moment* is the end of the overlap, or of that wait if it's later. The screen, the note and the customer's message give it, and say if the name servers delay it. The chart shows how long the old name servers must stay on.
+
 ## The rules
 
 1. **The old server stays on until every cached record leading to it could have expired.**
@@ -62,6 +75,9 @@ An unlisted name of the domain is *not followed* if its alias or MX record leads
 5. **The page never says that nothing can lead to the old server when a record that was given still does, or while a name isn't followed.**
 6. **The ticket note carries every warning that the plan screen shows.**
 7. **No move can be begun that takes mail away from another provider's host without anyone saying so.**
+8. **While any cache may still ask the old name servers, they stay on, and after each step the old and new ones agree on every copied record.**
+9. **The copy loses and alters no record that it should hold.**
+10. **The other rules hold whichever name servers a computer asks.**
 
 The first three are stated against one model, at the top of `caches.stet`. Any computer may have asked at any earlier moment, it keeps each answer for the lifetime that came with it, and the records on one lookup's way may all be of different ages.
 
