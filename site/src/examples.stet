@@ -58,7 +58,7 @@ fn answered(domain: Str, customer: Str, mail_fates: [Fate; 2], zone: Str) -> Mov
 
   {
     move.new_addresses = entries.read_addresses("203.0.113.80")
-    zone_file.read(zone, domain).add_to(edit move.zone)
+    zone_file.read(zone, domain).add_to(edit move)
   } catch _ {
     panic("an example can't be read")
   }

@@ -4,6 +4,7 @@ import json { Json }
 import ./caches { Instant }
 import ./dns { Lifetime, Question, Zone, comes_to, max_hops, resolves }
 import ./lists { without_repeats }
+import ./zone_text { Line }
 
 // A service that's `staying` is in the old account, and one that's `elsewhere` stays with some
 // other provider.
@@ -32,6 +33,9 @@ pub data Move {
   customer: Text = "",
   services: List<Service>,
   zone: Zone = Zone {},
+  // The domain's pasted lines that no lookup here follows, such as TXT. A name in a value is whole,
+  // with its final dot.
+  other_lines: List<Line> = [],
   // Whether to keep each mail host that has been asked about, by its name.
   keeps_host: Map<Text, Bool> = Map(),
   new_addresses: List<Addr> = [],

@@ -1,56 +1,89 @@
-// Reads a zone file (RFC 1035), or what dig prints. It skips the types that a move doesn't follow.
+// Reads a zone file (RFC 1035), or what dig prints.
 import addr { Addr }
 import ./dns { Answer, Lifetime, MailHost, Question, Record, Zone }
 import ./entries { Mistake }
 import ./lists { without_repeats }
-import ./zone_text { kind_of }
+import ./move { Move }
+import ./zone_text { Line, kind_of }
 
 const followed_kinds: List<Text> = ["a", "aaaa", "cname", "mx"]
 
-// Any other word is refused, so that a line in some other layout isn't lost unnoticed.
-const skipped_kinds: List<Text> = [
-  "soa", "ns", "txt", "spf", "srv", "caa", "ptr", "naptr", "sshfp", "tlsa", "hinfo", "loc",
-  "ds", "cds", "dnskey", "cdnskey", "rrsig", "nsec", "nsec3", "nsec3param",
+// A move doesn't follow these, but a copy of the zone needs them.
+const kept_kinds: List<Text> = [
+  "ns", "txt", "spf", "srv", "caa", "ptr", "naptr", "sshfp", "tlsa", "hinfo", "loc",
 ]
+
+// A new DNS makes its own. Any other word is refused, so that a line in some other layout isn't
+// lost unnoticed.
+const skipped_kinds: List<Text> = [
+  "soa", "ds", "cds", "dnskey", "cdnskey", "rrsig", "nsec", "nsec3", "nsec3param",
+]
+
+// If a type's value ends in a name, how many words it has.
+table words_up_to_name(kind: Str) -> Size? {
+  "ns" or "ptr" => 1
+  "srv"         => 4
+  "naptr"       => 6
+  else          => none
+}
 
 // A panel's export may write a lifetime of 1 for "Auto", which is 5 minutes.
 const automatic_lifetime = 300
 
-// One entry, which parentheses may spread over several lines.
-data Statement { line_number: Int, is_indented: Bool, words: List<Text> }
+// One entry, which parentheses may spread over several lines. Its words are as they were written.
+data Statement { line_number: Int, is_indented: Bool, words: List<Text>, is_cut_short: Bool }
 
-// A line without its comment, and without quoted text, which may hold a semicolon or a parenthesis.
-fn bare(line: Str) -> Text {
-  var kept = "", is_quoted = false, is_escaped = false
+// A line's words and parentheses, up to its comment. Quoted text stays in one word, and may hold a
+// semicolon or a parenthesis. It's cut short if the comment begins right after text with no quotes.
+data Scanned { words: List<Text>, is_cut_short: Bool }
+
+fn scan(line: Str) -> Scanned {
+  var words = List<Text>(), word = "", is_quoted = false, is_escaped = false, has_comment = false
   for letter in line.chars {
-    if letter == '"' and not is_escaped {
-      is_quoted = not is_quoted
-    } else if not is_quoted {
-      if letter == ';' { break }
-      kept.push_char(letter)
+    if is_quoted or is_escaped or not (letter.is_space() or letter is ';' | '(' | ')') {
+      word.push_char(letter)
+    } else if letter == ';' {
+      has_comment = true
+      break
+    } else {
+      words.extend([replace(edit word, ""), if letter.is_space() { "" } else { "{letter}" }])
     }
 
+    if letter == '"' and not is_escaped { is_quoted = not is_quoted }
     is_escaped = letter == '\\' and not is_escaped
   }
 
-  kept
+  if is_quoted { fail Mistake { message: "A quote is never closed." } }
+  is_cut_short = has_comment and not word.is_empty() and not word.ends_with(`"`)
+  Scanned { words: (words + [word]).filter(it => not it.is_empty()), is_cut_short }
+}
+
+fn on_line(number: Int, mistake: Mistake) -> Mistake {
+  Mistake { message: "Line {number}: {mistake.message}" }
 }
 
 fn statements(text: Str) -> List<Statement> {
   var found = List<Statement>(), is_open = false
-  for index, whole in text.lines() {
-    line = bare(whole)
+  for index, line in text.lines() {
+    scanned = scan(line) catch mistake { fail on_line(index + 1, mistake) }
 
     // Parentheses don't nest, so the one that's open was never closed.
-    if is_open and line.has('(') { break }
-    words = line.replace("(", " ").replace(")", " ").words().list().map(word => word.lower_ascii())
+    if is_open and scanned.words.has("(") { break }
+    words = scanned.words.filter(word => word != "(" and word != ")")
     if is_open and not found.is_empty() {
-      found[found.size - 1].words.extend(words)
+      edit latest = found[found.size - 1]
+      latest.words.extend(words)
+      latest.is_cut_short = latest.is_cut_short or scanned.is_cut_short
     } else if not words.is_empty() {
-      found.push(Statement { line_number: index + 1, is_indented: line[0].is_space(), words })
+      found.push(Statement {
+        line_number: index + 1,
+        is_indented: line[0].is_space(),
+        words,
+        is_cut_short: scanned.is_cut_short,
+      })
     }
 
-    is_open = (is_open or line.has('(')) and not line.has(')')
+    is_open = (is_open or scanned.words.has("(")) and not scanned.words.has(")")
   }
 
   if is_open { fail Mistake { message: "A parenthesis is never closed." } }
@@ -65,10 +98,13 @@ type Reader {
   // The names that have a record anywhere in the text.
   names: List<Text>,
   default_lifetime: Lifetime? = none,
+  // The last lifetime that an entry gave for itself.
+  latest_lifetime: Lifetime? = none,
   missing_lifetime: Lifetime? = none,
   wildcard_lifetime: Lifetime = 0,
   has_automatic_lifetime: Bool = false,
   zone: Zone = Zone {},
+  other_lines: List<Line> = [],
 }
 
 // Panels often leave off the final dot, so a name that ends in the domain is taken to be whole.
@@ -86,14 +122,14 @@ fn Reader.target(self, word: Str) -> Text {
 }
 
 fn Reader.read(edit self, statement: Statement) {
-  match statement.words {
+  match statement.words.map(word => word.lower_ascii()) {
     ["$ttl", value] => @default_lifetime = entries.read_lifetime(value)
     ["$origin", name] => @origin = @whole_name(name)
     [first, ..] if not statement.is_indented or first.has('.') or first == "@" => {
       @owner = @whole_name(first)
-      @read_entry(statement.words[1..])
+      @read_entry(statement.words[1..], statement.is_cut_short)
     }
-    else => @read_entry(statement.words)
+    else => @read_entry(statement.words, statement.is_cut_short)
   }
 }
 
@@ -102,39 +138,72 @@ fn find_kind(words: [Text]) -> Size? {
   words.find_where(word => word != "in" and not word[0].is_digit())
 }
 
-// Whether these words would make a record that a move follows, if they came after a name.
+// Whether these words would make a record that a move follows, or one with quoted text, if they
+// came after a name.
 fn Reader.is_record(self, words: [Text]) -> Bool {
   at = find_kind(words) else return false
+  if kept_kinds.has(words[at]) and words.any(word => word.starts_with(`"`)) { return true }
   _ = @answer(words[at], words[at + 1..]) catch _ { return false }
   true
 }
 
-// `words` is all that comes after the name.
-fn Reader.read_entry(edit self, words: [Text]) {
+// `written` is all that comes after the name.
+fn Reader.read_entry(edit self, written: [Text], is_cut_short: Bool) {
+  words = written.map(word => word.lower_ascii())
   at = find_kind(words) else fail not_a_record()
   (kind, values) = (words[at], words[at + 1..])
+  stated: Lifetime? = match words[..at].filter(word => word != "in") {
+    [word] => entries.read_lifetime(word)
+    [] => none
+    else => fail not_a_record()
+  }
+
+  if stated is not none { @latest_lifetime = stated }
+  given = if stated is none { @default_lifetime } else { stated }
 
   // dig may print the SOA record of another zone, which says nothing about the customer's names.
   if kind == "soa" and @owner == @domain {
     @missing_lifetime = max(@missing_lifetime else 0, entries.read_lifetime(values.last() else ""))
   }
 
-  // What looks like a type may be an indented name, such as "srv".
-  if skipped_kinds.has(kind) and not @is_record(values) { return }
-  if not followed_kinds.has(kind) { fail not_a_record() }
-
-  written = match words[..at].filter(word => word != "in") {
-    [word] => entries.read_lifetime(word)
-    [] => @default_lifetime
-      else fail Mistake { message: "It has no lifetime, and there's no $TTL line above it." }
-    else => fail not_a_record()
+  if followed_kinds.has(kind) {
+    lifetime = @meant_lifetime(given)
+    if @owner.starts_with("*.") { @wildcard_lifetime = max(@wildcard_lifetime, lifetime) }
+    return @add(@owner_name(), @answer(kind, values), lifetime)
   }
 
-  if written == 1 { @has_automatic_lifetime = true }
-  lifetime: Lifetime = if written == 1 { automatic_lifetime } else { written }
-  if @owner.starts_with("*.") { @wildcard_lifetime = max(@wildcard_lifetime, lifetime) }
-  @add(@owner_name(), @answer(kind, values), lifetime)
+  // What looks like a type may be an indented name, such as "srv".
+  if not (kept_kinds + skipped_kinds).has(kind) or @is_record(values) { fail not_a_record() }
+  if skipped_kinds.has(kind) or not dns.is_within(@owner, @domain) { return }
+  if kind == "ns" and @owner == @domain { return }
+  if is_cut_short and kind is "txt" | "spf" | "caa" {
+    fail Mistake { message: "Put its text in quotes, since a semicolon begins a comment." }
+  }
+
+  // No wait counts on such a line's lifetime, so it may be the one above (RFC 1035).
+  lifetime = @meant_lifetime(if given is none { @latest_lifetime } else { given })
+  value = @kept_value(kind, written[at + 1..])
+  @other_lines.push(Line { name: @owner_name(), lifetime, kind: kind.upper_ascii(), value })
 }
+
+fn Reader.meant_lifetime(edit self, given: Lifetime?) -> Lifetime {
+  seconds = given
+    else fail Mistake { message: "It has no lifetime, and there's no $TTL line above it." }
+  if seconds != 1 { return seconds }
+  @has_automatic_lifetime = true
+  automatic_lifetime
+}
+
+// A value as it was written, except that a name in it is made whole. A lone dot means none.
+fn Reader.kept_value(self, kind: Str, values: [Text]) -> Text {
+  last = values.last() else fail not_a_record()
+  count = words_up_to_name(kind) else return values.join(" ")
+  if values.size != count { fail not_a_record() }
+  name = if last == "." { "" } else { @pointed_name(last.lower_ascii()) }
+  (values[..count - 1] + ["{name}."]).join(" ")
+}
+
+fn Reader.pointed_name(self, word: Str) -> Text { entries.read_name(@target(word), @origin) }
 
 // A wildcard is kept as one name, and doesn't answer for any other.
 fn Reader.owner_name(self) -> Text {
@@ -146,10 +215,12 @@ fn not_a_record() -> Mistake {
   Mistake { message: "It should have a name, a lifetime, a type and a value, in that order." }
 }
 
-fn Reader.answer(self, kind: Str, values: [Text]) -> Answer {
+// Quoted text means nothing in these types.
+fn Reader.answer(self, kind: Str, words: [Text]) -> Answer {
+  values = words.filter(word => not word.starts_with(`"`))
   match (kind, values) {
     ("a" | "aaaa", _) => :addresses(entries.read_addresses(values.join(" ")))
-    ("cname", [name]) => :alias(entries.read_name(@target(name), @origin))
+    ("cname", [name]) => :alias(@pointed_name(name))
     ("mx", [name]) => :mail_hosts(entries.read_mail_hosts(@target(name), @origin))
     ("mx", [priority, name]) =>
       :mail_hosts(entries.read_mail_hosts("{priority} {@target(name)}", @origin))
@@ -182,14 +253,13 @@ pub data Pasted {
   records: List<Record>,
   missing_lifetime: Lifetime?,
   has_automatic_lifetime: Bool = false,
+  other_lines: List<Line> = [],
 }
 
 fn read_through(text: Str, domain: Str, names: List<Text>) -> Reader {
   var reader = Reader { domain, origin: domain, owner: domain, names }
   for statement in statements(text) {
-    reader.read(statement) catch mistake {
-      fail Mistake { message: "Line {statement.line_number}: {mistake.message}" }
-    }
+    reader.read(statement) catch mistake { fail on_line(statement.line_number, mistake) }
   }
 
   reader
@@ -197,10 +267,11 @@ fn read_through(text: Str, domain: Str, names: List<Text>) -> Reader {
 
 pub fn read(text: Str, domain: Str) -> Pasted {
   // A line may point to a name that's further down, so a first reading finds the names.
-  names = read_through(text, domain, []).zone.records.map(record => record.question.name)
+  first = read_through(text, domain, [])
+  names = first.zone.records.map(it => it.question.name) + first.other_lines.map(it => it.name)
   reader = read_through(text, domain, names)
-  if reader.zone.records.is_empty() {
-    fail Mistake { message: "There's no A, AAAA, CNAME or MX record in that." }
+  if reader.zone.records.is_empty() and reader.other_lines.is_empty() {
+    fail Mistake { message: "There's no record to keep in that." }
   }
 
   missing_lifetime = reader.missing_lifetime.map(it => max(it, reader.wildcard_lifetime))
@@ -208,6 +279,7 @@ pub fn read(text: Str, domain: Str) -> Pasted {
     records: reader.zone.records,
     missing_lifetime,
     has_automatic_lifetime: reader.has_automatic_lifetime,
+    other_lines: without_repeats(reader.other_lines),
   }
 }
 
@@ -236,7 +308,24 @@ spec fn is_silent_on(answer: Answer, address: Addr) -> Bool {
   answer is :addresses(given) and every other in given { (other is :v4(_)) != (address is :v4(_)) }
 }
 
-pub fn Pasted.add_to(self, edit zone: Zone) {
+pub fn Pasted.add_to(self, edit move: Move) {
+  // Each of its other lines is kept, and a known one is lost only to a line of its name and type.
+  claim every line: Line {
+    move.other_lines.has(line)
+      == (@other_lines.has(line)
+        or ((old move.other_lines).has(line) and every pasted in @other_lines {
+          pasted.name != line.name or pasted.kind != line.kind
+        }))
+  }
+
+  @add_records_to(edit move.zone)
+  move.other_lines.retain(
+    line => @other_lines.all(it => it.name != line.name or it.kind != line.kind)
+  )
+  move.other_lines.extend(@other_lines)
+}
+
+fn Pasted.add_records_to(self, edit zone: Zone) {
   // No paste makes the plan forget how long a copy may last, or an address that it's silent on.
   claim every question: Question {
     known_lifetime(old zone, question) <= known_lifetime(zone, question)

@@ -26,6 +26,9 @@ test "a zone file is read, with its defaults, comments and continued lines" {
       cname("cart.shop.a.test", "www.shop.a.test", lifetime: 86_400),
     ],
     missing_lifetime: 1800,
+    other_lines: [
+      Line { name: "a.test", lifetime: 14_400, kind: "TXT", value: `"v=spf1 a; (mx \" ~all"` },
+    ],
   }
 }
 
@@ -95,7 +98,7 @@ test "whatever a line's name, layout and neighbors, it's kept as it is or the pa
   before: Neighbor,
   after: Neighbor,
 ) {
-  names = skipped_kinds + followed_kinds + ["shop"]
+  names = skipped_kinds + kept_kinds + followed_kinds + ["shop"]
   name = names[word % names.size]
   line = match layout {
     :tidy => "{name} 600 {value.written}"
@@ -172,12 +175,12 @@ test "a second paste replaces the lines of its own type, and an alias replaces t
     ("www 900 AAAA 2001:db8::2", "www.a.test 900 A 192.0.2.10, www.a.test 900 AAAA 2001:db8::2"),
     ("www 60 CNAME @", "www.a.test 600 CNAME a.test"),
   )
-  var zone = Zone {}
+  var move = Move("a.test")
   for text in ["www 600 A 192.0.2.10\nwww 600 AAAA 2001:db8::1", again] {
-    read(text, "a.test").add_to(edit zone)
+    read(text, "a.test").add_to(edit move)
   }
 
-  expect zone.records.flat_map(zone_text.lines).map(line => line.spelled()).join(", ") == kept
+  expect move.zone.records.flat_map(zone_text.lines).map(line => line.spelled()).join(", ") == kept
 }
 
 test "a line that can't be trusted stops the whole paste" {
@@ -204,6 +207,102 @@ test "a parenthesis that's left open doesn't swallow the lines before the next p
 
 test "of two numbers before the type, neither is guessed to be the lifetime" {
   expect read("@ 10 14400 MX mail", "a.test") fails Mistake { .. }
+}
+
+fn other_lines(text: Str) -> List<Text> { read(text, "a.test").other_lines.map(it => it.spelled()) }
+
+test "a line that no lookup follows keeps its meaning and its lifetime, even by itself" {
+  (written, kept) = each(
+    (`@ 60 IN txt "A  b;(c)" ; note`, `a.test 60 TXT "A  b;(c)"`),
+    (
+      "K1._domainkey 1h TXT ( \"p=AbC\" ; one\n\t\"dEf\")",
+      `k1._domainkey.a.test 3600 TXT "p=AbC" "dEf"`,
+    ),
+    (`x 60 TXT "" "ends in \\";note`, `x.a.test 60 TXT "" "ends in \\"`),
+    (`x 60 TXT v=DKIM1\;\ p=AbC`, `x.a.test 60 TXT v=DKIM1\;\ p=AbC`),
+    (`* 1 TXT "é"`, `*.a.test 300 TXT "é"`),
+    (`@ 60 CAA 0 issue "Ca.test; id=1"`, `a.test 60 CAA 0 issue "Ca.test; id=1"`),
+    ("_sip._tcp 60 SRV 0 5 5060 Mail", "_sip._tcp.a.test 60 SRV 0 5 5060 mail.a.test."),
+    ("_sip._tcp 60 SRV 0 5 5060 sip.b.test", "_sip._tcp.a.test 60 SRV 0 5 5060 sip.b.test."),
+    ("_pop._tcp 60 SRV 0 0 0 .", "_pop._tcp.a.test 60 SRV 0 0 0 ."),
+    ("$ORIGIN eu.a.test.\n_x 60 SRV 0 0 1 @", "_x.eu.a.test 60 SRV 0 0 1 eu.a.test."),
+    ("lab 60 NS ns.b.test.", "lab.a.test 60 NS ns.b.test."),
+    ("x 60 PTR y", "x.a.test 60 PTR y.a.test."),
+    (`@ 60 NAPTR 1 2 "S" "SIP+D2U" "" sip`, `a.test 60 NAPTR 1 2 "S" "SIP+D2U" "" sip.a.test.`),
+    ("x 60 LOC 52 22 N 4 53 E 2m", "x.a.test 60 LOC 52 22 N 4 53 E 2m"),
+  )
+  expect other_lines(written) == [kept]
+}
+
+table Piece | written: Str {
+  capital   | "A"
+  space     | " "
+  tab       | "\t"
+  semicolon | ";"
+  opening   | "("
+  closing   | ")"
+  quote     | `\"`
+  backslash | `\\`
+  accent    | "É"
+  kind      | " A 192.0.2.1 "
+}
+
+test "quoted text stays exact, whatever it holds and however it's laid out" (
+  texts: [List<Piece>; 2],
+  is_spread: Bool,
+) {
+  quoted = texts.map(pieces => "\"{pieces.map(it => it.written).join("")}\"")
+  written = if is_spread { "({quoted.join(" ; note\n  ")})" } else { quoted.join("\t ") }
+  expect other_lines("x 60 TXT {written}") == ["x.a.test 60 TXT {quoted.join(" ")}"]
+}
+
+test "SOA, the domain's own NS, DNSSEC's lines and outside names aren't kept" {
+  line = each(
+    "@ 60 SOA a. b. 1 2 3 4 5",
+    "@ 60 NS ns.b.test.",
+    "lab 60 DS 1 13 2 AB",
+    "@ 60 DNSKEY 257 3 13 AB",
+    "@ 60 RRSIG TXT 13 2 60 20270401 20270301 1 a.test. c2ln",
+    "@ 60 NSEC 1.a.test. TXT RRSIG NSEC",
+    `b.test. 60 TXT "x"`,
+    `nota.test. 60 TXT "x"`,
+  )
+  expect other_lines("@ 60 A 192.0.2.10\n{line}") == []
+}
+
+test "a kept line with no lifetime has the default one, or else the last that was written" {
+  text = "@ 60 A 192.0.2.10\nx TXT a\n$TTL 900\ny 120 TXT b\nz TXT c"
+  expect other_lines(text) == ["x.a.test 60 TXT a", "y.a.test 120 TXT b", "z.a.test 900 TXT c"]
+  expect read("x TXT a", "a.test") fails Mistake { .. }
+}
+
+test "a name that has only a kept line is still known to be the domain's" {
+  pasted = read("$TTL 60\nk._domainkey CNAME k.keys\nk.keys TXT a", "a.test")
+  expect pasted.records == [cname("k._domainkey.a.test", "k.keys.a.test", lifetime: 60)]
+}
+
+test "a line that can't be kept whole stops the paste" {
+  line = each(
+    "_dmarc 60 TXT v=DMARC1; p=none",
+    "x 60 TXT ( a\n b; c\n )",
+    `x 60 TXT "open`,
+    "x 60 TXT \"a\"\n  \"b\"",
+    "x 60 TXT",
+    "_sip._tcp 60 SRV 5060 mail",
+    "_sip._tcp 0 60 SRV 0 5 5060 mail",
+    `  spf 60 TXT "a"`,
+  )
+  expect read("@ 60 A 192.0.2.1\n{line}", "a.test") fails Mistake { .. }
+}
+
+test "a second paste replaces the kept lines of its own name and type" {
+  var move = Move("a.test")
+  for text in ["@ TXT a\n@ TXT b\n@ CAA 0 issue c\nx TXT d", "@ 30 TXT e\n@ 30 TXT e"] {
+    read("$TTL 60\n{text}", "a.test").add_to(edit move)
+  }
+
+  expect move.other_lines.map(it => it.spelled())
+    == ["a.test 60 CAA 0 issue c", "x.a.test 60 TXT d", "a.test 30 TXT e"]
 }
 
 test "no text causes a panic" (text: Text) {

@@ -16,7 +16,7 @@ pub view PasteDialog(id: Int, domain: Str, on.add: Bool, on.close) {
       return
     }
 
-    desk.answer(id, (edit move) => pasted.add_to(edit move.zone))
+    desk.answer(id, (edit move) => pasted.add_to(edit move))
     on.add(pasted.has_automatic_lifetime)
     on.close()
   }

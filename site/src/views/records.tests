@@ -170,7 +170,7 @@ test "a pasted lifetime of 1 is waited out as 5 minutes" {
 test "the page says so after such a paste, and not after another" {
   tab = paste_zone(automatic)
   expect tab.has_text(role(:status), "lifetime of 1 was read as 5 minutes")
-  paste_more(tab, "shop 60 A 198.51.100.25\nshop 1 TXT x")
+  paste_more(tab, "shop 60 A 198.51.100.25\nshop 1 NSEC a.rosa.test. A")
   expect not tab.screen().contains("was read as 5 minutes")
 }
 
