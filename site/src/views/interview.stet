@@ -9,6 +9,7 @@ import ../move { Move, Obstacle }
 import ../plan { Outcome, outcome_for }
 import ../words
 import ./destination { Destination }
+import ./other_lines { OtherLines }
 import ./parts { Stage, link_to, stage_of }
 import ./plan_screen { PlanScreen }
 import ./records { RecordTable, Records }
@@ -112,6 +113,7 @@ view Questions(id: Int, move: Move, stage: Stage, record: Text?, outcome: Outcom
       </section>
       if stage == :records {
         <RecordTable id={id} move={move} editing={edit @editing}/>
+        if not move.other_lines.is_empty() { <OtherLines id={id} move={move}/> }
       }
     </div>
   </fieldset>
