@@ -2,6 +2,7 @@
 import addr { Addr }
 import ./dns { Lifetime, MailHost, Record, Zone, host, mail }
 import ./move { Fate, Move }
+import ./name_servers { NameServers }
 
 pub const old_ip = "192.0.2.10"
 pub const new_ip = "203.0.113.80"
@@ -57,6 +58,12 @@ pub fn filtered_move(fates: [Fate]) -> Move {
   move.zone.put(mx("a.test", ["in.b.test"]))
   move.keeps_host["in.b.test"] = true
   move
+}
+
+// The same move, with its DNS leaving the old account, the usual lifetimes and no DS record.
+pub fn with_dns(move: Move) -> Move {
+  name_servers = NameServers { old_names: ["ns.old.test"], new_names: ["ns.new.test"], has_ds: false }
+  Move { ..move, is_dns_in_old_account: true, wants_dns_moved: true, name_servers }
 }
 
 pub const only_website: List<Fate> = [:moving, :moving, :staying, :staying]

@@ -4,6 +4,7 @@ import json { Json }
 import ./caches { Instant }
 import ./dns { Lifetime, Question, Zone, comes_to, max_hops, resolves }
 import ./lists { without_repeats }
+import ./name_servers { Gap, NameServers }
 import ./zone_text { Line }
 
 // A service that's `staying` is in the old account, and one that's `elsewhere` stays with some
@@ -40,6 +41,9 @@ pub data Move {
   keeps_host: Map<Text, Bool> = Map(),
   new_addresses: List<Addr> = [],
   is_dns_in_old_account: Bool? = none,
+  // This counts only while the DNS is in the old account.
+  wants_dns_moved: Bool = false,
+  name_servers: NameServers = NameServers {},
   pace: Pace = :patient,
   short_lifetime: Lifetime = 300,
   // If mail needs a name of its own, this goes before the domain.
@@ -64,6 +68,8 @@ pub fn Move.new(domain: Str) -> Move {
     ],
   }
 }
+
+pub fn Move.moves_dns(self) -> Bool { @is_dns_in_old_account == true and @wants_dns_moved }
 
 pub fn Move.in_use(self) -> List<Service> { @services.filter(service => service.fate != :unused) }
 pub fn Move.moving(self) -> List<Service> { @services.filter(service => service.is_moving()) }
@@ -413,6 +419,7 @@ pub type Obstacle =
   | no_new_address
   | already_there(Service)
   | dns_host_unknown
+  | name_servers(Gap)
   | failed_check
 
 // Fails with the first gap or contradiction in the answers, in the order of the interview.
@@ -447,4 +454,5 @@ pub fn Move.check_answers(self) {
   }
 
   if @is_dns_in_old_account is none { fail Obstacle.dns_host_unknown }
+  if @moves_dns() and @name_servers.gap(@domain) is some(gap) { fail Obstacle.name_servers(gap) }
 }

@@ -2,6 +2,7 @@
 import ./dns { Question }
 import ./entries { spell_seconds }
 import ./move { Fate, Move, Obstacle, Role, Service }
+import ./name_servers { Gap }
 
 pub fn title(service: Service) -> Text {
   match service.role {
@@ -76,10 +77,21 @@ fn explain_dead_end(service: Service, move: Move) -> Text {
   "A lookup for {mention(service)} leads nowhere, through a missing record or a loop of names. Check the records, or mark it as not used."
 }
 
+fn explain_gap(gap: Gap, domain: Str) -> Text {
+  match gap {
+    :no_old => "The old name servers are still needed."
+    :no_new => "The new name servers are still needed."
+    :old_and_new(name) => "{name} is both an old and a new name server. Check the two lists."
+    :under_domain(name) => "The name server {name} is under {domain}, so its own address would be moving with the zone. This page can only plan for name servers outside the domain."
+    :ds_unknown => "It's not known yet whether the registrar has a DS record (DNSSEC)."
+  }
+}
+
 // What stands in the way of a plan, and what to do about it.
 pub fn explain(obstacle: Obstacle, move: Move) -> Text {
   domain = move.domain
   match obstacle {
+    :nothing_moves if move.moves_dns() => "Something besides the DNS has to be marked as moving."
     :nothing_moves => "Nothing is marked as moving yet."
     :shared_name(staying, moving) => "{staying.name} is the name for both {mention(moving)} and {mention(staying)}, so no DNS change can move one without the other. First have the customer set her mail apps to another name, such as mail.{domain}, and enter that."
     :unanswered(question) => "The record for {question.name} is still needed."
@@ -91,6 +103,7 @@ pub fn explain(obstacle: Obstacle, move: Move) -> Text {
     :no_new_address => "The new server's address is still needed."
     :already_there(service) => "That address is where lookups for {mention(service)} end already. Check the new address, or if that part has moved, mark it as elsewhere."
     :dns_host_unknown => "It's not known yet whether the DNS goes with the old account."
+    :name_servers(gap) => explain_gap(gap, domain)
     :failed_check => "These steps didn't pass the safety check, so they aren't shown."
   }
 }

@@ -105,6 +105,8 @@ type Reader {
   has_automatic_lifetime: Bool = false,
   zone: Zone = Zone {},
   other_lines: List<Line> = [],
+  name_servers: List<Text> = [],
+  name_server_lifetime: Lifetime? = none,
 }
 
 // Panels often leave off the final dot, so a name that ends in the domain is taken to be whole.
@@ -175,7 +177,7 @@ fn Reader.read_entry(edit self, written: [Text], is_cut_short: Bool) {
   // What looks like a type may be an indented name, such as "srv".
   if not (kept_kinds + skipped_kinds).has(kind) or @is_record(values) { fail not_a_record() }
   if skipped_kinds.has(kind) or not dns.is_within(@owner, @domain) { return }
-  if kind == "ns" and @owner == @domain { return }
+  if kind == "ns" and @owner == @domain { return @add_name_server(values, given) }
   if is_cut_short and kind is "txt" | "spf" | "caa" {
     fail Mistake { message: "Put its text in quotes, since a semicolon begins a comment." }
   }
@@ -184,6 +186,15 @@ fn Reader.read_entry(edit self, written: [Text], is_cut_short: Bool) {
   lifetime = @meant_lifetime(if given is none { @latest_lifetime } else { given })
   value = @kept_value(kind, written[at + 1..])
   @other_lines.push(Line { name: @owner_name(), lifetime, kind: kind.upper_ascii(), value })
+}
+
+// If the line has no lifetime, the interview's usual one is safer than that of the line above.
+fn Reader.add_name_server(edit self, values: [Text], given: Lifetime?) {
+  [name] = values else fail not_a_record()
+  @name_servers.push(@pointed_name(name))
+  if given is none { return }
+  lifetime = @meant_lifetime(given)
+  @name_server_lifetime = max(@name_server_lifetime else 0, lifetime)
 }
 
 fn Reader.meant_lifetime(edit self, given: Lifetime?) -> Lifetime {
@@ -254,6 +265,9 @@ pub data Pasted {
   missing_lifetime: Lifetime?,
   has_automatic_lifetime: Bool = false,
   other_lines: List<Line> = [],
+  // From the domain's own NS lines.
+  name_servers: List<Text> = [],
+  name_server_lifetime: Lifetime? = none,
 }
 
 fn read_through(text: Str, domain: Str, names: List<Text>) -> Reader {
@@ -270,7 +284,7 @@ pub fn read(text: Str, domain: Str) -> Pasted {
   first = read_through(text, domain, [])
   names = first.zone.records.map(it => it.question.name) + first.other_lines.map(it => it.name)
   reader = read_through(text, domain, names)
-  if reader.zone.records.is_empty() and reader.other_lines.is_empty() {
+  if names.is_empty() and reader.name_servers.is_empty() {
     fail Mistake { message: "There's no record to keep in that." }
   }
 
@@ -280,6 +294,8 @@ pub fn read(text: Str, domain: Str) -> Pasted {
     missing_lifetime,
     has_automatic_lifetime: reader.has_automatic_lifetime,
     other_lines: without_repeats(reader.other_lines),
+    name_servers: without_repeats(reader.name_servers),
+    name_server_lifetime: reader.name_server_lifetime,
   }
 }
 
@@ -318,11 +334,20 @@ pub fn Pasted.add_to(self, edit move: Move) {
         }))
   }
 
+  // Caches may still hold NS lines that had a longer lifetime.
+  claim (old move.name_servers.zone_lifetime else 0) <= (move.name_servers.zone_lifetime else 0)
+
   @add_records_to(edit move.zone)
   move.other_lines.retain(
     line => @other_lines.all(it => it.name != line.name or it.kind != line.kind)
   )
   move.other_lines.extend(@other_lines)
+
+  edit known = move.name_servers
+  if not @name_servers.is_empty() { known.old_names = copy @name_servers }
+  if @name_server_lifetime is some(lifetime) {
+    known.zone_lifetime = max(known.zone_lifetime else 0, lifetime)
+  }
 }
 
 fn Pasted.add_records_to(self, edit zone: Zone) {

@@ -29,6 +29,8 @@ test "a zone file is read, with its defaults, comments and continued lines" {
     other_lines: [
       Line { name: "a.test", lifetime: 14_400, kind: "TXT", value: `"v=spf1 a; (mx \" ~all"` },
     ],
+    name_servers: ["ns.b.test"],
+    name_server_lifetime: 14_400,
   }
 }
 
@@ -303,6 +305,21 @@ test "a second paste replaces the kept lines of its own name and type" {
 
   expect move.other_lines.map(it => it.spelled())
     == ["a.test 60 CAA 0 issue c", "x.a.test 60 TXT d", "a.test 30 TXT e"]
+}
+
+test "the domain's NS lines fill in the old name servers, and never shorten a given lifetime" {
+  var move = Move("a.test")
+  pastes: List<(Text, List<Text>, Lifetime?)> = [
+    ("@ 60 A 192.0.2.10\n@ NS ns.b.test.", ["ns.b.test"], none),
+    ("@ 1800 NS NS1.b.test.\n@ 900 NS ns2.b.test", ["ns1.b.test", "ns2.b.test"], 1800),
+    ("lab 1w NS x.b.test.\nb.test. 1w NS y.b.test.", ["ns1.b.test", "ns2.b.test"], 1800),
+    ("a.test. 60 IN NS ns3.b.test.", ["ns3.b.test"], 1800),
+    ("@ 3d NS ns3.b.test.", ["ns3.b.test"], 259_200),
+  ]
+  for (text, names, lifetime) in pastes {
+    read(text, "a.test").add_to(edit move)
+    expect (move.name_servers.old_names, move.name_servers.zone_lifetime) == (names, lifetime)
+  }
 }
 
 test "no text causes a panic" (text: Text) {
