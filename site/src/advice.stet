@@ -11,6 +11,11 @@ import ./words { list_names, mention_all }
 const all_clear = "No cached record can send anyone there any more."
 const until_all_clear = "for the last answers that lead to the old server to expire"
 
+const at_both =
+  "Make this change at both the old and the new DNS, and tick it once both give the new answer."
+
+const sign_again = "Afterwards, sign the domain again at the new DNS and give the registrar its DS record, since nobody asks the old host now."
+
 pub fn subject(move: Move, change: Edit) -> Text {
   question = change.after.question
   if question.kind == :host { return question.name }
@@ -20,9 +25,12 @@ pub fn subject(move: Move, change: Edit) -> Text {
 pub fn headline(move: Move, step: Step) -> Text {
   name = step.edit.map(change => subject(move, change)) else ""
   match step.purpose {
+    :unsign => "Remove the DS record at the registrar"
     :shorten => "Shorten the lifetime of {name}"
     :create => "Create {name}"
     :pin => "Give {name} an address of its own"
+    :copy_zone => "Copy the zone to the new DNS"
+    :delegate => "Change the name servers"
     :reroute => "Point {name} at a name that's staying"
     :ready => "Get the new server ready"
     :switch if step.kept_host is some(kept) => "Tell {kept} to deliver to the new server"
@@ -49,21 +57,50 @@ pub fn detail(plan: Plan, step: Step) -> Text {
     every name in plan.move.not_followed() { result.contains(name.name) }
   }
 
+  claim if step.is_at_both and step.purpose is not :close_account | :retire {
+    result.contains(at_both)
+  }
+
+  claim if step.purpose is :close_account | :retire
+      and plan.move.moves_dns()
+      and plan.move.name_servers.has_ds == true {
+    result.contains(sign_again)
+  }
+
   move = plan.move
   previous = spell_seconds(step.edit?.before.lifetime else 0)
-  match step.purpose {
+  text: Text = match step.purpose {
+    :unsign => "Otherwise resolvers that check DNSSEC would refuse the new DNS. Leave the old zone signed, and tick this once the registry no longer gives the record."
     :shorten => "Copies that are out there already keep the old lifetime of {previous}."
     :create => "The mail server needs a name of its own. Check first that this one isn't in use."
     :pin => "As an alias, it would follow a moving name to the new server."
+    :copy_zone => copying(move)
+    :delegate => delegating(move)
     :reroute => "Otherwise mail would follow a moving name to the new server."
     :ready => preparations(move)
     :switch if step.kept_host is some(kept) => redirecting(move, kept)
     :switch => "Add and remove exactly these lines. A line that's left over would still lead to the old server."
     :collect => "Look for orders, uploads, form entries and mail that arrived since the first copy."
     :restore => "Once the new server has proved itself, there's no more need to undo in a hurry."
-    :retire => retiring(plan)
-    :close_account => closing(plan)
+    :retire => return retiring(plan)
+    :close_account => return closing(plan)
   }
+
+  if step.is_at_both { "{text} {at_both}" } else { text }
+}
+
+// The waits count on how long a missing record is remembered, whichever DNS said so.
+fn copying(move: Move) -> Text {
+  "Compare the copy with the old zone, line by line, since it has only the records that were given here. “No such record” mustn't be remembered longer there than at the old DNS, and the waits allow {spell_seconds(move.zone.missing_lifetime)} for it."
+}
+
+fn delegating(move: Move) -> Text {
+  answers = move.name_servers
+  "Replace {words.series(answers.old_names)} by {words.series(answers.new_names)}, at the registrar and in the old zone's NS lines. Tick this once the registry and the old DNS both give the new names, and leave the old zone on."
+}
+
+fn with_signing(text: Str, move: Move) -> Text {
+  if move.moves_dns() and move.name_servers.has_ds == true { "{text} {sign_again}" } else { text }
 }
 
 // The host may take other mail too, which isn't moving.
@@ -83,7 +120,10 @@ fn are_left(names: [Question]) -> Text {
 }
 
 fn retiring(plan: Plan) -> Text {
-  first = "Keep the account itself open, since it still holds {left_behind(plan.move)}."
+  first = with_signing(
+    "Keep the account itself open, since it still holds {left_behind(plan.move)}.",
+    plan.move,
+  )
   untended = plan.move.untended()
   left = plan.left_leading_to_old_server().filter(name => untended.has(name))
   text = if left.is_empty() { first } else { "{first} Note that {are_left(left)}." }
@@ -94,7 +134,7 @@ fn closing(plan: Plan) -> Text {
   claim if plan.closes_account { result.ends_with(all_clear) == deserves_all_clear(plan) }
 
   left = plan.left_leading_to_old_server()
-  first = "Take a last backup first."
+  first = with_signing("Take a last backup first.", plan.move)
   is_clear = left.is_empty() and plan.move.not_followed().is_empty()
   prove if plan.closes_account { is_clear == deserves_all_clear(plan) }
   if is_clear { return "{first} {all_clear}" }
@@ -189,7 +229,7 @@ fn preparations(move: Move) -> Text {
 // What the old account is still needed for.
 fn things_left(move: Move) -> List<Text> {
   var things = words.mentions(move.left_in_old_account())
-  if move.is_dns_in_old_account == true { things.push("the domain's DNS") }
+  if move.is_dns_in_old_account == true and not move.moves_dns() { things.push("the domain's DNS") }
   things
 }
 
@@ -207,7 +247,7 @@ pub data Wait { seconds: Int, reason: Text }
 // The wait between a step and the one before it, if there is one.
 pub fn wait_before(plan: Plan, index: Size) -> Wait? {
   claim if result is some(wait) and plan.slots[index].step.purpose.ends_move() {
-    (wait.reason == until_all_clear) == deserves_all_clear(plan)
+    (wait.reason == until_all_clear) == (deserves_all_clear(plan) and not plan.is_delayed_by_dns())
   }
 
   if index == 0 { return none }
@@ -219,8 +259,13 @@ pub fn wait_before(plan: Plan, index: Size) -> Wait? {
 
 fn reason_to_wait(plan: Plan, index: Size) -> Text {
   slot = plan.slots[index]
+  if slot.step.purpose == :delegate { return "for caches to forget the DS record" }
+  if slot.step.purpose is :retire | :close_account and plan.is_delayed_by_dns() {
+    return "for caches to forget the old name servers"
+  }
+
   if slot.step.purpose.ends_move() {
-    if plan.is_all_clear() { return until_all_clear }
+    if plan.is_all_clear() and not plan.is_delayed_by_dns() { return until_all_clear }
     return "for the old answers for what has moved to expire"
   }
 

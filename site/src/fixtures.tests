@@ -62,7 +62,12 @@ pub fn filtered_move(fates: [Fate]) -> Move {
 
 // The same move, with its DNS leaving the old account, the usual lifetimes and no DS record.
 pub fn with_dns(move: Move) -> Move {
-  name_servers = NameServers { old_names: ["ns.old.test"], new_names: ["ns.new.test"], has_ds: false }
+  name_servers = NameServers {
+    old_names: ["ns.old.test"],
+    new_names: ["ns.new.test"],
+    has_ds: false,
+  }
+
   Move { ..move, is_dns_in_old_account: true, wants_dns_moved: true, name_servers }
 }
 

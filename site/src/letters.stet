@@ -18,7 +18,7 @@ pub fn ticket_note(plan: Plan, zone: Str, when: fn(Instant) -> Text) -> Text {
   var lines: List<Text> = [
     "Move of {move.domain}. Times are for {zone}.",
     "",
-    "Both servers must run from {when(plan.switch_time())} until {when(plan.safe_time())}.",
+    "Both servers must run from {when(plan.switch_time())} until {when(plan.overlap_end())}.",
     if plan.closes_account {
       "Earliest safe moment to close the old account: {when(plan.safe_time())}."
     } else {

@@ -279,7 +279,7 @@ pub fn Move.left_in_old_account(self) -> List<Service> {
 }
 
 pub fn Move.can_close_old_account(self) -> Bool {
-  @left_in_old_account().is_empty() and @is_dns_in_old_account == false
+  @left_in_old_account().is_empty() and (@is_dns_in_old_account == false or @moves_dns())
 }
 
 // Whether somebody has said what becomes of a name, or of a service in use that passes through it.

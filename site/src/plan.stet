@@ -2,6 +2,7 @@
 import addr { Addr }
 import ./caches { History, Instant, forever, may_reach, may_visit, served }
 import ./dns { MailHost, Place, Question, Record, Zone, comes_to, max_hops, resolves }
+import ./dns_move { check_dns, is_old_dns_needed_until, may_ask_old_dns, treats_dns_well }
 import ./move {
   Move, Obstacle, Service, is_kept_host, is_not_followed, is_old_address, is_original,
   is_separate_host, is_settled,
@@ -13,7 +14,8 @@ import ./schedule {
 import ./steps { Edit, Purpose, steps_for }
 import ./zone_text { Line, difference, lines }
 
-// Both servers have to run from `overlap_from` until `drained_at`.
+// Both servers have to run from `overlap_from` until `drained_at`. If the DNS moves, the old name
+// servers have to run until `old_dns_until`.
 pub type Plan {
   pub readonly move: Move,
   pub readonly slots: List<Slot>,
@@ -21,6 +23,7 @@ pub type Plan {
   pub readonly old_addresses: List<Addr>,
   pub readonly overlap_from: Instant,
   pub readonly drained_at: Instant,
+  pub readonly old_dns_until: Instant,
   pub readonly closes_account: Bool,
 }
   // The claims below are about this checklist, and about the server that the answers lead to.
@@ -124,6 +127,11 @@ pub type Plan {
   claim every index in 0..@slots.size - 1 {
     @slots[index].step.purpose is not :retire | :close_account
   }
+  // If the DNS moves, it's handed over in good order, and the last step waits until no cache can
+  // ask the old name servers.
+  claim treats_dns_well(@move, @slots)
+  claim is_old_dns_needed_until(@move, @slots, @old_dns_until)
+  claim @slots.last() is some(slot) and slot.at >= @old_dns_until
   // The account is closed if nothing is left in it, and otherwise it stays open.
   claim @closes_account == is_account_empty(@move, @old_addresses)
 
@@ -218,7 +226,7 @@ spec fn never_strays(move: Move, history: History, service: Service, others: [Ad
 }
 
 spec fn is_account_empty(move: Move, old_addresses: [Addr]) -> Bool {
-  move.is_dns_in_old_account == false and every service in move.services {
+  (move.is_dns_in_old_account == false or move.moves_dns()) and every service in move.services {
     service.fate != :staying and every address in old_addresses {
       not (service.is_staying() and is_original(move, service, address))
     }
@@ -232,6 +240,15 @@ pub proof fn nobody_is_sent_to_a_closed_server(plan: Plan, slot: Slot, service: 
   require plan.move.services.has(service) and service.fate != :unused
   require slot.at <= now < forever
   claim not may_visit(plan.history, service.question(), plan.old_addresses, now)
+}
+
+// Nor may it close the account, or turn off something that takes the zone with it, while anyone can
+// still come there to look up a name.
+pub proof fn nobody_asks_a_name_server_that_is_off(plan: Plan, slot: Slot, now: Int) {
+  require plan.move.moves_dns()
+  require plan.slots.has(slot) and slot.step.purpose is :retire | :close_account
+  require slot.at <= now < forever
+  claim not may_ask_old_dns(plan.move, plan.slots, now)
 }
 
 // Staff work from a step's lines. Each one that they're told to remove is being served, and when
@@ -324,7 +341,7 @@ pub fn Plan.switch_time(self) -> Instant {
   @overlap_from - @overlap_from % 60
 }
 
-pub fn Plan.safe_time(self) -> Instant {
+pub fn Plan.overlap_end(self) -> Instant {
   claim @drained_at <= result < @drained_at + 60
   claim result % 60 == 0 or result == forever
 
@@ -332,9 +349,25 @@ pub fn Plan.safe_time(self) -> Instant {
 }
 
 pub fn Plan.overlap_seconds(self) -> Int {
-  claim result >= 0 and @switch_time() + result == @safe_time()
+  claim result >= 0 and @switch_time() + result == @overlap_end()
 
-  @safe_time() - @switch_time()
+  @overlap_end() - @switch_time()
+}
+
+// The earliest moment to close the account, or to turn off what has moved.
+pub fn Plan.safe_time(self) -> Instant {
+  spec needed_until = max(@drained_at, @old_dns_until)
+
+  claim needed_until <= result < needed_until + 60
+  claim result % 60 == 0 or result == forever
+
+  whole_minute(max(@drained_at, @old_dns_until))
+}
+
+pub fn Plan.is_delayed_by_dns(self) -> Bool {
+  claim result == (@safe_time() > @overlap_end())
+
+  @old_dns_until > @overlap_end()
 }
 
 // Outside the times that "Both servers must run" gives, what's moving needs only one of them.
@@ -344,7 +377,7 @@ pub proof fn one_server_will_do_outside_the_overlap(plan: Plan, service: Service
     not may_visit(plan.history, service.question(), plan.move.new_addresses, now)
   }
 
-  claim if now >= plan.safe_time() {
+  claim if now >= plan.overlap_end() {
     not may_visit(plan.history, service.question(), plan.old_addresses, now)
   }
 }
@@ -396,7 +429,19 @@ fn check(move: Move, slots: List<Slot>) -> Plan? {
     return none
   }
 
-  Plan { move, slots, history, old_addresses, overlap_from, drained_at, closes_account }
+  old_dns_until = try check_dns(move, slots)
+  if (try slots.last()).at < old_dns_until { return none }
+
+  Plan {
+    move,
+    slots,
+    history,
+    old_addresses,
+    overlap_from,
+    drained_at,
+    old_dns_until,
+    closes_account,
+  }
 }
 
 // Whether someone who takes these steps in turn finds each record as its step says.
@@ -580,5 +625,5 @@ fn is_nothing_left(move: Move, old_addresses: [Addr]) -> Bool {
     if service.is_staying() and old_addresses.any(it => addresses.has(it)) { return false }
   }
 
-  move.is_dns_in_old_account == false
+  move.is_dns_in_old_account == false or move.moves_dns()
 }

@@ -1,8 +1,9 @@
 import ./drawn { Case, OddCase }
 import ./fixtures {
   a, cname, everything, filtered_move, ip, move_of, mx, new_ip, old_ip, only_website, other_ip,
-  shared_hosting,
+  shared_hosting, with_dns,
 }
+import ./move { Fate }
 import ./steps { Step }
 
 const start = 600_000
@@ -203,4 +204,50 @@ test "a replaced host is waited out, even at the address of one that's kept" {
   plan = plan_for(move, start - 1)
   expect plan.drained_at == start + 86_400 and plan.slots.last()?.at == start + 86_400
   expect check(move, retimed(plan.slots, :close_account, start + 86_399)) is none
+}
+
+fn signed_move(fates: [Fate]) -> Move {
+  var move = with_dns(move_of(fates, shared_hosting()))
+  move.name_servers.has_ds = true
+  move
+}
+
+test "changing the name servers or ending the move a second early is refused" {
+  (fates, ending) = each((everything, Purpose.close_account), (only_website, Purpose.retire))
+  (purpose, at) = each((Purpose.delegate, start + 86_400), (ending, start + 259_200))
+  move = signed_move(fates)
+  expect check(move, retimed(slots_of(move), purpose, at)) is not none
+  expect check(move, retimed(slots_of(move), purpose, at - 1)) is none
+}
+
+test "a checklist is refused if it lacks a step of the DNS's move, or has one that isn't called for" {
+  move = signed_move(everything)
+  slots = slots_of(move)
+  expect check(move, without(slots, each(Purpose.unsign, Purpose.copy_zone, Purpose.delegate)))
+    is none
+  expect check(with_dns(move), slots) is none
+  expect check(move_of(everything, shared_hosting()), slots) is none
+}
+
+test "a change after the copy is refused unless it's made at both" {
+  move = signed_move(only_website)
+  var slots = slots_of(move)
+  purpose = each(Purpose.reroute, Purpose.switch, Purpose.restore)
+  for edit slot in slots {
+    if slot.step.purpose == purpose { slot.step.is_at_both = false }
+  }
+
+  expect check(move, slots) is none
+}
+
+test "moving the DNS adds its steps, and with no DS record changes no other's time but the last's" (
+  case: OddCase,
+) {
+  plain = plan_for(case.move(), start) catch _ { return }
+  plan = plan_for(with_dns(case.move()), start)
+  others = without(without(plan.slots, :copy_zone), :delegate)
+    .map(slot => Slot { ..slot, step: Step { ..slot.step, is_at_both: false } })
+  expect others[..others.size - 1] == plain.slots[..plain.slots.size - 1]
+  expect (plan.overlap_from, plan.drained_at) == (plain.overlap_from, plain.drained_at)
+  expect plan.closes_account == plain.closes_account
 }

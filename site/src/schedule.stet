@@ -43,7 +43,8 @@ pub spec fn has_waited(move: Move, earlier: [Slot], purpose: Purpose, now: Int) 
   opaque
 
   match purpose {
-    :shorten | :create | :pin | :ready => true
+    :unsign | :shorten | :create | :pin | :copy_zone | :ready => true
+    :delegate => has_passed_since(earlier, :unsign, move.name_servers.lifetime_of_ds(), now)
     :reroute => are_new_names_known(move, earlier, now)
     :switch => are_new_names_known(move, earlier, now)
       and has_taken_effect(earlier, :pin, now)
@@ -51,8 +52,21 @@ pub spec fn has_waited(move: Move, earlier: [Slot], purpose: Purpose, now: Int) 
       and if move.pace == :patient {
         has_taken_effect(earlier, :shorten, now) and (move.switch_not_before else 0) <= now
       }
-    :collect | :restore | :retire | :close_account =>
-      has_drained(move, history_of(move, earlier), now) and are_hosts_done(move, earlier, now)
+    :collect | :restore | :retire | :close_account => has_drained(
+      move,
+      history_of(move, earlier),
+      now,
+    )
+      and are_hosts_done(move, earlier, now)
+      and if purpose is :retire | :close_account {
+        has_passed_since(earlier, :delegate, move.name_servers.lifetime(), now)
+      }
+  }
+}
+
+spec fn has_passed_since(slots: [Slot], purpose: Purpose, seconds: Int, now: Int) -> Bool {
+  every slot in slots {
+    if slot.step.purpose == purpose { slot.at + seconds <= now }
   }
 }
 
@@ -129,17 +143,26 @@ pub spec fn is_well_timed(move: Move, slots: [Slot], index: Int, now: Int) -> Bo
 
 // Whether a step has to wait until the record that an earlier step replaced has left every cache.
 table waits_for(later: Purpose, earlier: Purpose, is_patient: Bool) -> Bool {
-  :reroute | :create                     | _    => true
-  :switch  | :create or :pin or :reroute | _    => true
-  :switch  | :shorten                    | true => true
-  _        | _                           | _    => false
+  :delegate                 | :unsign                     | _    => true
+  :reroute                  | :create                     | _    => true
+  :switch                   | :create or :pin or :reroute | _    => true
+  :switch                   | :shorten                    | true => true
+  :retire or :close_account | :delegate                   | _    => true
+  _                         | _                           | _    => false
 }
 
 // The moment from which no copy is left of the record that a step replaced. Until a name is
 // created, a wildcard answers for it, and those answers have to expire too.
 pub fn Slot.takes_effect_at(self, move: Move) -> Instant {
-  wildcard = if @step.purpose == :create { move.wildcard_lifetime() } else { 0 }
-  min(@at + max(@step.edit?.before.lifetime else 0, wildcard), forever)
+  replaced = @step.edit?.before.lifetime else 0
+  lifetime = match @step.purpose {
+    :unsign => move.name_servers.lifetime_of_ds()
+    :delegate => move.name_servers.lifetime()
+    :create => max(replaced, move.wildcard_lifetime())
+    else => replaced
+  }
+
+  min(@at + lifetime, forever)
 }
 
 // The first moment from which no moving service can lead to the old server.
@@ -182,14 +205,15 @@ pub fn awaited(move: Move, purpose: Purpose, earlier: [Slot]) -> Slot? {
 fn allowed_at(move: Move, purpose: Purpose, earlier: [Slot]) -> Instant {
   claim is_first_chance(move, earlier, purpose, result)
 
+  expired = awaited(move, purpose, earlier)?.takes_effect_at(move) else 0
   if purpose.ends_move() {
     history = history_of(move, earlier)
     drained = max(drained_at(move, history), replaced_hosts_unused_at(move, history))
-    return whole_minute(max(drained, told_at(earlier).max() else 0))
+    return whole_minute(max(max(drained, expired), told_at(earlier).max() else 0))
   }
 
   chosen = if purpose == :switch and move.pace == :patient { move.switch_not_before } else { none }
-  whole_minute(max(chosen else 0, awaited(move, purpose, earlier)?.takes_effect_at(move) else 0))
+  whole_minute(max(chosen else 0, expired))
 }
 
 // A step that hasn't been ticked is always in the future, so one that's late pushes back the rest.

@@ -1,5 +1,5 @@
 import ./fixtures {
-  a, everything, move_of, mx, no_mx, old_ip, only_website, other_ip, shared_hosting,
+  a, everything, move_of, mx, no_mx, old_ip, only_website, other_ip, shared_hosting, with_dns,
 }
 import ./steps { steps_for }
 
@@ -64,4 +64,21 @@ test "waits count from the tick, and a step that's overdue pushes back the end" 
   move = Move { ..move_of(everything, shared_hosting()), ticks: [start + 1010] }
   expect time_of(move, :switch, now: start + 2000) == 15_420
   expect time_of(move, :close_account, now: start + 30_000) == 30_360
+}
+
+test "the name servers change once the DS record is forgotten, and only the last step waits for them" {
+  var move = with_dns(move_of(only_website, shared_hosting()))
+  (move.name_servers.has_ds, move.name_servers.ds_lifetime) = (true, 600)
+  expect times(move) == [
+    (:unsign, 0), (:shorten, 0), (:pin, 0), (:copy_zone, 0),
+    (:delegate, 600), (:reroute, 600), (:ready, 600),
+    (:switch, 14_400), (:collect, 14_700), (:restore, 14_700), (:retire, 173_400),
+  ]
+}
+
+test "the last step waits for the longer of the name servers' lifetimes, or else for the overlap" {
+  (zone, registry, end) = each((259_200, 60, 259_200), (60, 20_000, 20_040), (60, 60, 14_700))
+  var move = with_dns(move_of(everything, shared_hosting()))
+  (move.name_servers.zone_lifetime, move.name_servers.registry_lifetime) = (zone, registry)
+  expect time_of(move, :close_account) == end
 }

@@ -8,15 +8,18 @@ const usual_lifetime = 3600
 
 // The purposes are listed in the order in which their steps are taken.
 pub type Purpose =
-  | shorten  // Lowers the lifetime of a record that's about to be switched.
-  | create   // Gives the mail server a name of its own.
-  | pin      // Replaces an alias of a moving name by the address that it has today.
-  | reroute  // Points the MX records of mail that's staying away from a moving name.
-  | ready    // The new server is set up and tested.
-  | switch   // Points a moving service at the new server.
-  | collect  // Whatever reached the old server during the overlap is copied across.
-  | restore  // Gives a switched record its usual lifetime again.
-  | retire   // What has moved is turned off at the old host, whose account stays open.
+  | unsign     // Removes the registrar's DS record, so that the new DNS won't be refused.
+  | shorten    // Lowers the lifetime of a record that's about to be switched.
+  | create     // Gives the mail server a name of its own.
+  | pin        // Replaces an alias of a moving name by the address that it has today.
+  | copy_zone  // Gives the new DNS the zone as it is by now.
+  | delegate   // Changes the name servers to the new ones.
+  | reroute    // Points the MX records of mail that's staying away from a moving name.
+  | ready      // The new server is set up and tested.
+  | switch     // Points a moving service at the new server.
+  | collect    // Whatever reached the old server during the overlap is copied across.
+  | restore    // Gives a switched record its usual lifetime again.
+  | retire     // What has moved is turned off at the old host, whose account stays open.
   | close_account
 
 // Whether a step comes after the overlap.
@@ -24,9 +27,15 @@ pub fn Purpose.ends_move(self) -> Bool { self is :collect | :restore | :retire |
 
 pub data Edit { before: Record, after: Record }
 
-// A step with no edit is done at a hosting company, and not in the DNS. A switch with a `kept_host`
-// tells that mail host to deliver to the new server.
-pub data Step { purpose: Purpose, edit: Edit? = none, kept_host: Text? = none }
+// A step with no edit changes no record that a lookup follows. A switch with a `kept_host` tells
+// that mail host to deliver to the new server. An edit that `is_at_both` is made at the new DNS as
+// well as the old.
+pub data Step {
+  purpose: Purpose,
+  edit: Edit? = none,
+  kept_host: Text? = none,
+  is_at_both: Bool = false,
+}
 
 // The steps so far, and the zone that they lead to.
 type Draft { zone: Zone, steps: List<Step> = [] }
@@ -162,6 +171,16 @@ fn Draft.switch(edit self, move: Move, question: Question, answer: Answer, short
   if short < usual { @publish(:restore, question, answer, usual) }
 }
 
+// Once the zone has been copied, there are two of it to keep alike.
+fn Draft.move_dns(edit self, move: Move) {
+  for edit step in @steps {
+    step.is_at_both = step.edit is not none and Int(step.purpose) > Int(Purpose.copy_zone)
+  }
+
+  if move.name_servers.has_ds == true { @steps.push(Step { purpose: :unsign }) }
+  @steps.extend([Step { purpose: :copy_zone }, Step { purpose: :delegate }])
+}
+
 pub fn steps_for(move: Move) -> List<Step> {
   move.check_answers()
 
@@ -180,6 +199,7 @@ pub fn steps_for(move: Move) -> List<Step> {
     move.pace == :patient or move.switch_not_before is not none or not draft.steps.is_empty()
   for question, answer in switches { draft.switch(move, question, answer, shortens_first) }
   for name in move.kept_hosts() { draft.steps.push(Step { purpose: :switch, kept_host: name }) }
+  if move.moves_dns() { draft.move_dns(move) }
 
   ending: Purpose = if move.can_close_old_account() { :close_account } else { :retire }
   for purpose in [Purpose.ready, :collect, ending] { draft.steps.push(Step { purpose }) }

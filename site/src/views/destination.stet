@@ -64,7 +64,7 @@ table pace_label(pace: Pace) -> Str {
 view Forecast(move: Move) {
   if outcome_for(move, clock.now) is :ready(plan) {
     <small class="overlap">"Both servers run for {spell_seconds(plan.overlap_seconds())}"</small>
-    <small class="until">"until {clock.day_and_time(plan.safe_time())}"</small>
+    <small class="until">"until {clock.day_and_time(plan.overlap_end())}"</small>
   }
 }
 

@@ -16,7 +16,8 @@ pub fn stage_of(obstacle: Obstacle) -> Stage {
   match obstacle {
     :nothing_moves | :shared_name(_, _) | :not_her_name(_) => :services
     :unanswered(_) | :dead_end(_) | :unasked_hosts(_) | :unmarked(_) => :records
-    :no_new_address | :already_there(_) | :dns_host_unknown | :name_servers(_) | :failed_check => :destination
+    :no_new_address | :already_there(_) | :dns_host_unknown | :name_servers(_) | :failed_check =>
+      :destination
   }
 }
 

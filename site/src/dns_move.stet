@@ -1,0 +1,91 @@
+// The rules for moving the DNS out of the old account, which plan.stet holds each checklist to.
+import ./caches { Instant, forever }
+import ./move { Move }
+import ./schedule { Slot }
+
+// Whether the zone is copied at `copied`, and the name servers are changed by the next step. Any DS
+// record has been removed by the first step, and has left every cache by then. Each record change
+// after the copy is made at both.
+pub spec fn hands_over_at(move: Move, slots: [Slot], copied: Int) -> Bool {
+  has_ds = move.name_servers.has_ds == true
+  0 <= copied < slots.size - 1
+    and (if has_ds {
+      slots[0].at + move.name_servers.lifetime_of_ds() <= slots[copied + 1].at
+    })
+    and every index, slot in slots {
+      (slot.step.purpose == :unsign) == (has_ds and index == 0)
+        and (slot.step.purpose == :copy_zone) == (index == copied)
+        and (slot.step.purpose == :delegate) == (index == copied + 1)
+        and (if slot.step.purpose is :shorten | :create | :pin { index < copied })
+        and (if slot.step.edit is not none { index < copied or index > copied + 1 })
+        and slot.step.is_at_both == (slot.step.edit is not none and index > copied)
+    }
+}
+
+// A checklist does all that if the DNS moves, and otherwise none of it.
+pub spec fn treats_dns_well(move: Move, slots: [Slot]) -> Bool {
+  if move.moves_dns() {
+    move.name_servers.gap(move.domain) is none
+      and any copied in 0..slots.size { hands_over_at(move, slots, copied) }
+  } else {
+    every slot in slots {
+      slot.step.purpose is not :unsign | :copy_zone | :delegate and not slot.step.is_at_both
+    }
+  }
+}
+
+// Whether some computer may ask the old name servers at `now`. It may have been given their names
+// at any moment before they were changed, by the registry or by the zone's own NS lines.
+pub spec fn may_ask_old_dns(move: Move, slots: [Slot], now: Int) -> Bool {
+  any asked: Instant {
+    (every slot in slots { slot.step.purpose != :delegate or asked < slot.at })
+      and asked <= now
+      and (now <= asked + (move.name_servers.zone_lifetime else 86_400)
+        or now <= asked + (move.name_servers.registry_lifetime else 172_800))
+  }
+}
+
+// Whether `until` is the first moment from which none does. It's 0 if the DNS doesn't move.
+pub spec fn is_old_dns_needed_until(move: Move, slots: [Slot], until: Int) -> Bool {
+  if not move.moves_dns() { return until == 0 }
+  (every now in until..forever { not may_ask_old_dns(move, slots, now) }) and any slot in slots {
+    slot.step.purpose == :delegate and until == slot.at + move.name_servers.lifetime()
+  }
+}
+
+// That moment, or none if the checklist breaks one of the rules above.
+pub fn check_dns(move: Move, slots: [Slot]) -> Instant? {
+  claim if result is some(until) {
+    treats_dns_well(move, slots) and is_old_dns_needed_until(move, slots, until)
+  }
+
+  if not move.moves_dns() {
+    is_untouched = slots.all(it => {
+      it.step.purpose is not :unsign | :copy_zone | :delegate and not it.step.is_at_both
+    })
+
+    return if is_untouched { 0 } else { none }
+  }
+
+  copied = try slots.find_where(slot => slot.step.purpose == :copy_zone)
+  (delegated, answers) = (try slots.get(copied + 1), move.name_servers)
+  has_ds = answers.has_ds == true
+  if answers.gap(move.domain) is not none { return none }
+  if has_ds and delegated.at < slots[0].at + answers.lifetime_of_ds() { return none }
+
+  for index, slot in slots {
+    is_in_place = match slot.step.purpose {
+      :unsign => has_ds and index == 0 and slot.step.edit is none
+      :copy_zone => index == copied and slot.step.edit is none
+      :delegate => index == copied + 1 and slot.step.edit is none
+      :shorten | :create | :pin => index < copied
+      else => index > copied + 1
+    }
+
+    is_at_both = slot.step.edit is not none and index > copied
+    if not is_in_place or slot.step.is_at_both != is_at_both { return none }
+  }
+
+  if has_ds and slots[0].step.purpose != :unsign { return none }
+  Instant.of(delegated.at + answers.lifetime())
+}
