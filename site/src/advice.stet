@@ -14,6 +14,7 @@ const until_all_clear = "for the last answers that lead to the old server to exp
 const at_both =
   "Make this change at both the old and the new DNS, and tick it once both give the new answer."
 
+const no_txt = "No TXT line was given, so SPF and DKIM may be missing from the copy of the zone. Without them, the domain's mail may be refused or taken for spam."
 const sign_again = "Afterwards, sign the domain again at the new DNS and give the registrar its DS record, since nobody asks the old host now."
 
 pub fn subject(move: Move, change: Edit) -> Text {
@@ -167,8 +168,8 @@ pub fn not_followed_warning(move: Move) -> Text? {
   "Not followed: {list_names(names)} may lead to the old server, by way of {list_names(move.missing_records())}, for which no record was given."
 }
 
-// What becomes of the names and mail hosts that no step looks after. The plan screen and the ticket
-// note both show all of these.
+// What becomes of the names and mail hosts that no step looks after, and what the copy of the zone
+// may lack. The plan screen and the ticket note both show all of these.
 pub fn warnings(plan: Plan) -> List<Text> {
   claim every name in plan.move.untended() {
     any text in result { text.contains(name.name) }
@@ -176,6 +177,10 @@ pub fn warnings(plan: Plan) -> List<Text> {
 
   claim every name in plan.move.unasked_hosts() {
     any text in result { text.contains(name) }
+  }
+
+  claim if plan.move.moves_dns() and every line in plan.move.other_lines { line.kind != "TXT" } {
+    result.has(no_txt)
   }
 
   (move, left) = (plan.move, plan.left_leading_to_old_server())
@@ -189,8 +194,10 @@ pub fn warnings(plan: Plan) -> List<Text> {
     groups.get_or_insert((move.service_for(name) is not none, left.has(name)), []).push(name)
   }
 
-  groups.map((key, names) => warning(names, key.0, key.1))
+  var found = groups.map((key, names) => warning(names, key.0, key.1))
     + move.unasked_hosts().map(name => unasked_host_warning(name))
+  if move.moves_dns() and move.other_lines.all(line => line.kind != "TXT") { found.push(no_txt) }
+  found
 }
 
 // Only a move that was begun before the page asked has such a host.

@@ -1,7 +1,10 @@
 // The rules for moving the DNS out of the old account, which plan.stet holds each checklist to.
-import ./caches { Instant, forever }
+import ./caches { Instant, forever, served }
+import ./dns { Question, Record }
+import ./lists { without_repeats }
 import ./move { Move }
-import ./schedule { Slot }
+import ./schedule { Slot, changes_of, history_of }
+import ./zone_text { Line, lines }
 
 // Whether the zone is copied at `copied`, and the name servers are changed by the next step. Any DS
 // record has been removed by the first step, and has left every cache by then. Each record change
@@ -88,4 +91,36 @@ pub fn check_dns(move: Move, slots: [Slot]) -> Instant? {
 
   if has_ds and slots[0].step.purpose != :unsign { return none }
   Instant.of(delegated.at + answers.lifetime())
+}
+
+// What the old name servers give out once these steps have been taken.
+spec fn left_by(move: Move, earlier: [Slot], question: Question) -> Record {
+  served(move.zone, changes_of(earlier), question, forever)
+}
+
+// The lines for the new DNS, if the zone is copied after the `earlier` steps.
+pub fn zone_copy(move: Move, earlier: [Slot]) -> List<Line> {
+  // It has the domain's lines, exactly as the old name servers then have them, and no others.
+  claim every line: Line {
+    result.has(line)
+      == (move.owns(line.name)
+        and (move.other_lines.has(line)
+          or any question: Question { lines(left_by(move, earlier, question)).has(line) }))
+  }
+
+  history = history_of(move, earlier)
+  zone = history.zone_after(history.changes.size)
+  followed = zone.given().flat_map(question => lines(zone.reply(question)))
+  without_repeats((followed + move.other_lines).filter(line => move.owns(line.name)))
+}
+
+// The zone file that the step at `index` gives, if that's the one that copies the zone.
+pub fn zone_file_at(move: Move, slots: [Slot], index: Size) -> Text? {
+  claim (result is none) == (slots[index].step.purpose != :copy_zone)
+  claim if result is some(text) {
+    text == zone_copy(move, slots[..index]).map(line => line.in_zone_file()).join("\n")
+  }
+
+  if slots[index].step.purpose != :copy_zone { return none }
+  zone_copy(move, slots[..index]).map(line => line.in_zone_file()).join("\n")
 }

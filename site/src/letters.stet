@@ -1,6 +1,7 @@
 // The plan as plain text: a note for the ticket, and a message for the customer.
 import ./advice
 import ./caches { Instant }
+import ./dns_move { zone_file_at }
 import ./entries { spell_seconds }
 import ./plan { Plan }
 import ./words { mention_all }
@@ -13,6 +14,9 @@ pub fn ticket_note(plan: Plan, zone: Str, when: fn(Instant) -> Text) -> Text {
   claim every warning in advice.warnings(plan) { result.contains(warning) }
   claim if advice.not_followed_warning(plan.move) is some(warning) { result.contains(warning) }
   claim every slot in plan.slots { result.contains(advice.detail(plan, slot.step)) }
+  claim every index in 0..plan.slots.size {
+    if zone_file_at(plan.move, plan.slots, index) is some(file) { result.contains(file) }
+  }
 
   move = plan.move
   var lines: List<Text> = [
@@ -52,6 +56,9 @@ pub fn ticket_note(plan: Plan, zone: Str, when: fn(Instant) -> Text) -> Text {
       lines.extend(removed.map(line => "    - {line.spelled()}"))
       lines.extend(added.map(line => "    + {line.spelled()}"))
     }
+
+    // In a zone file, an indented line would have no name of its own.
+    if zone_file_at(move, plan.slots, index) is some(file) { lines.extend(["", file]) }
   }
 
   joined(lines)

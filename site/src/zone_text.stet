@@ -7,6 +7,12 @@ pub data Line { name: Text, lifetime: Lifetime, kind: Text, value: Text }
 
 pub fn Line.spelled(self) -> Text { "{@name} {@lifetime} {@kind} {@value}" }
 
+// As a zone file has it, where a whole name ends in a dot. A line that was kept from a paste has
+// those in its value already.
+pub fn Line.in_zone_file(self) -> Text {
+  "{@name}. {@lifetime} {@kind} {@value}{if @kind is "CNAME" | "MX" { "." } else { "" }}"
+}
+
 pub fn kind_of(address: Addr) -> Str {
   if address is :v4(_) { "A" } else { "AAAA" }
 }

@@ -14,7 +14,7 @@ li { margin: 0 }
 
 label { display: flex; align-items: start; gap: 0.6rem; opacity: 1; color: var(--foreground); font-weight: 600; overflow-wrap: anywhere }
 input { flex: none; width: 1.15rem; height: 1.15rem; margin: 0.15rem 0 0 }
-.how { display: grid; gap: 0.4rem; padding-left: 1.75rem; overflow-wrap: anywhere }
+.how { display: grid; grid-template-columns: minmax(0, 1fr); gap: 0.4rem; padding-left: 1.75rem; overflow-wrap: anywhere }
 
 .lines { display: grid; overflow: hidden; border-radius: 6px; font-size: 0.76rem }
 .lines :is(del, ins) { display: flex; gap: 0.5rem; padding: 0.2rem 0.6rem; color: var(--foreground); text-decoration: none }

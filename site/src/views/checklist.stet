@@ -1,8 +1,10 @@
 // The timed checklist, whose steps are ticked off as they're taken.
 import icons { Icon }
+import extra/code_view
 import ../advice
 import ../clock
 import ../desk
+import ../dns_move { zone_file_at }
 import ../entries { spell_seconds }
 import ../plan { Plan }
 import ../progress
@@ -55,6 +57,9 @@ view Item(id: Int, plan: Plan, index: Size) {
       <div class="how">
         <p class="hint">{advice.detail(plan, slot.step)}</p>
         if slot.step.edit is some(change) { <Lines change={change}/> }
+        if zone_file_at(plan.move, plan.slots, index) is some(file) {
+          <code_view.Code text={file} title="Zone file" language="text" line_numbers={false} wrap={true}/>
+        }
       </div>
     </div>
   </li>
