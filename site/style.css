@@ -200,6 +200,12 @@ main { display: grid; grid-template-columns: minmax(0, 1fr); gap: 1.5rem; paddin
 .mono { font-family: var(--mono) }
 .halves { display: grid; grid-template-columns: 1fr 1fr; width: 100% }
 
+.name-servers {
+  display: grid; grid-template-columns: minmax(0, 1fr); gap: 1rem; padding-left: 0.9rem; border-left: 3px solid var(--line);
+
+  .question { font-size: 0.875rem; font-weight: 500 }
+}
+
 .paces {
   display: grid; gap: 0.5rem;
 

@@ -60,6 +60,17 @@ pub fn read_addresses(typed: Str) -> List<Addr> {
   without_repeats(addresses)
 }
 
+// Whole names, since a name server is seldom under the domain.
+pub fn read_name_servers(typed: Str) -> List<Text> {
+  var names = List<Text>()
+  for word in typed.replace(",", " ").words() {
+    names.push(full_name(word)
+      else fail Mistake { message: "“{word}” isn't a name such as ns1.example.net." })
+  }
+
+  without_repeats(names)
+}
+
 // One to a line, each with a priority before it if it has one.
 pub fn read_mail_hosts(typed: Str, domain: Str) -> List<MailHost> {
   var hosts = List<MailHost>()

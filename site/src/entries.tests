@@ -23,6 +23,11 @@ test "several addresses of either kind can be given" {
   expect read_addresses(each(" ", "192.0.2", "a.test")) fails Mistake { .. }
 }
 
+test "name servers are whole names, however they're spelled" {
+  expect read_name_servers("NS1.b.test., ns2.b.test ns1.b.test") == ["ns1.b.test", "ns2.b.test"]
+  expect read_name_servers(each("ns1", "ns.b.test 192.0.2.1")) fails Mistake { .. }
+}
+
 test "mail hosts have priorities" {
   expect read_mail_hosts("0 @\n\nbackup.b.test.", "a.test")
     == [MailHost { priority: 0, name: "a.test" }, MailHost { priority: 10, name: "backup.b.test" }]

@@ -78,6 +78,18 @@ pub const everything: List<Fate> = [:moving, :moving, :moving, :moving]
 pub const usual_lines = "$TTL 14400\n@ A 192.0.2.10\n@ MX 0 @\nwww CNAME @\nmail CNAME @\n"
 pub const panel_zone = "{usual_lines}smtp CNAME @\nwebmail 86400 A 192.0.2.10\n"
 
+// A whole zone, whose DNS is at the old host.
+pub const hosted_zone = """
+  $TTL 3600
+  @ 86400 NS ns1.oldhost.test.
+  @ 86400 NS ns2.oldhost.test.
+  @ A 192.0.2.10
+  www CNAME @
+  mail A 192.0.2.10
+  @ MX 10 mail
+  @ TXT "v=spf1 +a +mx ~all"
+  """
+
 // Here the mail apps have an address of their own, and the MX lines are left to be added.
 pub const bare_lines = "$TTL 3600\n@ A 192.0.2.10\nwww CNAME @\nmail A 192.0.2.10\n"
 

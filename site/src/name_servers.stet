@@ -3,7 +3,7 @@ import ./dns { Lifetime, is_within }
 
 pub const usual_zone_lifetime = 86_400
 pub const usual_registry_lifetime = 172_800
-pub const usual_ds_lifetime = 86_400
+const usual_ds_lifetime = 86_400
 
 // A lifetime is none until it's given, so that a paste can tell a known one from the usual one.
 pub data NameServers {

@@ -58,6 +58,15 @@ pub fn paste_zone(zone: Str, moves_mail: Bool = true) -> BrowserTab {
   tab
 }
 
+// Goes on from there to say that the DNS moves too. It stops at the New server stage.
+pub fn move_dns(tab: BrowserTab, ds_answer: Str? = "There's no DS record") {
+  tab.click("New server")
+  tab.click("Yes, in the old account")
+  tab.click("The DNS moves too")
+  tab.type("New name servers", "ns1.newhost.test, ns2.newhost.test")
+  if ds_answer is some(label) { tab.click(label) }
+}
+
 // What the browser holds if this is its only move.
 pub fn saved_as(move: Move) -> Text {
   `{"cases":[{"id":1,"move":` + json.encode(move) + `}],"next_id":2}`

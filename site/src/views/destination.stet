@@ -5,24 +5,15 @@ import ../dns { Lifetime }
 import ../entries { spell_seconds }
 import ../move { Move, Pace }
 import ../plan { Plan, outcome_for }
-import ./parts { Field, Say, report }
+import ./dns_host { DnsHost }
+import ./parts { Field, report }
 
 const short_lifetimes: List<Lifetime> = [60, 300, 900, 3600]
 
 pub view Destination(id: Int, move: Move, plan: Plan?) {
   <h2>"Where is it going?"</h2>
   <NewAddresses id={id} move={move}/>
-  <Say>"“Did you find those DNS settings inside your old hosting account?”"</Say>
-  <div class="segmented halves" role="group" aria-label="Where the DNS is">
-    for is_inside in [true, false] key is_inside {
-      <button
-        aria-pressed={move.is_dns_in_old_account == is_inside}
-        on.click={desk.answer(id, (edit it) => it.is_dns_in_old_account = is_inside)}
-      >
-        if is_inside { "Yes, in the old account" } else { "No, somewhere else" }
-      </button>
-    }
-  </div>
+  <DnsHost id={id} move={move}/>
   if plan is some(ready) {
     <Paces id={id} move={move}/>
     if ready.slots.any(slot => slot.step.edit?.before.answer == :nothing) {
@@ -81,7 +72,16 @@ view Paces(id: Int, move: Move) {
       </button>
     }
   </div>
-  <Field label="Shortened lifetime" hint="Choose one that the DNS provider allows.">
+  <Field
+    label="Shortened lifetime"
+    hint={
+      if move.moves_dns() {
+        "Choose one that both DNS providers allow."
+      } else {
+        "Choose one that the DNS provider allows."
+      }
+    }
+  >
     <select
       value={move.short_lifetime}
       on.change={desk.answer(id, (edit it) => it.short_lifetime = value)}

@@ -1,0 +1,111 @@
+import test_tabs { BrowserTab, css }
+import ../fixtures { hosted_zone, usual_lines }
+import ../visits { move_dns, open_written_plan, paste_zone, schedule_shown }
+
+with test_tabs
+
+const zone_lifetime = "Lifetime of the zone's NS lines"
+const registry_lifetime = "The registry's lifetime for them"
+const ds_lifetime = "Lifetime of the DS record"
+
+fn values(tab: BrowserTab, labels: [Text]) -> List<Text> { labels.map(label => tab.value(label)) }
+
+test "the DNS can move only from the old account, and the usual lifetimes are filled in" {
+  tab = paste_zone(usual_lines)
+  tab.click("New server")
+  expect not tab.is_visible("The DNS moves too")
+  move_dns(tab, ds_answer: none)
+  expect tab.count(css(".name-servers [aria-pressed=true]")) == 0
+  expect tab.texts(css(".blocked")) == ["The old name servers are still needed."]
+  tab.click("There's a DS record")
+  expect values(tab, ["Old name servers", zone_lifetime, registry_lifetime, ds_lifetime])
+    == ["", "1 day", "2 days", "1 day"]
+
+  tab.click("No, somewhere else")
+  expect tab.count(css(".name-servers")) == 0
+  expect not schedule_shown(tab).has("Change the name servers")
+}
+
+test "a paste fills in the old name servers, and the answers are saved and fixed by a tick" {
+  tab = paste_zone(hosted_zone.replace("86400", "1800"))
+  move_dns(tab, ds_answer: "There's a DS record")
+  for (label, typed) in [(registry_lifetime, "1h"), (ds_lifetime, "900"), (ds_lifetime, "soon")] {
+    tab.type(label, typed)
+    tab.press("enter")
+  }
+
+  tab.click("Plan")
+  tab.click("Remove the DS record at the registrar")
+  tab.click("New server")
+  tab.reload()
+  fields: List<Text> = [
+    "Old name servers",
+    "New name servers",
+    zone_lifetime,
+    registry_lifetime,
+    ds_lifetime,
+  ]
+  expect values(tab, fields) == [
+    "ns1.oldhost.test, ns2.oldhost.test", "ns1.newhost.test, ns2.newhost.test",
+    "30 minutes", "1 hour", "15 minutes",
+  ]
+  expect (fields + ["The DNS moves too", "There's no DS record"]).all(it => tab.is_disabled(it))
+}
+
+test "there's no plan while an answer is missing or wrong, and the page says which" {
+  (new_names, is_ds_answered, why) = each(
+    ("", true, "The new name servers are still needed."),
+    ("ns1.newhost.test, ns2", true, "The new name servers are still needed."),
+    ("ns1.newhost.test NS1.oldhost.test.", true, "ns1.oldhost.test is both an old and a new"),
+    ("ns1.newhost.test ns1.rosa.test", true, "ns1.rosa.test is under rosa.test"),
+    ("ns1.newhost.test", false, "whether the registrar has a DS record"),
+  )
+  tab = paste_zone(hosted_zone)
+  move_dns(tab, ds_answer: none)
+  tab.type("New name servers", new_names)
+  if is_ds_answered { tab.click("There's no DS record") }
+  tab.click("Plan")
+  expect tab.count(css(".verdict, .plan")) == 0 and tab.has_text(css(".blocked"), why)
+}
+
+test "until somebody says that the DNS moves, it keeps the account open" {
+  tab = paste_zone(hosted_zone)
+  tab.click("New server")
+  tab.click("Yes, in the old account")
+  tab.click("Plan")
+  expect tab.texts(css(".verdict h2, .retire b"))
+    == ["Keep it open: it holds the domain's DNS", "Mon, Mar 1, 2027 at 10:06 AM"]
+}
+
+// As the page saved that move before the DNS could move, with a step ticked at 9:00.
+const begun_move = `{"domain":"rosa.test","customer":"","services":[`
+  + `{"role":"website","name":"rosa.test","fate":"moving"},`
+  + `{"role":"www","name":"www.rosa.test","fate":"moving"},`
+  + `{"role":"mail","name":"rosa.test","fate":"moving"},`
+  + `{"role":"mail_apps","name":"mail.rosa.test","fate":"moving"}],"zone":{"records":[`
+  + `{"question":{"kind":"host","name":"rosa.test"},"answer":{"addresses":["192.0.2.10"]},"lifetime":3600},`
+  + `{"question":{"kind":"host","name":"www.rosa.test"},"answer":{"alias":"rosa.test"},"lifetime":3600},`
+  + `{"question":{"kind":"host","name":"mail.rosa.test"},"answer":{"addresses":["192.0.2.10"]},"lifetime":3600},`
+  + `{"question":{"kind":"mail","name":"rosa.test"},"answer":{"mail_hosts":[{"priority":10,"name":"mail.rosa.test"}]},"lifetime":3600}],`
+  + `"missing_lifetime":86400},"keeps_host":{},"new_addresses":["203.0.113.80"],"is_dns_in_old_account":true,`
+  + `"pace":"patient","short_lifetime":300,"spare_label":"mx","ticks":[1803891600]}`
+
+test "a move that was begun before the DNS could move keeps its tick, its steps and its times" {
+  tab = open_written_plan(begun_move, each(false, true))
+  expect schedule_shown(tab) == [
+    "Done Mon, Mar 1, 2027 at 9:00 AM",
+    "Shorten the lifetime of rosa.test",
+    "Now",
+    "Shorten the lifetime of mail.rosa.test",
+    "Get the new server ready",
+    "Mon, Mar 1, 2027 at 10:01 AM",
+    "Point rosa.test at the new server",
+    "Point mail.rosa.test at the new server",
+    "Mon, Mar 1, 2027 at 10:06 AM",
+    "Copy across whatever reached the old server late",
+    "Restore the lifetime of rosa.test",
+    "Restore the lifetime of mail.rosa.test",
+    "Turn off the website, incoming mail and the mail apps at the old host",
+  ]
+  expect tab.count(css(".finding")) == 0
+}
