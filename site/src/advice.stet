@@ -249,6 +249,14 @@ pub fn left_behind_in_brief(move: Move) -> Text? {
   "{things[0]}, {things[1]} and {things.size - 2} more"
 }
 
+// It follows the safe moment on the screen, in the note and in the customer's message.
+pub fn delay_by_dns(plan: Plan) -> Text? {
+  claim (result is none) == (plan.safe_time() == plan.overlap_end())
+
+  if not plan.is_delayed_by_dns() { return none }
+  "The name servers delay that moment, since other computers may go on asking the old ones for {spell_seconds(plan.move.name_servers.lifetime())} after they're changed."
+}
+
 pub data Wait { seconds: Int, reason: Text }
 
 // The wait between a step and the one before it, if there is one.

@@ -13,6 +13,7 @@ pub fn ticket_note(plan: Plan, zone: Str, when: fn(Instant) -> Text) -> Text {
   claim if not plan.closes_account { result.contains("DO NOT close the old account.") }
   claim every warning in advice.warnings(plan) { result.contains(warning) }
   claim if advice.not_followed_warning(plan.move) is some(warning) { result.contains(warning) }
+  claim if advice.delay_by_dns(plan) is some(delay) { result.contains(delay) }
   claim every slot in plan.slots { result.contains(advice.detail(plan, slot.step)) }
   claim every index in 0..plan.slots.size {
     if zone_file_at(plan.move, plan.slots, index) is some(file) { result.contains(file) }
@@ -28,8 +29,13 @@ pub fn ticket_note(plan: Plan, zone: Str, when: fn(Instant) -> Text) -> Text {
     } else {
       "DO NOT close the old account. It holds {advice.left_behind(move)}."
     },
-    "If a step is late, put off every later one by as much.",
   ]
+  if move.moves_dns() and not plan.closes_account {
+    lines.push("Earliest safe moment to turn off {mention_all(move.moving())} there: {when(plan.safe_time())}.")
+  }
+
+  if advice.delay_by_dns(plan) is some(delay) { lines.push(delay) }
+  lines.push("If a step is late, put off every later one by as much.")
   if advice.not_followed_warning(move) is some(warning) { lines.extend(["", warning]) }
   warnings = advice.warnings(plan)
   for index, warning in warnings {
@@ -72,6 +78,7 @@ fn joined(lines: [Text]) -> Text {
 
 pub fn customer_message(plan: Plan, zone: Str, when: fn(Instant) -> Text) -> Text {
   claim if not plan.closes_account { result.contains("Please keep your old account") }
+  claim if advice.delay_by_dns(plan) is some(delay) { result.contains(delay) }
 
   move = plan.move
   var paragraphs: List<Text> = [
@@ -84,6 +91,10 @@ pub fn customer_message(plan: Plan, zone: Str, when: fn(Instant) -> Text) -> Tex
     )
   }
 
+  if move.moves_dns() {
+    paragraphs.push("Before that, we'll move your DNS settings out of the old account, to new name servers. Until we're done, please don't change them in either place.")
+  }
+
   paragraphs.push(
     "Other computers remember the old address for a while, so for {spell_seconds(plan.overlap_seconds())} after the switch some people will still reach the old server. That's normal, and it's why both have to stay on."
   )
@@ -94,5 +105,10 @@ pub fn customer_message(plan: Plan, zone: Str, when: fn(Instant) -> Text) -> Tex
       "Please keep your old account, even after the move. It still holds {advice.left_behind(move)}."
     }
   )
+  if move.moves_dns() and not plan.closes_account {
+    paragraphs.push("Please don't turn off {mention_all(move.moving())} there before {when(plan.safe_time())}. That may get later, so wait until we confirm that it's safe.")
+  }
+
+  if advice.delay_by_dns(plan) is some(delay) { paragraphs.push(delay) }
   paragraphs.join("\n\n")
 }

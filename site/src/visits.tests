@@ -41,8 +41,8 @@ pub fn give_destination(tab: BrowserTab) {
 
 // Goes through the interview for rosa.test, and stops once this zone has been pasted. The website
 // moves, and the mail may too.
-pub fn paste_zone(zone: Str, moves_mail: Bool = true) -> BrowserTab {
-  tab = open_blank_tab()
+pub fn paste_zone(zone: Str, moves_mail: Bool = true, browser: Str = "tab") -> BrowserTab {
+  tab = open_blank_tab(browser: browser)
   tab.set_time_zone("UTC")
   tab.visit("/")
   tab.type("Domain", "rosa.test")
@@ -99,6 +99,11 @@ pub fn copy_of(tab: BrowserTab, paper: Str) -> Text {
   tab.click(paper)
   tab.click("Copy code")
   tab.copied() else ""
+}
+
+// The checklist's only code is the copy of the zone.
+pub fn zone_copied(tab: BrowserTab) -> List<Text> {
+  copy_of(tab, "Checklist").lines().map(line => "{line}")
 }
 
 pub const all_clear = "No cached record can send anyone there any more"

@@ -29,6 +29,7 @@ pub view Verdict(id: Int, plan: Plan) {
           <b>{clock.day_and_time(end)}</b> "."
         </p>
       }
+      if advice.delay_by_dns(plan) is some(delay) { <p class="delay">{delay}</p> }
       <p class="hint standing">{standing(plan)}</p>
     </div>
     <dl>

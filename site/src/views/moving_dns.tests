@@ -1,0 +1,237 @@
+// Whole moves of the DNS, from the paste to the last step.
+import test_tabs { BrowserTab, css, open_blank_tab, wait }
+import ../fixtures { hosted_zone }
+import ../visits {
+  all_clear, copy_of, last_step, move_dns, paste_zone, schedule_shown, zone_copied,
+}
+
+with test_tabs
+
+const copy_zone = "Copy the zone to the new DNS"
+const delegate = "Change the name servers"
+const ready = "Get the new server ready"
+const close = "Close the old account"
+const delay = "The name servers delay that moment"
+
+const shortening: List<Text> = [
+  "Shorten the lifetime of rosa.test",
+  "Shorten the lifetime of mail.rosa.test",
+]
+
+const switches: List<Text> = [
+  "Point rosa.test at the new server",
+  "Point mail.rosa.test at the new server",
+]
+
+const tidying: List<Text> = [
+  "Copy across whatever reached the old server late",
+  "Restore the lifetime of rosa.test",
+  "Restore the lifetime of mail.rosa.test",
+]
+
+const usual_copy: List<Text> = [
+  "rosa.test. 300 A 192.0.2.10",
+  "www.rosa.test. 3600 CNAME rosa.test.",
+  "mail.rosa.test. 300 A 192.0.2.10",
+  "rosa.test. 3600 MX 10 mail.rosa.test.",
+  `rosa.test. 3600 TXT "v=spf1 +a +mx ~all"`,
+]
+
+fn plan_of(zone: Str, moves_mail: Bool = true) -> BrowserTab {
+  tab = paste_zone(zone, moves_mail: moves_mail)
+  move_dns(tab)
+  tab.click("Plan")
+  tab
+}
+
+fn answer(tab: BrowserTab) -> Text { tab.texts(css(".verdict h2")).join("") }
+
+// The screen, the note and the customer's message.
+fn papers(tab: BrowserTab) -> List<Text> {
+  [tab.screen(), copy_of(tab, "Ticket note"), copy_of(tab, "For the customer")]
+}
+
+fn steps_made_at_both(tab: BrowserTab) -> List<Text> {
+  words = "at both the old and the new DNS, and tick it once both give the new answer"
+  (headlines, details) = (tab.texts(css(".headline")), tab.texts(css(".how .hint")))
+  headlines.filter(it => details[headlines.find(it) else 0].contains(words))
+}
+
+test "the zone is copied, the name servers are changed, and the account closes two days later" {
+  tab = plan_of(hosted_zone)
+  expect schedule_shown(tab)
+    == ["Now"]
+      + shortening
+      + [copy_zone, delegate, ready]
+      + ["Mon, Mar 1, 2027 at 10:01 AM"]
+      + switches
+      + ["Mon, Mar 1, 2027 at 10:06 AM"]
+      + tidying
+      + ["Wed, Mar 3, 2027 at 9:01 AM", close]
+  expect steps_made_at_both(tab) == switches + tidying[1..]
+  expect tab.texts(css(".verdict h2, .switch, .overlap"))
+    == ["Wed, Mar 3, 2027 at 9:01 AM", "Mon, Mar 1, 2027 at 10:01 AM", "for 5 minutes from then"]
+  expect tab.texts(css(".wait"))[1..] == [
+    "Wait 5 minutes for the old answers for what has moved to expire.",
+    "Wait 1 day 22 hours 55 minutes for caches to forget the old name servers.",
+  ]
+  expect last_step(tab) == "Take a last backup first. {all_clear}."
+  expect tab.count(css(".finding")) == 0
+  expect zone_copied(tab) == usual_copy
+
+  shown = papers(tab)
+  for text in shown {
+    expect text.contains("Wed, Mar 3, 2027 at 9:01 AM") and text.contains(delay)
+  }
+
+  note = shown[1]
+  expect note.contains("run from Mon, Mar 1, 2027 at 10:01 AM until Mon, Mar 1, 2027 at 10:06 AM.")
+  expect note.contains("close the old account: Wed, Mar 3, 2027 at 9:01 AM.")
+  expect note.contains("\n\n{usual_copy.join("\n")}\n\n")
+  expect note.contains("Compare the copy with the old zone")
+  expect note.contains("“No such record” mustn't be remembered longer there")
+  expect note.contains(
+    "Replace ns1.oldhost.test and ns2.oldhost.test by ns1.newhost.test and ns2.newhost.test, at the registrar and in the old zone's NS lines."
+  )
+
+  tab.click("New server")
+  expect tab.texts(css(".paces .until"))[0] == "until Mon, Mar 1, 2027 at 10:06 AM"
+}
+
+test "the zone's NS lines may outlast the registry's" {
+  expect answer(plan_of(hosted_zone.replace("86400", "259200"))) == "Thu, Mar 4, 2027 at 9:01 AM"
+}
+
+test "name servers that are forgotten before the overlap ends aren't said to delay anything" {
+  tab = paste_zone(hosted_zone.replace("86400", "1800"))
+  move_dns(tab)
+  tab.type("The registry's lifetime for them", "1 hour")
+  tab.click("Plan")
+  expect answer(tab) == "Mon, Mar 1, 2027 at 10:06 AM"
+  expect tab.texts(css(".wait"))[1..]
+    == ["Wait 5 minutes for the last answers that lead to the old server to expire."]
+  for text in papers(tab) {
+    expect text.contains("Mon, Mar 1, 2027 at 10:06 AM") and not text.contains("delay")
+  }
+}
+
+test "the last wait counts from the tick for the name servers, and nothing ends it sooner" {
+  set_time_limit(120s)
+  tab = plan_of(hosted_zone)
+  for step in shortening + [copy_zone] { tab.click(step) }
+  wait(6h)
+  for step in [delegate, ready] + switches { tab.click(step) }
+  wait(5m)
+  for step in tidying { tab.click(step) }
+  expect tab.has_text(css(".done:nth-child(4) .when"), "Done Mon, Mar 1, 2027 at 3:00 PM")
+  expect answer(tab) == "Wed, Mar 3, 2027 at 3:00 PM"
+
+  wait(47h + 54m)
+  expect tab.is_disabled(close)
+  expect tab.texts(css(".standing")) == ["The switch is made, with 1 minute to go."]
+  wait(1m)
+  tab.click(close)
+  expect tab.texts(css(".standing")) == ["Every step is done."]
+}
+
+test "a DS record is removed first and waited out, and a link gives the same plan and copy" {
+  tab = paste_zone(hosted_zone)
+  move_dns(tab, ds_answer: "There's a DS record")
+  steps: List<Text> = ["Now", "Remove the DS record at the registrar"]
+    + shortening
+    + [copy_zone]
+    + ["Tue, Mar 2, 2027 at 9:01 AM", delegate, ready]
+    + switches
+    + ["Tue, Mar 2, 2027 at 9:06 AM"]
+    + tidying
+    + ["Thu, Mar 4, 2027 at 9:01 AM", close]
+  expect schedule_shown(tab) == steps
+  expect tab.texts(css(".wait"))[0] == "Wait 1 day for caches to forget the DS record."
+  expect last_step(tab).contains("sign the domain again") and last_step(tab).contains(all_clear)
+
+  tab.click("Copy a link for a colleague")
+  (_, packed) = (tab.copied() else "").cut('#')
+  colleague = open_blank_tab(browser: "colleague")
+  colleague.set_time_zone("UTC")
+  colleague.visit("/#{packed else ""}")
+  expect schedule_shown(colleague) == steps and zone_copied(colleague) == usual_copy
+}
+
+test "mail that stays keeps the account open, and the website is turned off after the DNS's wait" {
+  zone = hosted_zone.replace("mail A 192.0.2.10", "mail CNAME @").replace("MX 10 mail", "MX 10 @")
+  tab = plan_of(zone, moves_mail: false)
+  reroute = "Point the MX record at a name that's staying"
+  expect schedule_shown(tab) == [
+    "Now",
+    shortening[0],
+    "Give mail.rosa.test an address of its own",
+    copy_zone,
+    delegate,
+    reroute,
+    ready,
+    "Mon, Mar 1, 2027 at 10:01 AM",
+    switches[0],
+    "Mon, Mar 1, 2027 at 10:06 AM",
+    tidying[0],
+    tidying[1],
+    "Wed, Mar 3, 2027 at 9:01 AM",
+    "Turn off the website at the old host",
+  ]
+  expect steps_made_at_both(tab) == [reroute, switches[0], tidying[1]]
+  expect tab.texts(css("ins code")).has("rosa.test 3600 MX 10 mail.rosa.test")
+  expect zone_copied(tab)[2..4]
+    == ["mail.rosa.test. 3600 A 192.0.2.10", "rosa.test. 3600 MX 10 rosa.test."]
+  expect tab.texts(css(".verdict h2, .retire b"))
+    == ["Keep it open: it holds incoming mail and the mail apps", "Wed, Mar 3, 2027 at 9:01 AM"]
+
+  shown = papers(tab)
+  for text in shown {
+    expect text.contains(delay) and not text.contains("the domain's DNS")
+  }
+
+  expect shown[1].contains("to turn off the website there: Wed, Mar 3, 2027 at 9:01 AM.")
+  expect shown[2].contains("don't turn off the website there before Wed, Mar 3, 2027 at 9:01 AM.")
+}
+
+const more_lines = """
+  k1._domainkey TXT ( "v=DKIM1; p=AbC"
+      "dEf" )
+  _sip._tcp SRV 0 5 5060 mail
+  @ CAA 0 issue "ca.test"
+  lab NS ns.other.test.
+  old A 192.0.2.10
+  @ SOA ns1.oldhost.test. root.oldhost.test. 1 1h 15m 1w 1d
+  cdn.other.test. A 198.51.100.25
+  """
+
+test "the copy has every line of the domain's, used or not, and can be pasted into a new move" {
+  tab = paste_zone("{hosted_zone}\n{more_lines}")
+  tab.click("old.rosa.test: Not used")
+  move_dns(tab)
+  tab.click("Plan")
+  copied = zone_copied(tab)
+  expect copied
+    == usual_copy[..4] + [
+      "old.rosa.test. 3600 A 192.0.2.10",
+      usual_copy[4],
+      `k1._domainkey.rosa.test. 3600 TXT "v=DKIM1; p=AbC" "dEf"`,
+      "_sip._tcp.rosa.test. 3600 SRV 0 5 5060 mail.rosa.test.",
+      `rosa.test. 3600 CAA 0 issue "ca.test"`,
+      "lab.rosa.test. 3600 NS ns.other.test.",
+    ]
+
+  again = paste_zone(copied.join("\n"), browser: "other")
+  again.click("old.rosa.test: Not used")
+  move_dns(again)
+  again.type("Old name servers", "ns1.oldhost.test")
+  again.click("Plan")
+  expect zone_copied(again) == copied
+}
+
+test "with no TXT line there's still a plan, and the screen and the note warn of SPF and DKIM" {
+  tab = plan_of(hosted_zone.replace(`@ TXT "v=spf1 +a +mx ~all"`, ""))
+  expect answer(tab) == "Wed, Mar 3, 2027 at 9:01 AM"
+  [warning] = tab.texts(css(".finding")) else panic("not one warning")
+  expect warning.contains("SPF and DKIM may be missing")
+  expect copy_of(tab, "Ticket note").lines().has(warning)
+}
