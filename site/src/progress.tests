@@ -1,7 +1,7 @@
 import ./diagram { diagram }
 import ./dns { Place, Question, Record, host }
-import ./drawn { Case, start }
-import ./fixtures { everything, move_of, shared_hosting }
+import ./drawn { Case, Minutes, start }
+import ./fixtures { everything, move_of, shared_hosting, with_dns }
 import ./letters
 import ./timeline
 
@@ -150,4 +150,22 @@ test "the closing step names just the records that still lead to the old server"
   expect closing.contains("No cached record") == left.is_empty()
   named = closing.replace(",", "").words().list().filter(word => word.ends_with(".test"))
   expect named.join(" ") == left.map(question => question.name).join(" ")
+}
+
+test "if the DNS moves, the chart has the end of the overlap, and nothing can close before the end" (
+  case: Case,
+  lifetime: Minutes,
+) {
+  var move = with_dns(case.move())
+  (move.name_servers.zone_lifetime, move.name_servers.registry_lifetime) = (0, lifetime * 300)
+  plan = plan_for(move, start) catch _ { return }
+  chart = timeline.planned(plan)
+  begins = chart.phases.map(phase => phase.from)
+  expect begins.has(plan.overlap_end())
+
+  changed = plan.slots.first_where(slot => slot.step.purpose == :delegate)?.at else 0
+  expect begins[chart.servers[2].bars[0].count] == changed + lifetime * 300
+  expect chart.servers[0].bars.all(
+    it => it.tone == :old_on or begins[it.first] == plan.slots.last()?.at
+  )
 }

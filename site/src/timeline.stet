@@ -20,6 +20,7 @@ pub table Tone | label: Str {
   stale_copies | "Old answer"
   old_on       | "Must stay on"
   closable     | "Can close"
+  unasked      | "No longer asked"
   new_on       | "Must be on"
 }
 
@@ -145,14 +146,16 @@ pub fn planned(plan: Plan) -> Timeline {
     none
   })
 
-  Timeline {
-    ..chart,
-    history: plan.history,
-    servers: [
-      Lane { label: "Old server", bars: bars_of(old_tones) },
-      Lane { label: "New server", bars: bars_of(new_tones) },
-    ],
+  var servers: List<Lane> = [
+    Lane { label: "Old server", bars: bars_of(old_tones) },
+    Lane { label: "New server", bars: bars_of(new_tones) },
+  ]
+  if plan.move.moves_dns() {
+    dns_tones: List<Tone?> = chart.phases.map(phase => some(if phase.from < plan.old_dns_until { Tone.old_on } else { Tone.unasked }))
+    servers.push(Lane { label: "Old name servers", bars: bars_of(dns_tones) })
   }
+
+  Timeline { ..chart, history: plan.history, servers }
 }
 
 // What the customer would do by herself: point things at the new server at once, and nothing else.
@@ -196,7 +199,10 @@ pub fn Timeline.story(self, move: Move, phase: Period) -> Text {
   }
 
   if tones.all(tone => tone == :new_server) {
-    return "Every lookup for what has moved ends at the new server."
+    has_moved = "Every lookup for what has moved ends at the new server."
+    is_old_dns_asked = @slots.any(it => it.step.purpose == :delegate and phase.from < it.takes_effect_at(move))
+    if not is_old_dns_asked { return has_moved }
+    return "{has_moved} Some computers may still ask the old name servers, so those have to stay on."
   }
 
   "Some computers have the new answer and some still have the old, so both servers have to run."

@@ -1,6 +1,8 @@
 import test_tabs { BrowserTab, css, wait }
 import ../dns
-import ../fixtures { a, everything, filtered_move, move_of, old_ip, only_website, shared_hosting }
+import ../fixtures {
+  a, everything, filtered_move, move_of, old_ip, only_website, shared_hosting, with_dns,
+}
 import ../visits { open_plan }
 
 with test_tabs
@@ -102,4 +104,26 @@ test "mail behind a kept filter reaches the new server from when the filter is t
   tab = open_plan(filtered_move(everything))
   expect tab.texts(css(".phases b")) == ["Before", "9:01 AM", "1:01 PM", "1:06 PM"]
   expect bars(tab, 3) == ["Old server 2 / span 2", "New server 4 / span 2"]
+}
+
+test "the old name servers stay on after the overlap, and nothing can close until they're forgotten" {
+  tab = open_plan(with_dns(move_of(everything, shared_hosting())))
+  expect tab.texts(css(".phases b")) == ["Before", "9:01 AM", "1:01 PM", "1:06 PM", "9:01 AM"]
+  expect tab.texts(css(".lane .name"))[5..] == ["Old server", "New server", "Old name servers"]
+  expect bars(tab, 1) == ["Old server 2 / span 2", "Either 4 / span 1", "New server 5 / span 2"]
+  expect bars(tab, 6) == ["Must stay on 2 / span 4", "Can close 6 / span 1"]
+  expect bars(tab, 8) == ["Must stay on 2 / span 4", "No longer asked 6 / span 1"]
+  tab.click("From Mon, Mar 1, 2027 at 1:06 PM, for 1 day 19 hours 55 minutes")
+  expect tab.has_text(css(".story"), "may still ask the old name servers")
+  tab.click("From Wed, Mar 3, 2027 at 9:01 AM on")
+  expect tab.texts(css(".story")) == ["Every lookup for what has moved ends at the new server."]
+}
+
+test "the old name servers may be forgotten before the switch" {
+  var move = with_dns(move_of(everything, shared_hosting()))
+  (move.name_servers.zone_lifetime, move.name_servers.registry_lifetime) = (1800, 3600)
+  tab = open_plan(move)
+  expect tab.texts(css(".phases b")) == ["Before", "9:01 AM", "10:01 AM", "1:01 PM", "1:06 PM"]
+  expect bars(tab, 6) == ["Must stay on 2 / span 4", "Can close 6 / span 1"]
+  expect bars(tab, 8) == ["Must stay on 2 / span 2", "No longer asked 4 / span 3"]
 }

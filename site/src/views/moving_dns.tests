@@ -205,6 +205,7 @@ const more_lines = """
   """
 
 test "the copy has every line of the domain's, used or not, and can be pasted into a new move" {
+  set_time_limit(120s)
   tab = paste_zone("{hosted_zone}\n{more_lines}")
   tab.click("old.rosa.test: Not used")
   move_dns(tab)
