@@ -1,7 +1,8 @@
 // Moves for tests to draw at random. They use a few names, so that those often point to each other.
 import ./dns { Answer, MailHost, Record, host, mail }
-import ./fixtures { cname, ip, move_of, mx, old_ip, other_ip }
+import ./fixtures { cname, ip, move_of, mx, old_ip, other_ip, with_dns }
 import ./move { Fate, Move, Pace }
+import ./zone_text
 
 // Every time in a Case is a whole number of minutes.
 pub type Minutes = Int where 0 <= it <= 9
@@ -127,5 +128,25 @@ pub fn OddCase.move(self) -> Move {
 
   move.zone.missing_lifetime = @missing_lifetime
   for index in 0..move.zone.records.size { move.zone.records[index].lifetime = @lifetimes[index] }
+  move
+}
+
+// The answers for moving the DNS too. The name servers' lifetimes may outlast the rest of a move.
+pub data DnsCase { lifetimes: [Seconds; 2], ds_lifetime: Seconds?, has_txt: Bool }
+
+pub fn DnsCase.added_to(self, plain: Move) -> Move {
+  var move = with_dns(plain)
+  edit answers = move.name_servers
+  (answers.zone_lifetime, answers.registry_lifetime) = (5 * @lifetimes[0], 5 * @lifetimes[1])
+  (answers.has_ds, answers.ds_lifetime) = (@ds_lifetime is not none, @ds_lifetime)
+  if @has_txt {
+    move.other_lines.push(zone_text.Line {
+      name: "a.test",
+      lifetime: 7,
+      kind: "TXT",
+      value: `"A  b"`,
+    })
+  }
+
   move
 }

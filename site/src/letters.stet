@@ -31,7 +31,9 @@ pub fn ticket_note(plan: Plan, zone: Str, when: fn(Instant) -> Text) -> Text {
     },
   ]
   if move.moves_dns() and not plan.closes_account {
-    lines.push("Earliest safe moment to turn off {mention_all(move.moving())} there: {when(plan.safe_time())}.")
+    lines.push(
+      "Earliest safe moment to turn off {mention_all(move.moving())} there: {when(plan.safe_time())}."
+    )
   }
 
   if advice.delay_by_dns(plan) is some(delay) { lines.push(delay) }
@@ -92,7 +94,9 @@ pub fn customer_message(plan: Plan, zone: Str, when: fn(Instant) -> Text) -> Tex
   }
 
   if move.moves_dns() {
-    paragraphs.push("Before that, we'll move your DNS settings out of the old account, to new name servers. Until we're done, please don't change them in either place.")
+    paragraphs.push(
+      "Before that, we'll move your DNS settings out of the old account, to new name servers. Until we're done, please don't change them in either place."
+    )
   }
 
   paragraphs.push(
@@ -106,7 +110,9 @@ pub fn customer_message(plan: Plan, zone: Str, when: fn(Instant) -> Text) -> Tex
     }
   )
   if move.moves_dns() and not plan.closes_account {
-    paragraphs.push("Please don't turn off {mention_all(move.moving())} there before {when(plan.safe_time())}. That may get later, so wait until we confirm that it's safe.")
+    paragraphs.push(
+      "Please don't turn off {mention_all(move.moving())} there before {when(plan.safe_time())}. That may get later, so wait until we confirm that it's safe."
+    )
   }
 
   if advice.delay_by_dns(plan) is some(delay) { paragraphs.push(delay) }

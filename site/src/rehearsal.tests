@@ -1,6 +1,6 @@
 // Rehearses drawn moves a second at a time. Staff work from the words of the ticket note, on a name
 // server and a cache that are written here, and that share no code with the rules.
-import ./drawn { Label, OddCase, Seconds, start }
+import ./drawn { DnsCase, Label, OddCase, Seconds, start }
 import ./dns { Zone }
 import ./fixtures { a, cname, everything, move_of, mx, new_ip, no_mx, old_ip, only_website }
 import ./letters
@@ -158,12 +158,52 @@ fn World.old_server(self, move: Move) -> List<Text> {
     .filter(server => not kept.has(server))
 }
 
+// The new name server, once the note has had staff fill it, and when they changed the registrar's
+// records.
+data NewDns { server: NameServer? = none, unsigned_at: Int? = none, changed_at: Int? = none }
+
+// Does what the first step with no tick says about the DNS. `old_dns` has taken that step already.
+fn NewDns.follow(edit self, note: Str, old_dns: NameServer, move: Move, now: Int) {
+  lines = note.lines()
+  first = lines.find_where(line => line.starts_with("[ ]")) else panic("no step is left")
+  (headline, detail, answers) =
+    (lines[first].cut_text(": ").1 else "", lines[first + 1], move.name_servers)
+  if headline.starts_with("Remove the DS record") {
+    @unsigned_at = now
+  } else if headline.starts_with("Copy the zone") {
+    file = lines[first + 3..]
+    copied = file[..file.find_where(line => line.is_empty()) else 0]
+    expect copied.all(line => not line.contains(".test ") and not line.ends_with(".test"))
+    @server = NameServer { ..old_dns, lines: copied.map(line => line.replace(".test.", ".test")) }
+  } else if headline == "Change the name servers" {
+    expect @server is not none
+    expect answers.has_ds == false or has_expired(@unsigned_at, answers.ds_lifetime, now)
+    @changed_at = now
+  } else if headline == "Close the old account" or headline.starts_with("Turn off") {
+    expect has_expired(@changed_at, answers.zone_lifetime, now)
+    expect has_expired(@changed_at, answers.registry_lifetime, now)
+    expect detail.contains("sign the domain again") == (@unsigned_at is not none)
+  }
+
+  // They give the same replies, so it makes no difference to a cache which one it asks.
+  if edit @server is some(server) {
+    if detail.contains("at both the old and the new DNS") { server.follow(note) }
+    own = old_dns.lines.filter(line => not line.starts_with("edge.b.test "))
+    expect server.lines.sorted() == (own + move.other_lines.map(line => line.spelled())).sorted()
+  }
+}
+
+// Whether nobody can hold what was last given out a second before `changed_at`.
+fn has_expired(changed_at: Int?, lifetime: Int?, now: Int) -> Bool {
+  changed_at is some(at) and lifetime is some(seconds) and now > at - 1 + seconds
+}
+
 // Ticks each step this long after it's allowed. Once the first is ticked, the hour for the switch
 // may be chosen again.
 fn rehearse(first_plan: Plan, delays: [Seconds], new_hour: Seconds?) {
   var plan = copy first_plan, move = copy first_plan.move
   untouched = world_for(move.zone, plan.slots)
-  var world = copy untouched
+  var world = copy untouched, new_dns = NewDns {}
   var first_new: Int? = none, last_old = start - 1
   var is_ready = false, is_off = false, sees_old = true
 
@@ -186,6 +226,7 @@ fn rehearse(first_plan: Plan, delays: [Seconds], new_hour: Seconds?) {
 
       note = letters.ticket_note(plan_for(move, now), "UTC", at => "{at}")
       world.server.follow(note)
+      if move.moves_dns() { new_dns.follow(note, world.server, move, now) }
       headline = note.lines().first_where(line => line.starts_with("[ ]")) else ""
       untold.retain(name => not headline.ends_with(": Tell {name} to deliver to the new server"))
       expect world.lines_naming(move, kept_hosts) == untouched.lines_naming(move, kept_hosts)
@@ -283,7 +324,10 @@ fn expect_true_words(plan: Plan, world: World, untouched: World) {
   }
 
   expect note.contains("No cached record") == (plan.closes_account and not is_any_left)
-  expect not (is_any_left and note.contains("the last answers that lead to the old server"))
+  is_delayed = plan.slots.last()?.allowed_at != plan.slots[plan.slots.size - 2].allowed_at
+  expect note.contains("The name servers delay") == is_delayed
+  expect not ((is_any_left or is_delayed)
+    and note.contains("the last answers that lead to the old server"))
 }
 
 // Each is as in "www.a.test" or "mail for a.test".
@@ -303,6 +347,20 @@ test "a move can be carried out from its note, however late its steps are" (
   new_hour: Seconds?,
 ) {
   plan = plan_for(case.move(), start) catch obstacle {
+    expect obstacle is :nothing_moves | :dead_end(_)
+    return
+  }
+
+  rehearse(plan, delays, new_hour)
+}
+
+test "so can one that moves the DNS, whichever name servers are asked" (
+  case: OddCase,
+  dns_case: DnsCase,
+  delays: [Seconds; 15],
+  new_hour: Seconds?,
+) {
+  plan = plan_for(dns_case.added_to(case.move()), start) catch obstacle {
     expect obstacle is :nothing_moves | :dead_end(_)
     return
   }

@@ -58,7 +58,13 @@ view Item(id: Int, plan: Plan, index: Size) {
         <p class="hint">{advice.detail(plan, slot.step)}</p>
         if slot.step.edit is some(change) { <Lines change={change}/> }
         if zone_file_at(plan.move, plan.slots, index) is some(file) {
-          <code_view.Code text={file} title="Zone file" language="text" line_numbers={false} wrap={true}/>
+          <code_view.Code
+            text={file}
+            title="Zone file"
+            language="text"
+            line_numbers={false}
+            wrap={true}
+          />
         }
       </div>
     </div>

@@ -3,7 +3,7 @@ import time
 import ../caches { Instant }
 import ../clock
 import ../dns
-import ../drawn { OddCase }
+import ../drawn { DnsCase, OddCase }
 import ../fixtures {
   a, cname, everything, move_of, mx, no_mx, old_ip, only_website, panel_zone, shared_hosting,
 }
@@ -431,9 +431,13 @@ test "the ticket note has every warning that the screen shows" {
   for warning in warnings { expect note.lines().has(warning) }
 }
 
-test "the screen and the note say the same of a drawn move" (case: OddCase, is_begun: Bool) {
+test "the screen and the note say the same of a drawn move" (
+  case: OddCase,
+  dns_case: DnsCase?,
+  is_begun: Bool,
+) {
   set_time_limit(120s)
-  var move = case.move()
+  var move = dns_case?.added_to(case.move()) else case.move()
   if is_begun {
     move.services.retain(service => service.fate != :unused)
     (move.keeps_host, move.ticks) = (Map(), [1_803_891_600])
@@ -443,7 +447,9 @@ test "the screen and the note say the same of a drawn move" (case: OddCase, is_b
   note = letters.ticket_note(plan, "UTC", at => "{at}").lines()
   tab = open_plan(move)
   expect answer(tab).starts_with("Keep it open") == note[3].starts_with("DO NOT close")
-  for (selector, opening) in [(".finding", "Not looked after"), (".wait", "Wait ")] {
+  expect tab.texts(css(".finding")).join("\n")
+    == note.filter(it => it.starts_with("Not looked after") or it.starts_with("No TXT")).join("\n")
+  for (selector, opening) in [(".delay", "The name servers delay"), (".wait", "Wait ")] {
     expect tab.texts(css(selector)).join("\n")
       == note.filter(it => it.starts_with(opening)).join("\n")
   }
