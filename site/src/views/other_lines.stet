@@ -23,11 +23,11 @@ fn row_for(line: Line) -> Row {
 
 pub view OtherLines(id: Int, move: Move) {
   live columns = [
-    data_table.column("name", "Name", sortable: false),
-    data_table.column("kind", "Type", sortable: false),
-    data_table.column("value", "Value", sortable: false, cell_class: "exact"),
-    data_table.column("lifetime", "Lifetime", sortable: false),
-    data_table.actions_column("Remove", width: 88),
+    data_table.column("name", "Name", sortable: false, width: 200, cell_class: "exact"),
+    data_table.column("kind", "Type", sortable: false, width: 72),
+    data_table.column("lifetime", "Lifetime", sortable: false, width: 96),
+    data_table.column("value", "Value", sortable: false, cell_class: "value"),
+    data_table.actions_column("Remove", width: 56),
   ]
   live rows = without_repeats(move.other_lines).map(row_for)
   live table = data_table.table(@rows, row => row.spelled, @columns, is_paged: false)
