@@ -227,7 +227,7 @@ main { display: grid; grid-template-columns: minmax(0, 1fr); gap: 1.5rem; paddin
 
 .listing { margin: 0; background: var(--background); border: 1px solid var(--line); border-radius: 12px }
 .other-lines td:is(.exact, .value) { white-space: pre-wrap; overflow-wrap: anywhere }
-.other-lines td.value { grid-column: 1 / -1 }
+.other-lines td.value { flex-basis: 100% }
 .row-buttons { display: flex; justify-content: end; button { margin: 0 } }
 .paste { width: 44rem; max-width: calc(100vw - 2rem); form { max-width: none } }
 

@@ -312,6 +312,11 @@ pub fn History.zone_after(self, count: Size) -> Zone {
     result.reply(question).answer == served(@zone, made, question, forever).answer
   }
 
+  claim every question: Question {
+    result.reply(question).answer == :nothing
+      or result.reply(question) == served(@zone, made, question, forever)
+  }
+
   var zone = copy @zone
   for change in @changes[..min(count, @changes.size)] { zone.put(change.record) }
   zone

@@ -1,10 +1,10 @@
 // The rules for moving the DNS out of the old account, which plan.stet holds each checklist to.
-import ./caches { Instant, forever, served }
-import ./dns { Question, Record }
+import ./caches { Change, Instant, forever, served }
+import ./dns { Question, Record, Zone }
 import ./lists { without_repeats }
 import ./move { Move }
 import ./schedule { Slot, changes_of, history_of }
-import ./zone_text { Line, lines }
+import ./zone_text { Line, all_lines, lines }
 
 // Whether the zone is copied at `copied`, and the name servers are changed by the next step. Any DS
 // record has been removed by the first step, and has left every cache by then. Each record change
@@ -110,8 +110,11 @@ pub fn zone_copy(move: Move, earlier: [Slot]) -> List<Line> {
 
   history = history_of(move, earlier)
   zone = history.zone_after(history.changes.size)
-  followed = zone.given().flat_map(question => lines(zone.reply(question)))
-  without_repeats((followed + move.other_lines).filter(line => move.owns(line.name)))
+  prove every question: Question {
+    lines(zone.reply(question)) == lines(left_by(move, earlier, question))
+  }
+
+  without_repeats((all_lines(zone) + move.other_lines).filter(line => move.owns(line.name)))
 }
 
 // The zone file that the step at `index` gives, if that's the one that copies the zone.
@@ -123,4 +126,54 @@ pub fn zone_file_at(move: Move, slots: [Slot], index: Size) -> Text? {
 
   if slots[index].step.purpose != :copy_zone { return none }
   zone_copy(move, slots[..index]).map(line => line.in_zone_file()).join("\n")
+}
+
+// What the new name servers give out at a moment, of the steps so far: what was copied, unless it
+// has since been changed there too.
+pub spec fn served_by_new_dns(move: Move, slots: [Slot], question: Question, at: Int) -> Record? {
+  latest = slots.last() else return none
+  earlier = slots[..slots.size - 1]
+  if latest.at <= at and latest.step.purpose == :copy_zone {
+    return left_by(move, earlier, question)
+  }
+
+  if latest.at <= at
+      and latest.step.is_at_both
+      and latest.step.edit is some(change)
+      and change.after.question == question {
+    return change.after
+  }
+
+  served_by_new_dns(move, earlier, question, at)
+}
+
+proof fn is_served_for_good(zone: Zone, changes: [Change], question: Question, at: Int) {
+  require every change in changes { change.at <= at }
+  claim served(zone, changes, question, at) == served(zone, changes, question, forever)
+
+  if changes.size > 0 {
+    is_served_for_good(zone, changes[..changes.size - 1], question, at)
+  }
+}
+
+// From the copy on, the old and the new name servers agree, once any `count` of steps is taken.
+pub proof fn both_agree(
+  move: Move,
+  slots: [Slot],
+  copied: Int,
+  count: Int,
+  question: Question,
+  at: Int,
+) {
+  decreases count
+  require hands_over_at(move, slots, copied) and copied < count <= slots.size
+  require every slot in slots[..copied + 1] { slot.at <= at }
+  claim served_by_new_dns(move, slots[..count], question, at)
+    == served(move.zone, changes_of(slots[..count]), question, at)
+
+  if count == copied + 1 {
+    is_served_for_good(move.zone, changes_of(slots[..copied]), question, at)
+  } else {
+    both_agree(move, slots, copied, count - 1, question, at)
+  }
 }

@@ -51,6 +51,10 @@ pub fn ticket_note(plan: Plan, zone: Str, when: fn(Instant) -> Text) -> Text {
       any line in lines { line.contains(advice.detail(plan, done.step)) }
     }
 
+    invariant every done in 0..index {
+      if zone_file_at(move, plan.slots, done) is some(file) { lines.has(file) }
+    }
+
     lines.push("")
     if advice.wait_before(plan, index) is some(wait) {
       lines.extend(["Wait {spell_seconds(wait.seconds)} {wait.reason}.", ""])

@@ -2,7 +2,10 @@
 import addr { Addr }
 import ./caches { History, Instant, forever, may_reach, may_visit, served }
 import ./dns { MailHost, Place, Question, Record, Zone, comes_to, max_hops, resolves }
-import ./dns_move { check_dns, is_old_dns_needed_until, may_ask_old_dns, treats_dns_well }
+import ./dns_move {
+  both_agree, served_by_new_dns, check_dns, is_old_dns_needed_until, may_ask_old_dns,
+  treats_dns_well,
+}
 import ./move {
   Move, Obstacle, Service, is_kept_host, is_not_followed, is_old_address, is_original,
   is_separate_host, is_settled,
@@ -249,6 +252,23 @@ pub proof fn nobody_asks_a_name_server_that_is_off(plan: Plan, slot: Slot, now: 
   require plan.slots.has(slot) and slot.step.purpose is :retire | :close_account
   require slot.at <= now < forever
   claim not may_ask_old_dns(plan.move, plan.slots, now)
+}
+
+// The rules above are about the old name servers' answers. From the copy on, and after each step,
+// the new ones give the same. Nobody is sent to them sooner, so the rules hold whichever is asked.
+pub proof fn either_dns_gives_the_same(
+  plan: Plan,
+  copied: Size,
+  count: Size,
+  question: Question,
+  at: Int,
+) {
+  require copied < count <= plan.slots.size
+  require plan.slots[copied].step.purpose == :copy_zone and plan.slots[copied].at <= at
+  claim served_by_new_dns(plan.move, plan.slots[..count], question, at)
+    == served(plan.move.zone, changes_of(plan.slots[..count]), question, at)
+
+  both_agree(plan.move, plan.slots, copied, count, question, at)
 }
 
 // Staff work from a step's lines. Each one that they're told to remove is being served, and when

@@ -1,6 +1,6 @@
 // Records as a zone file or a DNS panel has them, with a line for each value.
 import addr { Addr }
-import ./dns { Lifetime, Record }
+import ./dns { Lifetime, Question, Record, Zone }
 import ./lists { without_repeats }
 
 pub data Line { name: Text, lifetime: Lifetime, kind: Text, value: Text }
@@ -32,6 +32,15 @@ pub fn lines(record: Record) -> List<Line> {
     kind,
     value,
   })
+}
+
+// Every line that a name server with this zone gives out.
+pub fn all_lines(zone: Zone) -> List<Line> {
+  claim every line: Line {
+    result.has(line) == any question: Question { lines(zone.reply(question)).has(line) }
+  }
+
+  zone.given().flat_map(question => lines(zone.reply(question)))
 }
 
 // A record's types, as in "A + AAAA".
