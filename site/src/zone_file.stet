@@ -325,6 +325,22 @@ spec fn is_silent_on(answer: Answer, address: Addr) -> Bool {
 }
 
 pub fn Pasted.add_to(self, edit move: Move) {
+  // No paste makes the plan forget how long a copy may last, or an address that it's silent on.
+  claim every question: Question {
+    known_lifetime(old move.zone, question) <= known_lifetime(move.zone, question)
+  }
+
+  claim every question: Question {
+    every address: Addr {
+      if has_address(old move.zone, question, address)
+          and not has_address(move.zone, question, address) {
+        any record in @records {
+          record.question == question and not is_silent_on(record.answer, address)
+        }
+      }
+    }
+  }
+
   // Each of its other lines is kept, and a known one is lost only to a line of its name and type.
   claim every line: Line {
     move.other_lines.has(line)
@@ -337,7 +353,12 @@ pub fn Pasted.add_to(self, edit move: Move) {
   // Caches may still hold NS lines that had a longer lifetime.
   claim (old move.name_servers.zone_lifetime else 0) <= (move.name_servers.zone_lifetime else 0)
 
-  @add_records_to(edit move.zone)
+  for record in @records {
+    move.zone.put(updated(move.zone.get(record.question) else record, record))
+  }
+
+  if @missing_lifetime is some(lifetime) { move.zone.missing_lifetime = lifetime }
+
   move.other_lines.retain(
     line => @other_lines.all(it => it.name != line.name or it.kind != line.kind)
   )
@@ -348,27 +369,4 @@ pub fn Pasted.add_to(self, edit move: Move) {
   if @name_server_lifetime is some(lifetime) {
     known.zone_lifetime = max(known.zone_lifetime else 0, lifetime)
   }
-}
-
-fn Pasted.add_records_to(self, edit zone: Zone) {
-  // No paste makes the plan forget how long a copy may last, or an address that it's silent on.
-  claim every question: Question {
-    known_lifetime(old zone, question) <= known_lifetime(zone, question)
-  }
-
-  claim every question: Question {
-    every address: Addr {
-      if has_address(old zone, question, address) and not has_address(zone, question, address) {
-        any record in @records {
-          record.question == question and not is_silent_on(record.answer, address)
-        }
-      }
-    }
-  }
-
-  for record in @records {
-    zone.put(updated(zone.get(record.question) else record, record))
-  }
-
-  if @missing_lifetime is some(lifetime) { zone.missing_lifetime = lifetime }
 }
