@@ -27,7 +27,7 @@ Tick each step as you take it. Waits count from the ticks, so a late step moves 
 - A pasted lifetime of 1 is read as 5 minutes, on any line that's kept, and the page says so. A typed 1 is a second.
 - A name that's pointed to, with a dot but no final one, is under the domain if the same paste has a record for it there. So `eu.shop` can be eu.shop.example.com, while `mail.example.net` is somebody else's.
 - Only the domain's own SOA record says how long "no such record" is remembered. Without one that's a day, and the New server stage can change it.
-- The whole paste is refused if a line has two numbers before its type, an indented name is spelled like a type, or a parenthesis or a quote is left open. So it is if a line to be kept lacks a field, or has a semicolon right after text that isn't quoted, as in `TXT v=DMARC1; p=none`, which would lose the rest as a comment.
+- The whole paste is refused if a line has two numbers before its type, an indented name is spelled like a type, or a parenthesis or a quote is left open. So it is if a line to be kept lacks a field, has a name that can't be read, or has a semicolon right after text that isn't quoted, as in `TXT v=DMARC1; p=none`, which would lose the rest as a comment.
 
 ## Mail hosts
 
@@ -81,7 +81,7 @@ If the DNS is in the old account, staff can say that it moves too. Until they do
 
 The first three are stated against one model, at the top of `caches.stet`. Any computer may have asked at any earlier moment, it keeps each answer for the lifetime that came with it, and the records on one lookup's way may all be of different ages.
 
-`steps.stet` and `schedule.stet` propose a checklist, and `plan.stet` checks it. So rules 1 to 4 and 7 are checked on every call, including after each tick, and a checklist that fails isn't shown.
+`steps.stet` and `schedule.stet` propose a checklist, and `plan.stet` checks it. So rules 1 to 4, 7, 8 and 10 are checked on every call, including after each tick, and a checklist that fails isn't shown.
 
 ### Proved
 
@@ -89,37 +89,45 @@ The first three are stated against one model, at the top of `caches.stet`. Any c
 
 - A staying service resolves to exactly its original addresses after each step. At no moment can any mix of old and new answers send it to another address, or nowhere. That's rule 3.
 - A moving service always leads to its original addresses or to the new ones.
-- The overlap begins at the first second at which a lookup of a moving service can reach the new server, and ends at the first from which none can reach the old one. If a kept host is told sooner or later than that, it begins or ends then. It also lasts until no cached record can send moving mail to a replaced host, even one at a kept host's address. "Both servers must run" is from its beginning, rounded down to the minute, until the safe moment, which is its end rounded up.
+- The overlap begins at the first second at which a lookup of a moving service can reach the new server, and ends at the first from which none can reach the old one. If a kept host is told sooner or later than that, it begins or ends then. It also lasts until no cached record can send moving mail to a replaced host, even one at a kept host's address. "Both servers must run" is from its beginning, rounded down to the minute, until its end, rounded up.
 - The periods that those checks use are exactly the model's, in which a replaced record can be in use for the whole of its own lifetime, whatever replaced it. That's rule 2. The model is given each of the checklist's edits, in order, and no others.
 - There are no more ticks than steps. The steps are in the order of their times, and change only the domain's own names. The lines that a step removes are being served at that moment, and with the lines that it adds they give just the record that was checked.
 - "Get the new server ready" comes before the first switch, and no later than the overlap begins.
 - There's a step that copies what reached the old server late. The last step, and no other, closes the account or turns off what has moved. Neither the copying nor the last step comes before the overlap ends. That's rule 1.
-- The account is closed if, and only if, neither the DNS nor a staying service is in it. After that, no lookup of any service in use can reach the old server.
+- The account is closed if, and only if, no staying service is in it, and the DNS is elsewhere or moves. After that, no lookup of any service in use can reach the old server.
 - If no step is ticked, each of the domain's records that leads to the old server is on the list, or has a service in use passing through it. If it can still lead there after the overlap, it's on the list or a staying service still passes through it. The first step can't be ticked otherwise. That's rule 4.
 - If no step is ticked, no step takes a separate host's line from the MX record of moving mail, or changes its priority, unless somebody has said not to keep that host. That's rule 7. A kept host's lines are safe in a move with ticks too, and there's a switch for telling it of the new server.
+- If the DNS moves, its answers are all given, and no name server is both old and new, or under the domain. One step copies the zone, after those that shorten, create or give an alias its own address, and the next changes the name servers. A DS record is removed by the first step, at least its lifetime before that. Each record change after the copy is made at both. If the DNS doesn't move, there's none of this.
+- From the last step on, no cache can ask the old name servers, whether it had their names from the registry or from the zone. The safe moment is the later of that moment and the overlap's end, rounded up to the minute.
+- From the copy on, and after each step, the old and the new name servers give the same A, AAAA, CNAME and MX records. With the line above, that's rule 8, and it's why the rules hold whichever is asked, which is rule 10.
+
+**Of the copy,** for rule 9: it has exactly the domain's lines that the old name servers give out after the earlier steps, and the domain's other lines that were kept. The ticket note has its zone file. Reading those lines from a paste, and spelling them with final dots, are only tested.
 
 **Of ticks and answers:**
 
 - A step can be ticked only if the move has a plan, the step is the next one, and its waits are over. Such a step can be ticked from the first whole minute at which they're over, unless the clock has been set back to before the last tick. Counting from the ticks, the waits are these:
+  - The name servers are changed only once a DS record's lifetime has passed since its removal.
   - An MX record is pointed away from a moving name only once caches have forgotten that a created name didn't exist, and any wildcard's answer for it.
   - A switch waits for that too, and for the old answers of the names that were cut loose. In a move with a short overlap, it also waits for each shortened record's previous lifetime, and for the chosen hour.
   - The steps after the switches wait until no moving service can lead to the old server or to a replaced mail host, and each kept host has been told.
+  - The last step, and no other, also waits for the longer of the two name server lifetimes, from the change of name servers.
 - No change that the page makes to a saved move adds a tick in any other way. Nor does one alter the answers of a move that has a tick, apart from the hour for the switch in a move with a short overlap. No screen saves anything except by such a change, or by adding, deleting or restoring a whole move.
 
 **Of the words,** for rules 5 and 6:
 
-- The step that closes the account says "No cached record can send anyone there any more" if, and only if, no given record and no service in use can lead to the old server after the overlap, and there's no name that isn't followed. The same goes for the last wait's "the last answers that lead to the old server".
+- The step that closes the account says "No cached record can send anyone there any more" if, and only if, no given record and no service in use can lead to the old server after the overlap, and there's no name that isn't followed. The same goes for a wait's "the last answers that lead to the old server", except that it's never said if the name servers delay the safe moment.
 - That step's text has the name of each given record that still can.
 - Every name that isn't followed is found, and is named in a warning and in the last step.
 - The warnings have each separate host that was never asked about, and each name that's found not to be looked after. Finding those names is only tested.
 - The ticket note has each of those warnings, and each step's details. If the account has to stay open, both the note and the customer's message say so.
+- If the name servers delay the safe moment, both say that too. If the DNS moves with no TXT line, the warnings say so. A record change that's made at both says so, and if a DS record is removed, the last step says to sign the domain again.
 
-**Of pasting:** once a paste has been read, adding it shortens no known lifetime, and drops no address unless it has an alias or a line of the same type for that name.
+**Of pasting:** once a paste has been read, adding it shortens no known lifetime of an A, AAAA, CNAME or MX record, or of the domain's NS lines. It drops no address unless it has an alias or a line of the same type for that name. Each of its other lines is kept, and a known one is dropped only for a line of the same name and type.
 
 ### Where the proofs stop
 
 - They're about calls that return, and don't say that any move gets a plan.
-- They take as given what one record means, such as that mail falls back on the domain's address when there's no MX, and how it's written as lines. That's `Zone.reply`, `Record.leads_to`, `Record.mail_hosts`, `zone_text.lines`, `Move.owns`, `Move.service_for`, `Move.sends_mail_to`, `names_any`, `has_underscore_label`, `Move.wildcard_lifetime`, `Zone.through_wildcards`, `Purpose.ends_move` and the one-line methods of `Service`.
+- They take as given what one record means, such as that mail falls back on the domain's address when there's no MX, and how it's written as lines. That's `Zone.reply`, `Record.leads_to`, `Record.mail_hosts`, `zone_text.lines`, `Move.owns`, `Move.moves_dns`, `Move.service_for`, `Move.sends_mail_to`, `names_any`, `has_underscore_label`, `Move.wildcard_lifetime`, `Zone.through_wildcards`, `Purpose.ends_move` and the one-line methods of `Service`.
 - The model of caches has no wildcards. The wait for one is proved, but that it's enough is only tested. So are rules 4 and 5 for a name that leads to the old server only by way of a wildcard.
 - They don't cover which priority the new server gets, which host of staying mail is tried first, or that a step leaves alone a name that's not on the list and that no service passes through.
 - A link's ticks are taken as they come. Its checklist has to pass like any other, but its ticks aren't held to the waits. If it doesn't pass, they can be taken back one at a time.
@@ -127,7 +135,8 @@ The first three are stated against one model, at the top of `caches.stet`. Any c
 
 ### Only tested
 
-- That sound answers get a plan at all, and that it keeps its steps and still passes however late they are. `rehearsal.tests` carries out drawn moves a second at a time, from the lines in the ticket note, on a name server and a cache of its own. They have odd lifetimes, wildcards, kept hosts, late steps and a chosen hour.
+- That sound answers get a plan at all, and that it keeps its steps and still passes however late they are. `rehearsal.tests` carries out drawn moves a second at a time, from the lines in the ticket note, on a name server and a cache of its own. They have odd lifetimes, wildcards, kept hosts, late steps and a chosen hour. Where the DNS moves, a second name server is filled from the note's zone file, and compared with the first after each step.
+- That moving the DNS leaves the other steps as they were, and that pasting a copy gives the same lines again.
 - That the plan screen shows the same warnings, waits, details and lines as the note, which is the rest of rule 6. It's tried on drawn moves, and the warning of names that aren't followed on examples.
 - That the closing step names only what's left, and that no other words give an all clear, which is the rest of rule 5.
 - Which names no step looks after, that only unmarked names are asked about, and which of them are said to follow a moving name.
@@ -142,15 +151,21 @@ The first three are stated against one model, at the top of `caches.stet`. Any c
 - The page can't know where a name that isn't followed leads, so it only warns. It says nothing of one that has an underscore label, or that's marked as not used.
 - Nor can it know what a pasted lifetime of 1 means. One that's really a second has to be corrected by hand, and a 1 that was saved earlier stays a second.
 - An hour that was chosen for the switch is remembered under "Finish as early as possible". That can add a needless shortening step, and changes no time.
+- The DNS can't move by itself, nor to or from name servers under the domain. A signed domain goes unsigned from the first step until the last, and a subdomain's DS line isn't copied, so it has to be added again.
+- The copy has only what was given. A move that was saved before pastes kept other lines has none, until its zone is pasted again. Those lines can't be typed or corrected, and no step changes one, so an SPF line that has the old address is copied as it is.
+- A record's lines share one lifetime in the copy too, which is the longest that was given. A typed lifetime of 1 is copied as 1, and would be read as 5 minutes if that copy were pasted.
+- Text with no quotes is copied as it's written, where a zone file takes each word for a string of its own. A type that isn't named under Pasting, such as HTTPS, still stops a paste, and has to be copied by hand.
+- Moving the DNS adds no shortening step. So after the wait for a DS record, "Finish as early as possible" can end the overlap later than the other pace.
 - Only deleting a move has an Undo. A step that's unticked by mistake has to start its wait again.
-- It's meant for up to 100 moving names, whose plan screen takes about a second.
+- It's meant for up to 100 moving names, whose plan screen takes about a second, even with the DNS and 300 other lines.
 - A server's box on the map has room for four icons, or seven if it's wide, and counts the rest.
 
 ## What it takes for granted
 
 - The answers are right and complete. The page makes no lookups, so it knows only the records that it's given.
 - Caches keep to lifetimes, and a step is ticked only once the name servers give the new answer. The device's clock is right.
-- What moves goes to one new server, and the name servers stay the same. SRV records aren't followed, and nor are SPF, DKIM and other TXT records.
+- What moves goes to one new server. SRV records aren't followed, and nor are SPF, DKIM and other TXT records.
+- The name servers stay the same unless the DNS moves. Then the new ones serve the copy as it's given, remember "no such record" no longer than the old ones, and nobody else changes either zone meanwhile.
 - A kept host delivers to the new server from the moment that its step is ticked. The records don't show where it delivered before, so that server is known as the old one only if something else that's moving leads there.
 - A name's A and AAAA lines count as one record, with the longer lifetime.
 
@@ -158,7 +173,7 @@ The brief doesn't say what happens if the mail stays on the old server. The page
 
 ## The code
 
-It's all in site/src. The rules are in `dns`, `caches`, `move`, `steps`, `schedule`, `plan` and `progress`, in that order, and have no vars or views. Nor do `zone_text`, `advice` and `letters`, which have the words. `desk` and `clock` hold the state, and views/ has the screens.
+It's all in site/src. The rules are in `dns`, `caches`, `name_servers`, `move`, `steps`, `schedule`, `dns_move`, `plan` and `progress`, in that order, and have no vars or views. Nor do `zone_text`, `advice` and `letters`, which have the words. `desk` and `clock` hold the state, and views/ has the screens.
 
 It uses Stet's look, icons, data_table, code_view, dialog, tabs, toasts and tooltips. It leaves out three parts that might have fitted:
 

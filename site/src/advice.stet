@@ -92,7 +92,7 @@ pub fn detail(plan: Plan, step: Step) -> Text {
 
 // The waits count on how long a missing record is remembered, whichever DNS said so.
 fn copying(move: Move) -> Text {
-  "Compare the copy with the old zone, line by line, since it has only the records that were given here. “No such record” mustn't be remembered longer there than at the old DNS, and the waits allow {spell_seconds(move.zone.missing_lifetime)} for it."
+  "Load this zone file there. Compare the copy with the old zone, line by line, since it has only the records that were given here. “No such record” mustn't be remembered longer there than at the old DNS, and the waits allow {spell_seconds(move.zone.missing_lifetime)} for it."
 }
 
 fn delegating(move: Move) -> Text {
