@@ -16,7 +16,7 @@ Enter the customer's domain, or open one of the four examples.
 3. **New server.** Give its addresses, say where the DNS is and whether it moves too, and choose between a short overlap and an early finish.
 4. **Plan.** You get the earliest safe moment to close the old account, or the reason why it has to stay open, and a timed checklist with the lines to change. A chart steps through what caches may hold, with the plan and without it.
 
-Tick each step as you take it. Waits count from the ticks, so a late step moves the rest, and a step can't be ticked early. While any step is ticked, the answers are fixed. A time within two hours of a change of the clocks names its zone, as in 1:30:00 AM EST. The plan can be printed, or copied as a ticket note, a message to the customer or a link for a colleague. Moves are saved only in the browser, and a link holds a copy of one.
+Tick each step as you take it. Waits count from the ticks, so a late step moves the rest, and a step can't be ticked early. While any step is ticked, the answers are fixed, though the new server's addresses can be corrected until a switch is ticked. A time within two hours of a change of the clocks names its zone, as in 1:30:00 AM EST. The plan can be printed, or copied as a ticket note, a message to the customer or a link for a colleague. Moves are saved only in the browser, and a link holds a copy of one.
 
 ## Pasting
 
@@ -62,9 +62,19 @@ If the DNS is in the old account, staff can say that it moves too. Until they do
 - The New server stage then asks for the old and new name servers, the lifetime of the zone's NS lines (1 day unless given), the registry's lifetime for them (2 days), and whether the registrar has a DS record, with its lifetime (1 day). There's no plan while an answer is missing, a name server is both old and new, or an old or new one is under the domain.
 - The other steps keep their order and waits. If there's a DS record, the first step removes it, and the last says to sign the domain again.
 - After the steps that shorten, create or give an alias its own address, one copies the zone. The next changes the name servers, once the DS record's lifetime has passed, and later steps wait with it. Each record change after the copy is made at both the old and the new DNS.
-- The copy is a zone file, in that step and in the ticket note. It has each of the domain's given or created records, used or not, as the earlier steps left it, and the other lines that were pasted. If none is a TXT line, the plan screen and the note warn that SPF and DKIM may be missing.
+- The copy is a zone file, in that step and in the ticket note. The step numbers its records, and the numbers aren't copied. It has each of the domain's given or created records, used or not, as the earlier steps left it, and the other lines that were pasted. If none is a TXT line, the plan screen and the note warn that SPF and DKIM may be missing.
 - The last step also waits for the longer of the two name server lifetimes, from the change of name servers, whether it closes the account or turns things off. No other step waits for that, and no wait before it gives an all clear.
 - "Both servers must run" covers only the overlap. The *safe moment* is the end of the overlap, or of that wait if it's later. The screen, the note and the customer's message give it, and say if the name servers delay it. The chart shows how long the old name servers must stay on.
+
+## Correcting the new server's addresses
+
+While a move has ticks and no switch is ticked, the New server stage offers a correction, and the notice that the answers are fixed says so. Telling a kept mail host is a switch. If the switches' ticks are taken back, it's offered again.
+
+- The addresses are read as they were at first. Nothing is saved until staff confirm, and they can cancel, or correct them again later.
+- The ticks stay, with their times. If "Get the new server ready" is one of them, staff are reminded to test the server at the corrected addresses before they confirm.
+- A correction that's refused says why, and changes nothing. It's refused if there's no address, one can't be read, or something that's moving leads there today. So it is if another tab has changed the move, and this one hadn't shown that yet.
+- **It's also refused once a ticked step has put the addresses in the DNS.** That's "Create mx.example.com", in a move that gives the moving mail a new host. The record would keep the wrong address while the checklist showed the right one, and the switch would send mail there. The page says to remove the record, wait out its lifetime, and take back the ticks as far as that step. The ticks before it stay.
+- A link whose ticks give no plan is offered no correction, since nothing shows which steps they're for.
 
 ## The rules
 
@@ -78,6 +88,8 @@ If the DNS is in the old account, staff can say that it moves too. Until they do
 8. **While any cache may still ask the old name servers, they stay on, and after each step the old and new ones agree on every copied record.**
 9. **The copy loses and alters no record that it should hold.**
 10. **The other rules hold whichever name servers a computer asks.**
+11. **A correction keeps every tick and its time, and changes no other answer.** Nor does it change what a ticked step did.
+12. **No correction is accepted while a switch is ticked, even from another tab.**
 
 The first three are stated against one model, at the top of `caches.stet`. Any computer may have asked at any earlier moment, it keeps each answer for the lifetime that came with it, and the records on one lookup's way may all be of different ages.
 
