@@ -6,6 +6,7 @@ import ./name_servers { NameServers }
 
 pub const old_ip = "192.0.2.10"
 pub const new_ip = "203.0.113.80"
+pub const mistyped_ip = "203.0.113.99"
 pub const other_ip = "198.51.100.25"
 
 pub fn ip(text: Str) -> Addr { addr.parse(text) else panic("not an address") }

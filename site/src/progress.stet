@@ -1,8 +1,10 @@
 // Ticking off a plan's steps. Each tick is a fact that the rest of the plan is timed from.
+import addr { Addr }
 import ./caches { Instant, forever }
-import ./move { Move, is_settled }
+import ./move { Move, Obstacle, is_settled }
 import ./plan { Plan, plan_for }
 import ./schedule { Slot, has_waited, is_well_timed }
+import ./steps { Step }
 
 pub fn next_slot(plan: Plan) -> Slot? { plan.slots.get(plan.move.ticks.size) }
 
@@ -126,4 +128,28 @@ pub fn put_off_switch(edit move: Move, until: Instant?) {
   }
 
   if move.pace == :patient { move.switch_not_before = until }
+}
+
+// Why the new server's addresses can't be corrected.
+pub type Refusal =
+  | no_plan(Obstacle)
+  | switched
+  | published(Step)  // This step is ticked, and has put the earlier addresses in the DNS.
+
+// Gives a move that's under way other addresses for the new server, and keeps its ticks.
+pub fn correct_addresses(edit move: Move, addresses: List<Addr>, now: Instant) {
+  plan = plan_for(move, now) catch obstacle { fail Refusal.no_plan(obstacle) }
+  if has_begun_switch(plan) { fail Refusal.switched }
+
+  corrected = plan_for(Move { ..move, new_addresses: addresses }, now) catch obstacle {
+    fail Refusal.no_plan(obstacle)
+  }
+
+  // The rules are checked of the corrected checklist, so it has to say what was really done.
+  for index in 0..move.ticks.size {
+    taken = plan.slots[index].step
+    if corrected.slots[index].step != taken { fail Refusal.published(taken) }
+  }
+
+  move.new_addresses = addresses
 }

@@ -1,8 +1,12 @@
 import ./diagram { diagram }
 import ./dns { Place, Question, Record, host }
 import ./drawn { Case, Minutes, start }
-import ./fixtures { everything, move_of, shared_hosting, with_dns }
+import ./fixtures {
+  everything, filtered_move, ip, mistyped_ip, move_of, new_ip, old_ip, only_website, other_ip,
+  shared_hosting, with_dns,
+}
 import ./letters
+import ./steps { Purpose }
 import ./timeline
 
 test "steps are ticked in order, once each, and not before they're due" {
@@ -27,6 +31,61 @@ test "a wait that ends in the middle of a minute lasts until the next whole one"
   expect tick(edit move, 2, start + 14_461)
   expect not tick(edit move, 3, start + each(14_760, 14_819))
   expect tick(edit move, 3, start + 14_820)
+}
+
+// The move with a mistyped address, once the first step with this purpose has been ticked.
+fn mistyped_until(planned: Move, purpose: Purpose) -> Move {
+  var move = Move { ..planned, new_addresses: [ip(mistyped_ip)] }
+  while next_slot(plan_for(move, start)) is some(slot) {
+    expect tick(edit move, move.ticks.size, slot.at)
+    if slot.step.purpose == purpose { return move }
+  }
+
+  panic("no such step")
+}
+
+test "a correction changes only the addresses, until a switch is ticked" {
+  planned = move_of(each(everything, only_website), shared_hosting())
+  var move = mistyped_until(planned, :switch)
+  expect correct_addresses(edit move, [ip(new_ip)], start) fails Refusal.switched
+  expect move == mistyped_until(planned, :switch)
+
+  untick(edit move, move.ticks.size - 1)
+  correct_addresses(edit move, [ip(new_ip)], start)
+  expect move == Move { ..planned, ticks: mistyped_until(planned, :ready).ticks }
+}
+
+test "telling a kept mail host is a switch, and its address can't be the new server's" {
+  var move = mistyped_until(filtered_move([:staying, :staying, :moving, :staying]), :switch)
+  expect plan_for(move, start).slots[move.ticks.size - 1].step.kept_host == "in.b.test"
+  expect correct_addresses(edit move, [ip(new_ip)], start) fails Refusal.switched
+
+  untick(edit move, move.ticks.size - 1)
+  expect correct_addresses(edit move, [ip(other_ip)], start) fails Refusal.no_plan(_)
+  correct_addresses(edit move, [ip(new_ip)], start)
+}
+
+test "a correction needs an address, and none of them may be the old server's" {
+  was = mistyped_until(move_of(everything, shared_hosting()), :shorten)
+  var move = copy was
+  addresses: List<Addr> = each([], [ip(old_ip)], [ip(new_ip), ip(old_ip)])
+  expect correct_addresses(edit move, addresses, start) fails Refusal.no_plan(_)
+  expect move == was
+}
+
+test "a name that was created for the new server stops a correction, and one for the old doesn't" {
+  var replacing = filtered_move(everything)
+  replacing.keeps_host["in.b.test"] = false
+  var move = mistyped_until(replacing, :create)
+  addresses: List<Addr> = each([ip(new_ip)], [ip(mistyped_ip), ip("2001:db8::80")])
+  expect correct_addresses(edit move, addresses, start) fails Refusal.published(_)
+  expect move == mistyped_until(replacing, :create)
+  untick(edit move, move.ticks.size - 1)
+  correct_addresses(edit move, addresses, start)
+
+  move = mistyped_until(move_of([:moving, :moving, :staying, :unused], shared_hosting()), :create)
+  correct_addresses(edit move, addresses, start)
+  expect move.new_addresses == addresses
 }
 
 // The rest of this file carries out generated moves, with generated delays. Every time in them is
