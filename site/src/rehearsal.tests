@@ -2,11 +2,13 @@
 // server and a cache that are written here, and that share no code with the rules.
 import ./drawn { DnsCase, Label, OddCase, Seconds, start }
 import ./dns { Zone }
-import ./fixtures { a, cname, everything, move_of, mx, new_ip, no_mx, old_ip, only_website }
+import ./fixtures {
+  a, cname, everything, ip, mistyped_ip, move_of, mx, new_ip, no_mx, old_ip, only_website,
+}
 import ./letters
 import ./move { Fate, Move, Pace, Service }
 import ./plan { Plan, plan_for }
-import ./progress { has_begun_switch, next_slot, put_off_switch, tick }
+import ./progress { correct_addresses, has_begun_switch, next_slot, put_off_switch, tick }
 import ./schedule { Slot }
 import ./words
 import ./zone_text
@@ -199,9 +201,10 @@ fn has_expired(changed_at: Int?, lifetime: Int?, now: Int) -> Bool {
 }
 
 // Ticks each step this long after it's allowed. Once the first is ticked, the hour for the switch
-// may be chosen again.
-fn rehearse(first_plan: Plan, delays: [Seconds], new_hour: Seconds?) {
+// may be chosen again. The new server's address is wrong for the first `mistyped_steps`.
+fn rehearse(first_plan: Plan, delays: [Seconds], new_hour: Seconds?, mistyped_steps: Int = 0) {
   var plan = copy first_plan, move = copy first_plan.move
+  if mistyped_steps > 0 { move.new_addresses = [ip(mistyped_ip)] }
   untouched = world_for(move.zone, plan.slots)
   var world = copy untouched, new_dns = NewDns {}
   var first_new: Int? = none, last_old = start - 1
@@ -240,8 +243,21 @@ fn rehearse(first_plan: Plan, delays: [Seconds], new_hour: Seconds?) {
 
       expect tick(edit move, index, now)
       if index == 0 and new_hour is some(seconds) { put_off_switch(edit move, now + seconds) }
+      if index + 1 == mistyped_steps {
+        // A correction is too late only if the name server already gives out the wrong address.
+        is_published = world.server.lines.any(line => line.ends_with(mistyped_ip))
+        correct_addresses(edit move, [ip(new_ip)], now) catch _ {
+          expect is_published
+          return
+        }
+
+        expect not is_published
+      }
+
       plan = plan_for(move, now)
-      expect plan.slots.map(it => it.step) == first_plan.slots.map(it => it.step)
+      if index + 1 >= mistyped_steps {
+        expect plan.slots.map(it => it.step) == first_plan.slots.map(it => it.step)
+      }
 
       is_ready = is_ready or slot.step.purpose == :ready
       is_off = is_off or slot.step.purpose is :collect | :retire | :close_account
@@ -366,6 +382,22 @@ test "so can one that moves the DNS, whichever name servers are asked" (
   }
 
   rehearse(plan, delays, new_hour)
+}
+
+test "so can one whose address is corrected after any step before the switch" (
+  case: OddCase,
+  dns_case: DnsCase?,
+  delays: [Seconds; 15],
+  steps_left: u8,
+) {
+  move = dns_case?.added_to(case.move()) else case.move()
+  plan = plan_for(move, start) catch obstacle {
+    expect obstacle is :nothing_moves | :dead_end(_)
+    return
+  }
+
+  before = plan.slots.find_where(slot => slot.step.purpose == :switch) else panic("no switch")
+  rehearse(plan, delays, none, mistyped_steps: before - Int(steps_left) % before)
 }
 
 test "whatever an outside record that wasn't given says, the note names what it leaves behind" (
