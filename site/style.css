@@ -78,7 +78,7 @@ main { display: grid; grid-template-columns: minmax(0, 1fr); gap: 1.5rem; paddin
   &.harm { background: var(--harm-wash); svg { color: var(--harm) } }
 }
 
-.not-followed div { display: grid; gap: 0.3rem; justify-items: start }
+.not-followed div, .under-way > div { display: grid; gap: 0.3rem; justify-items: start }
 
 /* The first screen */
 
@@ -229,6 +229,7 @@ main { display: grid; grid-template-columns: minmax(0, 1fr); gap: 1.5rem; paddin
 .other-lines td:is(.exact, .value) { white-space: pre-wrap; overflow-wrap: anywhere }
 .other-lines td.value { flex-basis: 100% }
 .row-buttons { display: flex; justify-content: end; button { margin: 0 } }
+.correction { width: 32rem; max-width: calc(100vw - 2rem); overflow-wrap: anywhere; form { max-width: none } }
 .paste { width: 44rem; max-width: calc(100vw - 2rem); form { max-width: none } }
 
 /* The plan */

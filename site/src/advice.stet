@@ -3,6 +3,7 @@ import ./dns { Question }
 import ./entries { spell_seconds }
 import ./move { Move }
 import ./plan { Plan, deserves_all_clear }
+import ./progress { Refusal }
 import ./schedule { awaited, whole_minute }
 import ./steps { Edit, Step }
 import ./words { list_names, mention_all }
@@ -255,6 +256,17 @@ pub fn delay_by_dns(plan: Plan) -> Text? {
 
   if not plan.is_delayed_by_dns() { return none }
   "The name servers delay that moment, since other computers may go on asking the old ones for {spell_seconds(plan.move.name_servers.lifetime())} after they're changed."
+}
+
+// Why a correction of the new server's addresses isn't accepted, and what to do about it.
+pub fn explain_refusal(refusal: Refusal, move: Move) -> Text {
+  match refusal {
+    :no_plan(:already_there(service)) => "That address is where lookups for {words.mention(service)} end already, so it can't be the new server's."
+    :no_plan(obstacle) => words.explain(obstacle, move)
+    :switched => "A switch is ticked, so people may be sent to the earlier addresses already. They can't be corrected while it is."
+    :published(step) => "“{headline(move, step)}” is ticked, so that name leads to the earlier addresses, and mail would be sent there. First remove that record wherever it was added, wait {spell_seconds(step.edit?.after.lifetime else 0)} for caches to forget it, and take back that tick and any after it."
+    :changed_in_another_tab => "Another tab has just changed this move, so nothing was saved. Look it over, and confirm again."
+  }
 }
 
 pub data Wait { seconds: Int, reason: Text }

@@ -1,11 +1,12 @@
 // The moves that this browser has saved. Other files change them only through the functions here.
+import addr { Addr }
 import json { Json }
 import storage
 import widgets/toasts
 import ./caches { Instant }
 import ./clock
 import ./move { Move }
-import ./progress { has_no_early_tick, keeps_its_answers }
+import ./progress { Refusal, has_no_early_tick, keeps_its_answers }
 
 pub data Case { key id: Int, move: Move }
 
@@ -28,7 +29,7 @@ pub fn add(move: Move) -> Int {
 }
 
 // Another tab may have deleted the case, and then nothing happens.
-fn Saved.change(edit self, id: Int, make_change: pure fn(edit Move)) {
+fn Saved.change<E>(edit self, id: Int, make_change: pure fn(edit Move) fails E) {
   // This is proved of every change that the page makes, including one that's added later.
   claim @cases.size == old @cases.size
   claim every index, case in old @cases {
@@ -41,7 +42,7 @@ fn Saved.change(edit self, id: Int, make_change: pure fn(edit Move)) {
   if @cases.find_where(it => it.id == id) is some(index) { make_change(edit @cases[index].move) }
 }
 
-fn change(id: Int, make_change: pure fn(edit Move)) {
+fn change<E>(id: Int, make_change: pure fn(edit Move) fails E) {
   @store.change(saved => saved.change(id, make_change))
 }
 
@@ -60,6 +61,16 @@ pub fn set_ticked(id: Int, shown: Move, index: Size, is_ticked: Bool) {
     } else {
       progress.untick(edit move, index)
     }
+  })
+}
+
+// Staff confirm a correction of the move that's `shown`. If another tab has changed that, they may
+// have missed a reminder, or be undoing a colleague's correction.
+pub fn correct_addresses(id: Int, shown: Move, addresses: List<Addr>) {
+  now = clock.read()
+  change(id, (edit move) => {
+    if move != shown { fail Refusal.changed_in_another_tab }
+    progress.correct_addresses(edit move, addresses, now)
   })
 }
 

@@ -60,6 +60,10 @@ pub fn read_addresses(typed: Str) -> List<Addr> {
   without_repeats(addresses)
 }
 
+pub fn spell_addresses(addresses: [Addr]) -> Text {
+  addresses.map(address => "{address}").join(", ")
+}
+
 // Whole names, since a name server is seldom under the domain.
 pub fn read_name_servers(typed: Str) -> List<Text> {
   var names = List<Text>()

@@ -12,6 +12,10 @@ pub fn has_begun_switch(plan: Plan) -> Bool {
   plan.slots[..plan.move.ticks.size].any(slot => slot.step.purpose == :switch)
 }
 
+pub fn is_server_ready(plan: Plan) -> Bool {
+  plan.slots[..plan.move.ticks.size].any(slot => slot.step.purpose == :ready)
+}
+
 // Once every switch has been ticked, the end of the overlap can't get any later.
 pub fn has_switched(plan: Plan) -> Bool {
   claim every index, slot in plan.slots {
@@ -135,6 +139,7 @@ pub type Refusal =
   | no_plan(Obstacle)
   | switched
   | published(Step)  // This step is ticked, and has put the earlier addresses in the DNS.
+  | changed_in_another_tab
 
 // Gives a move that's under way other addresses for the new server, and keeps its ticks.
 pub fn correct_addresses(edit move: Move, addresses: List<Addr>, now: Instant) {

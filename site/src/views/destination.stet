@@ -12,7 +12,13 @@ const short_lifetimes: List<Lifetime> = [60, 300, 900, 3600]
 
 pub view Destination(id: Int, move: Move, plan: Plan?) {
   <h2>"Where is it going?"</h2>
-  <NewAddresses id={id} move={move}/>
+
+  // Once there's a tick nobody can type here, and the field starts again after each correction.
+  <NewAddresses
+    key={if move.ticks.is_empty() { none } else { some(move.new_addresses) }}
+    id={id}
+    move={move}
+  />
   <DnsHost id={id} move={move}/>
   if plan is some(ready) {
     <Paces id={id} move={move}/>
@@ -29,7 +35,7 @@ pub view Destination(id: Int, move: Move, plan: Plan?) {
 // What's saved always follows the field, so a half-typed address never leaves an older one in
 // force.
 view NewAddresses(id: Int, move: Move) {
-  var typed = move.new_addresses.map(address => "{address}").join(", ")
+  var typed = entries.spell_addresses(move.new_addresses)
 
   fn save() {
     addresses = entries.read_addresses(@typed) catch _ { [] }

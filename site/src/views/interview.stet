@@ -15,6 +15,7 @@ import ./plan_screen { PlanScreen }
 import ./records { RecordTable, Records }
 import ./route_map { RouteMap }
 import ./services { Services }
+import ./under_way { UnderWay }
 
 // `record` is the name of a missing record, if a link to its form has been followed.
 pub view Interview(id: Int, move: Move, stage: Stage, record: Text?) {
@@ -80,10 +81,7 @@ view Questions(id: Int, move: Move, stage: Stage, record: Text?, outcome: Outcom
   }
 
   if not move.ticks.is_empty() {
-    <p class="finding caution">
-      <Icon name={icons.lock}/>
-      "This move is under way, so its answers are fixed. To change one, untick the plan's steps."
-    </p>
+    <UnderWay id={id} move={move} stage={stage} plan={outcome.plan()}/>
   }
   <fieldset class="desk" disabled={not move.ticks.is_empty()}>
     <section class="sheet" tabindex="-1">
