@@ -58,13 +58,8 @@ view Item(id: Int, plan: Plan, index: Size) {
         <p class="hint">{advice.detail(plan, slot.step)}</p>
         if slot.step.edit is some(change) { <Lines change={change}/> }
         if zone_file_at(plan.move, plan.slots, index) is some(file) {
-          <code_view.Code
-            text={file}
-            title="Zone file"
-            language="text"
-            line_numbers={false}
-            wrap={true}
-          />
+          // Each record has a number, so the rest of a long one isn't taken for the next.
+          <code_view.Code text={file} title="Zone file" language="text" wrap={true}/>
         }
       </div>
     </div>

@@ -229,6 +229,19 @@ test "the copy has every line of the domain's, used or not, and can be pasted in
   expect zone_copied(again) == copied
 }
 
+test "each record of the zone file has one number, however it wraps, and the numbers aren't copied" {
+  set_time_limit(120s)
+  long_line = "k1._domainkey.rosa.test. 3600 TXT \"v=DKIM1; p={"AbC".repeat(60)}\""
+  tab = plan_of("{hosted_zone}\n{long_line}")
+  tab.resize(360, 740)
+  records = usual_copy + [long_line]
+  for index, record in records {
+    expect tab.texts(css(".how .has-numbers [data-line='{index + 1}']")) == [record]
+  }
+
+  expect zone_copied(tab) == records and not tab.overflows_horizontally(css("html"))
+}
+
 test "with no TXT line there's still a plan, and the screen and the note warn of SPF and DKIM" {
   tab = plan_of(hosted_zone.replace(`@ TXT "v=spf1 +a +mx ~all"`, ""))
   expect answer(tab) == "Wed, Mar 3, 2027 at 9:01 AM"
