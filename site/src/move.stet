@@ -269,6 +269,12 @@ pub fn Move.old_addresses(self) -> List<Addr> {
   reached.filter(address => not kept.has(address))
 }
 
+// Whether the new server has an address, and none that's the old server's.
+pub spec fn has_new_server(move: Move) -> Bool {
+  not move.new_addresses.is_empty()
+    and every address in move.new_addresses { not is_old_address(move, address) }
+}
+
 // The services that would be lost with the old account. The customer may believe that one is
 // elsewhere when its records lead to the old server.
 pub fn Move.left_in_old_account(self) -> List<Service> {
@@ -424,6 +430,8 @@ pub type Obstacle =
 
 // Fails with the first gap or contradiction in the answers, in the order of the interview.
 pub fn Move.check_answers(self) {
+  claim if succeeds { has_new_server(self) }
+
   if @moving().is_empty() { fail Obstacle.nothing_moves }
   for staying in @staying() {
     if @moving().first_where(it => it.question() == staying.question()) is some(moving) {
@@ -447,7 +455,12 @@ pub fn Move.check_answers(self) {
   }
 
   if @new_addresses.is_empty() { fail Obstacle.no_new_address }
-  for service in @moving() {
+  moving = @moving()
+  for index, service in moving {
+    invariant every done in moving[..index] {
+      every address in @new_addresses { not is_original(self, done, address) }
+    }
+
     if @zone.addresses(service.question()).any(address => @new_addresses.has(address)) {
       fail Obstacle.already_there(service)
     }

@@ -7,8 +7,8 @@ import ./dns_move {
   treats_dns_well,
 }
 import ./move {
-  Move, Obstacle, Service, is_kept_host, is_not_followed, is_old_address, is_original,
-  is_separate_host, is_settled,
+  Move, Obstacle, Service, has_new_server, is_kept_host, is_not_followed, is_old_address,
+  is_original, is_separate_host, is_settled,
 }
 import ./schedule {
   Slot, changes_of, history_of, is_well_timed, may_use_replaced_host, replaced_hosts_unused_at,
@@ -404,7 +404,7 @@ pub proof fn one_server_will_do_outside_the_overlap(plan: Plan, service: Service
 
 // The plan for a move, as it stands at `now`.
 pub fn plan_for(move: Move, now: Instant) -> Plan {
-  claim if succeeds { result.move == move }
+  claim if succeeds { result.move == move and has_new_server(move) }
   claim if succeeds {
     every index in 0..result.slots.size { is_well_timed(move, result.slots, index, now) }
   }

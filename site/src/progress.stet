@@ -1,7 +1,7 @@
 // Ticking off a plan's steps. Each tick is a fact that the rest of the plan is timed from.
 import addr { Addr }
 import ./caches { Instant, forever }
-import ./move { Move, Obstacle, is_settled }
+import ./move { Move, Obstacle, has_new_server, is_settled }
 import ./plan { Plan, plan_for }
 import ./schedule { Slot, has_waited, is_well_timed }
 import ./steps { Step }
@@ -57,10 +57,33 @@ pub spec fn has_no_early_tick(was: Move, changed: Move) -> Bool {
       and may_tick(was, now))
 }
 
-// Once a move is under way, only its ticks can change, and the hour for a patient switch.
+// Whether no switch is ticked, and each ticked step has the same lines and time in both plans.
+spec fn is_same_so_far(plan: Plan, corrected: Plan) -> Bool {
+  every index in 0..plan.move.ticks.size {
+    plan.slots[index].step.purpose != :switch
+      and corrected.slots.get(index) is some(slot)
+      and slot.step == plan.slots[index].step
+      and slot.at == plan.slots[index].at
+  }
+}
+
+// A correction changes only the new server's addresses, and leaves a plan that's the same so far.
+spec fn is_correction(was: Move, changed: Move, now: Instant) -> Bool {
+  opaque
+
+  changed == Move { ..was, new_addresses: changed.new_addresses }
+    and plan_for(was, now) returns plan
+    and plan_for(changed, now) returns corrected
+    and is_same_so_far(plan, corrected)
+}
+
+// Once a move is under way, only its ticks can change, and the hour for a patient switch. Or else
+// the change is a correction.
 pub spec fn keeps_its_answers(was: Move, changed: Move) -> Bool {
   hour = if was.pace == :patient { changed.switch_not_before } else { was.switch_not_before }
-  was.ticks.is_empty() or changed == Move { ..was, ticks: changed.ticks, switch_not_before: hour }
+  was.ticks.is_empty()
+    or changed == Move { ..was, ticks: changed.ticks, switch_not_before: hour }
+    or any now: Instant { is_correction(was, changed, now) }
 }
 
 proof fn is_due_once_it_has_waited(plan: Plan, now: Instant) {
@@ -143,6 +166,18 @@ pub type Refusal =
 
 // Gives a move that's under way other addresses for the new server, and keeps its ticks.
 pub fn correct_addresses(edit move: Move, addresses: List<Addr>, now: Instant) {
+  claim move == if fails { old move } else { Move { ..old move, new_addresses: addresses } }
+  claim if succeeds { is_correction(old move, move, now) }
+
+  // It's refused only if it has to be.
+  claim if plan_for(old move, now) returns plan
+      and plan_for(Move { ..old move, new_addresses: addresses }, now) returns corrected {
+    succeeds == is_same_so_far(plan, corrected)
+  }
+
+  // It never leaves a move with nowhere to go, or going to the server that's to be turned off.
+  claim if succeeds { has_new_server(move) }
+
   plan = plan_for(move, now) catch obstacle { fail Refusal.no_plan(obstacle) }
   if has_begun_switch(plan) { fail Refusal.switched }
 

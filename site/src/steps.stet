@@ -1,7 +1,7 @@
 // Chooses the steps of a move, and their order. This only proposes: plan.stet checks the result.
 import addr { Addr }
 import ./dns { Answer, Lifetime, MailHost, Question, Record, Zone, host }
-import ./move { Move, Obstacle, Service }
+import ./move { Move, Obstacle, Service, has_new_server }
 
 // The lifetime of a record that didn't exist before.
 const usual_lifetime = 3600
@@ -182,6 +182,8 @@ fn Draft.move_dns(edit self, move: Move) {
 }
 
 pub fn steps_for(move: Move) -> List<Step> {
+  claim if succeeds { has_new_server(move) }
+
   move.check_answers()
 
   var draft = Draft { zone: move.zone }

@@ -15,7 +15,7 @@ pub view Destination(id: Int, move: Move, plan: Plan?) {
 
   // Once there's a tick nobody can type here, and the field starts again after each correction.
   <NewAddresses
-    key={if move.ticks.is_empty() { none } else { some(move.new_addresses) }}
+    key={if move.ticks.is_empty() { "" } else { entries.spell_addresses(move.new_addresses) }}
     id={id}
     move={move}
   />
