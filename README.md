@@ -123,7 +123,9 @@ The first three are stated against one model, at the top of `caches.stet`. Any c
   - A switch waits for that too, and for the old answers of the names that were cut loose. In a move with a short overlap, it also waits for each shortened record's previous lifetime, and for the chosen hour.
   - The steps after the switches wait until no moving service can lead to the old server or to a replaced mail host, and each kept host has been told.
   - The last step, and no other, also waits for the longer of the two name server lifetimes, from the change of name servers.
-- No change that the page makes to a saved move adds a tick in any other way. Nor does one alter the answers of a move that has a tick, apart from the hour for the switch in a move with a short overlap. No screen saves anything except by such a change, or by adding, deleting or restoring a whole move.
+- No change that the page makes to a saved move adds a tick in any other way. Nor does one alter the answers of a move that has a tick, apart from the hour for the switch in a move with a short overlap, and a correction of the new server's addresses. No screen saves anything except by such a change, or by adding, deleting or restoring a whole move.
+- A correction changes only those addresses, and only if no switch is ticked in the move as it's saved. The corrected move has a plan, in which each ticked step has the same lines and the same time as before. That's rules 11 and 12.
+- A correction that's accepted gives just the addresses that were asked for. There's at least one, and none is the old server's. One that's refused changes nothing. If the move has a plan both with it and without, the rule refuses it only for a ticked switch, or a ticked step that would change.
 
 **Of the words,** for rules 5 and 6:
 
@@ -148,6 +150,8 @@ The first three are stated against one model, at the top of `caches.stet`. Any c
 ### Only tested
 
 - That sound answers get a plan at all, and that it keeps its steps and still passes however late they are. `rehearsal.tests` carries out drawn moves a second at a time, from the lines in the ticket note, on a name server and a cache of its own. They have odd lifetimes, wildcards, kept hosts, late steps and a chosen hour. Where the DNS moves, a second name server is filled from the note's zone file, and compared with the first after each step.
+- That a sound correction gets a plan, with the steps that the right address would have had from the start. Drawn moves are rehearsed with a wrong address that's corrected before the switch, and it's refused just when the name server already gives that address out. That the later steps keep their times is tried on examples.
+- When a correction is offered, the reminder to test the server, the reasons for a refusal, and that a tab which has missed a change saves no correction.
 - That moving the DNS leaves the other steps as they were, and that pasting a copy gives the same lines again.
 - That the plan screen shows the same warnings, waits, details and lines as the note, which is the rest of rule 6. It's tried on drawn moves, and the warning of names that aren't followed on examples.
 - That the closing step names only what's left, and that no other words give an all clear, which is the rest of rule 5.
@@ -168,6 +172,8 @@ The first three are stated against one model, at the top of `caches.stet`. Any c
 - A record's lines share one lifetime in the copy too, which is the longest that was given. A typed lifetime of 1 is copied as 1, and would be read as 5 minutes if that copy were pasted.
 - Text with no quotes is copied as it's written, where a zone file takes each word for a string of its own. A type that isn't named under Pasting, such as HTTPS, still stops a paste, and has to be copied by hand.
 - Moving the DNS adds no shortening step. So after the wait for a DS record, "Finish as early as possible" can end the overlap later than the other pace.
+- No step puts right a name that was created with the wrong address. Taking back its tick starts its wait again, and those of the steps after it, such as the change of name servers.
+- A correction doesn't reach a note or a link that was copied earlier, and the page says so. A colleague who opens the new link gets a second move beside the first.
 - Only deleting a move has an Undo. A step that's unticked by mistake has to start its wait again.
 - It's meant for up to 100 moving names, whose plan screen takes about a second, even with the DNS and 300 other lines.
 - A server's box on the map has room for four icons, or seven if it's wide, and counts the rest.
@@ -175,7 +181,7 @@ The first three are stated against one model, at the top of `caches.stet`. Any c
 ## What it takes for granted
 
 - The answers are right and complete. The page makes no lookups, so it knows only the records that it's given.
-- Caches keep to lifetimes, and a step is ticked only once the name servers give the new answer. The device's clock is right.
+- Caches keep to lifetimes, and a step is ticked only once the name servers give the new answer. A step whose tick is taken back wasn't taken, or has been undone. The device's clock is right.
 - What moves goes to one new server. SRV records aren't followed, and nor are SPF, DKIM and other TXT records.
 - The name servers stay the same unless the DNS moves. Then the new ones serve the copy as it's given, remember "no such record" no longer than the old ones, and nobody else changes either zone meanwhile.
 - A kept host delivers to the new server from the moment that its step is ticked. The records don't show where it delivered before, so that server is known as the old one only if something else that's moving leads there.
