@@ -97,23 +97,25 @@ The first three are stated against one model, at the top of `caches.stet`. Any c
 
 ### Proved
 
+Here a *record* is an A, AAAA, CNAME or MX record that was given or that a step creates. The *old server* is the addresses that the moving services lead to today, apart from those of a kept mail host. A *switch* is a step that points a name, or a kept host, at the new server.
+
 **Of every checklist that passes,** with its steps taken at its times:
 
 - A staying service resolves to exactly its original addresses after each step. At no moment can any mix of old and new answers send it to another address, or nowhere. That's rule 3.
 - A moving service always leads to its original addresses or to the new ones.
-- The overlap begins at the first second at which a lookup of a moving service can reach the new server, and ends at the first from which none can reach the old one. If a kept host is told sooner or later than that, it begins or ends then. It also lasts until no cached record can send moving mail to a replaced host, even one at a kept host's address. "Both servers must run" is from its beginning, rounded down to the minute, until its end, rounded up.
-- The periods that those checks use are exactly the model's, in which a replaced record can be in use for the whole of its own lifetime, whatever replaced it. That's rule 2. The model is given each of the checklist's edits, in order, and no others.
+- The *overlap* begins as soon as a moving service can lead to the new server, or a kept host is told of it. It ends as soon as no moving service can lead to the old server or to a replaced mail host, and each kept host has been told. "Both servers must run" gives that time, widened to whole minutes.
+- All of this allows for a record that a step replaces staying in caches for the whole of its old lifetime. That's rule 2, for the checklist's own changes.
 - There are no more ticks than steps. The steps are in the order of their times, and change only the domain's own names. The lines that a step removes are being served at that moment, and with the lines that it adds they give just the record that was checked.
 - "Get the new server ready" comes before the first switch, and no later than the overlap begins.
-- There's a step that copies what reached the old server late. The last step, and no other, closes the account or turns off what has moved. Neither the copying nor the last step comes before the overlap ends. That's rule 1.
+- There's a step that copies what reached the old server late. The last step, and no other, closes the account or turns off what has moved. Neither the copying nor the last step comes before the overlap ends. That's rule 1, for the moving services.
 - The account is closed if, and only if, no staying service is in it, and the DNS is elsewhere or moves. After that, no lookup of any service in use can reach the old server.
-- If no step is ticked, each of the domain's records that leads to the old server is on the list, or has a service in use passing through it. If it can still lead there after the overlap, it's on the list or a staying service still passes through it. The first step can't be ticked otherwise. That's rule 4.
+- A move can be begun only if each of the domain's names that leads to the old server is on the list of what's moving or staying, or a service in use passes through it. One that's left there after the overlap is on that list, or a staying service still passes through it. That's rule 4.
 - If no step is ticked, no step takes a separate host's line from the MX record of moving mail, or changes its priority, unless somebody has said not to keep that host. That's rule 7. A kept host's lines are safe in a move with ticks too, and there's a switch for telling it of the new server.
 - If the DNS moves, its answers are all given, and no name server is both old and new, or under the domain. One step copies the zone, after those that shorten, create or give an alias its own address, and the next changes the name servers. A DS record is removed by the first step, at least its lifetime before that. Each record change after the copy is made at both. If the DNS doesn't move, there's none of this.
-- From the last step on, no cache can ask the old name servers, whether it had their names from the registry or from the zone. The safe moment is the later of that moment and the overlap's end, rounded up to the minute.
-- From the copy on, and after each step, the old and the new name servers give the same A, AAAA, CNAME and MX records. With the line above, that's rule 8, and it's why the rules hold whichever is asked, which is rule 10.
+- If the DNS moves, the last step waits until no cache can hold the old name servers as the domain's own, whether it had them from the registry or from the zone. The safe moment is the end of that wait or of the overlap, whichever is later, rounded up to the minute. That's the first half of rule 8, apart from subdomains that have NS lines.
+- From the copy on, and after each step, the old and the new name servers give the same records. That's the second half, and it's why the rules hold whichever is asked, which is rule 10.
 
-**Of the copy,** for rule 9: it has exactly the domain's lines that the old name servers give out after the earlier steps, and the domain's other lines that were kept. The ticket note has its zone file. Reading those lines from a paste, and spelling them with final dots, are only tested.
+**Of the copy,** for rule 9: it has the domain's records as the earlier steps left them, the domain's other lines that were kept from a paste, and nothing else. The ticket note has its zone file. Reading those lines from a paste, and spelling them with final dots, are only tested.
 
 **Of ticks and answers:**
 
@@ -125,7 +127,8 @@ The first three are stated against one model, at the top of `caches.stet`. Any c
   - The last step, and no other, also waits for the longer of the two name server lifetimes, from the change of name servers.
 - No change that the page makes to a saved move adds a tick in any other way. Nor does one alter the answers of a move that has a tick, apart from the hour for the switch in a move with a short overlap, and a correction of the new server's addresses. No screen saves anything except by such a change, or by adding, deleting or restoring a whole move.
 - A correction changes only those addresses, and only if no switch is ticked in the move as it's saved. The corrected move has a plan, in which each ticked step has the same lines and the same time as before. That's rules 11 and 12.
-- A correction that's accepted gives just the addresses that were asked for. There's at least one, and none is the old server's. One that's refused changes nothing. If the move has a plan both with it and without, the rule refuses it only for a ticked switch, or a ticked step that would change.
+- A correction that's accepted saves just the addresses that were asked for. There's at least one, and none is the old server's. One that's refused changes nothing.
+- The rule refuses a correction only if a switch is ticked, a ticked step would change, or there's no plan before or after it. The page's own refusals, of an address that can't be read or in a tab that has missed a change, are only tested.
 
 **Of the words,** for rules 5 and 6:
 
@@ -133,14 +136,16 @@ The first three are stated against one model, at the top of `caches.stet`. Any c
 - That step's text has the name of each given record that still can.
 - Every name that isn't followed is found, and is named in a warning and in the last step.
 - The warnings have each separate host that was never asked about, and each name that's found not to be looked after. Finding those names is only tested.
-- The ticket note has each of those warnings, and each step's details. If the account has to stay open, both the note and the customer's message say so.
+- The ticket note has each of those warnings, and each step's explanation. Its times, and its lines to add and remove, are only tested. If the account has to stay open, both the note and the customer's message say so.
 - If the name servers delay the safe moment, both say that too. If the DNS moves with no TXT line, the warnings say so. A record change that's made at both says so, and if a DS record is removed, the last step says to sign the domain again.
 
-**Of pasting:** once a paste has been read, adding it shortens no known lifetime of an A, AAAA, CNAME or MX record, or of the domain's NS lines. It drops no address unless it has an alias or a line of the same type for that name. Each of its other lines is kept, and a known one is dropped only for a line of the same name and type.
+**Of pasting:** once a paste has been read, adding it shortens no known lifetime of an A, AAAA, CNAME or MX record, or of the domain's NS lines. That leaves out how long "no such record" is remembered, which a later paste does shorten (bug 2 in REVIEWS.md). A paste drops no address unless it has an alias or a line of the same type for that name. Each of its other lines is kept, and a known one is dropped only for a line of the same name and type.
 
 ### Where the proofs stop
 
-- They're about calls that return, and don't say that any move gets a plan.
+- They don't say that any move gets a plan, that its checklist is the quickest or shortens any lifetime, or that a switch adds every one of the new addresses.
+- **No lookup is followed through an NS, SRV or TXT line,** so the all clear says nothing of those. The account is closed with no warning even if a subdomain's NS lines name the old name servers, which breaks rules 5 and 8 (bug 1 in REVIEWS.md).
+- They take the records to have always been as they were last given. No wait allows for a value that was changed before the first step, even if an earlier paste showed the old one.
 - They take as given what one record means, such as that mail falls back on the domain's address when there's no MX, and how it's written as lines. That's `Zone.reply`, `Record.leads_to`, `Record.mail_hosts`, `zone_text.lines`, `Move.owns`, `Move.moves_dns`, `Move.service_for`, `Move.sends_mail_to`, `names_any`, `has_underscore_label`, `Move.wildcard_lifetime`, `Zone.through_wildcards`, `Purpose.ends_move` and the one-line methods of `Service`.
 - The model of caches has no wildcards. The wait for one is proved, but that it's enough is only tested. So are rules 4 and 5 for a name that leads to the old server only by way of a wildcard.
 - They don't cover which priority the new server gets, which host of staying mail is tried first, or that a step leaves alone a name that's not on the list and that no service passes through.
