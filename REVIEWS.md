@@ -62,3 +62,51 @@ These are told, or are only a nuisance:
 - **A link from before a correction opens as a second move,** and the list of moves doesn't show which has the right address.
 - **A null MX, as in `www MX 0 .`, stops a paste** with "Enter a name such as mail.rosa.test", so it can't get into the copy.
 - **Many staying aliases beside many moving names are slow.** With about 100 of each, the plan screen took 7 seconds and a tick 13. With 100 names in all, each took under 2.
+
+## January 9, 2027, of 865c298
+
+A second review, of what the one above left out. Its three bugs are still open, since no code has changed. In Chromium I tried zones as they arrive by mail or with another domain's lines, name servers under the domain, odd new addresses, printing to PDF, double clicks, refused entries, odd page addresses, storage cut short, three other languages, a chosen hour at a change of the clocks, a clock set back, and lifetimes of 0 and of the maximum. With 100 moving names ticked a minute apart, a tick took 0.3 seconds. With 1,000 other records, a paste took up to 3 seconds and a tick up to 1.3. I found no claim that's false.
+
+The date, the addresses and the usual zone are as above. Everything moves, unless a case says otherwise.
+
+### Bugs
+
+**4. A line that's indented with no-break spaces is given to the wrong name, and the account is closed with an all clear.**
+
+- *Input:* paste this, where each `·` is a no-break space (U+00A0), which is how a mail or a web page often keeps an indent.
+
+      $TTL 3600
+      @ IN MX 10 mail
+      @ IN A 192.0.2.10
+      ····IN AAAA 2001:db8::10
+      www IN CNAME @
+      mail IN A 192.0.2.10
+
+- *Right answer:* the AAAA line is rosa.test's and the switch removes it, as it does with plain spaces. Or else the paste is refused. The two pastes look the same, and between a line's words the page does read that character as a space.
+- *What it did:* it accepted the paste, and listed the line as a record of `in.rosa.test`. It asked nothing and gave no warning. No step removes rosa.test's AAAA line, so visitors on IPv6 go to the old server for good. It said to close the account at 10:06 AM, with "No cached record can send anyone there any more." That breaks rules 1 and 5.
+- *If the DNS moves too,* rule 9 is broken. With `····IN TXT "v=spf1 mx -all"` under the AAAA line, the copy has `in.rosa.test. 3600 TXT "v=spf1 mx -all"`. The domain loses its SPF line, and there's no warning about SPF.
+
+**5. A line that lacks a field is kept, and goes into the copy.** This one is small.
+
+- *Input:* the usual zone with `@ CAA 0 issue` and `_25._tcp.mail TLSA 3 1 1`, as when long lines are cut off. The DNS moves too.
+- *Right answer:* README.md says that the whole paste is refused "if a line to be kept lacks a field".
+- *What it did:* it accepted both, and the copy has `rosa.test. 3600 CAA 0 issue` and `_25._tcp.mail.rosa.test. 3600 TLSA 3 1 1`, which aren't valid records. It accepted `@ CAA 0` and `@ SSHFP 1` too.
+
+**6. The Records stage says that staying mail doesn't depend on the website, when it does by way of a wildcard.** This one is small too, since there's no plan.
+
+- *Input:* the mail stays, and the usual zone has `* CNAME @` in place of its line for mail. Answer "There's none" for mail.rosa.test, as the form says to.
+- *Right answer:* no such assurance. The mail is found through the website's address, which is the trap that SPEC.md describes.
+- *What it did:* it said, in green, "Nothing that's staying depends on a name that's moving." Under that, it rightly asked for mail.rosa.test to be given a record.
+
+### For the owner to decide
+
+I saw each of these, and the page warns of none.
+
+- **The domain's own name servers can be moved like any other name.** Take the usual zone with ns1.rosa.test and ns2.rosa.test as its name servers, both at 192.0.2.10. The page asks about them without saying what they are, and "All that remain: Moving" points both at the new server. With the mail and the DNS staying, the last step then turns them off at the old host. With the DNS said to be somewhere else, which those records contradict, the account closes at 10:06 AM with the all clear.
+- **"There's no DS record" is believed after a paste that has one.** With `@ DS …` and `@ DNSKEY …` pasted, the name servers are changed at 9:01 AM. If the paste is right, resolvers that check DNSSEC would refuse the whole domain.
+- **A new server with only an IPv6 address is accepted.** With `2001:db8::80`, the switches remove every A line and add none, so nobody with only IPv4 can reach the website or the mail. `127.0.0.1, 0.0.0.0` gets a plan too.
+- **Another domain's mail can follow the website.** With the mail staying and `bakery.test. MX 10 rosa.test.` pasted, the page says that nothing staying depends on a moving name, and the note never names bakery.test. An outside name is named only if it's left at the old server.
+- **Another domain's zone replaces this one's records.** Paste a zone that has bakery.test's SOA line, no `$ORIGIN`, and `www CNAME bakery.test.`, and that becomes the record of www.rosa.test. A line that has lost its indent, such as `IN AAAA 2001:db8::10`, goes to in.rosa.test. A name server would read both that way, but staff wouldn't mean it.
+- **The spare name can be one that's delegated.** With `mx NS ns.other.test.`, and an MX host that has to be replaced, the plan creates mx.rosa.test and sends the mail there. Lookups would go to that other name server. The step only says to check that the name isn't in use.
+- **Opening the same link again, after ticking, shows the move with no ticks.** It's saved as a second move, and nothing says that the first is under way. After two ticks at 9:00 AM, the link gave a safe moment of 10:36 AM at 9:30 AM.
+- **A printed checklist heads its first steps "Now",** with no time, though every later time counts from them.
