@@ -52,10 +52,14 @@ pub fn paste_zone(zone: Str, moves_mail: Bool = true, browser: Str = "tab") -> B
   tab.type(new_server_field, "203.0.113.80")
   tab.click("No, somewhere else")
   tab.click("Records")
-  tab.click("Paste a zone file")
-  tab.type("Zone file", zone)
-  tab.click("Add records")
+  paste_more(tab, zone)
   tab
+}
+
+pub fn paste_more(tab: BrowserTab, text: Str) {
+  tab.click("Paste a zone file")
+  tab.type("Zone file", text)
+  tab.click("Add records")
 }
 
 // Goes on from there to say that the DNS moves too. It stops at the New server stage.

@@ -1,7 +1,7 @@
 import test_tabs { BrowserTab, css, role }
 import ../fixtures { bare_lines, usual_lines }
 import ../visits {
-  address_field, alias_field, begin, give, give_shared_hosting, mail_field, paste_zone,
+  address_field, alias_field, begin, give, give_shared_hosting, mail_field, paste_more, paste_zone,
   schedule_shown,
 }
 
@@ -114,12 +114,6 @@ test "a pasted zone answers what it can, and the interview asks for the rest" {
   tab.click("Add records")
   expect rows(tab) == ["a.test A 192.0.2.10 1 minute", "www.a.test CNAME a.test 1 hour"]
   expect tab.texts(css("h2")) == ["Who takes mail for a.test?"]
-}
-
-fn paste_more(tab: BrowserTab, text: Str) {
-  tab.click("Paste a zone file")
-  tab.type("Zone file", text)
-  tab.click("Add records")
 }
 
 test "pasting what dig says of AAAA keeps the A line, so that the switch removes both" {
