@@ -34,6 +34,9 @@ pub data Move {
   customer: Text = "",
   services: List<Service>,
   zone: Zone = Zone {},
+  // Whether the zone's `missing_lifetime` is still the usual day, which nobody has pasted or typed.
+  // A saved move that doesn't say may have been given a day, so that counts as given.
+  is_missing_lifetime_assumed: Bool = false,
   // The domain's pasted lines that no lookup here follows, such as TXT. A name in a value is whole,
   // with its final dot.
   other_lines: List<Line> = [],
@@ -66,7 +69,13 @@ pub fn Move.new(domain: Str) -> Move {
       Service { role: :mail, name: domain, fate: :staying },
       Service { role: :mail_apps, name: "mail.{domain}", fate: :staying },
     ],
+    is_missing_lifetime_assumed: true,
   }
+}
+
+pub fn Move.give_missing_lifetime(edit self, lifetime: Lifetime) {
+  @zone.missing_lifetime = lifetime
+  @is_missing_lifetime_assumed = false
 }
 
 pub fn Move.moves_dns(self) -> Bool { @is_dns_in_old_account == true and @wants_dns_moved }

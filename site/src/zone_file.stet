@@ -324,6 +324,11 @@ spec fn is_silent_on(answer: Answer, address: Addr) -> Bool {
   answer is :addresses(given) and every other in given { (other is :v4(_)) != (address is :v4(_)) }
 }
 
+// How long "no such record" is remembered, if that has been pasted or typed.
+spec fn given_missing_lifetime(move: Move) -> Int? {
+  if move.is_missing_lifetime_assumed { none } else { move.zone.missing_lifetime }
+}
+
 pub fn Pasted.add_to(self, edit move: Move) {
   // No paste makes the plan forget how long a copy may last, or an address that it's silent on.
   claim every question: Question {
@@ -339,6 +344,14 @@ pub fn Pasted.add_to(self, edit move: Move) {
         }
       }
     }
+  }
+
+  // Nor how long "no such record" may be remembered. Only the day that's assumed can be lowered.
+  claim if given_missing_lifetime(old move) is some(earlier) {
+    given_missing_lifetime(move) == max(earlier, @missing_lifetime else 0)
+  } else {
+    (given_missing_lifetime(move) is none) == (@missing_lifetime is none)
+      and move.zone.missing_lifetime == (@missing_lifetime else old move.zone.missing_lifetime)
   }
 
   // Each of its other lines is kept, and a known one is lost only to a line of its name and type.
@@ -357,7 +370,7 @@ pub fn Pasted.add_to(self, edit move: Move) {
     move.zone.put(updated(move.zone.get(record.question) else record, record))
   }
 
-  if @missing_lifetime is some(lifetime) { move.zone.missing_lifetime = lifetime }
+  if @missing_lifetime is some(lifetime) { move.give_missing_lifetime(lifetime) }
 
   move.other_lines.retain(
     line => @other_lines.all(it => it.name != line.name or it.kind != line.kind)

@@ -112,7 +112,7 @@ view NewRecords(id: Int, move: Move, creates_name: Bool) {
 
   fn set_lifetime(typed: Str) {
     seconds = entries.read_lifetime(typed) catch found { return report(found.message) }
-    desk.answer(id, (edit it) => it.zone.missing_lifetime = seconds)
+    desk.answer(id, (edit it) => it.give_missing_lifetime(seconds))
   }
 
   if creates_name {
