@@ -26,7 +26,7 @@ Tick each step as you take it. Waits count from the ticks, so a late step moves 
 - The domain's own NS lines fill in the old name servers and their lifetime. SOA, DNSSEC's lines and such other lines of outside names aren't kept.
 - A pasted lifetime of 1 is read as 5 minutes, on any line that's kept, and the page says so. A typed 1 is a second.
 - A name that's pointed to, with a dot but no final one, is under the domain if the same paste has a record for it there. So `eu.shop` can be eu.shop.example.com, while `mail.example.net` is somebody else's.
-- Only the domain's own SOA record says how long "no such record" is remembered. Without one that's a day, and the New server stage can change it.
+- Only the domain's own SOA record says how long "no such record" is remembered. Until that's pasted or typed, a day is assumed, which a first SOA line can lower. After that no paste lowers it, though staff can type a lower value on the New server stage.
 - The whole paste is refused if a line has two numbers before its type, an indented name is spelled like a type, or a parenthesis or a quote is left open. So it is if a line to be kept lacks a field, has a name that can't be read, or has a semicolon right after text that isn't quoted, as in `TXT v=DMARC1; p=none`, which would lose the rest as a comment.
 
 ## Mail hosts
@@ -139,7 +139,7 @@ Here a *record* is an A, AAAA, CNAME or MX record that was given or that a step 
 - The ticket note has each of those warnings, and each step's explanation. Its times, and its lines to add and remove, are only tested. If the account has to stay open, both the note and the customer's message say so.
 - If the name servers delay the safe moment, both say that too. If the DNS moves with no TXT line, the warnings say so. A record change that's made at both says so, and if a DS record is removed, the last step says to sign the domain again.
 
-**Of pasting:** once a paste has been read, adding it shortens no known lifetime of an A, AAAA, CNAME or MX record, or of the domain's NS lines. That leaves out how long "no such record" is remembered, which a later paste does shorten (bug 2 in REVIEWS.md). A paste drops no address unless it has an alias or a line of the same type for that name. Each of its other lines is kept, and a known one is dropped only for a line of the same name and type.
+**Of pasting:** once a paste has been read, adding it shortens no known lifetime of an A, AAAA, CNAME or MX record, or of the domain's NS lines. Nor does it shorten how long "no such record" is remembered, once that has been given. That typing it counts as giving it is only tested. A paste drops no address unless it has an alias or a line of the same type for that name. Each of its other lines is kept, and a known one is dropped only for a line of the same name and type.
 
 ### Where the proofs stop
 
@@ -171,6 +171,7 @@ Here a *record* is an A, AAAA, CNAME or MX record that was given or that a step 
 - A wildcard stands in for no name that a service needs. If staff enter the wildcard's answer as that name's own record, the plan passes, and the service follows the wildcard.
 - The page can't know where a name that isn't followed leads, so it only warns. It says nothing of one that has an underscore label, or that's marked as not used.
 - Nor can it know what a pasted lifetime of 1 means. One that's really a second has to be corrected by hand, and a 1 that was saved earlier stays a second.
+- A move or link that doesn't say whether its lifetime for "no such record" was assumed, as older ones don't, is taken to have been given it. So only typing lowers that. Leaving the field at "1 day" doesn't count as typing it.
 - An hour that was chosen for the switch is remembered under "Finish as early as possible". That can add a needless shortening step, and changes no time.
 - The DNS can't move by itself, nor to or from name servers under the domain. A signed domain goes unsigned from the first step until the last, and a subdomain's DS line isn't copied, so it has to be added again.
 - The copy has only what was given. A move that was saved before pastes kept other lines has none, until its zone is pasted again. Those lines can't be typed or corrected, and no step changes one, so an SPF line that has the old address is copied as it is.

@@ -370,7 +370,10 @@ pub fn Pasted.add_to(self, edit move: Move) {
     move.zone.put(updated(move.zone.get(record.question) else record, record))
   }
 
-  if @missing_lifetime is some(lifetime) { move.give_missing_lifetime(lifetime) }
+  if @missing_lifetime is some(lifetime) {
+    earlier = if move.is_missing_lifetime_assumed { 0 } else { move.zone.missing_lifetime }
+    move.give_missing_lifetime(max(earlier, lifetime))
+  }
 
   move.other_lines.retain(
     line => @other_lines.all(it => it.name != line.name or it.kind != line.kind)

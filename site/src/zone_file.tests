@@ -1,3 +1,4 @@
+import json
 import ./fixtures { a, cname, ip, mx, old_ip, other_ip }
 import ./zone_text
 
@@ -133,6 +134,13 @@ test "only the domain's own SOA records say how long a missing name is remembere
   lines = given.map(((owner, seconds)) => "{owner.written} 60 SOA a. b. 1 2 3 4 {seconds}\n")
   expect read(lines.join("") + "@ 60 A 192.0.2.10", "a.test").missing_lifetime
     == given.filter(it => it.0 == :apex).map(it => it.1).max()
+}
+
+test "a move that doesn't say whether its day was assumed keeps that day" {
+  saved = `{"domain":"a.test","services":[],"zone":{"records":[],"missing_lifetime":86400}}`
+  var move = json.decode<Move>(saved)
+  read("@ 60 SOA a. b. 1 2 3 4 300\n@ 60 A 192.0.2.10", "a.test").add_to(edit move)
+  expect move.zone.missing_lifetime == 86_400
 }
 
 // 1 is among these, and so are lifetimes on both sides of 5 minutes.

@@ -28,7 +28,7 @@ pub view PasteDialog(id: Int, domain: Str, on.add: Bool, on.close) {
         "What dig prints will do too, if you asked the domain's own name server. These lines replace the known ones of their name and type, and the interview then asks for whatever is missing."
       </p>
       <p class="hint">
-        "A longer lifetime that's known already for an address, alias, MX or the domain's NS is kept. If one was lowered lately, correct its record to the longer one afterwards."
+        "A longer lifetime that's known already for an address, alias, MX, the domain's NS or “no such record” is kept. If one was lowered lately, correct its record to the longer one afterwards."
       </p>
       <code_view.CodeField
         aria-label="Zone file"
