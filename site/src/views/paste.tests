@@ -1,7 +1,7 @@
 // What a paste does to the plan and to the copy of the zone.
-import test_tabs { BrowserTab, css }
-import ../fixtures { bare_lines }
-import ../visits { paste_more, paste_zone }
+import test_tabs { BrowserTab, css, role }
+import ../fixtures { bare_lines, hosted_zone }
+import ../visits { copy_of, move_dns, paste_more, paste_zone, zone_copied }
 
 with test_tabs
 
@@ -61,4 +61,56 @@ test "a first SOA line doesn't shorten what was typed, even if that's a day" {
   expect switch_time(tab) == switch
   paste_later(tab, with_soa(300))
   expect switch_time(tab) == switch
+}
+
+fn indented_by(indent: Str) -> Text {
+  """
+    $TTL 3600
+    @ NS ns1.oldhost.test.
+    @ IN MX 10 mail
+    @ IN A 192.0.2.10
+    {indent}IN AAAA 2001:db8::10
+    {indent}IN TXT "v=spf1 mx -all"
+    www IN CNAME @
+    mail IN A 192.0.2.10
+    """
+}
+
+fn copy_if_dns_moves(tab: BrowserTab) -> List<Text> {
+  move_dns(tab)
+  tab.click("Plan")
+  zone_copied(tab)
+}
+
+test "a line that's indented with no-break spaces belongs to the name above it" {
+  set_time_limit(120s)
+  tab = paste_zone(indented_by("\u{a0}".repeat(4)))
+  expect switch_time(tab) == monday
+  expect tab.texts(css("del code")).has("rosa.test 300 AAAA 2001:db8::10")
+
+  plain = paste_zone(indented_by("    "), browser: "plain")
+  plain.click("Plan")
+  expect copy_of(tab, "Ticket note") == copy_of(plain, "Ticket note")
+  expect copy_if_dns_moves(tab) == [
+    "rosa.test. 3600 MX 10 mail.rosa.test.",
+    "rosa.test. 300 A 192.0.2.10",
+    "rosa.test. 300 AAAA 2001:db8::10",
+    "www.rosa.test. 3600 CNAME rosa.test.",
+    "mail.rosa.test. 300 A 192.0.2.10",
+    `rosa.test. 3600 TXT "v=spf1 mx -all"`,
+  ]
+}
+
+test "a line that may have lost its indent is refused, and nothing is added" {
+  tab = paste_zone(indented_by(""))
+  expect tab.texts(role(:alert)) == [
+    "Line 5: It begins with IN, so it may have lost its indent. Indent it, or give its name in full.",
+  ]
+  tab.click("Cancel")
+  expect tab.is_visible("The records will be listed here.") and tab.count(css(".other-lines")) == 0
+}
+
+test "a name can still be called in" {
+  tab = paste_zone("{hosted_zone}\n{each("in IN", "in.rosa.test.")} A 198.51.100.7")
+  expect tab.texts(css(".listing tbody tr")).has("in.rosa.test A 198.51.100.7 1 hour")
 }
