@@ -119,6 +119,49 @@ test "whatever a line's name, layout and neighbors, it's kept as it is or the pa
     == ["a.test 60 A 192.0.2.10", "{name}.a.test 600 {value.written}"]
 }
 
+// All that Unicode calls a space, apart from the one that ends a line.
+const spaces: List<Text> = List
+  .filled_by(0x3001, code => Char.of(u32(code)) else 'x')
+  .filter(letter => letter.is_space() and letter != '\n')
+  .map(letter => "{letter}")
+
+// What may come after a line's name.
+table Rest | written: Str {
+  v4       | "A 192.0.2.11"
+  v6       | "IN AAAA 2001:db8::1"
+  mail     | "in 60 mx 10 a.test."
+  text     | `60 IN TXT "x"`
+  issuer   | `In Caa 0 issue "ca.test"`
+  child    | "IN NS ns.b.test."
+  key      | "IN DNSKEY 257 3 13 AB"
+}
+
+test "a zone reads the same whichever spaces indent its lines and part their words" (
+  lines: List<(Owner?, Rest, u8, u8)>,
+) {
+  var plain = "$TTL 600\n@ A 192.0.2.10", odd = "$TTL 600\n@ A 192.0.2.10"
+  for (owner, rest, first, later) in lines {
+    name = owner?.written else ""
+    (indent, gap) = (spaces[first % spaces.size], spaces[later % spaces.size])
+    plain.add("\n{name} {rest.written}")
+    odd.add("\n{name}{indent}{gap}{rest.written.replace(" ", gap)}")
+  }
+
+  expect read(odd, "a.test") == read(plain, "a.test")
+}
+
+test "a line of IN and any type is refused if it loses its indent, wherever it is" {
+  (class, before) = (each("IN", "in"), each("", "www A 192.0.2.10\n", "$ORIGIN eu\n"))
+  kind = each(followed_kinds + kept_kinds + skipped_kinds)
+  value = each("192.0.2.10", "10 b.test.", "b.test.")
+  _ = read("$TTL 60\n{before}{class} {kind.upper_ascii()} {value}", "a.test") catch mistake {
+    expect mistake.message.contains("Indent it")
+    return
+  }
+
+  expect false
+}
+
 test "a name means the same where it's pointed to as where it has its own line" {
   target = each(Owner.all.filter(owner => not owner.written.starts_with("*")))
   kind = each("CNAME", "MX 10")
