@@ -25,6 +25,7 @@ Tick each step as you take it. Waits count from the ticks, so a late step moves 
 - The domain's other lines are kept for the copy of the zone, even if the paste has nothing else. Those are TXT, SPF, SRV, CAA, PTR, NAPTR, SSHFP, TLSA, HINFO, LOC and a subdomain's NS. Each keeps its own lifetime and its text as written, and a name that it points to is made whole. One with no lifetime and no `$TTL` takes the last that was written above it, as in RFC 1035. The Records stage lists them, and each can be removed.
 - The domain's own NS lines fill in the old name servers and their lifetime. SOA, DNSSEC's lines and such other lines of outside names aren't kept.
 - A pasted lifetime of 1 is read as 5 minutes, on any line that's kept, and the page says so. A typed 1 is a second.
+- An indented line belongs to the name above it. Whatever counts as a space between words counts as an indent, such as a no-break space. A line with no indent that begins with IN and then a type is refused, since it may have lost one. A name that's really called `in` can be given in full, or as `in IN A …`.
 - A name that's pointed to, with a dot but no final one, is under the domain if the same paste has a record for it there. So `eu.shop` can be eu.shop.example.com, while `mail.example.net` is somebody else's.
 - Only the domain's own SOA record says how long "no such record" is remembered. Until that's pasted or typed, a day is assumed, which a first SOA line can lower. After that no paste lowers it, though staff can type a lower value on the New server stage.
 - The whole paste is refused if a line has two numbers before its type, an indented name is spelled like a type, or a parenthesis or a quote is left open. So it is if a line to be kept lacks a field, has a name that can't be read, or has a semicolon right after text that isn't quoted, as in `TXT v=DMARC1; p=none`, which would lose the rest as a comment.
@@ -170,7 +171,8 @@ Here a *record* is an A, AAAA, CNAME or MX record that was given or that a step 
 
 - A wildcard stands in for no name that a service needs. If staff enter the wildcard's answer as that name's own record, the plan passes, and the service follows the wildcard.
 - The page can't know where a name that isn't followed leads, so it only warns. It says nothing of one that has an underscore label, or that's marked as not used.
-- Nor can it know what a pasted lifetime of 1 means. One that's really a second has to be corrected by hand, and a 1 that was saved earlier stays a second.
+- A lost indent is noticed only before IN and a type. With none, `3600 IN A …` and `IN 3600 A …` are records of names called 3600 and in, as a name server would read them.
+- The page can't know what a pasted lifetime of 1 means. One that's really a second has to be corrected by hand, and a 1 that was saved earlier stays a second.
 - A move or link that doesn't say whether its lifetime for "no such record" was assumed, as older ones don't, is taken to have been given it. So only typing lowers that. Leaving the field at "1 day" doesn't count as typing it.
 - An hour that was chosen for the switch is remembered under "Finish as early as possible". That can add a needless shortening step, and changes no time.
 - The DNS can't move by itself, nor to or from name servers under the domain. A signed domain goes unsigned from the first step until the last, and a subdomain's DS line isn't copied, so it has to be added again.

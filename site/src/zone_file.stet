@@ -19,6 +19,8 @@ const skipped_kinds: List<Text> = [
   "soa", "ds", "cds", "dnskey", "cdnskey", "rrsig", "nsec", "nsec3", "nsec3param",
 ]
 
+const known_kinds: List<Text> = followed_kinds + kept_kinds + skipped_kinds
+
 // If a type's value ends in a name, how many words it has.
 table words_up_to_name(kind: Str) -> Size? {
   "ns" or "ptr" => 1
@@ -77,7 +79,7 @@ fn statements(text: Str) -> List<Statement> {
     } else if not words.is_empty() {
       found.push(Statement {
         line_number: index + 1,
-        is_indented: line[0].is_space(),
+        is_indented: line.chars.first()?.is_space() == true,
         words,
         is_cut_short: scanned.is_cut_short,
       })
@@ -127,6 +129,9 @@ fn Reader.read(edit self, statement: Statement) {
   match statement.words.map(word => word.lower_ascii()) {
     ["$ttl", value] => @default_lifetime = entries.read_lifetime(value)
     ["$origin", name] => @origin = @whole_name(name)
+    ["in", kind, ..] if not statement.is_indented and known_kinds.has(kind) => fail Mistake {
+      message: "It begins with IN, so it may have lost its indent. Indent it, or give its name in full.",
+    }
     [first, ..] if not statement.is_indented or first.has('.') or first == "@" => {
       @owner = @whole_name(first)
       @read_entry(statement.words[1..], statement.is_cut_short)
@@ -175,7 +180,7 @@ fn Reader.read_entry(edit self, written: [Text], is_cut_short: Bool) {
   }
 
   // What looks like a type may be an indented name, such as "srv".
-  if not (kept_kinds + skipped_kinds).has(kind) or @is_record(values) { fail not_a_record() }
+  if not known_kinds.has(kind) or @is_record(values) { fail not_a_record() }
   if skipped_kinds.has(kind) or not dns.is_within(@owner, @domain) { return }
   if kind == "ns" and @owner == @domain { return @add_name_server(values, given) }
   if is_cut_short and kind is "txt" | "spf" | "caa" {
