@@ -249,3 +249,32 @@ test "with no TXT line there's still a plan, and the screen and the note warn of
   expect warning.contains("SPF and DKIM may be missing")
   expect copy_of(tab, "Ticket note").lines().has(warning)
 }
+
+const shop_warning = "Still on the old name servers: shop.rosa.test. Its zone must be moved first, or it stops working when those servers go off."
+
+test "a subdomain that needs an old name server is warned of, and there's no all clear" {
+  set_time_limit(120s)
+  (first, moves_mail) =
+    each(("ns1.oldhost.test.", true), ("ns1.oldhost.test.", false), ("ns.other.test.", true))
+  servers: List<Text> = [first, "ns2.oldhost.test."]
+  tab = plan_of(hosted_zone + servers.map(it => "\nshop NS {it}").join(""), moves_mail: moves_mail)
+  expect tab.texts(css(".finding")) == [shop_warning] and last_step(tab).ends_with(shop_warning)
+  expect tab.texts(css(".when")).last() == "Wed, Mar 3, 2027 at 9:01 AM"
+  expect zone_copied(tab)[5..] == servers.map(it => "shop.rosa.test. 3600 NS {it}")
+
+  tab.click("From Wed, Mar 3, 2027 at 9:01 AM on")
+  expect tab.has_text(css(".story"), "may still ask the old name servers")
+  expect tab.texts(css(".lane:last-child .bar")) == ["Must stay on"]
+  shown = papers(tab)
+  expect shown[1].lines().has(shop_warning) and shown[1].ends_with(shop_warning)
+  for text in shown {
+    expect not text.contains(all_clear) and not text.contains("No longer asked")
+  }
+}
+
+test "a subdomain whose name servers are somebody else's changes nothing" {
+  tab = plan_of("{hosted_zone}\nshop NS ns.other.test.")
+  expect answer(tab) == "Wed, Mar 3, 2027 at 9:01 AM" and tab.count(css(".finding")) == 0
+  expect last_step(tab) == "Take a last backup first. {all_clear}."
+  expect tab.texts(css(".lane:last-child .bar")) == ["Must stay on", "No longer asked"]
+}
