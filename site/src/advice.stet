@@ -1,7 +1,7 @@
 // What the checklist says about each step, and about each wait before one.
 import ./dns { Question }
 import ./entries { spell_seconds }
-import ./move { Move }
+import ./move { Move, names_old_dns }
 import ./plan { Plan, deserves_all_clear }
 import ./progress { Refusal }
 import ./schedule { awaited, whole_minute }
@@ -46,7 +46,8 @@ pub fn headline(move: Move, step: Step) -> Text {
 
 pub fn detail(plan: Plan, step: Step) -> Text {
   // The step that closes the account gives the all clear only if that's true, and otherwise names
-  // each record that's left. Either last step names what isn't followed.
+  // each record that's left. Either last step names what isn't followed, and each subdomain that
+  // needs the old name servers.
   claim if step.purpose == :close_account and plan.closes_account {
     result.ends_with(all_clear) == deserves_all_clear(plan)
   }
@@ -57,6 +58,12 @@ pub fn detail(plan: Plan, step: Step) -> Text {
 
   claim if step.purpose is :close_account | :retire {
     every name in plan.move.not_followed() { result.contains(name.name) }
+  }
+
+  claim if step.purpose is :close_account | :retire {
+    every line in plan.move.other_lines {
+      if names_old_dns(plan.move, line) { result.contains(line.name) }
+    }
   }
 
   claim if step.is_at_both and step.purpose is not :close_account | :retire {
@@ -178,6 +185,12 @@ pub fn warnings(plan: Plan) -> List<Text> {
 
   claim every name in plan.move.unasked_hosts() {
     any text in result { text.contains(name) }
+  }
+
+  claim every line in plan.move.other_lines {
+    if names_old_dns(plan.move, line) {
+      any text in result { text.contains(line.name) }
+    }
   }
 
   claim if plan.move.moves_dns() and every line in plan.move.other_lines { line.kind != "TXT" } {

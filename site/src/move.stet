@@ -417,6 +417,18 @@ pub fn Move.missing_records(self) -> List<Question> {
   without_repeats(@not_followed().flat_map(question => @missing_from(with_wildcards, question)))
 }
 
+// Whether this is a subdomain's NS line, and names a name server that's being left. The copy has
+// that line too, so lookups go on asking there however long the plan waits.
+pub spec fn names_old_dns(move: Move, line: Line) -> Bool {
+  move.moves_dns()
+    and line.kind == "NS"
+    and any name in move.name_servers.old_names { line.value == "{name}." }
+}
+
+pub spec fn strands_a_subdomain(move: Move) -> Bool {
+  any line in move.other_lines { names_old_dns(move, line) }
+}
+
 // These questions stop a move from beginning. One that was saved with ticks keeps its steps.
 pub fn Move.is_held_up(self) -> Bool {
   @ticks.is_empty() and not (@unasked_hosts().is_empty() and @unmarked().is_empty())

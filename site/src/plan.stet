@@ -8,7 +8,7 @@ import ./dns_move {
 }
 import ./move {
   Move, Obstacle, Service, has_new_server, is_kept_host, is_not_followed, is_old_address,
-  is_original, is_separate_host, is_settled,
+  is_original, is_separate_host, is_settled, strands_a_subdomain,
 }
 import ./schedule {
   Slot, changes_of, history_of, is_well_timed, may_use_replaced_host, replaced_hosts_unused_at,
@@ -339,9 +339,11 @@ pub spec fn is_old_server_unused(plan: Plan) -> Bool {
   }
 }
 
-// Nobody can say that nothing leads to the old server while a name isn't followed.
+// Nobody can say that nothing leads to the old server while a name isn't followed, or while a
+// subdomain needs the old name servers.
 pub spec fn deserves_all_clear(plan: Plan) -> Bool {
   is_old_server_unused(plan)
+    and not strands_a_subdomain(plan.move)
     and every question: Question { not is_not_followed(plan.move, question) }
 }
 

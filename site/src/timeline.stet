@@ -4,7 +4,7 @@ import ./advice
 import ./caches { History, Instant, Period, forever }
 import ./dns { Place, Record }
 import ./lists { without_repeats }
-import ./move { Move, Service }
+import ./move { Move, Service, strands_a_subdomain }
 import ./plan { Plan }
 import ./schedule { Slot, history_of, told_at, whole_minute }
 import ./steps { Edit, Step }
@@ -127,6 +127,12 @@ fn timeline_of(move: Move, slots: [Slot], end: Instant) -> Timeline {
 }
 
 pub fn planned(plan: Plan) -> Timeline {
+  claim if strands_a_subdomain(plan.move) {
+    every lane in result.servers {
+      every bar in lane.bars { bar.tone != :unasked }
+    }
+  }
+
   slots =
     plan.slots.filter(slot => slot.step.purpose != :ready and not slot.step.purpose.ends_move())
   chart = timeline_of(plan.move, slots, plan.safe_time())
