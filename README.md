@@ -65,6 +65,7 @@ If the DNS is in the old account, staff can say that it moves too. Until they do
 - After the steps that shorten, create or give an alias its own address, one copies the zone. The next changes the name servers, once the DS record's lifetime has passed, and later steps wait with it. Each record change after the copy is made at both the old and the new DNS.
 - The copy is a zone file, in that step and in the ticket note. The step numbers its records, and the numbers aren't copied. It has each of the domain's given or created records, used or not, as the earlier steps left it, and the other lines that were pasted. If none is a TXT line, the plan screen and the note warn that SPF and DKIM may be missing.
 - The last step also waits for the longer of the two name server lifetimes, from the change of name servers, whether it closes the account or turns things off. No other step waits for that, and no wait before it gives an all clear.
+- If a subdomain's NS line names an old name server, the plan screen, the ticket note and the last step name that subdomain, and say that its zone must be moved first. There's no all clear, and the chart has those servers staying on. The plan isn't held up, and has the same times and the same copy.
 - "Both servers must run" covers only the overlap. The *safe moment* is the end of the overlap, or of that wait if it's later. The screen, the note and the customer's message give it, and say if the name servers delay it. The chart shows how long the old name servers must stay on.
 
 ## Correcting the new server's addresses
@@ -83,7 +84,7 @@ While a move has ticks and no switch is ticked, the New server stage offers a co
 2. **Shortening a record's lifetime takes effect only after the previous lifetime has passed.**
 3. **A service that's staying still resolves to its original address after every step.**
 4. **No move can be begun while a name that was given leads to the old server, and nobody has said what becomes of it.** Nor can one that leaves a name of the domain there without anyone saying so.
-5. **The page never says that nothing can lead to the old server when a record that was given still does, or while a name isn't followed.**
+5. **The page never says that nothing can lead to the old server when a record that was given still does, while a name isn't followed, or while a subdomain's NS line names an old name server that's being left.**
 6. **The ticket note carries every warning that the plan screen shows.**
 7. **No move can be begun that takes mail away from another provider's host without anyone saying so.**
 8. **While any cache may still ask the old name servers, they stay on, and after each step the old and new ones agree on every copied record.**
@@ -113,7 +114,7 @@ Here a *record* is an A, AAAA, CNAME or MX record that was given or that a step 
 - A move can be begun only if each of the domain's names that leads to the old server is on the list of what's moving or staying, or a service in use passes through it. One that's left there after the overlap is on that list, or a staying service still passes through it. That's rule 4.
 - If no step is ticked, no step takes a separate host's line from the MX record of moving mail, or changes its priority, unless somebody has said not to keep that host. That's rule 7. A kept host's lines are safe in a move with ticks too, and there's a switch for telling it of the new server.
 - If the DNS moves, its answers are all given, and no name server is both old and new, or under the domain. One step copies the zone, after those that shorten, create or give an alias its own address, and the next changes the name servers. A DS record is removed by the first step, at least its lifetime before that. Each record change after the copy is made at both. If the DNS doesn't move, there's none of this.
-- If the DNS moves, the last step waits until no cache can hold the old name servers as the domain's own, whether it had them from the registry or from the zone. The safe moment is the end of that wait or of the overlap, whichever is later, rounded up to the minute. That's the first half of rule 8, apart from subdomains that have NS lines.
+- If the DNS moves, the last step waits until no cache can hold the old name servers as the domain's own, whether it had them from the registry or from the zone. The safe moment is the end of that wait or of the overlap, whichever is later, rounded up to the minute. That's the first half of rule 8, apart from a subdomain's NS lines, which get a warning and no wait.
 - From the copy on, and after each step, the old and the new name servers give the same records. That's the second half, and it's why the rules hold whichever is asked, which is rule 10.
 
 **Of the copy,** for rule 9: it has the domain's records as the earlier steps left them, the domain's other lines that were kept from a paste, and nothing else. The ticket note has its zone file. Reading those lines from a paste, and spelling them with final dots, are only tested.
@@ -133,9 +134,10 @@ Here a *record* is an A, AAAA, CNAME or MX record that was given or that a step 
 
 **Of the words,** for rules 5 and 6:
 
-- The step that closes the account says "No cached record can send anyone there any more" if, and only if, no given record and no service in use can lead to the old server after the overlap, and there's no name that isn't followed. The same goes for a wait's "the last answers that lead to the old server", except that it's never said if the name servers delay the safe moment.
+- The step that closes the account says "No cached record can send anyone there any more" if, and only if, no given record and no service in use can lead to the old server after the overlap, there's no name that isn't followed, and no subdomain's NS line names an old name server that's being left. The same goes for a wait's "the last answers that lead to the old server", except that it's never said if the name servers delay the safe moment.
 - That step's text has the name of each given record that still can.
 - Every name that isn't followed is found, and is named in a warning and in the last step.
+- So is each subdomain that has such an NS line, and the chart then has no bar that says "No longer asked".
 - The warnings have each separate host that was never asked about, and each name that's found not to be looked after. Finding those names is only tested.
 - The ticket note has each of those warnings, and each step's explanation. Its times, and its lines to add and remove, are only tested. If the account has to stay open, both the note and the customer's message say so.
 - If the name servers delay the safe moment, both say that too. If the DNS moves with no TXT line, the warnings say so. A record change that's made at both says so, and if a DS record is removed, the last step says to sign the domain again.
@@ -145,7 +147,7 @@ Here a *record* is an A, AAAA, CNAME or MX record that was given or that a step 
 ### Where the proofs stop
 
 - They don't say that any move gets a plan, that its checklist is the quickest or shortens any lifetime, or that a switch adds every one of the new addresses.
-- **No lookup is followed through an NS, SRV or TXT line,** so the all clear says nothing of those. The account is closed with no warning even if a subdomain's NS lines name the old name servers, which breaks rules 5 and 8 (bug 1 in REVIEWS.md).
+- **No lookup is followed through an NS, SRV or TXT line,** so the all clear says nothing of where those lead. A subdomain's NS line is only compared, by name, with the old name servers.
 - They take the records to have always been as they were last given. No wait allows for a value that was changed before the first step, even if an earlier paste showed the old one.
 - They take as given what one record means, such as that mail falls back on the domain's address when there's no MX, and how it's written as lines. That's `Zone.reply`, `Record.leads_to`, `Record.mail_hosts`, `zone_text.lines`, `Move.owns`, `Move.moves_dns`, `Move.service_for`, `Move.sends_mail_to`, `names_any`, `has_underscore_label`, `Move.wildcard_lifetime`, `Zone.through_wildcards`, `Purpose.ends_move` and the one-line methods of `Service`.
 - The model of caches has no wildcards. The wait for one is proved, but that it's enough is only tested. So are rules 4 and 5 for a name that leads to the old server only by way of a wildcard.
@@ -176,6 +178,7 @@ Here a *record* is an A, AAAA, CNAME or MX record that was given or that a step 
 - A move or link that doesn't say whether its lifetime for "no such record" was assumed, as older ones don't, is taken to have been given it. So only typing lowers that. Leaving the field at "1 day" doesn't count as typing it.
 - An hour that was chosen for the switch is remembered under "Finish as early as possible". That can add a needless shortening step, and changes no time.
 - The DNS can't move by itself, nor to or from name servers under the domain. A signed domain goes unsigned from the first step until the last, and a subdomain's DS line isn't copied, so it has to be added again.
+- No step moves a subdomain's zone, and no wait allows for it, so the last step can be ticked while it's warned of. The warning goes once its NS line is removed, which can't be done while a step is ticked. There's none for another name of an old name server, or one that isn't on the list of them.
 - The copy has only what was given. A move that was saved before pastes kept other lines has none, until its zone is pasted again. Those lines can't be typed or corrected, and no step changes one, so an SPF line that has the old address is copied as it is.
 - A record's lines share one lifetime in the copy too, which is the longest that was given. A typed lifetime of 1 is copied as 1, and would be read as 5 minutes if that copy were pasted.
 - Text with no quotes is copied as it's written, where a zone file takes each word for a string of its own. A type that isn't named under Pasting, such as HTTPS, still stops a paste, and has to be copied by hand.

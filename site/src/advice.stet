@@ -1,7 +1,7 @@
 // What the checklist says about each step, and about each wait before one.
 import ./dns { Question }
 import ./entries { spell_seconds }
-import ./move { Move, names_old_dns }
+import ./move { Move }
 import ./plan { Plan, deserves_all_clear }
 import ./progress { Refusal }
 import ./schedule { awaited, whole_minute }
@@ -61,9 +61,7 @@ pub fn detail(plan: Plan, step: Step) -> Text {
   }
 
   claim if step.purpose is :close_account | :retire {
-    every line in plan.move.other_lines {
-      if names_old_dns(plan.move, line) { result.contains(line.name) }
-    }
+    every name in plan.move.stranded_subdomains() { result.contains(name) }
   }
 
   claim if step.is_at_both and step.purpose is not :close_account | :retire {
@@ -129,6 +127,9 @@ fn are_left(names: [Question]) -> Text {
 }
 
 fn retiring(plan: Plan) -> Text {
+  claim every name in plan.move.not_followed() { result.contains(name.name) }
+  claim every name in plan.move.stranded_subdomains() { result.contains(name) }
+
   first = with_signing(
     "Keep the account itself open, since it still holds {left_behind(plan.move)}.",
     plan.move,
@@ -136,15 +137,20 @@ fn retiring(plan: Plan) -> Text {
   untended = plan.move.untended()
   left = plan.left_leading_to_old_server().filter(name => untended.has(name))
   text = if left.is_empty() { first } else { "{first} Note that {are_left(left)}." }
-  with_not_followed(text, plan.move)
+  with_cautions(text, plan.move)
 }
 
 fn closing(plan: Plan) -> Text {
   claim if plan.closes_account { result.ends_with(all_clear) == deserves_all_clear(plan) }
+  claim every left in plan.left_leading_to_old_server() { result.contains(left.name) }
+  claim every name in plan.move.not_followed() { result.contains(name.name) }
+  claim every name in plan.move.stranded_subdomains() { result.contains(name) }
 
   left = plan.left_leading_to_old_server()
   first = with_signing("Take a last backup first.", plan.move)
-  is_clear = left.is_empty() and plan.move.not_followed().is_empty()
+  is_clear = left.is_empty()
+    and plan.move.not_followed().is_empty()
+    and plan.move.stranded_subdomains().is_empty()
   prove if plan.closes_account { is_clear == deserves_all_clear(plan) }
   if is_clear { return "{first} {all_clear}" }
 
@@ -154,17 +160,42 @@ fn closing(plan: Plan) -> Text {
     "{first} Note that {are_left(left)}, where nothing will answer for the customer."
   }
 
-  with_not_followed(text, plan.move)
+  with_cautions(text, plan.move)
 }
 
-fn with_not_followed(text: Str, move: Move) -> Text {
-  claim if move.not_followed().is_empty() {
+// Adds what either last step warns of.
+fn with_cautions(text: Str, move: Move) -> Text {
+  claim if move.not_followed().is_empty() and move.stranded_subdomains().is_empty() {
     result == text
   } else {
     not result.ends_with(all_clear)
   }
 
-  if not_followed_warning(move) is some(warning) { "{text} {warning}" } else { text }
+  claim result.contains(text)
+  claim every name in move.not_followed() { result.contains(name.name) }
+  claim every name in move.stranded_subdomains() { result.contains(name) }
+
+  followed_by(followed_by(text, not_followed_warning(move)), stranded_warning(move))
+}
+
+fn followed_by(text: Str, warning: Text?) -> Text {
+  claim result.contains(text) and result.contains(warning else "")
+
+  if warning is some(sentence) { "{text} {sentence}" } else { text }
+}
+
+fn stranded_warning(move: Move) -> Text? {
+  claim every name in move.stranded_subdomains() { result is some(text) and text.contains(name) }
+
+  names = move.stranded_subdomains()
+  if names.is_empty() { return none }
+  (zones, stop) = if names.size == 1 {
+    ("Its zone", "it stops")
+  } else {
+    ("Their zones", "they stop")
+  }
+
+  "Still on the old name servers: {words.series(names)}. {zones} must be moved first, or {stop} working when those servers go off."
 }
 
 // The page can't know where these names lead. The plan screen and the ticket note both show this.
@@ -176,8 +207,8 @@ pub fn not_followed_warning(move: Move) -> Text? {
   "Not followed: {list_names(names)} may lead to the old server, by way of {list_names(move.missing_records())}, for which no record was given."
 }
 
-// What becomes of the names and mail hosts that no step looks after, and what the copy of the zone
-// may lack. The plan screen and the ticket note both show all of these.
+// What becomes of the names, mail hosts and subdomains that no step looks after, and what the copy
+// of the zone may lack. The plan screen and the ticket note both show all of these.
 pub fn warnings(plan: Plan) -> List<Text> {
   claim every name in plan.move.untended() {
     any text in result { text.contains(name.name) }
@@ -187,10 +218,8 @@ pub fn warnings(plan: Plan) -> List<Text> {
     any text in result { text.contains(name) }
   }
 
-  claim every line in plan.move.other_lines {
-    if names_old_dns(plan.move, line) {
-      any text in result { text.contains(line.name) }
-    }
+  claim every name in plan.move.stranded_subdomains() {
+    any text in result { text.contains(name) }
   }
 
   claim if plan.move.moves_dns() and every line in plan.move.other_lines { line.kind != "TXT" } {
@@ -210,6 +239,7 @@ pub fn warnings(plan: Plan) -> List<Text> {
 
   var found = groups.map((key, names) => warning(names, key.0, key.1))
     + move.unasked_hosts().map(name => unasked_host_warning(name))
+  if stranded_warning(move) is some(text) { found.push(text) }
   if move.moves_dns() and move.other_lines.all(line => line.kind != "TXT") { found.push(no_txt) }
   found
 }

@@ -352,6 +352,7 @@ pub fn Plan.is_all_clear(self) -> Bool {
 
   @left_leading_to_old_server().is_empty()
     and @move.not_followed().is_empty()
+    and @move.stranded_subdomains().is_empty()
     and @move.staying()
       .all(it => @history.last_arrival(it.question(), @old_addresses) <= @drained_at)
 }

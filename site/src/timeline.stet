@@ -51,6 +51,8 @@ fn phases_of(move: Move, slots: [Slot], end: Instant) -> List<Period> {
 
 // Joins neighboring phases that have the same tone.
 fn bars_of(tones: [Tone?]) -> List<Bar> {
+  claim every bar in result { tones.has(bar.tone) }
+
   var bars = List<Bar>()
   for index, found in tones {
     tone = found else continue
@@ -157,9 +159,13 @@ pub fn planned(plan: Plan) -> Timeline {
     Lane { label: "New server", bars: bars_of(new_tones) },
   ]
   if plan.move.moves_dns() {
-    dns_tones: List<Tone?> = chart.phases.map(
-      phase => some(if phase.from < plan.old_dns_until { Tone.old_on } else { Tone.unasked })
-    )
+    is_still_needed = not plan.move.stranded_subdomains().is_empty()
+    dns_tones: List<Tone?> = chart.phases.map(phase => {
+      some(
+        if is_still_needed or phase.from < plan.old_dns_until { Tone.old_on } else { Tone.unasked }
+      )
+    })
+
     servers.push(Lane { label: "Old name servers", bars: bars_of(dns_tones) })
   }
 
@@ -208,8 +214,8 @@ pub fn Timeline.story(self, move: Move, phase: Period) -> Text {
 
   if tones.all(tone => tone == :new_server) {
     has_moved = "Every lookup for what has moved ends at the new server."
-    is_old_dns_asked =
-      @slots.any(it => it.step.purpose == :delegate and phase.from < it.takes_effect_at(move))
+    is_old_dns_asked = not move.stranded_subdomains().is_empty()
+      or @slots.any(it => it.step.purpose == :delegate and phase.from < it.takes_effect_at(move))
     if not is_old_dns_asked { return has_moved }
     return "{has_moved} Some computers may still ask the old name servers, so those have to stay on."
   }
