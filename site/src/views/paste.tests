@@ -114,3 +114,30 @@ test "a name can still be called in" {
   tab = paste_zone("{hosted_zone}\n{each("in IN", "in.rosa.test.")} A 198.51.100.7")
   expect tab.texts(css(".listing tbody tr")).has("in.rosa.test A 198.51.100.7 1 hour")
 }
+
+const spf_line = `rosa.test. 3600 TXT "v=spf1 mx -all"`
+
+test "text with no quotes is copied as one text, and pasting that line leaves one of it" {
+  tab = paste_zone(hosted_zone.replace(`"v=spf1 +a +mx ~all"`, "v=spf1 mx -all"))
+  expect copy_if_dns_moves(tab)[4..] == [spf_line]
+  expect copy_of(tab, "Ticket note").lines().has(spf_line)
+  paste_later(tab, spf_line)
+  expect tab.count(role(:alert)) == 0 and tab.count(css(".other-lines tbody tr")) == 1
+  tab.click("Plan")
+  expect zone_copied(tab)[4..] == [spf_line]
+}
+
+test "a long text with no quotes is copied as one line, in strings of 255 bytes at most" {
+  tab = paste_zone("{hosted_zone}\nkey TXT {"k".repeat(300)}")
+  expect copy_if_dns_moves(tab)[5..]
+    == ["key.rosa.test. 3600 TXT \"{"k".repeat(255)}\" \"{"k".repeat(45)}\""]
+}
+
+test "a semicolon after text with no quotes is refused, even after a space" {
+  tab = paste_zone("{hosted_zone}\n_dmarc TXT v=DMARC1 ; p=reject")
+  expect tab.texts(role(:alert))
+    == ["Line 9: Put its text in quotes, since a semicolon begins a comment."]
+  tab.type("Zone file", "{hosted_zone}\n_dmarc TXT \"v=DMARC1; p=reject\" ; policy")
+  tab.click("Add records")
+  expect copy_if_dns_moves(tab)[5..] == [`_dmarc.rosa.test. 3600 TXT "v=DMARC1; p=reject"`]
+}
