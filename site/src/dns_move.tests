@@ -86,3 +86,79 @@ test "subdomains are warned of together, and only if their name servers are bein
     expect advice.warnings(plan_for(kept, start)) == []
   }
 }
+
+// The strings that a name server loads from a TXT line's value (RFC 1035, section 5.1).
+fn strings_loaded(value: Str) -> List<List<u8>> {
+  var strings = List<List<u8>>(), at = 0
+  while at < value.size and value[at] != ';' {
+    is_quoted = value[at] == '"'
+    if is_quoted { at += 1 }
+    var string = List<u8>()
+    while if is_quoted { value[at] != '"' } else { at < value.size and value[at] != ' ' } {
+      if value[at] != '\\' {
+        string.push(value[at])
+        at += 1
+      } else if value[at + 1].is_digit() {
+        string.push(u8(value[at + 1..at + 4].to_int() else panic("a broken escape")))
+        at += 4
+      } else {
+        string.push(value[at + 1])
+        at += 2
+      }
+    }
+
+    strings.push(string)
+    at += if is_quoted { 2 } else { 1 }
+  }
+
+  strings
+}
+
+table Letter | written: Str | meant: Str {
+  capital    | "Q"          | "Q"
+  digit      | "7"          | "7"
+  accent     | "é"          | "é"
+  wide       | "🌹"         | "🌹"
+  semicolon  | `\;`         | ";"
+  quote      | `\"`         | `"`
+  backslash  | `\\`         | `\`
+  space      | `\ `         | " "
+  numbered   | `\065`       | "A"
+}
+
+table Parting | written: Str | has_comment: Bool {
+  space       | " "          | false
+  spaces      | " \t\u{a0}"  | false
+  next_line   | "\n  "       | false
+  comment     | "; b\n  "    | true
+  far_comment | " ; b\n  "   | true
+  own_comment | "\n ; b\n  " | true
+}
+
+// The first word is nearly as long as a string can be, so any of the letters may come at the limit.
+test "a name server loads text with no quotes as the one text that it was, or the paste is refused" (
+  padding: u8,
+  given: [(Letter, Parting?); 6],
+  is_spf: Bool,
+) {
+  (kind, first) =
+    (if is_spf { "SPF" } else { "TXT" }, "k".repeat(240 + padding % 16 + padding / 128 * 255))
+  written = given.map(((letter, parting)) => "{letter.written}{parting?.written else ""}")
+  meant = given.map(((letter, parting)) => "{letter.meant}{if parting is none { "" } else { " " }}")
+  has_comment = given.any(it => it.1?.has_comment == true)
+  pasted = zone_file.read(
+    "x 60 {kind} ( ; a\n {first}{written.join("")}z )",
+    "a.test",
+  ) catch mistake {
+    expect has_comment and mistake.message.contains("in quotes")
+    return
+  }
+
+  var move = Move("a.test")
+  pasted.add_to(edit move)
+  [line] = zone_copy(move, []) else panic("not one line")
+  strings = strings_loaded(line.in_zone_file().strip_prefix("x.a.test. 60 {kind} ") else "")
+  expect not has_comment and strings.all(string => string.size <= 255)
+  expect strings.flat_map(string => copy string).utf8() == "{first}{meant.join("")}z"
+  expect strings.all(string => string.utf8() is not none)
+}
