@@ -23,12 +23,13 @@ Tick each step as you take it. Waits count from the ticks, so a late step moves 
 - Pasted lines replace the known ones of their name and type. dig prints one type at a time, so AAAA lines leave a name's A lines alone, and the other way round.
 - A paste never shortens a known lifetime of an A, AAAA, CNAME or MX record, or of the domain's NS lines, since caches may still hold the longer one. To shorten one, or to drop an address, correct the record.
 - The domain's other lines are kept for the copy of the zone, even if the paste has nothing else. Those are TXT, SPF, SRV, CAA, PTR, NAPTR, SSHFP, TLSA, HINFO, LOC and a subdomain's NS. Each keeps its own lifetime and its text as written, and a name that it points to is made whole. One with no lifetime and no `$TTL` takes the last that was written above it, as in RFC 1035. The Records stage lists them, and each can be removed.
+- TXT or SPF text that has no quotes is one text, with single spaces between its words. The copy quotes it, in strings of 255 bytes at most, even in a move that was saved earlier. Text that has any quotes is copied as it's written.
 - The domain's own NS lines fill in the old name servers and their lifetime. SOA, DNSSEC's lines and such other lines of outside names aren't kept.
 - A pasted lifetime of 1 is read as 5 minutes, on any line that's kept, and the page says so. A typed 1 is a second.
 - An indented line belongs to the name above it. Whatever counts as a space between words counts as an indent, such as a no-break space. A line with no indent that begins with IN and then a type is refused, since it may have lost one. A name that's really called `in` can be given in full, or as `in IN A …`.
 - A name that's pointed to, with a dot but no final one, is under the domain if the same paste has a record for it there. So `eu.shop` can be eu.shop.example.com, while `mail.example.net` is somebody else's.
 - Only the domain's own SOA record says how long "no such record" is remembered. Until that's pasted or typed, a day is assumed, which a first SOA line can lower. After that no paste lowers it, though staff can type a lower value on the New server stage.
-- The whole paste is refused if a line has two numbers before its type, an indented name is spelled like a type, or a parenthesis or a quote is left open. So it is if a line to be kept lacks a field, has a name that can't be read, or has a semicolon right after text that isn't quoted, as in `TXT v=DMARC1; p=none`, which would lose the rest as a comment.
+- The whole paste is refused if a line has two numbers before its type, an indented name is spelled like a type, or a parenthesis or a quote is left open. So it is if a line to be kept lacks a field, has a name that can't be read, or has a semicolon right after text that isn't quoted, which would lose the rest as a comment. After TXT or SPF text with no quotes, a semicolon is refused even after a space, as in `TXT v=DMARC1 ; p=none`.
 
 ## Mail hosts
 
@@ -117,7 +118,7 @@ Here a *record* is an A, AAAA, CNAME or MX record that was given or that a step 
 - If the DNS moves, the last step waits until no cache can hold the old name servers as the domain's own, whether it had them from the registry or from the zone. The safe moment is the end of that wait or of the overlap, whichever is later, rounded up to the minute. That's the first half of rule 8, apart from a subdomain's NS lines, which get a warning and no wait.
 - From the copy on, and after each step, the old and the new name servers give the same records. That's the second half, and it's why the rules hold whichever is asked, which is rule 10.
 
-**Of the copy,** for rule 9: it has the domain's records as the earlier steps left them, the domain's other lines that were kept from a paste, and nothing else. The ticket note has its zone file. Reading those lines from a paste, and spelling them with final dots, are only tested.
+**Of the copy,** for rule 9: it has the domain's records as the earlier steps left them, the domain's other lines that were kept from a paste, and nothing else. The ticket note has its zone file. Reading those lines from a paste, and spelling them with final dots and quotes, are only tested.
 
 **Of ticks and answers:**
 
@@ -161,6 +162,7 @@ Here a *record* is an A, AAAA, CNAME or MX record that was given or that a step 
 - That a sound correction gets a plan, with the steps that the right address would have had from the start. Drawn moves are rehearsed with a wrong address that's corrected before the switch, and it's refused just when the name server already gives that address out. That the later steps keep their times is tried on examples.
 - When a correction is offered, the reminder to test the server, the reasons for a refusal, and that a tab which has missed a change saves no correction.
 - That moving the DNS leaves the other steps as they were, and that pasting a copy gives the same lines again.
+- That any space indents a line, and that text with no quotes reaches a name server whole. Both are tried on drawn pastes.
 - That the plan screen shows the same warnings, waits, details and lines as the note, which is the rest of rule 6. It's tried on drawn moves, and the warning of names that aren't followed on examples.
 - That the closing step names only what's left, and that no other words give an all clear, which is the rest of rule 5.
 - Which names no step looks after, that only unmarked names are asked about, and which of them are said to follow a moving name.
@@ -181,7 +183,8 @@ Here a *record* is an A, AAAA, CNAME or MX record that was given or that a step 
 - No step moves a subdomain's zone, and no wait allows for it, so the last step can be ticked while it's warned of. The warning goes once its NS line is removed, which can't be done while a step is ticked. There's none for another name of an old name server, or one that isn't on the list of them.
 - The copy has only what was given. A move that was saved before pastes kept other lines has none, until its zone is pasted again. Those lines can't be typed or corrected, and no step changes one, so an SPF line that has the old address is copied as it is.
 - A record's lines share one lifetime in the copy too, which is the longest that was given. A typed lifetime of 1 is copied as 1, and would be read as 5 minutes if that copy were pasted.
-- Text with no quotes is copied as it's written, where a zone file takes each word for a string of its own. A type that isn't named under Pasting, such as HTTPS, still stops a paste, and has to be copied by hand.
+- In text with no quotes, a backslash still begins an escape, and parentheses only spread the line, so they aren't kept. Curly quotes aren't quotes. What an earlier paste lost as a comment isn't brought back.
+- A type that isn't named under Pasting, such as HTTPS, still stops a paste, and has to be copied by hand.
 - Moving the DNS adds no shortening step. So after the wait for a DS record, "Finish as early as possible" can end the overlap later than the other pace.
 - No step puts right a name that was created with the wrong address. Taking back its tick starts its wait again, and those of the steps after it, such as the change of name servers.
 - A correction doesn't reach a note or a link that was copied earlier, and the page says so. A colleague who opens the new link gets a second move beside the first.

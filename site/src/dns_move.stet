@@ -121,11 +121,13 @@ pub fn zone_copy(move: Move, earlier: [Slot]) -> List<Line> {
 pub fn zone_file_at(move: Move, slots: [Slot], index: Size) -> Text? {
   claim (result is none) == (slots[index].step.purpose != :copy_zone)
   claim if result is some(text) {
-    text == zone_copy(move, slots[..index]).map(line => line.in_zone_file()).join("\n")
+    text == without_repeats(zone_copy(move, slots[..index]).map(it => it.in_zone_file())).join("\n")
   }
 
   if slots[index].step.purpose != :copy_zone { return none }
-  zone_copy(move, slots[..index]).map(line => line.in_zone_file()).join("\n")
+
+  // A text may have been pasted both with quotes and without.
+  without_repeats(zone_copy(move, slots[..index]).map(it => it.in_zone_file())).join("\n")
 }
 
 // What the new name servers give out at a moment, of the steps so far: what was copied, unless it

@@ -162,3 +162,18 @@ test "a name server loads text with no quotes as the one text that it was, or th
   expect strings.flat_map(string => copy string).utf8() == "{first}{meant.join("")}z"
   expect strings.all(string => string.utf8() is not none)
 }
+
+test "the copy quotes text that has no quotes, once, and leaves any other value as it was" {
+  (written, copied) = each(
+    (`TXT "a" b ; note`, `TXT "a" b`),
+    (`TXT a "b"`, `TXT a "b"`),
+    (`TXT a\\"b c"`, `TXT a\\"b c"`),
+    ("HINFO a b ; note", "HINFO a b"),
+    (`TXT ends in \`, `TXT "ends in \\"`),
+    ("TXT a b\n; note\nx 60 TXT \"a b\"", `TXT "a b"`),
+    ("TXT {"k".repeat(255)}", "TXT \"{"k".repeat(255)}\""),
+  )
+  var move = with_dns(move_of(everything, shared_hosting()))
+  zone_file.read("x 60 {written}", "a.test").add_to(edit move)
+  expect copy_for(move)[4..] == ["x.a.test. 60 {copied}"]
+}

@@ -33,11 +33,18 @@ table words_up_to_name(kind: Str) -> Size? {
 const automatic_lifetime = 300
 
 // One entry, which parentheses may spread over several lines. Its words are as they were written.
-data Statement { line_number: Int, is_indented: Bool, words: List<Text>, is_cut_short: Bool }
+data Statement {
+  line_number: Int,
+  is_indented: Bool,
+  words: List<Text>,
+  is_cut_short: Bool,
+  // How many of its words come before its last comment, which is 0 if it has none.
+  commented_words: Size,
+}
 
 // A line's words and parentheses, up to its comment. Quoted text stays in one word, and may hold a
 // semicolon or a parenthesis. It's cut short if the comment begins right after text with no quotes.
-data Scanned { words: List<Text>, is_cut_short: Bool }
+data Scanned { words: List<Text>, has_comment: Bool, is_cut_short: Bool }
 
 fn scan(line: Str) -> Scanned {
   var words = List<Text>(), word = "", is_quoted = false, is_escaped = false, has_comment = false
@@ -57,7 +64,7 @@ fn scan(line: Str) -> Scanned {
 
   if is_quoted { fail Mistake { message: "A quote is never closed." } }
   is_cut_short = has_comment and not word.is_empty() and not word.ends_with(`"`)
-  Scanned { words: (words + [word]).filter(it => not it.is_empty()), is_cut_short }
+  Scanned { words: (words + [word]).filter(it => not it.is_empty()), has_comment, is_cut_short }
 }
 
 fn on_line(number: Int, mistake: Mistake) -> Mistake {
@@ -76,12 +83,14 @@ fn statements(text: Str) -> List<Statement> {
       edit latest = found[found.size - 1]
       latest.words.extend(words)
       latest.is_cut_short = latest.is_cut_short or scanned.is_cut_short
+      if scanned.has_comment { latest.commented_words = latest.words.size }
     } else if not words.is_empty() {
       found.push(Statement {
         line_number: index + 1,
         is_indented: line.chars.first()?.is_space() == true,
         words,
         is_cut_short: scanned.is_cut_short,
+        commented_words: if scanned.has_comment { words.size } else { 0 },
       })
     }
 
@@ -134,9 +143,9 @@ fn Reader.read(edit self, statement: Statement) {
     }
     [first, ..] if not statement.is_indented or first.has('.') or first == "@" => {
       @owner = @whole_name(first)
-      @read_entry(statement.words[1..], statement.is_cut_short)
+      @read_entry(statement, 1)
     }
-    else => @read_entry(statement.words, statement.is_cut_short)
+    else => @read_entry(statement, 0)
   }
 }
 
@@ -154,8 +163,9 @@ fn Reader.is_record(self, words: [Text]) -> Bool {
   true
 }
 
-// `written` is all that comes after the name.
-fn Reader.read_entry(edit self, written: [Text], is_cut_short: Bool) {
+// `start` is the first word after the name.
+fn Reader.read_entry(edit self, statement: Statement, start: Size) {
+  written = statement.words[start..]
   words = written.map(word => word.lower_ascii())
   at = find_kind(words) else fail not_a_record()
   (kind, values) = (words[at], words[at + 1..])
@@ -183,14 +193,16 @@ fn Reader.read_entry(edit self, written: [Text], is_cut_short: Bool) {
   if not known_kinds.has(kind) or @is_record(values) { fail not_a_record() }
   if skipped_kinds.has(kind) or not dns.is_within(@owner, @domain) { return }
   if kind == "ns" and @owner == @domain { return @add_name_server(values, given) }
-  if is_cut_short and kind is "txt" | "spf" | "caa" {
-    fail Mistake { message: "Put its text in quotes, since a semicolon begins a comment." }
-  }
+  if statement.is_cut_short and kind is "txt" | "spf" | "caa" { fail needs_quotes() }
 
   // No wait counts on such a line's lifetime, so it may be the one above (RFC 1035).
   lifetime = @meant_lifetime(if given is none { @latest_lifetime } else { given })
   value = @kept_value(kind, written[at + 1..])
-  @other_lines.push(Line { name: @owner_name(), lifetime, kind: kind.upper_ascii(), value })
+  line = Line { name: @owner_name(), lifetime, kind: kind.upper_ascii(), value }
+
+  // What looks like a comment may be the rest of the text, even after a space.
+  if line.is_bare_text() and statement.commented_words > start + at + 1 { fail needs_quotes() }
+  @other_lines.push(line)
 }
 
 // If the line has no lifetime, the interview's usual one is safer than that of the line above.
@@ -229,6 +241,10 @@ fn Reader.owner_name(self) -> Text {
 
 fn not_a_record() -> Mistake {
   Mistake { message: "It should have a name, a lifetime, a type and a value, in that order." }
+}
+
+fn needs_quotes() -> Mistake {
+  Mistake { message: "Put its text in quotes, since a semicolon begins a comment." }
 }
 
 // Quoted text means nothing in these types.

@@ -7,10 +7,49 @@ pub data Line { name: Text, lifetime: Lifetime, kind: Text, value: Text }
 
 pub fn Line.spelled(self) -> Text { "{@name} {@lifetime} {@kind} {@value}" }
 
+pub fn Line.in_zone_file(self) -> Text { "{@name}. {@lifetime} {@kind} {@file_value()}" }
+
 // As a zone file has it, where a whole name ends in a dot. A line that was kept from a paste has
 // those in its value already.
-pub fn Line.in_zone_file(self) -> Text {
-  "{@name}. {@lifetime} {@kind} {@value}{if @kind is "CNAME" | "MX" { "." } else { "" }}"
+fn Line.file_value(self) -> Text {
+  if @kind is "CNAME" | "MX" { return "{@value}." }
+  if @is_bare_text() { quoted(@value) } else { @value }
+}
+
+// A panel shows one text with no quotes, where a name server would take each word for a string.
+// An escaped quote is a part of the text.
+pub fn Line.is_bare_text(self) -> Bool {
+  @kind is "TXT" | "SPF" and not @value.replace(`\\`, "").replace(`\"`, "").has('"')
+}
+
+// The limit is from RFC 1035.
+const max_string_bytes = 255
+
+// A text in as many strings as it takes, each of which ends between two letters.
+fn quoted(text: Str) -> Text {
+  var strings = List<Text>(), string = ""
+  for letter in letters_of(text) {
+    if string.size + letter.size > max_string_bytes { strings.push(replace(edit string, "")) }
+    string.add(letter)
+  }
+
+  (strings + [string]).map(it => "\"{it}\"").join(" ")
+}
+
+// An escape such as \; or \059 is one letter.
+fn letters_of(text: Str) -> List<Text> {
+  var letters = List<Text>(), latest = ""
+  for next in text.chars {
+    is_in_number = latest.starts_with(`\`) and 1 < latest.size < 4 and latest[1].is_digit()
+    if not (latest == `\` or (is_in_number and next.is_digit())) {
+      letters.push(replace(edit latest, ""))
+    }
+
+    latest.push_char(next)
+  }
+
+  // A backslash at the very end would escape the closing quote.
+  letters + [if latest == `\` { `\\` } else { latest }]
 }
 
 pub fn kind_of(address: Addr) -> Str {
