@@ -1,5 +1,5 @@
 // What a paste does to the plan and to the copy of the zone.
-import test_tabs { BrowserTab, css, role }
+import test_tabs { BrowserTab, css, open_tab, role }
 import ../fixtures { bare_lines, hosted_zone }
 import ../visits { copy_of, move_dns, paste_more, paste_zone, zone_copied }
 
@@ -140,4 +140,51 @@ test "a semicolon after text with no quotes is refused, even after a space" {
   tab.type("Zone file", "{hosted_zone}\n_dmarc TXT \"v=DMARC1; p=reject\" ; policy")
   tab.click("Add records")
   expect copy_if_dns_moves(tab)[5..] == [`_dmarc.rosa.test. 3600 TXT "v=DMARC1; p=reject"`]
+}
+
+const verification = `@ 3600 TXT "site-verification=abc"`
+const known_spf = `rosa.test. 3600 TXT "v=spf1 +a +mx ~all"`
+
+test "a paste that would drop a kept line is refused, shows that line and changes nothing" {
+  tab = paste_zone(hosted_zone)
+  before = copy_if_dns_moves(tab)
+  paste_later(tab, "{verification}\nftp 3600 A 198.51.100.7")
+  expect tab.has_text(role(:alert), known_spf)
+  expect tab.has_text(role(:alert), "Paste each one too, or remove it first")
+  tab.reload()
+  tab.click("Plan")
+  expect before.size == 5 and zone_copied(tab) == before
+}
+
+test "a paste is accepted if it repeats the kept line, or is for another name, or that was removed" {
+  set_time_limit(120s)
+  cases: List<(Bool, Text, List<Text>)> = [
+    (
+      false,
+      "{verification}\n@ 600 TXT \"v=spf1 +a +mx ~all\"",
+      [`rosa.test. 3600 TXT "site-verification=abc"`, known_spf.replace("3600", "600")],
+    ),
+    (
+      false,
+      `_dmarc 3600 TXT "v=DMARC1; p=reject"`,
+      [known_spf, `_dmarc.rosa.test. 3600 TXT "v=DMARC1; p=reject"`],
+    ),
+    (true, `@ 3600 TXT "v=spf1 mx -all"`, [spf_line]),
+  ]
+  (is_removed, text, copied) = each(cases)
+  tab = paste_zone(hosted_zone)
+  if is_removed { tab.click(`Remove rosa.test 3600 TXT "v=spf1 +a +mx ~all"`) }
+  paste_more(tab, text)
+  expect copy_if_dns_moves(tab)[4..] == copied
+}
+
+test "a paste doesn't drop a line that another tab kept while its dialog was open" {
+  tab = paste_zone(bare_lines)
+  tab.click("Paste a zone file")
+  tab.type("Zone file", verification)
+  other = open_tab(tab.address())
+  paste_more(other, known_spf)
+  tab.click("Add records")
+  expect tab.has_text(role(:alert), known_spf)
+  expect other.texts(css(".other-lines tbody tr")) == [`rosa.test TXT 1 hour "v=spf1 +a +mx ~all"`]
 }
