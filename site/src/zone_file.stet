@@ -384,6 +384,11 @@ pub fn Pasted.add_to(self, edit move: Move) {
         }))
   }
 
+  // The copy of the zone loses nothing that it had.
+  claim every line in old move.other_lines {
+    any kept in move.other_lines { kept.meaning() == line.meaning() }
+  }
+
   // Caches may still hold NS lines that had a longer lifetime.
   claim (old move.name_servers.zone_lifetime else 0) <= (move.name_servers.zone_lifetime else 0)
 

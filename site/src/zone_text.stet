@@ -9,6 +9,9 @@ pub fn Line.spelled(self) -> Text { "{@name} {@lifetime} {@kind} {@value}" }
 
 pub fn Line.in_zone_file(self) -> Text { "{@name}. {@lifetime} {@kind} {@file_value()}" }
 
+// What a line says in a copy of the zone, apart from its lifetime.
+pub fn Line.meaning(self) -> (Text, Text, Text) { (@name, @kind, @file_value()) }
+
 // As a zone file has it, where a whole name ends in a dot. A line that was kept from a paste has
 // those in its value already.
 fn Line.file_value(self) -> Text {
