@@ -23,6 +23,7 @@ Tick each step as you take it. Waits count from the ticks, so a late step moves 
 - Pasted lines replace the known ones of their name and type. dig prints one type at a time, so AAAA lines leave a name's A lines alone, and the other way round.
 - A paste never shortens a known lifetime of an A, AAAA, CNAME or MX record, or of the domain's NS lines, since caches may still hold the longer one. To shorten one, or to drop an address, correct the record.
 - The domain's other lines are kept for the copy of the zone, even if the paste has nothing else. Those are TXT, SPF, SRV, CAA, PTR, NAPTR, SSHFP, TLSA, HINFO, LOC and a subdomain's NS. Each keeps its own lifetime and its text as written, and a name that it points to is made whole. One with no lifetime and no `$TTL` takes the last that was written above it, as in RFC 1035. The Records stage lists them, and each can be removed.
+- A paste that would drop one of those lines is refused, and changes nothing. The message shows each such line, and says to paste it too or remove it first. A line isn't dropped if the paste has it with another lifetime, or with the quotes that the copy gives it.
 - TXT or SPF text that has no quotes is one text, with single spaces between its words. The copy quotes it, in strings of 255 bytes at most, even in a move that was saved earlier. Text that has any quotes is copied as it's written.
 - The domain's own NS lines fill in the old name servers and their lifetime. SOA, DNSSEC's lines and such other lines of outside names aren't kept.
 - A pasted lifetime of 1 is read as 5 minutes, on any line that's kept, and the page says so. A typed 1 is a second.
@@ -93,6 +94,8 @@ While a move has ticks and no switch is ticked, the New server stage offers a co
 10. **The other rules hold whichever name servers a computer asks.**
 11. **A correction keeps every tick and its time, and changes no other answer.** Nor does it change what a ticked step did.
 12. **No correction is accepted while a switch is ticked, even from another tab.**
+13. **No paste shortens a lifetime that was given earlier for "no such record".**
+14. **An accepted paste loses none of the other lines that were kept, and a refused one changes nothing.**
 
 The first three are stated against one model, at the top of `caches.stet`. Any computer may have asked at any earlier moment, it keeps each answer for the lifetime that came with it, and the records on one lookup's way may all be of different ages.
 
@@ -143,14 +146,14 @@ Here a *record* is an A, AAAA, CNAME or MX record that was given or that a step 
 - The ticket note has each of those warnings, and each step's explanation. Its times, and its lines to add and remove, are only tested. If the account has to stay open, both the note and the customer's message say so.
 - If the name servers delay the safe moment, both say that too. If the DNS moves with no TXT line, the warnings say so. A record change that's made at both says so, and if a DS record is removed, the last step says to sign the domain again.
 
-**Of pasting:** once a paste has been read, adding it shortens no known lifetime of an A, AAAA, CNAME or MX record, or of the domain's NS lines. Nor does it shorten how long "no such record" is remembered, once that has been given. That typing it counts as giving it is only tested. A paste drops no address unless it has an alias or a line of the same type for that name. Each of its other lines is kept, and a known one is dropped only for a line of the same name and type.
+**Of pasting,** for rules 13 and 14: once a paste has been read, adding it shortens no known lifetime of an A, AAAA, CNAME or MX record, or of the domain's NS lines. Nor does it shorten how long "no such record" is remembered, once that has been given. That typing it counts as giving it is only tested. A paste drops no address unless it has an alias or a line of the same type for that name. If it's accepted, each of its other lines is kept, and each known one is still there, apart from its lifetime. It's refused just when it would drop one, and then changes nothing. Which lines the message shows is only tested.
 
 ### Where the proofs stop
 
 - They don't say that any move gets a plan, that its checklist is the quickest or shortens any lifetime, or that a switch adds every one of the new addresses.
 - **No lookup is followed through an NS, SRV or TXT line,** so the all clear says nothing of where those lead. A subdomain's NS line is only compared, by name, with the old name servers.
 - They take the records to have always been as they were last given. No wait allows for a value that was changed before the first step, even if an earlier paste showed the old one.
-- They take as given what one record means, such as that mail falls back on the domain's address when there's no MX, and how it's written as lines. That's `Zone.reply`, `Record.leads_to`, `Record.mail_hosts`, `zone_text.lines`, `Move.owns`, `Move.moves_dns`, `Move.service_for`, `Move.sends_mail_to`, `names_any`, `has_underscore_label`, `Move.wildcard_lifetime`, `Zone.through_wildcards`, `Purpose.ends_move` and the one-line methods of `Service`.
+- They take as given what one record means, such as that mail falls back on the domain's address when there's no MX, and how it's written as lines. That's `Zone.reply`, `Record.leads_to`, `Record.mail_hosts`, `zone_text.lines`, `Line.meaning`, `Move.owns`, `Move.moves_dns`, `Move.service_for`, `Move.sends_mail_to`, `names_any`, `has_underscore_label`, `Move.wildcard_lifetime`, `Zone.through_wildcards`, `Purpose.ends_move` and the one-line methods of `Service`.
 - The model of caches has no wildcards. The wait for one is proved, but that it's enough is only tested. So are rules 4 and 5 for a name that leads to the old server only by way of a wildcard.
 - They don't cover which priority the new server gets, which host of staying mail is tried first, or that a step leaves alone a name that's not on the list and that no service passes through.
 - A link's ticks are taken as they come. Its checklist has to pass like any other, but its ticks aren't held to the waits. If it doesn't pass, they can be taken back one at a time.

@@ -232,6 +232,9 @@ main { display: grid; grid-template-columns: minmax(0, 1fr); gap: 1.5rem; paddin
 .correction { width: 32rem; max-width: calc(100vw - 2rem); overflow-wrap: anywhere; form { max-width: none } }
 .paste { width: 44rem; max-width: calc(100vw - 2rem); form { max-width: none } }
 
+/* A refusal may show lines to paste, whose spaces count. */
+.paste .mistake { max-height: 12rem; overflow-y: auto; white-space: pre-wrap; overflow-wrap: anywhere }
+
 /* The plan */
 
 .plan { display: grid; grid-template-columns: minmax(0, 2fr) minmax(0, 3fr); gap: 1.5rem; align-items: start }

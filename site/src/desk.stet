@@ -46,7 +46,7 @@ fn change<E>(id: Int, make_change: pure fn(edit Move) fails E) {
   @store.change(saved => saved.change(id, make_change))
 }
 
-pub fn answer(id: Int, make_change: pure fn(edit Move)) {
+pub fn answer<E>(id: Int, make_change: pure fn(edit Move) fails E) {
   change(id, (edit move) => progress.answer(edit move, make_change))
 }
 

@@ -139,7 +139,7 @@ pub fn untick(edit move: Move, index: Size) {
 
 // Once a step has been ticked the answers are fixed, since other answers would give other steps.
 // Nor is an answer a way to tick one.
-pub fn answer(edit move: Move, make_change: pure fn(edit Move)) {
+pub fn answer<E>(edit move: Move, make_change: pure fn(edit Move) fails E) {
   claim if not old move.ticks.is_empty() { identical(move, old move) }
   claim move.ticks == old move.ticks
 

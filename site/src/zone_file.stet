@@ -350,7 +350,29 @@ spec fn given_missing_lifetime(move: Move) -> Int? {
   if move.is_missing_lifetime_assumed { none } else { move.zone.missing_lifetime }
 }
 
+fn Pasted.replaces(self, line: Line) -> Bool {
+  claim result
+    == any pasted in @other_lines { pasted.name == line.name and pasted.kind == line.kind }
+
+  @other_lines.any(it => it.name == line.name and it.kind == line.kind)
+}
+
+// The lines are as a zone file has them, so that they can be pasted from the message.
+fn would_drop(lines: [Line]) -> Mistake {
+  shown = without_repeats(lines.map(line => line.in_zone_file())).join("\n")
+  Mistake {
+    message: "That would drop these lines from the copy of the zone. Paste each one too, or remove it first on the Records stage.\n{shown}",
+  }
+}
+
 pub fn Pasted.add_to(self, edit move: Move) {
+  // Nobody can tell whether a line was meant to go, so a paste that would drop one changes nothing.
+  claim fails == any line in old move.other_lines {
+    @replaces(line) and every pasted in @other_lines { pasted.meaning() != line.meaning() }
+  }
+
+  claim if fails { identical(move, old move) }
+
   // No paste makes the plan forget how long a copy may last, or an address that it's silent on.
   claim every question: Question {
     known_lifetime(old move.zone, question) <= known_lifetime(move.zone, question)
@@ -368,29 +390,32 @@ pub fn Pasted.add_to(self, edit move: Move) {
   }
 
   // Nor how long "no such record" may be remembered. Only the day that's assumed can be lowered.
-  claim if given_missing_lifetime(old move) is some(earlier) {
+  claim if succeeds and given_missing_lifetime(old move) is some(earlier) {
     given_missing_lifetime(move) == max(earlier, @missing_lifetime else 0)
-  } else {
+  } else if succeeds {
     (given_missing_lifetime(move) is none) == (@missing_lifetime is none)
       and move.zone.missing_lifetime == (@missing_lifetime else old move.zone.missing_lifetime)
   }
 
-  // Each of its other lines is kept, and a known one is lost only to a line of its name and type.
-  claim every line: Line {
-    move.other_lines.has(line)
-      == (@other_lines.has(line)
-        or ((old move.other_lines).has(line) and every pasted in @other_lines {
-          pasted.name != line.name or pasted.kind != line.kind
-        }))
+  // Each of its other lines is kept, in place of the known ones of its name and type.
+  claim if succeeds {
+    every line: Line {
+      move.other_lines.has(line)
+        == (@other_lines.has(line) or ((old move.other_lines).has(line) and not @replaces(line)))
+    }
   }
 
   // The copy of the zone loses nothing that it had.
   claim every line in old move.other_lines {
-    any kept in move.other_lines { kept.meaning() == line.meaning() }
+    move.other_lines.has(line) or any kept in move.other_lines { kept.meaning() == line.meaning() }
   }
 
   // Caches may still hold NS lines that had a longer lifetime.
   claim (old move.name_servers.zone_lifetime else 0) <= (move.name_servers.zone_lifetime else 0)
+
+  meanings = @other_lines.map(line => line.meaning())
+  dropped = move.other_lines.filter(line => @replaces(line) and not meanings.has(line.meaning()))
+  if not dropped.is_empty() { fail would_drop(dropped) }
 
   for record in @records {
     move.zone.put(updated(move.zone.get(record.question) else record, record))
@@ -401,9 +426,7 @@ pub fn Pasted.add_to(self, edit move: Move) {
     move.give_missing_lifetime(max(earlier, lifetime))
   }
 
-  move.other_lines.retain(
-    line => @other_lines.all(it => it.name != line.name or it.kind != line.kind)
-  )
+  move.other_lines.retain(line => not @replaces(line))
   move.other_lines.extend(@other_lines)
 
   edit known = move.name_servers

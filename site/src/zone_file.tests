@@ -348,14 +348,38 @@ test "a line that can't be kept whole stops the paste" {
   expect read("@ 60 A 192.0.2.1\n{line}", "a.test") fails Mistake { .. }
 }
 
-test "a second paste replaces the kept lines of its own name and type" {
+test "a second paste replaces the kept lines of its own name and type, if it repeats them all" {
   var move = Move("a.test")
-  for text in ["@ TXT a\n@ TXT b\n@ CAA 0 issue c\nx TXT d", "@ 30 TXT e\n@ 30 TXT e"] {
-    read("$TTL 60\n{text}", "a.test").add_to(edit move)
+  read("$TTL 60\n@ TXT a\n@ TXT b\n@ CAA 0 issue c\nx TXT d", "a.test").add_to(edit move)
+  read("$TTL 30\n@ TXT e\n@ TXT e\n@ TXT \"b\"\n@ TXT a", "a.test").add_to(edit move)
+  expect move.other_lines.map(it => it.spelled()) == [
+    "a.test 60 CAA 0 issue c",
+    "x.a.test 60 TXT d",
+    "a.test 30 TXT e",
+    `a.test 30 TXT "b"`,
+    "a.test 30 TXT a",
+  ]
+}
+
+test "a refusal shows just the lines that would be dropped, and the paste passes with them added" {
+  var move = Move("a.test")
+  first = "$TTL 60\n@ TXT a b\n@ TXT \"c  d\"\n@ TXT e\nx TXT f\nlab NS ns.b.test.\n_s SRV 0 0 1 x"
+  read(first, "a.test").add_to(edit move)
+  second = "$TTL 30\n@ TXT A b\n@ TXT c d\n@ TXT e\nlab NS ns.c.test.\n_s SRV 0 0 2 x"
+  read(second, "a.test").add_to(edit move) catch mistake {
+    shown = mistake.message.cut('\n').1 else ""
+    expect shown.lines() == [
+      `a.test. 60 TXT "a b"`,
+      `a.test. 60 TXT "c  d"`,
+      "lab.a.test. 60 NS ns.b.test.",
+      "_s.a.test. 60 SRV 0 0 1 x.a.test.",
+    ]
+    read("{second}\n{shown}", "a.test").add_to(edit move)
+    expect move.other_lines.size == 10
+    return
   }
 
-  expect move.other_lines.map(it => it.spelled())
-    == ["a.test 60 CAA 0 issue c", "x.a.test 60 TXT d", "a.test 30 TXT e"]
+  expect false
 }
 
 test "the domain's NS lines fill in the old name servers, and never shorten a given lifetime" {
