@@ -1,6 +1,6 @@
 import test_tabs { BrowserTab, css }
 import ../fixtures { hosted_zone, usual_lines }
-import ../visits { move_dns, open_written_plan, paste_zone, schedule_shown }
+import ../visits { move_dns, open_written_plan, paste_zone, schedule_shown, zone_copied }
 
 with test_tabs
 
@@ -108,4 +108,26 @@ test "a move that was begun before the DNS could move keeps its tick, its steps 
     "Turn off the website, incoming mail and the mail apps at the old host",
   ]
   expect tab.count(css(".finding")) == 0
+}
+
+// As the page saved it with the DNS moving, before it quoted text or warned of a subdomain.
+const begun_with_other_lines = begun_move.replace(
+  `"pace":`,
+  `"other_lines":[{"name":"rosa.test","lifetime":3600,"kind":"TXT","value":"v=spf1 mx -all"},`
+    + `{"name":"shop.rosa.test","lifetime":3600,"kind":"NS","value":"ns1.oldhost.test."}],`
+    + `"wants_dns_moved":true,"name_servers":{"old_names":["ns1.oldhost.test"],`
+    + `"new_names":["ns1.newhost.test"],"has_ds":false},"pace":`,
+)
+
+test "a move that was begun earlier keeps its tick and its times, and gets the quotes and the warning" {
+  tab = open_written_plan(begun_with_other_lines, each(false, true))
+  expect tab.texts(css(".when")) == [
+    "Done Mon, Mar 1, 2027 at 9:00 AM",
+    "Now",
+    "Mon, Mar 1, 2027 at 10:01 AM",
+    "Mon, Mar 1, 2027 at 10:06 AM",
+    "Wed, Mar 3, 2027 at 9:01 AM",
+  ]
+  expect tab.has_text(css(".finding"), "Still on the old name servers: shop.rosa.test.")
+  expect zone_copied(tab).has(`rosa.test. 3600 TXT "v=spf1 mx -all"`)
 }
