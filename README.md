@@ -20,7 +20,7 @@ Tick each step as you take it. Waits count from the ticks, so a late step moves 
 
 ## Pasting
 
-- Pasted lines replace the known ones of their name and type. dig prints one type at a time, so AAAA lines leave a name's A lines alone, and the other way round.
+- Pasted lines replace the known ones of their name and type, unless that would drop a line that's kept for the copy. dig prints one type at a time, so AAAA lines leave a name's A lines alone, and the other way round.
 - A paste never shortens a known lifetime of an A, AAAA, CNAME or MX record, or of the domain's NS lines, since caches may still hold the longer one. To shorten one, or to drop an address, correct the record.
 - The domain's other lines are kept for the copy of the zone, even if the paste has nothing else. Those are TXT, SPF, SRV, CAA, PTR, NAPTR, SSHFP, TLSA, HINFO, LOC and a subdomain's NS. Each keeps its own lifetime and its text as written, and a name that it points to is made whole. One with no lifetime and no `$TTL` takes the last that was written above it, as in RFC 1035. The Records stage lists them, and each can be removed.
 - A paste that would drop one of those lines is refused, and changes nothing. The message shows each such line, and says to paste it too or remove it first. A line isn't dropped if the paste has it with another lifetime, or with the quotes that the copy gives it.
@@ -183,6 +183,7 @@ Here a *record* is an A, AAAA, CNAME or MX record that was given or that a step 
 - A move or link that doesn't say whether its lifetime for "no such record" was assumed, as older ones don't, is taken to have been given it. So only typing lowers that. Leaving the field at "1 day" doesn't count as typing it.
 - An hour that was chosen for the switch is remembered under "Finish as early as possible". That can add a needless shortening step, and changes no time.
 - The DNS can't move by itself, nor to or from name servers under the domain. A signed domain goes unsigned from the first step until the last, and a subdomain's DS line isn't copied, so it has to be added again.
+- Lines are compared as the copy spells them. So a kept line that's pasted again in other capitals, or cut into other strings, counts as dropped, and has to be removed first. The domain's own NS lines aren't kept for the copy, and a paste still replaces them.
 - No step moves a subdomain's zone, and no wait allows for it, so the last step can be ticked while it's warned of. The warning goes once its NS line is removed, which can't be done while a step is ticked. There's none for another name of an old name server, or one that isn't on the list of them.
 - The copy has only what was given. A move that was saved before pastes kept other lines has none, until its zone is pasted again. Those lines can't be typed or corrected, and no step changes one, so an SPF line that has the old address is copied as it is.
 - A record's lines share one lifetime in the copy too, which is the longest that was given. A typed lifetime of 1 is copied as 1, and would be read as 5 minutes if that copy were pasted.

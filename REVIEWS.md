@@ -1,5 +1,7 @@
 # Reviews
 
+Each is of the code as it was then. Bugs 1, 2 and 4 have been fixed since, as have text with no quotes and a lost indent before IN and a type. README.md says what holds today.
+
 ## January 9, 2027, of 237659e
 
 I read the rules, the claims and the screens, and tried the page in Chromium and the simulated browser: second pastes, two tabs, corrections, links, delete and Undo, full storage and random clicks. I read 25 odd pastes, and timed the built page with up to 200 names. Of 12,000 drawn zones, about 6,400 got a plan, and each of those could be ticked to its end with late steps and corrections. I found no fault in a correction of the addresses, and no claim that's false.
