@@ -146,7 +146,7 @@ Here a *record* is an A, AAAA, CNAME or MX record that was given or that a step 
 - The ticket note has each of those warnings, and each step's explanation. Its times, and its lines to add and remove, are only tested. If the account has to stay open, both the note and the customer's message say so.
 - If the name servers delay the safe moment, both say that too. If the DNS moves with no TXT line, the warnings say so. A record change that's made at both says so, and if a DS record is removed, the last step says to sign the domain again.
 
-**Of pasting,** for rules 13 and 14: once a paste has been read, adding it shortens no known lifetime of an A, AAAA, CNAME or MX record, or of the domain's NS lines. Nor does it shorten how long "no such record" is remembered, once that has been given. That typing it counts as giving it is only tested. A paste drops no address unless it has an alias or a line of the same type for that name. If it's accepted, each of its other lines is kept, and each known one is still there, apart from its lifetime. It's refused just when it would drop one, and then changes nothing. Which lines the message shows is only tested.
+**Of pasting,** for rules 13 and 14: once a paste has been read, adding it shortens no known lifetime of an A, AAAA, CNAME or MX record, or of the domain's NS lines. Nor does it shorten how long "no such record" is remembered, once that has been given. That typing it counts as giving it, and that a new move's day doesn't, are only tested. A paste drops no address unless it has an alias or a line of the same type for that name. If it's accepted, each of its other lines is kept, and each known one is still there, apart from its lifetime. It's refused just when it would drop one, and then changes nothing. Which lines the message shows is only tested.
 
 ### Where the proofs stop
 
@@ -183,7 +183,7 @@ Here a *record* is an A, AAAA, CNAME or MX record that was given or that a step 
 - A move or link that doesn't say whether its lifetime for "no such record" was assumed, as older ones don't, is taken to have been given it. So only typing lowers that. Leaving the field at "1 day" doesn't count as typing it.
 - An hour that was chosen for the switch is remembered under "Finish as early as possible". That can add a needless shortening step, and changes no time.
 - The DNS can't move by itself, nor to or from name servers under the domain. A signed domain goes unsigned from the first step until the last, and a subdomain's DS line isn't copied, so it has to be added again.
-- Lines are compared as the copy spells them. So a kept line that's pasted again in other capitals, or cut into other strings, counts as dropped, and has to be removed first. The domain's own NS lines aren't kept for the copy, and a paste still replaces them.
+- Lines are compared as the copy spells them. So a kept text that's pasted again in other capitals, or cut into other strings, counts as dropped, and has to be removed first. The domain's own NS lines aren't kept for the copy, and a paste still replaces them.
 - No step moves a subdomain's zone, and no wait allows for it, so the last step can be ticked while it's warned of. The warning goes once its NS line is removed, which can't be done while a step is ticked. There's none for another name of an old name server, or one that isn't on the list of them.
 - The copy has only what was given. A move that was saved before pastes kept other lines has none, until its zone is pasted again. Those lines can't be typed or corrected, and no step changes one, so an SPF line that has the old address is copied as it is.
 - A record's lines share one lifetime in the copy too, which is the longest that was given. A typed lifetime of 1 is copied as 1, and would be read as 5 minutes if that copy were pasted.
