@@ -348,6 +348,19 @@ test "a line that can't be kept whole stops the paste" {
   expect read("@ 60 A 192.0.2.1\n{line}", "a.test") fails Mistake { .. }
 }
 
+test "a line that has a semicolon and no lifetime is refused for the semicolon only if it touches" {
+  (line, message) = each(
+    ("x TXT a; b", "Line 1: Put its text in quotes, since a semicolon begins a comment."),
+    ("x TXT a ; b", "Line 1: It has no lifetime, and there's no $TTL line above it."),
+  )
+  _ = read(line, "a.test") catch mistake {
+    expect mistake.message == message
+    return
+  }
+
+  expect false
+}
+
 test "a second paste replaces the kept lines of its own name and type, if it repeats them all" {
   var move = Move("a.test")
   read("$TTL 60\n@ TXT a\n@ TXT b\n@ CAA 0 issue c\nx TXT d", "a.test").add_to(edit move)

@@ -68,6 +68,32 @@ test "there's no plan while an answer is missing or wrong, and the page says whi
   expect tab.count(css(".verdict, .plan")) == 0 and tab.has_text(css(".blocked"), why)
 }
 
+test "a lifetime that's emptied goes back to the usual one" {
+  tab = paste_zone(hosted_zone)
+  move_dns(tab)
+  for (typed, shown, safe_moment) in [
+    ("3 days", "3 days", "Thu, Mar 4, 2027 at 9:01 AM"),
+    ("", "2 days", "Wed, Mar 3, 2027 at 9:01 AM"),
+  ] {
+    tab.click("New server")
+    tab.type(registry_lifetime, typed)
+    tab.press("enter")
+    expect tab.value(registry_lifetime) == shown
+    tab.click("Plan")
+    expect tab.texts(css(".verdict h2")) == [safe_moment]
+  }
+}
+
+test "a half-typed name server stays in its field, and leaves none in force" {
+  tab = paste_zone(hosted_zone)
+  move_dns(tab)
+  tab.type("New name servers", "ns1.newhost.test, ns2")
+  tab.press("enter")
+  expect tab.value("New name servers") == "ns1.newhost.test, ns2"
+  expect tab.is_visible("“ns2” isn't a name such as ns1.example.net.")
+  expect tab.texts(css(".blocked")) == ["The new name servers are still needed."]
+}
+
 test "until somebody says that the DNS moves, it keeps the account open" {
   tab = paste_zone(hosted_zone)
   tab.click("New server")

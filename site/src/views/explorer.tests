@@ -1,9 +1,10 @@
 import test_tabs { BrowserTab, css, wait }
 import ../dns
 import ../fixtures {
-  a, everything, filtered_move, move_of, old_ip, only_website, shared_hosting, with_dns,
+  a, everything, filtered_move, hosted_zone, move_of, old_ip, only_website, shared_hosting,
+  with_dns,
 }
-import ../visits { open_plan }
+import ../visits { open_plan, paste_zone }
 
 with test_tabs
 
@@ -104,6 +105,42 @@ test "mail behind a kept filter reaches the new server from when the filter is t
   tab = open_plan(filtered_move(everything))
   expect tab.texts(css(".phases b")) == ["Before", "9:01 AM", "1:01 PM", "1:06 PM"]
   expect bars(tab, 3) == ["Old server 2 / span 2", "New server 4 / span 2"]
+}
+
+test "mail behind two kept hosts may reach either server until the second is told" {
+  set_time_limit(120s)
+  hosts = """
+    @ MX 10 in.filter.test.
+    @ MX 20 backup.other.test.
+    in.filter.test. A 198.51.100.25
+    backup.other.test. A 198.51.100.26
+    """
+  tab = paste_zone(hosted_zone.replace("@ MX 10 mail", hosts))
+  for label in ["in.filter.test: Keep", "backup.other.test: Keep", "Plan"] { tab.click(label) }
+  steps = tab.texts(css(".headline"))
+  for step in steps[..3] { tab.click(step) }
+  wait(1h)
+  for step in steps[3..5] { tab.click(step) }
+  tab.click("Tell in.filter.test to deliver to the new server")
+  wait(30m)
+  tab.click("Tell backup.other.test to deliver to the new server")
+
+  expect tab.texts(css(".verdict h2, .switch, .overlap"))
+    == ["Mon, Mar 1, 2027 at 10:30 AM", "Mon, Mar 1, 2027 at 10:00 AM", "for 30 minutes from then"]
+  expect tab.texts(css(".phases b")) == ["Before", "9:00 AM", "10:00 AM", "10:05 AM", "10:30 AM"]
+  expect bars(tab, 1) == ["Old server 2 / span 2", "Either 4 / span 1", "New server 5 / span 2"]
+  expect bars(tab, 3) == ["Old server 2 / span 2", "Either 4 / span 2", "New server 6 / span 1"]
+}
+
+test "the MX record of another name has a lane of its own" {
+  tab = paste_zone("{hosted_zone}\nlists 7200 MX 10 @", moves_mail: false)
+  tab.click("mail for lists.rosa.test: Staying")
+  tab.click("Plan")
+  expect tab.texts(css("ins code")).has("lists.rosa.test 7200 MX 10 mail.rosa.test")
+  expect tab.texts(css(".switch")) == ["Mon, Mar 1, 2027 at 11:01 AM"]
+  expect tab.texts(css(".phases b")) == ["Before", "9:01 AM", "10:01 AM", "11:01 AM", "11:06 AM"]
+  expect tab.texts(css(".chart .eyebrow, .lane .name"))[6..10]
+    == ["Left in caches", "rosa.test", "MX record of lists.rosa.test", "Servers"]
 }
 
 test "the old name servers stay on after the overlap, and nothing can close until they're forgotten" {

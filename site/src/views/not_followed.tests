@@ -1,5 +1,5 @@
 import test_tabs { BrowserTab, css }
-import ../fixtures { bare_lines, old_ip, other_ip }
+import ../fixtures { bare_lines, hosted_zone, old_ip, other_ip }
 import ../visits { address_field, alias_field, all_clear, copy_of, give, last_step, paste_zone }
 
 with test_tabs
@@ -71,4 +71,15 @@ test "an address can't open the form of a record that isn't missing" {
   tab = paste_zone(with_blog)
   tab.visit("/?move=1&stage=records&record={each("mail.rosa.test", "%3Cb%3E")}")
   expect tab.count(css(".record-form")) == 0
+}
+
+test "correcting a record takes the place of a link's form, and Cancel closes both" {
+  tab = paste_zone("{hosted_zone}\nblog CNAME s1.oldhost.test.")
+  tab.click("Give the record for s1.oldhost.test")
+  tab.click("Correct www.rosa.test")
+  expect tab.texts(css("h2")) == ["Where is www.rosa.test?"]
+  expect not tab.is_visible("Next: New server")
+  tab.click("Cancel")
+  expect tab.texts(css("h2")) == ["Not every name has been followed"]
+  expect tab.count(css(".record-form")) == 0 and tab.is_visible("Next: New server")
 }

@@ -63,6 +63,18 @@ test "a first SOA line doesn't shorten what was typed, even if that's a day" {
   expect switch_time(tab) == switch
 }
 
+test "a pasted wildcard's lifetime counts for a missing record, even under a subdomain" {
+  (wildcard, remembered, switch) = each(
+    ("*.shop 7200 A 198.51.100.7", "2 hours", "Mon, Mar 1, 2027 at 11:01 AM"),
+    ("", "5 minutes", monday),
+  )
+  soa = "@ SOA ns1.oldhost.test. root.oldhost.test. 1 1h 15m 1w 300"
+  tab = paste_without_mx("{bare_lines}{soa}\n{wildcard}")
+  tab.click("New server")
+  expect tab.value("How long “no such record” is remembered") == remembered
+  expect switch_time(tab) == switch
+}
+
 fn indented_by(indent: Str) -> Text {
   """
     $TTL 3600
@@ -140,6 +152,26 @@ test "a semicolon after text with no quotes is refused, even after a space" {
   tab.type("Zone file", "{hosted_zone}\n_dmarc TXT \"v=DMARC1; p=reject\" ; policy")
   tab.click("Add records")
   expect copy_if_dns_moves(tab)[5..] == [`_dmarc.rosa.test. 3600 TXT "v=DMARC1; p=reject"`]
+}
+
+test "a semicolon that touches a word is refused in a CAA line, and in text that has some quotes" {
+  tab = paste_zone("{hosted_zone}\n{each("@ CAA 0 issue ca.test; id=1", `key TXT "a" b; c`)}")
+  expect tab.texts(role(:alert))
+    == ["Line 9: Put its text in quotes, since a semicolon begins a comment."]
+}
+
+test "a semicolon begins a comment after a space in a CAA line, and anywhere in an SRV or A line" {
+  commented = """
+    @ CAA 0 issue ca.test ; note
+    _sip._tcp SRV 0 5 5060 mail; note
+    ftp A 198.51.100.7; note
+    """
+  expect copy_if_dns_moves(paste_zone("{hosted_zone}\n{commented}"))[4..] == [
+    "ftp.rosa.test. 3600 A 198.51.100.7",
+    known_spf,
+    "rosa.test. 3600 CAA 0 issue ca.test",
+    "_sip._tcp.rosa.test. 3600 SRV 0 5 5060 mail.rosa.test.",
+  ]
 }
 
 const verification = `@ 3600 TXT "site-verification=abc"`
