@@ -1,21 +1,19 @@
 // What the checklist says about each step, and about each wait before one.
-import ./dns { Question }
 import ./entries { spell_seconds }
 import ./move { Move }
 import ./plan { Plan, deserves_all_clear }
 import ./progress { Refusal }
 import ./schedule { awaited, whole_minute }
 import ./steps { Edit, Step }
-import ./words { list_names, mention_all }
+import ./warnings { Warning, all_clear, end_unlike_all_clear, is_named_in }
+import ./words { is_or_are, list_names, mention_all }
 
-// The only words that say that nothing can lead to the old server.
-const all_clear = "No cached record can send anyone there any more."
+// Besides `all_clear`, these are the only words that say that nothing can lead to the old server.
 const until_all_clear = "for the last answers that lead to the old server to expire"
 
 const at_both =
   "Make this change at both the old and the new DNS, and tick it once both give the new answer."
 
-const no_txt = "No TXT line was given, so SPF and DKIM may be missing from the copy of the zone. Without them, the domain's mail may be refused or taken for spam."
 const sign_again = "Afterwards, sign the domain again at the new DNS and give the registrar its DS record, since nobody asks the old host now."
 
 pub fn subject(move: Move, change: Edit) -> Text {
@@ -45,33 +43,10 @@ pub fn headline(move: Move, step: Step) -> Text {
 }
 
 pub fn detail(plan: Plan, step: Step) -> Text {
-  // The step that closes the account gives the all clear only if that's true, and otherwise names
-  // each record that's left. Either last step names what isn't followed, and each subdomain that
-  // needs the old name servers.
-  claim if step.purpose == :close_account and plan.closes_account {
-    result.ends_with(all_clear) == deserves_all_clear(plan)
-  }
-
-  claim if step.purpose == :close_account {
-    every left in plan.left_leading_to_old_server() { result.contains(left.name) }
-  }
-
   claim if step.purpose is :close_account | :retire {
-    every name in plan.move.not_followed() { result.contains(name.name) }
-  }
-
-  claim if step.purpose is :close_account | :retire {
-    every name in plan.move.stranded_subdomains() { result.contains(name) }
-  }
-
-  claim if step.is_at_both and step.purpose is not :close_account | :retire {
+    result == last_detail(plan, step.purpose == :close_account)
+  } else if step.is_at_both {
     result.contains(at_both)
-  }
-
-  claim if step.purpose is :close_account | :retire
-      and plan.move.moves_dns()
-      and plan.move.name_servers.has_ds == true {
-    result.contains(sign_again)
   }
 
   move = plan.move
@@ -89,8 +64,7 @@ pub fn detail(plan: Plan, step: Step) -> Text {
     :switch => "Add and remove exactly these lines. A line that's left over would still lead to the old server."
     :collect => "Look for orders, uploads, form entries and mail that arrived since the first copy."
     :restore => "Once the new server has proved itself, there's no more need to undo in a hurry."
-    :retire => return retiring(plan)
-    :close_account => return closing(plan)
+    :retire | :close_account => return last_detail(plan, step.purpose == :close_account)
   }
 
   if step.is_at_both { "{text} {at_both}" } else { text }
@@ -106,10 +80,6 @@ fn delegating(move: Move) -> Text {
   "Replace {words.series(answers.old_names)} by {words.series(answers.new_names)}, at the registrar and in the old zone's NS lines. Tick this once the registry and the old DNS both give the new names, and leave the old zone on."
 }
 
-fn with_signing(text: Str, move: Move) -> Text {
-  if move.moves_dns() and move.name_servers.has_ds == true { "{text} {sign_again}" } else { text }
-}
-
 // The host may take other mail too, which isn't moving.
 fn redirecting(move: Move, kept_host: Str) -> Text {
   moving_mail =
@@ -118,156 +88,65 @@ fn redirecting(move: Move, kept_host: Str) -> Text {
   "In that provider's settings, send {list_names(moving_mail)} to {addresses}. Until then it goes to the old server."
 }
 
-fn is_or_are(names: [Question]) -> Str {
-  if names.size == 1 { "is" } else { "are" }
-}
+// The step that closes the account, or that turns off what has moved and keeps it open.
+fn last_detail(plan: Plan, closes_account: Bool) -> Text {
+  // Closing the account gives the all clear only if that's true, and otherwise names each record
+  // that's left.
+  claim if closes_account and plan.closes_account {
+    result.ends_with(all_clear) == deserves_all_clear(plan)
+  }
 
-fn are_left(names: [Question]) -> Text {
-  "{list_names(names)} {is_or_are(names)} left leading to the old server"
-}
+  claim if closes_account {
+    every left in plan.left_leading_to_old_server() { result.contains(left.name) }
+  }
 
-fn retiring(plan: Plan) -> Text {
+  // Staff may read only the step in hand, so either one repeats the cautions.
   claim every name in plan.move.not_followed() { result.contains(name.name) }
   claim every name in plan.move.stranded_subdomains() { result.contains(name) }
+  claim if plan.move.moves_dns() and plan.move.name_servers.has_ds == true {
+    result.contains(sign_again)
+  }
 
-  first = with_signing(
-    "Keep the account itself open, since it still holds {left_behind(plan.move)}.",
-    plan.move,
-  )
-  untended = plan.move.untended()
-  left = plan.left_leading_to_old_server().filter(name => untended.has(name))
-  text = if left.is_empty() { first } else { "{first} Note that {are_left(left)}." }
-  with_cautions(text, plan.move)
-}
-
-fn closing(plan: Plan) -> Text {
-  claim if plan.closes_account { result.ends_with(all_clear) == deserves_all_clear(plan) }
-  claim every left in plan.left_leading_to_old_server() { result.contains(left.name) }
-  claim every name in plan.move.not_followed() { result.contains(name.name) }
-  claim every name in plan.move.stranded_subdomains() { result.contains(name) }
-
-  left = plan.left_leading_to_old_server()
-  first = with_signing("Take a last backup first.", plan.move)
-  is_clear = left.is_empty()
-    and plan.move.not_followed().is_empty()
-    and plan.move.stranded_subdomains().is_empty()
-  prove if plan.closes_account { is_clear == deserves_all_clear(plan) }
-  if is_clear { return "{first} {all_clear}" }
-
-  text = if left.is_empty() {
-    first
+  move = plan.move
+  var text: Text = if closes_account {
+    "Take a last backup first."
   } else {
-    "{first} Note that {are_left(left)}, where nothing will answer for the customer."
+    "Keep the account itself open, since it still holds {left_behind(move)}."
   }
 
-  with_cautions(text, plan.move)
+  if move.moves_dns() and move.name_servers.has_ds == true { text.add(" {sign_again}") }
+  if closes_account and warnings.is_all_clear(plan) { return "{text} {all_clear}" }
+  followed_by(text, names_left(plan, closes_account) + warnings.cautions(move))
 }
 
-// Adds what either last step warns of.
-fn with_cautions(text: Str, move: Move) -> Text {
-  claim if move.not_followed().is_empty() and move.stranded_subdomains().is_empty() {
-    result == text
-  } else {
-    not result.ends_with(all_clear)
-  }
+fn followed_by(opening: Str, later: [Warning]) -> Text {
+  claim result.starts_with(opening)
+  claim every warning in later { result.contains(warning.text) }
+  claim if not later.is_empty() and end_unlike_all_clear(later) { not result.ends_with(all_clear) }
 
-  claim result.contains(text)
-  claim every name in move.not_followed() { result.contains(name.name) }
-  claim every name in move.stranded_subdomains() { result.contains(name) }
-
-  followed_by(followed_by(text, not_followed_warning(move)), stranded_warning(move))
+  var text: Text = opening
+  for warning in later { text.add(" {warning.text}") }
+  text
 }
 
-fn followed_by(text: Str, warning: Text?) -> Text {
-  claim result.contains(text) and result.contains(warning else "")
-
-  if warning is some(sentence) { "{text} {sentence}" } else { text }
-}
-
-fn stranded_warning(move: Move) -> Text? {
-  claim every name in move.stranded_subdomains() { result is some(text) and text.contains(name) }
-
-  names = move.stranded_subdomains()
-  if names.is_empty() { return none }
-  (zones, stop) = if names.size == 1 {
-    ("Its zone", "it stops")
-  } else {
-    ("Their zones", "they stop")
+// An account that stays open is meant to keep what's staying, so that isn't named.
+fn names_left(plan: Plan, closes_account: Bool) -> List<Warning> {
+  claim if closes_account {
+    result.is_empty() == plan.left_leading_to_old_server().is_empty()
+      and end_unlike_all_clear(result)
+      and every left in plan.left_leading_to_old_server() { is_named_in(result, left.name) }
   }
 
-  "Still on the old name servers: {words.series(names)}. {zones} must be moved first, or {stop} working when those servers go off."
-}
-
-// The page can't know where these names lead. The plan screen and the ticket note both show this.
-pub fn not_followed_warning(move: Move) -> Text? {
-  claim every name in move.not_followed() { result is some(text) and text.contains(name.name) }
-
-  names = move.not_followed()
-  if names.is_empty() { return none }
-  "Not followed: {list_names(names)} may lead to the old server, by way of {list_names(move.missing_records())}, for which no record was given."
-}
-
-// What becomes of the names, mail hosts and subdomains that no step looks after, and what the copy
-// of the zone may lack. The plan screen and the ticket note both show all of these.
-pub fn warnings(plan: Plan) -> List<Text> {
-  claim every name in plan.move.untended() {
-    any text in result { text.contains(name.name) }
+  var names = plan.left_leading_to_old_server()
+  if not closes_account {
+    untended = plan.move.untended()
+    names.retain(name => untended.has(name))
   }
 
-  claim every name in plan.move.unasked_hosts() {
-    any text in result { text.contains(name) }
-  }
-
-  claim every name in plan.move.stranded_subdomains() {
-    any text in result { text.contains(name) }
-  }
-
-  claim if plan.move.moves_dns() and every line in plan.move.other_lines { line.kind != "TXT" } {
-    result.has(no_txt)
-  }
-
-  (move, left) = (plan.move, plan.left_leading_to_old_server())
-  var groups = Map<(Bool, Bool), List<Question>>()
-  untended = move.untended()
-  for index, name in untended {
-    invariant every done in untended[..index] {
-      any _, names in groups { names.has(done) }
-    }
-
-    groups.get_or_insert((move.service_for(name) is not none, left.has(name)), []).push(name)
-  }
-
-  var found = groups.map((key, names) => warning(names, key.0, key.1))
-    + move.unasked_hosts().map(name => unasked_host_warning(name))
-  if stranded_warning(move) is some(text) { found.push(text) }
-  if move.moves_dns() and move.other_lines.all(line => line.kind != "TXT") { found.push(no_txt) }
-  found
-}
-
-// Only a move that was begun before the page asked has such a host.
-fn unasked_host_warning(name: Str) -> Text {
-  claim result.contains(name)
-
-  "Not looked after: the mail host {name} was never asked about, and is replaced by the new server."
-}
-
-fn warning(names: [Question], is_marked: Bool, is_left: Bool) -> Text {
-  claim every name in names { result.contains(name.name) }
-
-  (is_one, verb) = (names.size == 1, is_or_are(names))
-  reason = if is_marked {
-    "{verb} marked as not used"
-  } else {
-    "{if is_one { "was" } else { "were" }} never asked about"
-  }
-
-  end = if is_left {
-    "{verb} left leading to the old server"
-  } else {
-    "{if is_one { "follows" } else { "follow" }} a moving name to the new server"
-  }
-
-  "Not looked after: {list_names(names)} {reason}, and {end}."
+  if names.is_empty() { return [] }
+  note = "Note that {list_names(names)} {is_or_are(names)} left leading to the old server"
+  if not closes_account { return [Warning { text: "{note}." }] }
+  [Warning { text: "{note}, where nothing will answer for the customer." }]
 }
 
 fn preparations(move: Move) -> Text {
@@ -335,7 +214,7 @@ fn reason_to_wait(plan: Plan, index: Size) -> Text {
   }
 
   if slot.step.purpose.ends_move() {
-    if plan.is_all_clear() and not plan.is_delayed_by_dns() { return until_all_clear }
+    if warnings.is_all_clear(plan) and not plan.is_delayed_by_dns() { return until_all_clear }
     return "for the old answers for what has moved to expire"
   }
 

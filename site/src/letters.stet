@@ -4,6 +4,7 @@ import ./caches { Instant }
 import ./dns_move { zone_file_at }
 import ./entries { spell_seconds }
 import ./plan { Plan }
+import ./warnings
 import ./words { mention_all }
 import ./zone_text
 
@@ -11,8 +12,7 @@ import ./zone_text
 pub fn ticket_note(plan: Plan, zone: Str, when: fn(Instant) -> Text) -> Text {
   // It has every warning that the plan screen shows: those at the top, and those in the steps.
   claim if not plan.closes_account { result.contains("DO NOT close the old account.") }
-  claim every warning in advice.warnings(plan) { result.contains(warning) }
-  claim if advice.not_followed_warning(plan.move) is some(warning) { result.contains(warning) }
+  claim every warning in warnings.all_for(plan) { result.contains(warning.text) }
   claim if advice.delay_by_dns(plan) is some(delay) { result.contains(delay) }
   claim every slot in plan.slots { result.contains(advice.detail(plan, slot.step)) }
   claim every index in 0..plan.slots.size {
@@ -38,15 +38,14 @@ pub fn ticket_note(plan: Plan, zone: Str, when: fn(Instant) -> Text) -> Text {
 
   if advice.delay_by_dns(plan) is some(delay) { lines.push(delay) }
   lines.push("If a step is late, put off every later one by as much.")
-  if advice.not_followed_warning(move) is some(warning) { lines.extend(["", warning]) }
-  warnings = advice.warnings(plan)
-  for index, warning in warnings {
-    invariant every done in warnings[..index] { lines.has(done) }
+  shown = warnings.all_for(plan)
+  for index, warning in shown {
+    invariant every done in shown[..index] { lines.has(done.text) }
 
-    lines.extend(["", warning])
+    lines.extend(["", warning.text])
   }
 
-  for index, slot in plan.slots {
+  for index in 0..plan.slots.size {
     invariant every done in plan.slots[..index] {
       any line in lines { line.contains(advice.detail(plan, done.step)) }
     }
@@ -55,25 +54,34 @@ pub fn ticket_note(plan: Plan, zone: Str, when: fn(Instant) -> Text) -> Text {
       if zone_file_at(move, plan.slots, done) is some(file) { lines.has(file) }
     }
 
-    lines.push("")
-    if advice.wait_before(plan, index) is some(wait) {
-      lines.extend(["Wait {spell_seconds(wait.seconds)} {wait.reason}.", ""])
-    }
-
-    mark = if index < move.ticks.size { "x" } else { " " }
-    lines.push("[{mark}] {when(slot.at)}: {advice.headline(move, slot.step)}")
-    lines.push("    {advice.detail(plan, slot.step)}")
-    if slot.step.edit is some(change) {
-      (removed, added) = zone_text.difference(change.before, change.after)
-      lines.extend(removed.map(line => "    - {line.spelled()}"))
-      lines.extend(added.map(line => "    + {line.spelled()}"))
-    }
-
-    // In a zone file, an indented line would have no name of its own.
-    if zone_file_at(move, plan.slots, index) is some(file) { lines.extend(["", file]) }
+    lines.extend(step_lines(plan, index, when))
   }
 
   joined(lines)
+}
+
+fn step_lines(plan: Plan, index: Size, when: fn(Instant) -> Text) -> List<Text> {
+  claim any line in result { line.contains(advice.detail(plan, plan.slots[index].step)) }
+  claim if zone_file_at(plan.move, plan.slots, index) is some(file) { result.has(file) }
+
+  (move, slot) = (plan.move, plan.slots[index])
+  var lines: List<Text> = [""]
+  if advice.wait_before(plan, index) is some(wait) {
+    lines.extend(["Wait {spell_seconds(wait.seconds)} {wait.reason}.", ""])
+  }
+
+  mark = if index < move.ticks.size { "x" } else { " " }
+  lines.push("[{mark}] {when(slot.at)}: {advice.headline(move, slot.step)}")
+  lines.push("    {advice.detail(plan, slot.step)}")
+  if slot.step.edit is some(change) {
+    (removed, added) = zone_text.difference(change.before, change.after)
+    lines.extend(removed.map(line => "    - {line.spelled()}"))
+    lines.extend(added.map(line => "    + {line.spelled()}"))
+  }
+
+  // In a zone file, an indented line would have no name of its own.
+  if zone_file_at(move, plan.slots, index) is some(file) { lines.extend(["", file]) }
+  lines
 }
 
 fn joined(lines: [Text]) -> Text {

@@ -347,16 +347,6 @@ pub spec fn deserves_all_clear(plan: Plan) -> Bool {
     and every question: Question { not is_not_followed(plan.move, question) }
 }
 
-pub fn Plan.is_all_clear(self) -> Bool {
-  claim result == deserves_all_clear(self)
-
-  @left_leading_to_old_server().is_empty()
-    and @move.not_followed().is_empty()
-    and @move.stranded_subdomains().is_empty()
-    and @move.staying()
-      .all(it => @history.last_arrival(it.question(), @old_addresses) <= @drained_at)
-}
-
 // The ends of the overlap as the page shows them, in whole minutes.
 pub fn Plan.switch_time(self) -> Instant {
   claim result <= @overlap_from < result + 60 and result % 60 == 0

@@ -66,6 +66,10 @@ pub fn list_names(questions: [Question]) -> Text {
   series(questions.map(name_of))
 }
 
+pub fn is_or_are(names: [Question]) -> Str {
+  if names.size == 1 { "is" } else { "are" }
+}
+
 // A name that only a wildcard answers for does work, but no step could keep it from following.
 fn explain_dead_end(service: Service, move: Move) -> Text {
   for question in move.zone.chain(service.question()) {

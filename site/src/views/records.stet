@@ -7,13 +7,14 @@ import ../dns { Question, Record }
 import ../entries { spell_seconds }
 import ../move { Move }
 import ../plan { Outcome }
+import ../warnings
 import ../words
 import ../zone_text
 import ./mail_hosts { MailHosts }
-import ./not_followed { NotFollowed }
 import ./other_names { OtherNames }
 import ./paste { PasteDialog }
 import ./record_form { RecordForm }
+import ./warning_note { WarningNote }
 
 pub view Records(id: Int, move: Move, asking: Question?, outcome: Outcome, on.finish) {
   fn save(record: Record) {
@@ -44,11 +45,11 @@ pub view Records(id: Int, move: Move, asking: Question?, outcome: Outcome, on.fi
 view Findings(id: Int, move: Move) {
   entangled = move.entangled()
 
-  if move.not_followed().is_empty() {
-    <h2>"Every name has been followed"</h2>
-  } else {
+  if warnings.not_followed(move) is [warning] {
     <h2>"Not every name has been followed"</h2>
-    <NotFollowed id={id} move={move}/>
+    <WarningNote id={id} warning={warning}/>
+  } else {
+    <h2>"Every name has been followed"</h2>
   }
   if not entangled.is_empty() {
     <p class="finding harm">

@@ -1,5 +1,4 @@
 // The plan's answer: when the old account can close, and when both servers have to run.
-import icons { Icon }
 import ../advice
 import ../clock
 import ../desk
@@ -7,9 +6,10 @@ import ../entries { spell_seconds }
 import ../plan { Plan }
 import ../progress
 import ../schedule { whole_minute }
+import ../warnings
 import ../words { mention_all }
-import ./not_followed { NotFollowed }
 import ./parts { MistakeNote }
+import ./warning_note { WarningNote }
 
 pub view Verdict(id: Int, plan: Plan) {
   end = plan.safe_time()
@@ -46,9 +46,8 @@ pub view Verdict(id: Int, plan: Plan) {
       </div>
     </dl>
   </section>
-  <NotFollowed id={id} move={plan.move}/>
-  for warning in advice.warnings(plan) {
-    <p class="finding caution"><Icon name={icons.triangle_alert}/>{warning}</p>
+  for warning in warnings.all_for(plan) key warning.text {
+    <WarningNote id={id} warning={warning}/>
   }
 }
 
