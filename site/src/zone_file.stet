@@ -1,10 +1,10 @@
-// Reads a zone file (RFC 1035), or what dig prints.
-import addr { Addr }
-import ./dns { Answer, Lifetime, MailHost, Question, Record, Zone }
+// Reads the records in a zone file (RFC 1035), or in what dig prints.
+import ./dns { Answer, Lifetime, Record, Zone }
 import ./entries { Mistake }
 import ./lists { without_repeats }
-import ./move { Move }
-import ./zone_text { Line, kind_of }
+import ./pasted { Pasted }
+import ./zone_syntax { Statement, on_line, statements }
+import ./zone_text { Line }
 
 const followed_kinds: List<Text> = ["a", "aaaa", "cname", "mx"]
 
@@ -31,75 +31,6 @@ table words_up_to_name(kind: Str) -> Size? {
 
 // A panel's export may write a lifetime of 1 for "Auto", which is 5 minutes.
 const automatic_lifetime = 300
-
-// One entry, which parentheses may spread over several lines. Its words are as they were written.
-data Statement {
-  line_number: Int,
-  is_indented: Bool,
-  words: List<Text>,
-  is_cut_short: Bool,
-  // How many of its words come before its last comment, which is 0 if it has none.
-  commented_words: Size,
-}
-
-// A line's words and parentheses, up to its comment. Quoted text stays in one word, and may hold a
-// semicolon or a parenthesis. It's cut short if the comment begins right after text with no quotes.
-data Scanned { words: List<Text>, has_comment: Bool, is_cut_short: Bool }
-
-fn scan(line: Str) -> Scanned {
-  var words = List<Text>(), word = "", is_quoted = false, is_escaped = false, has_comment = false
-  for letter in line.chars {
-    if is_quoted or is_escaped or not (letter.is_space() or letter is ';' | '(' | ')') {
-      word.push_char(letter)
-    } else if letter == ';' {
-      has_comment = true
-      break
-    } else {
-      words.extend([replace(edit word, ""), if letter.is_space() { "" } else { "{letter}" }])
-    }
-
-    if letter == '"' and not is_escaped { is_quoted = not is_quoted }
-    is_escaped = letter == '\\' and not is_escaped
-  }
-
-  if is_quoted { fail Mistake { message: "A quote is never closed." } }
-  is_cut_short = has_comment and not word.is_empty() and not word.ends_with(`"`)
-  Scanned { words: (words + [word]).filter(it => not it.is_empty()), has_comment, is_cut_short }
-}
-
-fn on_line(number: Int, mistake: Mistake) -> Mistake {
-  Mistake { message: "Line {number}: {mistake.message}" }
-}
-
-fn statements(text: Str) -> List<Statement> {
-  var found = List<Statement>(), is_open = false
-  for index, line in text.lines() {
-    scanned = scan(line) catch mistake { fail on_line(index + 1, mistake) }
-
-    // Parentheses don't nest, so the one that's open was never closed.
-    if is_open and scanned.words.has("(") { break }
-    words = scanned.words.filter(word => word != "(" and word != ")")
-    if is_open and not found.is_empty() {
-      edit latest = found[found.size - 1]
-      latest.words.extend(words)
-      latest.is_cut_short = latest.is_cut_short or scanned.is_cut_short
-      if scanned.has_comment { latest.commented_words = latest.words.size }
-    } else if not words.is_empty() {
-      found.push(Statement {
-        line_number: index + 1,
-        is_indented: line.chars.first()?.is_space() == true,
-        words,
-        is_cut_short: scanned.is_cut_short,
-        commented_words: if scanned.has_comment { words.size } else { 0 },
-      })
-    }
-
-    is_open = (is_open or scanned.words.has("(")) and not scanned.words.has(")")
-  }
-
-  if is_open { fail Mistake { message: "A parenthesis is never closed." } }
-  found
-}
 
 type Reader {
   domain: Text,
@@ -280,17 +211,6 @@ fn Reader.add(edit self, name: Str, answer: Answer, lifetime: Lifetime) {
   @zone.put(Record { question, answer: merged, lifetime: max(earlier.lifetime, lifetime) })
 }
 
-// `missing_lifetime` is known only if the text has the domain's own SOA record.
-pub data Pasted {
-  records: List<Record>,
-  missing_lifetime: Lifetime?,
-  has_automatic_lifetime: Bool = false,
-  other_lines: List<Line> = [],
-  // From the domain's own NS lines.
-  name_servers: List<Text> = [],
-  name_server_lifetime: Lifetime? = none,
-}
-
 fn read_through(text: Str, domain: Str, names: List<Text>) -> Reader {
   var reader = Reader { domain, origin: domain, owner: domain, names }
   for statement in statements(text) {
@@ -317,121 +237,5 @@ pub fn read(text: Str, domain: Str) -> Pasted {
     other_lines: without_repeats(reader.other_lines),
     name_servers: without_repeats(reader.name_servers),
     name_server_lifetime: reader.name_server_lifetime,
-  }
-}
-
-// dig prints one type at a time, so addresses of the other type are kept. So is a longer lifetime,
-// since copies that were given out with it may still be in caches.
-fn updated(known: Record, pasted: Record) -> Record {
-  answer: Answer = match (known.answer, pasted.answer) {
-    (:addresses(earlier), :addresses(given)) =>
-      :addresses(earlier.filter(it => given.all(other => kind_of(other) != kind_of(it))) + given)
-    else => pasted.answer
-  }
-
-  Record { ..pasted, answer, lifetime: max(known.lifetime, pasted.lifetime) }
-}
-
-spec fn known_lifetime(zone: Zone, question: Question) -> Int {
-  zone.get(question)?.lifetime else 0
-}
-
-spec fn has_address(zone: Zone, question: Question, address: Addr) -> Bool {
-  zone.get(question)?.answer is some(:addresses(addresses)) and addresses.has(address)
-}
-
-// A lines say nothing about a name's AAAA lines, and the other way round.
-spec fn is_silent_on(answer: Answer, address: Addr) -> Bool {
-  answer is :addresses(given) and every other in given { (other is :v4(_)) != (address is :v4(_)) }
-}
-
-// How long "no such record" is remembered, if that has been pasted or typed.
-spec fn given_missing_lifetime(move: Move) -> Int? {
-  if move.is_missing_lifetime_assumed { none } else { move.zone.missing_lifetime }
-}
-
-fn Pasted.replaces(self, line: Line) -> Bool {
-  claim result
-    == any pasted in @other_lines { pasted.name == line.name and pasted.kind == line.kind }
-
-  @other_lines.any(it => it.name == line.name and it.kind == line.kind)
-}
-
-// The lines are as a zone file has them, so that they can be pasted from the message.
-fn would_drop(lines: [Line]) -> Mistake {
-  shown = without_repeats(lines.map(line => line.in_zone_file())).join("\n")
-  Mistake {
-    message: "That would drop these lines from the copy of the zone. Paste each one too, or remove it first on the Records stage.\n{shown}",
-  }
-}
-
-pub fn Pasted.add_to(self, edit move: Move) {
-  // Nobody can tell whether a line was meant to go, so a paste that would drop one changes nothing.
-  claim fails == any line in old move.other_lines {
-    @replaces(line) and every pasted in @other_lines { pasted.meaning() != line.meaning() }
-  }
-
-  claim if fails { identical(move, old move) }
-
-  // No paste makes the plan forget how long a copy may last, or an address that it's silent on.
-  claim every question: Question {
-    known_lifetime(old move.zone, question) <= known_lifetime(move.zone, question)
-  }
-
-  claim every question: Question {
-    every address: Addr {
-      if has_address(old move.zone, question, address)
-          and not has_address(move.zone, question, address) {
-        any record in @records {
-          record.question == question and not is_silent_on(record.answer, address)
-        }
-      }
-    }
-  }
-
-  // Nor how long "no such record" may be remembered. Only the day that's assumed can be lowered.
-  claim if succeeds and given_missing_lifetime(old move) is some(earlier) {
-    given_missing_lifetime(move) == max(earlier, @missing_lifetime else 0)
-  } else if succeeds {
-    (given_missing_lifetime(move) is none) == (@missing_lifetime is none)
-      and move.zone.missing_lifetime == (@missing_lifetime else old move.zone.missing_lifetime)
-  }
-
-  // Each of its other lines is kept, in place of the known ones of its name and type.
-  claim if succeeds {
-    every line: Line {
-      move.other_lines.has(line)
-        == (@other_lines.has(line) or ((old move.other_lines).has(line) and not @replaces(line)))
-    }
-  }
-
-  // The copy of the zone loses nothing that it had.
-  claim every line in old move.other_lines {
-    move.other_lines.has(line) or any kept in move.other_lines { kept.meaning() == line.meaning() }
-  }
-
-  // Caches may still hold NS lines that had a longer lifetime.
-  claim (old move.name_servers.zone_lifetime else 0) <= (move.name_servers.zone_lifetime else 0)
-
-  meanings = @other_lines.map(line => line.meaning())
-  dropped = move.other_lines.filter(line => @replaces(line) and not meanings.has(line.meaning()))
-  if not dropped.is_empty() { fail would_drop(dropped) }
-
-  for record in @records {
-    move.zone.put(updated(move.zone.get(record.question) else record, record))
-  }
-
-  if @missing_lifetime is some(lifetime) {
-    earlier = if move.is_missing_lifetime_assumed { 0 } else { move.zone.missing_lifetime }
-    move.give_missing_lifetime(max(earlier, lifetime))
-  }
-
-  move.other_lines.retain(line => not @replaces(line))
-  move.other_lines.extend(@other_lines)
-
-  edit known = move.name_servers
-  if not @name_servers.is_empty() { known.old_names = copy @name_servers }
-  if @name_server_lifetime is some(lifetime) {
-    known.zone_lifetime = max(known.zone_lifetime else 0, lifetime)
   }
 }
