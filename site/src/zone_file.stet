@@ -3,23 +3,24 @@ import ./dns { Answer, Lifetime, Record, Zone }
 import ./entries { Mistake }
 import ./lists { without_repeats }
 import ./pasted { Pasted }
-import ./zone_syntax { Statement, on_line, statements }
+import ./zone_syntax { Comment, Statement, Word, on_line }
 import ./zone_text { Line }
 
-const followed_kinds: List<Text> = ["a", "aaaa", "cname", "mx"]
+// A move follows some types. It doesn't follow those that are kept, but a copy of the zone needs
+// them. A new DNS makes its own of those that are skipped.
+type Use = followed | kept | skipped
 
-// A move doesn't follow these, but a copy of the zone needs them.
-const kept_kinds: List<Text> = [
-  "ns", "txt", "spf", "srv", "caa", "ptr", "naptr", "sshfp", "tlsa", "hinfo", "loc",
-]
-
-// A new DNS makes its own. Any other word is refused, so that a line in some other layout isn't
-// lost unnoticed.
-const skipped_kinds: List<Text> = [
-  "soa", "ds", "cds", "dnskey", "cdnskey", "rrsig", "nsec", "nsec3", "nsec3param",
-]
-
-const known_kinds: List<Text> = followed_kinds + kept_kinds + skipped_kinds
+// Any other word is refused, so that a line in some other layout isn't lost unnoticed.
+table use_of(kind: Str) -> Use? {
+  "a" or "aaaa" or "cname" or "mx"          => :followed
+  "ns" or "txt" or "spf" or "srv" or "caa"  => :kept
+  "ptr" or "naptr" or "sshfp" or "tlsa"     => :kept
+  "hinfo" or "loc"                          => :kept
+  "soa" or "ds" or "cds" or "dnskey"        => :skipped
+  "cdnskey" or "rrsig" or "nsec" or "nsec3" => :skipped
+  "nsec3param"                              => :skipped
+  else                                      => none
+}
 
 // If a type's value ends in a name, how many words it has.
 table words_up_to_name(kind: Str) -> Size? {
@@ -32,6 +33,17 @@ table words_up_to_name(kind: Str) -> Size? {
 // A panel's export may write a lifetime of 1 for "Auto", which is 5 minutes.
 const automatic_lifetime = 300
 
+// What comes after an entry's name. Its lifetime is its own, or else that of the $TTL line.
+data Entry {
+  lifetime: Lifetime?,
+  kind: Text,
+  // In lower case, and as they were written.
+  values: List<Text>,
+  written_values: List<Text>,
+  // The comment that may really be the rest of its text.
+  cut_by: Comment,
+}
+
 type Reader {
   domain: Text,
   origin: Text,
@@ -43,7 +55,6 @@ type Reader {
   // The last lifetime that an entry gave for itself.
   latest_lifetime: Lifetime? = none,
   missing_lifetime: Lifetime? = none,
-  wildcard_lifetime: Lifetime = 0,
   has_automatic_lifetime: Bool = false,
   zone: Zone = Zone {},
   other_lines: List<Line> = [],
@@ -66,17 +77,18 @@ fn Reader.target(self, word: Str) -> Text {
 }
 
 fn Reader.read(edit self, statement: Statement) {
-  match statement.words.map(word => word.lower_ascii()) {
+  words = statement.words.map(word => word.text.lower_ascii())
+  match words {
     ["$ttl", value] => @default_lifetime = entries.read_lifetime(value)
     ["$origin", name] => @origin = @whole_name(name)
-    ["in", kind, ..] if not statement.is_indented and known_kinds.has(kind) => fail Mistake {
+    ["in", kind, ..] if not statement.is_indented and use_of(kind) is not none => fail Mistake {
       message: "It begins with IN, so it may have lost its indent. Indent it, or give its name in full.",
     }
     [first, ..] if not statement.is_indented or first.has('.') or first == "@" => {
       @owner = @whole_name(first)
-      @read_entry(statement, 1)
+      @add_entry(@read_entry(statement, words[1..]))
     }
-    else => @read_entry(statement, 0)
+    else => @add_entry(@read_entry(statement, words))
   }
 }
 
@@ -89,17 +101,14 @@ fn find_kind(words: [Text]) -> Size? {
 // came after a name.
 fn Reader.is_record(self, words: [Text]) -> Bool {
   at = find_kind(words) else return false
-  if kept_kinds.has(words[at]) and words.any(word => word.starts_with(`"`)) { return true }
+  if use_of(words[at]) == :kept and words.any(word => word.starts_with(`"`)) { return true }
   _ = @answer(words[at], words[at + 1..]) catch _ { return false }
   true
 }
 
-// `start` is the first word after the name.
-fn Reader.read_entry(edit self, statement: Statement, start: Size) {
-  written = statement.words[start..]
-  words = written.map(word => word.lower_ascii())
+// `words` are the statement's words after its name, in lower case.
+fn Reader.read_entry(edit self, statement: Statement, words: [Text]) -> Entry {
   at = find_kind(words) else fail not_a_record()
-  (kind, values) = (words[at], words[at + 1..])
   stated: Lifetime? = match words[..at].filter(word => word != "in") {
     [word] => entries.read_lifetime(word)
     [] => none
@@ -107,42 +116,67 @@ fn Reader.read_entry(edit self, statement: Statement, start: Size) {
   }
 
   if stated is not none { @latest_lifetime = stated }
-  given = if stated is none { @default_lifetime } else { stated }
+  (kind, values) = (words[at], words[at + 1..])
+  written = statement.words[statement.words.size - values.size..]
+  Entry {
+    lifetime: if stated is none { @default_lifetime } else { stated },
+    kind,
+    values,
+    written_values: written.map(word => word.text),
+    cut_by: comment_cutting(kind, statement.words, written),
+  }
+}
 
+// Text such as v=DMARC1; p=none would lose its end as a comment. In these types, that's likely if
+// the semicolon touches a word. If a text has no quotes at all, it's likely even after a space.
+fn comment_cutting(kind: Str, words: [Word], values: [Word]) -> Comment {
+  if kind is "txt" | "spf" | "caa" and words.any(word => word.comment == :touching) {
+    return :touching
+  }
+
+  is_cut = kind is "txt" | "spf"
+    and values.any(word => word.comment != :absent)
+    and values.all(word => zone_text.is_bare(word.text))
+  if is_cut { :apart } else { :absent }
+}
+
+fn Reader.add_entry(edit self, entry: Entry) {
   // dig may print the SOA record of another zone, which says nothing about the customer's names.
-  if kind == "soa" and @owner == @domain {
-    @missing_lifetime = max(@missing_lifetime else 0, entries.read_lifetime(values.last() else ""))
+  if entry.kind == "soa" and @owner == @domain {
+    seconds = entries.read_lifetime(entry.values.last() else "")
+    @missing_lifetime = max(@missing_lifetime else 0, seconds)
   }
 
-  if followed_kinds.has(kind) {
-    lifetime = @meant_lifetime(given)
-    if @owner.starts_with("*.") { @wildcard_lifetime = max(@wildcard_lifetime, lifetime) }
-    return @add(@owner_name(), @answer(kind, values), lifetime)
+  match use_of(entry.kind) else fail not_a_record() {
+    :followed => @add_record(entry)
+    // What looks like a type may be an indented name, such as "srv".
+    _ if @is_record(entry.values) => fail not_a_record()
+    :kept if entry.kind == "ns" and @owner == @domain => @add_name_server(entry)
+    :kept if dns.is_within(@owner, @domain) => @add_other_line(entry)
+    :kept | :skipped => {}
   }
-
-  // What looks like a type may be an indented name, such as "srv".
-  if not known_kinds.has(kind) or @is_record(values) { fail not_a_record() }
-  if skipped_kinds.has(kind) or not dns.is_within(@owner, @domain) { return }
-  if kind == "ns" and @owner == @domain { return @add_name_server(values, given) }
-  if statement.is_cut_short and kind is "txt" | "spf" | "caa" { fail needs_quotes() }
-
-  // No wait counts on such a line's lifetime, so it may be the one above (RFC 1035).
-  lifetime = @meant_lifetime(if given is none { @latest_lifetime } else { given })
-  value = @kept_value(kind, written[at + 1..])
-  line = Line { name: @owner_name(), lifetime, kind: kind.upper_ascii(), value }
-
-  // What looks like a comment may be the rest of the text, even after a space.
-  if line.is_bare_text() and statement.commented_words > start + at + 1 { fail needs_quotes() }
-  @other_lines.push(line)
 }
 
 // If the line has no lifetime, the interview's usual one is safer than that of the line above.
-fn Reader.add_name_server(edit self, values: [Text], given: Lifetime?) {
-  [name] = values else fail not_a_record()
+fn Reader.add_name_server(edit self, entry: Entry) {
+  [name] = entry.values else fail not_a_record()
   @name_servers.push(@pointed_name(name))
-  if given is none { return }
-  lifetime = @meant_lifetime(given)
+  if entry.lifetime is none { return }
+  lifetime = @meant_lifetime(entry.lifetime)
   @name_server_lifetime = max(@name_server_lifetime else 0, lifetime)
+}
+
+// If the line has several mistakes, a touching comment is reported first, and one that's apart
+// last.
+fn Reader.add_other_line(edit self, entry: Entry) {
+  if entry.cut_by == :touching { fail needs_quotes() }
+
+  // No wait counts on such a line's lifetime, so it may be the one above (RFC 1035).
+  lifetime = @meant_lifetime(if entry.lifetime is none { @latest_lifetime } else { entry.lifetime })
+  value = @kept_value(entry.kind, entry.written_values)
+  line = Line { name: @owner_name(), lifetime, kind: entry.kind.upper_ascii(), value }
+  if entry.cut_by == :apart { fail needs_quotes() }
+  @other_lines.push(line)
 }
 
 fn Reader.meant_lifetime(edit self, given: Lifetime?) -> Lifetime {
@@ -192,7 +226,9 @@ fn Reader.answer(self, kind: Str, words: [Text]) -> Answer {
 }
 
 // Lines for the same name become one record, which has the longest of their lifetimes.
-fn Reader.add(edit self, name: Str, answer: Answer, lifetime: Lifetime) {
+fn Reader.add_record(edit self, entry: Entry) {
+  lifetime = @meant_lifetime(entry.lifetime)
+  (name, answer) = (@owner_name(), @answer(entry.kind, entry.values))
   if answer is :alias(_) and name == @domain {
     fail Mistake {
       message: "A domain's own name can't be a CNAME. Give the addresses that it leads to.",
@@ -211,9 +247,17 @@ fn Reader.add(edit self, name: Str, answer: Answer, lifetime: Lifetime) {
   @zone.put(Record { question, answer: merged, lifetime: max(earlier.lifetime, lifetime) })
 }
 
-fn read_through(text: Str, domain: Str, names: List<Text>) -> Reader {
+// A cache that asks for a missing record may get a wildcard's answer instead, and keep it for the
+// wildcard's lifetime. `Move.wildcard_lifetime` doesn't make this needless: it has only the address
+// or alias of *.example.com, and lengthens only the wait after a name is created.
+fn Reader.missing_or_wildcard_lifetime(self) -> Lifetime? {
+  wildcards = @zone.records.filter(record => record.question.name.starts_with("*."))
+  max(try @missing_lifetime, wildcards.map(record => record.lifetime).max() else 0)
+}
+
+fn read_through(statements: [Statement], domain: Str, names: List<Text>) -> Reader {
   var reader = Reader { domain, origin: domain, owner: domain, names }
-  for statement in statements(text) {
+  for statement in statements {
     reader.read(statement) catch mistake { fail on_line(statement.line_number, mistake) }
   }
 
@@ -221,18 +265,19 @@ fn read_through(text: Str, domain: Str, names: List<Text>) -> Reader {
 }
 
 pub fn read(text: Str, domain: Str) -> Pasted {
+  statements = zone_syntax.statements(text)
+
   // A line may point to a name that's further down, so a first reading finds the names.
-  first = read_through(text, domain, [])
+  first = read_through(statements, domain, [])
   names = first.zone.records.map(it => it.question.name) + first.other_lines.map(it => it.name)
-  reader = read_through(text, domain, names)
+  reader = read_through(statements, domain, names)
   if names.is_empty() and reader.name_servers.is_empty() {
     fail Mistake { message: "There's no record to keep in that." }
   }
 
-  missing_lifetime = reader.missing_lifetime.map(it => max(it, reader.wildcard_lifetime))
   Pasted {
     records: reader.zone.records,
-    missing_lifetime,
+    missing_lifetime: reader.missing_or_wildcard_lifetime(),
     has_automatic_lifetime: reader.has_automatic_lifetime,
     other_lines: without_repeats(reader.other_lines),
     name_servers: without_repeats(reader.name_servers),

@@ -91,6 +91,11 @@ table Neighbor | written: Str {
   left_open    | "x 60 TXT ( a; b )"
 }
 
+const every_kind: List<Text> = [
+  "soa", "ds", "cds", "dnskey", "cdnskey", "rrsig", "nsec", "nsec3", "nsec3param", "ns", "txt",
+  "spf", "srv", "caa", "ptr", "naptr", "sshfp", "tlsa", "hinfo", "loc", "a", "aaaa", "cname", "mx",
+]
+
 type Layout = tidy | indented | numbered
 
 test "whatever a line's name, layout and neighbors, it's kept as it is or the paste is refused" (
@@ -100,7 +105,7 @@ test "whatever a line's name, layout and neighbors, it's kept as it is or the pa
   before: Neighbor,
   after: Neighbor,
 ) {
-  names = skipped_kinds + kept_kinds + followed_kinds + ["shop"]
+  names = every_kind + ["shop"]
   name = names[word % names.size]
   line = match layout {
     :tidy => "{name} 600 {value.written}"
@@ -151,7 +156,7 @@ test "a zone reads the same whichever spaces indent its lines and part their wor
 
 test "a line of IN and any type is refused if it loses its indent, wherever it is" {
   (class, before) = (each("IN", "in"), each("", "www A 192.0.2.10\n", "$ORIGIN eu\n"))
-  kind = each(followed_kinds + kept_kinds + skipped_kinds)
+  kind = each(every_kind)
   value = each("192.0.2.10", "10 b.test.", "b.test.")
   _ = read("$TTL 60\n{before}{class} {kind.upper_ascii()} {value}", "a.test") catch mistake {
     expect mistake.message.contains("Indent it")

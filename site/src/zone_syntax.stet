@@ -1,27 +1,33 @@
 // Splits the text of a zone file into entries and their words (RFC 1035, section 5.1).
 import ./entries { Mistake }
 
-// One entry, which parentheses may spread over several lines. Its words are as they were written.
-pub data Statement {
-  line_number: Int,
-  is_indented: Bool,
-  words: List<Text>,
-  is_cut_short: Bool,
-  // How many of its words come before its last comment, which is 0 if it has none.
-  commented_words: Size,
+// A comment is `touching` if its semicolon comes right after text that isn't quoted.
+pub type Comment = absent | apart | touching
+
+// A word as it was written, and whether a comment comes between it and the next.
+pub data Word { text: Text, comment: Comment = :absent }
+
+// One entry, which parentheses may spread over several lines.
+pub data Statement { line_number: Int, is_indented: Bool, words: List<Word> }
+
+fn Statement.add(edit self, texts: [Text], comment: Comment) {
+  @words.extend(texts.map(text => Word { text }))
+  edit last = @words[@words.size - 1]
+  if last.comment == :absent { last.comment = comment }
 }
 
 // A line's words and parentheses, up to its comment. Quoted text stays in one word, and may hold a
-// semicolon or a parenthesis. It's cut short if the comment begins right after text with no quotes.
-data Scanned { words: List<Text>, has_comment: Bool, is_cut_short: Bool }
+// semicolon or a parenthesis.
+data Scanned { words: List<Text>, comment: Comment }
 
 fn scan(line: Str) -> Scanned {
-  var words = List<Text>(), word = "", is_quoted = false, is_escaped = false, has_comment = false
+  var words = List<Text>(), word = "", is_quoted = false, is_escaped = false
+  var comment = Comment.absent
   for letter in line.chars {
     if is_quoted or is_escaped or not (letter.is_space() or letter is ';' | '(' | ')') {
       word.push_char(letter)
     } else if letter == ';' {
-      has_comment = true
+      comment = if word.is_empty() or word.ends_with(`"`) { :apart } else { :touching }
       break
     } else {
       words.extend([replace(edit word, ""), if letter.is_space() { "" } else { "{letter}" }])
@@ -32,8 +38,7 @@ fn scan(line: Str) -> Scanned {
   }
 
   if is_quoted { fail Mistake { message: "A quote is never closed." } }
-  is_cut_short = has_comment and not word.is_empty() and not word.ends_with(`"`)
-  Scanned { words: (words + [word]).filter(it => not it.is_empty()), has_comment, is_cut_short }
+  Scanned { words: (words + [word]).filter(it => not it.is_empty()), comment }
 }
 
 pub fn on_line(number: Int, mistake: Mistake) -> Mistake {
@@ -49,18 +54,11 @@ pub fn statements(text: Str) -> List<Statement> {
     if is_open and scanned.words.has("(") { break }
     words = scanned.words.filter(word => word != "(" and word != ")")
     if is_open and not found.is_empty() {
-      edit latest = found[found.size - 1]
-      latest.words.extend(words)
-      latest.is_cut_short = latest.is_cut_short or scanned.is_cut_short
-      if scanned.has_comment { latest.commented_words = latest.words.size }
+      found[found.size - 1].add(words, scanned.comment)
     } else if not words.is_empty() {
-      found.push(Statement {
-        line_number: index + 1,
-        is_indented: line.chars.first()?.is_space() == true,
-        words,
-        is_cut_short: scanned.is_cut_short,
-        commented_words: if scanned.has_comment { words.size } else { 0 },
-      })
+      is_indented = line.chars.first()?.is_space() == true
+      found.push(Statement { line_number: index + 1, is_indented, words: [] })
+      found[found.size - 1].add(words, scanned.comment)
     }
 
     is_open = (is_open or scanned.words.has("(")) and not scanned.words.has(")")

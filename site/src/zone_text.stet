@@ -16,14 +16,12 @@ pub fn Line.meaning(self) -> (Text, Text, Text) { (@name, @kind, @file_value()) 
 // those in its value already.
 fn Line.file_value(self) -> Text {
   if @kind is "CNAME" | "MX" { return "{@value}." }
-  if @is_bare_text() { quoted(@value) } else { @value }
+  if @kind is "TXT" | "SPF" and is_bare(@value) { quoted(@value) } else { @value }
 }
 
 // A panel shows one text with no quotes, where a name server would take each word for a string.
 // An escaped quote is a part of the text.
-pub fn Line.is_bare_text(self) -> Bool {
-  @kind is "TXT" | "SPF" and not @value.replace(`\\`, "").replace(`\"`, "").has('"')
-}
+pub fn is_bare(text: Str) -> Bool { not text.replace(`\\`, "").replace(`\"`, "").has('"') }
 
 // The limit is from RFC 1035.
 const max_string_bytes = 255
