@@ -139,8 +139,8 @@ fn names_left(plan: Plan, closes_account: Bool) -> List<Warning> {
 
   var names = plan.left_leading_to_old_server()
   if not closes_account {
-    untended = plan.move.untended()
-    names.retain(name => untended.has(name))
+    not_looked_after = plan.move.not_looked_after()
+    names.retain(name => not_looked_after.has(name))
   }
 
   if names.is_empty() { return [] }

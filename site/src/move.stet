@@ -134,7 +134,7 @@ pub fn Move.wildcard_lifetime(self) -> Lifetime {
 
 // Every record that some service depends on, as far as the answers so far show.
 pub fn Move.questions(self) -> List<Question> {
-  claim every question in result { is_spoken_for(self, question) }
+  claim every question in result { is_listed_or_used(self, question) }
 
   without_repeats(@in_use().flat_map(service => @zone.chain(service.question())))
 }

@@ -8,7 +8,7 @@ import ./dns_move {
 }
 import ./move {
   Move, Obstacle, Service, has_new_server, is_kept_host, is_not_followed, is_old_address,
-  is_original, is_separate_host, is_settled, strands_a_subdomain,
+  is_original, is_separate_host, are_all_listed_or_used, strands_a_subdomain,
 }
 import ./schedule {
   Slot, changes_of, history_of, is_well_timed, may_use_replaced_host, replaced_hosts_unused_at,
@@ -42,7 +42,7 @@ pub type Plan {
   claim @move.ticks.size <= @slots.size
   // There's no plan to begin while a name leads to the old server, and nobody has said what becomes
   // of it. A move that's under way keeps its plan.
-  claim if @move.ticks.is_empty() { is_settled(@move) }
+  claim if @move.ticks.is_empty() { are_all_listed_or_used(@move) }
   // Nor does its checklist leave one of the domain's names there, unless somebody has said so.
   claim if @move.ticks.is_empty() {
     leaves_names_knowingly(@move, @history, @old_addresses, @drained_at)

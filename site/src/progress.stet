@@ -1,7 +1,7 @@
 // Ticking off a plan's steps. Each tick is a fact that the rest of the plan is timed from.
 import addr { Addr }
 import ./caches { Instant, forever }
-import ./move { Move, Obstacle, has_new_server, is_settled }
+import ./move { Move, Obstacle, has_new_server, are_all_listed_or_used }
 import ./plan { Plan, plan_for }
 import ./schedule { Slot, has_waited, is_well_timed }
 import ./steps { Step }
@@ -105,7 +105,7 @@ pub fn tick(edit move: Move, index: Size, now: Instant) -> Bool {
   }
 
   claim if not result { move == old move }
-  claim if result and index == 0 { is_settled(old move) }
+  claim if result and index == 0 { are_all_listed_or_used(old move) }
   claim move == Move { ..old move, ticks: move.ticks }
 
   claim if result { may_tick(old move, now) }

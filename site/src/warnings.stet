@@ -25,7 +25,7 @@ pub spec fn end_unlike_all_clear(found: [Warning]) -> Bool {
 pub fn all_for(plan: Plan) -> List<Warning> {
   claim every caution in cautions(plan.move) { result.has(caution) }
   claim every name in plan.move.not_followed() { is_named_in(result, name.name) }
-  claim every name in plan.move.untended() { is_named_in(result, name.name) }
+  claim every name in plan.move.not_looked_after() { is_named_in(result, name.name) }
   claim every name in plan.move.unasked_hosts() { is_named_in(result, name) }
   claim every name in plan.move.stranded_subdomains() { is_named_in(result, name) }
   claim if plan.move.moves_dns() and every line in plan.move.other_lines { line.kind != "TXT" } {
@@ -72,9 +72,9 @@ pub fn not_followed(move: Move) -> List<Warning> {
 data Neglect { is_marked_unused: Bool, is_left_at_old_server: Bool }
 
 fn not_looked_after(plan: Plan) -> List<Warning> {
-  claim every name in plan.move.untended() { is_named_in(result, name.name) }
+  claim every name in plan.move.not_looked_after() { is_named_in(result, name.name) }
 
-  (names, left) = (plan.move.untended(), plan.left_leading_to_old_server())
+  (names, left) = (plan.move.not_looked_after(), plan.left_leading_to_old_server())
   var groups = Map<Neglect, List<Question>>()
   for index, name in names {
     invariant every done in names[..index] {

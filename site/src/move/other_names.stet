@@ -1,8 +1,12 @@
-// The domain's names that lead to the old server, and that no step looks after.
+// The domain's other names that lead to the old server. These terms are the page's and README's:
+// - A name is *looked after* if the plan's steps see to where it leads.
+// - One that's *not looked after* gets a warning.
+// - Such a name is also *unmarked* until somebody puts it on the list, and holds up the plan.
 part of move
 
-// Whether somebody has said what becomes of a name, or of a service in use that passes through it.
-spec fn is_spoken_for(move: Move, question: Question) -> Bool {
+// Whether a name is on the list, or a service in use passes through it. This is what the plan
+// promises of each name, so it's kept apart from the code below, which asks about a few more.
+spec fn is_listed_or_used(move: Move, question: Question) -> Bool {
   any service in move.services {
     service.question() == question
       or (service.fate != :unused and comes_to(move.zone, service.question(), :name(question)))
@@ -10,13 +14,13 @@ spec fn is_spoken_for(move: Move, question: Question) -> Bool {
 }
 
 // Whether that's so for each of the domain's records that leads to the old server.
-pub spec fn is_settled(move: Move) -> Bool {
+pub spec fn are_all_listed_or_used(move: Move) -> Bool {
   every record in move.zone.records {
     every address in move.old_addresses() {
       if record.answer != :nothing
           and move.owns(record.question.name)
           and resolves(move.zone, :name(record.question), :server(address), max_hops) {
-        is_spoken_for(move, record.question)
+        is_listed_or_used(move, record.question)
       }
     }
   }
@@ -37,10 +41,10 @@ fn Move.leading_to_old_server(self) -> List<Question> {
   })
 }
 
-// Those of `questions` that are a service's own, or that a staying service goes on using, or that
-// follow a moving name. The plan leads services around the others.
-fn Move.tended(self) -> List<Question> {
-  claim every question in result { is_spoken_for(self, question) }
+// The records on the services' way that are a service's own, or that a staying service goes on
+// using, or that follow a moving name. The plan leads services around the others.
+fn Move.looked_after(self) -> List<Question> {
+  claim every question in result { is_listed_or_used(self, question) }
 
   // No lookup goes on past a moving name as it does today.
   moving_names = @moving_names()
@@ -59,16 +63,15 @@ fn Move.tended(self) -> List<Question> {
   })
 }
 
-// The domain's other names that lead to the old server. No step looks after them.
-pub fn Move.untended(self) -> List<Question> {
-  tended = @tended()
-  @leading_to_old_server().filter(question => @owns(question.name) and not tended.has(question))
+pub fn Move.not_looked_after(self) -> List<Question> {
+  looked_after = @looked_after()
+  @leading_to_old_server()
+    .filter(question => @owns(question.name) and not looked_after.has(question))
 }
 
-// Those of them that aren't marked as not used either, so that nobody has said what becomes of
-// them.
+// A name that isn't looked after is on the list only if it's marked as not used.
 pub fn Move.unmarked(self) -> List<Question> {
-  claim if result.is_empty() { is_settled(self) }
+  claim if result.is_empty() { are_all_listed_or_used(self) }
 
-  @untended().filter(question => @service_for(question) is none)
+  @not_looked_after().filter(question => @service_for(question) is none)
 }

@@ -21,7 +21,7 @@ test "a name isn't unmarked if it's on the list, is on the way of what stays, or
   }
 
   expect move.unmarked().is_empty()
-  expect move.untended() == [host("www.a.test")]
+  expect move.not_looked_after() == [host("www.a.test")]
 }
 
 test "a name that a moving service passes through is unmarked unless it will follow a moving name" {
