@@ -93,49 +93,3 @@ pub const hosted_zone = """
 
 // Here the mail apps have an address of their own, and the MX lines are left to be added.
 pub const bare_lines = "$TTL 3600\n@ A 192.0.2.10\nwww CNAME @\nmail A 192.0.2.10\n"
-
-// Those lines and one mail host, as the page saved them before it asked about such hosts. The
-// first step was ticked at 9:00.
-pub fn begun_with_mail_host(priority: Int, name: Str, address: Str) -> Text {
-  `{"domain":"rosa.test","customer":"","services":[`
-    + `{"role":"website","name":"rosa.test","fate":"moving"},`
-    + `{"role":"www","name":"www.rosa.test","fate":"moving"},`
-    + `{"role":"mail","name":"rosa.test","fate":"moving"},`
-    + `{"role":"mail_apps","name":"mail.rosa.test","fate":"moving"}],"zone":{"records":[`
-    + `{"question":{"kind":"host","name":"rosa.test"},"answer":{"addresses":["192.0.2.10"]},"lifetime":3600},`
-    + `{"question":{"kind":"host","name":"www.rosa.test"},"answer":{"alias":"rosa.test"},"lifetime":3600},`
-    + `{"question":{"kind":"host","name":"mail.rosa.test"},"answer":{"addresses":["192.0.2.10"]},"lifetime":3600},`
-    + `{"question":{"kind":"mail","name":"rosa.test"},"answer":{"mail_hosts":[{"priority":`
-    + "{priority}"
-    + `,"name":"`
-    + name
-    + `"}]},"lifetime":3600},`
-    + `{"question":{"kind":"host","name":"`
-    + name
-    + `"},"answer":{"addresses":["`
-    + address
-    + `"]},"lifetime":3600}],`
-    + `"missing_lifetime":86400},"new_addresses":["203.0.113.80"],"is_dns_in_old_account":false,`
-    + `"pace":"patient","short_lifetime":300,"spare_label":"mx","ticks":[1803891600]}`
-}
-
-// The checklist that the page then showed, whichever host it was.
-pub const begun_schedule: List<Text> = [
-  "Done Mon, Mar 1, 2027 at 9:00 AM",
-  "Shorten the lifetime of rosa.test",
-  "Now",
-  "Shorten the lifetime of the MX record",
-  "Shorten the lifetime of mail.rosa.test",
-  "Create mx.rosa.test",
-  "Get the new server ready",
-  "Tue, Mar 2, 2027 at 9:01 AM",
-  "Point rosa.test at the new server",
-  "Point the MX record at the new server",
-  "Point mail.rosa.test at the new server",
-  "Tue, Mar 2, 2027 at 9:06 AM",
-  "Copy across whatever reached the old server late",
-  "Restore the lifetime of rosa.test",
-  "Restore the lifetime of the MX record",
-  "Restore the lifetime of mail.rosa.test",
-  "Close the old account",
-]

@@ -1,5 +1,6 @@
 import test_tabs { BrowserTab, css }
 import ../fixtures { hosted_zone, usual_lines }
+import ../older_moves { begun_with_hosted_dns, begun_with_other_lines }
 import ../visits { move_dns, open_written_plan, paste_zone, schedule_shown, zone_copied }
 
 with test_tabs
@@ -103,21 +104,8 @@ test "until somebody says that the DNS moves, it keeps the account open" {
     == ["Keep it open: it holds the domain's DNS", "Mon, Mar 1, 2027 at 10:06 AM"]
 }
 
-// As the page saved that move before the DNS could move, with a step ticked at 9:00.
-const begun_move = `{"domain":"rosa.test","customer":"","services":[`
-  + `{"role":"website","name":"rosa.test","fate":"moving"},`
-  + `{"role":"www","name":"www.rosa.test","fate":"moving"},`
-  + `{"role":"mail","name":"rosa.test","fate":"moving"},`
-  + `{"role":"mail_apps","name":"mail.rosa.test","fate":"moving"}],"zone":{"records":[`
-  + `{"question":{"kind":"host","name":"rosa.test"},"answer":{"addresses":["192.0.2.10"]},"lifetime":3600},`
-  + `{"question":{"kind":"host","name":"www.rosa.test"},"answer":{"alias":"rosa.test"},"lifetime":3600},`
-  + `{"question":{"kind":"host","name":"mail.rosa.test"},"answer":{"addresses":["192.0.2.10"]},"lifetime":3600},`
-  + `{"question":{"kind":"mail","name":"rosa.test"},"answer":{"mail_hosts":[{"priority":10,"name":"mail.rosa.test"}]},"lifetime":3600}],`
-  + `"missing_lifetime":86400},"keeps_host":{},"new_addresses":["203.0.113.80"],"is_dns_in_old_account":true,`
-  + `"pace":"patient","short_lifetime":300,"spare_label":"mx","ticks":[1803891600]}`
-
 test "a move that was begun before the DNS could move keeps its tick, its steps and its times" {
-  tab = open_written_plan(begun_move, each(false, true))
+  tab = open_written_plan(begun_with_hosted_dns, each(false, true))
   expect schedule_shown(tab) == [
     "Done Mon, Mar 1, 2027 at 9:00 AM",
     "Shorten the lifetime of rosa.test",
@@ -135,15 +123,6 @@ test "a move that was begun before the DNS could move keeps its tick, its steps 
   ]
   expect tab.count(css(".finding")) == 0
 }
-
-// As the page saved it with the DNS moving, before it quoted text or warned of a subdomain.
-const begun_with_other_lines = begun_move.replace(
-  `"pace":`,
-  `"other_lines":[{"name":"rosa.test","lifetime":3600,"kind":"TXT","value":"v=spf1 mx -all"},`
-    + `{"name":"shop.rosa.test","lifetime":3600,"kind":"NS","value":"ns1.oldhost.test."}],`
-    + `"wants_dns_moved":true,"name_servers":{"old_names":["ns1.oldhost.test"],`
-    + `"new_names":["ns1.newhost.test"],"has_ds":false},"pace":`,
-)
 
 test "a move that was begun earlier keeps its tick and its times, and gets the quotes and the warning" {
   tab = open_written_plan(begun_with_other_lines, each(false, true))

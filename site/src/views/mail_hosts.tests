@@ -1,5 +1,6 @@
 import test_tabs { BrowserTab, css, wait }
-import ../fixtures { bare_lines, begun_schedule, begun_with_mail_host, other_ip }
+import ../fixtures { bare_lines, other_ip }
+import ../older_moves { begun_schedule, begun_with_mail_host }
 import ../visits { all_clear, copy_of, last_step, open_written_plan, paste_zone, schedule_shown }
 
 with test_tabs

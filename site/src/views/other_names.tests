@@ -1,7 +1,6 @@
 import test_tabs { BrowserTab, css, open_tab }
-import ../fixtures {
-  bare_lines, begun_schedule, begun_with_mail_host, old_ip, panel_zone, usual_lines,
-}
+import ../fixtures { bare_lines, old_ip, panel_zone, usual_lines }
+import ../older_moves { begun_schedule, begun_with_mail_host }
 import ../visits {
   alias_field, all_clear, copy_of, give, last_step, open_written_plan, paste_zone, schedule_shown,
 }

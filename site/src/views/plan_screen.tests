@@ -9,6 +9,7 @@ import ../fixtures {
 }
 import ../letters
 import ../move { Fate, Move }
+import ../older_moves { begun_with_other_names }
 import ../plan { plan_for }
 import ../visits {
   all_clear, begin, copy_of, give_destination, give_shared_hosting, last_step, open_plan,
@@ -483,23 +484,8 @@ test "the last wait doesn't give the all clear while mail with no MX record stay
   expect tab.texts(css(".wait")).last() == "Wait 5 minutes {reason}"
 }
 
-// As the page saved it before it asked about other names, with a step ticked at 9:00.
-const begun_move = `{"domain":"rosa.test","customer":"","services":[`
-  + `{"role":"website","name":"rosa.test","fate":"moving"},`
-  + `{"role":"www","name":"www.rosa.test","fate":"moving"},`
-  + `{"role":"mail","name":"rosa.test","fate":"moving"},`
-  + `{"role":"mail_apps","name":"mail.rosa.test","fate":"moving"}],"zone":{"records":[`
-  + `{"question":{"kind":"host","name":"rosa.test"},"answer":{"addresses":["192.0.2.10"]},"lifetime":14400},`
-  + `{"question":{"kind":"mail","name":"rosa.test"},"answer":{"mail_hosts":[{"priority":0,"name":"rosa.test"}]},"lifetime":14400},`
-  + `{"question":{"kind":"host","name":"www.rosa.test"},"answer":{"alias":"rosa.test"},"lifetime":14400},`
-  + `{"question":{"kind":"host","name":"mail.rosa.test"},"answer":{"alias":"rosa.test"},"lifetime":14400},`
-  + `{"question":{"kind":"host","name":"smtp.rosa.test"},"answer":{"alias":"rosa.test"},"lifetime":14400},`
-  + `{"question":{"kind":"host","name":"webmail.rosa.test"},"answer":{"addresses":["192.0.2.10"]},"lifetime":86400}],`
-  + `"missing_lifetime":86400},"new_addresses":["203.0.113.80"],"is_dns_in_old_account":false,`
-  + `"pace":"patient","short_lifetime":300,"spare_label":"mx","ticks":[1803891600]}`
-
 test "a move that was begun with unmarked names keeps its plan, and says that nobody asked" {
-  tab = open_written_plan(begun_move, each(false, true))
+  tab = open_written_plan(begun_with_other_names, each(false, true))
   expect tab.texts(css(".when, .headline")) == [
     "Done Mon, Mar 1, 2027 at 9:00 AM",
     "Shorten the lifetime of rosa.test",
