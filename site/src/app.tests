@@ -1,6 +1,6 @@
 import test_tabs { BrowserTab, css, open_tab, role }
 import ./fixtures { everything, move_of, only_website, shared_hosting }
-import ./visits { begin, open_plan }
+import ./visits { begin, copy_link, open_plan }
 
 with test_tabs
 
@@ -70,14 +70,11 @@ test "a mistake that's found on leaving a field doesn't make the click miss" {
 test "a link hands a move to a colleague, with its ticks" {
   tab = open_plan(move_of(everything, shared_hosting()))
   tab.click("Shorten the lifetime of a.test")
-  tab.click("Copy a link for a colleague")
-  link = tab.copied() else ""
-  (site, packed) = link.cut('#')
-  expect site.starts_with("http")
+  link = copy_link(tab)
 
   colleague = open_tab("/", browser: "colleague")
   for _ in 0..2 {
-    colleague.visit("/#{packed else ""}")
+    colleague.visit(link)
     expect colleague.address() == "/?move=1&stage=plan"
   }
 

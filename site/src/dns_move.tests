@@ -1,6 +1,5 @@
-import ./drawn { start }
 import ./fixtures {
-  a, cname, everything, move_of, no_mx, old_ip, other_ip, shared_hosting, with_dns,
+  a, cname, everything, move_of, no_mx, old_ip, other_ip, shared_hosting, start, with_dns,
 }
 import ./plan { plan_for }
 import ./zone_file

@@ -1,6 +1,6 @@
 // Moves for tests to draw at random. They use a few names, so that those often point to each other.
 import ./dns { Answer, MailHost, Record, host, mail }
-import ./fixtures { cname, ip, move_of, mx, old_ip, other_ip, with_dns }
+import ./fixtures { cname, ip, move_of, mx, old_ip, other_ip, start, with_dns }
 import ./move { Fate, Move, Pace }
 import ./zone_text
 
@@ -107,8 +107,6 @@ pub data OddCase {
   short_lifetime: Seconds,
   switch_after: Seconds?,
 }
-
-pub const start = 600_000
 
 pub fn OddCase.move(self) -> Move {
   var extra = List<Record>()

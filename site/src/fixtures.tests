@@ -9,6 +9,9 @@ pub const new_ip = "203.0.113.80"
 pub const mistyped_ip = "203.0.113.99"
 pub const other_ip = "198.51.100.25"
 
+// When tests of the rules begin a move. It's a whole minute, so it can be planned a second before.
+pub const start = 600_000
+
 pub fn ip(text: Str) -> Addr { addr.parse(text) else panic("not an address") }
 
 pub fn a(name: Str, address: Str, lifetime: Lifetime = 3600) -> Record {

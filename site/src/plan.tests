@@ -1,12 +1,10 @@
 import ./drawn { Case, OddCase }
 import ./fixtures {
   a, cname, everything, filtered_move, ip, move_of, mx, new_ip, old_ip, only_website, other_ip,
-  shared_hosting, with_dns,
+  shared_hosting, start, with_dns,
 }
 import ./move { Fate }
 import ./steps { Step }
-
-const start = 600_000
 
 fn slots_of(move: Move) -> List<Slot> { plan_for(move, start - 1).slots }
 

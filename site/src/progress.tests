@@ -1,9 +1,9 @@
 import ./diagram { diagram }
 import ./dns { Place, Question, Record, host }
-import ./drawn { Case, Minutes, start }
+import ./drawn { Case, Minutes }
 import ./fixtures {
   everything, filtered_move, ip, mistyped_ip, move_of, new_ip, old_ip, only_website, other_ip,
-  shared_hosting, with_dns,
+  shared_hosting, start, with_dns,
 }
 import ./letters
 import ./steps { Purpose }

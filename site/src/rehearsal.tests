@@ -1,9 +1,9 @@
 // Rehearses drawn moves a second at a time. Staff work from the words of the ticket note, on a name
 // server and a cache that are written here, and that share no code with the rules.
-import ./drawn { DnsCase, Label, OddCase, Seconds, start }
+import ./drawn { DnsCase, Label, OddCase, Seconds }
 import ./dns { Zone }
 import ./fixtures {
-  a, cname, everything, ip, mistyped_ip, move_of, mx, new_ip, no_mx, old_ip, only_website,
+  a, cname, everything, ip, mistyped_ip, move_of, mx, new_ip, no_mx, old_ip, only_website, start,
 }
 import ./letters
 import ./move { Fate, Move, Pace, Service }

@@ -1,10 +1,8 @@
 import ./fixtures {
-  a, everything, move_of, mx, no_mx, old_ip, only_website, other_ip, shared_hosting, with_dns,
+  a, everything, move_of, mx, no_mx, old_ip, only_website, other_ip, shared_hosting, start,
+  with_dns,
 }
 import ./steps { steps_for }
-
-// A whole minute, which is the first that can be planned a second before it.
-const start = 600_000
 
 fn times(move: Move, now: Instant = start - 1) -> List<(Purpose, Int)> {
   schedule(move, steps_for(move), now).map(slot => (slot.step.purpose, slot.at - start))

@@ -4,6 +4,24 @@ import json
 import test_tabs { BrowserTab, css, open_blank_tab, open_tab }
 import ./move { Move }
 
+// A page test's clock starts at 9:00 UTC on Monday, March 1, 2027.
+pub const nine_oclock = 1_803_891_600
+
+pub const ready = "Get the new server ready"
+
+// The first steps of a move of `fixtures.hosted_zone`.
+pub const shortening: List<Text> = [
+  "Shorten the lifetime of rosa.test",
+  "Shorten the lifetime of mail.rosa.test",
+]
+
+pub fn open_at(address: Str, browser: Str = "tab") -> BrowserTab {
+  tab = open_blank_tab(browser: browser)
+  tab.set_time_zone("UTC")
+  tab.visit(address)
+  tab
+}
+
 pub fn begin(domain: Str = "a.test") -> BrowserTab {
   tab = open_tab("/")
   tab.type("Domain", domain)
@@ -42,9 +60,7 @@ pub fn give_destination(tab: BrowserTab) {
 // Goes through the interview for rosa.test, and stops once this zone has been pasted. The website
 // moves, and the mail may too.
 pub fn paste_zone(zone: Str, moves_mail: Bool = true, browser: Str = "tab") -> BrowserTab {
-  tab = open_blank_tab(browser: browser)
-  tab.set_time_zone("UTC")
-  tab.visit("/")
+  tab = open_at("/", browser: browser)
   tab.type("Domain", "rosa.test")
   tab.click("Start the interview")
   if moves_mail { tab.click("Incoming mail: Moving") }
@@ -90,13 +106,38 @@ pub fn open_written_plan(written: Str, is_handed_over: Bool) -> BrowserTab {
   tab
 }
 
-// Opens the plan of a move that's saved already. A test's clock starts at 9:00 on March 1, 2027.
+// Opens the plan of a move that's saved already.
 pub fn open_plan(move: Move, time_zone: Str = "UTC") -> BrowserTab {
   tab = open_blank_tab()
   tab.set_time_zone(time_zone)
   tab.store(:local, "moves", saved_as(move))
   tab.visit("/?move=1&stage=plan")
   tab
+}
+
+// Copies the link for a colleague, and returns it without its site.
+pub fn copy_link(tab: BrowserTab) -> Text {
+  tab.click("Copy a link for a colleague")
+  (site, packed) = (tab.copied() else "").cut('#')
+  expect site.starts_with("http")
+  "/#{packed else ""}"
+}
+
+pub fn open_as_colleague(tab: BrowserTab) -> BrowserTab {
+  open_at(copy_link(tab), browser: "colleague")
+}
+
+const heading_selector = ".verdict h2"
+
+// The plan's heading, which is the safe moment or the reason why there's none.
+pub fn heading(tab: BrowserTab) -> Text {
+  [text] = tab.texts(css(heading_selector)) else panic("not one heading")
+  text
+}
+
+// The heading, and then the text of whatever these selectors match.
+pub fn heading_and(tab: BrowserTab, selectors: Str) -> List<Text> {
+  tab.texts(css("{heading_selector}, {selectors}"))
 }
 
 pub fn copy_of(tab: BrowserTab, paper: Str) -> Text {

@@ -1,6 +1,5 @@
 import ./advice
-import ./drawn { start }
-import ./fixtures { everything, move_of, shared_hosting, with_dns }
+import ./fixtures { everything, move_of, shared_hosting, start, with_dns }
 import ./plan { plan_for }
 import ./zone_file
 

@@ -1,7 +1,9 @@
 import test_tabs { BrowserTab, css }
 import ../fixtures { hosted_zone, usual_lines }
 import ../older_moves { begun_with_hosted_dns, begun_with_other_lines }
-import ../visits { move_dns, open_written_plan, paste_zone, schedule_shown, zone_copied }
+import ../visits {
+  heading, heading_and, move_dns, open_written_plan, paste_zone, schedule_shown, zone_copied,
+}
 
 with test_tabs
 
@@ -81,7 +83,7 @@ test "a lifetime that's emptied goes back to the usual one" {
     tab.press("enter")
     expect tab.value(registry_lifetime) == shown
     tab.click("Plan")
-    expect tab.texts(css(".verdict h2")) == [safe_moment]
+    expect heading(tab) == safe_moment
   }
 }
 
@@ -100,7 +102,7 @@ test "until somebody says that the DNS moves, it keeps the account open" {
   tab.click("New server")
   tab.click("Yes, in the old account")
   tab.click("Plan")
-  expect tab.texts(css(".verdict h2, .retire b"))
+  expect heading_and(tab, ".retire b")
     == ["Keep it open: it holds the domain's DNS", "Mon, Mar 1, 2027 at 10:06 AM"]
 }
 

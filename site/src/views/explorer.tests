@@ -4,7 +4,7 @@ import ../fixtures {
   a, everything, filtered_move, hosted_zone, move_of, old_ip, only_website, shared_hosting,
   with_dns,
 }
-import ../visits { open_plan, paste_zone }
+import ../visits { heading_and, open_plan, paste_zone }
 
 with test_tabs
 
@@ -125,7 +125,7 @@ test "mail behind two kept hosts may reach either server until the second is tol
   wait(30m)
   tab.click("Tell backup.other.test to deliver to the new server")
 
-  expect tab.texts(css(".verdict h2, .switch, .overlap"))
+  expect heading_and(tab, ".switch, .overlap")
     == ["Mon, Mar 1, 2027 at 10:30 AM", "Mon, Mar 1, 2027 at 10:00 AM", "for 30 minutes from then"]
   expect tab.texts(css(".phases b")) == ["Before", "9:00 AM", "10:00 AM", "10:05 AM", "10:30 AM"]
   expect bars(tab, 1) == ["Old server 2 / span 2", "Either 4 / span 1", "New server 5 / span 2"]

@@ -1,6 +1,6 @@
 import test_tabs { css, open_blank_tab, open_tab, role }
 import ../fixtures { everything, move_of, shared_hosting }
-import ../visits { open_plan }
+import ../visits { open_at, open_plan }
 
 with test_tabs
 
@@ -11,9 +11,7 @@ test "each example opens at a plan whose end has been worked out by hand" {
     ("There's no MX record", "Mon, Mar 1, 2027 at 3:06 PM"),
     ("The mail is elsewhere", "Mon, Mar 1, 2027 at 9:06 PM"),
   )
-  tab = open_blank_tab()
-  tab.set_time_zone("UTC")
-  tab.visit("/")
+  tab = open_at("/")
   tab.click(title)
   expect tab.texts(css(".when")).last() == end
 }

@@ -1,7 +1,9 @@
 import test_tabs { BrowserTab, css, wait }
 import ../fixtures { bare_lines, other_ip }
 import ../older_moves { begun_schedule, begun_with_mail_host }
-import ../visits { all_clear, copy_of, last_step, open_written_plan, paste_zone, schedule_shown }
+import ../visits {
+  all_clear, copy_of, heading, last_step, open_written_plan, paste_zone, schedule_shown,
+}
 
 with test_tabs
 
@@ -41,7 +43,7 @@ test "a kept filter stays in the MX record, and is told of the new server at the
     "Close the old account",
   ]
   expect tab.has_text(css("ol"), "send mail for rosa.test to 203.0.113.80.")
-  expect tab.texts(css(".verdict h2")) == ["Mon, Mar 1, 2027 at 10:06 AM"]
+  expect heading(tab) == "Mon, Mar 1, 2027 at 10:06 AM"
   expect last_step(tab).contains(all_clear)
 }
 
@@ -59,7 +61,7 @@ test "the answer can be changed, and a filter that isn't kept is replaced" {
     "Tue, Mar 2, 2027 at 9:06 AM",
   ]
   expect tab.texts(css("ins code"))[5] == "rosa.test 300 MX 10 mx.rosa.test"
-  expect tab.texts(css(".verdict h2")) == ["Tue, Mar 2, 2027 at 9:06 AM"]
+  expect heading(tab) == "Tue, Mar 2, 2027 at 9:06 AM"
 }
 
 test "beside a kept backup host, the new server takes the old one's priority" {
@@ -90,7 +92,7 @@ test "beside a kept backup host, the new server takes the old one's priority" {
     "rosa.test 3600 MX 5 mx.rosa.test",
     "rosa.test 3600 MX 20 backup.other.test",
   ]
-  expect tab.texts(css(".verdict h2")) == ["Tue, Mar 2, 2027 at 9:06 AM"]
+  expect heading(tab) == "Tue, Mar 2, 2027 at 9:06 AM"
   expect last_step(tab).contains("Note that s1.oldhost.test is left leading to the old server")
   expect not last_step(tab).contains("backup.other.test")
 }
@@ -105,9 +107,9 @@ test "the safe moment doesn't come while a kept host hasn't been told" {
   wait(1h)
   for step in steps[3..5] { tab.click(step) }
   wait(2h + 30s)
-  expect tab.texts(css(".verdict h2")) == ["Mon, Mar 1, 2027 at 12:01 PM"]
+  expect heading(tab) == "Mon, Mar 1, 2027 at 12:01 PM"
   tab.click(tell_filter)
-  expect tab.texts(css(".verdict h2")) == ["Mon, Mar 1, 2027 at 12:01 PM"]
+  expect heading(tab) == "Mon, Mar 1, 2027 at 12:01 PM"
   expect tab.is_disabled(steps[6])
   wait(30s)
   expect not tab.is_disabled(steps[6])

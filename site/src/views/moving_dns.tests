@@ -1,22 +1,17 @@
 // Whole moves of the DNS, from the paste to the last step.
-import test_tabs { BrowserTab, css, open_blank_tab, wait }
+import test_tabs { BrowserTab, css, wait }
 import ../fixtures { hosted_zone }
 import ../visits {
-  all_clear, copy_of, last_step, move_dns, paste_zone, schedule_shown, zone_copied,
+  all_clear, copy_of, heading, heading_and, last_step, move_dns, open_as_colleague, paste_zone,
+  ready, schedule_shown, shortening, zone_copied,
 }
 
 with test_tabs
 
 const copy_zone = "Copy the zone to the new DNS"
 const delegate = "Change the name servers"
-const ready = "Get the new server ready"
 const close = "Close the old account"
 const delay = "The name servers delay that moment"
-
-const shortening: List<Text> = [
-  "Shorten the lifetime of rosa.test",
-  "Shorten the lifetime of mail.rosa.test",
-]
 
 const switches: List<Text> = [
   "Point rosa.test at the new server",
@@ -44,8 +39,6 @@ fn plan_of(zone: Str, moves_mail: Bool = true) -> BrowserTab {
   tab
 }
 
-fn answer(tab: BrowserTab) -> Text { tab.texts(css(".verdict h2")).join("") }
-
 // The screen, the note and the customer's message.
 fn papers(tab: BrowserTab) -> List<Text> {
   [tab.screen(), copy_of(tab, "Ticket note"), copy_of(tab, "For the customer")]
@@ -69,7 +62,7 @@ test "the zone is copied, the name servers are changed, and the account closes t
       + tidying
       + ["Wed, Mar 3, 2027 at 9:01 AM", close]
   expect steps_made_at_both(tab) == switches + tidying[1..]
-  expect tab.texts(css(".verdict h2, .switch, .overlap"))
+  expect heading_and(tab, ".switch, .overlap")
     == ["Wed, Mar 3, 2027 at 9:01 AM", "Mon, Mar 1, 2027 at 10:01 AM", "for 5 minutes from then"]
   expect tab.texts(css(".wait"))[1..] == [
     "Wait 5 minutes for the old answers for what has moved to expire.",
@@ -99,7 +92,7 @@ test "the zone is copied, the name servers are changed, and the account closes t
 }
 
 test "the zone's NS lines may outlast the registry's" {
-  expect answer(plan_of(hosted_zone.replace("86400", "259200"))) == "Thu, Mar 4, 2027 at 9:01 AM"
+  expect heading(plan_of(hosted_zone.replace("86400", "259200"))) == "Thu, Mar 4, 2027 at 9:01 AM"
 }
 
 test "name servers that are forgotten before the overlap ends aren't said to delay anything" {
@@ -107,7 +100,7 @@ test "name servers that are forgotten before the overlap ends aren't said to del
   move_dns(tab)
   tab.type("The registry's lifetime for them", "1 hour")
   tab.click("Plan")
-  expect answer(tab) == "Mon, Mar 1, 2027 at 10:06 AM"
+  expect heading(tab) == "Mon, Mar 1, 2027 at 10:06 AM"
   expect tab.texts(css(".wait"))[1..]
     == ["Wait 5 minutes for the last answers that lead to the old server to expire."]
   for text in papers(tab) {
@@ -124,7 +117,7 @@ test "the last wait counts from the tick for the name servers, and nothing ends 
   wait(5m)
   for step in tidying { tab.click(step) }
   expect tab.has_text(css(".done:nth-child(4) .when"), "Done Mon, Mar 1, 2027 at 3:00 PM")
-  expect answer(tab) == "Wed, Mar 3, 2027 at 3:00 PM"
+  expect heading(tab) == "Wed, Mar 3, 2027 at 3:00 PM"
 
   wait(47h + 54m)
   expect tab.is_disabled(close)
@@ -149,11 +142,7 @@ test "a DS record is removed first and waited out, and a link gives the same pla
   expect tab.texts(css(".wait"))[0] == "Wait 1 day for caches to forget the DS record."
   expect last_step(tab).contains("sign the domain again") and last_step(tab).contains(all_clear)
 
-  tab.click("Copy a link for a colleague")
-  (_, packed) = (tab.copied() else "").cut('#')
-  colleague = open_blank_tab(browser: "colleague")
-  colleague.set_time_zone("UTC")
-  colleague.visit("/#{packed else ""}")
+  colleague = open_as_colleague(tab)
   expect schedule_shown(colleague) == steps and zone_copied(colleague) == usual_copy
 }
 
@@ -181,7 +170,7 @@ test "mail that stays keeps the account open, and the website is turned off afte
   expect tab.texts(css("ins code")).has("rosa.test 3600 MX 10 mail.rosa.test")
   expect zone_copied(tab)[2..4]
     == ["mail.rosa.test. 3600 A 192.0.2.10", "rosa.test. 3600 MX 10 rosa.test."]
-  expect tab.texts(css(".verdict h2, .retire b"))
+  expect heading_and(tab, ".retire b")
     == ["Keep it open: it holds incoming mail and the mail apps", "Wed, Mar 3, 2027 at 9:01 AM"]
 
   shown = papers(tab)
@@ -244,7 +233,7 @@ test "each record of the zone file has one number, however it wraps, and the num
 
 test "with no TXT line there's still a plan, and the screen and the note warn of SPF and DKIM" {
   tab = plan_of(hosted_zone.replace(`@ TXT "v=spf1 +a +mx ~all"`, ""))
-  expect answer(tab) == "Wed, Mar 3, 2027 at 9:01 AM"
+  expect heading(tab) == "Wed, Mar 3, 2027 at 9:01 AM"
   [warning] = tab.texts(css(".finding")) else panic("not one warning")
   expect warning.contains("SPF and DKIM may be missing")
   expect copy_of(tab, "Ticket note").lines().has(warning)
@@ -274,7 +263,7 @@ test "a subdomain that needs an old name server is warned of, and there's no all
 
 test "a subdomain whose name servers are somebody else's changes nothing" {
   tab = plan_of("{hosted_zone}\nshop NS ns.other.test.")
-  expect answer(tab) == "Wed, Mar 3, 2027 at 9:01 AM" and tab.count(css(".finding")) == 0
+  expect heading(tab) == "Wed, Mar 3, 2027 at 9:01 AM" and tab.count(css(".finding")) == 0
   expect last_step(tab) == "Take a last backup first. {all_clear}."
   expect tab.texts(css(".lane:last-child .bar")) == ["Must stay on", "No longer asked"]
 }

@@ -1,6 +1,8 @@
 import test_tabs { BrowserTab, css }
 import ../fixtures { bare_lines, hosted_zone, old_ip, other_ip }
-import ../visits { address_field, alias_field, all_clear, copy_of, give, last_step, paste_zone }
+import ../visits {
+  address_field, alias_field, all_clear, copy_of, give, heading, last_step, paste_zone,
+}
 
 with test_tabs
 
@@ -24,7 +26,7 @@ test "the screen, the note and the closing step name what isn't followed, and th
   expect tab.texts(css("h2")) == ["Not every name has been followed"]
   expect warnings(tab) == [warning] and tab.is_visible("Next: New server")
   tab.click("Plan")
-  expect tab.texts(css(".verdict h2")) == ["Mon, Mar 1, 2027 at 10:06 AM"]
+  expect heading(tab) == "Mon, Mar 1, 2027 at 10:06 AM"
   expect warnings(tab) == [warning]
   expect last_step(tab) == "Take a last backup first. {warning}"
   expect tab.texts(css(".wait"))[1]

@@ -2,7 +2,8 @@ import test_tabs { BrowserTab, css, open_tab }
 import ../fixtures { bare_lines, old_ip, panel_zone, usual_lines }
 import ../older_moves { begun_schedule, begun_with_mail_host }
 import ../visits {
-  alias_field, all_clear, copy_of, give, last_step, open_written_plan, paste_zone, schedule_shown,
+  alias_field, all_clear, copy_of, give, heading, last_step, open_written_plan, paste_zone,
+  schedule_shown,
 }
 
 with test_tabs
@@ -43,7 +44,7 @@ test "one press marks them all as moving, and only a name with its own address i
     "Restore the lifetime of webmail.rosa.test",
     "Close the old account",
   ]
-  expect tab.texts(css(".verdict h2")) == ["Tue, Mar 2, 2027 at 9:06 AM"]
+  expect heading(tab) == "Tue, Mar 2, 2027 at 9:06 AM"
   expect tab.count(css(".finding")) == 0
 }
 
@@ -54,7 +55,7 @@ test "an answer can be changed, and one press leaves it alone" {
   expect hints(tab) == ["Marked as moving.", is_left]
   tab.click("All that remain: Staying")
   tab.click("Plan")
-  expect tab.texts(css(".verdict h2")) == ["Keep it open: it holds webmail.rosa.test"]
+  expect heading(tab) == "Keep it open: it holds webmail.rosa.test"
   expect tab.texts(css(".retire b")) == ["Mon, Mar 1, 2027 at 1:06 PM"]
 }
 
@@ -95,7 +96,7 @@ test "the mail of another name is asked about apart from its address" {
   tab.click("All that remain: Moving")
   expect schedule_shown(tab)
     .has("Point the MX record of webmail.rosa.test at a name that's staying")
-  expect tab.texts(css(".verdict h2")) == ["Keep it open: it holds mail for webmail.rosa.test"]
+  expect heading(tab) == "Keep it open: it holds mail for webmail.rosa.test"
 }
 
 test "a name is asked about if it points to a pasted name by a short name with a dot" {
@@ -128,12 +129,12 @@ test "a wildcard is listed among the records, asked about, and moved as one name
     "Tue, Mar 2, 2027 at 9:06 AM",
   ]
   expect tab.texts(css("ins code"))[3] == "*.rosa.test 300 A 203.0.113.80"
-  expect tab.texts(css(".verdict h2")) == ["Tue, Mar 2, 2027 at 9:06 AM"]
+  expect heading(tab) == "Tue, Mar 2, 2027 at 9:06 AM"
 
   tab.click("What's moving")
   tab.click("*.rosa.test: Staying")
   tab.click("Plan")
-  expect tab.texts(css(".verdict h2")) == ["Keep it open: it holds *.rosa.test"]
+  expect heading(tab) == "Keep it open: it holds *.rosa.test"
 }
 
 test "a wildcard that's a staying alias gets an address of its own" {
@@ -220,7 +221,7 @@ test "if it's moving, it's switched with the others, and the MX record is left a
     "Point smtp.rosa.test at the new server",
   ]
   expect tab.texts(css("ins code")).all(line => not line.contains(" MX "))
-  expect tab.texts(css(".verdict h2")) == ["Mon, Mar 1, 2027 at 10:06 AM"]
+  expect heading(tab) == "Mon, Mar 1, 2027 at 10:06 AM"
   expect last_step(tab).contains(all_clear)
 }
 
@@ -229,14 +230,14 @@ test "if it's staying, the mail gets a new name and the account stays open" {
   tab.click("smtp.rosa.test: Staying")
   expect switches(tab)[0] == "Tue, Mar 2, 2027 at 9:01 AM"
   expect tab.texts(css("ins code")).has("rosa.test 300 MX 10 mx.rosa.test")
-  expect tab.texts(css(".verdict h2")) == ["Keep it open: it holds smtp.rosa.test"]
+  expect heading(tab) == "Keep it open: it holds smtp.rosa.test"
 }
 
 test "if it's not used, the screen and the note say that it's not looked after" {
   tab = paste_zone(through_smtp)
   tab.click("smtp.rosa.test: Not used")
   tab.click("Plan")
-  expect tab.texts(css(".verdict h2")) == ["Tue, Mar 2, 2027 at 9:06 AM"]
+  expect heading(tab) == "Tue, Mar 2, 2027 at 9:06 AM"
   warning =
     "Not looked after: smtp.rosa.test is marked as not used, and is left leading to the old server."
   expect tab.texts(css(".finding")) == [warning]
@@ -271,6 +272,6 @@ test "it isn't asked about if it follows a moving name" {
   tab = paste_zone(through_web + "web CNAME @")
   expect asked(tab).is_empty()
   tab.click("Plan")
-  expect tab.texts(css(".verdict h2")) == ["Mon, Mar 1, 2027 at 10:06 AM"]
+  expect heading(tab) == "Mon, Mar 1, 2027 at 10:06 AM"
   expect last_step(tab).contains(all_clear)
 }

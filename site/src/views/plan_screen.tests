@@ -12,25 +12,22 @@ import ../move { Fate, Move }
 import ../older_moves { begun_with_other_names }
 import ../plan { plan_for }
 import ../visits {
-  all_clear, begin, copy_of, give_destination, give_shared_hosting, last_step, open_plan,
-  open_written_plan, paste_zone, saved_as,
+  all_clear, begin, copy_of, give_destination, give_shared_hosting, heading, last_step, nine_oclock,
+  open_plan, open_written_plan, paste_zone, ready, saved_as,
 }
 
 with test_tabs
 
 const shorten = "Shorten the lifetime of a.test"
-const ready = "Get the new server ready"
 const switch = "Point a.test at the new server"
 const collect = "Copy across whatever reached the old server late"
-
-fn answer(tab: BrowserTab) -> Text { tab.texts(css(".verdict h2")).join("") }
 
 test "the interview ends in a checklist that protects the mail, and keeps its account open" {
   tab = begin()
   give_shared_hosting(tab)
   give_destination(tab)
   tab.click("Next: Plan")
-  expect answer(tab) == "Keep it open: it holds incoming mail and the mail apps"
+  expect heading(tab) == "Keep it open: it holds incoming mail and the mail apps"
   expect tab.texts(css(".headline")) == [
     shorten,
     "Give mail.a.test an address of its own",
@@ -53,7 +50,7 @@ test "the interview ends in a checklist that protects the mail, and keeps its ac
 
 test "the times and waits are those worked out by hand" {
   tab = open_plan(move_of(everything, shared_hosting()))
-  expect answer(tab) == "Mon, Mar 1, 2027 at 1:06 PM"
+  expect heading(tab) == "Mon, Mar 1, 2027 at 1:06 PM"
   expect tab.texts(css(".switch, .overlap"))
     == ["Mon, Mar 1, 2027 at 1:01 PM", "for 5 minutes from then"]
   expect tab.texts(css(".when"))
@@ -88,7 +85,7 @@ test "a step says whose MX record it changes, unless that's the domain's own" {
 
 test "an account that holds the DNS stays open" {
   tab = open_plan(Move { ..move_of(everything, shared_hosting()), is_dns_in_old_account: true })
-  expect answer(tab) == "Keep it open: it holds the domain's DNS"
+  expect heading(tab) == "Keep it open: it holds the domain's DNS"
   expect not tab.is_visible("Close the old account")
 }
 
@@ -97,7 +94,7 @@ test "the heading names two things that stay, and all are listed below it and in
   tab.click("All that remain: Staying")
   tab.click("Plan")
   whole = "holds incoming mail, the mail apps, smtp.rosa.test and webmail.rosa.test."
-  expect answer(tab) == "Keep it open: it holds incoming mail, the mail apps and 2 more"
+  expect heading(tab) == "Keep it open: it holds incoming mail, the mail apps and 2 more"
   expect tab.texts(css(".held")) == ["In all, it {whole}"]
   expect copy_of(tab, "Ticket note").contains("DO NOT close the old account. It {whole}")
 }
@@ -106,7 +103,7 @@ test "the DNS counts as a thing that stays" {
   move = move_of(only_website, shared_hosting())
   expect open_plan(move).count(css(".held")) == 0
   tab = open_plan(Move { ..move, is_dns_in_old_account: true })
-  expect answer(tab) == "Keep it open: it holds incoming mail, the mail apps and 1 more"
+  expect heading(tab) == "Keep it open: it holds incoming mail, the mail apps and 1 more"
   expect tab.texts(css(".held"))
     == ["In all, it holds incoming mail, the mail apps and the domain's DNS."]
 }
@@ -117,13 +114,13 @@ test "no step can be ticked early, and a late one moves the closing time" {
   wait(30m + 10s)
   tab.click(shorten)
   tab.click(ready)
-  expect answer(tab) == "Mon, Mar 1, 2027 at 1:36 PM"
+  expect heading(tab) == "Mon, Mar 1, 2027 at 1:36 PM"
   expect tab.texts(css(".when"))[..2]
     == ["Done Mon, Mar 1, 2027 at 9:30 AM", "Mon, Mar 1, 2027 at 1:31 PM"]
   wait(4h)
   expect tab.is_disabled(switch)
   wait(1h)
-  expect answer(tab) == "Mon, Mar 1, 2027 at 2:36 PM"
+  expect heading(tab) == "Mon, Mar 1, 2027 at 2:36 PM"
   tab.click(switch)
   tab.reload()
   expect tab.texts(css(".standing")) == ["The switch is made, with 6 minutes to go."]
@@ -134,7 +131,7 @@ test "no step can be ticked early, and a late one moves the closing time" {
     tab.click(step)
   }
 
-  expect answer(tab) == "Mon, Mar 1, 2027 at 2:36 PM"
+  expect heading(tab) == "Mon, Mar 1, 2027 at 2:36 PM"
   expect tab.texts(css(".standing")) == ["Every step is done."]
 }
 
@@ -155,7 +152,7 @@ test "the safe moment is said to have passed only after the switch, and after it
 
 test "a move whose ticks break a rule shows no checklist and no safe moment" {
   // The switch is ticked before the mail's old answers can have expired.
-  move = Move { ..move_of(only_website, shared_hosting()), ticks: List.filled(5, 1_803_891_600) }
+  move = Move { ..move_of(only_website, shared_hosting()), ticks: List.filled(5, nine_oclock) }
   tab = open_plan(move)
   expect tab.count(css(".verdict, .plan")) == 0
   expect tab.has_text(css(".blocked"), "These steps didn't pass the safety check")
@@ -164,7 +161,7 @@ test "a move whose ticks break a rule shows no checklist and no safe moment" {
 const take_back = "Take back the last tick"
 
 test "a tick that breaks a rule can be taken back, and the ones before it are kept" {
-  move = Move { ..move_of(only_website, shared_hosting()), ticks: List.filled(5, 1_803_891_600) }
+  move = Move { ..move_of(only_website, shared_hosting()), ticks: List.filled(5, nine_oclock) }
   tab = open_plan(move)
   tab.click(take_back)
   expect tab.count(css(".done")) == 4 and not tab.is_visible(take_back)
@@ -218,7 +215,7 @@ test "a tab that hasn't heard of another's tick still can't change an answer" {
   tab.click(stage)
 
   is_ticked = each(true, false)
-  saved = saved_as(Move { ..move, ticks: if is_ticked { [1_803_891_600] } else { [] } })
+  saved = saved_as(Move { ..move, ticks: if is_ticked { [nine_oclock] } else { [] } })
   tab.store(:local, "moves", saved, is_heard: false)
   tab.click(control)
   expect (tab.stored(:local, "moves") == saved) == is_ticked
@@ -227,7 +224,7 @@ test "a tab that hasn't heard of another's tick still can't change an answer" {
 test "a tab that hasn't heard of a change of pace can't give a begun move other steps" {
   move = move_of(everything, shared_hosting())
   tab = open_plan(move)
-  saved = saved_as(Move { ..move, pace: :soonest, ticks: [1_803_891_600] })
+  saved = saved_as(Move { ..move, pace: :soonest, ticks: [nine_oclock] })
   tab.store(:local, "moves", saved, is_heard: false)
   tab.type("Not before", "2027-03-06T23:00")
   tab.press("enter")
@@ -260,7 +257,7 @@ test "whatever another tab has saved unheard, a tick is only ever for the step t
 ) {
   set_time_limit(120s)
   (move, latest) = (shown.move(), (other else shown).move())
-  clicked = (plan_for(move, 1_803_891_600) catch _ { return }).slots[0].step
+  clicked = (plan_for(move, nine_oclock) catch _ { return }).slots[0].step
   tab = open_plan(move)
   tab.store(:local, "moves", saved_as(latest), is_heard: false)
   tab.click(css(".due input"))
@@ -268,7 +265,7 @@ test "whatever another tab has saved unheard, a tick is only ever for the step t
   is_ticked = tab.stored(:local, "moves") != saved_as(latest)
   if latest == move { expect is_ticked }
   if is_ticked {
-    expect plan_for(latest, 1_803_891_600).slots[0].step == clicked
+    expect plan_for(latest, nine_oclock).slots[0].step == clicked
   }
 }
 
@@ -286,14 +283,14 @@ test "the switch can be put off to a quiet hour, even once the move has begun" {
   tab.click(shorten)
   tab.type("Not before", "2027-03-06T23:00")
   tab.press("enter")
-  expect answer(tab) == "Sat, Mar 6, 2027 at 11:05 PM"
+  expect heading(tab) == "Sat, Mar 6, 2027 at 11:05 PM"
   expect tab.has_text(css("ol"), "for the time that was chosen for the switch")
   tab.type("Not before", "9999-12-31T23:59")
   tab.press("enter")
   expect tab.is_visible("Choose a time within a year.")
   tab.type("Not before", "")
   tab.press("enter")
-  expect answer(tab) == "Mon, Mar 1, 2027 at 1:05 PM"
+  expect heading(tab) == "Mon, Mar 1, 2027 at 1:05 PM"
 }
 
 fn instant(text: Str) -> Instant { clock.instant_of(time.parse(text) else panic("not a time")) }
@@ -307,7 +304,7 @@ test "on the night that the clocks go back, the safe moment says which 1:30 it i
 
   tab = open_plan(move, time_zone: "America/New_York")
   expect tab.texts(css(".switch")) == ["Sun, Nov 7, 2027 at 1:30:00 AM EDT"]
-  expect answer(tab) == "Sun, Nov 7, 2027 at 1:30:00 AM EST"
+  expect heading(tab) == "Sun, Nov 7, 2027 at 1:30:00 AM EST"
   expect copy_of(tab, "For the customer").contains("before Sun, Nov 7, 2027 at 1:30:00 AM EST.")
 }
 
@@ -325,7 +322,7 @@ test "no two safe moments are written alike, wherever and however far the clocks
   for half_hours in -5..=5 {
     switch_at = instant(change) + half_hours * 1800 - move.short_lifetime
     tab.store(:local, "moves", saved_as(Move { ..move, switch_not_before: switch_at }))
-    written.add(answer(tab))
+    written.add(heading(tab))
   }
 
   expect written.size == 11
@@ -399,7 +396,7 @@ test "a name that isn't used is said to be left behind, on the screen and in the
   tab.click("smtp.rosa.test: Moving")
   tab.click("webmail.rosa.test: Not used")
   tab.click("Plan")
-  expect answer(tab) == "Mon, Mar 1, 2027 at 1:06 PM"
+  expect heading(tab) == "Mon, Mar 1, 2027 at 1:06 PM"
   expect not tab.screen().contains(all_clear)
   expect tab.texts(css(".wait"))[1]
     == "Wait 5 minutes for the old answers for what has moved to expire."
@@ -420,7 +417,7 @@ test "the ticket note has every warning that the screen shows" {
   (fate, is_begun) = each((Fate.unused, false), (Fate.staying, false), (Fate.unused, true))
   move.add_service(dns.host("smtp.a.test"), fate)
   if is_begun {
-    move.ticks = [1_803_891_600]
+    move.ticks = [nine_oclock]
   } else {
     move.add_service(dns.host("ftp.a.test"), :unused)
   }
@@ -441,13 +438,13 @@ test "the screen and the note say the same of a drawn move" (
   var move = dns_case?.added_to(case.move()) else case.move()
   if is_begun {
     move.services.retain(service => service.fate != :unused)
-    (move.keeps_host, move.ticks) = (Map(), [1_803_891_600])
+    (move.keeps_host, move.ticks) = (Map(), [nine_oclock])
   }
 
-  plan = plan_for(move, 1_803_891_600) catch _ { return }
+  plan = plan_for(move, nine_oclock) catch _ { return }
   note = letters.ticket_note(plan, "UTC", at => "{at}").lines()
   tab = open_plan(move)
-  expect answer(tab).starts_with("Keep it open") == note[3].starts_with("DO NOT close")
+  expect heading(tab).starts_with("Keep it open") == note[3].starts_with("DO NOT close")
   expect tab.texts(css(".finding")).join("\n")
     == note.filter(it => it.starts_with("Not looked after") or it.starts_with("No TXT")).join("\n")
   for (selector, opening) in [(".delay", "The name servers delay"), (".wait", "Wait ")] {

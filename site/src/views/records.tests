@@ -1,8 +1,8 @@
 import test_tabs { BrowserTab, css, role }
 import ../fixtures { bare_lines, usual_lines }
 import ../visits {
-  address_field, alias_field, begin, give, give_shared_hosting, mail_field, paste_more, paste_zone,
-  schedule_shown,
+  address_field, alias_field, begin, give, give_shared_hosting, heading, mail_field, paste_more,
+  paste_zone, schedule_shown,
 }
 
 with test_tabs
@@ -129,7 +129,7 @@ test "pasting a zone again after a lifetime was lowered doesn't bring the safe m
   tab = paste_zone(usual_lines)
   paste_more(tab, usual_lines.replace("14400", "300"))
   tab.click("Plan")
-  expect tab.texts(css(".verdict h2")) == ["Mon, Mar 1, 2027 at 1:06 PM"]
+  expect heading(tab) == "Mon, Mar 1, 2027 at 1:06 PM"
 }
 
 test "what dig says of somebody else's zone doesn't shorten the wait for a new name" {
@@ -178,5 +178,5 @@ test "a typed 1 stays a second" {
 
   expect rows(tab).all(row => row.ends_with(" 1 second"))
   tab.click("Plan")
-  expect tab.texts(css(".verdict h2")) == ["Mon, Mar 1, 2027 at 9:02 AM"]
+  expect heading(tab) == "Mon, Mar 1, 2027 at 9:02 AM"
 }

@@ -1,5 +1,5 @@
 // Corrections of the new server's addresses, from the paste on.
-import test_tabs { BrowserTab, css, open_blank_tab, open_tab, role, wait }
+import test_tabs { BrowserTab, css, open_tab, role, wait }
 import ../caches { Instant }
 import ../fixtures {
   bare_lines, everything, hosted_zone, mistyped_ip, move_of, new_ip, old_ip, only_website,
@@ -7,7 +7,8 @@ import ../fixtures {
 }
 import ../move { Move }
 import ../visits {
-  copy_of, move_dns, new_server_field, open_plan, paste_zone, saved_as, schedule_shown, zone_copied,
+  copy_of, heading_and, move_dns, new_server_field, nine_oclock, open_as_colleague, open_plan,
+  paste_zone, ready, saved_as, schedule_shown, shortening, zone_copied,
 }
 
 with test_tabs
@@ -15,13 +16,7 @@ with test_tabs
 const offer = "Correct the addresses"
 const field = "The corrected IP addresses"
 const confirm = "Confirm the correction"
-const ready = "Get the new server ready"
 const switch = "Point rosa.test at the new server"
-
-const shortening: List<Text> = [
-  "Shorten the lifetime of rosa.test",
-  "Shorten the lifetime of mail.rosa.test",
-]
 
 fn mistype(tab: BrowserTab) {
   tab.click("New server")
@@ -77,7 +72,7 @@ fn expect_plan_for(tab: BrowserTab, address: Str) {
     == ["Done Mon, Mar 1, 2027 at 9:00 AM"]
       + shortening
       + ["Now", ready, "Mon, Mar 1, 2027 at 10:00 AM", switch]
-  expect tab.texts(css(".verdict h2, .switch"))
+  expect heading_and(tab, ".switch")
     == ["Mon, Mar 1, 2027 at 10:05 AM", "Mon, Mar 1, 2027 at 10:00 AM"]
   expect added(tab) == lines_for(address)
   expect tab.has_text(css(".explorer"), address)
@@ -110,11 +105,7 @@ test "a correction keeps the ticks and times, in the note, after a reload and in
   tab.reload()
   expect_plan_for(tab, new_ip)
 
-  tab.click("Copy a link for a colleague")
-  colleague = open_blank_tab(browser: "colleague")
-  colleague.set_time_zone("UTC")
-  colleague.visit("/#{(tab.copied() else "").cut('#').1 else ""}")
-  expect_plan_for(colleague, new_ip)
+  expect_plan_for(open_as_colleague(tab), new_ip)
 }
 
 test "an IPv6 address can be added by one correction, and dropped by the next" {
@@ -178,7 +169,7 @@ test "a correction leaves the copy of the zone, and the wait for the name server
   copied = zone_copied(tab)
   correct(tab, new_ip)
   expect added(tab) == lines_for(new_ip)
-  expect tab.texts(css(".verdict h2, .switch"))
+  expect heading_and(tab, ".switch")
     == ["Wed, Mar 3, 2027 at 9:00 AM", "Mon, Mar 1, 2027 at 10:00 AM"]
   expect zone_copied(tab) == copied and copied.size == 5
 }
@@ -253,7 +244,7 @@ test "each stage's notice tells of the correction, unless there's no tick or no 
   count = each(0, 1, 5)
   tab = open_plan(Move {
     ..move_of(only_website, shared_hosting()),
-    ticks: List.filled(count, 1_803_891_600),
+    ticks: List.filled(count, nine_oclock),
   })
 
   for stage in ["What's moving", "Records", "New server"] {

@@ -1,7 +1,7 @@
 // The warnings above the plan, and what the last step makes of them.
 import test_tabs { BrowserTab, css }
 import ../fixtures { hosted_zone }
-import ../visits { copy_of, last_step, move_dns, paste_zone }
+import ../visits { copy_of, heading, last_step, move_dns, paste_zone }
 
 with test_tabs
 
@@ -37,7 +37,7 @@ test "the screen and the note give the warnings in one order, and only the first
 
 test "the step that closes the account names what's left, what isn't followed and the subdomain" {
   tab = plan_with_four_warnings(true)
-  expect tab.texts(css(".verdict h2")) == ["Thu, Mar 4, 2027 at 9:01 AM"]
+  expect heading(tab) == "Thu, Mar 4, 2027 at 9:01 AM"
   expect last_step(tab)
     == "Take a last backup first. {sign_again} Note that ftp.rosa.test is left leading to the old server, where nothing will answer for the customer. {four_warnings[0]} {four_warnings[2]}"
 }
