@@ -49,6 +49,8 @@ pub fn give_shared_hosting(tab: BrowserTab) {
   give(tab, alias_field, "a.test", "1 hour")
 }
 
+pub fn record_rows(tab: BrowserTab) -> List<Text> { tab.texts(css(".listing tbody tr")) }
+
 pub const new_server_field = "The new server's IP addresses"
 
 pub fn give_destination(tab: BrowserTab) {

@@ -3,7 +3,7 @@ import ../fixtures { bare_lines, old_ip, panel_zone, usual_lines }
 import ../older_moves { begun_schedule, begun_with_mail_host }
 import ../visits {
   alias_field, all_clear, copy_of, give, heading, last_step, open_written_plan, paste_zone,
-  schedule_shown,
+  record_rows, schedule_shown,
 }
 
 with test_tabs
@@ -115,7 +115,7 @@ test "two tabs answer for different names" {
 
 test "a wildcard is listed among the records, asked about, and moved as one name" {
   tab = paste_zone(usual_lines + "* 86400 A 192.0.2.10")
-  expect tab.texts(css(".listing tbody tr")).last() == "*.rosa.test A 192.0.2.10 1 day"
+  expect record_rows(tab).last() == "*.rosa.test A 192.0.2.10 1 day"
   expect asked(tab) == ["*.rosa.test"]
   tab.click("*.rosa.test: Moving")
   expect schedule_shown(tab)[..8] == [

@@ -1,9 +1,90 @@
-// What a paste does to the plan and to the copy of the zone.
+// What a paste does to the records, to the plan and to the copy of the zone.
 import test_tabs { BrowserTab, css, open_tab, role }
-import ../fixtures { bare_lines, hosted_zone }
-import ../visits { copy_of, move_dns, paste_more, paste_zone, zone_copied }
+import ../fixtures { bare_lines, hosted_zone, usual_lines }
+import ../visits {
+  begin, copy_of, heading, move_dns, paste_more, paste_zone, record_rows, schedule_shown,
+  zone_copied,
+}
 
 with test_tabs
+
+test "a pasted zone answers what it can, and the interview asks for the rest" {
+  tab = begin()
+  tab.click("Next: Records")
+  tab.click("Paste a zone file")
+  tab.type("Zone file", "@ 60 A 192.0.2.10\nwww CNAME @")
+  tab.click("Add records")
+  expect tab.has_text(role(:alert), "Line 2: It has no lifetime")
+  tab.type("Zone file", "$TTL 1h\n@ 60 A 192.0.2.10\nwww CNAME @")
+  tab.click("Add records")
+  expect record_rows(tab) == ["a.test A 192.0.2.10 1 minute", "www.a.test CNAME a.test 1 hour"]
+  expect tab.texts(css("h2")) == ["Who takes mail for a.test?"]
+}
+
+test "pasting what dig says of AAAA keeps the A line, so that the switch removes both" {
+  tab = paste_zone(usual_lines)
+  paste_more(tab, "rosa.test. 14400 IN AAAA 2001:db8::1")
+  expect record_rows(tab)[0] == "rosa.test A + AAAA 192.0.2.10, 2001:db8::1 4 hours"
+  tab.click("Plan")
+  expect tab.texts(css("del code"))[2..4]
+    == ["rosa.test 300 A 192.0.2.10", "rosa.test 300 AAAA 2001:db8::1"]
+}
+
+test "pasting a zone again after a lifetime was lowered doesn't bring the safe moment forward" {
+  tab = paste_zone(usual_lines)
+  paste_more(tab, usual_lines.replace("14400", "300"))
+  tab.click("Plan")
+  expect heading(tab) == "Mon, Mar 1, 2027 at 1:06 PM"
+}
+
+test "what dig says of somebody else's zone doesn't shorten the wait for a new name" {
+  tab = paste_zone("$TTL 4h\n@ SOA ns root 1 2 3 4 3h\n@ A 192.0.2.10\n@ MX 0 @\nwww CNAME @")
+  tab.click("What's moving")
+  tab.click("Mail apps: Not used")
+  tab.click("Incoming mail: Staying")
+  tab.click("Records")
+  paste_more(tab, "www.rosa.test. 4h IN CNAME rosa.test.\nb.test. 60 IN SOA ns root 1 2 3 4 60")
+  tab.click("Plan")
+  expect tab.texts(css(".wait"))[0]
+    == "Wait 3 hours for caches to forget that mx.rosa.test didn't exist."
+}
+
+const automatic = "{bare_lines.replace("3600", "1")}@ MX 10 mail"
+
+test "a pasted lifetime of 1 is waited out as 5 minutes" {
+  tab = paste_zone(automatic)
+  expect record_rows(tab).size == 4 and record_rows(tab).all(row => row.ends_with(" 5 minutes"))
+  expect schedule_shown(tab) == [
+    "Now",
+    "Get the new server ready",
+    "Point rosa.test at the new server",
+    "Point mail.rosa.test at the new server",
+    "Mon, Mar 1, 2027 at 9:06 AM",
+    "Copy across whatever reached the old server late",
+    "Close the old account",
+  ]
+  expect tab.texts(css(".switch")) == ["Mon, Mar 1, 2027 at 9:01 AM"]
+}
+
+test "the page says so after such a paste, and not after another" {
+  tab = paste_zone(automatic)
+  expect tab.has_text(role(:status), "lifetime of 1 was read as 5 minutes")
+  paste_more(tab, "shop 60 A 198.51.100.25\nshop 1 NSEC a.rosa.test. A")
+  expect not tab.screen().contains("was read as 5 minutes")
+}
+
+test "a typed 1 stays a second" {
+  tab = paste_zone(automatic)
+  for label in ["rosa.test", "www.rosa.test", "mail.rosa.test", "MX of rosa.test"] {
+    tab.click("Correct {label}")
+    tab.type("Lifetime (TTL)", "1")
+    tab.click("Save record")
+  }
+
+  expect record_rows(tab).all(row => row.ends_with(" 1 second"))
+  tab.click("Plan")
+  expect heading(tab) == "Mon, Mar 1, 2027 at 9:02 AM"
+}
 
 const monday = "Mon, Mar 1, 2027 at 10:01 AM"
 const tuesday = "Tue, Mar 2, 2027 at 9:01 AM"
@@ -124,7 +205,7 @@ test "a line that may have lost its indent is refused, and nothing is added" {
 
 test "a name can still be called in" {
   tab = paste_zone("{hosted_zone}\n{each("in IN", "in.rosa.test.")} A 198.51.100.7")
-  expect tab.texts(css(".listing tbody tr")).has("in.rosa.test A 198.51.100.7 1 hour")
+  expect record_rows(tab).has("in.rosa.test A 198.51.100.7 1 hour")
 }
 
 const spf_line = `rosa.test. 3600 TXT "v=spf1 mx -all"`
