@@ -48,7 +48,7 @@ test "any lifetime that's spelled out reads back" (seconds: Lifetime) {
   expect lifetime(spell_seconds(seconds)) == seconds
 }
 
-test "no entry causes a panic" (typed: Text) {
+test "no typed entry causes a panic" (typed: Text) {
   _ = lifetime(typed)
   _ = read_domain(typed) catch _ { "" }
   _ = read_mail_hosts(typed, "a.test") catch _ { [] }

@@ -1,7 +1,7 @@
 import ./fixtures { everything, move_of, shared_hosting, with_dns }
 import ./move { Move, Obstacle }
 
-test "the first gap or contradiction in the answers is found" {
+test "the first gap or contradiction in the answers about name servers is found" {
   sound = NameServers {
     old_names: ["a.old.test", "b.old.test"],
     new_names: ["a.new.test"],
@@ -21,7 +21,7 @@ test "the first gap or contradiction in the answers is found" {
   expect answers.gap("a.test") == gap
 }
 
-test "the answers are needed only if the DNS is in the old account, and moves" {
+test "the name servers are needed only if the DNS is in the old account, and moves" {
   move = Move { ..with_dns(move_of(everything, shared_hosting())), name_servers: NameServers {} }
   expect move.check_answers() fails Obstacle.name_servers(:no_old)
   expect Move { ..move, wants_dns_moved: false }.check_answers() succeeds

@@ -370,7 +370,7 @@ test "a move can be carried out from its note, however late its steps are" (
   rehearse(plan, delays, new_hour)
 }
 
-test "so can one that moves the DNS, whichever name servers are asked" (
+test "a move of the DNS can be carried out from its note, whichever name servers are asked" (
   case: OddCase,
   dns_case: DnsCase,
   delays: [Seconds; 15],
@@ -384,7 +384,7 @@ test "so can one that moves the DNS, whichever name servers are asked" (
   rehearse(plan, delays, new_hour)
 }
 
-test "so can one whose address is corrected after any step before the switch" (
+test "a move can be carried out from its note if its address is corrected before the switch" (
   case: OddCase,
   dns_case: DnsCase?,
   delays: [Seconds; 15],
@@ -440,7 +440,7 @@ test "staff are told that a lookup leads nowhere only if it does" (case: OddCase
 }
 
 // Drawn moves seldom have all that's needed to create a name under a wildcard.
-test "so can the usual moves, with a wildcard and whichever record lasts longest" {
+test "the usual moves can be carried out under a wildcard, whichever record lasts longest" {
   mail_record = each(mx("a.test", ["a.test"]), no_mx("a.test"))
   records = [
     a("a.test", old_ip),

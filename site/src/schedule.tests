@@ -39,7 +39,7 @@ test "a new name isn't used until caches have forgotten that it didn't exist" {
   expect times(move)[..4] == [(:create, 0), (:reroute, 1800), (:ready, 1800), (:switch, 3600)]
 }
 
-test "nor is it used while a wildcard's answer for it may be cached" {
+test "a new name isn't used while a wildcard's answer for it may be cached" {
   (lifetime, wait) = each((604_800, 604_800), (60, 1800))
   move = move_of(
     [:moving, :unused, :staying, :unused],

@@ -132,7 +132,7 @@ test "a kept host keeps its lines, and the new server takes the best priority of
   expect lines.map(line => line.value).join(", ") == switched
 }
 
-test "an answer stops counting once its host shares an address with a moving name" {
+test "a mail host stops being kept once it shares an address with a moving name" {
   var move = move_with_mx("10 one.b.test", ["one.b.test"])
   move.zone.put(a("one.b.test", old_ip))
   expect steps_for(move).all(step => step.kept_host is none)

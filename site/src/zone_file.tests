@@ -331,7 +331,7 @@ test "a line that can't be kept whole stops the paste" {
   expect read("@ 60 A 192.0.2.1\n{line}", "a.test") fails Mistake { .. }
 }
 
-test "a line that has a semicolon and no lifetime is refused for the semicolon only if it touches" {
+test "a line with no lifetime is refused for its semicolon only if that touches a word" {
   (line, message) = each(
     ("x TXT a; b", "Line 1: Put its text in quotes, since a semicolon begins a comment."),
     ("x TXT a ; b", "Line 1: It has no lifetime, and there's no $TTL line above it."),
@@ -344,6 +344,6 @@ test "a line that has a semicolon and no lifetime is refused for the semicolon o
   expect false
 }
 
-test "no text causes a panic" (text: Text) {
+test "no pasted text causes a panic" (text: Text) {
   _ = read(text, "a.test") catch _ { return }
 }

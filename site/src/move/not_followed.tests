@@ -16,7 +16,7 @@ test "a name isn't followed if its way ends at an outside name whose record wasn
   expect move.missing_records() == [host("s1.b.test"), host("s2.b.test")]
 }
 
-test "that leaves out listed names, settings, and what's known to lead nowhere" {
+test "listed names, settings and what's known to lead nowhere never count as not followed" {
   var move = move_of([:moving, :unused, :moving, :moving], shared_hosting())
   for record in [
     cname("www.a.test", "s1.b.test"),

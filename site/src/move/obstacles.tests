@@ -1,6 +1,6 @@
 import ../fixtures { cname, ip, move_of, old_ip, only_website, shared_hosting }
 
-test "gaps and contradictions are obstacles" {
+test "each gap or contradiction in the answers is an obstacle to a plan" {
   good = move_of(only_website, shared_hosting())
   good.check_answers()
   expect move_of([:staying, :staying], shared_hosting()).check_answers() fails :nothing_moves

@@ -37,7 +37,7 @@ test "a name that a moving service passes through is unmarked unless it will fol
   expect move.unmarked() == if is_unmarked { [host("web.a.test")] } else { [] }
 }
 
-test "so is one that a staying service reaches only by way of a moving name" {
+test "a name is unmarked if a staying service reaches it only by way of a moving name" {
   var move = move_of(only_website, shared_hosting() + [a("web.a.test", old_ip)])
   move.zone.put(cname("www.a.test", "web.a.test"))
   move.zone.put(cname("mail.a.test", "www.a.test"))

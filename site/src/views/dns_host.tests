@@ -55,7 +55,7 @@ test "a paste fills in the old name servers, and the answers are saved and fixed
   expect (fields + ["The DNS moves too", "There's no DS record"]).all(it => tab.is_disabled(it))
 }
 
-test "there's no plan while an answer is missing or wrong, and the page says which" {
+test "there's no plan while an answer about the DNS is missing or wrong, and the page says which" {
   (new_names, is_ds_answered, why) = each(
     ("", true, "The new name servers are still needed."),
     ("ns1.newhost.test, ns2", true, "The new name servers are still needed."),
@@ -126,7 +126,7 @@ test "a move that was begun before the DNS could move keeps its tick, its steps 
   expect tab.count(css(".finding")) == 0
 }
 
-test "a move that was begun earlier keeps its tick and its times, and gets the quotes and the warning" {
+test "an older move keeps its tick and times, has its text quoted, and warns of its subdomain" {
   tab = open_written_plan(begun_with_other_lines, each(false, true))
   expect tab.texts(css(".when")) == [
     "Done Mon, Mar 1, 2027 at 9:00 AM",

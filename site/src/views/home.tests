@@ -22,7 +22,7 @@ test "an old IPv6 address is removed along with the IPv4 one" {
   expect tab.texts(css("del code")).has("harborvet.example 300 AAAA 2001:db8::44")
 }
 
-test "the picture shows mail going astray only without a plan" {
+test "the first screen's picture shows mail going astray only without a plan" {
   tab = open_tab("/")
   expect tab.count(css(".node.new .astray")) == 2
   for scene in ["Today", "With a plan"] {
@@ -33,7 +33,7 @@ test "the picture shows mail going astray only without a plan" {
   expect tab.texts(css(".route")).has("rosa.example leads to New server")
 }
 
-test "the list says what each move is waiting for, and a deletion can be undone" {
+test "the list of moves says what each is waiting for, and a deletion can be undone" {
   tab = open_plan(move_of(everything, shared_hosting()))
   tab.click("Shorten the lifetime of a.test")
   tab.click("Get the new server ready")

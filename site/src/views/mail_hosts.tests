@@ -47,7 +47,7 @@ test "a kept filter stays in the MX record, and is told of the new server at the
   expect last_step(tab).contains(all_clear)
 }
 
-test "the answer can be changed, and a filter that isn't kept is replaced" {
+test "a spam filter that was kept can be replaced instead" {
   tab = paste_zone(filtered)
   tab.click("in.filter.test: Keep")
   tab.reload()
@@ -129,7 +129,7 @@ test "the map calls a host the old server only once it's to be replaced" {
   expect tab.texts(css(".node.old code")) == [old_server]
 }
 
-test "a move that was begun without the question keeps its plan, and says that nobody asked" {
+test "a move that was begun with an unasked mail host keeps its plan, and says that nobody asked" {
   tab = open_written_plan(begun_with_mail_host(10, "in.filter.test", other_ip), each(false, true))
   expect schedule_shown(tab) == begun_schedule
   warning = "Not looked after: the mail host in.filter.test was never asked about, and is replaced by the new server."

@@ -36,7 +36,7 @@ test "the screen, the note and the closing step name what isn't followed, and th
   expect not note.contains("_domainkey") and not note.contains(all_clear)
 }
 
-test "the warning leads to each missing record's form, and goes once they're all given" {
+test "the warning of names not followed links to each missing record, until they're all given" {
   tab = paste_zone(with_three)
   tab.click("Plan")
   tab.click("Give the record for s1.oldhost.test")
@@ -52,7 +52,7 @@ test "the warning leads to each missing record's form, and goes once they're all
   expect tab.count(css(".finding")) == 0 and last_step(tab).contains(all_clear)
 }
 
-test "if the outside name turns out to be the old server's, the alias has to be marked" {
+test "an alias has to be marked if its outside name turns out to be the old server's" {
   tab = paste_zone(with_three)
   tab.click("Give the record for s1.oldhost.test")
   give(tab, alias_field, "web9.oldhost.test", "1h")

@@ -19,7 +19,7 @@ test "a paste of nothing but other lines is listed, and each can be removed" {
   expect rows(tab) == [`rosa.test TXT 1 hour "Two"`]
 }
 
-test "there's no such list if there are no such lines" {
+test "there's no list of other lines if none was pasted" {
   expect paste_zone(usual_lines).count(css(".other-lines")) == 0
 }
 

@@ -26,7 +26,7 @@ test "the interview asks about the names that lead to the old server, with nothi
   expect not tab.is_visible("Next: New server")
 }
 
-test "one press marks them all as moving, and only a name with its own address is switched" {
+test "one press marks all other names as moving, and only one with its own address is switched" {
   tab = paste_zone(panel_zone)
   tab.click("All that remain: Moving")
   expect tab.is_visible("Next: New server")
@@ -48,7 +48,7 @@ test "one press marks them all as moving, and only a name with its own address i
   expect tab.count(css(".finding")) == 0
 }
 
-test "an answer can be changed, and one press leaves it alone" {
+test "a name's mark can be changed, and marking all that remain leaves it alone" {
   tab = paste_zone(panel_zone)
   tab.click("smtp.rosa.test: Not used")
   tab.click("smtp.rosa.test: Moving")
@@ -76,7 +76,7 @@ test "a staying alias is cut loose before the website is switched" {
   expect tab.texts(css("ins code"))[2] == "smtp.rosa.test 14400 A 192.0.2.10"
 }
 
-test "a typed record or a later answer brings the question back" {
+test "a typed record or a later answer brings back the question about other names" {
   tab = paste_zone(panel_zone + "shop A 198.51.100.25")
   tab.click("All that remain: Moving")
   tab.click("Correct shop.rosa.test")
@@ -186,7 +186,7 @@ test "an alias of a name that only the wildcard answers for is asked about, and 
     == ["Not looked after: smtp.rosa.test is marked as not used, and {end}"]
 }
 
-test "the question and the warnings fit a phone, even with a long name" {
+test "the question about other names and its warnings fit a phone, even with a long name" {
   tab = paste_zone(panel_zone + "{"x".repeat(63)} A 192.0.2.10")
   tab.resize(360, 740)
   expect not tab.overflows_horizontally(css("html"))
@@ -211,7 +211,7 @@ fn switches(tab: BrowserTab) -> List<Text> {
     + shown.filter(line => line.starts_with("Point ") or line.starts_with("Create "))
 }
 
-test "if it's moving, it's switched with the others, and the MX record is left alone" {
+test "a mail host that's marked as moving is switched, and the MX record is left alone" {
   tab = paste_zone(through_smtp)
   tab.click("smtp.rosa.test: Moving")
   expect switches(tab) == [
@@ -225,7 +225,7 @@ test "if it's moving, it's switched with the others, and the MX record is left a
   expect last_step(tab).contains(all_clear)
 }
 
-test "if it's staying, the mail gets a new name and the account stays open" {
+test "if a mail host is marked as staying, the mail gets a new name and the account stays open" {
   tab = paste_zone(through_smtp)
   tab.click("smtp.rosa.test: Staying")
   expect switches(tab)[0] == "Tue, Mar 2, 2027 at 9:01 AM"
@@ -233,7 +233,7 @@ test "if it's staying, the mail gets a new name and the account stays open" {
   expect heading(tab) == "Keep it open: it holds smtp.rosa.test"
 }
 
-test "if it's not used, the screen and the note say that it's not looked after" {
+test "a mail host that's marked as not used is said not to be looked after, on screen and in the note" {
   tab = paste_zone(through_smtp)
   tab.click("smtp.rosa.test: Not used")
   tab.click("Plan")
@@ -244,7 +244,7 @@ test "if it's not used, the screen and the note say that it's not looked after" 
   expect copy_of(tab, "Ticket note").lines().has(warning)
 }
 
-test "a move that was begun without that question keeps its plan, and says that nobody asked" {
+test "a move that was begun with an unmarked mail host keeps its plan, and says that nobody asked" {
   tab = open_written_plan(begun_with_mail_host(0, "smtp.rosa.test", old_ip), each(false, true))
   expect schedule_shown(tab) == begun_schedule
   warning =
@@ -268,7 +268,7 @@ test "the name that www points to is asked about, and is switched in its place" 
   expect tab.texts(css("ins code")).all(line => not line.starts_with("www."))
 }
 
-test "it isn't asked about if it follows a moving name" {
+test "the name that www points to isn't asked about if it follows a moving name" {
   tab = paste_zone(through_web + "web CNAME @")
   expect asked(tab).is_empty()
   tab.click("Plan")

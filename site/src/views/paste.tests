@@ -66,14 +66,14 @@ test "a pasted lifetime of 1 is waited out as 5 minutes" {
   expect tab.texts(css(".switch")) == ["Mon, Mar 1, 2027 at 9:01 AM"]
 }
 
-test "the page says so after such a paste, and not after another" {
+test "the page says that a lifetime of 1 was read as 5 minutes, until the next paste" {
   tab = paste_zone(automatic)
   expect tab.has_text(role(:status), "lifetime of 1 was read as 5 minutes")
   paste_more(tab, "shop 60 A 198.51.100.25\nshop 1 NSEC a.rosa.test. A")
   expect not tab.screen().contains("was read as 5 minutes")
 }
 
-test "a typed 1 stays a second" {
+test "a typed lifetime of 1 stays a second" {
   tab = paste_zone(automatic)
   for label in ["rosa.test", "www.rosa.test", "mail.rosa.test", "MX of rosa.test"] {
     tab.click("Correct {label}")
@@ -203,7 +203,7 @@ test "a line that may have lost its indent is refused, and nothing is added" {
   expect tab.is_visible("The records will be listed here.") and tab.count(css(".other-lines")) == 0
 }
 
-test "a name can still be called in" {
+test "a name that's really called in can be pasted" {
   tab = paste_zone("{hosted_zone}\n{each("in IN", "in.rosa.test.")} A 198.51.100.7")
   expect record_rows(tab).has("in.rosa.test A 198.51.100.7 1 hour")
 }

@@ -99,7 +99,7 @@ test "the heading names two things that stay, and all are listed below it and in
   expect copy_of(tab, "Ticket note").contains("DO NOT close the old account. It {whole}")
 }
 
-test "the DNS counts as a thing that stays" {
+test "the heading counts the DNS among the things that keep the account open" {
   move = move_of(only_website, shared_hosting())
   expect open_plan(move).count(css(".held")) == 0
   tab = open_plan(Move { ..move, is_dns_in_old_account: true })
