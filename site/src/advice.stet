@@ -16,10 +16,9 @@ const at_both =
 
 const sign_again = "Afterwards, sign the domain again at the new DNS and give the registrar its DS record, since nobody asks the old host now."
 
-pub fn subject(move: Move, change: Edit) -> Text {
-  question = change.after.question
-  if question.kind == :host { return question.name }
-  if question.name == move.domain { "the MX record" } else { "the MX record of {question.name}" }
+fn subject(move: Move, change: Edit) -> Text {
+  name = words.record_name(change.after.question, move.domain)
+  if change.after.question.kind == :mail { "the {name}" } else { name }
 }
 
 pub fn headline(move: Move, step: Step) -> Text {

@@ -1,8 +1,7 @@
 // A move as a chart. Its columns are phases, between which something changes, since on a true
 // scale a five-minute overlap would vanish beside a day's wait.
-import ./advice
 import ./caches { History, Instant, Period, forever }
-import ./dns { Place, Record }
+import ./dns { Place, Question, Record }
 import ./lists { without_repeats }
 import ./move { Move, Service, strands_a_subdomain }
 import ./plan { Plan }
@@ -66,57 +65,85 @@ fn bars_of(tones: [Tone?]) -> List<Bar> {
   bars
 }
 
-// Where lookups for a service can end, at any time in a phase. Mail that ends at a kept host goes
-// on to the old server until that host is told of the new one.
-fn tone_of(move: Move, slots: [Slot], history: History, service: Service, phase: Period) -> Tone {
-  original = move.zone.ends(:name(service.question()))
-  ends = history.arrivals(:name(service.question()))
-    .filter(it => overlaps(it.during, phase))
-    .map(it => it.end)
-  is_changed = ends.any(end => not original.has(end))
-  if service.is_moving() {
-    told = told_at(
-      slots.filter(it => it.step.kept_host is some(name) and move.sends_mail_to(service, name))
-    )
-    kept = if told.is_empty() {
-      []
-    } else {
-      move.kept_addresses().map(address => Place.server(address))
-    }
+fn lane(label: Str, phases: [Period], tone_in: fn(Period) -> Tone?) -> Lane {
+  Lane { label, bars: bars_of(phases.map(phase => tone_in(phase))) }
+}
 
-    is_old = ends.any(end => original.has(end) and not kept.has(end))
-      or told.any(at => phase.from < at)
-      or (not told.is_empty()
-        and phase.from < history.last_naming(service.question(), move.replaced_hosts()))
-    is_new = is_changed or told.any(at => at < phase.until)
-    return if not is_new { :old_server } else if is_old { :either } else { :new_server }
+// Which of the two servers a moving service can reach, at any time in a phase.
+data Reach { is_old: Bool, is_new: Bool }
+
+fn Reach.tone(self) -> Tone {
+  if not @is_new { :old_server } else if @is_old { :either } else { :new_server }
+}
+
+// Where lookups for a service can end during a phase: at places where they did before the move, and
+// at any other.
+data Ends { original: List<Place>, has_other: Bool }
+
+fn ends_of(move: Move, history: History, service: Service, phase: Period) -> Ends {
+  start = Place.name(service.question())
+  original = move.zone.ends(start)
+  ends = history.arrivals(start).filter(it => overlaps(it.during, phase)).map(it => it.end)
+  Ends {
+    original: ends.filter(end => original.has(end)),
+    has_other: ends.any(end => not original.has(end)),
+  }
+}
+
+fn tone_of(move: Move, slots: [Slot], history: History, service: Service, phase: Period) -> Tone {
+  ends = ends_of(move, history, service, phase)
+  if service.is_moving() {
+    reach = reach_behind_kept_hosts(move, slots, history, service, phase, ends)
+      else Reach { is_old: not ends.original.is_empty(), is_new: ends.has_other }
+    return reach.tone()
   }
 
-  if is_changed { return :astray }
+  if ends.has_other { return :astray }
   if move.left_in_old_account().has(service) { :old_server } else { :unchanged }
 }
 
+// Mail that ends at a kept host goes on to the old server until that host is told of the new one.
+// A replaced host may have a kept one's address, so that's known by its name. This is none for a
+// service that has no kept host.
+fn reach_behind_kept_hosts(
+  move: Move,
+  slots: [Slot],
+  history: History,
+  service: Service,
+  phase: Period,
+  ends: Ends,
+) -> Reach? {
+  told = told_at(
+    slots.filter(it => it.step.kept_host is some(name) and move.sends_mail_to(service, name))
+  )
+  if told.is_empty() { return none }
+
+  kept = move.kept_addresses().map(address => Place.server(address))
+  Reach {
+    is_old: ends.original.any(end => not kept.has(end))
+      or told.any(at => phase.from < at)
+      or phase.from < history.last_naming(service.question(), move.replaced_hosts()),
+    is_new: ends.has_other or told.any(at => at < phase.until),
+  }
+}
+
 // When the copies that a record's changes leave behind may still be in use.
-fn record_lane(move: Move, subject: Str, slots: [Slot], phases: [Period]) -> Lane {
-  own = slots.filter(slot => slot.step.edit.map(it => advice.subject(move, it)) == subject)
-  tones: List<Tone?> = phases.map(phase => {
+fn record_lane(move: Move, question: Question, slots: [Slot], phases: [Period]) -> Lane {
+  own = slots.filter(slot => slot.step.edit?.after.question == question)
+  lane(words.record_name(question, move.domain), phases, phase => {
     is_lingering =
       own.any(it => overlaps(Period { from: it.at, until: it.takes_effect_at(move) }, phase))
     is_replaced = own.any(it => it.step.purpose != :shorten and it.at < phase.until)
     if not is_lingering { return none }
     if is_replaced { Tone.stale_copies } else { Tone.long_copies }
   })
-
-  Lane { label: subject.replace("the MX", "MX"), bars: bars_of(tones) }
 }
 
 fn timeline_of(move: Move, slots: [Slot], end: Instant) -> Timeline {
   (history, phases) = (history_of(move, slots), phases_of(move, slots, end))
-  subjects =
-    without_repeats(slots.filter_map(slot => slot.step.edit.map(it => advice.subject(move, it))))
-  services = move.in_use().map(service => Lane {
-    label: words.title(service),
-    bars: bars_of(phases.map(phase => some(tone_of(move, slots, history, service, phase)))),
+  edited = without_repeats(slots.filter_map(slot => slot.step.edit?.after.question))
+  services = move.in_use().map(service => {
+    lane(words.title(service), phases, phase => tone_of(move, slots, history, service, phase))
   })
 
   Timeline {
@@ -124,49 +151,38 @@ fn timeline_of(move: Move, slots: [Slot], end: Instant) -> Timeline {
     slots,
     phases,
     services,
-    records: subjects.map(it => record_lane(move, it, slots, phases)),
+    records: edited.map(question => record_lane(move, question, slots, phases)),
   }
+}
+
+// A subdomain that's left on the old name servers needs them for good.
+fn is_old_dns_asked(move: Move, slots: [Slot], phase: Period) -> Bool {
+  slots.any(it => it.step.purpose == :delegate and phase.from < it.takes_effect_at(move))
+    or not move.stranded_subdomains().is_empty()
 }
 
 pub fn planned(plan: Plan) -> Timeline {
   claim if strands_a_subdomain(plan.move) {
-    every lane in result.servers {
-      every bar in lane.bars { bar.tone != :unasked }
+    every server in result.servers {
+      every bar in server.bars { bar.tone != :unasked }
     }
   }
 
   slots =
     plan.slots.filter(slot => slot.step.purpose != :ready and not slot.step.purpose.ends_move())
   chart = timeline_of(plan.move, slots, plan.safe_time())
-  old_tones: List<Tone?> = chart.phases.map(phase => {
-    some(
-      if plan.closes_account and phase.from >= plan.safe_time() {
-        Tone.closable
-      } else {
-        Tone.old_on
-      }
-    )
-  })
-
-  new_tones: List<Tone?> = chart.phases.map(phase => if phase.until > plan.overlap_from {
-    some(Tone.new_on)
-  } else {
-    none
-  })
-
   var servers: List<Lane> = [
-    Lane { label: "Old server", bars: bars_of(old_tones) },
-    Lane { label: "New server", bars: bars_of(new_tones) },
+    lane("Old server", chart.phases, phase => {
+      if plan.closes_account and phase.from >= plan.safe_time() { :closable } else { :old_on }
+    }),
+    lane("New server", chart.phases, phase => {
+      if phase.until > plan.overlap_from { :new_on } else { none }
+    }),
   ]
   if plan.move.moves_dns() {
-    is_still_needed = not plan.move.stranded_subdomains().is_empty()
-    dns_tones: List<Tone?> = chart.phases.map(phase => {
-      some(
-        if is_still_needed or phase.from < plan.old_dns_until { Tone.old_on } else { Tone.unasked }
-      )
-    })
-
-    servers.push(Lane { label: "Old name servers", bars: bars_of(dns_tones) })
+    servers.push(lane("Old name servers", chart.phases, phase => {
+      if is_old_dns_asked(plan.move, slots, phase) { :old_on } else { :unasked }
+    }))
   }
 
   Timeline { ..chart, history: plan.history, servers }
@@ -214,9 +230,7 @@ pub fn Timeline.story(self, move: Move, phase: Period) -> Text {
 
   if tones.all(tone => tone == :new_server) {
     has_moved = "Every lookup for what has moved ends at the new server."
-    is_old_dns_asked = not move.stranded_subdomains().is_empty()
-      or @slots.any(it => it.step.purpose == :delegate and phase.from < it.takes_effect_at(move))
-    if not is_old_dns_asked { return has_moved }
+    if not is_old_dns_asked(move, @slots, phase) { return has_moved }
     return "{has_moved} Some computers may still ask the old name servers, so those have to stay on."
   }
 

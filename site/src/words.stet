@@ -44,6 +44,12 @@ pub fn name_of(question: Question) -> Text {
   if question.kind == :mail { "mail for {question.name}" } else { question.name }
 }
 
+// A record as a label has it.
+pub fn record_name(question: Question, domain: Str) -> Text {
+  if question.kind == :host { return question.name }
+  if question.name == domain { "MX record" } else { "MX record of {question.name}" }
+}
+
 // As in "a, b and c".
 pub fn series(items: [Text]) -> Text {
   claim every item in items { result.contains(item) }
