@@ -17,6 +17,13 @@ import ./route_map { RouteMap }
 import ./services { Services }
 import ./under_way { UnderWay }
 
+// The stages that ask questions, which are all but the plan.
+table Topic   | stage: Stage {
+  services    | :services
+  records     | :records
+  destination | :destination
+}
+
 // `record` is the name of a missing record, if a link to its form has been followed.
 pub view Interview(id: Int, move: Move, stage: Stage, record: Text?) {
   live outcome = outcome_for(move, clock.now)
@@ -36,17 +43,17 @@ pub view Interview(id: Int, move: Move, stage: Stage, record: Text?) {
         }
       </nav>
     </header>
-    match (stage, @outcome) {
-      (:plan, :ready(plan)) => <PlanScreen id={id} plan={plan}/>
-      (:plan, :blocked(obstacle)) => <NoPlan id={id} move={move} obstacle={obstacle}/>
-      else => <Questions
-        key={stage}
+    match (Topic.all.first_where(topic => topic.stage == stage), @outcome) {
+      (some(topic), _) => <Questions
+        key={topic}
         id={id}
         move={move}
-        stage={stage}
+        topic={topic}
         record={record}
         outcome={@outcome}
       />
+      (none, :ready(plan)) => <PlanScreen id={id} plan={plan}/>
+      (none, :blocked(obstacle)) => <NoPlan id={id} move={move} obstacle={obstacle}/>
     }
   </main>
 }
@@ -63,41 +70,50 @@ view NoPlan(id: Int, move: Move, obstacle: Obstacle) {
   }
 }
 
-view Questions(id: Int, move: Move, stage: Stage, record: Text?, outcome: Outcome) {
-  var editing: Question? = none
-  live mapped = with_unasked_hosts_apart(move)
-  live linked = if record is some(name) {
-    move.missing_records().first_where(it => it.name == name)
-  } else {
-    none
+// A record's form. If staff chose to open it, they save or cancel it before they go on.
+data Form { question: Question, is_chosen: Bool }
+
+// Only one is open. A record that's being corrected comes first, then a missing one whose link was
+// followed, and then the next that the interview needs.
+fn open_form(move: Move, correcting: Question?, linked_name: Text?) -> Form? {
+  if correcting is some(question) { return Form { question, is_chosen: true } }
+  if linked_name is some(name)
+      and move.missing_records().first_where(it => it.name == name) is some(question) {
+    return Form { question, is_chosen: true }
   }
 
-  live chosen = if @editing is none { @linked } else { @editing }
-  live asking = if @chosen is none { move.next_question() } else { @chosen }
+  Form { question: try move.next_question(), is_chosen: false }
+}
 
-  fn finish() {
-    @editing = none
-    if record is not none { router.replace(link_to(id, stage)) }
+view Questions(id: Int, move: Move, topic: Topic, record: Text?, outcome: Outcome) {
+  var correcting: Question? = none
+  live form = open_form(move, @correcting, record)
+  live mapped = with_unasked_hosts_apart(move)
+
+  // The link goes too, or its form would take the place of the one that was closed.
+  fn close_form() {
+    @correcting = none
+    if record is not none { router.replace(link_to(id, topic.stage)) }
   }
 
   if not move.ticks.is_empty() {
-    <UnderWay id={id} move={move} stage={stage} plan={outcome.plan()}/>
+    <UnderWay id={id} move={move} stage={topic.stage} plan={outcome.plan()}/>
   }
   <fieldset class="desk" disabled={not move.ticks.is_empty()}>
     <section class="sheet" tabindex="-1">
-      match stage {
+      match topic {
         :services => <Services id={id} move={move}/>
         :records => <Records
           id={id}
           move={move}
-          asking={@asking}
+          asking={@form?.question}
           outcome={outcome}
-          on.finish={finish()}
+          on.finish={close_form()}
         />
-        :destination | :plan => <Destination id={id} move={move} plan={outcome.plan()}/>
+        :destination => <Destination id={id} move={move} plan={outcome.plan()}/>
       }
-      if @chosen is none {
-        <Onward id={id} move={move} stage={stage} outcome={outcome}/>
+      if @form?.is_chosen != true {
+        <Onward id={id} move={move} stage={topic.stage} outcome={outcome}/>
       }
     </section>
     <div class="evidence">
@@ -106,11 +122,11 @@ view Questions(id: Int, move: Move, stage: Stage, record: Text?, outcome: Outcom
         <RouteMap
           move={@mapped}
           drawn={diagram_today(@mapped)}
-          asking={if stage == :records { @asking } else { none }}
+          asking={if topic == :records { @form?.question } else { none }}
         />
       </section>
-      if stage == :records {
-        <RecordTable id={id} move={move} editing={edit @editing}/>
+      if topic == :records {
+        <RecordTable id={id} move={move} correcting={edit @correcting}/>
         if not move.other_lines.is_empty() { <OtherLines id={id} move={move}/> }
       }
     </div>

@@ -86,7 +86,7 @@ fn Row.label(self) -> Text {
   if @is_mail { "MX of {@name}" } else { @name }
 }
 
-pub view RecordTable(id: Int, move: Move, edit editing: Question?) {
+pub view RecordTable(id: Int, move: Move, edit correcting: Question?) {
   var is_pasting = false
   var has_read_automatic = false
 
@@ -102,7 +102,7 @@ pub view RecordTable(id: Int, move: Move, edit editing: Question?) {
 
   fn forget(question: Question) {
     desk.answer(id, (edit it) => it.zone.forget(question))
-    if @editing == question { @editing = none }
+    if @correcting == question { @correcting = none }
   }
 
   <div class="row">
@@ -116,7 +116,7 @@ pub view RecordTable(id: Int, move: Move, edit editing: Question?) {
       id={id}
       domain={move.domain}
       on.close={@is_pasting = false}
-      on.add={(@editing, @has_read_automatic) = (none, value)}
+      on.add={(@correcting, @has_read_automatic) = (none, value)}
     />
   }
   if @has_read_automatic {
@@ -137,7 +137,7 @@ pub view RecordTable(id: Int, move: Move, edit editing: Question?) {
           <button
             class="ghost icon small"
             aria-label="Correct {row.label()}"
-            on.click={@editing = row.question()}
+            on.click={@correcting = row.question()}
           >
             <Icon name={icons.pencil}/>
           </button>
