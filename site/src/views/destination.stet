@@ -2,11 +2,11 @@
 import ../clock
 import ../desk
 import ../dns { Lifetime }
-import ../entries { spell_seconds }
+import ../entries { spell_addresses, spell_seconds }
 import ../move { Move, Pace }
 import ../plan { Plan, outcome_for }
 import ./dns_host { DnsHost }
-import ./parts { Field, report }
+import ./parts { Field, ListField, report }
 
 const short_lifetimes: List<Lifetime> = [60, 300, 900, 3600]
 
@@ -14,10 +14,13 @@ pub view Destination(id: Int, move: Move, plan: Plan?) {
   <h2>"Where is it going?"</h2>
 
   // Once there's a tick nobody can type here, and the field starts again after each correction.
-  <NewAddresses
-    key={if move.ticks.is_empty() { "" } else { entries.spell_addresses(move.new_addresses) }}
-    id={id}
-    move={move}
+  <ListField
+    key={if move.ticks.is_empty() { "" } else { spell_addresses(move.new_addresses) }}
+    label="The new server's IP addresses"
+    hint="Give its IPv6 address too, if it has one."
+    spelled={spell_addresses(move.new_addresses)}
+    read={entries.read_addresses}
+    on.give={desk.answer(id, (edit it) => it.new_addresses = copy value)}
   />
   <DnsHost id={id} move={move}/>
   if plan is some(ready) {
@@ -30,27 +33,6 @@ pub view Destination(id: Int, move: Move, plan: Plan?) {
       />
     }
   }
-}
-
-// What's saved always follows the field, so a half-typed address never leaves an older one in
-// force.
-view NewAddresses(id: Int, move: Move) {
-  var typed = entries.spell_addresses(move.new_addresses)
-
-  fn save() {
-    addresses = entries.read_addresses(@typed) catch _ { [] }
-    desk.answer(id, (edit it) => it.new_addresses = copy addresses)
-  }
-
-  <Field label="The new server's IP addresses" hint="Give its IPv6 address too, if it has one.">
-    <input
-      class="mono"
-      spellcheck="false"
-      value={edit @typed}
-      on.input={save()}
-      on.change={_ = entries.read_addresses(@typed) catch found { report(found.message) }}
-    />
-  </Field>
 }
 
 table pace_label(pace: Pace) -> Str {

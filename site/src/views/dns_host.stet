@@ -4,7 +4,7 @@ import ../dns { Lifetime }
 import ../entries { spell_seconds }
 import ../move { Move }
 import ../name_servers { usual_registry_lifetime, usual_zone_lifetime }
-import ./parts { Field, Say, report }
+import ./parts { Field, ListField, Say, report }
 
 pub view DnsHost(id: Int, move: Move) {
   <Say>"“Did you find those DNS settings inside your old hosting account?”"</Say>
@@ -35,16 +35,20 @@ view NameServerQuestions(id: Int, move: Move) {
   answers = move.name_servers
 
   <div class="name-servers">
-    <Names
+    <ListField
       label="Old name servers"
       hint="A paste of the zone's NS lines fills these in."
-      names={answers.old_names}
+      autocapitalize="none"
+      spelled={answers.old_names.join(", ")}
+      read={entries.read_name_servers}
       on.give={desk.answer(id, (edit it) => it.name_servers.old_names = copy value)}
     />
-    <Names
+    <ListField
       label="New name servers"
       hint="Give them all, with commas or spaces between."
-      names={answers.new_names}
+      autocapitalize="none"
+      spelled={answers.new_names.join(", ")}
+      read={entries.read_name_servers}
       on.give={desk.answer(id, (edit it) => it.name_servers.new_names = copy value)}
     />
     <Lasting
@@ -82,22 +86,6 @@ view NameServerQuestions(id: Int, move: Move) {
       />
     }
   </div>
-}
-
-// What's saved always follows the field, so a half-typed name never leaves older ones in force.
-view Names(label: Str, hint: Str, names: [Text], on.give: List<Text>) {
-  var typed = names.join(", ")
-
-  <Field label={label} hint={hint}>
-    <input
-      class="mono"
-      autocapitalize="none"
-      spellcheck="false"
-      value={edit @typed}
-      on.input={on.give(entries.read_name_servers(@typed) catch _ { [] })}
-      on.change={_ = entries.read_name_servers(@typed) catch found { report(found.message) }}
-    />
-  </Field>
 }
 
 // A field that's emptied goes back to the usual lifetime.

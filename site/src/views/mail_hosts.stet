@@ -1,6 +1,7 @@
 // Asks whether to keep each host of moving mail that may be another provider's.
 import ../desk
 import ../dns { host }
+import ../entries { spell_addresses }
 import ../move { Move }
 import ./parts { Say }
 
@@ -16,7 +17,7 @@ pub view MailHosts(id: Int, move: Move) {
       <li>
         <div class="service-name">
           <b>{name}</b>
-          <code>{move.zone.addresses(host(name)).map(address => "{address}").join(", ")}</code>
+          <code>{spell_addresses(move.zone.addresses(host(name)))}</code>
         </div>
         <div class="segmented" role="group" aria-label={name}>
           for is_kept in [true, false] key is_kept {

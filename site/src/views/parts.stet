@@ -1,6 +1,7 @@
 // Small pieces that several screens share.
 import icons { Icon }
 import widgets/toasts
+import ../entries { Mistake }
 import ../move { Fate, Obstacle, Role }
 import ../words
 
@@ -32,6 +33,29 @@ pub view Say(children: view()) {
 
 pub view Field(label: Str, hint: Str, children: view()) {
   <div class="field"><label>{label} children()</label><p class="hint">{hint}</p></div>
+}
+
+// What's saved always follows this field, so a half-typed item never leaves older ones in force.
+pub view ListField<T: Copy + Owned>(
+  label: Str,
+  hint: Str,
+  spelled: Str,
+  read: fn(Str) -> List<T> fails Mistake,
+  on.give: List<T>,
+  ...input,
+) {
+  var typed: Text = spelled
+
+  <Field label={label} hint={hint}>
+    <input
+      class="mono"
+      spellcheck="false"
+      value={edit @typed}
+      on.input={on.give(read(@typed) catch _ { [] })}
+      on.change={_ = read(@typed) catch found { report(found.message) }}
+      ...
+    />
+  </Field>
 }
 
 pub view MistakeNote(message: Text?) {

@@ -3,7 +3,7 @@
 import icons { Icon }
 import ../diagram { Diagram, Link, Node, Spot }
 import ../dns { Question }
-import ../entries { spell_seconds }
+import ../entries { spell_addresses, spell_seconds }
 import ../move { Move, Service }
 import ../words
 import ../zone_text
@@ -104,7 +104,7 @@ view ServerBox(move: Move, node: Node) {
     else => []
   }
 
-  listed = addresses.map(address => "{address}").join(", ")
+  listed = spell_addresses(addresses)
 
   <b><Icon name={icons.server}/><span>{node.spot.label()}</span></b>
   if not addresses.is_empty() { <code title={listed}>{listed}</code> }
