@@ -1,10 +1,42 @@
 import test_tabs { BrowserTab, css, open_tab, role }
 import ./fixtures { everything, move_of, only_website, shared_hosting }
-import ./visits { begin, copy_link, open_plan }
+import ./visits { begin, copy_link, give_destination, heading, open_at, open_plan, paste_more }
 
 with test_tabs
 
 fn fates(tab: BrowserTab) -> List<Text> { tab.texts(css(".services [aria-pressed=true]")) }
+
+test "the move in README.md runs as it's shown there" {
+  tab = open_at("/")
+  tab.type("Domain", "rosa.test")
+  tab.click("Start the interview")
+  tab.click("Next: Records")
+  paste_more(tab, "$TTL 14400\n@ A 192.0.2.10\nwww CNAME @\nmail CNAME @\n@ 7200 MX 10 @")
+  expect tab.has_text(css(".finding.harm"), "is also the way to incoming mail")
+  give_destination(tab)
+  tab.click("Next: Plan")
+  expect heading(tab) == "Keep it open: it holds incoming mail and the mail apps"
+  expect tab.texts(css(".wait b, .when, .headline, ins code")) == [
+    "Now",
+    "Shorten the lifetime of rosa.test",
+    "rosa.test 300 A 192.0.2.10",
+    "Give mail.rosa.test an address of its own",
+    "mail.rosa.test 14400 A 192.0.2.10",
+    "Point the MX record at a name that's staying",
+    "rosa.test 7200 MX 10 mail.rosa.test",
+    "Get the new server ready",
+    "Wait 4 hours",
+    "Mon, Mar 1, 2027 at 1:01 PM",
+    "Point rosa.test at the new server",
+    "rosa.test 300 A 203.0.113.80",
+    "Wait 5 minutes",
+    "Mon, Mar 1, 2027 at 1:06 PM",
+    "Copy across whatever reached the old server late",
+    "Restore the lifetime of rosa.test",
+    "rosa.test 14400 A 203.0.113.80",
+    "Turn off the website at the old host",
+  ]
+}
 
 test "a move begins from whatever the customer calls her domain, and is kept" {
   tab = begin(domain: "https://www.Bakery.test/menu")
