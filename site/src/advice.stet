@@ -1,4 +1,5 @@
 // What the checklist says about each step, and about each wait before one.
+import ./dns { Question }
 import ./entries { spell_seconds }
 import ./move { Move }
 import ./plan { Plan, deserves_all_clear }
@@ -96,7 +97,7 @@ fn last_detail(plan: Plan, closes_account: Bool) -> Text {
   }
 
   claim if closes_account {
-    every left in plan.left_leading_to_old_server() { result.contains(left.name) }
+    every name in plan.left_leading_to_old_server() { result.contains(name.name) }
   }
 
   // Staff may read only the step in hand, so either one repeats the cautions.
@@ -114,8 +115,9 @@ fn last_detail(plan: Plan, closes_account: Bool) -> Text {
   }
 
   if move.moves_dns() and move.name_servers.has_ds == true { text.add(" {sign_again}") }
-  if closes_account and warnings.is_all_clear(plan) { return "{text} {all_clear}" }
-  followed_by(text, names_left(plan, closes_account) + warnings.cautions(move))
+  left = plan.left_leading_to_old_server()
+  if closes_account and warnings.is_all_clear(plan, left) { return "{text} {all_clear}" }
+  followed_by(text, note_of_left(move, left, closes_account) + warnings.cautions(move))
 }
 
 fn followed_by(opening: Str, later: [Warning]) -> Text {
@@ -129,16 +131,16 @@ fn followed_by(opening: Str, later: [Warning]) -> Text {
 }
 
 // An account that stays open is meant to keep what's staying, so that isn't named.
-fn names_left(plan: Plan, closes_account: Bool) -> List<Warning> {
+fn note_of_left(move: Move, left: [Question], closes_account: Bool) -> List<Warning> {
   claim if closes_account {
-    result.is_empty() == plan.left_leading_to_old_server().is_empty()
+    result.is_empty() == left.is_empty()
       and end_unlike_all_clear(result)
-      and every left in plan.left_leading_to_old_server() { is_named_in(result, left.name) }
+      and every name in left { is_named_in(result, name.name) }
   }
 
-  var names = plan.left_leading_to_old_server()
+  var names: List<Question> = left
   if not closes_account {
-    not_looked_after = plan.move.not_looked_after()
+    not_looked_after = move.not_looked_after()
     names.retain(name => not_looked_after.has(name))
   }
 
@@ -213,7 +215,8 @@ fn reason_to_wait(plan: Plan, index: Size) -> Text {
   }
 
   if slot.step.purpose.ends_move() {
-    if warnings.is_all_clear(plan) and not plan.is_delayed_by_dns() { return until_all_clear }
+    is_clear = warnings.is_all_clear(plan, plan.left_leading_to_old_server())
+    if is_clear and not plan.is_delayed_by_dns() { return until_all_clear }
     return "for the old answers for what has moved to expire"
   }
 

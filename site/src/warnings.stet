@@ -44,11 +44,12 @@ pub fn all_for(plan: Plan) -> List<Warning> {
 // the all clear, and the last step repeats it.
 pub fn cautions(move: Move) -> List<Warning> { not_followed(move) + stranded_subdomains(move) }
 
-// Whether the page may say that nothing can lead to the old server once the overlap is over.
-pub fn is_all_clear(plan: Plan) -> Bool {
-  claim result == deserves_all_clear(plan)
+// Whether the page may say that nothing can lead to the old server once the overlap is over. The
+// names that are `left` take long to find, so a caller that needs them too finds them just once.
+pub fn is_all_clear(plan: Plan, left: [Question]) -> Bool {
+  claim if left == plan.left_leading_to_old_server() { result == deserves_all_clear(plan) }
 
-  plan.left_leading_to_old_server().is_empty()
+  left.is_empty()
     and cautions(plan.move).is_empty()
     and plan.move.staying()
       .all(it => plan.history.last_arrival(it.question(), plan.old_addresses) <= plan.drained_at)
@@ -74,7 +75,9 @@ data Neglect { is_marked_unused: Bool, is_left_at_old_server: Bool }
 fn not_looked_after(plan: Plan) -> List<Warning> {
   claim every name in plan.move.not_looked_after() { is_named_in(result, name.name) }
 
-  (names, left) = (plan.move.not_looked_after(), plan.left_leading_to_old_server())
+  names = plan.move.not_looked_after()
+  if names.is_empty() { return [] }
+  left = plan.left_leading_to_old_server()
   var groups = Map<Neglect, List<Question>>()
   for index, name in names {
     invariant every done in names[..index] {
