@@ -74,20 +74,21 @@ view NoPlan(id: Int, move: Move, obstacle: Obstacle) {
 data Form { question: Question, is_chosen: Bool }
 
 // Only one is open. A record that's being corrected comes first, then a missing one whose link was
-// followed, and then the next that the interview needs.
-fn open_form(move: Move, correcting: Question?, linked_name: Text?) -> Form? {
+// followed, and then the next that the Records stage needs.
+fn open_form(move: Move, topic: Topic, correcting: Question?, linked_name: Text?) -> Form? {
   if correcting is some(question) { return Form { question, is_chosen: true } }
   if linked_name is some(name)
       and move.missing_records().first_where(it => it.name == name) is some(question) {
     return Form { question, is_chosen: true }
   }
 
+  if topic != :records { return none }
   Form { question: try move.next_question(), is_chosen: false }
 }
 
 view Questions(id: Int, move: Move, topic: Topic, record: Text?, outcome: Outcome) {
   var correcting: Question? = none
-  live form = open_form(move, @correcting, record)
+  live form = open_form(move, topic, @correcting, record)
   live mapped = with_unasked_hosts_apart(move)
 
   // The link goes too, or its form would take the place of the one that was closed.
